@@ -1,0 +1,29 @@
+// A quoted layer of reinsurance, and the rules for what it pays.
+import ./money { Amount }
+
+// It pays the part of each flood's loss that lies between `from` and `to`.
+pub data Layer { name: Text, from: Amount, to: Amount, yearly_cap: Amount, premium: Amount }
+  where from < to, "`to` must be above `from`", yearly_cap > 0, "`yearly_cap` must be above 0"
+
+// Returns what the layer owes for one flood, before its yearly cap.
+pub inline fn Layer.owed_for(self, loss: Amount) -> Amount {
+  claim if loss <= @from { result == 0 }
+  claim if @from <= loss <= @to { result == loss - @from }
+  claim if loss >= @to { result == @to - @from }
+
+  // It never owes more than its event cap, or more than was lost.
+  claim result <= @to - @from and result <= loss
+
+  min(max(loss, @from), @to) - @from
+}
+
+// Returns what the layer pays in a year, given the sum of what it owes for that year's floods.
+pub inline fn Layer.paid_of(self, owed: Amount) -> Amount {
+  claim result <= @yearly_cap and result <= owed
+  claim result == owed or result == @yearly_cap
+
+  min(owed, @yearly_cap)
+}
+
+// Layers that only touch, with one ending where the other starts, don't overlap.
+pub fn Layer.overlaps(self, other: Layer) -> Bool { @from < other.to and other.from < @to }
