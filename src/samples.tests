@@ -1,0 +1,43 @@
+// Generated catalogs and quotes. Amounts come from a few multiples of a unit, so that losses often
+// land exactly on a layer's ends, on its cap or on the reserves.
+import sim
+import ./catalog { Flood }
+import ./layer { Layer }
+import ./money { Amount }
+
+const most_floods_in_a_year = 12
+const most_units = 30
+
+// With `huge`, one year's losses come near the largest amount, and a catalog's go past it.
+pub table Scale | cents: Int {
+  tiny          | 1
+  billions      | 100_000_000_007
+  huge          | 25_000_000_000_000_001
+}
+
+pub fn any_amount(scale: Scale, least_units: Int = 0) -> Amount {
+  Amount.units((least_units + Sim.below(most_units - least_units + 1)) * scale.cents)
+}
+
+// The years are out of order, and some have no floods.
+pub fn any_floods(year_count: Int, scale: Scale) -> List<Flood> {
+  var floods = List<Flood>()
+  for year in 1..=year_count {
+    for _ in 0..sim.one_of([0, 1, 1, 2, 3, 5, most_floods_in_a_year]) {
+      floods.insert(Sim.below(floods.size + 1), Flood { year, loss: any_amount(scale) })
+    }
+  }
+
+  floods
+}
+
+pub fn any_layer(name: Str, scale: Scale) -> Layer {
+  from = any_amount(scale)
+  Layer {
+    name,
+    from,
+    to: from + Amount.units((1 + Sim.below(8)) * scale.cents),
+    yearly_cap: any_amount(scale, least_units: 1),
+    premium: Amount.units(Sim.below(4) * scale.cents),
+  }
+}
