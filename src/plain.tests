@@ -2,6 +2,7 @@
 // Amounts here are in cents.
 import ./catalog { Flood }
 import ./layer { Layer }
+import ./pricing { LayerTotals }
 
 pub data Settlement { loss: Int, recovered: Int, retained: Int }
 
@@ -31,4 +32,22 @@ pub fn settle(floods: [Flood], year: Int, layers: [Layer]) -> Settlement {
   }
 
   settlement
+}
+
+pub fn layer_totals(floods: [Flood], year_count: Int, layer: Layer) -> LayerTotals {
+  var totals = LayerTotals {}
+  for year in 1..=year_count {
+    paid = settle(floods, year, [layer]).recovered
+    totals.paid.cents += paid
+    if paid > 0 { totals.paid.years += 1 }
+    if paid == layer.yearly_cap.units { totals.years_exhausted += 1 }
+  }
+
+  totals
+}
+
+pub fn loss_cents(floods: [Flood]) -> i128 {
+  var cents: i128 = 0
+  for flood in floods { cents += flood.loss.units }
+  cents
 }

@@ -1,0 +1,38 @@
+// Vector sums and threshold counts over a grid's lanes. Lanes hold cents, and are never negative.
+
+// A sum over many years may not fit in an Int, and vectors have no wider lanes. So the high and the
+// low 32 bits are summed apart, and with this many lanes neither sum can wrap.
+const max_lanes = 1 << 30
+const low_half = 0xffff_ffff
+
+// How many years went over a threshold, and by how many cents in all.
+pub data Excess { years: Int = 0, cents: i128 = 0 }
+
+pub fn Excess.add(edit self, other: Excess) {
+  @years += other.years
+  @cents += other.cents
+}
+
+pub simd fn excess_over(lanes: [Int], threshold: Int) -> Excess {
+  require lanes.size <= max_lanes, threshold >= 0
+  tested claim result.years == lanes.count(cents => cents > threshold)
+  tested claim result.cents == lanes.sum(cents => max(cents - threshold, 0))
+
+  var years = 0, high = 0, low = 0
+  for cents in lanes {
+    excess = max(cents, threshold) - threshold
+    years += Int(cents > threshold)
+    high = high +% (excess >> 32)
+    low = low +% (excess & low_half)
+  }
+
+  Excess { years, cents: i128(high) * (1 << 32) + low }
+}
+
+pub simd fn count_reaching(lanes: [Int], threshold: Int) -> Int {
+  claim result == lanes.count(cents => cents >= threshold)
+
+  var years = 0
+  for cents in lanes { years += Int(cents >= threshold) }
+  years
+}
