@@ -97,6 +97,22 @@ pub simd fn Grid.payouts(self, layer: Layer) -> List<Int> {
   payouts
 }
 
+// Sets `retained` to the cents that are left of each lane's loss, after the `chosen` lists of
+// `payouts`. Those have to come from this grid, and from layers that don't overlap.
+pub simd fn Grid.find_retained(self, edit retained: [Int], payouts: [List<Int>], chosen: [Int]) {
+  require retained.size == @losses.size
+
+  for lane, loss in @losses { retained[lane] = loss.units }
+  for position in chosen { subtract(edit retained, payouts[position]) }
+}
+
+inline fn subtract(edit retained: [Int], paid: [Int]) {
+  require retained.size == paid.size
+
+  // This can't wrap, as a combination never pays more than the loss.
+  for lane, cents in paid { retained[lane] = retained[lane] -% cents }
+}
+
 inline fn add_owed(edit owed: [Int], row: [Amount], layer: Layer) {
   require owed.size == row.size
 

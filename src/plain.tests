@@ -2,7 +2,7 @@
 // Amounts here are in cents.
 import ./catalog { Flood }
 import ./layer { Layer }
-import ./pricing { LayerTotals }
+import ./pricing { LayerTotals, Risk }
 
 pub data Settlement { loss: Int, recovered: Int, retained: Int }
 
@@ -46,8 +46,16 @@ pub fn layer_totals(floods: [Flood], year_count: Int, layer: Layer) -> LayerTota
   totals
 }
 
-pub fn loss_cents(floods: [Flood]) -> i128 {
-  var cents: i128 = 0
-  for flood in floods { cents += flood.loss.units }
-  cents
+pub fn risk(floods: [Flood], year_count: Int, layers: [Layer], reserves: Int) -> Risk {
+  var risk = Risk {}
+  for year in 1..=year_count {
+    retained = settle(floods, year, layers).retained
+    risk.retained_cents += retained
+    if retained > reserves {
+      risk.over_reserves.years += 1
+      risk.over_reserves.cents += retained - reserves
+    }
+  }
+
+  risk
 }

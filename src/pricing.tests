@@ -1,6 +1,5 @@
 import sim
 import ./catalog { Year }
-import ./money { Amount }
 import ./plain
 import ./samples { Scale }
 
@@ -19,21 +18,36 @@ fn upper() -> Layer {
 }
 
 test "five years, worked by hand" {
-  totals = price(five_years(), [lower(), upper()])
-  expect totals.loss_cents == 11_000
+  layers = [lower(), upper()]
+  combinations = [Combination("both", layers), Combination("upper only", [upper()])]
+  totals = price(five_years(), Question { layers, combinations, reserves: 23 })
 
   // The lower layer pays 4, 15 and 10. The upper one pays 5 and 10.
   expect totals.layers == [
     LayerTotals { paid: Excess { years: 3, cents: 2900 }, years_exhausted: 1 },
     LayerTotals { paid: Excess { years: 2, cents: 1500 }, years_exhausted: 0 },
   ]
+
+  // Years 3 and 5 each lose 43. With both layers they retain exactly the reserves.
+  expect totals.uncovered
+    == Risk { retained_cents: 11_000, over_reserves: Excess { years: 2, cents: 4000 } }
+  expect totals.combinations == [
+    Risk { retained_cents: 6600, over_reserves: Excess { years: 0, cents: 0 } },
+    Risk { retained_cents: 9500, over_reserves: Excess { years: 2, cents: 2500 } },
+  ]
 }
 
 test "totals match the plain version, in batches of any size" (size: u8, scale: Scale) {
   year_count = size % 40 + 1
   floods = samples.any_floods(year_count, scale)
-  layers = List.filled_by(Sim.below(6), i => samples.any_layer("L{i}", scale))
-  totals = price(Catalog(year_count, floods), layers, sim.one_of([1, 7, 50, floods_per_batch]))
-  expect totals.loss_cents == plain.loss_cents(floods)
-  expect totals.layers == layers.map(layer => plain.layer_totals(floods, year_count, layer))
+  question = samples.any_question(scale)
+  reserves = question.reserves.units
+  totals = price(Catalog(year_count, floods), question, sim.one_of([1, 7, 50, floods_per_batch]))
+  expect totals == Totals {
+    uncovered: plain.risk(floods, year_count, [], reserves),
+    layers: question.layers.map(layer => plain.layer_totals(floods, year_count, layer)),
+    combinations: question.combinations.map(combination => {
+      plain.risk(floods, year_count, combination.layers, reserves)
+    }),
+  }
 }

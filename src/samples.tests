@@ -2,8 +2,10 @@
 // land exactly on a layer's ends, on its cap or on the reserves.
 import sim
 import ./catalog { Flood }
+import ./combination { Combination }
 import ./layer { Layer }
 import ./money { Amount }
+import ./pricing { Question }
 
 const most_floods_in_a_year = 12
 const most_units = 30
@@ -39,5 +41,24 @@ pub fn any_layer(name: Str, scale: Scale) -> Layer {
     to: from + Amount.units((1 + Sim.below(8)) * scale.cents),
     yearly_cap: any_amount(scale, least_units: 1),
     premium: Amount.units(Sim.below(4) * scale.cents),
+  }
+}
+
+// Offers each layer in turn, and takes most of those that don't overlap one that's already taken.
+pub fn any_combination(name: Str, layers: [Layer]) -> Combination {
+  var chosen = List<Layer>()
+  for layer in layers {
+    if Sim.below(3) > 0 and not chosen.any(taken => taken.overlaps(layer)) { chosen.push(layer) }
+  }
+
+  Combination(name, chosen)
+}
+
+pub fn any_question(scale: Scale) -> Question {
+  layers = List.filled_by(Sim.below(8), i => any_layer("L{i}", scale))
+  Question {
+    layers,
+    combinations: List.filled_by(1 + Sim.below(4), i => any_combination("C{i}", layers)),
+    reserves: any_amount(scale) * sim.one_of([1, 3]),
   }
 }
