@@ -1,0 +1,63 @@
+// Chooses the combination to recommend.
+import ./catalog { Year }
+import ./money { Amount }
+
+pub type Percent = Decimal(6)
+
+// The share of years that have to stay within the reserves.
+pub type Target = Percent where 0 <= it <= 100, "must be a percentage from 0 to 100"
+
+const units_in_100_percent = 100_000_000
+
+pub data Candidate { premium: Amount, years_within: Int }
+
+// Returns the fewest years that meet the target.
+pub fn years_needed(target: Target, year_count: Year) -> Int {
+  claim result * 100_000_000 >= target.units * year_count
+  claim (result - 1) * 100_000_000 < target.units * year_count
+
+  year_count.mul_div(target.units, units_in_100_percent, :ceiling) else never
+}
+
+// Returns the position of the cheapest candidate that meets the target. If several cost the same,
+// it's the one with the most years within the reserves, and then the first.
+pub fn recommend(candidates: [Candidate], target: Target, year_count: Year) -> Int? {
+  claim (result is none)
+    == every candidate in candidates { not meets(candidate, target, year_count) }
+  claim if result is some(chosen) {
+    0 <= chosen < candidates.size and meets(candidates[chosen], target, year_count)
+  }
+
+  claim if result is some(chosen) {
+    every other in candidates {
+      if meets(other, target, year_count) { candidates[chosen].premium <= other.premium }
+    }
+  }
+
+  // No other combination is both as cheap and safer.
+  claim if result is some(chosen) {
+    every other in candidates {
+      other.premium > candidates[chosen].premium
+        or other.years_within <= candidates[chosen].years_within
+    }
+  }
+
+  needed = years_needed(target, year_count)
+  var best: Int? = none
+  for i, candidate in candidates {
+    if candidate.years_within < needed { continue }
+    if best is some(earlier) and not candidate.beats(candidates[earlier]) { continue }
+    best = i
+  }
+
+  best
+}
+
+fn Candidate.beats(self, other: Candidate) -> Bool {
+  @premium < other.premium or (@premium == other.premium and @years_within > other.years_within)
+}
+
+// The target as exact fractions, with nothing rounded: years_within / year_count >= target / 100.
+spec fn meets(candidate: Candidate, target: Target, year_count: Year) -> Bool {
+  candidate.years_within * 100 * 1_000_000 >= target.units * year_count
+}
