@@ -8,9 +8,10 @@ test "floods are put in order of their years" {
 }
 
 test "one year's losses must add up to an amount, though the whole catalog's needn't" {
-  largest: Amount = 92_233_720_368_547_758.07
-  expect Catalog(2, floods_of([(1, largest), (2, largest), (2, 0)])).floods.size == 3
-  expect Catalog(2, floods_of([(2, largest), (1, 7), (2, 0.01)])) fails YearTooLarge { year: 2 }
+  expect Catalog(2, floods_of([(1, money.largest), (2, money.largest), (2, 0)])).floods.size == 3
+  expect Catalog(2, floods_of([(2, money.largest), (1, 7), (2, 0.01)])) fails YearTooLarge {
+    year: 2,
+  }
 }
 
 test "batches hold every flood, and never split a year" (years: List<u8>, size: u8) {

@@ -17,7 +17,7 @@ test "layers that overlap are refused, even by a cent" {
 }
 
 test "premiums that add up past the largest amount are refused" {
-  dearest = quote("dearest", 0, 1, 92_233_720_368_547_758.07)
+  dearest = quote("dearest", 0, 1, money.largest)
   expect Combination("x", [dearest, quote("free", 1, 2, 0)]).premium == dearest.premium
   expect Combination("x", [dearest, quote("cheap", 1, 2, 0.01)]) fails :premium_too_large
 }

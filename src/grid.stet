@@ -26,7 +26,7 @@ pub type Grid {
 
 // Returns the largest loss for which none of the layers pays anything.
 pub fn floor_of(layers: [Layer]) -> Amount {
-  layers.map(layer => layer.from).min() else Amount.units(Int.max_value())
+  layers.map(layer => layer.from).min() else money.largest
 }
 
 // The batch has to come from a Catalog.

@@ -2,3 +2,13 @@
 
 pub type Money = Decimal(2)
 pub type Amount = Money where 0 <= it
+
+pub const largest = Amount.units(Int.max_value())
+
+// Reads a number such as 1200, 0.75 or 1.5e9. It's none if that would take any rounding.
+pub fn read_amount(text: Str) -> Amount? { Amount.of(try Money.read(text)) }
+
+expect read_amount("1.5e9") == 1_500_000_000 and read_amount("0.750") == 0.75
+expect read_amount("0.755") is none and read_amount("-1") is none and read_amount("") is none
+expect read_amount("92233720368547758.07") == largest
+expect read_amount("92233720368547758.08") is none
