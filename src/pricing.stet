@@ -1,7 +1,7 @@
 // Runs the whole catalog through the layers and combinations, a batch of years at a time, on all
 // cores.
 import parallel
-import ./catalog { Catalog, Flood }
+import ./catalog { Catalog, Flood, Year }
 import ./combination { Combination }
 import ./grid { FloodYear, Grid }
 import ./layer { Layer }
@@ -19,6 +19,9 @@ pub data LayerTotals { paid: Excess = Excess {}, years_exhausted: Int = 0 }
 
 // `over_reserves` compares each year's retained loss with the reserves.
 pub data Risk { retained_cents: i128 = 0, over_reserves: Excess = Excess {} }
+
+// Years with no floods are within the reserves too.
+pub fn Risk.years_within(self, year_count: Year) -> Int { year_count - @over_reserves.years }
 
 // Sums over all the years. The lists are in the order of the question's.
 pub data Totals { uncovered: Risk, layers: List<LayerTotals>, combinations: List<Risk> }

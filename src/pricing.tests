@@ -1,5 +1,4 @@
 import sim
-import ./catalog { Year }
 import ./plain
 import ./samples { Scale }
 

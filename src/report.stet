@@ -1,0 +1,128 @@
+// Compares the combinations, and writes the result for a person to read.
+import printf
+import unicode { Align }
+import ./catalog { Catalog, Year }
+import ./choice { Candidate, Target }
+import ./layer { Layer }
+import ./money { Amount }
+import ./pricing { LayerTotals, Question, Risk, Totals }
+
+type ShownPercent = Decimal(3)
+
+// `recommended` is a position in the question's combinations.
+pub type Report {
+  question: Question,
+  target: Target,
+  year_count: Year,
+  flood_count: Size,
+  totals: Totals,
+  pub readonly recommended: Int?,
+}
+
+pub fn Report.new(catalog: Catalog, question: Question, target: Target) -> Report {
+  year_count = catalog.year_count
+  totals = pricing.price(catalog, question)
+  candidates = List.filled_by(question.combinations.size, i => Candidate {
+    premium: question.combinations[i].premium,
+    years_within: totals.combinations[i].years_within(year_count),
+  })
+
+  recommended = choice.recommend(candidates, target, year_count)
+  Report { question, target, year_count, flood_count: catalog.floods.size, totals, recommended }
+}
+
+pub fn Report.text(self) -> Text {
+  [@heading(), @layer_table(), @combination_table(), @verdict()].join("\n")
+}
+
+fn Report.heading(self) -> Text {
+  "Catalog: {counted(@flood_count, "flood")} in {counted(@year_count, "year")}\n"
+    + "Target: {@target.text().without_trailing_zeros()}% of years ({@years_needed().with_commas()})"
+    + " within reserves of {shown(@question.reserves)}\n"
+}
+
+fn Report.layer_table(self) -> Text {
+  var rows: List<List<Text>> = [
+    ["Layer", "From", "To", "Yearly cap", "Premium", "Expected payout", "Pays", "Exhausted"],
+  ]
+
+  for i, layer in @question.layers { rows.push(@layer_row(layer, @totals.layers[i])) }
+  table_text(rows)
+}
+
+// Chances are rounded up, so one that's shown as 0 never happened.
+fn Report.layer_row(self, layer: Layer, totals: LayerTotals) -> List<Text> {
+  [
+    layer.name,
+    shown(layer.from),
+    shown(layer.to),
+    shown(layer.yearly_cap),
+    shown(layer.premium),
+    @per_year(totals.paid.cents),
+    @share(totals.paid.years, :ceiling),
+    @share(totals.years_exhausted, :ceiling),
+  ]
+}
+
+fn Report.combination_table(self) -> Text {
+  var rows: List<List<Text>> = [
+    ["", "", "Expected", "Expected", "Expected", "Years within", "Share"],
+    [
+      "Combination", "Premium", "recovered", "retained", "shortfall", "reserves", "of years",
+      "Target",
+    ],
+    @combination_row("(no cover)", 0, @totals.uncovered),
+  ]
+
+  for i, combination in @question.combinations {
+    rows.push(@combination_row(combination.name, combination.premium, @totals.combinations[i]))
+  }
+
+  table_text(rows)
+}
+
+// The share is rounded down, so a near miss never looks as if it met the target.
+fn Report.combination_row(self, name: Str, premium: Amount, risk: Risk) -> List<Text> {
+  years_within = risk.years_within(@year_count)
+  [
+    name,
+    shown(premium),
+    @per_year(@totals.uncovered.retained_cents - risk.retained_cents),
+    @per_year(risk.retained_cents),
+    @per_year(risk.over_reserves.cents),
+    years_within.with_commas(),
+    @share(years_within, :floor),
+    if years_within >= @years_needed() { "met" } else { "missed" },
+  ]
+}
+
+fn Report.verdict(self) -> Text {
+  position = @recommended else return "No proposed combination meets the target.\n"
+  chosen = @question.combinations[position]
+  names = chosen.layers.map(layer => layer.name)
+  layers = if names.is_empty() { "no layers" } else { names.join(" + ") }
+  line = "Recommended: {chosen.name} ({layers}), for a premium of {shown(chosen.premium)}"
+  "{printf.replace_control_chars(line)}\n"
+}
+
+fn Report.years_needed(self) -> Int { choice.years_needed(@target, @year_count) }
+
+fn Report.per_year(self, cents: i128) -> Text {
+  mean = cents.div_round(@year_count, :half_up) else panic("there's at least one year")
+  shown(Amount.units(Int(mean)))
+}
+
+fn Report.share(self, years: Int, rounding: Round) -> Text {
+  percent = ShownPercent(100).mul_div(years, @year_count, rounding) else panic("it's at most 100")
+  "{percent}%"
+}
+
+fn table_text(rows: [List<Text>]) -> Text {
+  unicode.format_table(rows, List.filled_by(8, i => if i == 0 { Align.left } else { Align.right }))
+}
+
+fn shown(amount: Amount) -> Text { amount.text().with_commas() }
+
+fn counted(count: Int, noun: Str) -> Text {
+  "{count.with_commas()} {noun}{if count == 1 { "" } else { "s" }}"
+}
