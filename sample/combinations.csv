@@ -1,0 +1,5 @@
+combination,layers
+Top only,High
+Upper two,Middle+High
+One policy,Wide
+Full tower,Low+Middle+High
