@@ -1,3 +1,6 @@
+import sim
+import system { FakeStdin }
+
 fn problem(text: Str) -> Text {
   _ = read_floods(text, 9) catch e { return "{e.line}: {e.message}" }
   "none"
@@ -20,4 +23,40 @@ test "a bad flood is refused, with its line" {
   expect problem("year,loss\n1,{each("-5", "0.001", "", "NA", "92233720368547758.08")}\n")
     == "2: `loss` must be an amount from 0 to 92233720368547758.07, with at most two decimals"
   expect problem("year,loss\n{each("1", "1,2,000", "1,\"2")}\n").starts_with("2: ")
+}
+
+// Both of these describe the floods, or the problem.
+fn read_whole(text: Str) -> Text {
+  floods = read_floods(text, 9) catch e { return "{e.line}: {e.message}" }
+  "{floods}"
+}
+
+fn read_in_pieces(text: Str, piece_size: Size) -> Text {
+  floods = with Stdin = FakeStdin.new(text) {
+    read(io.stdin(), 9, piece_size) catch BadInput(e) { return "{e.line}: {e.message}" }
+  }
+
+  "{floods}"
+}
+
+test "pieces of any size give the whole file's floods, or its first problem" (size: u8) {
+  var text: Text = sim.one_of(["", "\u{feff}", "\n\r\n", "\u{feff}\n"])
+  text.add(sim.one_of(["note,year,loss", "\"a\n\nb\",\"Year\", loss"]))
+  for _ in 0..Sim.below(12) {
+    text.add(sim.one_of(["\n", "\n", "\r\n", "\n\n"]))
+    text.add(sim.one_of(["", "x", "é", "\"a,b\"", "\"\n,1,1\n\"", "\"say \"\"hi\"\"\""]))
+    text.add(",{1 + Sim.below(9)},{sim.one_of(["5", "12.5", "123456789.01", "1e3", "\"7\""])}")
+    if Sim.below(20) == 0 {
+      text.add(sim.one_of([",", "\"", "x", "\r", "\n,10,1", "\n\"open"]))
+    }
+  }
+
+  text.add(sim.one_of(["", "\n"]))
+  expect read_in_pieces(text, size % 60 + 1) == read_whole(text)
+}
+
+test "a file that ends early is read in pieces as it is whole" {
+  text =
+    each("", "\n", "year", "year,loss", "\"year,loss\n1,5\n", " \nyear,loss\n", "year,loss\n1,")
+  expect read_in_pieces(text, 4) == read_whole(text)
 }

@@ -58,7 +58,13 @@ fn run(options: Options) -> u8 {
 }
 
 fn read_catalog(file: cli.File, year_count: Year) -> Catalog {
-  floods = read_file(file, text => catalog_file.read_floods(text, year_count))
+  floods = catalog_file.read(io.reader(file.path()), year_count) catch e {
+    fail match e {
+      BadInput(problem) => bad_line(file, problem)
+      io.Error(error) => Failure.bad_input("{error.unquoted()}")
+    }
+  }
+
   Catalog(year_count, floods) catch e {
     fail Failure.bad_input("{file.text()}: year {e.year} loses more than {money.largest}")
   }
@@ -66,9 +72,11 @@ fn read_catalog(file: cli.File, year_count: Year) -> Catalog {
 
 fn read_file<T: Owned>(file: cli.File, parse: fn(Str) -> T fails BadInput) -> T {
   text = io.read_text(file.path()) catch e { fail Failure.bad_input("{e.unquoted()}") }
-  parse(text) catch e {
-    fail Failure.bad_input("{file.text()}: line {e.line}: {e.message}")
-  }
+  parse(text) catch e { fail bad_line(file, e) }
+}
+
+fn bad_line(file: cli.File, problem: BadInput) -> Failure {
+  :bad_input("{file.text()}: line {problem.line}: {problem.message}")
 }
 
 // Prints the message on standard error, with any control characters escaped, and returns the code.
