@@ -1,14 +1,17 @@
 // flood-cover CATALOG LAYERS COMBINATIONS --years N --reserves AMOUNT --target-percent PERCENT
+//   [--ledger NAME]
 //
-// Exits with 0 if it recommends a combination, 1 if none meets the target, 2 for bad arguments or
-// input, and 3 if output was lost.
+// Exits with 0 if it recommends a combination or prints a ledger, 1 if no combination meets the
+// target, 2 for bad arguments or input, and 3 if output was lost.
 import cli
 import io
 import system
 import ./catalog { Catalog, Year }
 import ./catalog_file
 import ./choice { Target }
+import ./combination { Combination }
 import ./input { BadInput }
+import ./ledger
 import ./money { Amount }
 import ./pricing { Question }
 import ./proposals
@@ -23,6 +26,8 @@ data Options {
   years: Year,             // how many years were simulated, including those with no floods
   reserves: Amount,        // the most that the pool can retain in one year
   target_percent: Target,  // the share of years to keep within the reserves, as in 99.5
+  // print every year's amounts under this combination as CSV, in place of the report
+  ledger: Text?,
 }
 
 Options is cli.Cli {
@@ -49,12 +54,24 @@ fn main() -> u8 {
 fn run(options: Options) -> u8 {
   layers = read_file(options.layers, text => proposals.read_layers(text))
   combinations = read_file(options.combinations, text => proposals.read_combinations(text, layers))
-  catalog = read_catalog(options.catalog, options.years)
+  if options.ledger is some(name) {
+    print_ledger(options, combinations, name)
+    return 0
+  }
 
   question = Question { layers, combinations, reserves: options.reserves }
-  report = Report(catalog, question, options.target_percent)
+  report = Report(read_catalog(options.catalog, options.years), question, options.target_percent)
   io.with_stdout(add => add(report.text())) catch e { fail Failure.output_lost("{e}") }
   if report.recommended is none { 1 } else { 0 }
+}
+
+fn print_ledger(options: Options, combinations: [Combination], name: Str) {
+  chosen = combinations.first_where(combination => combination.name == name)
+    else fail Failure.bad_input("--ledger: no combination is named `{name}`")
+  catalog = read_catalog(options.catalog, options.years)
+  io.with_stdout(add => ledger.write(catalog, chosen, add)) catch e {
+    fail Failure.output_lost("{e}")
+  }
 }
 
 fn read_catalog(file: cli.File, year_count: Year) -> Catalog {

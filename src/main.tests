@@ -62,6 +62,25 @@ test "it exits with 1 if no combination meets the target" with scenarios {
   })
 }
 
+test "--ledger lists every year under one combination" with scenarios {
+  command = "floods layers plans --years 6 --reserves 1 --target-percent 80 --ledger"
+  stdout = """
+    year,loss,recovered,retained
+    1,10.00,0.00,10.00
+    2,14.00,4.00,10.00
+    3,43.00,20.00,23.00
+    4,0.00,0.00,0.00
+    5,43.00,20.00,23.00
+    6,0.00,0.00,0.00
+
+    """
+
+  with_tool(() => {
+    expect run_command("{command} Both") == CommandResult { stdout }
+    expect run_command("{command} Lower") == refusal("--ledger: no combination is named `Lower`")
+  })
+}
+
 test "bad input is refused, with its file and line" with scenarios {
   with_tool(() => {
     expect compare(years: "4")
