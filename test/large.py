@@ -1,0 +1,101 @@
+#!/usr/bin/env python3
+# Runs the built program, $PROGRAM, on a million years, and compares every figure that it works out
+# with a plain version. It runs in an empty folder. Amounts here are in cents.
+import os
+import random
+import subprocess
+
+YEARS = 1_000_000
+BILLION = 100_000_000_000
+RESERVES = 9 * BILLION
+TARGET_PERCENT = 99
+
+# Each layer has its from, to, yearly cap and premium, in billions.
+LAYERS = {"A": (2, 4, 3, 3), "B": (4, 8, 8, 2), "C": (8, 20, 12, 1), "D": (5, 30, 20, 5)}
+COMBINATIONS = {"Top": "C", "Upper": "BC", "Tower": "ABC", "Wide": "AD"}
+
+
+def decimal(cents):
+    return f"{cents // 100}.{cents % 100:02}"
+
+
+def mean(values):
+    return decimal((2 * sum(values) + YEARS) // (2 * YEARS))
+
+
+def percent(years, round_up):
+    thousandths = (years * 100_000 + (YEARS - 1 if round_up else 0)) // YEARS
+    return f"{thousandths // 1000}.{thousandths % 1000:03}%"
+
+
+def write(path, header, rows):
+    with open(path, "w") as file:
+        file.write(header + "\n")
+        file.writelines(row + "\n" for row in rows)
+
+
+def run(catalog, *options):
+    command = [os.environ["PROGRAM"], catalog, "layers.csv", "combinations.csv"]
+    command += ["--years", str(YEARS), "--reserves", decimal(RESERVES)]
+    command += ["--target-percent", str(TARGET_PERCENT), *options]
+    return subprocess.run(command, check=True, stdout=subprocess.PIPE, text=True).stdout
+
+
+def expect_equal(actual, expected):
+    if actual != expected:
+        raise SystemExit(f"expected {expected}, but got {actual}")
+
+
+rng = random.Random(1)
+floods = [
+    (rng.randint(1, YEARS), int(rng.lognormvariate(24, 1.5))) for _ in range(2 * YEARS)
+]
+rows = (f"{i},{year},{decimal(loss)}" for i, (year, loss) in enumerate(floods))
+write("shuffled.csv", "event,year,loss", rows)
+floods.sort()
+write("sorted.csv", "year,loss", (f"{year},{decimal(loss)}" for year, loss in floods))
+rows = (",".join([name, *(f"{n}e9" for n in terms)]) for name, terms in LAYERS.items())
+write("layers.csv", "layer,from,to,yearly_cap,premium", rows)
+rows = (f"{name},{'+'.join(layers)}" for name, layers in COMBINATIONS.items())
+write("combinations.csv", "combination,layers", rows)
+
+report = run("sorted.csv")
+expect_equal(run("shuffled.csv"), report)
+cells = {line.split()[0]: line.replace(",", "").split() for line in report.splitlines() if line}
+
+losses = [0] * YEARS
+for year, loss in floods:
+    losses[year - 1] += loss
+
+payouts = {}
+for name, terms in LAYERS.items():
+    low, high, cap, _ = (n * BILLION for n in terms)
+    paid = payouts[name] = [0] * YEARS
+    for year, loss in floods:
+        if loss > low:
+            paid[year - 1] += min(loss - low, high - low, cap - paid[year - 1])
+    chances = [percent(YEARS - paid.count(0), True), percent(paid.count(cap), True)]
+    expect_equal(cells[name][5:], [mean(paid), *chances])
+
+passing = []
+for name, layers in COMBINATIONS.items():
+    premium = sum(LAYERS[layer][3] for layer in layers) * BILLION
+    recovered = list(map(sum, zip(*(payouts[layer] for layer in layers))))
+    retained = [loss - paid for loss, paid in zip(losses, recovered)]
+    shortfalls = [kept - RESERVES for kept in retained if kept > RESERVES]
+    within = YEARS - len(shortfalls)
+    is_met = within * 100 >= TARGET_PERCENT * YEARS
+    expected = [decimal(premium), mean(recovered), mean(retained), mean(shortfalls), str(within)]
+    expect_equal(cells[name][1:], [*expected, percent(within, False), "met" if is_met else "missed"])
+    if is_met:
+        passing.append((premium, name))
+
+    if name == "Tower":
+        ledger = run("shuffled.csv", "--ledger", name).splitlines()[1:]
+        expect_equal(len(ledger), YEARS)
+        for year, amounts in enumerate(zip(losses, recovered, retained), start=1):
+            expect_equal(ledger[year - 1], ",".join([str(year), *map(decimal, amounts)]))
+
+# The cheapest of all has to miss, or this wouldn't test the target.
+expect_equal(cells["Top"][-1], "missed")
+expect_equal(cells["Recommended:"][1], min(passing)[1])
