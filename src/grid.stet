@@ -82,8 +82,8 @@ pub fn Grid.new(take years: List<FloodYear>, floor: Amount) -> Grid {
 // Returns what the layer pays in each lane's year, in cents.
 pub simd fn Grid.payouts(self, layer: Layer) -> List<Int> {
   require layer.from >= @floor
-  tested claim result.size == @years.size
-  tested claim every cents in result { 0 <= cents <= layer.yearly_cap.units }
+  claim result.size == @years.size
+  claim every cents in result { 0 <= cents <= layer.yearly_cap.units }
 
   var payouts = List.filled(@years.size, 0), row_start = 0
   for row_end in @row_ends {

@@ -15,11 +15,14 @@ pub fn Excess.add(edit self, other: Excess) {
 
 pub simd fn excess_over(lanes: [Int], threshold: Int) -> Excess {
   require lanes.size <= max_lanes, threshold >= 0
-  tested claim result.years == lanes.count(cents => cents > threshold)
-  tested claim result.cents == lanes.sum(cents => max(cents - threshold, 0))
+  claim result.years == lanes.count(cents => cents > threshold)
+  claim result.cents == lanes.sum(cents => max(cents - threshold, 0))
 
   var years = 0, high = 0, low = 0
-  for cents in lanes {
+  for lane, cents in lanes {
+    invariant 0 <= high <= lane * low_half and 0 <= low <= lane * low_half
+    invariant high * (1 << 32) + low == lanes[..lane].sum(done => max(done - threshold, 0))
+
     excess = max(cents, threshold) - threshold
     years += Int(cents > threshold)
     high = high +% (excess >> 32)
