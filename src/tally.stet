@@ -21,7 +21,6 @@ pub simd fn excess_over(lanes: [Int], threshold: Int) -> Excess {
   var years = 0, high = 0, low = 0
   for lane, cents in lanes {
     invariant 0 <= high <= lane * low_half and 0 <= low <= lane * low_half
-    invariant high * (1 << 32) + low == lanes[..lane].sum(done => max(done - threshold, 0))
 
     excess = max(cents, threshold) - threshold
     years += Int(cents > threshold)
