@@ -8,8 +8,8 @@ import ./layer { Layer }
 import ./money { Amount }
 import ./tally { Excess }
 
-// A batch's grid stays in a core's own cache while every layer reads it.
-pub const floods_per_batch = 8192
+// A batch's grid, and a hundred layers' payouts for it, fit in a core's own cache.
+pub const floods_per_batch = 2048
 
 // Each part is a run of batches that one core adds up.
 const part_count = 64
