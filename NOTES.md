@@ -21,3 +21,20 @@ SPEC.md is a short brief. These are the readings that the program takes, for the
 5. A combination that misses the reserve target is never recommended, however narrow the miss.
 6. If any combination meets the target, the cheapest of those is recommended.
 7. No flood is skipped or rounded. Input that can't be read exactly is refused.
+
+## Other rules
+- If premiums tie, the combination with more years within the reserves wins, and then the first.
+- The row "(no cover)" is only for comparison. To let buying nothing be recommended, propose a
+  combination whose `layers` cell is empty.
+- One bad row stops the run, and so does a proposed combination whose layers overlap.
+- Other columns in the catalog are ignored, so two rows with the same event id are two floods. Other
+  columns in the layers or the combinations are refused, since they could be terms of a contract.
+- Column names ignore case. Names of layers and combinations don't, and must be unique. A layer's
+  name can't contain `+`. Spaces around any cell are dropped.
+- A yearly cap must be above 0, and may be below the event cap.
+- No amount, year's loss or combination's premium may be above 92,233,720,368,547,758.07. The
+  catalog's total may be.
+- The target is a percentage with at most six decimals.
+- Only the report's means and shares are rounded. Each mean goes to the nearest cent by itself, so
+  two may add up to a cent more or less than a third. A layer's chances are rounded up, and the share
+  of years within the reserves is rounded down.
