@@ -35,7 +35,8 @@ Options is cli.Cli {
   layers as "LAYERS",
   combinations as "COMBINATIONS",
   reserves as "--reserves AMOUNT",
-  target_percent as "--target-percent PERCENT"
+  target_percent as "--target-percent PERCENT",
+  ledger as "--ledger NAME"
 }
 
 // Each case holds the message for the user.
