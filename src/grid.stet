@@ -1,121 +1,85 @@
-// Lays out a batch of years for vector code, with one year in each lane.
+// Lays out some years' floods for vector code, with one year in each lane.
 //
-// Row k has the k-th flood of every year that has that many. The years with the most floods take
-// the first lanes, so the rows get shorter but have no gaps, and need no padding.
+// Row k has the k-th flood of each year. The gaps hold losses of 0, for which no layer pays.
 //
 //     lane    0  1  2  3
 //     row 0   a  b  c  d
-//     row 1   a  b
-//     row 2   a
-import ./catalog { Flood, Year }
+//     row 1   a  0  c  0
+//     row 2   0  0  c  0
+import cpu/simd512
+import ./catalog { Flood }
 import ./layer { Layer }
 import ./money { Amount }
 
-// One year's floods. `covered_count` of them are large enough for some layer to pay.
-pub data FloodYear { year: Year, loss: Amount, floods: [Flood], covered_count: Size }
+pub const lane_count = 256
 
-// `years` and `losses` have an item for each lane. Floods that are no larger than `floor` count in
-// `losses`, but aren't in the rows. Most floods are that small.
+// A year's floods beyond this many go in a Tail, so that it can't fill the other lanes with gaps.
+const max_rows = 32
+
+// An amount in cents for each lane.
+pub type Lanes = [Int; lane_count]
+
+type Tail { lane: Size, losses: List<Amount> }
+
+// `losses` has the whole loss of each lane's year, in cents. They add up to `total`, so no sum of
+// payouts or retained amounts over the lanes can overflow.
 pub type Grid {
-  pub readonly years: List<Year>,
-  pub readonly losses: List<Amount>,
-  floor: Amount,
-  cells: List<Amount>,
-  row_ends: List<Size>,
+  pub readonly losses: List<Int> = [],
+  pub readonly largest_flood: Amount = 0,
+  total: Amount = 0,
+  rows: List<[Amount; lane_count]> = [],
+  tails: List<Tail> = [],
 }
 
-// Returns the largest loss for which none of the layers pays anything.
-pub fn floor_of(layers: [Layer]) -> Amount {
-  layers.map(layer => layer.from).min() else money.largest
+pub fn Grid.new() -> Grid { Grid {} }
+
+pub fn Grid.has_room_for(self, loss: Amount) -> Bool {
+  @losses.size < lane_count and loss <= money.largest - @total
 }
 
-// The batch has to come from a Catalog.
-pub fn years_of(batch: [Flood], floor: Amount) -> List<FloodYear> {
-  var years = List<FloodYear>(), end = 0
-  while end < batch.size {
-    (start, year) = (end, batch[end].year)
-    var loss: Amount = 0, covered_count: Size = 0
-    while end < batch.size and batch[end].year == year {
-      loss += batch[end].loss
-      covered_count += Int(batch[end].loss > floor)
-      end += 1
-    }
+// `loss` includes `floods`, and any others that are too small for the layers.
+pub inline fn Grid.add_year(edit self, loss: Amount, floods: [Flood]) {
+  require @has_room_for(loss)
 
-    years.push(FloodYear { year, loss, floods: batch[start..end], covered_count })
+  lane = @losses.size
+  @losses.push(loss.units)
+  @total += loss
+  for row, flood in floods {
+    @largest_flood = max(@largest_flood, flood.loss)
+    if row >= max_rows { continue }
+    if row == @rows.size { @rows.push([Amount(0); lane_count]) }
+    @rows[row][lane] = flood.loss
   }
 
-  years
-}
-
-// `floor` has to be the one that `years_of` was given.
-pub fn Grid.new(take years: List<FloodYear>, floor: Amount) -> Grid {
-  years.sort_by_int(year => -year.covered_count)
-
-  var row_ends = List<Size>(), cell_count = 0, width = years.size
-  loop {
-    while width > 0 and years[width - 1].covered_count <= row_ends.size { width -= 1 }
-    if width == 0 { break }
-    cell_count += width
-    row_ends.push(cell_count)
-  }
-
-  var cells = List.filled(cell_count, Amount(0))
-  for lane, year in years {
-    var row = 0, row_start = 0
-    for flood in year.floods {
-      if flood.loss <= floor { continue }
-      cells[row_start + lane] = flood.loss
-      row_start = row_ends[row]
-      row += 1
-    }
-  }
-
-  Grid {
-    years: years.map(year => year.year),
-    losses: years.map(year => year.loss),
-    floor,
-    cells,
-    row_ends,
+  if floods.size > max_rows {
+    @tails.push(Tail { lane, losses: floods[max_rows..].map(flood => flood.loss) })
   }
 }
 
-// Returns what the layer pays in each lane's year, in cents.
-pub simd fn Grid.payouts(self, layer: Layer) -> List<Int> {
-  require layer.from >= @floor
-  claim result.size == @years.size
-  claim every cents in result { 0 <= cents <= layer.yearly_cap.units }
+pub fn Grid.clear(edit self) {
+  @losses.clear()
+  @rows.clear()
+  @tails.clear()
+  (@largest_flood, @total) = (0, 0)
+}
 
-  var payouts = List.filled(@years.size, 0), row_start = 0
-  for row_end in @row_ends {
-    row = @cells[row_start..row_end]
-    add_owed(edit payouts[..row.size], row, layer)
-    row_start = row_end
+// Sets `payouts` to what the layer pays in each lane's year.
+pub simd fn Grid.find_payouts(self, layer: Layer, edit payouts: Lanes) {
+  tested claim every cents in payouts { 0 <= cents <= layer.yearly_cap.units }
+
+  simd512.enable()
+  payouts.fill(0)
+
+  // These sums can't wrap, as each is at most its year's loss.
+  for row in @rows {
+    for lane, loss in row { payouts[lane] = payouts[lane] +% layer.owed_for(loss).units }
+  }
+
+  for tail in @tails {
+    var owed = 0
+    for loss in tail.losses { owed = owed +% layer.owed_for(loss).units }
+    payouts[tail.lane] += owed
   }
 
   for edit cents in payouts { cents = layer.paid_of(Amount.units(cents)).units }
-
-  payouts
-}
-
-// Sets `retained` to the cents that are left of each lane's loss, after the `chosen` lists of
-// `payouts`. Those have to come from this grid, and from layers that don't overlap.
-pub simd fn Grid.find_retained(self, edit retained: [Int], payouts: [List<Int>], chosen: [Int]) {
-  require retained.size == @losses.size
-
-  for lane, loss in @losses { retained[lane] = loss.units }
-  for position in chosen { subtract(edit retained, payouts[position]) }
-}
-
-inline fn subtract(edit retained: [Int], paid: [Int]) {
-  require retained.size == paid.size
-
-  // This can't wrap, as a combination never pays more than the loss.
-  for lane, cents in paid { retained[lane] = retained[lane] -% cents }
-}
-
-inline fn add_owed(edit owed: [Int], row: [Amount], layer: Layer) {
-  require owed.size == row.size
-
-  // This can't wrap, as it's at most the year's loss.
-  for lane, loss in row { owed[lane] = owed[lane] +% layer.owed_for(loss).units }
 }

@@ -27,3 +27,8 @@ pub inline fn Layer.paid_of(self, owed: Amount) -> Amount {
 
 // Layers that only touch, with one ending where the other starts, don't overlap.
 pub fn Layer.overlaps(self, other: Layer) -> Bool { @from < other.to and other.from < @to }
+
+// Returns the largest loss for which none of the layers pays anything.
+pub fn floor_of(layers: [Layer]) -> Amount {
+  layers.map(layer => layer.from).min() else money.largest
+}

@@ -1,8 +1,9 @@
 // Lists each year's loss under one combination, from the same vector code that prices it.
+import ./batch { Batch }
 import ./catalog { Catalog, Flood, Year }
 import ./combination { Combination }
 import ./grid { Grid }
-import ./layer { Layer }
+import ./layer { Layer, floor_of }
 import ./money { Amount }
 import ./pricing
 
@@ -38,20 +39,42 @@ fn write_quiet_years<E>(after: Int, through: Int, add: fn([u8]) fails E) {
 fn Entry.row(self) -> Text { "{@year},{@loss},{@recovered},{@retained}\n" }
 
 // Returns them in order of their years.
-fn entries_of(batch: [Flood], layers: [Layer]) -> List<Entry> {
-  floor = grid.floor_of(layers)
-  lanes = Grid(grid.years_of(batch, floor), floor)
-  payouts = layers.map(layer => lanes.payouts(layer))
-  var retained = List.filled(lanes.years.size, 0)
-  lanes.find_retained(edit retained, payouts, List.filled_by(layers.size, i => i))
+fn entries_of(floods: [Flood], layers: [Layer]) -> List<Entry> {
+  batch = Batch.of(floods, floor_of(layers))
+  recovered = recoveries(batch, layers)
+  List.filled_by(batch.years.size, i => Entry {
+    year: batch.years[i],
+    loss: Amount.units(batch.losses[i]),
+    recovered: Amount.units(recovered[i]),
+    retained: Amount.units(batch.losses[i] - recovered[i]),
+  })
+}
 
-  var entries = List.filled_by(lanes.years.size, lane => Entry {
-    year: lanes.years[lane],
-    loss: lanes.losses[lane],
-    recovered: Amount.units(payouts.sum(paid => paid[lane])),
-    retained: Amount.units(retained[lane]),
+// Returns the cents that the layers pay in each of the batch's years.
+fn recoveries(batch: Batch, layers: [Layer]) -> List<Int> {
+  var recovered = List.filled(batch.years.size, 0), lanes = Grid(), positions = List<Int>()
+  batch.each_covered_year((position, floods) => {
+    loss = Amount.units(batch.losses[position])
+    if not lanes.has_room_for(loss) {
+      add_payouts(edit recovered, positions, lanes, layers)
+      lanes.clear()
+      positions.clear()
+    }
+
+    lanes.add_year(loss, floods)
+    positions.push(position)
   })
 
-  entries.sort_by_int(entry => entry.year)
-  entries
+  add_payouts(edit recovered, positions, lanes, layers)
+  recovered
+}
+
+// `positions` says where each lane's year is in `recovered`.
+fn add_payouts(edit recovered: [Int], positions: [Int], lanes: Grid, layers: [Layer]) {
+  var payouts = [0; grid.lane_count]
+  for layer in layers {
+    if layer.from >= lanes.largest_flood { continue }
+    lanes.find_payouts(layer, edit payouts)
+    for lane, position in positions { recovered[position] += payouts[lane] }
+  }
 }

@@ -1,18 +1,21 @@
-// Runs the whole catalog through the layers and combinations, a batch of years at a time, on all
-// cores.
+// Runs years through the layers and combinations, and adds up what happens in them.
 import parallel
+import ./batch { Batch }
 import ./catalog { Catalog, Flood, Year }
 import ./combination { Combination }
-import ./grid { FloodYear, Grid }
-import ./layer { Layer }
+import ./grid { Grid, Lanes, lane_count }
+import ./layer { Layer, floor_of }
 import ./money { Amount }
 import ./tally { Excess }
+import ./tower_tree { Savings, TowerTree }
 
-// A batch's grid, and a hundred layers' payouts for it, fit in a core's own cache.
-pub const floods_per_batch = 2048
+pub const floods_per_batch = 1 << 14
 
-// Each part is a run of batches that one core adds up.
-const part_count = 64
+// Years are grouped by their largest flood, by how many floods they have, and by whether they're
+// over the reserves.
+const size_classes = 64 * 8
+const count_classes = 4
+const group_count = size_classes * count_classes * 2
 
 // `paid` has the years in which the layer pays anything, and the sum of its payouts.
 pub data LayerTotals { paid: Excess = Excess {}, years_exhausted: Int = 0 }
@@ -29,73 +32,122 @@ pub data Totals { uncovered: Risk, layers: List<LayerTotals>, combinations: List
 // Every layer of a combination has to be one of `layers`.
 pub data Question { layers: List<Layer>, combinations: List<Combination>, reserves: Amount }
 
-// The answer doesn't depend on `batch_size`.
-pub fn price(catalog: Catalog, question: Question, batch_size: Size = floods_per_batch) -> Totals {
-  members = member_positions(question)
-  batches = catalog.batches(batch_size)
-  var totals = parallel.fold(
-    batches.size,
-    part_count,
-    Totals {
-      uncovered: Risk {},
-      layers: List.filled(question.layers.size, LayerTotals {}),
-      combinations: List.filled(members.size, Risk {}),
-    },
-    (edit sum, i) => sum.add_batch(batches[i], question, members),
-    (edit sum, take later) => sum.add(later),
-  )
+// A pricer holds years back until it has a grid of similar ones. Such a grid has few gaps, and
+// most of the layers are above its largest flood, so they can be skipped.
+//
+// `grid_of_group` has each group's position in `grids`, once it has one.
+pub type Pricer {
+  tree: TowerTree,
+  reserves: Amount,
+  grid_of_group: List<u16?>,
+  grids: List<Grid>,
+  sums: Sums,
+}
 
-  // Layers pay independently, so these sums need no pass over the years.
-  for i, positions in members {
-    var retained_cents = totals.uncovered.retained_cents
-    for position in positions { retained_cents -= totals.layers[position].paid.cents }
-    totals.combinations[i].retained_cents = retained_cents
-  }
+// `layers` and `payouts` are in the tree's order. `payouts` is only scratch space.
+type Sums { uncovered: Risk, layers: List<LayerTotals>, savings: Savings, payouts: List<Lanes> }
 
+// Each of the parts is priced on one core. The answer doesn't depend on them, or on `batch_size`.
+pub fn price(
+  catalog: Catalog,
+  question: Question,
+  part_count: Size,
+  batch_size: Size = floods_per_batch,
+) -> Totals {
+  require part_count > 0
+
+  (batches, floor) = (catalog.batches(batch_size), floor_of(question.layers))
+  empty = Pricer(question)
+  parts = parallel.filled_by(min(part_count, batches.size), part => {
+    var pricer = copy empty
+    for i in part..batches.size by part_count { pricer.add(Batch.of(batches[i], floor)) }
+    pricer.finish()
+  })
+
+  var totals = empty.finish()
+  for part in parts { totals.add(part) }
   totals
 }
 
-// Returns, for each combination, where its layers are among the question's.
-fn member_positions(question: Question) -> List<List<Int>> {
-  var positions = Map<Layer, Int>()
-  for position, layer in question.layers { positions[layer] = position }
-  question.combinations.map(combination => {
-    combination.layers.map(layer => positions.get(layer) else panic("a layer has no quote"))
+pub fn Pricer.new(question: Question) -> Pricer {
+  tree = TowerTree(question.layers, question.combinations)
+  sums = Sums {
+    uncovered: Risk {},
+    layers: List.filled(question.layers.size, LayerTotals {}),
+    savings: Savings(tree),
+    payouts: [],
+  }
+
+  grid_of_group = List<u16?>.filled(group_count, none)
+  Pricer { tree, reserves: question.reserves, grid_of_group, grids: [], sums }
+}
+
+// The batch has to cover every flood that one of the question's layers pays for.
+pub fn Pricer.add(edit self, batch: Batch) {
+  @sums.uncovered.retained_cents += tally.excess_over(batch.losses, 0).cents
+  @sums.uncovered.over_reserves.add(tally.excess_over(batch.losses, @reserves.units))
+  batch.each_covered_year((position, floods) => {
+    @add_year(Amount.units(batch.losses[position]), floods)
   })
 }
 
-fn Totals.add_batch(edit self, batch: [Flood], question: Question, members: [List<Int>]) {
-  floor = grid.floor_of(question.layers)
+// Returns the totals for all the batches that were added.
+pub fn Pricer.finish(take self) -> Totals {
+  for lanes in @grids { @sums.add_grid(lanes, @tree, @reserves) }
 
-  // A year whose whole loss is within the reserves stays within them under any combination, so only
-  // the other years, which are usually few, are run through the combinations.
-  var safe_years = List<FloodYear>(), risky_years = List<FloodYear>()
-  for year in grid.years_of(batch, floor) {
-    @uncovered.retained_cents += year.loss.units
-    if year.loss > question.reserves {
-      risky_years.push(year)
-    } else if year.covered_count > 0 {
-      safe_years.push(year)
-    }
-  }
+  var layers = List.filled(@tree.layers.size, LayerTotals {})
+  for rank, position in @tree.positions { layers[position] = @sums.layers[rank] }
 
-  (safe, risky) = (Grid(safe_years, floor), Grid(risky_years, floor))
-  risky_payouts = question.layers.map(layer => risky.payouts(layer))
-  for i, layer in question.layers {
-    @layers[i].add_payouts(safe.payouts(layer), layer)
-    @layers[i].add_payouts(risky_payouts[i], layer)
-  }
+  uncovered = @sums.uncovered
+  combinations = @tree.paths.map(path => Risk {
+    // Layers pay independently, so this sum needs no pass over the years.
+    retained_cents: uncovered.retained_cents
+      - path.sum(node => @sums.layers[@tree.rank_at(node)].paid.cents),
+    over_reserves: @sums.savings.left_of(uncovered.over_reserves, path),
+  })
 
-  var retained = List.filled(risky.years.size, 0)
-  risky.find_retained(edit retained, risky_payouts, [])
-  @uncovered.over_reserves.add(tally.excess_over(retained, question.reserves.units))
-  for i, positions in members {
-    risky.find_retained(edit retained, risky_payouts, positions)
-    @combinations[i].over_reserves.add(tally.excess_over(retained, question.reserves.units))
-  }
+  Totals { uncovered, layers, combinations }
 }
 
-fn Totals.add(edit self, other: Totals) {
+inline fn Pricer.add_year(edit self, loss: Amount, floods: [Flood]) {
+  group = group_of(floods, is_over_reserves: loss > @reserves)
+  position = @grid_of_group[group] else {
+    @grid_of_group[group] = u16(@grids.size)
+    @grids.push(Grid())
+    u16(@grids.size - 1)
+  }
+
+  edit lanes = @grids[position]
+  if not lanes.has_room_for(loss) {
+    @sums.add_grid(lanes, @tree, @reserves)
+    lanes.clear()
+  }
+
+  lanes.add_year(loss, floods)
+}
+
+// The groups only affect the speed. There are eight size classes for each power of two.
+inline fn group_of(floods: [Flood], is_over_reserves: Bool) -> Int {
+  var largest = 0
+  for flood in floods { largest = max(largest, flood.loss.units) }
+  dropped_bits = max(largest.bit_width() - 4, 0)
+  size_class = dropped_bits * 8 + (largest >> dropped_bits)
+  count_class = min(floods.size.bit_width(), count_classes) - 1
+  (size_class * count_classes + count_class) * 2 + Int(is_over_reserves)
+}
+
+fn Sums.add_grid(edit self, lanes: Grid, tree: TowerTree, reserves: Amount) {
+  paying_count = tree.layers.partition_point(layer => layer.from < lanes.largest_flood)
+  @payouts.grow_to(paying_count, [0; lane_count])
+  for rank, layer in tree.layers[..paying_count] {
+    lanes.find_payouts(layer, edit @payouts[rank])
+    @layers[rank].add_payouts(@payouts[rank], layer)
+  }
+
+  @savings.add(tree, lanes.losses, reserves, @payouts[..paying_count])
+}
+
+pub fn Totals.add(edit self, other: Totals) {
   @uncovered.add(other.uncovered)
   for i, layer in other.layers { @layers[i].add(layer) }
   for i, risk in other.combinations { @combinations[i].add(risk) }

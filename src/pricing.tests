@@ -19,7 +19,7 @@ fn upper() -> Layer {
 test "five years, worked by hand" {
   layers = [lower(), upper()]
   combinations = [Combination("both", layers), Combination("upper only", [upper()])]
-  totals = price(five_years(), Question { layers, combinations, reserves: 23 })
+  totals = price(five_years(), Question { layers, combinations, reserves: 23 }, 1)
 
   // The lower layer pays 4, 15 and 10. The upper one pays 5 and 10.
   expect totals.layers == [
@@ -41,7 +41,8 @@ test "totals match the plain version, in batches of any size" (size: u8, scale: 
   floods = samples.any_floods(year_count, scale)
   question = samples.any_question(scale)
   reserves = question.reserves.units
-  totals = price(Catalog(year_count, floods), question, sim.one_of([1, 7, 50, floods_per_batch]))
+  batch_size = sim.one_of([1, 7, 50, floods_per_batch])
+  totals = price(Catalog(year_count, floods), question, 1 + Sim.below(3), batch_size)
   expect totals == Totals {
     uncovered: plain.risk(floods, year_count, [], reserves),
     layers: question.layers.map(layer => plain.layer_totals(floods, year_count, layer)),
@@ -49,4 +50,17 @@ test "totals match the plain version, in batches of any size" (size: u8, scale: 
       plain.risk(floods, year_count, combination.layers, reserves)
     }),
   }
+}
+
+test "totals match the plain version when grids fill up" {
+  floods = List.filled_by(3 * lane_count, i => Flood {
+    year: i * 3 / 4 + 1,
+    loss: Amount.units(2400 + i * 7 % 150),
+  })
+
+  layers = [lower(), upper()]
+  question = Question { layers, combinations: [Combination("both", layers)], reserves: 10 }
+  totals = price(Catalog(floods.size, floods), question, 1)
+  expect totals.layers == layers.map(layer => plain.layer_totals(floods, floods.size, layer))
+  expect totals.combinations == [plain.risk(floods, floods.size, layers, 1000)]
 }

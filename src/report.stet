@@ -1,4 +1,5 @@
 // Compares the combinations, and writes the result for a person to read.
+import cores
 import printf
 import unicode { Align }
 import ./catalog { Catalog, Year }
@@ -21,7 +22,7 @@ pub type Report {
 
 pub fn Report.new(catalog: Catalog, question: Question, target: Target) -> Report {
   year_count = catalog.year_count
-  totals = pricing.price(catalog, question)
+  totals = pricing.price(catalog, question, cores.count())
   candidates = List.filled_by(question.combinations.size, i => Candidate {
     premium: question.combinations[i].premium,
     years_within: totals.combinations[i].years_within(year_count),

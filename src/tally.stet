@@ -1,4 +1,5 @@
 // Vector sums and threshold counts over a grid's lanes. Lanes hold cents, and are never negative.
+import cpu/simd512
 
 // A sum over many years may not fit in an Int, and vectors have no wider lanes. So the high and the
 // low 32 bits are summed apart, and with this many lanes neither sum can wrap.
@@ -18,6 +19,7 @@ pub simd fn excess_over(lanes: [Int], threshold: Int) -> Excess {
   claim result.years == lanes.count(cents => cents > threshold)
   claim result.cents == lanes.sum(cents => max(cents - threshold, 0))
 
+  simd512.enable()
   var years = 0, high = 0, low = 0
   for lane, cents in lanes {
     invariant 0 <= high <= lane * low_half and 0 <= low <= lane * low_half
@@ -34,6 +36,7 @@ pub simd fn excess_over(lanes: [Int], threshold: Int) -> Excess {
 pub simd fn count_reaching(lanes: [Int], threshold: Int) -> Int {
   claim result == lanes.count(cents => cents >= threshold)
 
+  simd512.enable()
   var years = 0
   for cents in lanes { years += Int(cents >= threshold) }
   years
