@@ -1,17 +1,14 @@
 // Reads a catalog's CSV file, which has a row for each flood. Columns other than `year` and `loss`,
 // such as an event's id, are ignored.
 import cores
-import csv
 import io
 import ./catalog { Flood, Year }
+import ./flood_rows { Buffer, Header, RowReader, count_of, end_of_last_row, needed_columns }
 import ./flood_scan { Column }
 import ./input { BadInput }
+import ./money { Amount }
 
 const bytes_per_piece = 1 << 18
-const needed_columns: [Str] = ["year", "loss"]
-
-// `text` has the header's row, and any blank lines before it.
-type Header { text: Text, columns: List<Column> }
 
 // What's been read from some of the file's lines.
 type Progress { floods: List<Flood>, line_count: Int }
@@ -33,7 +30,7 @@ pub fn read(
     (edit rest) => next_piece(edit rest, piece_size),
     :in_order,
     Progress { floods: [], line_count: header.text.count("\n") },
-    (take piece) => read_piece(piece, header, year_count),
+    piece => read_piece(piece, header, year_count),
     (edit so_far, take result) => so_far.add(result),
   )
 
@@ -69,14 +66,14 @@ fn read_header(edit file: io.Reader) -> Header {
 }
 
 // Returns about `piece_size` bytes of whole rows, or none at the end of the file.
-fn next_piece(edit file: io.Reader, piece_size: Size) -> List<u8>? {
+fn next_piece(edit file: io.Reader, piece_size: Size) -> Buffer? {
   var wanted = piece_size
   loop {
     available = file.fill(wanted)
     if available == 0 { return none }
     end = if available < wanted { available } else { end_of_last_row(file.buffered()[..wanted]) }
     if end > 0 {
-      piece = copy file.buffered()[..end]
+      piece = Buffer.of(file.buffered()[..end])
       file.skip(end)
       return piece
     }
@@ -85,55 +82,13 @@ fn next_piece(edit file: io.Reader, piece_size: Size) -> List<u8>? {
   }
 }
 
-// Returns 0 if no row ends. A line break after an odd number of quotes is inside a cell.
-fn end_of_last_row(bytes: [u8]) -> Size {
-  var quote_count = count_of(bytes, '"')
-  for at, byte in reverse bytes {
-    if byte == '\n' and quote_count % 2 == 0 { return at + 1 }
-    if byte == '"' { quote_count -= 1 }
+fn read_piece(piece: Buffer, header: Header, year_count: Year) -> PieceResult {
+  var reader = RowReader(header, year_count), floods = List<Flood>()
+  line_count = reader.read(piece, piece.capacity, (years, cents) => {
+    for i, year in years { floods.push(Flood { year, loss: Amount.units(cents[i]) }) }
+  }) catch problem {
+    return :failed(problem)
   }
 
-  0
-}
-
-simd fn count_of(bytes: [u8], wanted: u8) -> Int {
-  var count = 0
-  for byte in bytes { count += Int(byte == wanted) }
-  count
-}
-
-fn read_piece(take piece: List<u8>, header: Header, year_count: Year) -> PieceResult {
-  if flood_scan.scan(edit piece, header.columns, year_count) is some(floods) {
-    return :done(Progress { line_count: floods.size, floods })
-  }
-
-  floods = read_floods("{header.text}{piece.utf8_lossy()}", year_count) catch problem {
-    return :failed(BadInput { ..problem, line: problem.line - header.text.count("\n") })
-  }
-
-  :done(Progress { floods, line_count: count_of(piece, '\n') })
-}
-
-// Reads any valid CSV, on one core.
-pub fn read_floods(text: Str, year_count: Year) -> List<Flood> {
-  var rows = input.open_table(text, needed_columns), floods = List<Flood>()
-  while input.next_row(edit rows) {
-    floods.push(Flood { year: year_in(rows, year_count), loss: input.amount(rows, "loss") })
-  }
-
-  floods
-}
-
-// It's read as a Decimal since R writes the year 100000 as 1e+05.
-type WholeNumber = Decimal(0)
-
-fn year_in(rows: csv.Reader, year_count: Year) -> Year {
-  if WholeNumber.read(input.cell(rows, "year")) is some(year) and 1 <= year.units <= year_count {
-    return year.units
-  }
-
-  fail BadInput {
-    line: rows.line,
-    message: "`year` must be a whole number from 1 to {year_count}, which is --years",
-  }
+  :done(Progress { floods, line_count })
 }

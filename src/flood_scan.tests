@@ -1,5 +1,5 @@
 import sim
-import ./catalog_file
+import ./flood_rows
 
 fn scanned(rows: [u8], columns: [Column] = [:year, :loss]) -> List<Flood>? {
   var buffer = copy rows
@@ -56,7 +56,7 @@ test "whatever it reads, the CSV library reads the same" (damage: u8, has_note: 
   columns: List<Column> = if has_note { [:ignored, :year, :loss] } else { [:year, :loss] }
   if scanned(rows, columns) is some(floods) {
     header = if has_note { "note,year,loss\n" } else { "year,loss\n" }
-    expect floods == catalog_file.read_floods("{header}{rows.utf8_lossy()}", 99)
+    expect floods == flood_rows.read_floods("{header}{rows.utf8_lossy()}", 99)
     expect floods.size == rows.count(byte => byte == '\n')
   }
 }
