@@ -1,27 +1,18 @@
 // A run of whole years, in the form that the layers need.
-import ./catalog { Flood, Year }
-import ./money { Amount }
+import ./catalog { Flood, Year, YearTooLarge }
 
 // `years` is in order, and may leave out years with no floods. `losses` has each one's whole loss,
-// in cents. `covered` has just the floods that are large enough for some layer to pay, in order of
-// their years. Most floods are smaller.
+// in cents. `covered` has every flood that's large enough for some layer to pay, in order of
+// their years. Most floods are smaller, and needn't be there.
 pub data Batch { years: List<Year> = [], losses: List<Int> = [], covered: List<Flood> = [] }
 
-// The floods have to be in order of their years, and each year's have to add up to an Amount. Those
-// above `floor` are covered.
-pub fn Batch.of(floods: [Flood], floor: Amount) -> Batch {
-  var batch = Batch {}
-  for flood in floods {
-    if batch.years.last() != flood.year {
-      batch.years.push(flood.year)
-      batch.losses.push(0)
-    }
-
-    batch.losses[batch.losses.size - 1] += flood.loss.units
-    if flood.loss > floor { batch.covered.push(flood) }
-  }
-
-  batch
+// Adds a flood to one of `years`. Floods have to come in order of their years, and `position` is
+// where the last one's was, or 0.
+pub inline fn Batch.add_flood(edit self, edit position: Int, flood: Flood, is_covered: Bool) {
+  position = @position_of(flood.year, position)
+  @losses[position] = @losses[position].checked_add(flood.loss.units)
+    else fail YearTooLarge { year: flood.year }
+  if is_covered { @covered.push(flood) }
 }
 
 // Calls `visit` for each year that has covered floods, with its position in `years`.

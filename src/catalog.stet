@@ -1,50 +1,48 @@
-// The simulated floods. Only years that have floods take any space.
-import parallel
+// The simulated floods, as each year's whole loss and the floods that a layer could pay for.
+import ./batch { Batch }
 import ./money { Amount }
+import ./span { Span }
 
 pub type Year = Int where it >= 1
 pub data Flood { year: Year, loss: Amount }
 
-// The simulation ran from year 1 to `year_count`. The floods are in order of their years, and each
-// year's losses add up to an Amount, so no sum within a year can overflow.
-pub type Catalog { pub readonly year_count: Year, pub readonly floods: List<Flood> }
-
 pub data YearTooLarge { year: Year }
 
-// The floods may come in any order, but none may be after `year_count`.
-pub fn Catalog.new(year_count: Year, take floods: List<Flood>) -> Catalog {
-  if not is_in_order(floods) { parallel.sort_by_int(edit floods, flood => flood.year) }
-  if floods.last() is some(last) and last.year > year_count { panic("a flood is out of range") }
-
-  catalog = Catalog { year_count, floods }
-  _ = parallel.map(catalog.batches(1 << 16), check_year_totals)
-  catalog
+// The simulation ran from year 1 to `year_count`. Floods above `floor` are covered, and the others
+// only count in their years' losses. Each year's losses add up to an Amount.
+pub type Catalog {
+  pub readonly year_count: Year,
+  pub readonly flood_count: Size,
+  pub readonly floor: Amount,
+  spans: List<Span>,
 }
 
-// Cuts the floods into runs of whole years. Each but the last has at least `min_floods`.
-pub fn Catalog.batches(self, min_floods: Size) -> List<[Flood]> {
-  require min_floods > 0
+// Some of a span's years.
+pub type Range { span: Size, start: Int, end: Int }
 
-  var batches = List<[Flood]>(), start = 0
-  while start < @floods.size {
-    var end = min(start + min_floods, @floods.size)
-    while end < @floods.size and @floods[end].year == @floods[end - 1].year { end += 1 }
-    batches.push(@floods[start..end])
-    start = end
+// The spans have to be in order, and to have been given `flood_count` floods.
+pub fn Catalog.new(
+  year_count: Year,
+  flood_count: Size,
+  floor: Amount,
+  take spans: List<Span>,
+) -> Catalog {
+  spans.parallel_each((_, edit span) => span.finish())
+  Catalog { year_count, flood_count, floor, spans }
+}
+
+// Cuts all the years into ranges, in order. Each has about `size` years with floods, or fewer.
+pub fn Catalog.ranges(self, size: Size) -> List<Range> {
+  require size > 0
+
+  var ranges = List<Range>()
+  for i, span in @spans {
+    for (start, end) in span.batch_ranges(size) { ranges.push(Range { span: i, start, end }) }
   }
 
-  batches
+  ranges
 }
 
-fn is_in_order(floods: [Flood]) -> Bool {
-  every i in 1..floods.size { floods[i - 1].year <= floods[i].year }
-}
-
-fn check_year_totals(floods: [Flood]) {
-  var year = 0, total: Amount = 0
-  for flood in floods {
-    earlier: Amount = if flood.year == year { total } else { 0 }
-    total = earlier.checked_add(flood.loss) else fail YearTooLarge { year: flood.year }
-    year = flood.year
-  }
+pub fn Catalog.batch(self, range: Range) -> Batch {
+  @spans[range.span].batch(range.start, range.end) catch _ { panic("Catalog.new checks the years") }
 }

@@ -2,7 +2,8 @@
 // such as an event's id, are ignored.
 import cores
 import io
-import ./catalog { Flood, Year }
+import ./catalog { Catalog, Year }
+import ./collector { Collector, Spans }
 import ./flood_rows { Buffer, Header, RowReader, count_of, end_of_last_row, needed_columns }
 import ./flood_scan { Column }
 import ./input { BadInput }
@@ -10,38 +11,45 @@ import ./money { Amount }
 
 const bytes_per_piece = 1 << 18
 
-// What's been read from some of the file's lines.
-type Progress { floods: List<Flood>, line_count: Int }
+// What's been read from the start of the file.
+type Progress { floods: Collector, line_count: Int }
 
 // A failure's line is counted from the start of the piece, as the earlier ones may not be read yet.
-type PieceResult = done(Progress) | failed(BadInput)
+type PieceResult = done(years: List<Int>, cents: List<Int>, line_count: Int) | failed(BadInput)
 
-// Reads pieces of the file on all cores. The answer doesn't depend on `piece_size`.
+// Reads pieces of the file on all cores. Floods above `floor` are covered. The answer doesn't
+// depend on `piece_size`.
 pub fn read(
   take file: io.Reader,
   year_count: Year,
+  floor: Amount,
   piece_size: Size = bytes_per_piece,
-) -> List<Flood> {
+) -> Catalog {
   require piece_size > 0
 
   header = read_header(edit file)
-  (progress, _) = cores.fold_stream(
-    file,
-    (edit rest) => next_piece(edit rest, piece_size),
-    :in_order,
-    Progress { floods: [], line_count: header.text.count("\n") },
-    piece => read_piece(piece, header, year_count),
-    (edit so_far, take result) => so_far.add(result),
-  )
+  var spans = collector.empty_spans(year_count)
+  flood_count = with Spans = edit spans {
+    (progress, _) = cores.fold_stream(
+      file,
+      (edit rest) => next_piece(edit rest, piece_size),
+      :in_order,
+      Progress { floods: Collector(year_count, floor), line_count: header.text.count("\n") },
+      piece => read_piece(piece, header, year_count),
+      (edit so_far, take result) => so_far.add(result),
+    )
 
-  progress.floods
+    progress.floods.finish()
+  }
+
+  collector.into_catalog(spans, year_count, flood_count, floor)
 }
 
 fn Progress.add(edit self, result: PieceResult) {
   match result {
-    :done(piece) => {
-      @floods.extend(piece.floods)
-      @line_count += piece.line_count
+    :done(years, cents, line_count) => {
+      @floods.add(years, cents)
+      @line_count += line_count
     }
     :failed(problem) => fail BadInput { ..problem, line: @line_count + problem.line }
   }
@@ -83,12 +91,13 @@ fn next_piece(edit file: io.Reader, piece_size: Size) -> Buffer? {
 }
 
 fn read_piece(piece: Buffer, header: Header, year_count: Year) -> PieceResult {
-  var reader = RowReader(header, year_count), floods = List<Flood>()
-  line_count = reader.read(piece, piece.capacity, (years, cents) => {
-    for i, year in years { floods.push(Flood { year, loss: Amount.units(cents[i]) }) }
+  var reader = RowReader(header, year_count), years = List<Int>(), cents = List<Int>()
+  line_count = reader.read(piece, piece.capacity, (more_years, more_cents) => {
+    years.extend(more_years)
+    cents.extend(more_cents)
   }) catch problem {
     return :failed(problem)
   }
 
-  :done(Progress { floods, line_count })
+  :done(years, cents, line_count)
 }

@@ -1,18 +1,19 @@
 import sim
 import system { FakeStdin }
+import ./samples
 
 // Both of these describe the floods, or the problem.
 fn read_whole(text: Str) -> Text {
   floods = flood_rows.read_floods(text, 9) catch e { return "{e.line}: {e.message}" }
-  "{floods}"
+  "{samples.plain_contents(floods, 0)}"
 }
 
 fn read_in_pieces(text: Str, piece_size: Size) -> Text {
-  floods = with Stdin = FakeStdin.new(text) {
-    read(io.stdin(), 9, piece_size) catch BadInput(e) { return "{e.line}: {e.message}" }
+  catalog = with Stdin = FakeStdin.new(text) {
+    read(io.stdin(), 9, 0, piece_size) catch BadInput(e) { return "{e.line}: {e.message}" }
   }
 
-  "{floods}"
+  "{samples.contents_of(catalog)}"
 }
 
 test "pieces of any size give the whole file's floods, or its first problem" (size: u8) {

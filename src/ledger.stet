@@ -15,12 +15,14 @@ pub fn write<E>(
   catalog: Catalog,
   combination: Combination,
   add: fn([u8]) fails E,
-  batch_size: Size = pricing.floods_per_batch,
+  batch_size: Size = pricing.years_per_batch,
 ) {
+  require catalog.floor <= floor_of(combination.layers)
+
   add("year,loss,recovered,retained\n")
   var last_year = 0
-  for batch in catalog.batches(batch_size) {
-    for entry in entries_of(batch, combination.layers) {
+  for range in catalog.ranges(batch_size) {
+    for entry in entries_of(catalog.batch(range), combination.layers) {
       write_quiet_years(last_year, entry.year - 1, add)
       add(entry.row())
       last_year = entry.year
@@ -39,8 +41,7 @@ fn write_quiet_years<E>(after: Int, through: Int, add: fn([u8]) fails E) {
 fn Entry.row(self) -> Text { "{@year},{@loss},{@recovered},{@retained}\n" }
 
 // Returns them in order of their years.
-fn entries_of(floods: [Flood], layers: [Layer]) -> List<Entry> {
-  batch = Batch.of(floods, floor_of(layers))
+fn entries_of(batch: Batch, layers: [Layer]) -> List<Entry> {
   recovered = recoveries(batch, layers)
   List.filled_by(batch.years.size, i => Entry {
     year: batch.years[i],

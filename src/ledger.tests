@@ -18,7 +18,8 @@ test "every year's amounts match the plain version, and add up" (size: u8, scale
   }
 
   var written = List<u8>()
-  batch_size = sim.one_of([1, 7, 50, pricing.floods_per_batch])
-  write(Catalog(year_count, floods), combination, bytes => written.extend(bytes), batch_size)
+  batch_size = sim.one_of([1, 7, 50, pricing.years_per_batch])
+  catalog = samples.catalog_of(year_count, floods, floor_of(combination.layers))
+  write(catalog, combination, bytes => written.extend(bytes), batch_size)
   expect written.utf8_lossy() == expected
 }

@@ -6,11 +6,12 @@
 import cli
 import io
 import system
-import ./catalog { Catalog, Year }
+import ./catalog { Catalog, Year, YearTooLarge }
 import ./catalog_file
 import ./choice { Target }
 import ./combination { Combination }
 import ./input { BadInput }
+import ./layer { Layer, floor_of }
 import ./ledger
 import ./money { Amount }
 import ./pricing { Question }
@@ -61,7 +62,7 @@ fn run(options: Options) -> u8 {
   }
 
   question = Question { layers, combinations, reserves: options.reserves }
-  report = Report(read_catalog(options.catalog, options.years), question, options.target_percent)
+  report = Report(read_catalog(options, layers), question, options.target_percent)
   io.with_stdout(add => add(report.text())) catch e { fail Failure.output_lost("{e}") }
   if report.recommended is none { 1 } else { 0 }
 }
@@ -69,22 +70,23 @@ fn run(options: Options) -> u8 {
 fn print_ledger(options: Options, combinations: [Combination], name: Str) {
   chosen = combinations.first_where(combination => combination.name == name)
     else fail Failure.bad_input("--ledger: no combination is named `{name}`")
-  catalog = read_catalog(options.catalog, options.years)
+  catalog = read_catalog(options, chosen.layers)
   io.with_stdout(add => ledger.write(catalog, chosen, add)) catch e {
     fail Failure.output_lost("{e}")
   }
 }
 
-fn read_catalog(file: cli.File, year_count: Year) -> Catalog {
-  floods = catalog_file.read(io.reader(file.path()), year_count) catch e {
+// The catalog only has what those layers need.
+fn read_catalog(options: Options, layers: [Layer]) -> Catalog {
+  file = options.catalog
+  catalog_file.read(io.reader(file.path()), options.years, floor_of(layers)) catch e {
     fail match e {
       BadInput(problem) => bad_line(file, problem)
       io.Error(error) => Failure.bad_input("{error.unquoted()}")
+      YearTooLarge(too_large) => {
+        Failure.bad_input("{file.text()}: year {too_large.year} loses more than {money.largest}")
+      }
     }
-  }
-
-  Catalog(year_count, floods) catch e {
-    fail Failure.bad_input("{file.text()}: year {e.year} loses more than {money.largest}")
   }
 }
 

@@ -9,7 +9,7 @@ import ./money { Amount }
 import ./tally { Excess }
 import ./tower_tree { Savings, TowerTree }
 
-pub const floods_per_batch = 1 << 14
+pub const years_per_batch = 1 << 13
 
 // Years are grouped by their largest flood, by how many floods they have, and by whether they're
 // over the reserves.
@@ -52,15 +52,15 @@ pub fn price(
   catalog: Catalog,
   question: Question,
   part_count: Size,
-  batch_size: Size = floods_per_batch,
+  batch_size: Size = years_per_batch,
 ) -> Totals {
-  require part_count > 0
+  require part_count > 0, catalog.floor <= floor_of(question.layers)
 
-  (batches, floor) = (catalog.batches(batch_size), floor_of(question.layers))
+  ranges = catalog.ranges(batch_size)
   empty = Pricer(question)
-  parts = parallel.filled_by(min(part_count, batches.size), part => {
+  parts = parallel.filled_by(min(part_count, ranges.size), part => {
     var pricer = copy empty
-    for i in part..batches.size by part_count { pricer.add(Batch.of(batches[i], floor)) }
+    for i in part..ranges.size by part_count { pricer.add(catalog.batch(ranges[i])) }
     pricer.finish()
   })
 

@@ -1,11 +1,11 @@
 import sim
 import ./plain
-import ./samples { Scale }
+import ./samples { Scale, catalog_of }
 
 // Year 1 is below both layers, and year 4 has no floods.
 fn five_years() -> Catalog {
   rows: List<(Year, Amount)> = [(1, 10), (2, 14), (3, 25), (3, 18), (5, 40), (5, 3)]
-  Catalog(5, rows.map(((year, loss)) => Flood { year, loss }))
+  catalog_of(5, rows.map(((year, loss)) => Flood { year, loss }), 10)
 }
 
 fn lower() -> Layer {
@@ -41,8 +41,13 @@ test "totals match the plain version, in batches of any size" (size: u8, scale: 
   floods = samples.any_floods(year_count, scale)
   question = samples.any_question(scale)
   reserves = question.reserves.units
-  batch_size = sim.one_of([1, 7, 50, floods_per_batch])
-  totals = price(Catalog(year_count, floods), question, 1 + Sim.below(3), batch_size)
+  batch_size = sim.one_of([1, 7, 50, years_per_batch])
+  totals = price(
+    catalog_of(year_count, floods, floor_of(question.layers)),
+    question,
+    1 + Sim.below(3),
+    batch_size,
+  )
   expect totals == Totals {
     uncovered: plain.risk(floods, year_count, [], reserves),
     layers: question.layers.map(layer => plain.layer_totals(floods, year_count, layer)),
@@ -60,7 +65,7 @@ test "totals match the plain version when grids fill up" {
 
   layers = [lower(), upper()]
   question = Question { layers, combinations: [Combination("both", layers)], reserves: 10 }
-  totals = price(Catalog(floods.size, floods), question, 1)
+  totals = price(catalog_of(floods.size, floods), question, 1)
   expect totals.layers == layers.map(layer => plain.layer_totals(floods, floods.size, layer))
   expect totals.combinations == [plain.risk(floods, floods.size, layers, 1000)]
 }

@@ -29,7 +29,7 @@ pub fn Report.new(catalog: Catalog, question: Question, target: Target) -> Repor
   })
 
   recommended = choice.recommend(candidates, target, year_count)
-  Report { question, target, year_count, flood_count: catalog.floods.size, totals, recommended }
+  Report { question, target, year_count, flood_count: catalog.flood_count, totals, recommended }
 }
 
 pub fn Report.text(self) -> Text {

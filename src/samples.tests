@@ -1,7 +1,8 @@
 // Generated catalogs and quotes. Amounts come from a few multiples of a unit, so that losses often
 // land exactly on a layer's ends, on its cap or on the reserves.
 import sim
-import ./catalog { Flood }
+import ./catalog { Catalog, Flood }
+import ./collector { Collector, Spans }
 import ./combination { Combination }
 import ./layer { Layer }
 import ./money { Amount }
@@ -60,5 +61,52 @@ pub fn any_question(scale: Scale) -> Question {
     layers,
     combinations: List.filled_by(1 + Sim.below(4), i => any_combination("C{i}", layers)),
     reserves: any_amount(scale) * sim.one_of([1, 3]),
+  }
+}
+
+pub fn catalog_of(year_count: Int, floods: [Flood], floor: Amount = 0) -> Catalog {
+  var spans = collector.empty_spans(year_count)
+  flood_count = with Spans = edit spans {
+    var gathered = Collector(year_count, floor)
+    gathered.add(floods.map(flood => Int(flood.year)), floods.map(flood => flood.loss.units))
+    gathered.finish()
+  }
+
+  collector.into_catalog(spans, year_count, flood_count, floor)
+}
+
+// All that a catalog has to keep: each year's loss unless it's 0, and the floods above its floor.
+// Both lists have years and cents, in order.
+pub data Contents { flood_count: Int, losses: List<(Int, Int)>, covered: List<(Int, Int)> }
+
+pub fn contents_of(catalog: Catalog, batch_size: Size = 1000) -> Contents {
+  var contents = Contents { flood_count: catalog.flood_count, losses: [], covered: [] }
+  for range in catalog.ranges(batch_size) {
+    batch = catalog.batch(range)
+    for i, year in batch.years {
+      if batch.losses[i] > 0 { contents.losses.push((year, batch.losses[i])) }
+    }
+
+    batch.each_covered_year((position, floods) => {
+      for loss in floods.map(flood => flood.loss).sorted() {
+        if loss > catalog.floor { contents.covered.push((batch.years[position], loss.units)) }
+      }
+    })
+  }
+
+  contents
+}
+
+pub fn plain_contents(floods: [Flood], floor: Amount) -> Contents {
+  var losses = Map<Int, Int>(), covered = List<(Int, Int)>()
+  for flood in floods {
+    if flood.loss > 0 { losses.get_or_insert(flood.year, 0) += flood.loss.units }
+    if flood.loss > floor { covered.push((flood.year, flood.loss.units)) }
+  }
+
+  Contents {
+    flood_count: floods.size,
+    losses: losses.map((year, cents) => (year, cents)).sorted(),
+    covered: covered.sorted(),
   }
 }

@@ -1,0 +1,24 @@
+import cores
+import ./samples
+
+test "cores that add to the same years at once lose nothing" {
+  floods_per_core = 2 * entries_per_delivery + 100
+  years = List.filled_by(floods_per_core, i => i % 2 * 16 + 1)
+  cents = List.filled_by(floods_per_core, i => if i < 2 { 500 } else { 1 })
+  simulate(() => {
+    var spans = empty_spans(20)
+    counts = with Spans = edit spans {
+      cores.map([1, 2, 3], _ => {
+        var collector = Collector(20, 1)
+        collector.add(years, cents)
+        collector.finish()
+      })
+    }
+
+    contents = samples.contents_of(into_catalog(spans, 20, counts.sum(), 1))
+    loss = 3 * (floods_per_core / 2 + 499)
+    expect contents.flood_count == 3 * floods_per_core
+    expect contents.losses == [(1, loss), (17, loss)]
+    expect contents.covered == [(1, 500), (1, 500), (1, 500), (17, 500), (17, 500), (17, 500)]
+  })
+}
