@@ -8,6 +8,7 @@ import ./flood_rows { Buffer, Header, RowReader, count_of, end_of_last_row, need
 import ./flood_scan { Column }
 import ./input { BadInput }
 import ./money { Amount }
+import ./segments { Irregular, SegmentedFile, Tickets }
 
 const bytes_per_piece = 1 << 18
 
@@ -17,17 +18,52 @@ type Progress { floods: Collector, line_count: Int }
 // A failure's line is counted from the start of the piece, as the earlier ones may not be read yet.
 type PieceResult = done(years: List<Int>, cents: List<Int>, line_count: Int) | failed(BadInput)
 
-// Reads pieces of the file on all cores. Floods above `floor` are covered. The answer doesn't
-// depend on `piece_size`.
+// Floods above `floor` are covered. The answer doesn't depend on `segment_size`.
 pub fn read(
-  take file: io.Reader,
+  file: io.File,
   year_count: Year,
   floor: Amount,
-  piece_size: Size = bytes_per_piece,
+  segment_size: Size = segments.bytes_per_segment,
+) -> Catalog {
+  require segment_size > 0
+
+  var stream = file.reader()
+  header = read_header(edit stream)
+  if stream.size() is some(end) and stream.position() < end {
+    source = SegmentedFile { file, header, year_count, start: stream.position(), end, segment_size }
+    if read_segments(source, floor) is some(whole) { return whole }
+  }
+
+  read_stream(stream, header, year_count, floor, min(segment_size, bytes_per_piece))
+}
+
+// Returns none if the file has to be read as a stream.
+fn read_segments(source: SegmentedFile, floor: Amount) -> Catalog? {
+  var spans = collector.empty_spans(source.year_count)
+  flood_counts = with Spans = edit spans, Tickets = source.tickets() {
+    source.on_each_core((edit reader) => {
+      var floods = Collector(source.year_count, floor)
+      while reader.read_next((years, cents) => floods.add(years, cents)) is not none {}
+      floods.finish()
+    })
+  } catch Irregular(_) {
+    return none
+  }
+
+  collector.into_catalog(spans, source.year_count, flood_counts.sum(), floor)
+}
+
+// Reads what follows the header, from a file or a pipe. One core at a time finds where a piece's
+// rows end, so this handles any CSV, and finds the first line that's wrong.
+fn read_stream(
+  take file: io.Reader,
+  header: Header,
+  year_count: Year,
+  floor: Amount,
+  piece_size: Size,
 ) -> Catalog {
   require piece_size > 0
 
-  header = read_header(edit file)
   var spans = collector.empty_spans(year_count)
   flood_count = with Spans = edit spans {
     (progress, _) = cores.fold_stream(

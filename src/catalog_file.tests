@@ -1,6 +1,14 @@
 import sim
-import system { FakeStdin }
+import system { FakeDisk, FakeStdin }
+import ./catalog { YearTooLarge }
 import ./samples
+
+with Fs, Disk, FileInfo, FileControl = FakeDisk.new()
+
+fn file_of(text: Str) -> io.File {
+  io.save("floods", text)
+  io.open("floods")
+}
 
 // Both of these describe the floods, or the problem.
 fn read_whole(text: Str) -> Text {
@@ -9,9 +17,18 @@ fn read_whole(text: Str) -> Text {
 }
 
 fn read_in_pieces(text: Str, piece_size: Size) -> Text {
-  catalog = with Stdin = FakeStdin.new(text) {
-    read(io.stdin(), 9, 0, piece_size) catch BadInput(e) { return "{e.line}: {e.message}" }
-  }
+  described = describe(() => read(file_of(text), 9, 0, piece_size))
+  expect described == describe(() => with Stdin = FakeStdin.new(text) {
+    var stream = io.stdin()
+    header = read_header(edit stream)
+    read_stream(stream, header, 9, 0, piece_size)
+  })
+
+  described
+}
+
+fn describe(read_it: fn() -> Catalog fails BadInput | YearTooLarge | io.Error) -> Text {
+  catalog = read_it() catch BadInput(e) { return "{e.line}: {e.message}" }
 
   "{samples.contents_of(catalog)}"
 }
@@ -36,4 +53,15 @@ test "a file that ends early is read in pieces as it is whole" {
   text =
     each("", "\n", "year", "year,loss", "\"year,loss\n1,5\n", " \nyear,loss\n", "year,loss\n1,")
   expect read_in_pieces(text, 4) == read_whole(text)
+}
+
+test "plain rows are read in segments, wherever those are cut" {
+  rows = List.filled_by(30, i => "{i * 7 % 9 + 1},{i},{i * i}.25").join("\n") + each("", "\n")
+  file = file_of("year,id,loss\n{rows}")
+  header = Header { text: "year,id,loss\n", columns: [:year, :ignored, :loss] }
+  (start, end) = (header.text.size, file.size())
+  segment_size = each(1, 2, 11, 12, 150, rows.size - 1, rows.size)
+  source = SegmentedFile { file, header, year_count: 9, start, end, segment_size }
+  catalog = read_segments(source, 0) else panic("it gave up")
+  expect "{samples.contents_of(catalog)}" == read_whole(header.text + rows)
 }

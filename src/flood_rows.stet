@@ -35,7 +35,12 @@ pub fn RowReader.new(header: Header, year_count: Year) -> RowReader {
 // Reads the buffer's first `size` bytes, which have to be whole rows, and returns the number of
 // lines. It passes `add` the years and the cents of some floods at a time, in the file's order. A
 // failure's line is counted from the start of the buffer.
-pub fn RowReader.read(edit self, buffer: Buffer, size: Size, add: fn([Int], [Int])) -> Int {
+pub fn RowReader.read<E>(
+  edit self,
+  buffer: Buffer,
+  size: Size,
+  add: fn([Int], [Int]) fails E,
+) -> Int {
   var start = 0, line_count = 0
   while start < size {
     rest = buffer.rows()[start..size]

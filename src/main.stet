@@ -79,7 +79,7 @@ fn print_ledger(options: Options, combinations: [Combination], name: Str) {
 // The catalog only has what those layers need.
 fn read_catalog(options: Options, layers: [Layer]) -> Catalog {
   file = options.catalog
-  catalog_file.read(io.reader(file.path()), options.years, floor_of(layers)) catch e {
+  catalog_file.read(io.open(file.path()), options.years, floor_of(layers)) catch e {
     fail match e {
       BadInput(problem) => bad_line(file, problem)
       io.Error(error) => Failure.bad_input("{error.unquoted()}")
