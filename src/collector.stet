@@ -8,9 +8,12 @@ import ./money { Amount }
 import ./span { Packing, Span }
 
 // There are enough spans that two cores seldom want the same one.
-const span_bits = 6
+const span_bits = 5
 const max_spans = 1 << span_bits
 const min_slot_bits = 4
+
+// A span's small floods go in the outbox with its number, and its covered ones `max_spans` later.
+const max_outboxes = 2 * max_spans
 
 // A collector gathers this many entries for a span before it takes the span's lock. It looks for
 // full outboxes after each run of floods.
@@ -22,31 +25,32 @@ const outbox_size = entries_per_delivery + floods_per_run + 8
 
 // The first Int of each operation picks the span.
 pub port Spans {
-  add(span: Int, entries: [u64])
+  add_small(span: Int, entries: [u64])
+  add_covered(span: Int, entries: [u64])
   add_unpacked(span: Int, flood: Flood)
 }
 
 pub locked type LockedSpan { span: Span }
 
 pub LockedSpan is Spans {
-  fn add(edit self, _span: Int, entries: [u64]) { @span.add(entries) }
+  fn add_small(edit self, _span: Int, entries: [u64]) { @span.add_small(entries) }
+
+  fn add_covered(edit self, _span: Int, entries: [u64]) { @span.add_covered(entries) }
 
   fn add_unpacked(edit self, _span: Int, flood: Flood) { @span.add_unpacked(flood) }
 }
 
-type SpanNumber = u8 where it < max_spans
-
-// Sorts one core's floods by their spans. Each span has its part of `outboxes`, which is filled up
-// to its item of `outbox_ends`. `entries` and `spans` are only scratch space.
+// Sorts one core's floods into outboxes. Each has its part of `outboxes`, which is filled from its
+// start up to its end. `entries` and `addresses` are only scratch space.
 pub type Collector {
   packing: Packing,
   floor: Amount,
-  span_count: Int where 1 <= it <= max_spans,
   flood_count: Size = 0,
   outboxes: List<u64>,
-  outbox_ends: [u32; max_spans] = [0; max_spans],
+  outbox_starts: [u32; max_outboxes] = [0; max_outboxes],
+  outbox_ends: [u32; max_outboxes] = [0; max_outboxes],
   entries: [u64; floods_per_run] = [0; floods_per_run],
-  spans: [SpanNumber; floods_per_run] = [0; floods_per_run],
+  addresses: [Int; floods_per_run] = [0; floods_per_run],
 }
 
 pub fn empty_spans(year_count: Year) -> List<LockedSpan> {
@@ -73,10 +77,14 @@ pub fn into_catalog(
 pub fn Collector.new(year_count: Year, floor: Amount) -> Collector {
   packing = packing_for(year_count)
   span_count = packing.span_of(year_count) + 1
-  outboxes = List.filled(span_count * outbox_size, u64(0))
-  var collector = Collector { packing, floor, span_count, outboxes }
-  for span in 0..span_count { collector.outbox_ends[span] = u32(span * outbox_size) }
-  collector
+  var starts = [u32(0); max_outboxes]
+  for span in 0..span_count {
+    starts[span] = u32(span * outbox_size)
+    starts[max_spans + span] = u32((span_count + span) * outbox_size)
+  }
+
+  outboxes = List.filled(2 * span_count * outbox_size, u64(0))
+  Collector { packing, floor, outboxes, outbox_starts: starts, outbox_ends: starts }
 }
 
 // Takes each flood's year and its cents.
@@ -112,17 +120,20 @@ simd fn Collector.try_post(edit self, years: [Int], cents: [Int]) -> Bool {
   (packing, floor) = (@packing, @floor.units)
   var all_bits = 0
   for i, year in years {
+    is_covered = cents[i] > floor
     all_bits |= cents[i]
-    @entries[i] = packing.entry(year, cents[i], is_covered: cents[i] > floor)
-    @spans[i] = SpanNumber(packing.span_of(year) & (max_spans - 1))
+    @entries[i] = packing.entry(year, cents[i], is_covered)
+    @addresses[i] = packing.span_of(year) | if is_covered { max_spans } else { 0 }
   }
 
   if u64(all_bits) > packing.most_cents() { return false }
   edit outboxes = @outboxes[..]
   for i in 0..years.size {
-    end = @outbox_ends[@spans[i]]
+    outbox = @addresses[i]
+    end = @outbox_ends[outbox]
+    @outbox_ends[outbox] = end + 1
     outboxes[end] = @entries[i]
-    @outbox_ends[@spans[i]] = end + 1
+    outboxes.prefetch(end + 16)
   }
 
   true
@@ -135,10 +146,15 @@ fn Collector.post_one(edit self, year: Int, cents: Int) {
 
 // Empties each outbox that has at least `min_entries`.
 fn Collector.deliver(edit self, min_entries: Int) {
-  for span in 0..@span_count {
-    (start, end) = (span * outbox_size, Int(@outbox_ends[span]))
-    if end - start < min_entries { continue }
-    Spans.add(span, @outboxes[start..end])
-    @outbox_ends[span] = u32(start)
+  for outbox in 0..max_outboxes {
+    entries = @outboxes[@outbox_starts[outbox]..@outbox_ends[outbox]]
+    if entries.size < min_entries { continue }
+    if outbox < max_spans {
+      Spans.add_small(outbox, entries)
+    } else {
+      Spans.add_covered(outbox - max_spans, entries)
+    }
+
+    @outbox_ends[outbox] = @outbox_starts[outbox]
   }
 }

@@ -4,6 +4,7 @@
 // Exits with 0 if it recommends a combination or prints a ledger, 1 if no combination meets the
 // target, 2 for bad arguments or input, and 3 if output was lost.
 import cli
+import cores
 import io
 import system
 import ./catalog { Catalog, Year, YearTooLarge }
@@ -44,6 +45,7 @@ Options is cli.Cli {
 type Failure = bad_input(Text) | output_lost(Text)
 
 fn main() -> u8 {
+  cores.use_huge_pages()
   options = cli.read<Options>("flood-cover") catch e { return cli.report(e) }
   run(options) catch failure {
     match failure {

@@ -2,7 +2,6 @@
 //
 // Only the floods that a layer could pay for are kept. The rest are added to a sum for their year,
 // once there are enough of them to be worth a table. So years with no floods may take no space.
-import hint
 import ./batch { Batch }
 import ./catalog { Flood, Year, YearTooLarge }
 import ./money { Amount }
@@ -10,9 +9,6 @@ import ./year_sums { YearSums }
 
 // A table is made when there's one entry for this many years.
 const years_per_entry = 4
-
-// How far ahead the table's place for an entry is fetched into the cache.
-const prefetch_distance = 32
 
 // An entry packs an amount and its year into a word. From the top, it has the year's slot in its
 // span, a bit that's set for a covered flood, and the cents. Without that bit, it may be the sum of
@@ -29,11 +25,11 @@ pub inline fn Packing.entry(self, year: Int, cents: Int, is_covered: Bool) -> u6
   (u64.wrap(year -% 1) <<% (64 - @slot_bits)) | flag | u64.wrap(cents)
 }
 
-inline fn Packing.slot(self, entry: u64) -> Int { Int(entry >> (64 - @slot_bits)) }
+pub inline fn Packing.slot(self, entry: u64) -> Int { Int(entry >> (64 - @slot_bits)) }
 
 inline fn Packing.is_covered(self, entry: u64) -> Bool { entry & (@most_cents() + 1) != 0 }
 
-inline fn Packing.cents(self, entry: u64) -> u64 { entry & @most_cents() }
+pub inline fn Packing.cents(self, entry: u64) -> u64 { entry & @most_cents() }
 
 // A year's loss is its part of `sums`, `entries` and `unpacked`. Those are the floods that are too
 // large for an entry, which all count as covered.
@@ -52,29 +48,22 @@ pub fn Span.new(first_year: Year, year_count: Year, packing: Packing) -> Span {
 
 pub fn Span.add_unpacked(edit self, flood: Flood) { @unpacked.push(flood) }
 
-pub fn Span.add(edit self, entries: [u64]) {
-  if @sums.size > 0 { return @add_to_sums(entries) }
+pub fn Span.add_covered(edit self, entries: [u64]) { @entries.extend(entries) }
+
+// None of these entries may be covered.
+pub fn Span.add_small(edit self, entries: [u64]) {
+  if @sums.size > 0 {
+    // What's too large for the table is left for `finish` to find.
+    return @entries.extend(entries[@sums.add(entries, @packing)..])
+  }
 
   @entries.extend(entries)
   if @entries.size > @year_count / years_per_entry {
+    packing = @packing
+    small = @entries.filter(entry => not packing.is_covered(entry))
+    @entries = @entries.filter(entry => packing.is_covered(entry))
     @sums = YearSums(@year_count)
-    @add_to_sums(@entries.take())
-  }
-}
-
-simd fn Span.add_to_sums(edit self, entries: [u64]) {
-  packing = @packing
-  for entry in entries.first_items(prefetch_distance) { @sums.prefetch(packing.slot(entry)) }
-  for i, entry in entries {
-    if entries.get(i + prefetch_distance) is some(later) { @sums.prefetch(packing.slot(later)) }
-    (slot, cents) = (packing.slot(entry), packing.cents(entry))
-    if packing.is_covered(entry) {
-      hint.cold_path()
-      @entries.push(entry)
-    } else if not @sums.try_add(slot, cents) {
-      hint.cold_path()
-      if not @sums.add(slot, cents) { @entries.push(entry) }
-    }
+    @add_small(small)
   }
 }
 
