@@ -17,8 +17,8 @@ pub type Catalog {
   spans: List<Span>,
 }
 
-// Some of a span's years.
-pub type Range { span: Size, start: Int, end: Int }
+// Some of one span's years.
+pub type Range { span: Size, pub readonly first_year: Year, pub readonly size: Int }
 
 // The spans have to be in order, and to have been given `flood_count` floods.
 pub fn Catalog.new(
@@ -37,12 +37,27 @@ pub fn Catalog.ranges(self, size: Size) -> List<Range> {
 
   var ranges = List<Range>()
   for i, span in @spans {
-    for (start, end) in span.batch_ranges(size) { ranges.push(Range { span: i, start, end }) }
+    for (start, end) in span.batch_ranges(size) {
+      ranges.push(Range { span: i, first_year: span.first_year + start, size: end - start })
+    }
   }
 
   ranges
 }
 
+// Returns up to `size` years after the first `years_done`, with floods or not, and counts them in.
+pub fn Catalog.next_range(self, edit years_done: Int, size: Size) -> Range? {
+  if years_done == @year_count { return none }
+  first_year = years_done + 1
+  span = @spans.partition_point(other => other.first_year <= first_year) - 1
+  years_left = @spans[span].year_count - (first_year - @spans[span].first_year)
+  range = Range { span, first_year, size: min(size, years_left) }
+  years_done += range.size
+  range
+}
+
 pub fn Catalog.batch(self, range: Range) -> Batch {
-  @spans[range.span].batch(range.start, range.end) catch _ { panic("Catalog.new checks the years") }
+  span = @spans[range.span]
+  start = range.first_year - span.first_year
+  span.batch(start, start + range.size) catch _ { panic("Catalog.new checks the years") }
 }

@@ -1,58 +1,49 @@
 // Lists each year's loss under one combination, from the same vector code that prices it.
+import cores
+import io
 import ./batch { Batch }
-import ./catalog { Catalog, Flood, Year }
+import ./catalog { Catalog, Range }
 import ./combination { Combination }
 import ./grid { Grid }
 import ./layer { Layer, floor_of }
+import ./ledger_rows
 import ./money { Amount }
-import ./pricing
 
-data Entry { year: Year, loss: Amount, recovered: Amount, retained: Amount }
-  where recovered + retained == loss
+const years_per_piece = 1 << 13
 
-// Passes the ledger to `add` as CSV, with a row for every year, even one with no floods.
-pub fn write<E>(
-  catalog: Catalog,
-  combination: Combination,
-  add: fn([u8]) fails E,
-  batch_size: Size = pricing.years_per_batch,
-) {
-  require catalog.floor <= floor_of(combination.layers)
+// Prints the ledger as CSV, with a row for every year, even one with no floods. All cores write
+// pieces of it, and they're printed in order.
+pub fn print(catalog: Catalog, combination: Combination, piece_size: Size = years_per_piece) {
+  require catalog.floor <= floor_of(combination.layers), piece_size > 0
 
-  add("year,loss,recovered,retained\n")
-  var last_year = 0
-  for range in catalog.ranges(batch_size) {
-    for entry in entries_of(catalog.batch(range), combination.layers) {
-      write_quiet_years(last_year, entry.year - 1, add)
-      add(entry.row())
-      last_year = entry.year
-    }
-  }
-
-  write_quiet_years(last_year, catalog.year_count, add)
+  io.with_stdout(add => add("year,loss,recovered,retained\n"))
+  _ = cores.fold_stream(
+    0,
+    (edit years_done) => catalog.next_range(edit years_done, piece_size),
+    :in_order,
+    0,
+    range => rows_of(catalog.batch(range), range, combination.layers),
+    (edit _, take rows) => io.with_stdout(add => add(rows)),
+  )
 }
 
-fn write_quiet_years<E>(after: Int, through: Int, add: fn([u8]) fails E) {
-  for previous in after..through {
-    add(Entry { year: previous + 1, loss: 0, recovered: 0, retained: 0 }.row())
+fn rows_of(batch: Batch, range: Range, layers: [Layer]) -> List<u8> {
+  recoveries = recoveries_of(batch, layers)
+  if batch.years.size == range.size {
+    return ledger_rows.rows_of(range.first_year, batch.losses, recoveries)
   }
-}
 
-fn Entry.row(self) -> Text { "{@year},{@loss},{@recovered},{@retained}\n" }
+  var all_losses = List.filled(range.size, 0), all_recoveries = List.filled(range.size, 0)
+  for i, year in batch.years {
+    all_losses[year - range.first_year] = batch.losses[i]
+    all_recoveries[year - range.first_year] = recoveries[i]
+  }
 
-// Returns them in order of their years.
-fn entries_of(batch: Batch, layers: [Layer]) -> List<Entry> {
-  recovered = recoveries(batch, layers)
-  List.filled_by(batch.years.size, i => Entry {
-    year: batch.years[i],
-    loss: Amount.units(batch.losses[i]),
-    recovered: Amount.units(recovered[i]),
-    retained: Amount.units(batch.losses[i] - recovered[i]),
-  })
+  ledger_rows.rows_of(range.first_year, all_losses, all_recoveries)
 }
 
 // Returns the cents that the layers pay in each of the batch's years.
-fn recoveries(batch: Batch, layers: [Layer]) -> List<Int> {
+fn recoveries_of(batch: Batch, layers: [Layer]) -> List<Int> {
   var recovered = List.filled(batch.years.size, 0), lanes = Grid(), positions = List<Int>()
   batch.each_covered_year((position, floods) => {
     loss = Amount.units(batch.losses[position])

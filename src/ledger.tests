@@ -1,8 +1,16 @@
 import sim
+import system { FakeStdout }
+import ./catalog { Flood }
 import ./plain
 import ./samples { Scale }
 
 fn decimal(cents: Int) -> Text { "{cents / 100}.{(cents % 100).zero_pad(2)}" }
+
+fn printed(catalog: Catalog, combination: Combination, piece_size: Size) -> Text {
+  var output = FakeStdout.new()
+  with Stdout = edit output { print(catalog, combination, piece_size) }
+  output.out.utf8_lossy()
+}
 
 test "every year's amounts match the plain version, and add up" (size: u8, scale: Scale) {
   year_count = size % 40 + 1
@@ -17,9 +25,18 @@ test "every year's amounts match the plain version, and add up" (size: u8, scale
     expected.add("{year},{amounts.join(",")}\n")
   }
 
-  var written = List<u8>()
-  batch_size = sim.one_of([1, 7, 50, pricing.years_per_batch])
   catalog = samples.catalog_of(year_count, floods, floor_of(combination.layers))
-  write(catalog, combination, bytes => written.extend(bytes), batch_size)
-  expect written.utf8_lossy() == expected
+  expect printed(catalog, combination, sim.one_of([1, 7, 50, years_per_piece])) == expected
+}
+
+test "a piece may have more covered years than a grid has lanes" {
+  year_count = 64 * grid.lane_count
+  floods = List.filled_by(2 * grid.lane_count, i => Flood { year: i + 1, loss: Amount(i) })
+  layers = [Layer { name: "A", from: 5, to: 400, yearly_cap: 300, premium: 1 }]
+  rows = printed(samples.catalog_of(year_count, floods, 5), Combination("C", layers), 1000).lines()
+  expect rows.size == year_count + 1
+  for i in 0..floods.size {
+    recovered = (i - 5).clamp(0, 300)
+    expect rows[i + 1] == "{i + 1},{i}.00,{recovered}.00,{i - recovered}.00"
+  }
 }

@@ -73,9 +73,7 @@ fn print_ledger(options: Options, combinations: [Combination], name: Str) {
   chosen = combinations.first_where(combination => combination.name == name)
     else fail Failure.bad_input("--ledger: no combination is named `{name}`")
   catalog = read_catalog(options, chosen.layers)
-  io.with_stdout(add => ledger.write(catalog, chosen, add)) catch e {
-    fail Failure.output_lost("{e}")
-  }
+  ledger.print(catalog, chosen) catch e { fail Failure.output_lost("{e}") }
 }
 
 // The catalog only has what those layers need.

@@ -34,8 +34,8 @@ pub inline fn Packing.cents(self, entry: u64) -> u64 { entry & @most_cents() }
 // A year's loss is its part of `sums`, `entries` and `unpacked`. Those are the floods that are too
 // large for an entry, which all count as covered.
 pub type Span {
-  first_year: Year,
-  year_count: Year,
+  pub readonly first_year: Year,
+  pub readonly year_count: Year,
   packing: Packing,
   sums: YearSums = YearSums(0),
   entries: List<u64> = [],
