@@ -6,6 +6,12 @@ import ./catalog { Flood, Year, YearTooLarge }
 // their years. Most floods are smaller, and needn't be there.
 pub data Batch { years: List<Year> = [], losses: List<Int> = [], covered: List<Flood> = [] }
 
+pub fn Batch.clear(edit self) {
+  @years.clear()
+  @losses.clear()
+  @covered.clear()
+}
+
 // Adds a flood to one of `years`. Floods have to come in order of their years, and `position` is
 // where the last one's was, or 0.
 pub inline fn Batch.add_flood(edit self, edit position: Int, flood: Flood, is_covered: Bool) {

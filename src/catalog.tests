@@ -36,6 +36,7 @@ test "batches hold every flood, and never split a year" (size: u8, scale: Scale)
     .map(flood => { Flood { ..flood, year: flood.year * stride } })
 
   floor = samples.any_amount(scale)
-  catalog = catalog_of((size % 40 + 1) * stride, floods, floor)
+  given = sim.one_of([floods, floods.sorted_by(flood => flood.year)])
+  catalog = catalog_of((size % 40 + 1) * stride, given, floor)
   expect contents_of(catalog, size % 5 + 1) == samples.plain_contents(floods, floor)
 }

@@ -6,6 +6,7 @@ import cpu/simd512
 import ./catalog { Catalog, Flood, Year }
 import ./money { Amount }
 import ./span { Packing, Span }
+import ./year_runs { YearRuns }
 
 // There are enough spans that two cores seldom want the same one.
 const span_bits = 5
@@ -41,11 +42,12 @@ pub LockedSpan is Spans {
 }
 
 // Sorts one core's floods into outboxes. Each has its part of `outboxes`, which is filled from its
-// start up to its end. `entries` and `addresses` are only scratch space.
+// start up to its end. `runs`, `entries` and `addresses` are only scratch space.
 pub type Collector {
   packing: Packing,
   floor: Amount,
   flood_count: Size = 0,
+  runs: YearRuns,
   outboxes: List<u64>,
   outbox_starts: [u32; max_outboxes] = [0; max_outboxes],
   outbox_ends: [u32; max_outboxes] = [0; max_outboxes],
@@ -84,7 +86,14 @@ pub fn Collector.new(year_count: Year, floor: Amount) -> Collector {
   }
 
   outboxes = List.filled(2 * span_count * outbox_size, u64(0))
-  Collector { packing, floor, outboxes, outbox_starts: starts, outbox_ends: starts }
+  Collector {
+    packing,
+    floor,
+    runs: YearRuns(floor),
+    outboxes,
+    outbox_starts: starts,
+    outbox_ends: starts,
+  }
 }
 
 // Takes each flood's year and its cents.
@@ -94,7 +103,8 @@ pub fn Collector.add(edit self, years: [Int], cents: [Int]) {
   @flood_count += years.size
   for start in 0..years.size by floods_per_run {
     end = min(start + floods_per_run, years.size)
-    if not @try_post(years[start..end], cents[start..end]) {
+    (run_years, run_cents) = (years[start..end], cents[start..end])
+    if not @try_post_by_year(run_years, run_cents) and not @try_post(run_years, run_cents) {
       for i in start..end { @post_one(years[i], cents[i]) }
     }
 
@@ -110,6 +120,30 @@ pub fn Collector.finish(take self) -> Size {
 
 fn packing_for(year_count: Year) -> Packing {
   Packing { slot_bits: max((year_count - 1).bit_width() - span_bits, min_slot_bits) }
+}
+
+// If the floods are in order of their years, it posts one entry for all of a year's small ones.
+fn Collector.try_post_by_year(edit self, years: [Int], cents: [Int]) -> Bool {
+  @runs.batch.clear()
+  if not @runs.try_add(years, cents) { return false }
+  batch = @runs.batch
+  if batch.losses.any(loss => u64(loss) > @packing.most_cents()) { return false }
+
+  var small_losses = copy batch.losses
+  batch.each_covered_year((position, floods) => {
+    for flood in floods {
+      small_losses[position] -= flood.loss.units
+      entry = @packing.entry(flood.year, flood.loss.units, is_covered: true)
+      post(edit @outboxes, edit @outbox_ends[max_spans + @packing.span_of(flood.year)], entry)
+    }
+  })
+
+  for i, year in batch.years {
+    entry = @packing.entry(year, small_losses[i], is_covered: false)
+    post(edit @outboxes, edit @outbox_ends[@packing.span_of(year)], entry)
+  }
+
+  true
 }
 
 // Puts the floods in their outboxes, unless one is too large for an entry.
@@ -129,14 +163,17 @@ simd fn Collector.try_post(edit self, years: [Int], cents: [Int]) -> Bool {
   if u64(all_bits) > packing.most_cents() { return false }
   edit outboxes = @outboxes[..]
   for i in 0..years.size {
-    outbox = @addresses[i]
-    end = @outbox_ends[outbox]
-    @outbox_ends[outbox] = end + 1
-    outboxes[end] = @entries[i]
-    outboxes.prefetch(end + 16)
+    post(edit outboxes, edit @outbox_ends[@addresses[i]], @entries[i])
   }
 
   true
+}
+
+inline fn post(edit outboxes: [u64], edit end: u32, entry: u64) {
+  at = Int(end)
+  end += 1
+  outboxes[at] = entry
+  outboxes.prefetch(at + 16)
 }
 
 fn Collector.post_one(edit self, year: Int, cents: Int) {
