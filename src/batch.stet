@@ -21,6 +21,41 @@ pub inline fn Batch.add_flood(edit self, edit position: Int, flood: Flood, is_co
   if is_covered { @covered.push(flood) }
 }
 
+// Returns the first and the last year, and leaves them here with no floods.
+pub fn Batch.take_edges(edit self) -> Batch {
+  var edges = Batch {}
+  for position in [0, @years.size - 1].first_items(@years.size) {
+    year = @years[position]
+    start = @covered.partition_point(flood => flood.year < year)
+    end = @covered.partition_point(flood => flood.year <= year)
+    edges.years.push(year)
+    edges.losses.push(replace(edit @losses[position], 0))
+    edges.covered.extend(@covered[start..end])
+    @covered.remove_range(start, end)
+  }
+
+  edges
+}
+
+// Adds a batch that starts in this one's last year, or after it. It returns false if that starts
+// sooner, or if the year that they share would lose too much.
+pub fn Batch.try_append(edit self, later: Batch) -> Bool {
+  var shared_count = 0
+  if @years.last() is some(last) and later.years.first() is some(first) {
+    if last > first { return false }
+    if last == first {
+      edit loss = @losses[@losses.size - 1]
+      loss = loss.checked_add(later.losses[0]) else return false
+      shared_count = 1
+    }
+  }
+
+  @years.extend(later.years[shared_count..])
+  @losses.extend(later.losses[shared_count..])
+  @covered.extend(later.covered)
+  true
+}
+
 // Calls `visit` for each year that has covered floods, with its position in `years`.
 pub inline fn Batch.each_covered_year(self, visit: fn(Int, [Flood])) {
   var position = 0, end = 0

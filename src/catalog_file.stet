@@ -6,11 +6,14 @@ import ./catalog { Catalog, Year }
 import ./collector { Collector, Spans }
 import ./flood_rows { Buffer, Header, RowReader, count_of, end_of_last_row, needed_columns }
 import ./flood_scan { Column }
+import ./in_order
 import ./input { BadInput }
 import ./money { Amount }
+import ./pricing { Priced, Pricer, Question }
 import ./segments { Irregular, SegmentedFile, Tickets }
 
 const bytes_per_piece = 1 << 18
+const years_for_huge_pages = 1 << 21
 
 // What's been read from the start of the file.
 type Progress { floods: Collector, line_count: Int }
@@ -18,23 +21,50 @@ type Progress { floods: Collector, line_count: Int }
 // A failure's line is counted from the start of the piece, as the earlier ones may not be read yet.
 type PieceResult = done(years: List<Int>, cents: List<Int>, line_count: Int) | failed(BadInput)
 
-// Floods above `floor` are covered. The answer doesn't depend on `segment_size`.
-pub fn read(
+// A catalog's file, whose header has been read. `stream` has the rest. `segmented` has the same
+// rows, unless they come from a pipe or there are none.
+pub type CatalogFile {
+  header: Header,
+  year_count: Year,
+  stream: io.Reader,
+  piece_size: Size where it > 0,
+  segmented: SegmentedFile?,
+}
+
+// No answer depends on `segment_size`.
+pub fn CatalogFile.new(
   file: io.File,
   year_count: Year,
-  floor: Amount,
   segment_size: Size = segments.bytes_per_segment,
-) -> Catalog {
+) -> CatalogFile {
   require segment_size > 0
 
   var stream = file.reader()
   header = read_header(edit stream)
-  if stream.size() is some(end) and stream.position() < end {
-    source = SegmentedFile { file, header, year_count, start: stream.position(), end, segment_size }
-    if read_segments(source, floor) is some(whole) { return whole }
+  (start, end) = (stream.position(), stream.size() else 0)
+  segmented = if start < end {
+    SegmentedFile { file, header, year_count, start, end, segment_size }
+  } else {
+    none
   }
 
-  read_stream(stream, header, year_count, floor, min(segment_size, bytes_per_piece))
+  piece_size = min(segment_size, bytes_per_piece)
+  CatalogFile { header, year_count, stream, piece_size, segmented }
+}
+
+pub fn CatalogFile.price(take self, question: Question) -> Priced {
+  pricer = Pricer(question)
+  if @segmented is some(source) and in_order.price(source, pricer) is some(priced) { return priced }
+  pricer.price(@read(pricer.floor()), cores.count())
+}
+
+// Floods above `floor` are covered.
+pub fn CatalogFile.read(take self, floor: Amount) -> Catalog {
+  // The years' sums are changed at random places, which is slow in small pages.
+  if @year_count >= years_for_huge_pages { cores.use_huge_pages() }
+
+  if @segmented is some(source) and read_segments(source, floor) is some(whole) { return whole }
+  read_stream(take @stream, @header, @year_count, floor, @piece_size)
 }
 
 // Returns none if the file has to be read as a stream.

@@ -17,7 +17,8 @@ fn read_whole(text: Str) -> Text {
 }
 
 fn read_in_pieces(text: Str, piece_size: Size) -> Text {
-  described = describe(() => read(file_of(text), 9, 0, piece_size))
+  file = file_of(text)
+  described = describe(() => CatalogFile(file, 9, piece_size).read(0))
   expect described == describe(() => with Stdin = FakeStdin.new(text) {
     var stream = io.stdin()
     header = read_header(edit stream)

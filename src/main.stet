@@ -4,15 +4,14 @@
 // Exits with 0 if it recommends a combination or prints a ledger, 1 if no combination meets the
 // target, 2 for bad arguments or input, and 3 if output was lost.
 import cli
-import cores
 import io
 import system
-import ./catalog { Catalog, Year, YearTooLarge }
-import ./catalog_file
+import ./catalog { Year, YearTooLarge }
+import ./catalog_file { CatalogFile }
 import ./choice { Target }
 import ./combination { Combination }
 import ./input { BadInput }
-import ./layer { Layer, floor_of }
+import ./layer { floor_of }
 import ./ledger
 import ./money { Amount }
 import ./pricing { Question }
@@ -45,7 +44,6 @@ Options is cli.Cli {
 type Failure = bad_input(Text) | output_lost(Text)
 
 fn main() -> u8 {
-  cores.use_huge_pages()
   options = cli.read<Options>("flood-cover") catch e { return cli.report(e) }
   run(options) catch failure {
     match failure {
@@ -64,7 +62,8 @@ fn run(options: Options) -> u8 {
   }
 
   question = Question { layers, combinations, reserves: options.reserves }
-  report = Report(read_catalog(options, layers), question, options.target_percent)
+  priced = with_catalog(options, (take file) => file.price(question))
+  report = Report(priced, question, options.target_percent)
   io.with_stdout(add => add(report.text())) catch e { fail Failure.output_lost("{e}") }
   if report.recommended is none { 1 } else { 0 }
 }
@@ -72,14 +71,19 @@ fn run(options: Options) -> u8 {
 fn print_ledger(options: Options, combinations: [Combination], name: Str) {
   chosen = combinations.first_where(combination => combination.name == name)
     else fail Failure.bad_input("--ledger: no combination is named `{name}`")
-  catalog = read_catalog(options, chosen.layers)
+  catalog = with_catalog(options, (take file) => file.read(floor_of(chosen.layers)))
   ledger.print(catalog, chosen) catch e { fail Failure.output_lost("{e}") }
 }
 
-// The catalog only has what those layers need.
-fn read_catalog(options: Options, layers: [Layer]) -> Catalog {
+fn with_catalog<T: Owned>(
+  options: Options,
+  use: fn(take CatalogFile) -> T fails BadInput | YearTooLarge | io.Error,
+) -> T {
   file = options.catalog
-  catalog_file.read(io.open(file.path()), options.years, floor_of(layers)) catch e {
+  {
+    opened = io.open(file.path())
+    use(CatalogFile(opened, options.years))
+  } catch e {
     fail match e {
       BadInput(problem) => bad_line(file, problem)
       io.Error(error) => Failure.bad_input("{error.unquoted()}")

@@ -2,7 +2,7 @@
 // Amounts here are in cents.
 import ./catalog { Flood }
 import ./layer { Layer }
-import ./pricing { LayerTotals, Risk }
+import ./pricing { LayerTotals, Question, Risk, Totals }
 
 pub data Settlement { loss: Int, recovered: Int, retained: Int }
 
@@ -35,15 +35,15 @@ pub fn settle(floods: [Flood], year: Int, layers: [Layer]) -> Settlement {
 }
 
 pub fn layer_totals(floods: [Flood], year_count: Int, layer: Layer) -> LayerTotals {
-  var totals = LayerTotals {}
+  var sums = LayerTotals {}
   for year in 1..=year_count {
     paid = settle(floods, year, [layer]).recovered
-    totals.paid.cents += paid
-    if paid > 0 { totals.paid.years += 1 }
-    if paid == layer.yearly_cap.units { totals.years_exhausted += 1 }
+    sums.paid.cents += paid
+    if paid > 0 { sums.paid.years += 1 }
+    if paid == layer.yearly_cap.units { sums.years_exhausted += 1 }
   }
 
-  totals
+  sums
 }
 
 pub fn risk(floods: [Flood], year_count: Int, layers: [Layer], reserves: Int) -> Risk {
@@ -58,4 +58,15 @@ pub fn risk(floods: [Flood], year_count: Int, layers: [Layer], reserves: Int) ->
   }
 
   risk
+}
+
+pub fn totals(floods: [Flood], year_count: Int, question: Question) -> Totals {
+  reserves = question.reserves.units
+  Totals {
+    uncovered: risk(floods, year_count, [], reserves),
+    layers: question.layers.map(layer => layer_totals(floods, year_count, layer)),
+    combinations: question.combinations.map(combination => {
+      risk(floods, year_count, combination.layers, reserves)
+    }),
+  }
 }

@@ -29,6 +29,8 @@ pub fn Risk.years_within(self, year_count: Year) -> Int { year_count - @over_res
 // Sums over all the years. The lists are in the order of the question's.
 pub data Totals { uncovered: Risk, layers: List<LayerTotals>, combinations: List<Risk> }
 
+pub data Priced { year_count: Year, flood_count: Size, totals: Totals }
+
 // Every layer of a combination has to be one of `layers`.
 pub data Question { layers: List<Layer>, combinations: List<Combination>, reserves: Amount }
 
@@ -47,28 +49,6 @@ pub type Pricer {
 // `layers` and `payouts` are in the tree's order. `payouts` is only scratch space.
 type Sums { uncovered: Risk, layers: List<LayerTotals>, savings: Savings, payouts: List<Lanes> }
 
-// Each of the parts is priced on one core. The answer doesn't depend on them, or on `batch_size`.
-pub fn price(
-  catalog: Catalog,
-  question: Question,
-  part_count: Size,
-  batch_size: Size = years_per_batch,
-) -> Totals {
-  require part_count > 0, catalog.floor <= floor_of(question.layers)
-
-  ranges = catalog.ranges(batch_size)
-  empty = Pricer(question)
-  parts = parallel.filled_by(min(part_count, ranges.size), part => {
-    var pricer = copy empty
-    for i in part..ranges.size by part_count { pricer.add(catalog.batch(ranges[i])) }
-    pricer.finish()
-  })
-
-  var totals = empty.finish()
-  for part in parts { totals.add(part) }
-  totals
-}
-
 pub fn Pricer.new(question: Question) -> Pricer {
   tree = TowerTree(question.layers, question.combinations)
   sums = Sums {
@@ -82,7 +62,31 @@ pub fn Pricer.new(question: Question) -> Pricer {
   Pricer { tree, reserves: question.reserves, grid_of_group, grids: [], sums }
 }
 
-// The batch has to cover every flood that one of the question's layers pays for.
+// Each of the parts is priced on one core, by a copy of this pricer, which has to be empty. The
+// answer doesn't depend on the parts, or on `batch_size`.
+pub fn Pricer.price(
+  self,
+  catalog: Catalog,
+  part_count: Size,
+  batch_size: Size = years_per_batch,
+) -> Priced {
+  require part_count > 0, catalog.floor <= @floor()
+
+  ranges = catalog.ranges(batch_size)
+  var parts = parallel.filled_by(min(part_count, ranges.size), part => {
+    var pricer = copy self
+    for i in part..ranges.size by part_count { pricer.add(catalog.batch(ranges[i])) }
+    pricer.finish()
+  })
+
+  var totals = parts.pop() else panic("a catalog has at least one year")
+  for part in parts { totals.add(part) }
+  Priced { year_count: catalog.year_count, flood_count: catalog.flood_count, totals }
+}
+
+pub fn Pricer.floor(self) -> Amount { floor_of(@tree.layers) }
+
+// The batch has to cover every flood above `floor`.
 pub fn Pricer.add(edit self, batch: Batch) {
   @sums.uncovered.retained_cents += tally.excess_over(batch.losses, 0).cents
   @sums.uncovered.over_reserves.add(tally.excess_over(batch.losses, @reserves.units))

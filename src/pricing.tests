@@ -2,6 +2,15 @@ import sim
 import ./plain
 import ./samples { Scale, catalog_of }
 
+fn price(
+  catalog: Catalog,
+  question: Question,
+  part_count: Size,
+  batch_size: Size = 1000,
+) -> Totals {
+  Pricer(question).price(catalog, part_count, batch_size).totals
+}
+
 // Year 1 is below both layers, and year 4 has no floods.
 fn five_years() -> Catalog {
   rows: List<(Year, Amount)> = [(1, 10), (2, 14), (3, 25), (3, 18), (5, 40), (5, 3)]
@@ -40,7 +49,6 @@ test "totals match the plain version, in batches of any size" (size: u8, scale: 
   year_count = size % 40 + 1
   floods = samples.any_floods(year_count, scale)
   question = samples.any_question(scale)
-  reserves = question.reserves.units
   batch_size = sim.one_of([1, 7, 50, years_per_batch])
   totals = price(
     catalog_of(year_count, floods, floor_of(question.layers)),
@@ -48,13 +56,7 @@ test "totals match the plain version, in batches of any size" (size: u8, scale: 
     1 + Sim.below(3),
     batch_size,
   )
-  expect totals == Totals {
-    uncovered: plain.risk(floods, year_count, [], reserves),
-    layers: question.layers.map(layer => plain.layer_totals(floods, year_count, layer)),
-    combinations: question.combinations.map(combination => {
-      plain.risk(floods, year_count, combination.layers, reserves)
-    }),
-  }
+  expect totals == plain.totals(floods, year_count, question)
 }
 
 test "totals match the plain version when grids fill up" {

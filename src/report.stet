@@ -1,12 +1,11 @@
 // Compares the combinations, and writes the result for a person to read.
-import cores
 import printf
 import unicode { Align }
-import ./catalog { Catalog, Year }
+import ./catalog { Year }
 import ./choice { Candidate, Target }
 import ./layer { Layer }
 import ./money { Amount }
-import ./pricing { LayerTotals, Question, Risk, Totals }
+import ./pricing { LayerTotals, Priced, Question, Risk, Totals }
 
 type ShownPercent = Decimal(3)
 
@@ -20,16 +19,16 @@ pub type Report {
   pub readonly recommended: Int?,
 }
 
-pub fn Report.new(catalog: Catalog, question: Question, target: Target) -> Report {
-  year_count = catalog.year_count
-  totals = pricing.price(catalog, question, cores.count())
+// `priced` has to be for this question.
+pub fn Report.new(take priced: Priced, take question: Question, target: Target) -> Report {
+  Priced { year_count, flood_count, totals } = take priced
   candidates = List.filled_by(question.combinations.size, i => Candidate {
     premium: question.combinations[i].premium,
     years_within: totals.combinations[i].years_within(year_count),
   })
 
   recommended = choice.recommend(candidates, target, year_count)
-  Report { question, target, year_count, flood_count: catalog.flood_count, totals, recommended }
+  Report { question, target, year_count, flood_count, totals, recommended }
 }
 
 pub fn Report.text(self) -> Text {

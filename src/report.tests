@@ -2,13 +2,18 @@ import sim
 import ./catalog { Flood }
 import ./combination { Combination }
 import ./plain
+import ./pricing { Pricer }
 import ./samples { Scale, catalog_of }
+
+fn report_on(year_count: Year, floods: [Flood], question: Question, target: Target) -> Report {
+  Report(Pricer(question).price(catalog_of(year_count, floods), 1), question, target)
+}
 
 // One flood of 25, which a layer from 10 to 20 brings down to 15.
 fn one_flood(year_count: Year, reserves: Amount, target: Target, name: Str = "Cover") -> Text {
   layers = [Layer { name: "A", from: 10, to: 20, yearly_cap: 10, premium: 4 }]
   question = Question { layers, combinations: [Combination(name, layers)], reserves }
-  Report(catalog_of(year_count, [Flood { year: 1, loss: 25 }]), question, target).text()
+  report_on(year_count, [Flood { year: 1, loss: 25 }], question, target).text()
 }
 
 test "the whole report, worked by hand" {
@@ -54,7 +59,7 @@ test "the recommendation matches the plain version" (size: u8, scale: Scale) {
     }
   }
 
-  report = Report(catalog_of(year_count, floods), question, Target(percent))
+  report = report_on(year_count, floods, question, Target(percent))
   expect report.recommended == passing.min().map(best => best.2)
   expect report.text().contains("Recommended") == not passing.is_empty()
 }

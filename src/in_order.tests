@@ -1,0 +1,64 @@
+import io
+import sim
+import system { FakeDisk }
+import ./catalog { Flood }
+import ./catalog_file { CatalogFile }
+import ./flood_rows { Header }
+import ./money { Amount }
+import ./plain
+import ./pricing { Question }
+import ./samples { Scale }
+
+with Fs, Disk, FileInfo, FileControl = FakeDisk.new()
+
+const header_text = "year,loss\n"
+
+fn file_of(floods: [Flood]) -> io.File {
+  io.save("floods", header_text + floods.map(flood => "{flood.year},{flood.loss}\n").join(""))
+  io.open("floods")
+}
+
+fn price_in_order(
+  floods: [Flood],
+  year_count: Int,
+  question: Question,
+  segment_size: Size,
+) -> Priced? {
+  file = file_of(floods)
+  header = Header { text: header_text, columns: [:year, :loss] }
+  (start, end) = (header_text.size, file.size())
+  price(SegmentedFile { file, header, year_count, start, end, segment_size }, Pricer(question))
+}
+
+test "totals match the plain version, in any order and any segments" (size: u8, scale: Scale) {
+  year_count = size % 20 + 1
+  shuffled = samples.any_floods(year_count, scale)
+  sorted = shuffled.sorted_by(flood => flood.year)
+  question = samples.any_question(scale)
+  totals = plain.totals(sorted, year_count, question)
+  expected = Priced { year_count, flood_count: sorted.size, totals }
+
+  segment_size = sim.one_of([5, 30, 200, 10_000])
+  for floods in [sorted, shuffled] {
+    file = file_of(floods)
+    expect CatalogFile(file, year_count, segment_size).price(question) == expected
+  }
+
+  // Huge losses may be left to the catalog, as they soon overflow a running total.
+  if scale != :huge and not sorted.is_empty() {
+    expect price_in_order(sorted, year_count, question, segment_size) == expected
+  }
+}
+
+test "it gives up on years that are out of order, even where each segment's are in order" {
+  floods = [1, 2, 3, 2, 3, 4].map(year => Flood { year, loss: 5 })
+  question = Question { layers: [], combinations: [], reserves: 7 }
+  row_size = "1,5.00\n".size
+  expect price_in_order(floods, 4, question, each(1, 2, 3, 6) * row_size) is none
+}
+
+test "it gives up on a year that's too large, even across segments" {
+  floods = [Flood { year: 1, loss: money.largest }, Flood { year: 1, loss: Amount(0.01) }]
+  question = Question { layers: [], combinations: [], reserves: 7 }
+  expect price_in_order(floods, 4, question, each(10, 100)) is none
+}
