@@ -25,15 +25,24 @@ pub type TowerTree {
 }
 
 // How many lanes are over the reserves, and by how many cents in all.
-type Shortfall { years: Int, cents: Int }
+type Shortfall { years: Int = 0, cents: Int = 0 }
 
-// How far each lane is over the reserves, under the layers down to some node. It's negative for a
-// year that's within them.
-type Level { gaps: Lanes, shortfall: Shortfall }
+// What's known of a node on the way to the present one. `rank` is the node's. No lane's gap is less
+// than `least_gap`.
+type Level { rank: Size = 0, shortfall: Shortfall = Shortfall {}, least_gap: Int = 0 }
 
-// What each node's layer has taken off the shortfall that its parent leaves. `levels` is only
-// scratch space.
-pub type Savings { of_node: List<Excess>, levels: List<Level> }
+// The most that a layer pays in one lane, and what it pays in all.
+type Paid { most: Int, cents: Int }
+
+// `of_node` has what each node's layer has taken off the shortfall that its parent leaves. The rest
+// is only scratch space. `levels` and `gaps` have an item for the root and for each depth below it.
+// A lane's gap is how far it's over the reserves, and is negative if it's within them.
+pub type Savings {
+  of_node: List<Excess>,
+  levels: List<Level>,
+  gaps: List<Lanes>,
+  paid: List<Paid> = [],
+}
 
 // Every layer of a combination has to be one of `quotes`.
 pub fn TowerTree.new(quotes: [Layer], combinations: [Combination]) -> TowerTree {
@@ -73,10 +82,10 @@ pub fn TowerTree.rank_at(self, node: Int) -> Size { @nodes[node].rank }
 
 pub fn Savings.new(tree: TowerTree) -> Savings {
   depth = tree.paths.map(path => path.size).max() else 0
-  level = Level { gaps: [0; lane_count], shortfall: Shortfall { years: 0, cents: 0 } }
   Savings {
     of_node: List.filled(tree.nodes.size, Excess {}),
-    levels: List.filled(depth + 1, level),
+    levels: List.filled(depth + 1, Level {}),
+    gaps: List.filled(depth + 1, [0; lane_count]),
   }
 }
 
@@ -94,11 +103,23 @@ pub simd fn Savings.add(
   simd512.enable()
   uncovered = tally.excess_over(losses, reserves.units)
   if uncovered.years == 0 { return }
-  @levels[0].shortfall = Shortfall { years: uncovered.years, cents: Int(uncovered.cents) }
-  @levels[0].gaps.fill(0)
-  for lane, loss in losses { @levels[0].gaps[lane] = loss - reserves.units }
+  @gaps[0].fill(0)
+  var least_gap = Int.max_value()
+  for lane, loss in losses {
+    @gaps[0][lane] = loss - reserves.units
+    least_gap = min(least_gap, loss - reserves.units)
+  }
 
-  var at = 0
+  @levels[0] = Level {
+    shortfall: Shortfall { years: uncovered.years, cents: Int(uncovered.cents) },
+    least_gap,
+  }
+
+  @paid.clear()
+  for lanes in payouts { @paid.push(paid_in(lanes)) }
+
+  // The gaps are only worked out when they're needed. Those down to `known_depth` are up to date.
+  var at = 0, known_depth = 0
   while at < tree.nodes.size {
     node = tree.nodes[at]
     if node.rank >= payouts.size {
@@ -106,15 +127,30 @@ pub simd fn Savings.add(
       continue
     }
 
-    before = @levels[node.depth].shortfall
-    after = @levels[node.depth + 1].set(@levels[node.depth].gaps, payouts[node.rank])
+    (parent, paid) = (@levels[node.depth], @paid[node.rank])
+    known_depth = min(known_depth, node.depth)
+    var level = Level { rank: node.rank }
+    if parent.least_gap > paid.most {
+      // Every year stays over the reserves, so all that the layer pays is saved.
+      level.least_gap = parent.least_gap - paid.most
+      level.shortfall = Shortfall { ..parent.shortfall, cents: parent.shortfall.cents - paid.cents }
+    } else {
+      for depth in known_depth..node.depth {
+        _ = subtract(edit @gaps[depth + 1], @gaps[depth], payouts[@levels[depth + 1].rank])
+      }
+
+      level.shortfall = subtract(edit @gaps[node.depth + 1], @gaps[node.depth], payouts[node.rank])
+      known_depth = node.depth + 1
+    }
+
+    @levels[node.depth + 1] = level
     @of_node[at].add(Excess {
-      years: before.years - after.years,
-      cents: before.cents - after.cents,
+      years: parent.shortfall.years - level.shortfall.years,
+      cents: parent.shortfall.cents - level.shortfall.cents,
     })
 
     // Once every year is within the reserves, more layers have nothing to save.
-    at = if after.years == 0 { node.end } else { at + 1 }
+    at = if level.shortfall.years == 0 { node.end } else { at + 1 }
   }
 }
 
@@ -126,16 +162,22 @@ pub fn Savings.left_of(self, uncovered: Excess, path: [Int]) -> Excess {
   }
 }
 
+// This can't wrap, as a grid's losses add up to an Amount.
+inline fn paid_in(payouts: Lanes) -> Paid {
+  var most = 0, cents = 0
+  for payout in payouts { (most, cents) = (max(most, payout), cents +% payout) }
+  Paid { most, cents }
+}
+
 // Nothing wraps, as a tower never pays more than the loss, and a grid's losses add up to an Amount.
-inline fn Level.set(edit self, gaps: Lanes, payouts: Lanes) -> Shortfall {
+inline fn subtract(edit left: Lanes, gaps: Lanes, payouts: Lanes) -> Shortfall {
   var years = 0, cents = 0
   for lane in 0..lane_count {
     gap = gaps[lane] -% payouts[lane]
-    @gaps[lane] = gap
+    left[lane] = gap
     years += Int(gap > 0)
-    cents = cents +% max(gap, 0)
+    cents = cents +% if gap > 0 { gap } else { 0 }
   }
 
-  @shortfall = Shortfall { years, cents }
-  @shortfall
+  Shortfall { years, cents }
 }
