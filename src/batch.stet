@@ -67,9 +67,11 @@ pub inline fn Batch.each_covered_year(self, visit: fn(Int, [Flood])) {
   }
 }
 
-// Few years are left out, so counting on from an earlier one usually finds it.
-inline fn Batch.position_of(self, year: Year, earlier: Int) -> Int {
+// The year has to be at `earlier` or after it. If few years are left out, counting on from there
+// finds it. If most are, it's often the next.
+pub inline fn Batch.position_of(self, year: Year, earlier: Int) -> Int {
   furthest = earlier + min(year - @years[earlier], @years.size - 1 - earlier)
   if @years[furthest] == year { return furthest }
+  if @years[earlier + 1] == year { return earlier + 1 }
   earlier + @years[earlier..furthest].partition_point(other => other < year)
 }

@@ -59,5 +59,5 @@ pub fn Catalog.next_range(self, edit years_done: Int, size: Size) -> Range? {
 pub fn Catalog.batch(self, range: Range) -> Batch {
   span = @spans[range.span]
   start = range.first_year - span.first_year
-  span.batch(start, start + range.size) catch _ { panic("Catalog.new checks the years") }
+  span.batch(start, start + range.size, @floor) catch _ { panic("Catalog.new checks the years") }
 }

@@ -3,6 +3,7 @@
 // Provide `Spans` from `empty_spans`, give each core a Collector, finish them all, and then pass
 // the spans to `into_catalog`.
 import cpu/simd512
+import ./batch { Batch }
 import ./catalog { Catalog, Flood, Year }
 import ./money { Amount }
 import ./span { Packing, Span }
@@ -28,7 +29,7 @@ const outbox_size = entries_per_delivery + floods_per_run + 8
 pub port Spans {
   add_small(span: Int, entries: [u64])
   add_covered(span: Int, entries: [u64])
-  add_unpacked(span: Int, flood: Flood)
+  add_unpacked(span: Int, floods: [Flood])
 }
 
 pub locked type LockedSpan { span: Span }
@@ -38,7 +39,7 @@ pub LockedSpan is Spans {
 
   fn add_covered(edit self, _span: Int, entries: [u64]) { @span.add_covered(entries) }
 
-  fn add_unpacked(edit self, _span: Int, flood: Flood) { @span.add_unpacked(flood) }
+  fn add_unpacked(edit self, _span: Int, floods: [Flood]) { @span.add_unpacked(floods) }
 }
 
 // Sorts one core's floods into outboxes. Each has its part of `outboxes`, which is filled from its
@@ -105,7 +106,7 @@ pub fn Collector.add(edit self, years: [Int], cents: [Int]) {
     end = min(start + floods_per_run, years.size)
     (run_years, run_cents) = (years[start..end], cents[start..end])
     if not @try_post_by_year(run_years, run_cents) and not @try_post(run_years, run_cents) {
-      for i in start..end { @post_one(years[i], cents[i]) }
+      @post_each(run_years, run_cents)
     }
 
     @deliver(entries_per_delivery)
@@ -126,23 +127,17 @@ fn packing_for(year_count: Year) -> Packing {
 fn Collector.try_post_by_year(edit self, years: [Int], cents: [Int]) -> Bool {
   @runs.batch.clear()
   if not @runs.try_add(years, cents) { return false }
-  batch = @runs.batch
-  if batch.losses.any(loss => u64(loss) > @packing.most_cents()) { return false }
+  if @runs.batch.losses.any(loss => u64(loss) > @packing.most_cents()) { return false }
 
-  var small_losses = copy batch.losses
-  batch.each_covered_year((position, floods) => {
-    for flood in floods {
-      small_losses[position] -= flood.loss.units
-      entry = @packing.entry(flood.year, flood.loss.units, is_covered: true)
-      post(edit @outboxes, edit @outbox_ends[max_spans + @packing.span_of(flood.year)], entry)
-    }
-  })
-
-  for i, year in batch.years {
-    entry = @packing.entry(year, small_losses[i], is_covered: false)
-    post(edit @outboxes, edit @outbox_ends[@packing.span_of(year)], entry)
+  var batch = replace(edit @runs.batch, Batch {}), position = 0
+  for flood in batch.covered {
+    position = batch.position_of(flood.year, position)
+    batch.losses[position] -= flood.loss.units
+    @post_one(flood.year, flood.loss.units, is_covered: true)
   }
 
+  for i, year in batch.years { @post_one(year, batch.losses[i], is_covered: false) }
+  @runs.batch = batch
   true
 }
 
@@ -157,7 +152,7 @@ simd fn Collector.try_post(edit self, years: [Int], cents: [Int]) -> Bool {
     is_covered = cents[i] > floor
     all_bits |= cents[i]
     @entries[i] = packing.entry(year, cents[i], is_covered)
-    @addresses[i] = packing.span_of(year) | if is_covered { max_spans } else { 0 }
+    @addresses[i] = outbox_for(packing, year, is_covered)
   }
 
   if u64(all_bits) > packing.most_cents() { return false }
@@ -176,9 +171,31 @@ inline fn post(edit outboxes: [u64], edit end: u32, entry: u64) {
   outboxes.prefetch(at + 16)
 }
 
-fn Collector.post_one(edit self, year: Int, cents: Int) {
-  if @try_post([year], [cents]) { return }
-  Spans.add_unpacked(@packing.span_of(year), Flood { year, loss: Amount.units(cents) })
+// Floods that are too large for an entry go straight to their spans.
+fn Collector.post_each(edit self, years: [Int], cents: [Int]) {
+  var unpacked = List<Flood>()
+  for i, year in years {
+    if u64(cents[i]) > @packing.most_cents() {
+      unpacked.push(Flood { year, loss: Amount.units(cents[i]) })
+    } else {
+      @post_one(year, cents[i], is_covered: cents[i] > @floor.units)
+    }
+  }
+
+  packing = @packing
+  unpacked.sort_by_int(flood => packing.span_of(flood.year))
+  for floods in unpacked.chunks_by(flood => packing.span_of(flood.year)) {
+    Spans.add_unpacked(packing.span_of(floods[0].year), floods)
+  }
+}
+
+inline fn Collector.post_one(edit self, year: Int, cents: Int, is_covered: Bool) {
+  entry = @packing.entry(year, cents, is_covered)
+  post(edit @outboxes, edit @outbox_ends[outbox_for(@packing, year, is_covered)], entry)
+}
+
+inline fn outbox_for(packing: Packing, year: Int, is_covered: Bool) -> Int {
+  packing.span_of(year) | if is_covered { max_spans } else { 0 }
 }
 
 // Empties each outbox that has at least `min_entries`.

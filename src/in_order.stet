@@ -18,21 +18,24 @@ pub fn price(source: SegmentedFile, empty: Pricer) -> Priced? {
     return none
   }
 
+  var pricer = copy empty, all_edges = List<Edges>(), flood_count = 0, all_totals = List<Totals>()
+  for share in take shares {
+    flood_count += share.flood_count
+    all_totals.push(take share.totals)
+    all_edges.append(take share.edges)
+  }
+
   // Every other year lies between its segment's edges, so the file is in order if these are.
+  all_edges.sort_by_int(edges => edges.segment)
   var joined = Batch {}
-  for edges in shares.flat_map(share => share.edges).sorted_by(edges => edges.segment) {
+  for edges in take all_edges {
     if not joined.try_append(edges.years) { return none }
   }
 
-  var pricer = copy empty
   pricer.add(joined)
-  var priced = Priced { year_count: source.year_count, flood_count: 0, totals: pricer.finish() }
-  for share in shares {
-    priced.flood_count += share.flood_count
-    priced.totals.add(share.totals)
-  }
-
-  priced
+  var totals = pricer.finish()
+  for more in all_totals { totals.add(more) }
+  Priced { year_count: source.year_count, flood_count, totals }
 }
 
 fn read_share(edit reader: SegmentReader, empty: Pricer) -> Share {

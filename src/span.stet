@@ -2,6 +2,7 @@
 //
 // Only the floods that a layer could pay for are kept. The rest are added to a sum for their year,
 // once there are enough of them to be worth a table. So years with no floods may take no space.
+import parallel
 import ./batch { Batch }
 import ./catalog { Flood, Year, YearTooLarge }
 import ./money { Amount }
@@ -32,7 +33,7 @@ inline fn Packing.is_covered(self, entry: u64) -> Bool { entry & (@most_cents() 
 pub inline fn Packing.cents(self, entry: u64) -> u64 { entry & @most_cents() }
 
 // A year's loss is its part of `sums`, `entries` and `unpacked`. Those are the floods that are too
-// large for an entry, which all count as covered.
+// large for an entry.
 pub type Span {
   pub readonly first_year: Year,
   pub readonly year_count: Year,
@@ -46,7 +47,7 @@ pub fn Span.new(first_year: Year, year_count: Year, packing: Packing) -> Span {
   Span { first_year, year_count, packing }
 }
 
-pub fn Span.add_unpacked(edit self, flood: Flood) { @unpacked.push(flood) }
+pub fn Span.add_unpacked(edit self, floods: [Flood]) { @unpacked.extend(floods) }
 
 pub fn Span.add_covered(edit self, entries: [u64]) { @entries.extend(entries) }
 
@@ -70,13 +71,13 @@ pub fn Span.add_small(edit self, entries: [u64]) {
 // Call this after the last flood. It fails with the first year whose loss isn't an Amount.
 pub fn Span.finish(edit self) {
   packing = @packing
-  @entries.sort_by_int(entry => packing.slot(entry))
-  @unpacked.sort_by_int(flood => flood.year)
+  parallel.sort_by_int(edit @entries, entry => packing.slot(entry))
+  parallel.sort_by_int(edit @unpacked, flood => flood.year)
 
   // Only amounts near the largest could overflow, and then every year has to be added up.
   most = i128(@sums.most_possible()) + i128(@entries.size) * i128(packing.most_cents())
   if most + @unpacked.sum(flood => i128(flood.loss.units)) <= money.largest.units { return }
-  for (start, end) in @batch_ranges(1 << 14) { _ = @batch(start, end) }
+  for (start, end) in @batch_ranges(1 << 14) { _ = @batch(start, end, money.largest) }
 }
 
 // Cuts the span into ranges of slots, which each have about `size` years with floods, or fewer.
@@ -96,8 +97,9 @@ pub fn Span.batch_ranges(self, size: Size) -> List<(Int, Int)> {
   List.filled_by(starts.size, i => (starts[i], starts.get(i + 1) else @year_count))
 }
 
-// Returns the years from one slot up to another. The span has to be finished.
-pub simd fn Span.batch(self, start: Int, end: Int) -> Batch {
+// Returns the years from one slot up to another. The span has to be finished. Unpacked floods
+// above `floor` are covered.
+pub simd fn Span.batch(self, start: Int, end: Int, floor: Amount) -> Batch {
   entries = between(@entries, start, end, entry => @packing.slot(entry))
   unpacked = between(@unpacked, start, end, flood => flood.year - @first_year)
 
@@ -117,14 +119,14 @@ pub simd fn Span.batch(self, start: Int, end: Int) -> Batch {
   for entry in entries {
     flood = Flood { year: @year_of(entry), loss: Amount.units(Int(@packing.cents(entry))) }
     while next < unpacked.size and unpacked[next].year < flood.year {
-      batch.add_flood(edit position, unpacked[next], is_covered: true)
+      batch.add_flood(edit position, unpacked[next], unpacked[next].loss > floor)
       next += 1
     }
 
     batch.add_flood(edit position, flood, @packing.is_covered(entry))
   }
 
-  for flood in unpacked[next..] { batch.add_flood(edit position, flood, is_covered: true) }
+  for flood in unpacked[next..] { batch.add_flood(edit position, flood, flood.loss > floor) }
   batch
 }
 
