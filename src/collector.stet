@@ -136,7 +136,13 @@ fn Collector.try_post_by_year(edit self, years: [Int], cents: [Int]) -> Bool {
     @post_one(flood.year, flood.loss.units, is_covered: true)
   }
 
-  for i, year in batch.years { @post_one(year, batch.losses[i], is_covered: false) }
+  // The words of two years in a row overlap in the table, and the second would wait for the first.
+  for first in 0..2 {
+    for i in first..batch.years.size by 2 {
+      @post_one(batch.years[i], batch.losses[i], is_covered: false)
+    }
+  }
+
   @runs.batch = batch
   true
 }
