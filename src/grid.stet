@@ -65,7 +65,7 @@ pub fn Grid.clear(edit self) {
 
 // Sets `payouts` to what the layer pays in each lane's year.
 pub simd fn Grid.find_payouts(self, layer: Layer, edit payouts: Lanes) {
-  tested claim every cents in payouts { 0 <= cents <= layer.yearly_cap.units }
+  claim every cents in payouts { 0 <= cents <= layer.yearly_cap.units }
 
   simd512.enable()
   payouts.fill(0)

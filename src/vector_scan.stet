@@ -2,7 +2,6 @@
 // of up to 8 digits and a loss of up to 15 characters, and gives up on anything else.
 //
 // One pass finds where the rows start, and then cell_words.stet reads their numbers.
-import hint
 import masks
 import cpu/simd512
 import ./catalog { Year }
@@ -164,7 +163,6 @@ inline fn Census.add_block(
   line_feeds = masks.bitmask_x64(k => block[k] == '\n')
   @counted += (masks.bitmask_x64(k => block[k] == search.counted) & wanted).count_ones()
   if masks.bitmask_x64(k => block[k] <= '"') != line_feeds {
-    hint.cold_path()
     @returns += (masks.bitmask_x64(k => block[k] == '\r') & wanted).count_ones()
     if masks.bitmask_x64(k => block[k] == '"') & wanted != 0 { @has_quote = true }
   }
@@ -180,7 +178,6 @@ inline fn Census.add_block(
 
   var k = search.usual_count
   while ends != 0 {
-    hint.cold_path()
     starts[@starts + 1 + k] = Offset(at + 1 + masks.first_set_bit(ends))
     ends = masks.clear_first_set_bit(ends)
     k += 1
