@@ -71,3 +71,23 @@ test "totals match the plain version when grids fill up" {
   expect totals.layers == layers.map(layer => plain.layer_totals(floods, floods.size, layer))
   expect totals.combinations == [plain.risk(floods, floods.size, layers, 1000)]
 }
+
+// Such years share grids, and the lower layers leave all of them over the reserves.
+test "totals match the plain version for tall towers and similar years" (reserves: u8) {
+  layers = List.filled_by(6, i => Layer {
+    name: "L{i}",
+    from: Amount(20 * i),
+    to: Amount(20 * i + 10 + Sim.below(11)),
+    yearly_cap: Amount(10 + Sim.below(30)),
+    premium: 1,
+  })
+
+  combinations = List.filled_by(8, i => samples.any_combination("C{i}", layers))
+  question = Question { layers, combinations, reserves: Amount(reserves % 130) }
+  floods = List.filled_by(20, i => Flood {
+    year: i % 15 + 1,
+    loss: Amount(sim.one_of([50, 112]) + Sim.below(8)),
+  })
+
+  expect price(catalog_of(15, floods), question, 1) == plain.totals(floods, 15, question)
+}

@@ -18,6 +18,7 @@ pub data Packing { slot_bits: Int where 1 <= it <= 62 }
 
 pub inline fn Packing.most_cents(self) -> u64 { u64.max_value() >> (@slot_bits + 1) }
 
+// Years start at 1 and cents at 0, so neither wraps here, and these can run in vector lanes.
 pub inline fn Packing.span_of(self, year: Int) -> Int { (year -% 1) >> @slot_bits }
 
 // The cents have to be at most `most_cents`. The year's span is shifted out.

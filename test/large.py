@@ -34,11 +34,15 @@ def write(path, header, rows):
         file.writelines(row + "\n" for row in rows)
 
 
-def run(catalog, *options):
+def command_for(catalog, *options):
     command = [os.environ["PROGRAM"], catalog, "layers.csv", "combinations.csv"]
     command += ["--years", str(YEARS), "--reserves", decimal(RESERVES)]
-    command += ["--target-percent", str(TARGET_PERCENT), *options]
-    return subprocess.run(command, check=True, stdout=subprocess.PIPE, text=True).stdout
+    return command + ["--target-percent", str(TARGET_PERCENT), *options]
+
+
+def run(catalog, *options, piped=None):
+    command = command_for(catalog, *options)
+    return subprocess.run(command, check=True, input=piped, stdout=subprocess.PIPE, text=True).stdout
 
 
 def expect_equal(actual, expected):
@@ -61,6 +65,23 @@ write("combinations.csv", "combination,layers", rows)
 
 report = run("sorted.csv")
 expect_equal(run("shuffled.csv"), report)
+
+# Each of these is read in another way: from a pipe, with a flood out of order at the very end, and
+# with line breaks in quoted cells where the file would be cut.
+with open("sorted.csv") as file:
+    header, *lines = file.read().splitlines()
+expect_equal(run("/dev/stdin", piped="\r\n".join([header, *lines])), report)
+write("almost.csv", header, lines[1:] + lines[:1])
+expect_equal(run("almost.csv"), report)
+write("notes.csv", header + ",note", (line + ',"\n1,1,"' for line in lines))
+expect_equal(run("notes.csv"), report)
+
+# The first of two bad rows is reported, whichever core comes to its own first.
+write("bad.csv", header, lines[:YEARS] + ["0,5"] + lines[YEARS:] + ["1,x"])
+refused = subprocess.run(command_for("bad.csv"), capture_output=True, text=True)
+expect_equal((refused.returncode, refused.stdout), (2, ""))
+expect_equal(refused.stderr.split(": ")[2], f"line {YEARS + 2}")
+
 cells = {line.split()[0]: line.replace(",", "").split() for line in report.splitlines() if line}
 
 losses = [0] * YEARS
@@ -93,6 +114,7 @@ for name, layers in COMBINATIONS.items():
     if name == "Tower":
         ledger = run("shuffled.csv", "--ledger", name).splitlines()[1:]
         expect_equal(len(ledger), YEARS)
+        expect_equal(run("sorted.csv", "--ledger", name).splitlines()[1:] == ledger, True)
         for year, amounts in enumerate(zip(losses, recovered, retained), start=1):
             expect_equal(ledger[year - 1], ",".join([str(year), *map(decimal, amounts)]))
 
