@@ -59,10 +59,9 @@ test "a file that ends early is read in pieces as it is whole" {
 test "plain rows are read in segments, wherever those are cut" {
   rows = List.filled_by(30, i => "{i * 7 % 9 + 1},{i},{i * i}.25").join("\n") + each("", "\n")
   file = file_of("year,id,loss\n{rows}")
-  header = Header { text: "year,id,loss\n", columns: [:year, :ignored, :loss] }
-  (start, end) = (header.text.size, file.size())
   segment_size = each(1, 2, 11, 12, 150, rows.size - 1, rows.size)
-  source = SegmentedFile { file, header, year_count: 9, start, end, segment_size }
-  catalog = read_segments(source, 0) else panic("it gave up")
-  expect "{samples.contents_of(catalog)}" == read_whole(header.text + rows)
+  catalog_file = CatalogFile(file, 9, segment_size)
+  source = catalog_file.segmented
+  catalog = if source is some(segmented) { read_segments(segmented, 0) } else { none }
+  expect catalog.map(whole => "{samples.contents_of(whole)}") == read_whole("year,id,loss\n{rows}")
 }

@@ -24,7 +24,7 @@ pub data SegmentedFile {
   start: Size,
   end: Size,
   segment_size: Size where it > 0,
-}
+} where start < end
 
 // One core's share of the segments.
 pub type SegmentReader { source: read SegmentedFile, rows: RowReader, buffer: Buffer }
