@@ -56,8 +56,20 @@ unit, have at most two decimals, and may be written as `2.5e9`.
 | Layers | `layer`, `from`, `to`, `yearly_cap`, `premium` | A quote. For each flood it pays the part of the loss between `from` and `to`, so `to - from` is its event cap. |
 | Combinations | `combination`, `layers` | A name, and layers that don't overlap, as in `Middle+High` |
 
-A million years with ten million floods, 100 layers and 1,000 combinations take about 0.2 s and
-170 MB on four cores, or 0.6 s if nearly every year's loss is above the reserves.
+## Speed
+These are for ten million years with 100 million floods (2.9 GB, already in the system's cache), 100
+layers and 2,000 combinations, on four cores with AVX-512. With only AVX2, a report takes up to
+twice as long. `slow/renewal.sh` makes that study and times it.
+
+| The catalog is in order of | Report | Ledger, to a file |
+|-|-|-|
+| Years | 0.34 s and 14 MB | 0.53 s and 95 MB |
+| Anything else | 0.57 s and 91 MB | 0.65 s and 94 MB |
+
+- A report on a catalog in order of its years is priced as it's read. Otherwise the program keeps
+  about 5 bytes for each year, and 8 for each flood that's large enough for a layer to pay.
+- Rows are read fastest from a file, with no quotes or exponents. Quoted cells take about three
+  times as long, and a pipe about four.
 
 ## What's proved
 - For one flood, a layer owes exactly the part of the loss between its two amounts, and so never
@@ -66,12 +78,16 @@ A million years with ten million floods, 100 layers and 1,000 combinations take 
   premium is the sum of theirs.
 - Given each combination's premium and its count of years within the reserves, the one that's chosen
   meets the target with nothing rounded, and no cheaper one does. One is chosen if any meets it.
-- The vector sums and threshold counts are exact for the amounts that they're given.
+- The vector sums and threshold counts behind the layers' rows and the row "(no cover)" are exact
+  for the amounts that they're given.
 
 ## What's only tested or checked
-- Laying floods out in lanes and adding them up by year, and so each year's payouts, the retained
-  amounts and the counts that the choice rests on. Tests compare those to the cent with a plain
-  version (src/plain.tests), and test/large.py does so for a million years.
-- That recovered and retained amounts add up to each year's loss. That's tested in the same way, and
-  checked for every row of a ledger as it runs.
-- Reading the files and writing the report. The fast catalog reader is compared with the CSV library.
+- Adding floods up by year and laying them out in lanes, and so each year's payouts.
+- Each combination's shortfall and its count of years within the reserves, which the choice rests
+  on. Tests compare those and the payouts to the cent with a plain version (src/plain.tests), and
+  test/large.py does so for a million years.
+- That recovered and retained amounts add up to each year's loss. A ledger's retained amount is the
+  loss less what was recovered. Every row is checked as it's written, so that neither is negative,
+  and tests compare both with the plain version.
+- Reading the files, and writing the report and the ledger. The fast catalog readers are compared
+  with the CSV library.
