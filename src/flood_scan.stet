@@ -1,5 +1,6 @@
-// The fast path for reading floods. It takes only the usual spellings, such as `12,3400.5`, and
-// gives up on anything else, so that the CSV library can read it or say what's wrong.
+// Reads floods that vector_scan.stet doesn't, such as those with quoted cells. It takes only the
+// usual spellings, such as `12,3400.5`, and gives up on anything else, so that the CSV library can
+// read it or say what's wrong.
 import ./catalog { Flood, Year }
 import ./money { Amount }
 

@@ -27,8 +27,8 @@ pub type TowerTree {
 // How many lanes are over the reserves, and by how many cents in all.
 type Shortfall { years: Int = 0, cents: Int = 0 }
 
-// What's known of a node on the way to the present one. `rank` is the node's. No lane's gap is less
-// than `least_gap`.
+// What's known of a node on the way to the present one. `rank` is the node's. If `least_gap` is
+// above 0, no year's gap is less. Otherwise it says nothing.
 type Level { rank: Size = 0, shortfall: Shortfall = Shortfall {}, least_gap: Int = 0 }
 
 // The most that a layer pays in one lane, and what it pays in all.
