@@ -64,7 +64,7 @@ twice as long. `slow/renewal.sh` makes that study and times it.
 | The catalog is in order of | Report | Ledger, to a file |
 |-|-|-|
 | Years | 0.34 s and 14 MB | 0.53 s and 95 MB |
-| Anything else | 0.57 s and 91 MB | 0.65 s and 94 MB |
+| Event ids | 0.57 s and 91 MB | 0.65 s and 94 MB |
 
 - A report on a catalog in order of its years is priced as it's read. Otherwise the program keeps
   about 5 bytes for each year, and 8 for each flood that's large enough for a layer to pay.

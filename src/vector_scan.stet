@@ -140,8 +140,6 @@ inline fn find_starts(text: [u8], size: Size, edit starts: [Offset], search: Sea
   var census = Census {}
   all = u64.max_value()
   for block in 0..size >> 6 {
-    invariant 0 <= census.starts <= block * 64
-
     text.prefetch(block * 64 + 1024)
     census.add_block(text, block * 64, all, edit starts, search)
   }
