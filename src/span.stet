@@ -54,10 +54,7 @@ pub fn Span.add_covered(edit self, entries: [u64]) { @entries.extend(entries) }
 
 // None of these entries may be covered.
 pub fn Span.add_small(edit self, entries: [u64]) {
-  if @sums.size > 0 {
-    // What's too large for the table is left for `finish` to find.
-    return @entries.extend(entries[@sums.add(entries, @packing)..])
-  }
+  if @sums.size > 0 { return @add_to_table(entries) }
 
   @entries.extend(entries)
   if @entries.size > @year_count / years_per_entry {
@@ -65,8 +62,13 @@ pub fn Span.add_small(edit self, entries: [u64]) {
     small = @entries.filter(entry => not packing.is_covered(entry))
     @entries = @entries.filter(entry => packing.is_covered(entry))
     @sums = YearSums(@year_count)
-    @add_small(small)
+    @add_to_table(small)
   }
+}
+
+// What's too large for the table is left for `finish` to find.
+fn Span.add_to_table(edit self, entries: [u64]) {
+  @entries.extend(entries[@sums.add(entries, @packing)..])
 }
 
 // Call this after the last flood. It fails with the first year whose loss isn't an Amount.
