@@ -32,7 +32,7 @@ pub fn Combination.new(name: Str, chosen: [Layer]) -> Combination {
   Combination { name, layers, premium }
 }
 
-spec fn is_stacked(layers: [Layer]) -> Bool {
+pub spec fn is_stacked(layers: [Layer]) -> Bool {
   every i in 1..layers.size { layers[i - 1].to <= layers[i].from }
 }
 
