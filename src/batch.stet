@@ -1,12 +1,59 @@
 // A run of whole years, in the form that the layers need.
 import ./catalog { Flood, Year, YearTooLarge }
+import ./queries { Query, loss_in }
 
 // `years` is in order, and may leave out years with no floods. `losses` has each one's whole loss,
 // in cents. `covered` has every flood that's large enough for some layer to pay, in order of
 // their years. Most floods are smaller, and needn't be there.
 pub data Batch { years: List<Year> = [], losses: List<Int> = [], covered: List<Flood> = [] }
 
+pub spec fn Batch.answer(self, query: Query) -> Int {
+  if query.part is :whole {
+    loss_in(query.year, @years, @losses)
+  } else {
+    query.of_covered(@covered)
+  }
+}
+
+// The lists are in order, and each year's loss includes its covered floods.
+pub spec fn Batch.is_sound(self) -> Bool {
+  @is_in_order() and every year: Int { @covered_loss(year) <= loss_in(year, @years, @losses) }
+}
+
+pub spec fn Batch.covered_loss(self, year: Int) -> Int {
+  Query { year, part: :covered }.of_covered(@covered)
+}
+
+pub spec fn Batch.is_in_order(self) -> Bool {
+  @years.size == @losses.size
+    and is_rising(@years)
+    and is_by_year(@covered)
+    and every flood in @covered { @years.has(flood.year) }
+}
+
+pub spec fn is_rising(numbers: [Int]) -> Bool {
+  every j in 0..numbers.size {
+    every i in 0..j { numbers[i] < numbers[j] }
+  }
+}
+
+pub spec fn is_by_year(floods: [Flood]) -> Bool {
+  every j in 0..floods.size {
+    every i in 0..j { floods[i].year <= floods[j].year }
+  }
+}
+
+pub spec fn Batch.lists(self, year: Int) -> Bool {
+  any listed in @years { listed == year }
+}
+
+pub spec fn Batch.is_empty(self) -> Bool {
+  @years.size == 0 and @losses.size == 0 and @covered.size == 0
+}
+
 pub fn Batch.clear(edit self) {
+  claim @is_empty()
+
   @years.clear()
   @losses.clear()
   @covered.clear()
@@ -23,23 +70,88 @@ pub inline fn Batch.add_flood(edit self, edit position: Int, flood: Flood, is_co
 
 // Returns the first and the last year, and leaves them here with no floods.
 pub fn Batch.take_edges(edit self) -> Batch {
-  var edges = Batch {}
-  for position in [0, @years.size - 1].first_items(@years.size) {
-    year = @years[position]
-    start = @covered.partition_point(flood => flood.year < year)
-    end = @covered.partition_point(flood => flood.year <= year)
-    edges.years.push(year)
-    edges.losses.push(replace(edit @losses[position], 0))
-    edges.covered.extend(@covered[start..end])
-    @covered.remove_range(start, end)
+  proved require @is_sound()
+  claim @is_sound() and result.is_sound() and @years == old @years
+  claim result.years.first() == @years.first() and result.years.last() == @years.last()
+  claim every query: Query {
+    if result.lists(query.year) {
+      @answer(query) == 0 and result.answer(query) == (old self).answer(query)
+    } else {
+      @answer(query) == (old self).answer(query) and result.answer(query) == 0
+    }
   }
 
+  var edges = Batch {}
+  if @years.size > 0 { @move_year(0, edit edges) }
+  if @years.size > 1 { @move_year(@years.size - 1, edit edges) }
   edges
+}
+
+fn Batch.move_year(edit self, position: Int, edit to: Batch) {
+  proved require @is_sound(), to.is_sound(), 0 <= position < @years.size
+  proved require every year in to.years { year < @years[position] }
+  claim @is_sound() and to.is_sound()
+  claim @years == old @years and to.years == old to.years + [@years[position]]
+  claim every query: Query {
+    moved = if query.year == @years[position] { (old self).answer(query) } else { 0 }
+    @answer(query) == (old self).answer(query) - moved
+      and to.answer(query) == (old to).answer(query) + moved
+  }
+
+  year = @years[position]
+  start = @covered.partition_point(flood => flood.year < year)
+  end = @covered.partition_point(flood => flood.year <= year)
+  spec all = @covered
+  prove every i, flood in all { (start <= i < end) == (flood.year == year) }
+  prove start <= end
+  proof one_year_of(all, start, end, year)
+  proof losses_by_position(@years, @losses)
+
+  to.years.push(year)
+  to.losses.push(replace(edit @losses[position], 0))
+  to.covered.extend(@covered[start..end])
+  @covered.remove_range(start, end)
+
+  proof losses_by_position(@years, @losses)
+  prove @covered == all[..start] + all[end..]
+  prove every other: Int {
+    loss_in(other, @years, @losses)
+      == if other == year { 0 } else { loss_in(other, @years, old @losses) }
+  }
+
+  prove every query: Query {
+    query.of_covered(@covered) == query.of_covered(all) - query.of_covered(all[start..end])
+  }
+
+  prove every query: Query {
+    query.of_covered(to.covered)
+      == query.of_covered(old to.covered) + query.of_covered(all[start..end])
+  }
 }
 
 // Adds a batch that starts in this one's last year, or after it. It returns false if that starts
 // sooner, or if the year that they share would lose too much.
 pub fn Batch.try_append(edit self, later: Batch) -> Bool {
+  proved require @is_sound(), later.is_sound()
+  claim if result { @is_sound() }
+  claim if result {
+    every query: Query {
+      @answer(query) == (old self).answer(query) + later.answer(query)
+    }
+  }
+
+  claim if result {
+    every year in old @years {
+      every next in later.years { year <= next }
+    }
+  }
+
+  claim if result {
+    every year: Int {
+      @lists(year) == ((old self).lists(year) or later.lists(year))
+    }
+  }
+
   var shared_count = 0
   if @years.last() is some(last) and later.years.first() is some(first) {
     if last > first { return false }
@@ -50,9 +162,30 @@ pub fn Batch.try_append(edit self, later: Batch) -> Bool {
     }
   }
 
+  spec kept = @losses
+  prove every year: Int {
+    loss_in(year, @years, kept)
+      == loss_in(year, @years, old @losses)
+        + loss_in(year, later.years[..shared_count], later.losses[..shared_count])
+  }
+
   @years.extend(later.years[shared_count..])
   @losses.extend(later.losses[shared_count..])
   @covered.extend(later.covered)
+  proof queries.losses_split(@years, @losses, kept.size)
+  proof queries.losses_split(later.years, later.losses, shared_count)
+  prove @years[..kept.size] == old @years and @losses[..kept.size] == kept
+  prove @years[kept.size..] == later.years[shared_count..]
+    and @losses[kept.size..] == later.losses[shared_count..]
+  prove every year: Int {
+    loss_in(year, @years, @losses)
+      == loss_in(year, old @years, old @losses) + loss_in(year, later.years, later.losses)
+  }
+
+  prove every query: Query {
+    query.of_covered(@covered) == query.of_covered(old @covered) + query.of_covered(later.covered)
+  }
+
   true
 }
 
@@ -74,4 +207,23 @@ pub inline fn Batch.position_of(self, year: Year, earlier: Int) -> Int {
   if @years[furthest] == year { return furthest }
   if @years[earlier + 1] == year { return earlier + 1 }
   earlier + @years[earlier..furthest].partition_point(other => other < year)
+}
+
+pub proof fn losses_by_position(years: [Int], losses: [Int]) {
+  require years.size == losses.size, is_rising(years)
+  claim every i, year in years { loss_in(year, years, losses) == losses[i] }
+  claim every year: Int { years.has(year) or loss_in(year, years, losses) == 0 }
+
+  if years.size > 0 {
+    losses_by_position(years[..years.size - 1], losses[..years.size - 1])
+  }
+}
+
+proof fn one_year_of(floods: [Flood], start: Int, end: Int, year: Int) {
+  require 0 <= start <= end <= floods.size
+  require every i, flood in floods { (start <= i < end) == (flood.year == year) }
+  claim every query: Query {
+    query.of_covered(floods[start..end])
+      == if query.year == year { query.of_covered(floods) } else { 0 }
+  }
 }

@@ -3,7 +3,6 @@
 // Provide `Spans` from `empty_spans`, give each core a Collector, finish them all, and then pass
 // the spans to `into_catalog`.
 import cpu/simd512
-import ./batch { Batch }
 import ./catalog { Catalog, Flood, Year }
 import ./money { Amount }
 import ./span { Packing, Span }
@@ -125,25 +124,25 @@ fn packing_for(year_count: Year) -> Packing {
 
 // If the floods are in order of their years, it posts one entry for all of a year's small ones.
 fn Collector.try_post_by_year(edit self, years: [Int], cents: [Int]) -> Bool {
-  @runs.batch.clear()
+  @runs.clear()
   if not @runs.try_add(years, cents) { return false }
   if @runs.batch.losses.any(loss => u64(loss) > @packing.most_cents()) { return false }
 
-  var batch = replace(edit @runs.batch, Batch {}), position = 0
+  batch = copy @runs.batch
+  var small_losses = copy batch.losses, position = 0
   for flood in batch.covered {
     position = batch.position_of(flood.year, position)
-    batch.losses[position] -= flood.loss.units
+    small_losses[position] -= flood.loss.units
     @post_one(flood.year, flood.loss.units, is_covered: true)
   }
 
   // The words of two years in a row overlap in the table, and the second would wait for the first.
   for first in 0..2 {
     for i in first..batch.years.size by 2 {
-      @post_one(batch.years[i], batch.losses[i], is_covered: false)
+      @post_one(batch.years[i], small_losses[i], is_covered: false)
     }
   }
 
-  @runs.batch = batch
   true
 }
 

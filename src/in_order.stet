@@ -6,6 +6,7 @@ import ./year_runs { YearRuns }
 
 // A segment's first and last years, which may have more floods in the segments beside it.
 type Edges { segment: Size, years: Batch }
+  claim @years.is_sound()
 
 // What one core has read. `totals` leaves out the edges.
 type Share { flood_count: Size, totals: Totals, edges: List<Edges> }
@@ -46,9 +47,9 @@ fn read_share(edit reader: SegmentReader, empty: Pricer) -> Share {
       flood_count += years.size
     }) else break
 
-    edges.push(Edges { segment, years: runs.batch.take_edges() })
+    edges.push(Edges { segment, years: runs.take_edges() })
     pricer.add(runs.batch)
-    runs.batch.clear()
+    runs.clear()
   }
 
   Share { flood_count, totals: pricer.finish(), edges }

@@ -1,0 +1,68 @@
+// The words in which claims say that no flood is lost, repeated or moved to another year.
+//
+// A Query asks for one sum over one year's floods. Each form that the floods take on their way to
+// the layers can answer it, and each step claims that every answer stays the same.
+import ./catalog { Flood }
+import ./layer { Layer }
+import ./rules
+
+// A flood's whole loss, its loss if it's covered, or what a layer owes for it if it's covered.
+pub spec type Part = whole | covered | owed(Layer)
+
+pub spec data Query { year: Int, part: Part }
+
+pub spec fn Query.of_flood(self, year: Int, cents: Int, is_covered: Bool) -> Int {
+  if year != @year { return 0 }
+  match @part {
+    :whole => cents
+    :covered => if is_covered { cents } else { 0 }
+    :owed(layer) => if is_covered { rules.owed_for(layer, cents) } else { 0 }
+  }
+}
+
+pub spec fn Query.of_covered(self, floods: [Flood]) -> Int {
+  claim result >= 0
+
+  floods.sum(flood => @of_flood(flood.year, flood.loss.units, true))
+}
+
+// For floods as they're read, in two columns. Those above `floor` are covered.
+pub spec fn Query.of_rows(self, years: [Int], cents: [Int], floor: Int) -> Int {
+  claim if @part is :whole { result == loss_in(@year, years, cents) }
+  decreases years.size
+
+  if years.size == 0 or years.size != cents.size { return 0 }
+  last = years.size - 1
+  @of_rows(years[..last], cents[..last], floor)
+    + @of_flood(years[last], cents[last], cents[last] > floor)
+}
+
+// The sum of the cents that stand beside this year.
+pub spec fn loss_in(year: Int, years: [Int], cents: [Int]) -> Int {
+  decreases years.size
+
+  if years.size == 0 or years.size != cents.size { return 0 }
+  last = years.size - 1
+  loss_in(year, years[..last], cents[..last]) + if years[last] == year { cents[last] } else { 0 }
+}
+
+pub proof fn covered_rows_are_part(year: Int, years: [Int], cents: [Int], floor: Int) {
+  require every loss in cents { loss >= 0 }
+  claim Query { year, part: :covered }.of_rows(years, cents, floor) <= loss_in(year, years, cents)
+
+  last = years.size - 1
+  if last >= 0 and years.size == cents.size {
+    covered_rows_are_part(year, years[..last], cents[..last], floor)
+  }
+}
+
+pub proof fn losses_split(years: [Int], cents: [Int], at: Int) {
+  require years.size == cents.size, 0 <= at <= years.size
+  claim every year: Int {
+    loss_in(year, years, cents)
+      == loss_in(year, years[..at], cents[..at]) + loss_in(year, years[at..], cents[at..])
+  }
+
+  last = years.size - 1
+  if at <= last { losses_split(years[..last], cents[..last], at) }
+}
