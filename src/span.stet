@@ -23,13 +23,39 @@ pub inline fn Packing.span_of(self, year: Int) -> Int { (year -% 1) >> @slot_bit
 
 // The cents have to be at most `most_cents`. The year's span is shifted out.
 pub inline fn Packing.entry(self, year: Int, cents: Int, is_covered: Bool) -> u64 {
+  spec fits = year >= 1 and 0 <= cents <= @most_cents()
+  claim if fits { (@span_of(year) << @slot_bits) + @slot(result) + 1 == year }
+  claim if fits { @cents(result) == cents } by bits
+  claim if fits { @is_covered(result) == is_covered } by bits
+
   flag = if is_covered { @most_cents() + 1 } else { 0 }
-  (u64.wrap(year -% 1) <<% (64 - @slot_bits)) | flag | u64.wrap(cents)
+  proof if year >= 1 and 0 <= cents <= @most_cents() {
+    slot_comes_back(self, u64(year - 1), flag | u64(cents))
+  }
+
+  (u64.wrap(year -% 1) <<% (64 - @slot_bits)) | (flag | u64.wrap(cents))
+}
+
+proof fn slot_comes_back(packing: Packing, index: u64, rest: u64) {
+  spec bits = packing.slot_bits
+
+  require rest >> (64 - bits) == 0
+
+  claim ((index >> bits) << bits) + packing.slot((index <<% (64 - bits)) | rest) == index
+
+  prove ((index <<% (64 - bits)) | rest) >> (64 - bits)
+      == (index <<% (64 - bits)) >> (64 - bits) by {
+    cases bits
+  }
+
+  prove ((index >> bits) << bits) + ((index <<% (64 - bits)) >> (64 - bits)) == index by {
+    cases bits
+  }
 }
 
 pub inline fn Packing.slot(self, entry: u64) -> Int { Int(entry >> (64 - @slot_bits)) }
 
-inline fn Packing.is_covered(self, entry: u64) -> Bool { entry & (@most_cents() + 1) != 0 }
+pub inline fn Packing.is_covered(self, entry: u64) -> Bool { entry & (@most_cents() + 1) != 0 }
 
 pub inline fn Packing.cents(self, entry: u64) -> u64 { entry & @most_cents() }
 
