@@ -62,10 +62,34 @@ pub fn Batch.clear(edit self) {
 // Adds a flood to one of `years`. Floods have to come in order of their years, and `position` is
 // where the last one's was, or 0.
 pub inline fn Batch.add_flood(edit self, edit position: Int, flood: Flood, is_covered: Bool) {
+  proved require @is_ready_for(position, flood.year), @years.has(flood.year)
+  claim @years == old @years
+  claim if succeeds { @is_ready_for(position, flood.year) }
+  claim if succeeds {
+    every query: Query {
+      @answer(query)
+        == (old self).answer(query) + query.of_flood(flood.year, flood.loss.units, is_covered)
+    }
+  }
+
+  proof losses_by_position(@years, @losses)
   position = @position_of(flood.year, position)
   @losses[position] = @losses[position].checked_add(flood.loss.units)
     else fail YearTooLarge { year: flood.year }
   if is_covered { @covered.push(flood) }
+  proof losses_by_position(@years, @losses)
+  prove every year: Int {
+    loss_in(year, @years, @losses)
+      == loss_in(year, @years, old @losses) + if year == flood.year { flood.loss.units } else { 0 }
+  }
+}
+
+// No flood that's been added is after this year.
+pub spec fn Batch.is_ready_for(self, position: Int, year: Int) -> Bool {
+  @is_sound()
+    and 0 <= position < @years.size
+    and @years[position] <= year
+    and every flood in @covered { flood.year <= year }
 }
 
 // Returns the first and the last year, and leaves them here with no floods.
@@ -191,8 +215,14 @@ pub fn Batch.try_append(edit self, later: Batch) -> Bool {
 
 // Calls `visit` for each year that has covered floods, with its position in `years`.
 pub inline fn Batch.each_covered_year(self, visit: fn(Int, [Flood])) {
+  proved require @is_sound()
+
   var position = 0, end = 0
   while end < @covered.size {
+    invariant 0 <= end <= @covered.size
+    invariant end == @covered.size
+      or (0 <= position < @years.size and @years[position] <= @covered[end].year)
+
     (start, year) = (end, @covered[end].year)
     while end < @covered.size and @covered[end].year == year { end += 1 }
     position = @position_of(year, position)
@@ -203,6 +233,13 @@ pub inline fn Batch.each_covered_year(self, visit: fn(Int, [Flood])) {
 // The year has to be at `earlier` or after it. If few years are left out, counting on from there
 // finds it. If most are, it's often the next.
 pub inline fn Batch.position_of(self, year: Year, earlier: Int) -> Int {
+  proved require is_rising(@years),
+    @years.has(year),
+    0 <= earlier < @years.size,
+    @years[earlier] <= year
+  claim earlier <= result < @years.size and @years[result] == year
+
+  prove every i in earlier..@years.size { @years[i] - @years[earlier] >= i - earlier }
   furthest = earlier + min(year - @years[earlier], @years.size - 1 - earlier)
   if @years[furthest] == year { return furthest }
   if @years[earlier + 1] == year { return earlier + 1 }

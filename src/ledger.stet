@@ -28,6 +28,8 @@ pub fn print(catalog: Catalog, combination: Combination, piece_size: Size = year
 }
 
 fn rows_of(batch: Batch, range: Range, layers: [Layer]) -> List<u8> {
+  proved require batch.is_sound()
+
   recoveries = recoveries_of(batch, layers)
   if batch.years.size == range.size {
     return ledger_rows.rows_of(range.first_year, batch.losses, recoveries)
@@ -44,6 +46,8 @@ fn rows_of(batch: Batch, range: Range, layers: [Layer]) -> List<u8> {
 
 // Returns the cents that the layers pay in each of the batch's years.
 fn recoveries_of(batch: Batch, layers: [Layer]) -> List<Int> {
+  proved require batch.is_sound()
+
   var recovered = List.filled(batch.years.size, 0), lanes = Grid(), positions = List<Int>()
   batch.each_covered_year((position, floods) => {
     loss = Amount.units(batch.losses[position])

@@ -88,6 +88,8 @@ pub fn Pricer.floor(self) -> Amount { floor_of(@tree.layers) }
 
 // The batch has to cover every flood above `floor`.
 pub fn Pricer.add(edit self, batch: Batch) {
+  proved require batch.is_sound()
+
   @sums.uncovered.retained_cents += tally.excess_over(batch.losses, 0).cents
   @sums.uncovered.over_reserves.add(tally.excess_over(batch.losses, @reserves.units))
   batch.each_covered_year((position, floods) => {

@@ -26,6 +26,11 @@ pub spec fn Query.of_covered(self, floods: [Flood]) -> Int {
   floods.sum(flood => @of_flood(flood.year, flood.loss.units, true))
 }
 
+// Those above `floor` are covered.
+pub spec fn Query.of_floods(self, floods: [Flood], floor: Int) -> Int {
+  floods.sum(flood => @of_flood(flood.year, flood.loss.units, flood.loss.units > floor))
+}
+
 // For floods as they're read, in two columns. Those above `floor` are covered.
 pub spec fn Query.of_rows(self, years: [Int], cents: [Int], floor: Int) -> Int {
   claim if @part is :whole { result == loss_in(@year, years, cents) }

@@ -3,10 +3,11 @@
 // Only the floods that a layer could pay for are kept. The rest are added to a sum for their year,
 // once there are enough of them to be worth a table. So years with no floods may take no space.
 import parallel
-import ./batch { Batch }
+import ./batch { Batch, is_by_year, losses_by_position }
 import ./catalog { Flood, Year, YearTooLarge }
 import ./money { Amount }
-import ./year_sums { YearSums }
+import ./queries { Query, loss_in }
+import ./year_sums { YearSums, added_to }
 
 // A table is made when there's one entry for this many years.
 const years_per_entry = 4
@@ -69,49 +70,157 @@ pub type Span {
   entries: List<u64> = [],
   unpacked: List<Flood> = [],
 }
+  claim @sums.size == 0 or @sums.size == @year_count
+
+// Unpacked floods above `floor` are covered.
+pub spec fn Span.answer(self, query: Query, floor: Int) -> Int {
+  (if query.part is :whole { @sums.sum_at(query.year - @first_year) } else { 0 })
+    + @packing.answer(query, @first_year, @entries)
+    + query.of_floods(@unpacked, floor)
+}
+
+// For entries of the span that starts with `first_year`.
+pub spec fn Packing.answer(self, query: Query, first_year: Int, entries: [u64]) -> Int {
+  entries.sum(
+    entry => query.of_flood(first_year + @slot(entry), Int(@cents(entry)), @is_covered(entry))
+  )
+}
+
+// Its floods are in order, and all in its own years.
+pub spec fn Span.is_finished(self) -> Bool {
+  @packing.is_by_slot(@entries)
+    and is_by_year(@unpacked)
+    and (every entry in @entries { @packing.slot(entry) < @year_count })
+    and every flood in @unpacked { 0 <= flood.year - @first_year < @year_count }
+}
+
+spec fn Packing.is_by_slot(self, entries: [u64]) -> Bool {
+  every j in 0..entries.size {
+    every i in 0..j { @slot(entries[i]) <= @slot(entries[j]) }
+  }
+}
 
 pub fn Span.new(first_year: Year, year_count: Year, packing: Packing) -> Span {
+  claim result.first_year == first_year and result.year_count == year_count
+  claim every query: Query {
+    every floor: Int { result.answer(query, floor) == 0 }
+  }
+
   Span { first_year, year_count, packing }
 }
 
-pub fn Span.add_unpacked(edit self, floods: [Flood]) { @unpacked.extend(floods) }
+pub fn Span.add_unpacked(edit self, floods: [Flood]) {
+  claim every query: Query {
+    every floor: Int {
+      @answer(query, floor) == (old self).answer(query, floor) + query.of_floods(floods, floor)
+    }
+  }
 
-pub fn Span.add_covered(edit self, entries: [u64]) { @entries.extend(entries) }
+  @unpacked.extend(floods)
+}
 
-// None of these entries may be covered.
+pub fn Span.add_covered(edit self, entries: [u64]) {
+  claim @has_added(entries, old self)
+
+  @entries.extend(entries)
+}
+
+spec fn Span.has_added(self, entries: [u64], before: Span) -> Bool {
+  every query: Query {
+    every floor: Int {
+      @answer(query, floor)
+        == before.answer(query, floor) + @packing.answer(query, @first_year, entries)
+    }
+  }
+}
+
 pub fn Span.add_small(edit self, entries: [u64]) {
+  claim if @packing.are_small(entries) { @has_added(entries, old self) }
+
   if @sums.size > 0 { return @add_to_table(entries) }
 
   @entries.extend(entries)
   if @entries.size > @year_count / years_per_entry {
     packing = @packing
+    spec all = @entries
     small = @entries.filter(entry => not packing.is_covered(entry))
     @entries = @entries.filter(entry => packing.is_covered(entry))
+    prove every query: Query {
+      packing.answer(query, @first_year, all)
+        == packing.answer(query, @first_year, small) + packing.answer(query, @first_year, @entries)
+    } by {
+      filter_sum(
+        all,
+        entry => packing.is_covered(entry),
+        entry => query.of_flood(
+          @first_year + packing.slot(entry),
+          Int(packing.cents(entry)),
+          packing.is_covered(entry),
+        ),
+      )
+    }
+
     @sums = YearSums(@year_count)
     @add_to_table(small)
   }
 }
 
-// What's too large for the table is left for `finish` to find.
-fn Span.add_to_table(edit self, entries: [u64]) {
-  @entries.extend(entries[@sums.add(entries, @packing)..])
+pub spec fn Packing.are_small(self, entries: [u64]) -> Bool {
+  every entry in entries { not @is_covered(entry) }
 }
 
-// Call this after the last flood. It fails with the first year whose loss isn't an Amount.
+// What's too large for the table is left for `check_years` to find.
+fn Span.add_to_table(edit self, entries: [u64]) {
+  claim if @packing.are_small(entries) { @has_added(entries, old self) }
+
+  done = @sums.add(entries, @packing)
+  prove every query: Query {
+    if @packing.are_small(entries) {
+      @packing.answer(query, @first_year, entries[..done])
+        == if query.part is :whole {
+          added_to(query.year - @first_year, entries[..done], @packing)
+        } else {
+          0
+        }
+    }
+  }
+
+  @entries.extend(entries[done..])
+}
+
+// Call this after the last flood.
 pub fn Span.finish(edit self) {
+  claim @is_finished() and @has_added([], old self)
+  claim @first_year == old @first_year and @year_count == old @year_count
+
   packing = @packing
   parallel.sort_by_int(edit @entries, entry => packing.slot(entry))
   parallel.sort_by_int(edit @unpacked, flood => flood.year)
 
+  // No batch would have such a flood.
+  if @entries.last() is some(entry) and packing.slot(entry) >= @year_count { stray_flood() }
+  if @unpacked.first() is some(flood) and flood.year < @first_year { stray_flood() }
+  if @unpacked.last() is some(flood) and flood.year - @first_year >= @year_count { stray_flood() }
+}
+
+// Fails with the first year whose loss isn't an Amount.
+pub fn Span.check_years(self) {
+  proved require @is_finished()
+
   // Only amounts near the largest could overflow, and then every year has to be added up.
-  most = i128(@sums.most_possible()) + i128(@entries.size) * i128(packing.most_cents())
+  most = i128(@sums.most_possible()) + i128(@entries.size) * i128(@packing.most_cents())
   if most + @unpacked.sum(flood => i128(flood.loss.units)) <= money.largest.units { return }
   for (start, end) in @batch_ranges(1 << 14) { _ = @batch(start, end, money.largest) }
 }
 
+fn stray_flood() -> never { panic("a flood was sent to the wrong span") }
+
 // Cuts the span into ranges of slots, which each have about `size` years with floods, or fewer.
 pub fn Span.batch_ranges(self, size: Size) -> List<(Int, Int)> {
   require size > 0
+  proved require @is_finished()
+  claim result.size > 0 and result[0].0 == 0 and result[result.size - 1].1 == @year_count
+  claim every i in 1..result.size { result[i].0 == result[i - 1].1 }
 
   var starts: List<Int> = [0]
   if @sums.size > 0 {
@@ -119,6 +228,7 @@ pub fn Span.batch_ranges(self, size: Size) -> List<(Int, Int)> {
   } else {
     for i in size..@entries.size by size { starts.push(@packing.slot(@entries[i])) }
     for i in size..@unpacked.size by size { starts.push(@unpacked[i].year - @first_year) }
+    prove starts.has(0) and every slot in starts { slot >= 0 }
     starts.sort()
     starts.dedup()
   }
@@ -126,43 +236,171 @@ pub fn Span.batch_ranges(self, size: Size) -> List<(Int, Int)> {
   List.filled_by(starts.size, i => (starts[i], starts.get(i + 1) else @year_count))
 }
 
-// Returns the years from one slot up to another. The span has to be finished. Unpacked floods
-// above `floor` are covered.
+// Returns the years from one slot up to another. Unpacked floods above `floor` are covered.
 pub simd fn Span.batch(self, start: Int, end: Int, floor: Amount) -> Batch {
-  entries = between(@entries, start, end, entry => @packing.slot(entry))
-  unpacked = between(@unpacked, start, end, flood => flood.year - @first_year)
-
-  var batch = Batch {}
-  if @sums.size > 0 {
-    batch.years = List.filled_by(end - start, i => @first_year + start + i)
-    batch.losses = List.filled_by(end - start, i => @sums.get(start + i))
-  } else {
-    batch.years = entries.map(entry => @year_of(entry)) + unpacked.map(flood => flood.year)
-    if not unpacked.is_empty() { batch.years.sort_by_int(year => year) }
-    batch.years.dedup()
-    batch.losses = List.filled(batch.years.size, 0)
+  require 0 <= start <= end <= @year_count
+  proved require @is_finished()
+  claim if succeeds { result.is_sound() }
+  claim if succeeds {
+    every year in result.years { start <= year - @first_year < end }
   }
 
-  // The two lists are merged, so that the first year to overflow is the one that's reported.
-  var position = 0, next = 0
-  for entry in entries {
-    flood = Flood { year: @year_of(entry), loss: Amount.units(Int(@packing.cents(entry))) }
-    while next < unpacked.size and unpacked[next].year < flood.year {
-      batch.add_flood(edit position, unpacked[next], unpacked[next].loss > floor)
-      next += 1
+  claim if succeeds {
+    every query: Query {
+      result.answer(query)
+        == if start <= query.year - @first_year < end { @answer(query, floor.units) } else { 0 }
+    }
+  }
+
+  entries = @entries_between(start, end)
+  unpacked = @unpacked_between(start, end)
+  var batch = if @sums.size > 0 {
+    @years_in_table(start, end)
+  } else {
+    @years_of(entries, unpacked)
+  }
+
+  @add_floods(edit batch, entries, unpacked, floor)
+  batch
+}
+
+inline fn Span.entries_between(self, start: Int, end: Int) -> [u64] {
+  proved require @is_finished()
+  claim @packing.is_by_slot(result)
+    and every entry in result { start <= @packing.slot(entry) < end }
+  claim every query: Query {
+    @packing.answer(query, @first_year, result)
+      == if start <= query.year - @first_year < end {
+        @packing.answer(query, @first_year, @entries)
+      } else {
+        0
+      }
+  }
+
+  high = @entries.partition_point(entry => @packing.slot(entry) < end)
+  low = @entries[..high].partition_point(entry => @packing.slot(entry) < start)
+  prove every i, entry in @entries { (low <= i < high) == (start <= @packing.slot(entry) < end) }
+  @entries[low..high]
+}
+
+inline fn Span.unpacked_between(self, start: Int, end: Int) -> [Flood] {
+  proved require @is_finished()
+  claim is_by_year(result) and every flood in result { start <= flood.year - @first_year < end }
+  claim every query: Query {
+    every floor: Int {
+      query.of_floods(result, floor)
+        == if start <= query.year - @first_year < end {
+          query.of_floods(@unpacked, floor)
+        } else {
+          0
+        }
+    }
+  }
+
+  high = @unpacked.partition_point(flood => flood.year - @first_year < end)
+  low = @unpacked[..high].partition_point(flood => flood.year - @first_year < start)
+  prove every i, flood in @unpacked {
+    (low <= i < high) == (start <= flood.year - @first_year < end)
+  }
+
+  @unpacked[low..high]
+}
+
+// Lists every year of the range, with its sum from the table.
+inline fn Span.years_in_table(self, start: Int, end: Int) -> Batch {
+  proved require 0 <= start <= end <= @sums.size
+  claim result.is_sound() and result.covered.size == 0
+  claim every year in result.years { start <= year - @first_year < end }
+  claim every slot in start..end { result.lists(@first_year + slot) }
+  claim every year: Int {
+    loss_in(year, result.years, result.losses)
+      == if start <= year - @first_year < end { @sums.sum_at(year - @first_year) } else { 0 }
+  }
+
+  years: List<Year> = List.filled_by(end - start, i => @first_year + start + i)
+  losses = List.filled_by(end - start, i => @sums.get(start + i))
+  proof losses_by_position(years, losses)
+  prove every slot in start..end { years[slot - start] == @first_year + slot }
+  prove every slot in start..end {
+    loss_in(@first_year + slot, years, losses) == @sums.sum_at(slot)
+  }
+
+  Batch { years, losses }
+}
+
+// Lists just the years of these floods, with no losses yet.
+inline fn Span.years_of(self, entries: [u64], unpacked: [Flood]) -> Batch {
+  proved require @packing.is_by_slot(entries)
+  claim result.is_sound() and every query: Query { result.answer(query) == 0 }
+  claim every entry in entries { result.lists(@first_year + @packing.slot(entry)) }
+  claim every flood in unpacked { result.lists(flood.year) }
+  claim every year in result.years {
+    (any entry in entries { year == @first_year + @packing.slot(entry) })
+      or any flood in unpacked { year == flood.year }
+  }
+
+  var years = entries.map(entry => @year_of(entry)) + unpacked.map(flood => flood.year)
+  prove every i, entry in entries { years[i] == @first_year + @packing.slot(entry) }
+  prove every i, flood in unpacked { years[entries.size + i] == flood.year }
+  if not unpacked.is_empty() { years.sort_by_int(year => year) }
+  years.dedup()
+  losses = List.filled(years.size, 0)
+  proof losses_by_position(years, losses)
+  Batch { years, losses }
+}
+
+// The two lists are merged, so that the first year to overflow is the one that's reported.
+inline fn Span.add_floods(
+  self,
+  edit batch: Batch,
+  entries: [u64],
+  unpacked: [Flood],
+  floor: Amount,
+) {
+  proved require batch.is_sound(), batch.covered.size == 0
+  proved require @packing.is_by_slot(entries), is_by_year(unpacked)
+  proved require every entry in entries { batch.lists(@first_year + @packing.slot(entry)) }
+  proved require every flood in unpacked { batch.lists(flood.year) }
+  claim if succeeds { batch.is_sound() and batch.years == old batch.years }
+  claim if succeeds {
+    every query: Query {
+      batch.answer(query)
+        == (old batch).answer(query)
+          + @packing.answer(query, @first_year, entries)
+          + query.of_floods(unpacked, floor.units)
+    }
+  }
+
+  var position = 0, done = 0, next = 0
+  while done < entries.size or next < unpacked.size {
+    invariant 0 <= done <= entries.size and 0 <= next <= unpacked.size
+    invariant batch.is_sound() and batch.years == old batch.years
+    invariant done == entries.size
+      or batch.is_ready_for(position, @first_year + @packing.slot(entries[done]))
+    invariant next == unpacked.size or batch.is_ready_for(position, unpacked[next].year)
+    invariant every query: Query {
+      batch.answer(query)
+        == (old batch).answer(query)
+          + @packing.answer(query, @first_year, entries[..done])
+          + query.of_floods(unpacked[..next], floor.units)
     }
 
-    batch.add_flood(edit position, flood, @packing.is_covered(entry))
+    if next < unpacked.size
+        and (done == entries.size or unpacked[next].year < @year_of(entries[done])) {
+      batch.add_flood(edit position, unpacked[next], unpacked[next].loss > floor)
+      next += 1
+    } else {
+      entry = entries[done]
+      flood = Flood { year: @year_of(entry), loss: Amount.units(Int(@packing.cents(entry))) }
+      batch.add_flood(edit position, flood, @packing.is_covered(entry))
+      done += 1
+    }
   }
-
-  for flood in unpacked[next..] { batch.add_flood(edit position, flood, flood.loss > floor) }
-  batch
 }
 
 inline fn Span.year_of(self, entry: u64) -> Year { @first_year + @packing.slot(entry) }
 
-// The items have to be in order of their slots.
-inline fn between<T: Any>(items: [T], start: Int, end: Int, slot_of: fn(T) -> Int) -> [T] {
-  before_end = items[..items.partition_point(item => slot_of(item) < end)]
-  before_end[before_end.partition_point(item => slot_of(item) < start)..]
+pub proof fn has_only_its_years(span: Span, query: Query, floor: Int) {
+  require span.is_finished()
+  claim 0 <= query.year - span.first_year < span.year_count or span.answer(query, floor) == 0
 }

@@ -141,7 +141,11 @@ fn YearSums.widen(edit self) {
 // No sum is larger than this.
 pub inline fn YearSums.most_possible(self) -> u64 { mask_for(@width) }
 
-inline fn mask_for(width: Int) -> u64 { u64.max_value() >> max(64 - 8 * width, 1) }
+inline fn mask_for(width: Int) -> u64 {
+  require 1 <= width <= 8
+
+  u64.max_value() >> max(64 - 8 * width, 1)
+}
 
 proof fn one_sum_grows(before: [u8], after: [u8], slot: Int, width: Int, cents: u64, size: Int) {
   spec at = slot * width
