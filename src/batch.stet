@@ -213,6 +213,43 @@ pub fn Batch.try_append(edit self, later: Batch) -> Bool {
   true
 }
 
+// Returns each year's loss without its covered floods.
+pub inline fn Batch.small_losses(self) -> List<Int> {
+  proved require @is_sound()
+  claim result.size == @losses.size and every i, loss in result { 0 <= loss <= @losses[i] }
+  claim every year: Int {
+    loss_in(year, @years, result) + @covered_loss(year) == loss_in(year, @years, @losses)
+  }
+
+  claim every flood in @covered {
+    any loss in @losses { flood.loss.units <= loss }
+  }
+
+  proof losses_by_position(@years, @losses)
+  var small = copy @losses, position = 0
+  for n, flood in @covered {
+    invariant small.size == @losses.size
+    invariant n == @covered.size
+      or (0 <= position < @years.size and @years[position] <= @covered[n].year)
+    invariant every i, year in @years {
+      small[i] == @losses[i] - Query { year, part: :covered }.of_covered(@covered[..n])
+    }
+
+    invariant every done in @covered[..n] {
+      any loss in @losses { done.loss.units <= loss }
+    }
+
+    position = @position_of(flood.year, position)
+    prove flood.loss.units <= @covered_loss(flood.year) <= @losses[position]
+    small[position] -= flood.loss.units
+  }
+
+  proof losses_by_position(@years, small)
+  prove every i, year in @years { small[i] == @losses[i] - @covered_loss(year) }
+  prove every year: Int { @lists(year) or @covered_loss(year) == 0 }
+  small
+}
+
 // Calls `visit` for each year that has covered floods, with its position in `years`.
 pub inline fn Batch.each_covered_year(self, visit: fn(Int, [Flood])) {
   proved require @is_sound()

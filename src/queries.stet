@@ -71,3 +71,15 @@ pub proof fn losses_split(years: [Int], cents: [Int], at: Int) {
   last = years.size - 1
   if at <= last { losses_split(years[..last], cents[..last], at) }
 }
+
+pub proof fn rows_split(years: [Int], cents: [Int], floor: Int, at: Int) {
+  require years.size == cents.size, 0 <= at <= years.size
+  claim every query: Query {
+    query.of_rows(years, cents, floor)
+      == query.of_rows(years[..at], cents[..at], floor)
+        + query.of_rows(years[at..], cents[at..], floor)
+  }
+
+  last = years.size - 1
+  if at <= last { rows_split(years[..last], cents[..last], floor, at) }
+}

@@ -65,7 +65,7 @@ pub inline fn Packing.cents(self, entry: u64) -> u64 { entry & @most_cents() }
 pub type Span {
   pub readonly first_year: Year,
   pub readonly year_count: Year,
-  packing: Packing,
+  pub readonly packing: Packing,
   sums: YearSums = YearSums(0),
   entries: List<u64> = [],
   unpacked: List<Flood> = [],
@@ -78,6 +78,8 @@ pub spec fn Span.answer(self, query: Query, floor: Int) -> Int {
     + @packing.answer(query, @first_year, @entries)
     + query.of_floods(@unpacked, floor)
 }
+
+pub spec fn Packing.first_year(self, span: Int) -> Int { (span << @slot_bits) + 1 }
 
 // For entries of the span that starts with `first_year`.
 pub spec fn Packing.answer(self, query: Query, first_year: Int, entries: [u64]) -> Int {
@@ -101,7 +103,9 @@ spec fn Packing.is_by_slot(self, entries: [u64]) -> Bool {
 }
 
 pub fn Span.new(first_year: Year, year_count: Year, packing: Packing) -> Span {
-  claim result.first_year == first_year and result.year_count == year_count
+  claim result.first_year == first_year
+    and result.year_count == year_count
+    and result.packing == packing
   claim every query: Query {
     every floor: Int { result.answer(query, floor) == 0 }
   }
