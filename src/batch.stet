@@ -1,11 +1,17 @@
 // A run of whole years, in the form that the layers need.
 import ./catalog { Flood, Year, YearTooLarge }
+import ./money { Amount }
 import ./queries { Query, loss_in }
 
 // `years` is in order, and may leave out years with no floods. `losses` has each one's whole loss,
-// in cents. `covered` has every flood that's large enough for some layer to pay, in order of
-// their years. Most floods are smaller, and needn't be there.
-pub data Batch { years: List<Year> = [], losses: List<Int> = [], covered: List<Flood> = [] }
+// in cents. `covered` has every flood above `floor`, in order of their years. Most floods are
+// smaller, and are only in `losses`.
+pub data Batch {
+  floor: Amount,
+  years: List<Year> = [],
+  losses: List<Int> = [],
+  covered: List<Flood> = [],
+}
 
 pub spec fn Batch.answer(self, query: Query) -> Int {
   if query.part is :whole {
@@ -52,7 +58,7 @@ pub spec fn Batch.is_empty(self) -> Bool {
 }
 
 pub fn Batch.clear(edit self) {
-  claim @is_empty()
+  claim @is_empty() and @floor == old @floor
 
   @years.clear()
   @losses.clear()
@@ -63,7 +69,7 @@ pub fn Batch.clear(edit self) {
 // where the last one's was, or 0.
 pub inline fn Batch.add_flood(edit self, edit position: Int, flood: Flood, is_covered: Bool) {
   proved require @is_ready_for(position, flood.year), @years.has(flood.year)
-  claim @years == old @years
+  claim @years == old @years and @floor == old @floor
   claim if succeeds { @is_ready_for(position, flood.year) }
   claim if succeeds {
     every query: Query {
@@ -96,6 +102,7 @@ pub spec fn Batch.is_ready_for(self, position: Int, year: Int) -> Bool {
 pub fn Batch.take_edges(edit self) -> Batch {
   proved require @is_sound()
   claim @is_sound() and result.is_sound() and @years == old @years
+  claim @floor == old @floor and result.floor == @floor
   claim result.years.first() == @years.first() and result.years.last() == @years.last()
   claim every query: Query {
     if result.lists(query.year) {
@@ -105,7 +112,7 @@ pub fn Batch.take_edges(edit self) -> Batch {
     }
   }
 
-  var edges = Batch {}
+  var edges = Batch { floor: @floor }
   if @years.size > 0 { @move_year(0, edit edges) }
   if @years.size > 1 { @move_year(@years.size - 1, edit edges) }
   edges
@@ -114,7 +121,7 @@ pub fn Batch.take_edges(edit self) -> Batch {
 fn Batch.move_year(edit self, position: Int, edit to: Batch) {
   proved require @is_sound(), to.is_sound(), 0 <= position < @years.size
   proved require every year in to.years { year < @years[position] }
-  claim @is_sound() and to.is_sound()
+  claim @is_sound() and to.is_sound() and @floor == old @floor and to.floor == old to.floor
   claim @years == old @years and to.years == old to.years + [@years[position]]
   claim every query: Query {
     moved = if query.year == @years[position] { (old self).answer(query) } else { 0 }
@@ -156,7 +163,9 @@ fn Batch.move_year(edit self, position: Int, edit to: Batch) {
 // Adds a batch that starts in this one's last year, or after it. It returns false if that starts
 // sooner, or if the year that they share would lose too much.
 pub fn Batch.try_append(edit self, later: Batch) -> Bool {
+  require later.floor == @floor
   proved require @is_sound(), later.is_sound()
+  claim @floor == old @floor
   claim if result { @is_sound() }
   claim if result {
     every query: Query {
@@ -221,10 +230,6 @@ pub inline fn Batch.small_losses(self) -> List<Int> {
     loss_in(year, @years, result) + @covered_loss(year) == loss_in(year, @years, @losses)
   }
 
-  claim every flood in @covered {
-    any loss in @losses { flood.loss.units <= loss }
-  }
-
   proof losses_by_position(@years, @losses)
   var small = copy @losses, position = 0
   for n, flood in @covered {
@@ -233,10 +238,6 @@ pub inline fn Batch.small_losses(self) -> List<Int> {
       or (0 <= position < @years.size and @years[position] <= @covered[n].year)
     invariant every i, year in @years {
       small[i] == @losses[i] - Query { year, part: :covered }.of_covered(@covered[..n])
-    }
-
-    invariant every done in @covered[..n] {
-      any loss in @losses { done.loss.units <= loss }
     }
 
     position = @position_of(flood.year, position)
@@ -300,4 +301,12 @@ proof fn one_year_of(floods: [Flood], start: Int, end: Int, year: Int) {
     query.of_covered(floods[start..end])
       == if query.year == year { query.of_covered(floods) } else { 0 }
   }
+}
+
+pub proof fn flood_is_within_a_loss(batch: Batch, flood: Flood) {
+  require batch.is_sound(), batch.covered.has(flood)
+  claim any loss in batch.losses { flood.loss.units <= loss }
+
+  losses_by_position(batch.years, batch.losses)
+  prove flood.loss.units <= batch.covered_loss(flood.year)
 }

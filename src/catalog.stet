@@ -131,7 +131,7 @@ pub fn Catalog.next_range(self, edit years_done: Int, size: Size) -> Range? {
 }
 
 pub fn Catalog.batch(self, range: Range) -> Batch {
-  claim range.size >= 0 and result.is_sound()
+  claim range.size >= 0 and result.is_sound() and result.floor == @floor
   claim every year in result.years { 0 <= year - range.first_year < range.size }
   claim every query: Query {
     result.answer(query)

@@ -3,6 +3,7 @@
 // Provide `Spans` from `empty_spans`, give each core a Collector, finish them all, and then pass
 // the spans to `into_catalog`.
 import cpu/simd512
+import ./batch { flood_is_within_a_loss }
 import ./catalog { Catalog, Flood, Year }
 import ./money { Amount }
 import ./outboxes {
@@ -44,7 +45,7 @@ type Sorter {
   entries: [u64; floods_per_run] = [0; floods_per_run],
   addresses: [Int; floods_per_run] = [0; floods_per_run],
 }
-  claim @runs.floor == @floor
+  claim @runs.batch.floor == @floor
   claim @outboxes.packing == packing_for(@year_count)
   claim @outboxes.packing.span_of(@year_count) < @outboxes.span_count
 
@@ -181,6 +182,10 @@ fn Sorter.try_post_by_year(edit self, years: [Int], cents: [Int]) -> Bool {
 
   prove every year in batch.years { @outboxes.takes(year) } by {
     spans_rise(@outboxes.packing, year, @year_count)
+  }
+
+  prove every flood in batch.covered { flood.loss.units <= @outboxes.packing.most_cents() } by {
+    flood_is_within_a_loss(batch, flood)
   }
 
   small_losses = batch.small_losses()

@@ -22,8 +22,10 @@ pub type Lanes = [Int; lane_count]
 type Tail { lane: Size, losses: List<Amount> }
 
 // `losses` has the whole loss of each lane's year, in cents. They add up to `total`, so no sum of
-// payouts or retained amounts over the lanes can overflow.
+// payouts or retained amounts over the lanes can overflow. Floods up to `floor` may be missing
+// from the rows.
 pub type Grid {
+  pub readonly floor: Amount,
   pub readonly losses: List<Int> = [],
   pub readonly largest_flood: Amount = 0,
   total: Amount = 0,
@@ -31,7 +33,7 @@ pub type Grid {
   tails: List<Tail> = [],
 }
 
-pub fn Grid.new() -> Grid { Grid {} }
+pub fn Grid.new(floor: Amount) -> Grid { Grid { floor } }
 
 pub fn Grid.has_room_for(self, loss: Amount) -> Bool {
   @losses.size < lane_count and loss <= money.largest - @total
@@ -65,6 +67,7 @@ pub fn Grid.clear(edit self) {
 
 // Sets `payouts` to what the layer pays in each lane's year.
 pub simd fn Grid.find_payouts(self, layer: Layer, edit payouts: Lanes) {
+  require layer.from >= @floor
   claim every cents in payouts { 0 <= cents <= layer.yearly_cap.units }
 
   simd512.enable()

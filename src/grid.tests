@@ -11,7 +11,7 @@ fn payouts_of(grid: Grid, layer: Layer) -> List<Int> {
 fn floods_of(losses: [Amount]) -> List<Flood> { losses.map(loss => Flood { year: 1, loss }) }
 
 test "each year takes a lane, and the gaps pay nothing" {
-  var grid = Grid()
+  var grid = Grid(0)
   grid.add_year(80, floods_of([30, 40]))
   grid.add_year(20, floods_of([20]))
   grid.add_year(110, floods_of([50, 60]))
@@ -25,7 +25,7 @@ test "each year takes a lane, and the gaps pay nothing" {
 
 test "a year may have more floods than a grid has rows" {
   count = each(max_rows, max_rows + 1, 100)
-  var grid = Grid()
+  var grid = Grid(0)
   grid.add_year(3, floods_of([3]))
   grid.add_year(9000, floods_of(List.filled(count, Amount(2)) + [Amount(70)]))
   layer = Layer { name: "A", from: 1, to: 6, yearly_cap: 100, premium: 1 }
@@ -33,7 +33,7 @@ test "a year may have more floods than a grid has rows" {
 }
 
 test "a grid's losses add up to an amount" {
-  var grid = Grid()
+  var grid = Grid(0)
   grid.add_year(money.largest - 1, [])
   expect grid.has_room_for(1) and not grid.has_room_for(1.01)
 }
@@ -42,7 +42,7 @@ test "each year's payout matches the plain version" (size: u8, scale: Scale) {
   year_count = size % 40 + 1
   floods = samples.any_floods(year_count, scale)
   layers = [samples.any_layer("A", scale), samples.any_layer("B", scale)]
-  var grid = Grid(), first_year = 1
+  var grid = Grid(0), first_year = 1
   for year in 1..=year_count {
     own = floods.filter(flood => flood.year == year)
     loss = Amount.units(own.sum(flood => flood.loss.units))

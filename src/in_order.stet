@@ -28,7 +28,7 @@ pub fn price(source: SegmentedFile, empty: Pricer) -> Priced? {
 
   // Every other year lies between its segment's edges, so the file is in order if these are.
   all_edges.sort_by_int(edges => edges.segment)
-  var joined = Batch {}
+  var joined = Batch { floor: empty.floor() }
   for edges in take all_edges {
     if not joined.try_append(edges.years) { return none }
   }

@@ -30,5 +30,7 @@ pub fn Layer.overlaps(self, other: Layer) -> Bool { @from < other.to and other.f
 
 // Returns the largest loss for which none of the layers pays anything.
 pub fn floor_of(layers: [Layer]) -> Amount {
+  claim every layer in layers { result <= layer.from }
+
   layers.map(layer => layer.from).min() else money.largest
 }

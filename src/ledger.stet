@@ -48,7 +48,9 @@ fn rows_of(batch: Batch, range: Range, layers: [Layer]) -> List<u8> {
 fn recoveries_of(batch: Batch, layers: [Layer]) -> List<Int> {
   proved require batch.is_sound()
 
-  var recovered = List.filled(batch.years.size, 0), lanes = Grid(), positions = List<Int>()
+  var recovered = List.filled(batch.years.size, 0)
+  var lanes = Grid(batch.floor)
+  var positions = List<Int>()
   batch.each_covered_year((position, floods) => {
     loss = Amount.units(batch.losses[position])
     if not lanes.has_room_for(loss) {

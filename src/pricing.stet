@@ -86,8 +86,8 @@ pub fn Pricer.price(
 
 pub fn Pricer.floor(self) -> Amount { floor_of(@tree.layers) }
 
-// The batch has to cover every flood above `floor`.
 pub fn Pricer.add(edit self, batch: Batch) {
+  require batch.floor <= @floor(), "no layer may pay for a flood that the batch left out"
   proved require batch.is_sound()
 
   @sums.uncovered.retained_cents += tally.excess_over(batch.losses, 0).cents
@@ -119,7 +119,7 @@ inline fn Pricer.add_year(edit self, loss: Amount, floods: [Flood]) {
   group = group_of(floods, is_over_reserves: loss > @reserves)
   position = @grid_of_group[group] else {
     @grid_of_group[group] = u16(@grids.size)
-    @grids.push(Grid())
+    @grids.push(Grid(@floor()))
     u16(@grids.size - 1)
   }
 

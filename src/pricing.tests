@@ -1,4 +1,5 @@
 import sim
+import tasks
 import ./plain
 import ./samples { Scale, catalog_of }
 
@@ -90,4 +91,18 @@ test "totals match the plain version for tall towers and similar years" (reserve
   })
 
   expect price(catalog_of(15, floods), question, 1) == plain.totals(floods, 15, question)
+}
+
+test "a batch is refused if a layer could pay for a flood that it left out" {
+  sim.allow_panics(1)
+  floor = each(Amount(10), Amount(10.01))
+  was_added = tasks.isolated(() => {
+    var pricer = Pricer(Question { layers: [upper(), lower()], combinations: [], reserves: 1 })
+    pricer.add(Batch { floor })
+    true
+  }) catch _ {
+    false
+  }
+
+  expect was_added == (floor == lower().from)
 }

@@ -131,3 +131,12 @@ pub proof fn one_flood_is_capped(year: FloodYear, flood: Flood, layer: Layer) {
   spec worse = FloodYear { loss: year.loss + flood.loss.units, floods: year.floods + [flood] }
   claim 0 <= worse.payout(layer) - year.payout(layer) <= layer.to.units - layer.from.units
 }
+
+// Leaving out the floods up to `floor` changes nothing for a layer that starts there or higher.
+pub proof fn small_floods_are_not_paid(year: FloodYear, floor: Int, layer: Layer) {
+  spec large = FloodYear { ..year, floods: year.floods.filter(flood => flood.loss.units > floor) }
+
+  require floor <= layer.from.units
+
+  claim large.payout(layer) == year.payout(layer)
+}

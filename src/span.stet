@@ -244,7 +244,7 @@ pub fn Span.batch_ranges(self, size: Size) -> List<(Int, Int)> {
 pub simd fn Span.batch(self, start: Int, end: Int, floor: Amount) -> Batch {
   require 0 <= start <= end <= @year_count
   proved require @is_finished()
-  claim if succeeds { result.is_sound() }
+  claim if succeeds { result.is_sound() and result.floor == floor }
   claim if succeeds {
     every year in result.years { start <= year - @first_year < end }
   }
@@ -259,9 +259,9 @@ pub simd fn Span.batch(self, start: Int, end: Int, floor: Amount) -> Batch {
   entries = @entries_between(start, end)
   unpacked = @unpacked_between(start, end)
   var batch = if @sums.size > 0 {
-    @years_in_table(start, end)
+    @years_in_table(start, end, floor)
   } else {
-    @years_of(entries, unpacked)
+    @years_of(entries, unpacked, floor)
   }
 
   @add_floods(edit batch, entries, unpacked, floor)
@@ -311,9 +311,9 @@ inline fn Span.unpacked_between(self, start: Int, end: Int) -> [Flood] {
 }
 
 // Lists every year of the range, with its sum from the table.
-inline fn Span.years_in_table(self, start: Int, end: Int) -> Batch {
+inline fn Span.years_in_table(self, start: Int, end: Int, floor: Amount) -> Batch {
   proved require 0 <= start <= end <= @sums.size
-  claim result.is_sound() and result.covered.size == 0
+  claim result.is_sound() and result.covered.size == 0 and result.floor == floor
   claim every year in result.years { start <= year - @first_year < end }
   claim every slot in start..end { result.lists(@first_year + slot) }
   claim every year: Int {
@@ -329,13 +329,15 @@ inline fn Span.years_in_table(self, start: Int, end: Int) -> Batch {
     loss_in(@first_year + slot, years, losses) == @sums.sum_at(slot)
   }
 
-  Batch { years, losses }
+  Batch { floor, years, losses }
 }
 
 // Lists just the years of these floods, with no losses yet.
-inline fn Span.years_of(self, entries: [u64], unpacked: [Flood]) -> Batch {
+inline fn Span.years_of(self, entries: [u64], unpacked: [Flood], floor: Amount) -> Batch {
   proved require @packing.is_by_slot(entries)
-  claim result.is_sound() and every query: Query { result.answer(query) == 0 }
+  claim result.floor == floor
+    and result.is_sound()
+    and every query: Query { result.answer(query) == 0 }
   claim every entry in entries { result.lists(@first_year + @packing.slot(entry)) }
   claim every flood in unpacked { result.lists(flood.year) }
   claim every year in result.years {
@@ -350,7 +352,7 @@ inline fn Span.years_of(self, entries: [u64], unpacked: [Flood]) -> Batch {
   years.dedup()
   losses = List.filled(years.size, 0)
   proof losses_by_position(years, losses)
-  Batch { years, losses }
+  Batch { floor, years, losses }
 }
 
 // The two lists are merged, so that the first year to overflow is the one that's reported.
@@ -365,7 +367,10 @@ inline fn Span.add_floods(
   proved require @packing.is_by_slot(entries), is_by_year(unpacked)
   proved require every entry in entries { batch.lists(@first_year + @packing.slot(entry)) }
   proved require every flood in unpacked { batch.lists(flood.year) }
-  claim if succeeds { batch.is_sound() and batch.years == old batch.years }
+  claim if succeeds {
+    batch.is_sound() and batch.years == old batch.years and batch.floor == old batch.floor
+  }
+
   claim if succeeds {
     every query: Query {
       batch.answer(query)
@@ -378,7 +383,7 @@ inline fn Span.add_floods(
   var position = 0, done = 0, next = 0
   while done < entries.size or next < unpacked.size {
     invariant 0 <= done <= entries.size and 0 <= next <= unpacked.size
-    invariant batch.is_sound() and batch.years == old batch.years
+    invariant batch.is_sound() and batch.years == old batch.years and batch.floor == old batch.floor
     invariant done == entries.size
       or batch.is_ready_for(position, @first_year + @packing.slot(entries[done]))
     invariant next == unpacked.size or batch.is_ready_for(position, unpacked[next].year)

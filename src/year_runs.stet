@@ -7,23 +7,18 @@ import ./money { Amount }
 import ./queries { Query, loss_in }
 
 // `totals` and `found` are only scratch space.
-pub type YearRuns {
-  pub readonly batch: Batch = Batch {},
-  pub readonly floor: Amount,
-  totals: List<Int> = [],
-  found: List<Int> = [],
-}
+pub type YearRuns { pub readonly batch: Batch, totals: List<Int> = [], found: List<Int> = [] }
   claim @batch.is_sound()
 
 // Floods above `floor` are covered.
 pub fn YearRuns.new(floor: Amount) -> YearRuns {
-  claim result.floor == floor and result.batch.is_empty()
+  claim result.batch.floor == floor and result.batch.is_empty()
 
-  YearRuns { floor }
+  YearRuns { batch: Batch { floor } }
 }
 
 pub fn YearRuns.clear(edit self) {
-  claim @floor == old @floor and @batch.is_empty()
+  claim @batch.floor == old @batch.floor and @batch.is_empty()
 
   @batch.clear()
 }
@@ -38,10 +33,11 @@ pub fn YearRuns.take_edges(edit self) -> Batch {
 // order or may add up to too much.
 pub simd fn YearRuns.try_add(edit self, years: [Int], cents: [Int]) -> Bool {
   require years.size == cents.size
-  claim @floor == old @floor
+  claim @batch.floor == old @batch.floor
   claim if result {
     every query: Query {
-      @batch.answer(query) == (old @batch).answer(query) + query.of_rows(years, cents, @floor.units)
+      @batch.answer(query)
+        == (old @batch).answer(query) + query.of_rows(years, cents, @batch.floor.units)
     }
   }
 
@@ -62,8 +58,8 @@ pub simd fn YearRuns.try_add(edit self, years: [Int], cents: [Int]) -> Bool {
     return false
   }
 
-  add_covered(edit @batch.covered, years, cents, @floor.units, edit @found)
-  proof stays_sound(before, @batch, years, cents, @floor.units)
+  add_covered(edit @batch.covered, years, cents, @batch.floor.units, edit @found)
+  proof stays_sound(before, @batch, years, cents, @batch.floor.units)
   true
 }
 

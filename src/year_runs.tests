@@ -14,6 +14,7 @@ test "floods in order are added up, wherever they're cut" (size: u8, is_tiny: Bo
 
   years = floods.chunks_by(flood => flood.year)
   expect runs.batch == Batch {
+    floor,
     years: years.map(own => own[0].year),
     losses: years.map(own => own.sum(flood => flood.loss.units)),
     covered: floods.filter(flood => flood.loss > floor),
