@@ -1,7 +1,9 @@
 // A run of whole years, in the form that the layers need.
 import ./catalog { Flood, Year, YearTooLarge }
+import ./layer { Layer }
 import ./money { Amount }
 import ./queries { Query, loss_in }
+import ./rules { FloodYear }
 
 // `years` is in order, and may leave out years with no floods. `losses` has each one's whole loss,
 // in cents. `covered` has every flood above `floor`, in order of their years. Most floods are
@@ -251,21 +253,62 @@ pub inline fn Batch.small_losses(self) -> List<Int> {
   small
 }
 
-// Calls `visit` for each year that has covered floods, with its position in `years`.
-pub inline fn Batch.each_covered_year(self, visit: fn(Int, [Flood])) {
-  proved require @is_sound()
-
-  var position = 0, end = 0
-  while end < @covered.size {
-    invariant 0 <= end <= @covered.size
-    invariant end == @covered.size
-      or (0 <= position < @years.size and @years[position] <= @covered[end].year)
-
-    (start, year) = (end, @covered[end].year)
-    while end < @covered.size and @covered[end].year == year { end += 1 }
-    position = @position_of(year, position)
-    visit(position, @covered[start..end])
+pub spec fn Batch.year_at(self, position: Int) -> FloodYear {
+  if not 0 <= position < min(@years.size, @losses.size) { return FloodYear { loss: 0, floods: [] } }
+  FloodYear {
+    loss: @losses[position],
+    floods: @covered.filter(flood => flood.year == @years[position]),
   }
+}
+
+// How far a walk through a batch's years has got.
+pub data Cursor { years_done: Size = 0, floods_done: Size = 0 }
+
+pub spec fn Batch.is_at(self, cursor: Cursor) -> Bool {
+  cursor.years_done <= @years.size
+    and cursor.floods_done <= @covered.size
+    and every i, flood in @covered {
+      (i < cursor.floods_done)
+        == (cursor.years_done > 0 and flood.year <= @years[cursor.years_done - 1])
+    }
+}
+
+// Returns the next year that has covered floods, as its position in `years` and those floods.
+pub inline fn Batch.next_covered_year(self, edit cursor: Cursor) -> (Int, [Flood])? {
+  proved require @is_sound(), @is_at(cursor)
+  claim @is_at(cursor)
+  claim if result is some((position, floods)) {
+    old cursor.years_done <= position
+      and cursor.years_done == position + 1
+      and floods.size > 0
+      and @year_at(position) == FloodYear { loss: @losses[position], floods }
+      and @year_at(position).is_sound()
+      and every i in old cursor.years_done..position { @year_at(i).floods.size == 0 }
+  } else {
+    every i in old cursor.years_done..@years.size { @year_at(i).floods.size == 0 }
+  }
+
+  start = cursor.floods_done
+  if start == @covered.size { return none }
+
+  year = @covered[start].year
+  var end = start + 1
+  while end < @covered.size and @covered[end].year == year {
+    invariant start < end <= @covered.size and every i in start..end { @covered[i].year == year }
+
+    end += 1
+  }
+
+  position = @position_of(year, cursor.years_done)
+  prove every i, flood in @covered { (start <= i < end) == (flood.year == year) }
+  prove every i in cursor.years_done..position {
+    every flood in @covered { flood.year != @years[i] }
+  }
+
+  proof run_is_filtered(@covered, start, end, year)
+  proof year_has_its_answers(self, position)
+  cursor = Cursor { years_done: position + 1, floods_done: end }
+  (position, @covered[start..end])
 }
 
 // The year has to be at `earlier` or after it. If few years are left out, counting on from there
@@ -309,4 +352,24 @@ pub proof fn flood_is_within_a_loss(batch: Batch, flood: Flood) {
 
   losses_by_position(batch.years, batch.losses)
   prove flood.loss.units <= batch.covered_loss(flood.year)
+}
+
+proof fn run_is_filtered(floods: [Flood], start: Int, end: Int, year: Int) {
+  require 0 <= start <= end <= floods.size
+  require every i, flood in floods { (start <= i < end) == (flood.year == year) }
+  claim floods.filter(flood => flood.year == year) == floods[start..end]
+}
+
+pub proof fn year_has_its_answers(batch: Batch, position: Int) {
+  require batch.is_sound(), 0 <= position < batch.years.size
+
+  spec year = batch.years[position]
+  claim batch.year_at(position).is_sound()
+  claim batch.year_at(position).loss == batch.answer(Query { year, part: :whole })
+  claim every layer: Layer {
+    batch.year_at(position).owed(layer) == batch.answer(Query { year, part: :owed(layer) })
+  }
+
+  losses_by_position(batch.years, batch.losses)
+  prove batch.year_at(position).listed_loss() == batch.covered_loss(year)
 }

@@ -6,10 +6,10 @@ test "small floods only count in their years' losses" {
   for (year, loss) in rows { batch.add_flood(edit last, Flood { year, loss }, loss > 10) }
   expect batch.losses == [2000, 8000, 500, 5000, 6000]
 
-  var visits = List<(Int, List<Amount>)>()
-  batch.each_covered_year((position, floods) => {
+  var visits = List<(Int, List<Amount>)>(), cursor = Cursor {}
+  while batch.next_covered_year(edit cursor) is some((position, floods)) {
     visits.push((position, floods.map(flood => flood.loss)))
-  })
+  }
 
   expect visits == [(0, [20]), (1, [30, 40]), (3, [50]), (4, [60])]
 }

@@ -1,7 +1,7 @@
 // Lists each year's loss under one combination, from the same vector code that prices it.
 import cores
 import io
-import ./batch { Batch }
+import ./batch { Batch, Cursor }
 import ./catalog { Catalog, Range }
 import ./combination { Combination }
 import ./grid { Grid }
@@ -51,7 +51,10 @@ fn recoveries_of(batch: Batch, layers: [Layer]) -> List<Int> {
   var recovered = List.filled(batch.years.size, 0)
   var lanes = Grid(batch.floor)
   var positions = List<Int>()
-  batch.each_covered_year((position, floods) => {
+  var cursor = Cursor {}
+  while batch.next_covered_year(edit cursor) is some((position, floods)) {
+    invariant batch.is_at(cursor)
+
     loss = Amount.units(batch.losses[position])
     if not lanes.has_room_for(loss) {
       add_payouts(edit recovered, positions, lanes, layers)
@@ -61,7 +64,7 @@ fn recoveries_of(batch: Batch, layers: [Layer]) -> List<Int> {
 
     lanes.add_year(loss, floods)
     positions.push(position)
-  })
+  }
 
   add_payouts(edit recovered, positions, lanes, layers)
   recovered

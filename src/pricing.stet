@@ -1,11 +1,12 @@
 // Runs years through the layers and combinations, and adds up what happens in them.
 import parallel
-import ./batch { Batch }
+import ./batch { Batch, Cursor }
 import ./catalog { Catalog, Flood, Year }
 import ./combination { Combination }
 import ./grid { Grid, Lanes, lane_count }
 import ./layer { Layer, floor_of }
 import ./money { Amount }
+import ./rules { FloodYear }
 import ./tally { Excess }
 import ./tower_tree { Savings, TowerTree }
 
@@ -92,9 +93,13 @@ pub fn Pricer.add(edit self, batch: Batch) {
 
   @sums.uncovered.retained_cents += tally.excess_over(batch.losses, 0).cents
   @sums.uncovered.over_reserves.add(tally.excess_over(batch.losses, @reserves.units))
-  batch.each_covered_year((position, floods) => {
+
+  var cursor = Cursor {}
+  while batch.next_covered_year(edit cursor) is some((position, floods)) {
+    invariant batch.is_at(cursor)
+
     @add_year(Amount.units(batch.losses[position]), floods)
-  })
+  }
 }
 
 // Returns the totals for all the batches that were added.
@@ -116,6 +121,8 @@ pub fn Pricer.finish(take self) -> Totals {
 }
 
 inline fn Pricer.add_year(edit self, loss: Amount, floods: [Flood]) {
+  proved require FloodYear { loss: loss.units, floods }.is_sound()
+
   group = group_of(floods, is_over_reserves: loss > @reserves)
   position = @grid_of_group[group] else {
     @grid_of_group[group] = u16(@grids.size)

@@ -1,6 +1,7 @@
 // Generated catalogs and quotes. Amounts come from a few multiples of a unit, so that losses often
 // land exactly on a layer's ends, on its cap or on the reserves.
 import sim
+import ./batch { Cursor }
 import ./catalog { Catalog, Flood }
 import ./collector { Collector, Spans }
 import ./combination { Combination }
@@ -87,11 +88,12 @@ pub fn contents_of(catalog: Catalog, batch_size: Size = 1000) -> Contents {
       if batch.losses[i] > 0 { contents.losses.push((year, batch.losses[i])) }
     }
 
-    batch.each_covered_year((position, floods) => {
+    var cursor = Cursor {}
+    while batch.next_covered_year(edit cursor) is some((position, floods)) {
       for loss in floods.map(flood => flood.loss).sorted() {
         if loss > catalog.floor { contents.covered.push((batch.years[position], loss.units)) }
       }
-    })
+    }
   }
 
   contents
