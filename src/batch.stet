@@ -2,7 +2,7 @@
 import ./catalog { Flood, Year, YearTooLarge }
 import ./layer { Layer }
 import ./money { Amount }
-import ./queries { Query, loss_in }
+import ./queries { Part, Query, loss_in }
 import ./rules { FloodYear }
 
 // `years` is in order, and may leave out years with no floods. `losses` has each one's whole loss,
@@ -372,4 +372,35 @@ pub proof fn year_has_its_answers(batch: Batch, position: Int) {
 
   losses_by_position(batch.years, batch.losses)
   prove batch.year_at(position).listed_loss() == batch.covered_loss(year)
+}
+
+// If a batch has a plain list's answers for a year, the layers treat that year alike in both.
+pub proof fn year_matches(batch: Batch, floods: [Flood], year: Int) {
+  spec floor = batch.floor.units
+  spec plain = rules.year_of(floods, year)
+
+  require batch.is_sound()
+  require every part: Part {
+    batch.answer(Query { year, part }) == Query { year, part }.of_floods(floods, floor)
+  }
+
+  claim every i, listed in batch.years {
+    listed != year or batch.year_at(i).acts_like(plain, floor)
+  }
+
+  claim batch.lists(year) or FloodYear { loss: 0, floods: [] }.acts_like(plain, floor)
+
+  queries.answers_describe_year(floods, floor, year)
+  losses_by_position(batch.years, batch.losses)
+  prove batch.answer(Query { year, part: :whole }) == plain.loss
+  prove every layer: Layer {
+    layer.from.units < floor
+      or batch.answer(Query { year, part: :owed(layer) }) == plain.owed(layer)
+  }
+
+  prove every i, listed in batch.years {
+    listed != year or batch.year_at(i).acts_like(plain, floor)
+  } by {
+    year_has_its_answers(batch, i)
+  }
 }

@@ -25,6 +25,11 @@ pub spec fn Catalog.answer(self, query: Query) -> Int {
   @spans.sum(span => span.answer(query, @floor.units))
 }
 
+// It has each of these floods once, in its own year, and no others.
+pub spec fn Catalog.holds(self, floods: [Flood]) -> Bool {
+  every query: Query { @answer(query) == query.of_floods(floods, @floor.units) }
+}
+
 // Some of one span's years.
 pub type Range { span: Size, pub readonly first_year: Year, pub readonly size: Int }
 

@@ -1,13 +1,14 @@
 // Lists each year's loss under one combination, from the same vector code that prices it.
 import cores
 import io
-import ./batch { Batch, Cursor }
-import ./catalog { Catalog, Range }
-import ./combination { Combination }
-import ./grid { Grid }
+import ./batch { Batch, Cursor, year_has_its_answers, year_matches }
+import ./catalog { Catalog, Flood, Range }
+import ./combination { Combination, is_stacked }
+import ./grid { Grid, lane_count }
 import ./layer { Layer, floor_of }
-import ./ledger_rows
+import ./ledger_rows { Entries }
 import ./money { Amount }
+import ./rules { FloodYear }
 
 const years_per_piece = 1 << 13
 
@@ -22,42 +23,163 @@ pub fn print(catalog: Catalog, combination: Combination, piece_size: Size = year
     (edit years_done) => catalog.next_range(edit years_done, piece_size),
     :in_order,
     0,
-    range => rows_of(catalog.batch(range), range, combination.layers),
+    range => rows_of(catalog, range, combination),
     (edit _, take rows) => io.with_stdout(add => add(rows)),
   )
 }
 
-fn rows_of(batch: Batch, range: Range, layers: [Layer]) -> List<u8> {
-  proved require batch.is_sound()
+fn rows_of(catalog: Catalog, range: Range, combination: Combination) -> List<u8> {
+  require catalog.floor <= floor_of(combination.layers)
 
-  recoveries = recoveries_of(batch, layers)
-  if batch.years.size == range.size {
-    return ledger_rows.rows_of(range.first_year, batch.losses, recoveries)
+  // Each row has what the rules give for its year, from all of that year's floods.
+  claim before ledger_rows.rows_of(first_year, entries) {
+    first_year == range.first_year and entries.has_size(range.size) and every floods: List<Flood> {
+      if catalog.holds(floods) {
+        every row in 0..range.size {
+          states(entries, row, rules.year_of(floods, first_year + row), combination.layers)
+        }
+      }
+    }
   }
 
-  var all_losses = List.filled(range.size, 0), all_recoveries = List.filled(range.size, 0)
-  for i, year in batch.years {
-    all_losses[year - range.first_year] = batch.losses[i]
-    all_recoveries[year - range.first_year] = recoveries[i]
+  batch = catalog.batch(range)
+  entries =
+    with_quiet_years(entries_of(batch, combination.layers), batch, range, combination.layers)
+  prove every floods: List<Flood> {
+    every row in 0..range.size {
+      if catalog.holds(floods) {
+        states(entries, row, rules.year_of(floods, range.first_year + row), combination.layers)
+      }
+    }
+  } by {
+    year_matches(batch, floods, range.first_year + row)
+    row_matches(entries, row, batch, floods, range.first_year + row, combination.layers)
   }
 
-  ledger_rows.rows_of(range.first_year, all_losses, all_recoveries)
+  ledger_rows.rows_of(range.first_year, entries)
 }
 
-// Returns the cents that the layers pay in each of the batch's years.
-fn recoveries_of(batch: Batch, layers: [Layer]) -> List<Int> {
-  proved require batch.is_sound()
+spec fn states(entries: Entries, row: Int, year: FloodYear, layers: [Layer]) -> Bool {
+  entries.losses.get(row) == year.loss
+    and entries.recovered.get(row) == year.recovered(layers)
+    and entries.retained.get(row) == year.retained(layers)
+}
 
-  var recovered = List.filled(batch.years.size, 0)
-  var lanes = Grid(batch.floor)
-  var positions = List<Int>()
-  var cursor = Cursor {}
+// The row is for the batch's year with this number, or is all zeros if the batch doesn't list it.
+spec fn states_year(entries: Entries, row: Int, batch: Batch, year: Int, layers: [Layer]) -> Bool {
+  (every i, listed in batch.years {
+    listed != year or states(entries, row, batch.year_at(i), layers)
+  }) and (batch.lists(year) or states(entries, row, FloodYear { loss: 0, floods: [] }, layers))
+}
+
+proof fn row_matches(
+  entries: Entries,
+  row: Int,
+  batch: Batch,
+  floods: [Flood],
+  year: Int,
+  layers: [Layer],
+) {
+  spec floor = batch.floor.units
+  spec plain = rules.year_of(floods, year)
+  spec quiet = FloodYear { loss: 0, floods: [] }
+
+  require batch.is_sound(), is_stacked(layers), every layer in layers { layer.from.units >= floor }
+  require states_year(entries, row, batch, year, layers)
+  require every i, listed in batch.years {
+    listed != year or batch.year_at(i).acts_like(plain, floor)
+  }
+
+  require batch.lists(year) or quiet.acts_like(plain, floor)
+
+  claim states(entries, row, plain, layers)
+
+  if batch.years.find_where(listed => listed == year) is some(i) {
+    year_has_its_answers(batch, i)
+    rules.like_years_settle_alike(batch.year_at(i), plain, floor, layers)
+  } else {
+    rules.like_years_settle_alike(quiet, plain, floor, layers)
+  }
+}
+
+// Adds a row of zeros for each year of the range that the batch leaves out.
+fn with_quiet_years(take listed: Entries, batch: Batch, range: Range, _layers: [Layer]) -> Entries {
+  proved require batch.is_sound(),
+    listed.has_size(batch.years.size),
+    range.size >= 0,
+    listed.add_up()
+  proved require every year in batch.years { 0 <= year - range.first_year < range.size }
+  proved require every i in 0..batch.years.size { states(listed, i, batch.year_at(i), _layers) }
+  claim result.has_size(range.size) and result.add_up()
+  claim every row in 0..range.size {
+    states_year(result, row, batch, range.first_year + row, _layers)
+  }
+
+  if batch.years.size == range.size {
+    prove every i in 0..range.size { batch.years[i] >= range.first_year + i }
+    prove every i in 1..=range.size {
+      batch.years[range.size - i] <= range.first_year + range.size - i
+    }
+
+    prove every i in 0..range.size { batch.years[i] == range.first_year + i } by {
+      prove batch.years[range.size - (range.size - i)] <= range.first_year + i
+    }
+
+    return listed
+  }
+
+  zeros = List.filled(range.size, 0)
+  var all = Entries { losses: zeros, recovered: zeros, retained: zeros }
+  proof rules.nothing_is_paid_without_floods(FloodYear { loss: 0, floods: [] }, _layers)
+  for i, year in batch.years {
+    invariant all.has_size(range.size) and all.add_up()
+    invariant every k in 0..i {
+      states(all, batch.years[k] - range.first_year, batch.year_at(k), _layers)
+    }
+
+    invariant every row in 0..range.size {
+      batch.lists(range.first_year + row)
+        or states(all, row, FloodYear { loss: 0, floods: [] }, _layers)
+    }
+
+    row = year - range.first_year
+    all.losses[row] = listed.losses[i]
+    all.recovered[row] = listed.recovered[i]
+    all.retained[row] = listed.retained[i]
+  }
+
+  all
+}
+
+// Returns a row for each of the batch's years.
+fn entries_of(batch: Batch, layers: [Layer]) -> Entries {
+  proved require batch.is_sound(), is_stacked(layers)
+  claim result.has_size(batch.years.size) and result.add_up()
+  claim every i in 0..batch.years.size { states(result, i, batch.year_at(i), layers) }
+
+  recovered = List.filled(batch.years.size, 0)
+  var entries = Entries { losses: batch.losses, recovered, retained: batch.losses }
+  var lanes = Grid(batch.floor), positions = List<Int>(), cursor = Cursor {}
+  prove every i in 0..batch.years.size {
+    batch.year_at(i).floods.size > 0 or states(entries, i, batch.year_at(i), layers)
+  } by {
+    rules.nothing_is_paid_without_floods(batch.year_at(i), layers)
+  }
+
   while batch.next_covered_year(edit cursor) is some((position, floods)) {
     invariant batch.is_at(cursor)
+      and entries.has_size(batch.years.size)
+      and entries.losses == batch.losses
+    invariant are_in_lanes(batch, positions, lanes)
+    invariant every i in 0..batch.years.size {
+      states(entries, i, batch.year_at(i), layers)
+        or positions.has(i)
+        or (i >= cursor.years_done and batch.year_at(i).floods.size > 0)
+    }
 
     loss = Amount.units(batch.losses[position])
     if not lanes.has_room_for(loss) {
-      add_payouts(edit recovered, positions, lanes, layers)
+      settle(edit entries, batch, positions, lanes, layers)
       lanes.clear()
       positions.clear()
     }
@@ -66,16 +188,69 @@ fn recoveries_of(batch: Batch, layers: [Layer]) -> List<Int> {
     positions.push(position)
   }
 
-  add_payouts(edit recovered, positions, lanes, layers)
-  recovered
+  settle(edit entries, batch, positions, lanes, layers)
+  prove every i in 0..batch.years.size { entries.adds_up(i) } by {
+    year_has_its_answers(batch, i)
+    rules.amounts_add_up(batch.year_at(i), layers)
+  }
+
+  entries
 }
 
-// `positions` says where each lane's year is in `recovered`.
-fn add_payouts(edit recovered: [Int], positions: [Int], lanes: Grid, layers: [Layer]) {
-  var payouts = [0; grid.lane_count]
-  for layer in layers {
-    if layer.from >= lanes.largest_flood { continue }
+// `positions` says where each lane's year is in the batch.
+spec fn are_in_lanes(batch: Batch, positions: [Int], lanes: Grid) -> Bool {
+  positions.size == lanes.years.size and every lane, position in positions {
+    0 <= position < batch.years.size and lanes.years[lane] == batch.year_at(position)
+  }
+}
+
+// Fills in the rows of the grid's years. What's recovered is added up from 0, and what's retained
+// is worked down from the loss.
+fn settle(edit entries: Entries, _batch: Batch, positions: [Int], lanes: Grid, layers: [Layer]) {
+  proved require are_in_lanes(_batch, positions, lanes), is_stacked(layers)
+  proved require entries.has_size(_batch.years.size), entries.losses == _batch.losses
+  claim entries.has_size(_batch.years.size) and entries.losses == old entries.losses
+  claim every i in 0.._batch.years.size {
+    if positions.has(i) or states(old entries, i, _batch.year_at(i), layers) {
+      states(entries, i, _batch.year_at(i), layers)
+    }
+  }
+
+  var payouts = [0; lane_count], recovered = [0; lane_count], retained = copy lanes.losses
+  for n, layer in layers {
+    invariant retained.size == lanes.years.size
+    invariant every lane, year in lanes.years {
+      recovered[lane] == year.recovered(layers[..n])
+        and retained[lane] == year.loss - year.recovered(layers[..n])
+    }
+
+    if layer.from >= lanes.largest_flood {
+      proof grid.pays_nothing_above(lanes, layer)
+      continue
+    }
+
     lanes.find_payouts(layer, edit payouts)
-    for lane, position in positions { recovered[position] += payouts[lane] }
+    for lane in 0..retained.size {
+      recovered[lane] += payouts[lane]
+      retained[lane] -= payouts[lane]
+    }
+  }
+
+  prove every lane, year in lanes.years {
+    recovered[lane] == year.recovered(layers) and retained[lane] == year.retained(layers)
+  } by {
+    rules.amounts_add_up(year, layers)
+  }
+
+  for lane, position in positions {
+    invariant entries.has_size(_batch.years.size) and entries.losses == old entries.losses
+    invariant every i in 0.._batch.years.size {
+      if positions[..lane].has(i) or states(old entries, i, _batch.year_at(i), layers) {
+        states(entries, i, _batch.year_at(i), layers)
+      }
+    }
+
+    entries.recovered[position] = recovered[lane]
+    entries.retained[position] = retained[lane]
   }
 }

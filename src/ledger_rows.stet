@@ -22,30 +22,54 @@ type Column {
   sizes: [Int; rows_per_run] = [0; rows_per_run],
 }
 
-// Returns a row for each loss, from `first_year` on. The amounts are in cents.
-pub simd fn rows_of(first_year: Int, losses: [Int], recoveries: [Int]) -> List<u8> {
-  require first_year > 0, losses.size == recoveries.size
+// Some years' amounts in cents, with a list for each column.
+pub data Entries { losses: List<Int>, recovered: List<Int>, retained: List<Int> }
+
+pub fn Entries.has_size(self, size: Int) -> Bool {
+  @losses.size == size and @recovered.size == size and @retained.size == size
+}
+
+pub spec fn Entries.add_up(self) -> Bool {
+  every row in 0..@losses.size { @adds_up(row) }
+}
+
+pub spec fn Entries.adds_up(self, row: Int) -> Bool {
+  @recovered.get(row) is some(recovered)
+    and @retained.get(row) is some(retained)
+    and recovered >= 0
+    and retained >= 0
+    and @losses.get(row) == recovered + retained
+}
+
+// A row that's written plainly. Any row that doesn't add up is sent this way, and panics.
+data Entry { loss: Amount, recovered: Amount, retained: Amount } where recovered + retained == loss
+
+// Returns a row for each entry, from `first_year` on.
+pub simd fn rows_of(first_year: Int, entries: Entries) -> List<u8> {
+  require first_year > 0, entries.has_size(entries.losses.size)
+  proved require entries.add_up()
 
   simd512.enable()
   var text = List<u8>(), run = [u8(0); 16 + rows_per_run * max_row_size]
   var year = Column {}, loss = Column {}, recovered = Column {}, retained = Column {}
-  var run_retained = [0; rows_per_run]
-  text.reserve(losses.size * 48)
+  size = entries.losses.size
+  text.reserve(size * 48)
 
-  for start in 0..losses.size by rows_per_run {
-    end = min(start + rows_per_run, losses.size)
-    (run_losses, run_recoveries) = (losses[start..end], recoveries[start..end])
+  for start in 0..size by rows_per_run {
+    end = min(start + rows_per_run, size)
+    run_losses = entries.losses[start..end]
+    (run_recoveries, run_retained) = (entries.recovered[start..end], entries.retained[start..end])
     var is_usual = end - start == rows_per_run and first_year <= year_limit - end
     for i, cents in run_losses {
       is_usual &= (0 <= run_recoveries[i]) & (run_recoveries[i] <= cents) & (cents < cents_limit)
+      is_usual &= run_retained[i] == cents -% run_recoveries[i]
     }
 
     if not is_usual {
-      text.extend(plain_rows_of(first_year + start, run_losses, run_recoveries))
+      text.extend(plain_rows_of(first_year, entries, start, end))
       continue
     }
 
-    for i, cents in run_losses { run_retained[i] = cents - run_recoveries[i] }
     year.spell_years(first_year + start)
     loss.spell_amounts(run_losses, ',')
     recovered.spell_amounts(run_recoveries, ',')
@@ -65,11 +89,16 @@ pub simd fn rows_of(first_year: Int, losses: [Int], recoveries: [Int]) -> List<u
   text
 }
 
-fn plain_rows_of(first_year: Int, losses: [Int], recoveries: [Int]) -> List<u8> {
+fn plain_rows_of(first_year: Int, entries: Entries, start: Int, end: Int) -> List<u8> {
   var text = ""
-  for i, cents in losses {
-    (loss, recovered) = (Amount.units(cents), Amount.units(recoveries[i]))
-    text.add("{first_year + i},{loss},{recovered},{Amount(loss - recovered)}\n")
+  for row in start..end {
+    entry = Entry {
+      loss: Amount.units(entries.losses[row]),
+      recovered: Amount.units(entries.recovered[row]),
+      retained: Amount.units(entries.retained[row]),
+    }
+
+    text.add("{first_year + row},{entry.loss},{entry.recovered},{entry.retained}\n")
   }
 
   text.into_bytes()

@@ -1,4 +1,5 @@
 import sim
+import tasks
 
 fn decimal(cents: Int) -> Text { "{cents / 100}.{(cents % 100).zero_pad(2)}" }
 
@@ -8,7 +9,9 @@ fn expect_written(first_year: Int, losses: [Int], recoveries: [Int]) {
     "{first_year + i},{amounts.join(",")}"
   })
 
-  expect rows_of(first_year, losses, recoveries).utf8_lossy() == expected.join("\n") + "\n"
+  retained = List.filled_by(losses.size, i => losses[i] - recoveries[i])
+  entries = Entries { losses, recovered: recoveries, retained }
+  expect rows_of(first_year, entries).utf8_lossy() == expected.join("\n") + "\n"
 }
 
 test "numbers of every length are written" {
@@ -40,4 +43,18 @@ test "every group of four digits is split" {
       expect (digits | zero_digits).le_bytes()[..].utf8_lossy() == numbers[k].zero_pad(8)
     }
   }
+}
+
+test "a row is only written if it adds up" {
+  sim.allow_panics(1)
+  (recovered, retained) = each((3, 7), (3, 6), (3, 8), (-1, 11), (11, -1))
+  size = each(1, rows_per_run)
+  entries = Entries {
+    losses: List.filled(size, 10),
+    recovered: List.filled(size - 1, 10) + [recovered],
+    retained: List.filled(size - 1, 0) + [retained],
+  }
+
+  was_written = tasks.isolated(() => rows_of(1, entries).size > 0) catch _ { false }
+  expect was_written == (retained == 7)
 }

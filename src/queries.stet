@@ -83,3 +83,14 @@ pub proof fn rows_split(years: [Int], cents: [Int], floor: Int, at: Int) {
   last = years.size - 1
   if at <= last { rows_split(years[..last], cents[..last], floor, at) }
 }
+
+// The answers for a plain list of floods are what the rules need of each year. It doesn't matter to
+// a layer that starts at `floor` or higher that the smaller floods aren't covered.
+pub proof fn answers_describe_year(floods: [Flood], floor: Int, year: Int) {
+  spec plain = rules.year_of(floods, year)
+  claim Query { year, part: :whole }.of_floods(floods, floor) == plain.loss
+  claim every layer: Layer {
+    layer.from.units < floor
+      or Query { year, part: :owed(layer) }.of_floods(floods, floor) == plain.owed(layer)
+  }
+}

@@ -7,6 +7,21 @@ import ./layer { Layer }
 // `loss` is the year's whole loss. `floods` may leave out those that are too small for the layers.
 pub spec data FloodYear { loss: Int, floods: List<Flood> }
 
+// One year of a plain list of floods, with none left out.
+pub spec fn year_of(floods: [Flood], year: Int) -> FloodYear {
+  claim result.is_sound()
+
+  own = floods.filter(flood => flood.year == year)
+  FloodYear { loss: own.sum(flood => flood.loss.units), floods: own }
+}
+
+// The two lose the same, and each layer that starts at `floor` or higher owes the same in both.
+pub spec fn FloodYear.acts_like(self, other: FloodYear, floor: Int) -> Bool {
+  @loss == other.loss and every layer: Layer {
+    layer.from.units < floor or @owed(layer) == other.owed(layer)
+  }
+}
+
 pub spec fn FloodYear.is_sound(self) -> Bool { @listed_loss() <= @loss }
 
 pub spec fn FloodYear.listed_loss(self) -> Int {
@@ -139,4 +154,20 @@ pub proof fn small_floods_are_not_paid(year: FloodYear, floor: Int, layer: Layer
   require floor <= layer.from.units
 
   claim large.payout(layer) == year.payout(layer)
+}
+
+pub proof fn like_years_settle_alike(a: FloodYear, b: FloodYear, floor: Int, layers: [Layer]) {
+  require a.is_sound(), b.is_sound(), a.acts_like(b, floor)
+  require is_stacked(layers), every layer in layers { layer.from.units >= floor }
+  claim a.recovered(layers) == b.recovered(layers) and a.retained(layers) == b.retained(layers)
+
+  amounts_add_up(a, layers)
+  amounts_add_up(b, layers)
+}
+
+pub proof fn nothing_is_paid_without_floods(year: FloodYear, layers: [Layer]) {
+  require year.floods.size == 0
+  claim year.recovered(layers) == 0 and year.retained(layers) == year.loss
+
+  unfold year.retained(layers)
 }
