@@ -226,3 +226,9 @@ pub proof fn pays_nothing_above(grid: Grid, layer: Layer) {
   require layer.from >= grid.largest_flood
   claim every year in grid.years { year.payout(layer) == 0 }
 }
+
+pub proof fn years_fit(grid: Grid) {
+  claim grid.years.sum(year => year.loss) <= Int.max_value()
+
+  prove grid.years.map(year => year.loss) == grid.losses
+}

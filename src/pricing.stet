@@ -3,12 +3,13 @@ import parallel
 import ./batch { Batch, Cursor }
 import ./catalog { Catalog, Flood, Year }
 import ./combination { Combination }
-import ./grid { Grid, Lanes, lane_count }
+import ./grid { Grid, Lanes, are_payouts, lane_count }
 import ./layer { Layer, floor_of }
 import ./money { Amount }
 import ./rules { FloodYear }
+import ./savings { Savings, Trial }
 import ./tally { Excess }
-import ./tower_tree { Savings, TowerTree }
+import ./tower_tree { TowerTree }
 
 pub const years_per_batch = 1 << 13
 
@@ -44,20 +45,40 @@ pub type Pricer {
   reserves: Amount,
   grid_of_group: List<u16?>,
   grids: List<Grid>,
+  uncovered: Risk = Risk {},
   sums: Sums,
 }
+  claim @sums.are_exact(@tree, @reserves)
 
-// `layers` and `payouts` are in the tree's order. `payouts` is only scratch space.
-type Sums { uncovered: Risk, layers: List<LayerTotals>, savings: Savings, payouts: List<Lanes> }
+// What the layers do in `years`, which are those of the grids that have been added. `layers` and
+// `payouts` are in the tree's order. `payouts` is only scratch space.
+type Sums {
+  layers: List<LayerTotals>,
+  savings: Savings,
+  payouts: List<Lanes> = [],
+  years: ProofOnly<List<FloodYear>> = proof_only([]),
+}
+
+spec fn Sums.are_exact(self, tree: TowerTree, reserves: Amount) -> Bool {
+  trial = Trial { years: @years, reserves: reserves.units }
+  @layers.size == tree.layers.size
+    and (every rank, layer in tree.layers { @layers[rank].are_for(layer, @years) })
+    and @savings.of_node.size == tree.nodes.size
+    and every node, saved in @savings.of_node {
+      saved.years == trial.saved_at(:years, tree, node)
+        and saved.cents == trial.saved_at(:cents, tree, node)
+    }
+}
+
+spec fn LayerTotals.are_for(self, layer: Layer, years: [FloodYear]) -> Bool {
+  @paid.cents == years.sum(year => year.payout(layer))
+    and @paid.years == years.count(year => year.payout(layer) > 0)
+    and @years_exhausted == years.count(year => year.payout(layer) == layer.yearly_cap.units)
+}
 
 pub fn Pricer.new(question: Question) -> Pricer {
   tree = TowerTree(question.layers, question.combinations)
-  sums = Sums {
-    uncovered: Risk {},
-    layers: List.filled(question.layers.size, LayerTotals {}),
-    savings: Savings(tree),
-    payouts: [],
-  }
+  sums = Sums { layers: List.filled(question.layers.size, LayerTotals {}), savings: Savings(tree) }
 
   grid_of_group = List<u16?>.filled(group_count, none)
   Pricer { tree, reserves: question.reserves, grid_of_group, grids: [], sums }
@@ -91,8 +112,8 @@ pub fn Pricer.add(edit self, batch: Batch) {
   require batch.floor <= @floor(), "no layer may pay for a flood that the batch left out"
   proved require batch.is_sound()
 
-  @sums.uncovered.retained_cents += tally.excess_over(batch.losses, 0).cents
-  @sums.uncovered.over_reserves.add(tally.excess_over(batch.losses, @reserves.units))
+  @uncovered.retained_cents += tally.excess_over(batch.losses, 0).cents
+  @uncovered.over_reserves.add(tally.excess_over(batch.losses, @reserves.units))
 
   var cursor = Cursor {}
   while batch.next_covered_year(edit cursor) is some((position, floods)) {
@@ -109,7 +130,7 @@ pub fn Pricer.finish(take self) -> Totals {
   var layers = List.filled(@tree.layers.size, LayerTotals {})
   for rank, position in @tree.positions { layers[position] = @sums.layers[rank] }
 
-  uncovered = @sums.uncovered
+  uncovered = @uncovered
   combinations = @tree.paths.map(path => Risk {
     // Layers pay independently, so this sum needs no pass over the years.
     retained_cents: uncovered.retained_cents
@@ -150,14 +171,54 @@ inline fn group_of(floods: [Flood], is_over_reserves: Bool) -> Int {
 }
 
 fn Sums.add_grid(edit self, lanes: Grid, tree: TowerTree, reserves: Amount) {
+  proved require @are_exact(tree, reserves)
+  claim @are_exact(tree, reserves) and @years == old @years + lanes.years
+
   paying_count = tree.layers.partition_point(layer => layer.from < lanes.largest_flood)
+  prove every rank in paying_count..tree.layers.size {
+    every year in lanes.years { year.payout(tree.layers[rank]) == 0 }
+  } by {
+    grid.pays_nothing_above(lanes, tree.layers[rank])
+  }
+
+  spec all = @years + lanes.years
   @payouts.grow_to(paying_count, [0; lane_count])
   for rank, layer in tree.layers[..paying_count] {
+    invariant @payouts.size >= paying_count and @layers.size == tree.layers.size
+    invariant every done in 0..rank { are_payouts(@payouts[done], lanes.years, tree.layers[done]) }
+    invariant every done in 0..rank { @layers[done].are_for(tree.layers[done], all) }
+    invariant every later in rank..tree.layers.size {
+      @layers[later].are_for(tree.layers[later], @years)
+    }
+
     lanes.find_payouts(layer, edit @payouts[rank])
+    proof lanes_add_up(@payouts[rank], lanes.years, layer, lane_count)
     @layers[rank].add_payouts(@payouts[rank], layer)
   }
 
-  @savings.add(tree, lanes.losses, reserves, @payouts[..paying_count])
+  prove every rank, layer in tree.layers { @layers[rank].are_for(layer, all) }
+  @savings.add(tree, lanes, reserves, @payouts[..paying_count])
+  prove every node, saved in @savings.of_node {
+    saved.years == Trial { years: all, reserves: reserves.units }.saved_at(:years, tree, node)
+      and saved.cents == Trial { years: all, reserves: reserves.units }.saved_at(:cents, tree, node)
+  }
+
+  @years = proof_only(all)
+}
+
+proof fn lanes_add_up(payouts: Lanes, years: [FloodYear], layer: Layer, count: Int) {
+  require are_payouts(payouts, years, layer), 0 <= count <= lane_count
+
+  spec counted = years[..min(count, years.size)]
+
+  decreases count
+
+  claim payouts[..count].sum(cents => max(cents, 0)) == counted.sum(year => year.payout(layer))
+  claim payouts[..count].count(cents => cents > 0) == counted.count(year => year.payout(layer) > 0)
+  claim payouts[..count].count(cents => cents >= layer.yearly_cap.units)
+    == counted.count(year => year.payout(layer) == layer.yearly_cap.units)
+
+  if count > 0 { lanes_add_up(payouts, years, layer, count - 1) }
 }
 
 pub fn Totals.add(edit self, other: Totals) {

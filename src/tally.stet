@@ -9,6 +9,25 @@ const low_half = 0xffff_ffff
 // How many years went over a threshold, and by how many cents in all.
 pub data Excess { years: Int = 0, cents: i128 = 0 }
 
+// The two things that an Excess counts.
+pub spec type Unit = years | cents
+
+pub spec fn Excess.amount(self, unit: Unit) -> Int {
+  match unit {
+    :years => @years
+    :cents => @cents
+  }
+}
+
+// What a year adds to an Excess if it's `gap` over the threshold, or under it if that's negative.
+pub spec fn Unit.of_gap(self, gap: Int) -> Int {
+  if gap <= 0 { return 0 }
+  match self {
+    :years => 1
+    :cents => gap
+  }
+}
+
 pub fn Excess.add(edit self, other: Excess) {
   @years += other.years
   @cents += other.cents

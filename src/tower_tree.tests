@@ -1,3 +1,5 @@
+import ./money { Amount }
+
 fn band(name: Str, from: Amount) -> Layer {
   Layer { name, from, to: from + 10, yearly_cap: 10, premium: 1 }
 }
