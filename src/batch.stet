@@ -261,6 +261,21 @@ pub spec fn Batch.year_at(self, position: Int) -> FloodYear {
   }
 }
 
+// The year with this number, whether it's listed or not.
+pub spec fn Batch.year(self, year: Int) -> FloodYear {
+  FloodYear {
+    loss: loss_in(year, @years, @losses),
+    floods: @covered.filter(flood => flood.year == year),
+  }
+}
+
+// For this year, it has the same answers as a plain list of floods.
+pub spec fn Batch.has_year_of(self, floods: [Flood], year: Int) -> Bool {
+  every part: Part {
+    @answer(Query { year, part }) == Query { year, part }.of_floods(floods, @floor.units)
+  }
+}
+
 // How far a walk through a batch's years has got.
 pub data Cursor { years_done: Size = 0, floods_done: Size = 0 }
 
@@ -306,7 +321,7 @@ pub inline fn Batch.next_covered_year(self, edit cursor: Cursor) -> (Int, [Flood
   }
 
   proof run_is_filtered(@covered, start, end, year)
-  proof year_has_its_answers(self, position)
+  proof listed_year(self, position)
   cursor = Cursor { years_done: position + 1, floods_done: end }
   (position, @covered[start..end])
 }
@@ -360,18 +375,22 @@ proof fn run_is_filtered(floods: [Flood], start: Int, end: Int, year: Int) {
   claim floods.filter(flood => flood.year == year) == floods[start..end]
 }
 
-pub proof fn year_has_its_answers(batch: Batch, position: Int) {
+pub proof fn listed_year(batch: Batch, position: Int) {
   require batch.is_sound(), 0 <= position < batch.years.size
-
-  spec year = batch.years[position]
+  claim batch.year_at(position) == batch.year(batch.years[position])
   claim batch.year_at(position).is_sound()
-  claim batch.year_at(position).loss == batch.answer(Query { year, part: :whole })
-  claim every layer: Layer {
-    batch.year_at(position).owed(layer) == batch.answer(Query { year, part: :owed(layer) })
-  }
 
   losses_by_position(batch.years, batch.losses)
-  prove batch.year_at(position).listed_loss() == batch.covered_loss(year)
+  prove batch.year_at(position).listed_loss() == batch.covered_loss(batch.years[position])
+}
+
+pub proof fn unlisted_year(batch: Batch, year: Int) {
+  require batch.is_sound(), not batch.lists(year)
+  claim batch.year(year) == FloodYear { loss: 0, floods: [] }
+  claim every part: Part { batch.answer(Query { year, part }) == 0 }
+
+  losses_by_position(batch.years, batch.losses)
+  prove every flood in batch.covered { flood.year != year }
 }
 
 // If a batch has a plain list's answers for a year, the layers treat that year alike in both.
@@ -379,28 +398,14 @@ pub proof fn year_matches(batch: Batch, floods: [Flood], year: Int) {
   spec floor = batch.floor.units
   spec plain = rules.year_of(floods, year)
 
-  require batch.is_sound()
-  require every part: Part {
-    batch.answer(Query { year, part }) == Query { year, part }.of_floods(floods, floor)
-  }
+  require batch.is_sound(), batch.has_year_of(floods, year)
 
-  claim every i, listed in batch.years {
-    listed != year or batch.year_at(i).acts_like(plain, floor)
-  }
-
-  claim batch.lists(year) or FloodYear { loss: 0, floods: [] }.acts_like(plain, floor)
+  claim batch.year(year).is_sound() and batch.year(year).acts_like(plain, floor)
 
   queries.answers_describe_year(floods, floor, year)
-  losses_by_position(batch.years, batch.losses)
+  prove batch.year(year).listed_loss() == batch.covered_loss(year)
   prove batch.answer(Query { year, part: :whole }) == plain.loss
   prove every layer: Layer {
-    layer.from.units < floor
-      or batch.answer(Query { year, part: :owed(layer) }) == plain.owed(layer)
-  }
-
-  prove every i, listed in batch.years {
-    listed != year or batch.year_at(i).acts_like(plain, floor)
-  } by {
-    year_has_its_answers(batch, i)
+    batch.year(year).owed(layer) == batch.answer(Query { year, part: :owed(layer) })
   }
 }

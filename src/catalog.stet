@@ -106,8 +106,9 @@ pub fn Catalog.ranges(self, size: Size) -> List<Range> {
 
 // The ranges start at year 1, and each starts where the one before it ends.
 pub spec fn run_up_to(ranges: [Range], last_year: Int) -> Bool {
-  years_in(ranges, ranges.size) == last_year
-    and every i, range in ranges { range.first_year == years_in(ranges, i) + 1 }
+  years_in(ranges, ranges.size) == last_year and every i, range in ranges {
+    range.first_year == years_in(ranges, i) + 1 and range.size >= 0
+  }
 }
 
 // The last year of the first `count` ranges.

@@ -9,8 +9,9 @@ import ./flood_scan { Column }
 import ./in_order
 import ./input { BadInput }
 import ./money { Amount }
-import ./pricing { Priced, Pricer, Question }
+import ./pricing { Pricer }
 import ./segments { Irregular, SegmentedFile, Tickets }
+import ./totals { Priced, Question }
 
 const bytes_per_piece = 1 << 18
 const years_for_huge_pages = 1 << 21

@@ -1,7 +1,8 @@
 // Prices a catalog that's in order of its years as it's read, so that hardly any of it is kept.
 import ./batch { Batch }
-import ./pricing { Priced, Pricer, Totals }
+import ./pricing { Pricer }
 import ./segments { Irregular, SegmentReader, SegmentedFile, Tickets }
+import ./totals { Priced, Totals }
 import ./year_runs { YearRuns }
 
 // A segment's first and last years, which may have more floods in the segments beside it.

@@ -6,8 +6,8 @@ import ./catalog_file { CatalogFile }
 import ./flood_rows { Header }
 import ./money { Amount }
 import ./plain
-import ./pricing { Question }
 import ./samples { Scale }
+import ./totals { Question }
 
 with Fs, Disk, FileInfo, FileControl = FakeDisk.new()
 

@@ -1,7 +1,7 @@
 // Lists each year's loss under one combination, from the same vector code that prices it.
 import cores
 import io
-import ./batch { Batch, Cursor, year_has_its_answers, year_matches }
+import ./batch { Batch, Cursor, listed_year, unlisted_year, year_matches }
 import ./catalog { Catalog, Flood, Range }
 import ./combination { Combination, is_stacked }
 import ./grid { Grid, lane_count }
@@ -52,7 +52,6 @@ fn rows_of(catalog: Catalog, range: Range, combination: Combination) -> List<u8>
       }
     }
   } by {
-    year_matches(batch, floods, range.first_year + row)
     row_matches(entries, row, batch, floods, range.first_year + row, combination.layers)
   }
 
@@ -82,23 +81,18 @@ proof fn row_matches(
 ) {
   spec floor = batch.floor.units
   spec plain = rules.year_of(floods, year)
-  spec quiet = FloodYear { loss: 0, floods: [] }
 
   require batch.is_sound(), is_stacked(layers), every layer in layers { layer.from.units >= floor }
-  require states_year(entries, row, batch, year, layers)
-  require every i, listed in batch.years {
-    listed != year or batch.year_at(i).acts_like(plain, floor)
-  }
-
-  require batch.lists(year) or quiet.acts_like(plain, floor)
+  require states_year(entries, row, batch, year, layers), batch.has_year_of(floods, year)
 
   claim states(entries, row, plain, layers)
 
+  year_matches(batch, floods, year)
+  rules.like_years_settle_alike(batch.year(year), plain, floor, layers)
   if batch.years.find_where(listed => listed == year) is some(i) {
-    year_has_its_answers(batch, i)
-    rules.like_years_settle_alike(batch.year_at(i), plain, floor, layers)
+    listed_year(batch, i)
   } else {
-    rules.like_years_settle_alike(quiet, plain, floor, layers)
+    unlisted_year(batch, year)
   }
 }
 
@@ -190,7 +184,7 @@ fn entries_of(batch: Batch, layers: [Layer]) -> Entries {
 
   settle(edit entries, batch, positions, lanes, layers)
   prove every i in 0..batch.years.size { entries.adds_up(i) } by {
-    year_has_its_answers(batch, i)
+    listed_year(batch, i)
     rules.amounts_add_up(batch.year_at(i), layers)
   }
 

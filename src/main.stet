@@ -14,9 +14,9 @@ import ./input { BadInput }
 import ./layer { floor_of }
 import ./ledger
 import ./money { Amount }
-import ./pricing { Question }
 import ./proposals
 import ./report { Report }
+import ./totals { Question }
 
 // Runs simulated floods through reinsurance layers, and recommends the cheapest combination that
 // keeps enough years within the pool's reserves.

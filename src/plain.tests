@@ -2,7 +2,7 @@
 // Amounts here are in cents.
 import ./catalog { Flood }
 import ./layer { Layer }
-import ./pricing { LayerTotals, Question, Risk, Totals }
+import ./totals { LayerTotals, Question, Risk, Totals }
 
 pub data Settlement { loss: Int, recovered: Int, retained: Int }
 

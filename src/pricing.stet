@@ -1,15 +1,15 @@
 // Runs years through the layers and combinations, and adds up what happens in them.
 import parallel
-import ./batch { Batch, Cursor }
-import ./catalog { Catalog, Flood, Year }
-import ./combination { Combination }
+import ./batch { Batch, Cursor, listed_year }
+import ./catalog { Catalog, Flood, Range, run_up_to, years_in }
 import ./grid { Grid, Lanes, are_payouts, lane_count }
 import ./layer { Layer, floor_of }
 import ./money { Amount }
 import ./rules { FloodYear }
 import ./savings { Savings, Trial }
-import ./tally { Excess }
-import ./tower_tree { TowerTree }
+import ./tally { Unit }
+import ./totals { Figure, LayerFigure, LayerTotals, Priced, Question, Risk, RiskFigure, Totals }
+import ./tower_tree { TowerTree, is_path }
 
 pub const years_per_batch = 1 << 13
 
@@ -19,28 +19,12 @@ const size_classes = 64 * 8
 const count_classes = 4
 const group_count = size_classes * count_classes * 2
 
-// `paid` has the years in which the layer pays anything, and the sum of its payouts.
-pub data LayerTotals { paid: Excess = Excess {}, years_exhausted: Int = 0 }
-
-// `over_reserves` compares each year's retained loss with the reserves.
-pub data Risk { retained_cents: i128 = 0, over_reserves: Excess = Excess {} }
-
-// Years with no floods are within the reserves too.
-pub fn Risk.years_within(self, year_count: Year) -> Int { year_count - @over_reserves.years }
-
-// Sums over all the years. The lists are in the order of the question's.
-pub data Totals { uncovered: Risk, layers: List<LayerTotals>, combinations: List<Risk> }
-
-pub data Priced { year_count: Year, flood_count: Size, totals: Totals }
-
-// Every layer of a combination has to be one of `layers`.
-pub data Question { layers: List<Layer>, combinations: List<Combination>, reserves: Amount }
-
 // A pricer holds years back until it has a grid of similar ones. Such a grid has few gaps, and
 // most of the layers are above its largest flood, so they can be skipped.
 //
 // `grid_of_group` has each group's position in `grids`, once it has one.
 pub type Pricer {
+  pub readonly question: ProofOnly<Question>,
   tree: TowerTree,
   reserves: Amount,
   grid_of_group: List<u16?>,
@@ -48,6 +32,7 @@ pub type Pricer {
   uncovered: Risk = Risk {},
   sums: Sums,
 }
+  claim @tree.is_for(@question.layers, @question.combinations) and @reserves == @question.reserves
   claim @sums.are_exact(@tree, @reserves)
 
 // What the layers do in `years`, which are those of the grids that have been added. `layers` and
@@ -61,8 +46,9 @@ type Sums {
 
 spec fn Sums.are_exact(self, tree: TowerTree, reserves: Amount) -> Bool {
   trial = Trial { years: @years, reserves: reserves.units }
-  @layers.size == tree.layers.size
-    and (every rank, layer in tree.layers { @layers[rank].are_for(layer, @years) })
+  (every year in @years { year.is_sound() })
+    and @layers.size == tree.layers.size
+    and (every rank, layer in tree.layers { are_totals(@layers[rank], layer, @years) })
     and @savings.of_node.size == tree.nodes.size
     and every node, saved in @savings.of_node {
       saved.years == trial.saved_at(:years, tree, node)
@@ -70,22 +56,64 @@ spec fn Sums.are_exact(self, tree: TowerTree, reserves: Amount) -> Bool {
     }
 }
 
-spec fn LayerTotals.are_for(self, layer: Layer, years: [FloodYear]) -> Bool {
-  @paid.cents == years.sum(year => year.payout(layer))
-    and @paid.years == years.count(year => year.payout(layer) > 0)
-    and @years_exhausted == years.count(year => year.payout(layer) == layer.yearly_cap.units)
+spec fn are_totals(totals: LayerTotals, layer: Layer, years: [FloodYear]) -> Bool {
+  totals.paid.cents == years.sum(year => year.payout(layer))
+    and totals.paid.years == years.count(year => year.payout(layer) > 0)
+    and totals.years_exhausted == years.count(year => year.payout(layer) == layer.yearly_cap.units)
+}
+
+// What a figure comes to for all the years that have been added, even those that are held back.
+pub spec fn Pricer.value(self, figure: Figure) -> Int {
+  without_layers(@question, figure, @uncovered)
+    + effect_in(@question, figure, @sums.years)
+    + @grids.sum(lanes => effect_in(@question, figure, lanes.years))
+}
+
+// What a figure would be if no layer paid anything.
+spec fn without_layers(question: Question, figure: Figure, uncovered: Risk) -> Int {
+  if risk_figure(question, figure) is some(which) { uncovered.value(which) } else { 0 }
+}
+
+spec fn risk_figure(question: Question, figure: Figure) -> RiskFigure? {
+  match figure {
+    :uncovered(which) => which
+    :combination(i, which) if 0 <= i < question.combinations.size => which
+    else => none
+  }
+}
+
+// How the layers change a figure. They only do in a year with covered floods.
+spec fn effect_of(question: Question, figure: Figure, year: FloodYear) -> Int {
+  question.value(figure, year) - question.value(figure, FloodYear { ..year, floods: [] })
+}
+
+spec fn effect_in(question: Question, figure: Figure, years: [FloodYear]) -> Int {
+  years.sum(year => effect_of(question, figure, year))
+}
+
+pub spec fn Pricer.is_empty(self) -> Bool {
+  every figure: Figure { @value(figure) == 0 }
 }
 
 pub fn Pricer.new(question: Question) -> Pricer {
+  claim result.question == question and result.is_empty()
+
   tree = TowerTree(question.layers, question.combinations)
   sums = Sums { layers: List.filled(question.layers.size, LayerTotals {}), savings: Savings(tree) }
 
   grid_of_group = List<u16?>.filled(group_count, none)
-  Pricer { tree, reserves: question.reserves, grid_of_group, grids: [], sums }
+  Pricer {
+    question: proof_only(question),
+    tree,
+    reserves: question.reserves,
+    grid_of_group,
+    grids: [],
+    sums,
+  }
 }
 
-// Each of the parts is priced on one core, by a copy of this pricer, which has to be empty. The
-// answer doesn't depend on the parts, or on `batch_size`.
+// Each of the parts is priced on one core, by a copy of this pricer. The answer doesn't depend on
+// the parts, or on `batch_size`.
 pub fn Pricer.price(
   self,
   catalog: Catalog,
@@ -93,56 +121,385 @@ pub fn Pricer.price(
   batch_size: Size = years_per_batch,
 ) -> Priced {
   require part_count > 0, catalog.floor <= @floor()
+  proved require @is_empty()
+  claim result.year_count == catalog.year_count and result.flood_count == catalog.flood_count
+  claim every floods: List<Flood> {
+    if catalog.holds(floods) { result.is_exact(@question, floods) }
+  }
 
   ranges = catalog.ranges(batch_size)
-  var parts = parallel.filled_by(min(part_count, ranges.size), part => {
-    var pricer = copy self
-    for i in part..ranges.size by part_count { pricer.add(catalog.batch(ranges[i])) }
-    pricer.finish()
-  })
+  count = min(part_count, ranges.size)
+  parts = parallel.filled_by(count, part => @price_part(catalog, ranges, part, count))
+  var sum = copy parts[0]
+  for done in 1..count {
+    invariant sum.is_for(@question)
+    invariant every figure: Figure {
+      sum.value(figure) == parts[..done].sum(part => part.value(figure))
+    }
 
-  var totals = parts.pop() else panic("a catalog has at least one year")
-  for part in parts { totals.add(part) }
-  Priced { year_count: catalog.year_count, flood_count: catalog.flood_count, totals }
+    sum.add(parts[done])
+  }
+
+  prove every floods: List<Flood> {
+    every figure: Figure {
+      if catalog.holds(floods) {
+        sum.value(figure) == @question.plain_total(figure, floods, 1, catalog.year_count + 1)
+      }
+    }
+  } by {
+    prove every part in 0..count {
+      parts[part].value(figure) == part_total(@question, figure, floods, ranges, part, count)
+    }
+
+    prove parts.sum(part => part.value(figure)) == range_list(0, count)
+      .sum(part => part_total(@question, figure, floods, ranges, part, count))
+    parts_add_up(@question, figure, floods, ranges, count)
+  }
+
+  Priced { year_count: catalog.year_count, flood_count: catalog.flood_count, totals: sum }
 }
 
-pub fn Pricer.floor(self) -> Amount { floor_of(@tree.layers) }
+// The ranges are dealt out to the parts in turn.
+fn Pricer.price_part(
+  self,
+  catalog: Catalog,
+  ranges: [Range],
+  part: Int,
+  part_count: Int,
+) -> Totals {
+  require part_count > 0
+  proved require @is_empty()
+  claim result.is_for(@question)
+  claim every floods: List<Flood> {
+    every figure: Figure {
+      if catalog.holds(floods) {
+        result.value(figure) == part_total(@question, figure, floods, ranges, part, part_count)
+      }
+    }
+  }
+
+  var pricer = copy self
+  for i, range in ranges {
+    invariant pricer.question == @question
+    invariant every floods: List<Flood> {
+      every figure: Figure {
+        if catalog.holds(floods) {
+          pricer.value(figure)
+            == part_total(@question, figure, floods, ranges[..i], part, part_count)
+        }
+      }
+    }
+
+    if i % part_count != part { continue }
+    batch = catalog.batch(range)
+    pricer.add(batch)
+    prove every floods: List<Flood> {
+      every figure: Figure {
+        if catalog.holds(floods) {
+          @question.batch_total(figure, batch, batch.years.size)
+            == range_total(@question, figure, floods, range)
+        }
+      }
+    } by {
+      batch_has_range(@question, figure, floods, batch, range)
+    }
+  }
+
+  pricer.finish()
+}
+
+spec fn range_total(question: Question, figure: Figure, floods: [Flood], range: Range) -> Int {
+  question.plain_total(figure, floods, range.first_year, range.first_year + range.size)
+}
+
+spec fn part_total(
+  question: Question,
+  figure: Figure,
+  floods: [Flood],
+  ranges: [Range],
+  part: Int,
+  part_count: Int,
+) -> Int {
+  require part_count > 0
+
+  last = ranges.last() else return 0
+  part_total(question, figure, floods, ranges[..ranges.size - 1], part, part_count)
+    + if (ranges.size - 1) % part_count == part {
+      range_total(question, figure, floods, last)
+    } else {
+      0
+    }
+}
+
+proof fn batch_has_range(
+  question: Question,
+  figure: Figure,
+  floods: [Flood],
+  batch: Batch,
+  range: Range,
+) {
+  spec end = range.first_year + range.size
+
+  require batch.is_sound(), question.starts_by(batch.floor), range.size >= 0
+  require every year in batch.years { range.first_year <= year < end }
+  require every year in range.first_year..end { batch.has_year_of(floods, year) }
+
+  claim question.batch_total(figure, batch, batch.years.size)
+    == range_total(question, figure, floods, range)
+
+  totals.total_by_year(question, figure, batch, batch.years.size, range.first_year, end)
+  prove every year in range.first_year..end {
+    question.value(figure, batch.year(year)) == question.value(figure, rules.year_of(floods, year))
+  } by {
+    totals.same_answers_same_value(question, figure, batch, floods, year)
+  }
+}
+
+proof fn parts_add_up(
+  question: Question,
+  figure: Figure,
+  floods: [Flood],
+  ranges: [Range],
+  count: Int,
+) {
+  spec last_year = years_in(ranges, ranges.size)
+
+  require count > 0, run_up_to(ranges, last_year)
+
+  claim range_list(0, count).sum(part => part_total(question, figure, floods, ranges, part, count))
+    == question.plain_total(figure, floods, 1, last_year + 1)
+
+  if ranges.size > 0 {
+    earlier = ranges[..ranges.size - 1]
+    parts_add_up(question, figure, floods, earlier, count)
+    sum_differs_at(
+      range_list(0, count),
+      earlier.size % count,
+      part => part_total(question, figure, floods, ranges, part, count),
+      part => part_total(question, figure, floods, earlier, part, count),
+    )
+  }
+}
+
+pub fn Pricer.floor(self) -> Amount {
+  claim @question.starts_by(result)
+
+  floor = floor_of(@tree.layers)
+  prove every i, combination in @question.combinations {
+    every depth, layer in combination.layers { layer.from >= floor }
+  } by {
+    path_has_layer(@tree, @tree.paths[i], combination.layers, depth)
+  }
+
+  floor
+}
 
 pub fn Pricer.add(edit self, batch: Batch) {
   require batch.floor <= @floor(), "no layer may pay for a flood that the batch left out"
   proved require batch.is_sound()
+  claim @question == old @question and @question.starts_by(batch.floor)
+  claim every figure: Figure {
+    @value(figure)
+      == (old self).value(figure) + @question.batch_total(figure, batch, batch.years.size)
+  }
 
+  spec question = @question
   @uncovered.retained_cents += tally.excess_over(batch.losses, 0).cents
   @uncovered.over_reserves.add(tally.excess_over(batch.losses, @reserves.units))
+  spec uncovered = @uncovered
 
   var cursor = Cursor {}
+  spec var done = 0
   while batch.next_covered_year(edit cursor) is some((position, floods)) {
-    invariant batch.is_at(cursor)
+    invariant batch.is_at(cursor) and done == cursor.years_done and @question == question
+    invariant every figure: Figure {
+      @value(figure) - (old self).value(figure)
+        == without_layers(question, figure, uncovered)
+          - without_layers(question, figure, old @uncovered)
+          + batch_effect(question, figure, batch, done)
+    }
 
+    proof no_effect_between(question, batch, done, position)
     @add_year(Amount.units(batch.losses[position]), floods)
+    spec done = position + 1
+    prove every figure: Figure {
+      batch_effect(question, figure, batch, position + 1)
+        == batch_effect(question, figure, batch, position)
+          + effect_of(question, figure, batch.year_at(position))
+    }
+  }
+
+  proof no_effect_between(question, batch, done, batch.years.size)
+  prove every figure: Figure {
+    @value(figure)
+      == (old self).value(figure) + question.batch_total(figure, batch, batch.years.size)
+  } by {
+    batch_adds_up(question, figure, batch, batch.years.size)
+  }
+}
+
+spec fn batch_effect(question: Question, figure: Figure, batch: Batch, count: Int) -> Int {
+  range_list(0, count).sum(position => effect_of(question, figure, batch.year_at(position)))
+}
+
+proof fn no_effect_between(question: Question, batch: Batch, start: Int, end: Int) {
+  require 0 <= start <= end, every i in start..end { batch.year_at(i).floods.size == 0 }
+  claim every figure: Figure {
+    batch_effect(question, figure, batch, end) == batch_effect(question, figure, batch, start)
+  }
+
+  if end > start {
+    no_effect_between(question, batch, start, end - 1)
+    prove batch.year_at(end - 1) == FloodYear { ..batch.year_at(end - 1), floods: [] }
+  }
+}
+
+proof fn batch_adds_up(question: Question, figure: Figure, batch: Batch, count: Int) {
+  require batch.is_sound(), 0 <= count <= batch.years.size
+
+  spec losses = batch.losses[..count]
+  spec reserves = question.reserves.units
+
+  decreases count
+
+  claim question.batch_total(figure, batch, count) - batch_effect(question, figure, batch, count)
+    == match risk_figure(question, figure) {
+      some(:retained) => losses.sum(cents => max(cents, 0))
+      some(:over_reserves(:years)) => losses.count(cents => cents > reserves)
+      some(:over_reserves(:cents)) => losses.sum(cents => max(cents - reserves, 0))
+      none => 0
+    }
+
+  if count > 0 {
+    batch_adds_up(question, figure, batch, count - 1)
+    listed_year(batch, count - 1)
+    if figure is :combination(i, _) and 0 <= i < question.combinations.size {
+      rules.nothing_is_paid_without_floods(
+        FloodYear { loss: losses[count - 1], floods: [] },
+        question.combinations[i].layers,
+      )
+    }
   }
 }
 
 // Returns the totals for all the batches that were added.
 pub fn Pricer.finish(take self) -> Totals {
-  for lanes in @grids { @sums.add_grid(lanes, @tree, @reserves) }
+  claim result.is_for(@question) and every figure: Figure { result.value(figure) == @value(figure) }
 
-  var layers = List.filled(@tree.layers.size, LayerTotals {})
-  for rank, position in @tree.positions { layers[position] = @sums.layers[rank] }
+  for i, lanes in @grids {
+    invariant @sums.are_exact(@tree, @reserves)
+    invariant every figure: Figure {
+      effect_in(@question, figure, @sums.years)
+        == effect_in(@question, figure, old @sums.years)
+          + @grids[..i].sum(done => effect_in(@question, figure, done.years))
+    }
 
-  uncovered = @uncovered
-  combinations = @tree.paths.map(path => Risk {
-    // Layers pay independently, so this sum needs no pass over the years.
-    retained_cents: uncovered.retained_cents
-      - path.sum(node => @sums.layers[@tree.rank_at(node)].paid.cents),
-    over_reserves: @sums.savings.left_of(uncovered.over_reserves, path),
-  })
+    @sums.add_grid(lanes, @tree, @reserves)
+  }
 
-  Totals { uncovered, layers, combinations }
+  layers = @sums.layer_totals(@tree, @question)
+  combinations = List.filled_by(@tree.paths.size, i => @risk_of(i))
+  prove every i in 0..layers.size {
+    every which: LayerFigure {
+      layers[i].value(which) == effect_in(@question, :layer(i, which), @sums.years)
+    }
+  }
+
+  Totals { uncovered: @uncovered, layers, combinations }
+}
+
+// Returns them in the order of the question's layers.
+fn Sums.layer_totals(self, tree: TowerTree, question: ProofOnly<Question>) -> List<LayerTotals> {
+  proved require tree.is_for(question.layers, question.combinations),
+    @are_exact(tree, question.reserves)
+  claim result.size == question.layers.size
+  claim every i, layer in question.layers { are_totals(result[i], layer, @years) }
+
+  var layers = List.filled(tree.layers.size, LayerTotals {})
+  for rank, position in tree.positions {
+    invariant layers.size == question.layers.size
+    invariant every i in tree.positions[..rank] {
+      are_totals(layers[i], question.layers[i], @years)
+    }
+
+    layers[position] = @layers[rank]
+  }
+
+  layers
+}
+
+// Layers pay independently, so a combination's sums need no pass over the years.
+fn Pricer.risk_of(self, combination: Int) -> Risk {
+  require 0 <= combination < @tree.paths.size
+  claim every which: RiskFigure {
+    result.value(which)
+      == @uncovered.value(which)
+        + effect_in(@question, :combination(combination, which), @sums.years)
+  }
+
+  spec tower = @question.combinations[combination].layers
+  spec years = @sums.years
+  spec trial = Trial { years, reserves: @reserves.units }
+  path = @tree.paths[combination]
+  var risk = copy @uncovered
+  for depth, node in path {
+    invariant risk.retained_cents
+      == @uncovered.retained_cents - years.sum(year => year.recovered(tower[..depth]))
+    invariant every unit: Unit {
+      risk.over_reserves.amount(unit) - @uncovered.over_reserves.amount(unit)
+        == trial.shortfall(unit, tower[..depth]) - trial.shortfall(unit, [])
+    }
+
+    proof path_has_layer(@tree, path, tower, depth)
+    prove every year in years {
+      year.recovered(tower[..depth + 1])
+        == year.recovered(tower[..depth]) + year.payout(tower[depth])
+    }
+
+    risk.retained_cents -= @sums.layers[@tree.nodes[node].rank].paid.cents
+    risk.over_reserves.years -= @sums.savings.of_node[node].years
+    risk.over_reserves.cents -= @sums.savings.of_node[node].cents
+  }
+
+  prove tower[..path.size] == tower
+  proof effect_of_tower(@question, combination, years)
+  risk
+}
+
+proof fn effect_of_tower(question: Question, combination: Int, years: [FloodYear]) {
+  require 0 <= combination < question.combinations.size, every year in years { year.is_sound() }
+
+  spec tower = question.combinations[combination].layers
+  spec trial = Trial { years, reserves: question.reserves.units }
+  claim effect_in(question, :combination(combination, :retained), years)
+    == -years.sum(year => year.recovered(tower))
+  claim every unit: Unit {
+    effect_in(question, :combination(combination, :over_reserves(unit)), years)
+      == trial.shortfall(unit, tower) - trial.shortfall(unit, [])
+  }
+
+  if years.last() is some(year) {
+    effect_of_tower(question, combination, years[..years.size - 1])
+    rules.amounts_add_up(year, tower)
+    rules.nothing_is_paid_without_floods(FloodYear { ..year, floods: [] }, tower)
+  }
+}
+
+proof fn path_has_layer(tree: TowerTree, path: [Int], tower: [Layer], depth: Int) {
+  require is_path(path, tower, tree.towers), 0 <= depth < path.size
+
+  spec node = path[depth]
+  claim 0 <= node < tree.nodes.size and tree.layers.get(tree.nodes[node].rank) == tower[depth]
+  claim tree.base_of(node) == tower[..depth] and tree.towers[node] == tower[..depth + 1]
 }
 
 inline fn Pricer.add_year(edit self, loss: Amount, floods: [Flood]) {
-  proved require FloodYear { loss: loss.units, floods }.is_sound()
+  spec year = FloodYear { loss: loss.units, floods }
+  proved require year.is_sound()
+  claim @question == old @question
+  claim every figure: Figure {
+    @value(figure) == (old self).value(figure) + effect_of(@question, figure, year)
+  }
 
   group = group_of(floods, is_over_reserves: loss > @reserves)
   position = @grid_of_group[group] else {
@@ -151,6 +508,8 @@ inline fn Pricer.add_year(edit self, loss: Amount, floods: [Flood]) {
     u16(@grids.size - 1)
   }
 
+  prove every figure: Figure { @value(figure) == (old self).value(figure) }
+  spec held = @grids
   edit lanes = @grids[position]
   if not lanes.has_room_for(loss) {
     @sums.add_grid(lanes, @tree, @reserves)
@@ -158,6 +517,12 @@ inline fn Pricer.add_year(edit self, loss: Amount, floods: [Flood]) {
   }
 
   lanes.add_year(loss, floods)
+  prove every figure: Figure {
+    effect_in(@question, figure, @sums.years) + effect_in(@question, figure, @grids[position].years)
+      == effect_in(@question, figure, old @sums.years)
+        + effect_in(@question, figure, held[position].years)
+        + effect_of(@question, figure, year)
+  }
 }
 
 // The groups only affect the speed. There are eight size classes for each power of two.
@@ -186,17 +551,17 @@ fn Sums.add_grid(edit self, lanes: Grid, tree: TowerTree, reserves: Amount) {
   for rank, layer in tree.layers[..paying_count] {
     invariant @payouts.size >= paying_count and @layers.size == tree.layers.size
     invariant every done in 0..rank { are_payouts(@payouts[done], lanes.years, tree.layers[done]) }
-    invariant every done in 0..rank { @layers[done].are_for(tree.layers[done], all) }
+    invariant every done in 0..rank { are_totals(@layers[done], tree.layers[done], all) }
     invariant every later in rank..tree.layers.size {
-      @layers[later].are_for(tree.layers[later], @years)
+      are_totals(@layers[later], tree.layers[later], @years)
     }
 
     lanes.find_payouts(layer, edit @payouts[rank])
     proof lanes_add_up(@payouts[rank], lanes.years, layer, lane_count)
-    @layers[rank].add_payouts(@payouts[rank], layer)
+    add_payouts(edit @layers[rank], @payouts[rank], layer)
   }
 
-  prove every rank, layer in tree.layers { @layers[rank].are_for(layer, all) }
+  prove every rank, layer in tree.layers { are_totals(@layers[rank], layer, all) }
   @savings.add(tree, lanes, reserves, @payouts[..paying_count])
   prove every node, saved in @savings.of_node {
     saved.years == Trial { years: all, reserves: reserves.units }.saved_at(:years, tree, node)
@@ -221,23 +586,7 @@ proof fn lanes_add_up(payouts: Lanes, years: [FloodYear], layer: Layer, count: I
   if count > 0 { lanes_add_up(payouts, years, layer, count - 1) }
 }
 
-pub fn Totals.add(edit self, other: Totals) {
-  @uncovered.add(other.uncovered)
-  for i, layer in other.layers { @layers[i].add(layer) }
-  for i, risk in other.combinations { @combinations[i].add(risk) }
-}
-
-fn Risk.add(edit self, other: Risk) {
-  @retained_cents += other.retained_cents
-  @over_reserves.add(other.over_reserves)
-}
-
-fn LayerTotals.add(edit self, other: LayerTotals) {
-  @paid.add(other.paid)
-  @years_exhausted += other.years_exhausted
-}
-
-fn LayerTotals.add_payouts(edit self, payouts: [Int], layer: Layer) {
-  @paid.add(tally.excess_over(payouts, 0))
-  @years_exhausted += tally.count_reaching(payouts, layer.yearly_cap.units)
+fn add_payouts(edit totals: LayerTotals, payouts: [Int], layer: Layer) {
+  totals.paid.add(tally.excess_over(payouts, 0))
+  totals.years_exhausted += tally.count_reaching(payouts, layer.yearly_cap.units)
 }

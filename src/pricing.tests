@@ -1,7 +1,10 @@
 import sim
 import tasks
+import ./catalog { Year }
+import ./combination { Combination }
 import ./plain
 import ./samples { Scale, catalog_of }
+import ./tally { Excess }
 
 fn price(
   catalog: Catalog,

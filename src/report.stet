@@ -5,7 +5,7 @@ import ./catalog { Year }
 import ./choice { Candidate, Target }
 import ./layer { Layer }
 import ./money { Amount }
-import ./pricing { LayerTotals, Priced, Question, Risk, Totals }
+import ./totals { LayerTotals, Priced, Question, Risk, Totals }
 
 type ShownPercent = Decimal(3)
 

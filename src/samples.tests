@@ -7,7 +7,7 @@ import ./collector { Collector, Spans }
 import ./combination { Combination }
 import ./layer { Layer }
 import ./money { Amount }
-import ./pricing { Question }
+import ./totals { Question }
 
 const most_floods_in_a_year = 12
 const most_units = 30

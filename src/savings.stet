@@ -216,14 +216,6 @@ spec fn Trial.saves_nothing(self, tree: TowerTree, node: Int) -> Bool {
   @saved_at(:years, tree, node) == 0 and @saved_at(:cents, tree, node) == 0
 }
 
-// Returns the shortfall that's left under the layers on `path`.
-pub fn Savings.left_of(self, uncovered: Excess, path: [Int]) -> Excess {
-  Excess {
-    years: uncovered.years - path.sum(node => @of_node[node].years),
-    cents: uncovered.cents - path.sum(node => @of_node[node].cents),
-  }
-}
-
 // Goes back to the root, where there's no cover.
 inline fn Trail.start(
   edit self,

@@ -225,6 +225,7 @@ pub fn Span.batch_ranges(self, size: Size) -> List<(Int, Int)> {
   proved require @is_finished()
   claim result.size > 0 and result[0].0 == 0 and result[result.size - 1].1 == @year_count
   claim every i in 1..result.size { result[i].0 == result[i - 1].1 }
+  claim every slots in result { slots.0 <= slots.1 }
 
   var starts: List<Int> = [0]
   if @sums.size > 0 {
@@ -232,7 +233,7 @@ pub fn Span.batch_ranges(self, size: Size) -> List<(Int, Int)> {
   } else {
     for i in size..@entries.size by size { starts.push(@packing.slot(@entries[i])) }
     for i in size..@unpacked.size by size { starts.push(@unpacked[i].year - @first_year) }
-    prove starts.has(0) and every slot in starts { slot >= 0 }
+    prove starts.has(0) and every slot in starts { 0 <= slot < @year_count }
     starts.sort()
     starts.dedup()
   }

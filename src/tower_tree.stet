@@ -239,8 +239,6 @@ proof fn stays_on_branch(
   }
 }
 
-pub fn TowerTree.rank_at(self, node: Int) -> Size { @nodes[node].rank }
-
 // The layers below a node's own.
 pub spec fn TowerTree.base_of(self, at: Int) -> [Layer] {
   require 0 <= at < @nodes.size
