@@ -100,11 +100,22 @@ pub spec fn Batch.is_ready_for(self, position: Int, year: Int) -> Bool {
     and every flood in @covered { flood.year <= year }
 }
 
+// The year is after this batch's first and before its last, and isn't one of its own.
+pub spec fn Batch.surrounds(self, year: Int) -> Bool {
+  @years.size == 2 and @years[0] < year < @years[1]
+}
+
+// It only has floods in the years between the two edges.
+pub spec fn Batch.is_inside(self, edges: Batch) -> Bool {
+  every query: Query { edges.surrounds(query.year) or @answer(query) == 0 }
+}
+
 // Returns the first and the last year, and leaves them here with no floods.
 pub fn Batch.take_edges(edit self) -> Batch {
   proved require @is_sound()
   claim @is_sound() and result.is_sound() and @years == old @years
   claim @floor == old @floor and result.floor == @floor
+  claim result.years.size <= 2
   claim result.years.first() == @years.first() and result.years.last() == @years.last()
   claim every query: Query {
     if result.lists(query.year) {

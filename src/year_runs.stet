@@ -1,7 +1,7 @@
 // Adds up floods that are already in order of their years, with no table.
 import masks
 import cpu/simd512
-import ./batch { Batch, is_by_year, is_rising }
+import ./batch { Batch, is_by_year, is_rising, unlisted_year }
 import ./catalog { Flood, Year }
 import ./money { Amount }
 import ./queries { Query, loss_in }
@@ -24,9 +24,18 @@ pub fn YearRuns.clear(edit self) {
 }
 
 pub fn YearRuns.take_edges(edit self) -> Batch {
-  claim result.is_sound()
+  claim result.is_sound() and @batch.floor == old @batch.floor and result.floor == @batch.floor
+  claim @batch.is_inside(result) and @batch.years.last() == result.years.last()
+  claim every query: Query {
+    @batch.answer(query) + result.answer(query) == (old @batch).answer(query)
+  }
 
-  @batch.take_edges()
+  edges = @batch.take_edges()
+  prove every query: Query { edges.surrounds(query.year) or @batch.answer(query) == 0 } by {
+    if not @batch.lists(query.year) { unlisted_year(@batch, query.year) }
+  }
+
+  edges
 }
 
 // Adds floods to the end of `batch`. It returns false, and may empty the batch, if they're out of
