@@ -42,6 +42,11 @@ pub fn recommend(candidates: [Candidate], target: Target, year_count: Year) -> I
     }
   }
 
+  // Of those that tie in both, it's the first.
+  claim if result is some(chosen) {
+    every earlier in 0..chosen { candidates[earlier] != candidates[chosen] }
+  }
+
   needed = years_needed(target, year_count)
   var best: Int? = none
   for i, candidate in candidates {

@@ -97,6 +97,13 @@ pub fn into_catalog(
   flood_count: Size,
   floor: Amount,
 ) -> Catalog {
+  claim if succeeds { result.year_count == year_count and result.floor == floor }
+  claim if succeeds {
+    every query: Query {
+      result.answer(query) == spans.sum(locked => locked.span.answer(query, floor.units))
+    }
+  }
+
   var unlocked = List<Span>()
   for span in take spans { unlocked.push(take span.span) }
   Catalog(year_count, flood_count, floor, unlocked)

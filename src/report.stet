@@ -1,10 +1,12 @@
 // Compares the combinations, and writes the result for a person to read.
 import printf
 import unicode { Align }
-import ./catalog { Year }
+import ./catalog { Flood, Year }
 import ./choice { Candidate, Target }
+import ./combination { Combination }
 import ./layer { Layer }
 import ./money { Amount }
+import ./rules { year_of }
 import ./totals { LayerTotals, Priced, Question, Risk, Totals }
 
 type ShownPercent = Decimal(3)
@@ -19,13 +21,72 @@ pub type Report {
   pub readonly recommended: Int?,
 }
 
-// `priced` has to be for this question.
+// Over all the years of a plain list of floods, the combination keeps enough of them within the
+// reserves. Nothing is rounded.
+spec fn Report.is_met_by(self, combination: Combination, floods: [Flood]) -> Bool {
+  years_within = range_list(1, @year_count + 1).count(year => {
+    year_of(floods, year).retained(combination.layers) <= @question.reserves.units
+  })
+
+  years_within * 100 * 1_000_000 >= @target.units * @year_count
+}
+
+// The combination that's recommended meets the target, and no cheaper one does. If none is
+// recommended, none meets it.
+spec fn Report.recommends_well(self, floods: [Flood]) -> Bool {
+  proposed = @question.combinations
+  position = @recommended else return every other in proposed { not @is_met_by(other, floods) }
+  proposed.get(position) is some(chosen)
+    and @is_met_by(chosen, floods)
+    and every other in proposed {
+      other.premium >= chosen.premium or not @is_met_by(other, floods)
+    }
+}
+
+// A row's recovered and retained sums are each those of the rules, and add up to the years' losses.
+spec fn Report.adds_up(self, risk: Risk, layers: [Layer], floods: [Flood]) -> Bool {
+  years = range_list(1, @year_count + 1)
+  recovered = @recovered_cents(risk)
+  recovered == years.sum(year => year_of(floods, year).recovered(layers))
+    and risk.retained_cents == years.sum(year => year_of(floods, year).retained(layers))
+    and recovered + risk.retained_cents == years.sum(year => year_of(floods, year).loss)
+}
+
 pub fn Report.new(take priced: Priced, take question: Question, target: Target) -> Report {
+  claim result.question == question and result.target == target
+  claim result.year_count == priced.year_count and result.totals == priced.totals
+  claim every floods: List<Flood> {
+    if priced.is_exact(question, floods) { result.recommends_well(floods) }
+  }
+
+  claim every floods: List<Flood> {
+    every i, combination in question.combinations {
+      if priced.is_exact(question, floods) {
+        result.adds_up(result.totals.combinations[i], combination.layers, floods)
+      }
+    }
+  } by {
+    sums_are_exact(priced, question, floods, i)
+  }
+
+  spec given = priced
   Priced { year_count, flood_count, totals } = take priced
   candidates = List.filled_by(question.combinations.size, i => Candidate {
     premium: question.combinations[i].premium,
     years_within: totals.combinations[i].years_within(year_count),
   })
+
+  prove every floods: List<Flood> {
+    every i, combination in question.combinations {
+      if given.is_exact(question, floods) {
+        candidates[i].years_within == range_list(1, year_count + 1).count(year => {
+          year_of(floods, year).retained(combination.layers) <= question.reserves.units
+        })
+      }
+    }
+  } by {
+    sums_are_exact(given, question, floods, i)
+  }
 
   recommended = choice.recommend(candidates, target, year_count)
   Report { question, target, year_count, flood_count, totals, recommended }
@@ -87,13 +148,17 @@ fn Report.combination_row(self, name: Str, premium: Amount, risk: Risk) -> List<
   [
     name,
     shown(premium),
-    @per_year(@totals.uncovered.retained_cents - risk.retained_cents),
+    @per_year(@recovered_cents(risk)),
     @per_year(risk.retained_cents),
     @per_year(risk.over_reserves.cents),
     years_within.with_commas(),
     @share(years_within, :floor),
     if years_within >= @years_needed() { "met" } else { "missed" },
   ]
+}
+
+fn Report.recovered_cents(self, risk: Risk) -> i128 {
+  @totals.uncovered.retained_cents - risk.retained_cents
 }
 
 fn Report.verdict(self) -> Text {
@@ -125,4 +190,28 @@ fn shown(amount: Amount) -> Text { amount.text().with_commas() }
 
 fn counted(count: Int, noun: Str) -> Text {
   "{count.with_commas()} {noun}{if count == 1 { "" } else { "s" }}"
+}
+
+proof fn sums_are_exact(priced: Priced, question: Question, floods: [Flood], i: Int) {
+  require priced.is_exact(question, floods), 0 <= i < question.combinations.size
+
+  spec years = range_list(1, priced.year_count + 1)
+  spec layers = question.combinations[i].layers
+  spec risk = priced.totals.combinations[i]
+  spec loss = priced.totals.uncovered.retained_cents
+  claim loss == years.sum(year => year_of(floods, year).loss)
+  claim risk.retained_cents == years.sum(year => year_of(floods, year).retained(layers))
+  claim loss - risk.retained_cents == years.sum(year => year_of(floods, year).recovered(layers))
+  claim priced.year_count - risk.over_reserves.years
+    == years.count(year => year_of(floods, year).retained(layers) <= question.reserves.units)
+
+  prove loss == priced.totals.value(:uncovered(:retained))
+  prove risk.retained_cents == priced.totals.value(:combination(i, :retained))
+  prove risk.over_reserves.years == priced.totals.value(:combination(i, :over_reserves(:years)))
+  prove every year in years {
+    year_of(floods, year).recovered(layers)
+      == year_of(floods, year).loss - year_of(floods, year).retained(layers)
+  } by {
+    rules.amounts_add_up(year_of(floods, year), layers)
+  }
 }
