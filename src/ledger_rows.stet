@@ -45,9 +45,14 @@ pub spec fn Entries.adds_up(self, row: Int) -> Bool {
 data Entry { loss: Amount, recovered: Amount, retained: Amount } where recovered + retained == loss
 
 // Returns a row for each entry, from `first_year` on.
-pub simd fn rows_of(first_year: Int, entries: Entries) -> List<u8> {
-  require first_year > 0, entries.has_size(entries.losses.size)
+pub fn rows_of(first_year: Int, entries: Entries) -> List<u8> {
   proved require entries.add_up()
+
+  checked_rows_of(first_year, entries)
+}
+
+simd fn checked_rows_of(first_year: Int, entries: Entries) -> List<u8> {
+  require first_year > 0, entries.has_size(entries.losses.size)
 
   simd512.enable()
   var text = List<u8>(), run = [u8(0); 16 + rows_per_run * max_row_size]

@@ -55,6 +55,6 @@ test "a row is only written if it adds up" {
     retained: List.filled(size - 1, 0) + [retained],
   }
 
-  was_written = tasks.isolated(() => rows_of(1, entries).size > 0) catch _ { false }
+  was_written = tasks.isolated(() => checked_rows_of(1, entries).size > 0) catch _ { false }
   expect was_written == (retained == 7)
 }

@@ -88,6 +88,16 @@ pub fn Report.new(take priced: Priced, take question: Question, target: Target) 
     sums_are_exact(given, question, floods, i)
   }
 
+  prove every floods: List<Flood> {
+    every i, risk in totals.combinations {
+      if given.is_exact(question, floods) {
+        0 <= risk.retained_cents <= totals.uncovered.retained_cents
+      }
+    }
+  } by {
+    sums_are_exact(given, question, floods, i)
+  }
+
   recommended = choice.recommend(candidates, target, year_count)
   Report { question, target, year_count, flood_count, totals, recommended }
 }
@@ -158,6 +168,8 @@ fn Report.combination_row(self, name: Str, premium: Amount, risk: Risk) -> List<
 }
 
 fn Report.recovered_cents(self, risk: Risk) -> i128 {
+  require 0 <= risk.retained_cents <= @totals.uncovered.retained_cents
+
   @totals.uncovered.retained_cents - risk.retained_cents
 }
 
@@ -200,10 +212,15 @@ proof fn sums_are_exact(priced: Priced, question: Question, floods: [Flood], i: 
   spec risk = priced.totals.combinations[i]
   spec loss = priced.totals.uncovered.retained_cents
   claim loss == years.sum(year => year_of(floods, year).loss)
+  claim 0 <= risk.retained_cents <= loss
   claim risk.retained_cents == years.sum(year => year_of(floods, year).retained(layers))
   claim loss - risk.retained_cents == years.sum(year => year_of(floods, year).recovered(layers))
   claim priced.year_count - risk.over_reserves.years
     == years.count(year => year_of(floods, year).retained(layers) <= question.reserves.units)
+
+  prove every year in years { year_of(floods, year).retained(layers) >= 0 } by {
+    rules.amounts_add_up(year_of(floods, year), layers)
+  }
 
   prove loss == priced.totals.value(:uncovered(:retained))
   prove risk.retained_cents == priced.totals.value(:combination(i, :retained))
