@@ -65,3 +65,9 @@ test "plain rows are read in segments, wherever those are cut" {
   catalog = if source is some(segmented) { read_segments(segmented, 0) } else { none }
   expect catalog.map(whole => "{samples.contents_of(whole)}") == read_whole("year,id,loss\n{rows}")
 }
+
+test "a row that's longer than a window, or than a read, is read as it is whole" {
+  note = "x".repeat(each(20_000, 140_000))
+  text = "year,note,loss\n1,a,5\n2,{note},7.5\n1,b,0.25\n"
+  expect read_in_pieces(text, each(1000, 1 << 20)) == read_whole(text)
+}

@@ -1,4 +1,6 @@
 import cores
+import sim
+import tasks
 import ./samples
 
 test "cores that add to the same years at once lose nothing" {
@@ -21,4 +23,24 @@ test "cores that add to the same years at once lose nothing" {
     expect contents.losses == [(1, loss), (17, loss)]
     expect contents.covered == [(1, 500), (1, 500), (1, 500), (17, 500), (17, 500), (17, 500)]
   })
+}
+
+test "a year outside the catalog stops the run, and isn't dropped or moved" {
+  sim.allow_panics(1)
+  year = each(0, 20, 21, 33, 1000)
+  (first_year, cents) = (each(1, 20), each(5, Int.max_value() / 2))
+  was_gathered = tasks.isolated(() => {
+    var spans = empty_spans(20)
+    count = with Spans = edit spans {
+      var collector = Collector(20, 1)
+      collector.add([first_year, 2, year], [5, 5, cents])
+      collector.finish()
+    }
+
+    into_catalog(spans, 20, count, 1).flood_count == 3
+  }) catch _ {
+    false
+  }
+
+  expect was_gathered == (year == 20)
 }

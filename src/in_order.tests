@@ -3,7 +3,9 @@ import sim
 import system { FakeDisk }
 import ./catalog { Flood }
 import ./catalog_file { CatalogFile }
+import ./combination { Combination }
 import ./flood_rows { Header }
+import ./layer { Layer }
 import ./money { Amount }
 import ./plain
 import ./samples { Scale }
@@ -61,4 +63,34 @@ test "it gives up on a year that's too large, even across segments" {
   floods = [Flood { year: 1, loss: money.largest }, Flood { year: 1, loss: Amount(0.01) }]
   question = Question { layers: [], combinations: [], reserves: 7 }
   expect price_in_order(floods, 4, question, each(10, 100)) is none
+}
+
+test "whichever core reads a segment, and whichever read fails, the totals are exact or refused" {
+  // Years 2 and 5 each lie in several segments, and only their sums use up the yearly cap.
+  in_order = [1, 2, 2, 2, 2, 3, 4, 5, 5, 5, 7].map(year => Flood { year, loss: 5 })
+  floods = each(in_order, in_order.reversed())
+  layers = [Layer { name: "A", from: 1, to: 4, yearly_cap: 7, premium: 1 }]
+  question = Question { layers, combinations: [Combination("C", layers)], reserves: 7 }
+  totals = plain.totals(floods, 8, question)
+  expected = Priced { year_count: 8, flood_count: floods.size, totals }
+
+  file = file_of(floods)
+  segment_size = 3 * "1,5.00\n".size
+  if each(true, false) {
+    expect simulate(only: [], () => CatalogFile(file, 8, segment_size).price(question)) == expected
+  } else {
+    priced = simulate(() => CatalogFile(file, 8, segment_size).price(question)) catch io.Error(_) {
+      return
+    }
+
+    expect priced == expected
+  }
+}
+
+test "a file that's cut short while it's read isn't priced from its segments" {
+  file = file_of([1, 2, 3, 4].map(year => Flood { year, loss: 5 }))
+  header = Header { text: header_text, columns: [:year, :loss] }
+  (start, end) = (header_text.size, file.size() + each(1, 7))
+  source = SegmentedFile { file, header, year_count: 4, start, end, segment_size: each(7, 100) }
+  expect price(source, Pricer(Question { layers: [], combinations: [], reserves: 7 })) is none
 }

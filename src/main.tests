@@ -1,5 +1,10 @@
 // These tests run the real main on a simulated machine.
+import sim
 import server/scenarios { CommandResult, run_command, start_command, write_file }
+import ./catalog { Flood }
+import ./money { Money }
+import ./plain
+import ./samples { Scale }
 
 // With both layers, the five years retain 10, 10, 23, 0 and 23. With only the upper one, they
 // retain 10, 14, 38, 0 and 33.
@@ -104,6 +109,7 @@ test "bad options are refused" with scenarios {
       compare(reserves: "-1"),
       compare(reserves: "0.001"),
       compare(percent: "100.1"),
+      compare(percent: "60.0000001"),
       run_command("floods layers plans"),
     ] {
       expect result.exit_code == 2 and result.stdout == ""
@@ -118,5 +124,101 @@ test "a reader that goes away ends the tool with 141" with scenarios {
     process = start_command("floods layers plans --years 5 --reserves 1 --target-percent 1")
     process.close_output()
     expect process.wait_for_exit(1m) == 141
+  })
+}
+
+test "no flood can hide in the header, or in a second column of losses" with scenarios {
+  (text, problem) = each(
+    ("year,loss\r1,5\r2,6\r", "a CR isn't followed by an LF"),
+    ("year,loss\r1,5\n2,6\n", "a CR isn't followed by an LF"),
+    ("year,loss,a\"b\n1,5,c\"d\n2,6,e\n", "an unquoted cell contains a quote"),
+    ("year,loss,Loss\n1,5,6\n", "two columns have the same name"),
+  )
+
+  with_tool(() => {
+    write_file("floods", text)
+    expect compare() == refusal("floods: line 1: {problem}")
+  })
+}
+
+fn write_study(floods: [Flood], question: Question) {
+  write_file("floods", "year,loss\n" + floods.map(flood => "{flood.year},{flood.loss}\n").join(""))
+  quotes = question.layers.map(layer => {
+    "{layer.name},{layer.from},{layer.to},{layer.yearly_cap},{layer.premium}\n"
+  })
+
+  write_file("layers", "layer,from,to,yearly_cap,premium\n" + quotes.join(""))
+  plans = question.combinations.map(combination => {
+    "{combination.name},{combination.layers.map(layer => layer.name).reversed().join("+")}\n"
+  })
+
+  write_file("plans", "combination,layers\n" + plans.join(""))
+}
+
+// The cells that follow a row's name, without their commas.
+fn cells_of(report: Str, name: Str) -> Text {
+  line = report.lines().first_where(line => line.starts_with("{name} ")) else panic("no such row")
+  line[name.size..].replace(",", "").words().list().join(" ")
+}
+
+fn mean(cents: i128, year_count: Int) -> Money {
+  Money.units(Int((2 * cents + year_count) / (2 * year_count)))
+}
+
+// `slack` is added before rounding down.
+fn percentage(years: Int, year_count: Int, slack: Int) -> Text {
+  thousandths = (years * 100_000 + slack) / year_count
+  "{thousandths / 1000}.{(thousandths % 1000).zero_pad(3)}%"
+}
+
+test "the report and the ledger print the plain version's figures" (size: u8, scale: Scale)
+    with scenarios {
+  year_count = size % 12 + 1
+  shuffled = samples.any_floods(year_count, scale)
+  floods = sim.one_of([shuffled, shuffled.sorted_by(flood => flood.year)])
+  question = samples.any_question(scale)
+  percent = 5 * Sim.below(21)
+  command = "floods layers plans --years {year_count} --reserves {question.reserves}"
+    + " --target-percent {percent}"
+
+  with_tool(() => {
+    write_study(floods, question)
+    result = run_command(command)
+    for layer in question.layers {
+      sums = plain.layer_totals(floods, year_count, layer)
+      expect cells_of(result.stdout, layer.name)
+        == "{layer.from} {layer.to} {layer.yearly_cap} {layer.premium}"
+          + " {mean(sums.paid.cents, year_count)}"
+          + " {percentage(sums.paid.years, year_count, year_count - 1)}"
+          + " {percentage(sums.years_exhausted, year_count, year_count - 1)}"
+    }
+
+    var passing = List<(Amount, Int, Text)>()
+    for combination in question.combinations {
+      risk = plain.risk(floods, year_count, combination.layers, question.reserves.units)
+      within = year_count - risk.over_reserves.years
+      is_met = within * 100 >= percent * year_count
+      if is_met {
+        passing.push((combination.premium, -within, combination.name))
+      }
+
+      var recovered: i128 = 0, ledger = "year,loss,recovered,retained\n"
+      for year in 1..=year_count {
+        settled = plain.settle(floods, year, combination.layers)
+        recovered += settled.recovered
+        amounts = [settled.loss, settled.recovered, settled.retained]
+        ledger.add("{year},{amounts.map(cents => "{Money.units(cents)}").join(",")}\n")
+      }
+
+      expect run_command("{command} --ledger {combination.name}")
+        == CommandResult { stdout: ledger }
+      expect cells_of(result.stdout, combination.name)
+        == "{combination.premium} {mean(recovered, year_count)}"
+          + " {mean(risk.retained_cents, year_count)} {mean(risk.over_reserves.cents, year_count)}"
+          + " {within} {percentage(within, year_count, 0)} {if is_met { "met" } else { "missed" }}"
+    }
+
+    expect result.exit_code == if passing.is_empty() { 1 } else { 0 }
+    if passing.min() is some(best) { expect result.stdout.contains("\nRecommended: {best.2} (") }
   })
 }

@@ -29,3 +29,12 @@ expect_text out 'No proposed combination meets the target.'
 
 expect_exit 2 --years 50 --reserves 8000 --target-percent 99
 expect_text err 'from 1 to 50'
+
+# Output that can't be written isn't passed off as a report or a ledger.
+if [ -w /dev/full ]; then
+  ln -sf /dev/full out
+  expect_exit 3 --years 100 --reserves 8000 --target-percent 99
+  expect_text err 'the output is incomplete'
+  expect_exit 3 --years 100 --reserves 8000 --target-percent 99 --ledger 'Upper two'
+  expect_text err 'the output is incomplete'
+fi
