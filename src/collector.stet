@@ -26,11 +26,23 @@ pub port Spans {
 pub locked type LockedSpan { span: Span }
 
 pub LockedSpan is Spans {
-  fn add_small(edit self, _span: Int, entries: [u64]) { @span.add_small(entries) }
+  fn add_small(edit self, _span: Int, entries: [u64]) {
+    claim if @span.packing.are_small(entries) { @span.has_added(entries, old @span) }
 
-  fn add_covered(edit self, _span: Int, entries: [u64]) { @span.add_covered(entries) }
+    @span.add_small(entries)
+  }
 
-  fn add_unpacked(edit self, _span: Int, floods: [Flood]) { @span.add_unpacked(floods) }
+  fn add_covered(edit self, _span: Int, entries: [u64]) {
+    claim @span.has_added(entries, old @span)
+
+    @span.add_covered(entries)
+  }
+
+  fn add_unpacked(edit self, _span: Int, floods: [Flood]) {
+    claim @span.has_added_unpacked(floods, old @span)
+
+    @span.add_unpacked(floods)
+  }
 }
 
 pub type Collector { sorter: Sorter, flood_count: Size = 0 }

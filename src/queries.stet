@@ -94,3 +94,21 @@ pub proof fn answers_describe_year(floods: [Flood], floor: Int, year: Int) {
       or Query { year, part: :owed(layer) }.of_floods(floods, floor) == plain.owed(layer)
   }
 }
+
+// A list of floods has the same answers as its two columns.
+pub proof fn rows_are_floods(
+  query: Query,
+  floods: [Flood],
+  years: [Int],
+  cents: [Int],
+  floor: Int,
+) {
+  require years.size == floods.size, cents.size == floods.size
+  require every i, flood in floods { years[i] == flood.year and cents[i] == flood.loss.units }
+  claim query.of_rows(years, cents, floor) == query.of_floods(floods, floor)
+
+  last = floods.size - 1
+  if last >= 0 {
+    rows_are_floods(query, floods[..last], years[..last], cents[..last], floor)
+  }
+}

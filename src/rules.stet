@@ -171,3 +171,20 @@ pub proof fn nothing_is_paid_without_floods(year: FloodYear, layers: [Layer]) {
 
   unfold year.retained(layers)
 }
+
+// A claims office would pay one flood at a time, from what's left of the yearly cap.
+spec fn paid_in_turn(layer: Layer, floods: [Flood]) -> Int {
+  last = floods.last() else return 0
+  paid = paid_in_turn(layer, floods[..floods.size - 1])
+  paid + min(owed_for(layer, last.loss.units), layer.yearly_cap.units - paid)
+}
+
+// That comes to the same, so the order of a year's floods doesn't matter.
+pub proof fn payout_is_paid_in_turn(year: FloodYear, layer: Layer) {
+  claim year.payout(layer) == paid_in_turn(layer, year.floods)
+  decreases year.floods.size
+
+  if year.floods.size > 0 {
+    payout_is_paid_in_turn(FloodYear { ..year, floods: year.floods[..year.floods.size - 1] }, layer)
+  }
+}

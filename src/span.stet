@@ -114,13 +114,17 @@ pub fn Span.new(first_year: Year, year_count: Year, packing: Packing) -> Span {
 }
 
 pub fn Span.add_unpacked(edit self, floods: [Flood]) {
-  claim every query: Query {
-    every floor: Int {
-      @answer(query, floor) == (old self).answer(query, floor) + query.of_floods(floods, floor)
-    }
-  }
+  claim @has_added_unpacked(floods, old self)
 
   @unpacked.extend(floods)
+}
+
+pub spec fn Span.has_added_unpacked(self, floods: [Flood], before: Span) -> Bool {
+  every query: Query {
+    every floor: Int {
+      @answer(query, floor) == before.answer(query, floor) + query.of_floods(floods, floor)
+    }
+  }
 }
 
 pub fn Span.add_covered(edit self, entries: [u64]) {
@@ -129,7 +133,7 @@ pub fn Span.add_covered(edit self, entries: [u64]) {
   @entries.extend(entries)
 }
 
-spec fn Span.has_added(self, entries: [u64], before: Span) -> Bool {
+pub spec fn Span.has_added(self, entries: [u64], before: Span) -> Bool {
   every query: Query {
     every floor: Int {
       @answer(query, floor)
