@@ -146,8 +146,6 @@ fn Batch.move_year(edit self, position: Int, edit to: Batch) {
   start = @covered.partition_point(flood => flood.year < year)
   end = @covered.partition_point(flood => flood.year <= year)
   spec all = @covered
-  prove every i, flood in all { (start <= i < end) == (flood.year == year) }
-  prove start <= end
   proof one_year_of(all, start, end, year)
   proof losses_by_position(@years, @losses)
 
@@ -156,8 +154,6 @@ fn Batch.move_year(edit self, position: Int, edit to: Batch) {
   to.covered.extend(@covered[start..end])
   @covered.remove_range(start, end)
 
-  proof losses_by_position(@years, @losses)
-  prove @covered == all[..start] + all[end..]
   prove every other: Int {
     loss_in(other, @years, @losses)
       == if other == year { 0 } else { loss_in(other, @years, old @losses) }
@@ -209,11 +205,6 @@ pub fn Batch.try_append(edit self, later: Batch) -> Bool {
   }
 
   spec kept = @losses
-  prove every year: Int {
-    loss_in(year, @years, kept)
-      == loss_in(year, @years, old @losses)
-        + loss_in(year, later.years[..shared_count], later.losses[..shared_count])
-  }
 
   @years.extend(later.years[shared_count..])
   @losses.extend(later.losses[shared_count..])
@@ -221,8 +212,6 @@ pub fn Batch.try_append(edit self, later: Batch) -> Bool {
   proof queries.losses_split(@years, @losses, kept.size)
   proof queries.losses_split(later.years, later.losses, shared_count)
   prove @years[..kept.size] == old @years and @losses[..kept.size] == kept
-  prove @years[kept.size..] == later.years[shared_count..]
-    and @losses[kept.size..] == later.losses[shared_count..]
   prove every year: Int {
     loss_in(year, @years, @losses)
       == loss_in(year, old @years, old @losses) + loss_in(year, later.years, later.losses)
@@ -246,7 +235,6 @@ pub inline fn Batch.small_losses(self) -> List<Int> {
   proof losses_by_position(@years, @losses)
   var small = copy @losses, position = 0
   for n, flood in @covered {
-    invariant small.size == @losses.size
     invariant n == @covered.size
       or (0 <= position < @years.size and @years[position] <= @covered[n].year)
     invariant every i, year in @years {
@@ -254,13 +242,10 @@ pub inline fn Batch.small_losses(self) -> List<Int> {
     }
 
     position = @position_of(flood.year, position)
-    prove flood.loss.units <= @covered_loss(flood.year) <= @losses[position]
     small[position] -= flood.loss.units
   }
 
   proof losses_by_position(@years, small)
-  prove every i, year in @years { small[i] == @losses[i] - @covered_loss(year) }
-  prove every year: Int { @lists(year) or @covered_loss(year) == 0 }
   small
 }
 
@@ -326,7 +311,6 @@ pub inline fn Batch.next_covered_year(self, edit cursor: Cursor) -> (Int, [Flood
   }
 
   position = @position_of(year, cursor.years_done)
-  prove every i, flood in @covered { (start <= i < end) == (flood.year == year) }
   prove every i in cursor.years_done..position {
     every flood in @covered { flood.year != @years[i] }
   }
@@ -399,9 +383,6 @@ pub proof fn unlisted_year(batch: Batch, year: Int) {
   require batch.is_sound(), not batch.lists(year)
   claim batch.year(year) == FloodYear { loss: 0, floods: [] }
   claim every part: Part { batch.answer(Query { year, part }) == 0 }
-
-  losses_by_position(batch.years, batch.losses)
-  prove every flood in batch.covered { flood.year != year }
 }
 
 // If a batch has a plain list's answers for a year, the layers treat that year alike in both.

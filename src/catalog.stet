@@ -50,18 +50,10 @@ pub fn Catalog.new(
 
   spec given = spans
   spans.parallel_each((done, edit span) => {
-    invariant spans.size == given.size
-    invariant every i in done..spans.size { identical(spans[i], given[i]) }
     invariant every i in 0..done {
       spans[i].is_finished()
         and spans[i].first_year == given[i].first_year
         and spans[i].year_count == given[i].year_count
-    }
-
-    invariant every query: Query {
-      every i in 0..done {
-        spans[i].answer(query, floor.units) == given[i].answer(query, floor.units)
-      }
     }
 
     span.finish()
@@ -169,8 +161,6 @@ proof fn one_span_answers(catalog: Catalog, at: Int, query: Query) {
   prove every i, span in spans { i == at or span.answer(query, catalog.floor.units) == 0 } by {
     has_only_its_years(span, query, catalog.floor.units)
   }
-
-  sum_differs_at(spans, at, span => span.answer(query, catalog.floor.units), _ => 0)
 }
 
 proof fn spans_are_apart(spans: [Span]) {

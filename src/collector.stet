@@ -199,18 +199,13 @@ fn Sorter.try_post_by_year(edit self, years: [Int], cents: [Int]) -> Bool {
   if batch.years.last() is some(last) and last > @year_count { return false }
   if batch.losses.any(loss => u64(loss) > @outboxes.packing.most_cents()) { return false }
 
-  prove every year in batch.years { @outboxes.takes(year) } by {
-    spans_rise(@outboxes.packing, year, @year_count)
-  }
+  prove every year in batch.years { @outboxes.takes(year) }
 
   prove every flood in batch.covered { flood.loss.units <= @outboxes.packing.most_cents() } by {
     flood_is_within_a_loss(batch, flood)
   }
 
   small_losses = batch.small_losses()
-  prove every query: Query {
-    batch.answer(query) == query.of_rows(years, cents, @floor.units)
-  }
 
   prove every query: Query {
     batch.answer(query)
@@ -262,7 +257,6 @@ simd fn Sorter.try_post(edit self, years: [Int], cents: [Int]) -> Bool {
 
   if most_cents > packing.most_cents() or latest >= u64(@year_count) { return false }
   for i in 0..years.size {
-    invariant @outboxes.packing == packing and @outboxes.span_count == old @outboxes.span_count
     invariant @outboxes.are_within(entries_per_delivery + i)
     invariant every query: Query {
       @outboxes.answer(query)
@@ -299,15 +293,12 @@ fn Sorter.post_each(edit self, years: [Int], cents: [Int]) {
   packing = @outboxes.packing
   var unpacked = List<Flood>()
   for i, year in years {
-    invariant @outboxes.packing == packing and @outboxes.span_count == old @outboxes.span_count
-    invariant @outboxes.are_within(entries_per_delivery + i)
     invariant every query: Query {
       @outboxes.answer(query) + query.of_floods(unpacked, @floor.units)
         == (old self).outboxes.answer(query) + query.of_rows(years[..i], cents[..i], @floor.units)
     }
 
     if not 1 <= year <= @year_count { panic("the readers check each flood's year") }
-    proof spans_rise(packing, year, @year_count)
     if u64(cents[i]) > packing.most_cents() {
       unpacked.push(Flood { year, loss: Amount.units(cents[i]) })
     } else {
@@ -366,14 +357,7 @@ fn Sorter.deliver(edit self, min_entries: Size) {
   }
 
   for outbox in 0..max_outboxes {
-    invariant @outboxes.packing == old @outboxes.packing
-      and @outboxes.span_count == old @outboxes.span_count
     invariant @outboxes.are_within(entries_per_delivery + floods_per_run)
-    invariant every done in 0..outbox { @outboxes.contents(done).size < min_entries }
-    invariant every query: Query {
-      @outboxes.answer(query) + sent(query, @outboxes.packing, @floor)
-        == (old self).outboxes.answer(query)
-    }
 
     entries = @outboxes.entries_in(outbox)
     if entries.size < min_entries { continue }

@@ -109,9 +109,9 @@ pub inline fn Grid.add_year(edit self, loss: Amount, floods: [Flood]) {
 
   lane = @losses.size
   for row, flood in floods {
-    invariant old @largest_flood <= @largest_flood
-      and every k in 0..row { floods[k].loss <= @largest_flood }
     invariant @rows.size == max(old @rows.size, min(row, max_rows))
+
+    // The lane has the floods so far, and the other lanes are as they were.
     invariant every k, cells in @rows {
       every other in 0..lane_count {
         cells[other].units
@@ -138,9 +138,6 @@ pub inline fn Grid.add_year(edit self, loss: Amount, floods: [Flood]) {
   @losses.push(loss.units)
   @total += loss
   @years = proof_only(@years + [year])
-  prove every other in 0..lane_count {
-    floods_in(@years, other) == if other == lane { floods } else { floods_in(old @years, other) }
-  }
 }
 
 pub fn Grid.clear(edit self) {
@@ -225,10 +222,4 @@ pub simd fn Grid.find_payouts(self, layer: Layer, edit payouts: Lanes) {
 pub proof fn pays_nothing_above(grid: Grid, layer: Layer) {
   require layer.from >= grid.largest_flood
   claim every year in grid.years { year.payout(layer) == 0 }
-}
-
-pub proof fn years_fit(grid: Grid) {
-  claim grid.years.sum(year => year.loss) <= Int.max_value()
-
-  prove grid.years.map(year => year.loss) == grid.losses
 }

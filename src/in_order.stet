@@ -134,12 +134,7 @@ fn join(shares: [Share], empty: Pricer, year_count: Year) -> Priced? {
     segments.extend(share.segments)
   }
 
-  spec unsorted = segments
   segments.sort_by_int(segment => segment.number)
-  prove every query: Query { answer_of(segments, query) == answer_of(unsorted, query) }
-  prove every figure: Figure {
-    inner_total(question, figure, segments) == inner_total(question, figure, unsorted)
-  }
 
   floor = empty.floor()
   joined = try join_edges(segments, floor)
@@ -149,7 +144,6 @@ fn join(shares: [Share], empty: Pricer, year_count: Year) -> Priced? {
   pricer.add(joined)
   var sum = pricer.finish()
   for i, share in shares {
-    invariant sum.is_for(question)
     invariant every figure: Figure {
       sum.value(figure)
         == question.batch_total(figure, joined, joined.years.size)
@@ -184,6 +178,7 @@ fn join_edges(segments: [Segment], floor: Amount) -> Batch? {
 
   var joined = Batch { floor }
   for i, segment in segments {
+    // The segments so far are in order, and `joined` has all of their edges' floods.
     invariant joined.floor == floor and is_joined(joined, segments[..i])
 
     if not joined.try_append(segment.edges) { return none }

@@ -115,25 +115,14 @@ fn with_quiet_years(take listed: Entries, batch: Batch, range: Range, _layers: [
       batch.years[range.size - i] <= range.first_year + range.size - i
     }
 
-    prove every i in 0..range.size { batch.years[i] == range.first_year + i } by {
-      prove batch.years[range.size - (range.size - i)] <= range.first_year + i
-    }
-
     return listed
   }
 
   zeros = List.filled(range.size, 0)
   var all = Entries { losses: zeros, recovered: zeros, retained: zeros }
-  proof rules.nothing_is_paid_without_floods(FloodYear { loss: 0, floods: [] }, _layers)
   for i, year in batch.years {
-    invariant all.has_size(range.size) and all.add_up()
     invariant every k in 0..i {
       states(all, batch.years[k] - range.first_year, batch.year_at(k), _layers)
-    }
-
-    invariant every row in 0..range.size {
-      batch.lists(range.first_year + row)
-        or states(all, row, FloodYear { loss: 0, floods: [] }, _layers)
     }
 
     row = year - range.first_year
@@ -156,15 +145,9 @@ fn entries_of(batch: Batch, layers: [Layer]) -> Entries {
   var lanes = Grid(batch.floor), positions = List<Int>(), cursor = Cursor {}
   prove every i in 0..batch.years.size {
     batch.year_at(i).floods.size > 0 or states(entries, i, batch.year_at(i), layers)
-  } by {
-    rules.nothing_is_paid_without_floods(batch.year_at(i), layers)
   }
 
   while batch.next_covered_year(edit cursor) is some((position, floods)) {
-    invariant batch.is_at(cursor)
-      and entries.has_size(batch.years.size)
-      and entries.losses == batch.losses
-    invariant are_in_lanes(batch, positions, lanes)
     invariant every i in 0..batch.years.size {
       states(entries, i, batch.year_at(i), layers)
         or positions.has(i)
@@ -212,7 +195,6 @@ fn settle(edit entries: Entries, _batch: Batch, positions: [Int], lanes: Grid, l
 
   var payouts = [0; lane_count], recovered = [0; lane_count], retained = copy lanes.losses
   for n, layer in layers {
-    invariant retained.size == lanes.years.size
     invariant every lane, year in lanes.years {
       recovered[lane] == year.recovered(layers[..n])
         and retained[lane] == year.loss - year.recovered(layers[..n])
@@ -237,7 +219,6 @@ fn settle(edit entries: Entries, _batch: Batch, positions: [Int], lanes: Grid, l
   }
 
   for lane, position in positions {
-    invariant entries.has_size(_batch.years.size) and entries.losses == old entries.losses
     invariant every i in 0.._batch.years.size {
       if positions[..lane].has(i) or states(old entries, i, _batch.year_at(i), layers) {
         states(entries, i, _batch.year_at(i), layers)

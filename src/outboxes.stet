@@ -213,13 +213,6 @@ pub inline fn Outboxes.post_covered(edit self, floods: [Flood]) {
   }
 
   for i, flood in floods {
-    invariant @packing == old @packing
-      and @span_count == old @span_count
-      and @are_within(entries_per_delivery + i)
-    invariant every query: Query {
-      @answer(query) == (old self).answer(query) + query.of_covered(floods[..i])
-    }
-
     @post_flood(flood.year, flood.loss.units, true, proof_only(entries_per_delivery + i))
   }
 }
@@ -267,7 +260,6 @@ inline fn Outboxes.post_every_other(
   }
 
   for n in 0..(years.size + 1 - first) / 2 {
-    invariant @packing == old @packing and @span_count == old @span_count and @are_within(most + n)
     invariant every query: Query {
       @answer(query) == (old self).answer(query) + every_other(query, first, years, losses, n)
     }

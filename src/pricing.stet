@@ -132,7 +132,6 @@ pub fn Pricer.price(
   parts = parallel.filled_by(count, part => @price_part(catalog, ranges, part, count))
   var sum = copy parts[0]
   for done in 1..count {
-    invariant sum.is_for(@question)
     invariant every figure: Figure {
       sum.value(figure) == parts[..done].sum(part => part.value(figure))
     }
@@ -180,7 +179,6 @@ fn Pricer.price_part(
 
   var pricer = copy self
   for i, range in ranges {
-    invariant pricer.question == @question
     invariant every floods: List<Flood> {
       every figure: Figure {
         if catalog.holds(floods) {
@@ -284,14 +282,7 @@ proof fn parts_add_up(
 pub fn Pricer.floor(self) -> Amount {
   claim @question.starts_by(result)
 
-  floor = floor_of(@tree.layers)
-  prove every i, combination in @question.combinations {
-    every depth, layer in combination.layers { layer.from >= floor }
-  } by {
-    path_has_layer(@tree, @tree.paths[i], combination.layers, depth)
-  }
-
-  floor
+  floor_of(@tree.layers)
 }
 
 pub fn Pricer.add(edit self, batch: Batch) {
@@ -348,10 +339,7 @@ proof fn no_effect_between(question: Question, batch: Batch, start: Int, end: In
     batch_effect(question, figure, batch, end) == batch_effect(question, figure, batch, start)
   }
 
-  if end > start {
-    no_effect_between(question, batch, start, end - 1)
-    prove batch.year_at(end - 1) == FloodYear { ..batch.year_at(end - 1), floods: [] }
-  }
+  if end > start { no_effect_between(question, batch, start, end - 1) }
 }
 
 proof fn batch_adds_up(question: Question, figure: Figure, batch: Batch, count: Int) {
@@ -417,7 +405,6 @@ fn Sums.layer_totals(self, tree: TowerTree, question: ProofOnly<Question>) -> Li
 
   var layers = List.filled(tree.layers.size, LayerTotals {})
   for rank, position in tree.positions {
-    invariant layers.size == question.layers.size
     invariant every i in tree.positions[..rank] {
       are_totals(layers[i], question.layers[i], @years)
     }
@@ -481,7 +468,6 @@ proof fn effect_of_tower(question: Question, combination: Int, years: [FloodYear
   if years.last() is some(year) {
     effect_of_tower(question, combination, years[..years.size - 1])
     rules.amounts_add_up(year, tower)
-    rules.nothing_is_paid_without_floods(FloodYear { ..year, floods: [] }, tower)
   }
 }
 

@@ -51,16 +51,6 @@ pub spec fn loss_in(year: Int, years: [Int], cents: [Int]) -> Int {
   loss_in(year, years[..last], cents[..last]) + if years[last] == year { cents[last] } else { 0 }
 }
 
-pub proof fn covered_rows_are_part(year: Int, years: [Int], cents: [Int], floor: Int) {
-  require every loss in cents { loss >= 0 }
-  claim Query { year, part: :covered }.of_rows(years, cents, floor) <= loss_in(year, years, cents)
-
-  last = years.size - 1
-  if last >= 0 and years.size == cents.size {
-    covered_rows_are_part(year, years[..last], cents[..last], floor)
-  }
-}
-
 pub proof fn losses_split(years: [Int], cents: [Int], at: Int) {
   require years.size == cents.size, 0 <= at <= years.size
   claim every year: Int {

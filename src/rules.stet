@@ -77,7 +77,6 @@ pub proof fn amounts_add_up(year: FloodYear, layers: [Layer]) {
   claim year.recovered(layers) + year.retained(layers) == year.loss
   claim year.recovered(layers) >= 0 and year.retained(layers) >= 0
 
-  unfold year.retained(layers)
   prove every flood in year.floods {
     uninsured(layers, flood.loss.units) + layers.sum(layer => owed_for(layer, flood.loss.units))
       == flood.loss.units
@@ -102,12 +101,6 @@ pub proof fn each_cent_falls_once(layers: [Layer], loss: Int) {
   if layers.last() is some(top) {
     lower = layers[..layers.size - 1]
     each_cent_falls_once(lower, min(loss, top.from.units))
-    prove every i in 0..lower.size { lower[i].to <= top.from } by { stack_is_apart(layers) }
-    sum_same(
-      lower,
-      layer => owed_for(layer, loss),
-      layer => owed_for(layer, min(loss, top.from.units)),
-    )
   }
 }
 
@@ -131,12 +124,6 @@ pub proof fn payout_is_capped(year: FloodYear, layer: Layer) {
   sum_le(
     year.floods,
     flood => owed_for(layer, flood.loss.units),
-    flood => if flood.loss > layer.from { width } else { 0 },
-  )
-  sum_scaled(
-    year.floods,
-    width,
-    flood => Int(flood.loss > layer.from),
     flood => if flood.loss > layer.from { width } else { 0 },
   )
 }
@@ -168,8 +155,6 @@ pub proof fn like_years_settle_alike(a: FloodYear, b: FloodYear, floor: Int, lay
 pub proof fn nothing_is_paid_without_floods(year: FloodYear, layers: [Layer]) {
   require year.floods.size == 0
   claim year.recovered(layers) == 0 and year.retained(layers) == year.loss
-
-  unfold year.retained(layers)
 }
 
 // A claims office would pay one flood at a time, from what's left of the yearly cap.

@@ -128,8 +128,6 @@ pub simd fn Savings.add(
 
   simd512.enable()
   spec paying = tree.layers[..payouts.size]
-  proof grid.years_fit(lanes)
-  prove trial.fits()
   uncovered = tally.excess_over(lanes.losses, reserves.units)
   proof uncovered_shortfall(trial, lanes.losses)
   if uncovered.years == 0 {
@@ -144,16 +142,12 @@ pub simd fn Savings.add(
   @trail.start(lanes.losses, reserves, shortfall, proof_only(trial), proof_only(paying))
   @paid.clear()
   for rank, paid in payouts {
-    invariant @paid.size == rank
-      and every done in 0..rank { trial.has_paid(@paid[done], paying[done]) }
-
     @paid.push(paid_in(paid, proof_only(trial), proof_only(paying[rank])))
   }
 
   var at = 0
   spec var tower: [Layer] = []
   while at < tree.nodes.size {
-    invariant 0 <= at <= tree.nodes.size and @of_node.size == tree.nodes.size
     invariant trial.has_trail(@trail, tower, paying)
     invariant at == tree.nodes.size or tree.base_of(at).is_prefix_of(tower)
     invariant every node in 0..at { @has_added(node, trial, tree, old @of_node) }
@@ -184,7 +178,6 @@ pub simd fn Savings.add(
     )
     spec tower = tree.towers[at]
     @of_node[at].add(Excess { years: parent.years - left.years, cents: parent.cents - left.cents })
-    prove @has_added(at, trial, tree, old @of_node)
 
     // Once every year is within the reserves, more layers have nothing to save.
     proof tower_tree.next_nodes_stand_on(tree, at)
@@ -274,10 +267,7 @@ inline fn Trail.climb(
   proved require is_stacked(tower), trial.has_paid(paid, known.layers[rank])
   claim trial.has_trail(self, tower, known.layers) and trial.has_shortfall(result, tower)
 
-  prove every lower in 0..depth + 1 { tower[..lower] == known.tower[..lower] }
-  prove tower[..depth + 1] == tower
   parent = copy @levels[depth]
-  prove trial.has_level(parent, tower[..depth])
   @known_depth = min(@known_depth, depth)
   var level = Level { rank }
   if parent.least_gap > paid.most {
@@ -291,7 +281,6 @@ inline fn Trail.climb(
         and every done in 0..lower + 1 { trial.has_gaps(@gaps[done], tower[..done]) }
 
       below = @levels[lower + 1].rank
-      prove tower[..lower + 1] == tower[..lower] + [known.layers[below]]
       _ = subtract(
         edit @gaps[lower + 1],
         @gaps[lower],
@@ -309,7 +298,6 @@ inline fn Trail.climb(
     @known_depth = depth + 1
   }
 
-  prove trial.has_level(level, tower)
   @levels[depth + 1] = level
   level.shortfall
 }
@@ -322,12 +310,8 @@ inline fn paid_in(payouts: Lanes, trial: ProofOnly<Trial>, layer: ProofOnly<Laye
   proof sum_le(trial.years, year => year.payout(layer), year => year.loss)
   var most = 0, cents = 0
   for lane, payout in payouts {
-    invariant most >= 0 and every done in 0..lane { payouts[done] <= most }
     invariant cents == trial.years[..min(lane, trial.years.size)].sum(year => year.payout(layer))
 
-    prove 0
-      <= trial.years[..min(lane + 1, trial.years.size)].sum(year => year.payout(layer))
-      <= trial.years.sum(year => year.payout(layer))
     (most, cents) = (max(most, payout), cents +% payout)
   }
 
@@ -354,15 +338,6 @@ inline fn subtract(
   var years = 0, cents = 0
   for lane in 0..lane_count {
     spec done = Trial { ..trial, years: trial.years[..min(lane, trial.years.size)] }
-
-    invariant every other in 0..lane {
-      left[other]
-        == if other < trial.years.size {
-          gap_of(trial.years[other], tower, trial.reserves)
-        } else {
-          0
-        }
-    }
 
     invariant years == done.shortfall(:years, tower) and cents == done.shortfall(:cents, tower)
 
@@ -396,12 +371,6 @@ proof fn gaps_fit(trial: Trial, base: [Layer], layer: Layer) {
   prove every year in trial.years { year.recovered(tower) <= year.loss } by {
     rules.amounts_add_up(year, tower)
   }
-
-  sum_le(
-    trial.years,
-    year => Unit.cents.of_gap(gap_of(year, tower, trial.reserves)),
-    year => year.loss,
-  )
 }
 
 proof fn uncovered_shortfall(trial: Trial, losses: [Int]) {
@@ -437,7 +406,6 @@ proof fn no_pay_saves_nothing(trial: Trial, tree: TowerTree, node: Int) {
 
   claim trial.saves_nothing(tree, node)
 
-  prove tree.towers[node] == tree.base_of(node) + [layer]
   prove every year in trial.years {
     year.recovered(tree.towers[node]) == year.recovered(tree.base_of(node))
   }
@@ -448,7 +416,6 @@ proof fn nothing_is_left_to_save(trial: Trial, tower: [Layer], tree: TowerTree, 
   require trial.shortfall(:years, tower) == 0
   claim trial.saves_nothing(tree, node)
 
-  stays_within(trial, tower, tree.base_of(node))
   stays_within(trial, tower, tree.towers[node])
 }
 
@@ -457,8 +424,4 @@ proof fn stays_within(trial: Trial, tower: [Layer], taller: [Layer]) {
   claim trial.shortfall(:years, taller) == 0 and trial.shortfall(:cents, taller) == 0
 
   prove every year in trial.years { gap_of(year, tower, trial.reserves) <= 0 }
-  prove taller == tower + taller[tower.size..]
-  prove every year in trial.years {
-    year.recovered(taller) == year.recovered(tower) + year.recovered(taller[tower.size..])
-  }
 }

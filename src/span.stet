@@ -4,7 +4,7 @@
 // once there are enough of them to be worth a table. So years with no floods may take no space.
 import parallel
 import ./batch { Batch, is_by_year, losses_by_position }
-import ./catalog { Flood, Year, YearTooLarge }
+import ./catalog { Flood, Year }
 import ./money { Amount }
 import ./queries { Query, loss_in }
 import ./year_sums { YearSums, added_to }
@@ -44,14 +44,9 @@ proof fn slot_comes_back(packing: Packing, index: u64, rest: u64) {
 
   claim ((index >> bits) << bits) + packing.slot((index <<% (64 - bits)) | rest) == index
 
-  prove ((index <<% (64 - bits)) | rest) >> (64 - bits)
-      == (index <<% (64 - bits)) >> (64 - bits) by {
-    cases bits
-  }
+  prove ((index <<% (64 - bits)) | rest) >> (64 - bits) == (index <<% (64 - bits)) >> (64 - bits)
 
-  prove ((index >> bits) << bits) + ((index <<% (64 - bits)) >> (64 - bits)) == index by {
-    cases bits
-  }
+  prove ((index >> bits) << bits) + ((index <<% (64 - bits)) >> (64 - bits)) == index
 }
 
 pub inline fn Packing.slot(self, entry: u64) -> Int { Int(entry >> (64 - @slot_bits)) }
@@ -156,16 +151,6 @@ pub fn Span.add_small(edit self, entries: [u64]) {
     prove every query: Query {
       packing.answer(query, @first_year, all)
         == packing.answer(query, @first_year, small) + packing.answer(query, @first_year, @entries)
-    } by {
-      filter_sum(
-        all,
-        entry => packing.is_covered(entry),
-        entry => query.of_flood(
-          @first_year + packing.slot(entry),
-          Int(packing.cents(entry)),
-          packing.is_covered(entry),
-        ),
-      )
     }
 
     @sums = YearSums(@year_count)
@@ -288,7 +273,6 @@ inline fn Span.entries_between(self, start: Int, end: Int) -> [u64] {
 
   high = @entries.partition_point(entry => @packing.slot(entry) < end)
   low = @entries[..high].partition_point(entry => @packing.slot(entry) < start)
-  prove every i, entry in @entries { (low <= i < high) == (start <= @packing.slot(entry) < end) }
   @entries[low..high]
 }
 
@@ -308,9 +292,6 @@ inline fn Span.unpacked_between(self, start: Int, end: Int) -> [Flood] {
 
   high = @unpacked.partition_point(flood => flood.year - @first_year < end)
   low = @unpacked[..high].partition_point(flood => flood.year - @first_year < start)
-  prove every i, flood in @unpacked {
-    (low <= i < high) == (start <= flood.year - @first_year < end)
-  }
 
   @unpacked[low..high]
 }
@@ -328,11 +309,7 @@ inline fn Span.years_in_table(self, start: Int, end: Int, floor: Amount) -> Batc
 
   years: List<Year> = List.filled_by(end - start, i => @first_year + start + i)
   losses = List.filled_by(end - start, i => @sums.get(start + i))
-  proof losses_by_position(years, losses)
   prove every slot in start..end { years[slot - start] == @first_year + slot }
-  prove every slot in start..end {
-    loss_in(@first_year + slot, years, losses) == @sums.sum_at(slot)
-  }
 
   Batch { floor, years, losses }
 }
@@ -387,8 +364,6 @@ inline fn Span.add_floods(
 
   var position = 0, done = 0, next = 0
   while done < entries.size or next < unpacked.size {
-    invariant 0 <= done <= entries.size and 0 <= next <= unpacked.size
-    invariant batch.is_sound() and batch.years == old batch.years and batch.floor == old batch.floor
     invariant done == entries.size
       or batch.is_ready_for(position, @first_year + @packing.slot(entries[done]))
     invariant next == unpacked.size or batch.is_ready_for(position, unpacked[next].year)

@@ -33,7 +33,6 @@ pub fn Totals.add(edit self, other: Totals) {
 
   @uncovered.add(other.uncovered)
   for i, layer in other.layers {
-    invariant @layers.size == other.layers.size
     invariant every k in 0..@layers.size {
       every figure: LayerFigure {
         @layers[k].value(figure)
@@ -44,18 +43,7 @@ pub fn Totals.add(edit self, other: Totals) {
     @layers[i].add(layer)
   }
 
-  for i, risk in other.combinations {
-    invariant @combinations.size == other.combinations.size
-    invariant every k in 0..@combinations.size {
-      every figure: RiskFigure {
-        @combinations[k].value(figure)
-          == (old @combinations)[k].value(figure)
-            + if k < i { other.combinations[k].value(figure) } else { 0 }
-      }
-    }
-
-    @combinations[i].add(risk)
-  }
+  for i, risk in other.combinations { @combinations[i].add(risk) }
 }
 
 fn Risk.add(edit self, other: Risk) {
@@ -188,10 +176,6 @@ pub proof fn same_answers_same_value(
 pub proof fn quiet_year_adds_nothing(question: Question, figure: Figure) {
   spec quiet = FloodYear { loss: 0, floods: [] }
   claim question.value(figure, quiet) == 0
-
-  if figure is :combination(i, _) and 0 <= i < question.combinations.size {
-    rules.nothing_is_paid_without_floods(quiet, question.combinations[i].layers)
-  }
 }
 
 // So it doesn't matter which of those a batch lists.
@@ -209,9 +193,8 @@ pub proof fn total_by_year(
   claim question.batch_total(figure, batch, count)
     == range_list(first, end).sum(year => question.value(figure, batch.year(year)))
 
-  if end == first {
-    prove count == 0 or batch.years[0] < end
-  } else if count > 0 and batch.years[count - 1] == end - 1 {
+  if end == first { return }
+  if count > 0 and batch.years[count - 1] == end - 1 {
     total_by_year(question, figure, batch, count - 1, first, end - 1)
     listed_year(batch, count - 1)
   } else {

@@ -82,7 +82,6 @@ pub fn TowerTree.new(quotes: [Layer], combinations: [Combination]) -> TowerTree 
 
   positions = quotes.sorted_indexes((a, b) => a.from < b.from)
   layers = positions.map(position => quotes[position])
-  prove is_by_start(layers)
   all_ranks = ranks_of(combinations, layers)
 
   // In sorted order, each tower shares as much as it can with the one before.
@@ -96,10 +95,6 @@ pub fn TowerTree.new(quotes: [Layer], combinations: [Combination]) -> TowerTree 
 
     branch.grow_to(all_ranks[i], proof_only(combinations[i].layers), proof_only(layers))
     paths[i] = branch.path
-  }
-
-  prove every i in 0..paths.size {
-    order.has(i) and is_path(paths[i], combinations[i].layers, branch.towers)
   }
 
   Branch { nodes, towers, .. } = take branch
@@ -164,7 +159,6 @@ fn Branch.grow_to(
       and @tower[depth] == tower[depth]
   }
 
-  prove @tower[..shared] == tower[..shared]
   @path.truncate(shared)
   @tower = proof_only(tower[..shared])
   for depth in shared..ranks.size {
@@ -196,7 +190,6 @@ fn with_ends(
       invariant at < end <= nodes.size
         and every later in at + 1..end { nodes[later].depth > node.depth }
 
-      prove has_ends(nodes, end)
       end = nodes[end].end
     }
 
@@ -209,11 +202,7 @@ fn with_ends(
     has_higher_sibling =
       end < nodes.size and nodes[end].depth == node.depth and nodes[end].rank >= node.rank
     siblings_end = if has_higher_sibling { nodes[end].siblings_end } else { end }
-    prove end == nodes.size or has_ends(nodes, end)
-    spec before = nodes
     nodes[at] = Node { ..node, end, siblings_end }
-    prove every later in at + 1..nodes.size { has_ends(before, later) and has_ends(nodes, later) }
-    prove has_ends(nodes, at)
   }
 
   nodes
@@ -257,13 +246,8 @@ pub proof fn next_nodes_stand_on(tree: TowerTree, at: Int) {
   claim end == tree.nodes.size or tree.base_of(end).is_prefix_of(tree.towers[at])
   claim every later in at + 1..end { tree.towers[at].is_prefix_of(tree.base_of(later)) }
 
-  prove has_ends(tree.nodes, at)
   if end < tree.nodes.size {
     stays_on_branch(tree.nodes, tree.towers, tree.layers, at, end, tree.nodes[end].depth)
-  }
-
-  prove every later in at + 1..end { tree.towers[at].is_prefix_of(tree.base_of(later)) } by {
-    stays_on_branch(tree.nodes, tree.towers, tree.layers, at, later, tree.nodes[at].depth + 1)
   }
 }
 
@@ -276,7 +260,6 @@ pub proof fn siblings_are_higher(tree: TowerTree, at: Int) {
   claim every later in at..end { tree.nodes[later].rank >= tree.nodes[at].rank }
   claim end == tree.nodes.size or tree.base_of(end).is_prefix_of(tree.base_of(at))
 
-  prove has_ends(tree.nodes, at)
   if end < tree.nodes.size {
     stays_on_branch(tree.nodes, tree.towers, tree.layers, at, end, tree.nodes[end].depth)
   }

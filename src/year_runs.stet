@@ -1,7 +1,7 @@
 // Adds up floods that are already in order of their years, with no table.
 import masks
 import cpu/simd512
-import ./batch { Batch, is_by_year, is_rising, unlisted_year }
+import ./batch { Batch, is_by_year, is_rising }
 import ./catalog { Flood, Year }
 import ./money { Amount }
 import ./queries { Query, loss_in }
@@ -30,12 +30,7 @@ pub fn YearRuns.take_edges(edit self) -> Batch {
     @batch.answer(query) + result.answer(query) == (old @batch).answer(query)
   }
 
-  edges = @batch.take_edges()
-  prove every query: Query { edges.surrounds(query.year) or @batch.answer(query) == 0 } by {
-    if not @batch.lists(query.year) { unlisted_year(@batch, query.year) }
-  }
-
-  edges
+  @batch.take_edges()
 }
 
 // Adds floods to the end of `batch`. It returns false, and may empty the batch, if they're out of
@@ -129,22 +124,13 @@ inline fn add_losses(
   var before = 0
   next_years = years[1..]
   find_where(next_years.size, i => years[i] != next_years[i], edit found)
-  prove is_rising(found)
-  prove every last in found {
-    0 <= last < years.size - 1 and years[last] != years[last + 1]
-  }
-
-  prove every i in 0..years.size - 1 { years[i] == years[i + 1] or found.has(i) }
 
   // The rows before `done` are in the lists.
   spec var done = 0
   for n, last in found {
     invariant done == if n == 0 { 0 } else { found[n - 1] + 1 }
-    invariant 0 <= done < years.size
     invariant listed.size == losses.size and is_rising(listed)
     invariant every year in listed { year < years[done] }
-    invariant every year in old listed { listed.has(year) or (done == 0 and year == years[0]) }
-    invariant never_falls(years[..done + 1])
     invariant every i in 0..done { listed.has(years[i]) }
     invariant before == if done == 0 { 0 } else { totals[done - 1] }
     invariant every year: Int {
@@ -153,18 +139,14 @@ inline fn add_losses(
     }
 
     if years[last] > next_years[last] { return false }
-    prove every i in done..last { not found.has(i) }
     proof run_of_one_year(years, cents, done, last + 1)
-    prove totals[last] - before == cents[done..last + 1].sum() + if done == 0 { carried } else { 0 }
     listed.push(years[last])
     losses.push(totals[last] - before)
     before = totals[last]
     spec done = last + 1
   }
 
-  prove every i in done..years.size - 1 { not found.has(i) }
   proof run_of_one_year(years, cents, done, years.size)
-  prove total - before == cents[done..].sum() + if done == 0 { carried } else { 0 }
   listed.push(years[years.size - 1])
   losses.push(total - before)
   true
@@ -212,31 +194,25 @@ inline fn add_covered(
   }
 
   // A negative loss passes this test too, and then isn't an Amount.
-  find_where(cents.size, i => u64.wrap(cents[i]) > u64(floor), edit found)
-  prove is_rising(found)
-  prove every i in found { 0 <= i < cents.size and not 0 <= cents[i] <= floor }
-  prove every i in 0..cents.size { 0 <= cents[i] <= floor or found.has(i) }
+  most_small = u64(floor)
+  find_where(cents.size, i => u64.wrap(cents[i]) > most_small, edit found)
 
   spec var done = 0
   for n, i in found {
     invariant done == if n == 0 { 0 } else { found[n - 1] + 1 }
-    invariant 0 <= done <= cents.size
     invariant every k in 0..done { cents[k] >= 0 }
     invariant is_by_year(covered)
-    invariant every flood in covered { (old covered).has(flood) or years[..done].has(flood.year) }
     invariant every query: Query {
       query.part is :whole
         or query.of_covered(covered)
           == query.of_covered(old covered) + query.of_rows(years[..done], cents[..done], floor)
     }
 
-    prove every k in done..i { not found.has(k) }
     proof run_of_small_floods(years, cents, floor, done, i)
     covered.push(Flood { year: years[i], loss: Amount.units(cents[i]) })
     spec done = i + 1
   }
 
-  prove every k in done..cents.size { not found.has(k) }
   proof run_of_small_floods(years, cents, floor, done, cents.size)
 }
 
@@ -263,7 +239,6 @@ proof fn stays_sound(before: Batch, after: Batch, years: [Int], cents: [Int], fl
   prove every year: Int {
     after.covered_loss(year) <= loss_in(year, after.years, after.losses)
   } by {
-    queries.covered_rows_are_part(year, years, cents, floor)
     prove after.answer(Query { year, part: :covered }) <= after.answer(Query { year, part: :whole })
   }
 }

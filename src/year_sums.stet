@@ -57,11 +57,6 @@ pub fn YearSums.add(edit self, entries: [u64], packing: Packing) -> Size {
 
   var done = @add_while_they_fit(entries, packing)
   while done < entries.size and @width < 8 {
-    invariant @size == old @size and done <= entries.size
-    invariant every slot: Int {
-      @sum_at(slot) == (old self).sum_at(slot) + added_to(slot, entries[..done], packing)
-    }
-
     @widen()
     done += @add_while_they_fit(entries[done..], packing)
   }
@@ -80,10 +75,7 @@ simd fn YearSums.add_while_they_fit(edit self, entries: [u64], packing: Packing)
   edit bytes = @bytes[..]
   for entry in entries.first_items(prefetch_distance) { fetch(bytes, packing.slot(entry), width) }
   for i, entry in entries {
-    invariant every slot: Int {
-      0 <= slot < size or added_to(slot, entries[..i], packing) == 0
-    }
-
+    // Each slot has gained just the entries that are for it.
     invariant every slot in 0..size {
       sum_in(bytes, slot * width, width)
         == (old self).sum_at(slot) + added_to(slot, entries[..i], packing)
@@ -96,7 +88,7 @@ simd fn YearSums.add_while_they_fit(edit self, entries: [u64], packing: Packing)
     (at, cents) = (packing.slot(entry) * width, packing.cents(entry))
     word = bytes.load_le64(at)
     if cents > ~word & most { return i }
-    prove packing.slot(entry) < size by { cases width }
+    prove packing.slot(entry) < size
     spec before = bytes
     bytes.store_le64(at, word + cents)
     proof one_sum_grows(before, bytes, packing.slot(entry), width, cents, size)
@@ -164,19 +156,12 @@ proof fn one_sum_grows(before: [u8], after: [u8], slot: Int, width: Int, cents: 
   loaded_word_has_bytes(before, at)
   loaded_word_has_bytes(after, at)
   no_carry(before.load_le64(at), after.load_le64(at), cents, width)
-  prove every i in at + width..at + 8 {
-    byte_of(after.load_le64(at), i - at) == byte_of(before.load_le64(at), i - at)
-      and after[i] == before[i]
-  }
 
   prove every other in 0..size {
     if other != slot {
       sum_in(after, other * width, width) == sum_in(before, other * width, width)
     }
   } by {
-    slots_are_apart(other, slot, width)
-    slots_are_apart(slot, other, width)
-    slots_are_apart(other, size, width)
     sum_has_own_bytes(before, after, other * width, width)
   }
 }
@@ -185,8 +170,6 @@ proof fn no_carry(before: u64, after: u64, cents: u64, width: Int) {
   require 1 <= width <= 8, cents <= ~before & mask_for(width), after == before + cents
   claim after & mask_for(width) == (before & mask_for(width)) + cents
   claim every k in 0..8 { k < width or byte_of(after, k) == byte_of(before, k) }
-
-  cases width
 }
 
 proof fn slots_are_apart(low: Int, high: Int, width: Int) {
@@ -199,15 +182,4 @@ proof fn sum_has_own_bytes(a: [u8], b: [u8], at: Int, width: Int) {
   require 1 <= width <= 8, 0 <= at <= a.size - 8, a.size == b.size
   require every i in at..at + width { a[i] == b[i] }
   claim sum_in(a, at, width) == sum_in(b, at, width)
-
-  loaded_word_has_bytes(a, at)
-  loaded_word_has_bytes(b, at)
-  same_low_bytes(a.load_le64(at), b.load_le64(at), width)
-}
-
-proof fn same_low_bytes(a: u64, b: u64, width: Int) {
-  require 1 <= width <= 8, every k in 0..8 { k >= width or byte_of(a, k) == byte_of(b, k) }
-  claim a & mask_for(width) == b & mask_for(width)
-
-  cases width
 }
