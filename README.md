@@ -72,22 +72,53 @@ twice as long. `slow/renewal.sh` makes that study and times it.
   times as long, and a pipe about four.
 
 ## What's proved
-- For one flood, a layer owes exactly the part of the loss between its two amounts, and so never
-  more than its event cap. No yearly payout from the vector code is above the yearly cap.
-- A combination's layers never overlap, and together never owe more for a flood than was lost. Its
-  premium is the sum of theirs.
-- Given each combination's premium and its count of years within the reserves, the one that's chosen
-  meets the target with nothing rounded, and no cheaper one does. One is chosen if any meets it.
-- The vector sums and threshold counts behind the layers' rows and the row "(no cover)" are exact
-  for the amounts that they're given.
+The proofs compare the fast code with plain rules for one year (src/rules.stet), which are never run.
+They start from the years and losses that the readers give, and end at the numbers that are handed
+over to be printed. They're about runs that finish, so they don't rule out a panic or a refusal.
 
-## What's only tested or checked
-- Adding floods up by year and laying them out in lanes, and so each year's payouts.
-- Each combination's shortfall and its count of years within the reserves, which the choice rests
-  on. Tests compare those and the payouts to the cent with a plain version (src/plain.tests), and
-  test/large.py does so for a million years.
-- That recovered and retained amounts add up to each year's loss. A ledger's retained amount is the
-  loss less what was recovered. Every row is checked as it's written, so that neither is negative,
-  and tests compare both with the plain version.
-- Reading the files, and writing the report and the ledger. The fast catalog readers are compared
-  with the CSV library.
+**The rules**
+- What's recovered and what's retained add up to each year's loss, and neither is negative. The
+  retained amount is defined apart, from the parts of the loss that nobody pays.
+- A layer pays no more than its event cap for a flood, or its yearly cap in a year. It pays the same
+  as it would if the floods were settled one at a time.
+- A combination's layers never overlap, so no part of a loss is paid twice. Its premium is the sum
+  of theirs.
+
+**The floods**
+- Each step that gathers floods counts every one of them once, in its own year: adding up rows that
+  are in order, packing entries, the outboxes, the table as it widens, and cutting a catalog into
+  batches.
+- A flood is only left out of the layers' work if no layer would pay for it.
+- If a catalog is priced as it's read, no year is priced in two parts, wherever the file was cut.
+
+**The figures,** for the floods that were gathered
+- Each year's payouts from the vector code are those of the rules.
+- So is every sum and count behind the report: each layer's payouts, and the years in which it pays
+  or is exhausted, and each combination's recovered and retained amounts, its shortfall and its years
+  within the reserves. That includes all the shortcuts through the tree of combinations. None of the
+  wrapping arithmetic in the grid or the tree changes an answer.
+- The combination that's recommended meets the target with nothing rounded, and no cheaper one
+  does. One is recommended if any meets it.
+- Each row that the ledger hands over to be written has its year's loss, and the recovered and
+  retained amounts of the rules, which add up to that loss.
+
+## What's checked as it runs
+Only a bug could fail one of these, and the program would then stop with a panic.
+- No row of the ledger is written unless its recovered and retained amounts, which are worked out
+  apart, add up to its loss. Neither is negative, there or in the report.
+- No layer is priced if floods above its `from` may have been left out as they were read.
+- The readers refuse a negative loss or a year outside the catalog. The steps after them look again.
+
+## What's only tested
+- Reading the options and the three files. The fast catalog readers are compared with the CSV
+  library, on damaged rows too.
+- The links between the proved steps: that each of the file's rows is read once and passed on, that
+  what a core sends reaches the span that it names, and that main gives each step the same layers,
+  combinations and reserves. Tests run those on several cores, in varied orders and with failing
+  reads.
+- That valid input is accepted, and that a year which loses too much is refused with a message.
+- Turning the numbers into text: the report's rounded means and shares, its words "met" and
+  "missed" and the name that it prints, and the ledger's digits and the order of its pieces.
+
+For all of these, the command's output is compared to the cent with a second plain version, which
+does run (src/plain.tests), on generated studies. test/large.py does the same for a million years.
