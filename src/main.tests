@@ -1,5 +1,6 @@
 // These tests run the real main on a simulated machine.
 import sim
+import tasks
 import server/scenarios { CommandResult, run_command, start_command, write_file }
 import ./catalog { Flood }
 import ./money { Money }
@@ -138,6 +139,39 @@ test "no flood can hide in the header, or in a second column of losses" with sce
   with_tool(() => {
     write_file("floods", text)
     expect compare() == refusal("floods: line 1: {problem}")
+  })
+}
+
+const changed_catalog = "floods: it changed while it was being read"
+
+// Runs the command twice. The second time, the catalog gets this text just before the file
+// operation that `choose` picks, given how many there are.
+fn run_with_change(command: Str, choose: fn(Int) -> Int, text: Str) -> CommandResult {
+  earlier = sim.file_operations()
+  _ = run_command(command)
+  operation = choose(sim.file_operations() - earlier)
+  (result, change) = sim.pause_at_file_operation(
+    operation,
+    1m,
+    () => run_command(command),
+    _ => {
+      _ = tasks.sleep(1s)  // So the file's time is later.
+      write_file("floods", text)
+    },
+  )
+
+  expect change is not none
+  result
+}
+
+test "a catalog that grows during a run isn't priced without its new floods" with scenarios {
+  // Top only meets the target without the last two years.
+  (start, rest) = ("year,loss\n1,10\n2,14\n", "3,44\n5,44\n")
+  command = "floods layers plans --years 5 --reserves 24 --target-percent 80"
+  with_tool(() => {
+    write_file("floods", start)
+    expect run_with_change(command, last => last, start + rest) == refusal(changed_catalog)
+    expect run_command(command).stdout.contains("Recommended: Both")
   })
 }
 
