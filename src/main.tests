@@ -175,6 +175,33 @@ test "a catalog that grows during a run isn't priced without its new floods" wit
   })
 }
 
+// Rows have the same size, so a catalog can change without its size changing.
+fn any_rows(count: Int) -> Text {
+  List.filled_by(count, _ => "{1 + Sim.below(5)},{10 + Sim.below(40)}\n").join("")
+}
+
+test "however the catalog changes during a run, the answer is the new one's or is refused" (
+  is_ledger: Bool,
+) with scenarios {
+  header = "year,loss\n"
+  rows = any_rows(sim.one_of([0, 3, 1000]))
+  changed_rows = sim.one_of([
+    rows + any_rows(2),
+    any_rows(rows.count("\n")),
+    any_rows(Sim.below(1200)),
+    rows[..Sim.below(rows.size + 1)],
+  ])
+
+  command = "floods layers plans --years 50 --reserves 24 --target-percent 80"
+    + if is_ledger { " --ledger Both" } else { "" }
+  with_tool(() => {
+    // It may start with a row that's only half written.
+    write_file("floods", header + rows + sim.one_of(["", "", "1,"]))
+    result = run_with_change(command, count => 1 + Sim.below(count), header + changed_rows)
+    expect result == run_command(command) or result == refusal(changed_catalog)
+  })
+}
+
 fn write_study(floods: [Flood], question: Question) {
   write_file("floods", "year,loss\n" + floods.map(flood => "{flood.year},{flood.loss}\n").join(""))
   quotes = question.layers.map(layer => {
