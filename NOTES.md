@@ -27,6 +27,8 @@ SPEC.md is a short brief. These are the readings that the program takes, for the
 - The row "(no cover)" is only for comparison. To let buying nothing be recommended, propose a
   combination whose `layers` cell is empty.
 - One bad row stops the run, and so does a proposed combination whose layers overlap.
+- A catalog is refused if its file's size or time changes while it's read. If another file is
+  renamed over it, the run goes on with the one that it opened.
 - Other columns in the catalog are ignored, so two rows with the same event id are two floods. Other
   columns in the layers or the combinations are refused, since they could be terms of a contract.
 - Column names ignore case. Names of layers and combinations don't, and must be unique. A layer's

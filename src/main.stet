@@ -43,6 +43,8 @@ Options is cli.Cli {
 // Each case holds the message for the user.
 type Failure = bad_input(Text) | output_lost(Text)
 
+data FileChanged {}
+
 fn main() -> u8 {
   options = cli.read<Options>("flood-cover") catch e { return cli.report(e) }
   run(options) catch failure {
@@ -82,9 +84,10 @@ fn with_catalog<T: Owned>(
   file = options.catalog
   {
     opened = io.open(file.path())
-    use(CatalogFile(opened, options.years))
+    while_unchanged(opened, () => use(CatalogFile(opened, options.years)))
   } catch e {
     fail match e {
+      FileChanged(_) => Failure.bad_input("{file.text()}: it changed while it was being read")
       BadInput(problem) => bad_line(file, problem)
       io.Error(error) => Failure.bad_input("{error.unquoted()}")
       YearTooLarge(too_large) => {
@@ -92,6 +95,29 @@ fn with_catalog<T: Owned>(
       }
     }
   }
+}
+
+// A catalog is read in parts, some of them twice, so one that's being written would be priced as a
+// mix of old and new, or without its last floods. A change also explains any other failure.
+fn while_unchanged<T: Owned>(
+  file: io.File,
+  read_it: fn() -> T fails BadInput | YearTooLarge | io.Error,
+) -> T {
+  at_start = file.stat()
+  result = read_it() catch e {
+    check_unchanged(file, at_start)
+    fail e
+  }
+
+  check_unchanged(file, at_start)
+  result
+}
+
+// A pipe's time moves with every write, and it's only read once.
+fn check_unchanged(file: io.File, earlier: io.Stat) {
+  if earlier.kind is not :file { return }
+  now = file.stat()
+  if now.size != earlier.size or now.modified != earlier.modified { fail FileChanged {} }
 }
 
 fn read_file<T: Owned>(file: cli.File, parse: fn(Str) -> T fails BadInput) -> T {

@@ -38,3 +38,10 @@ if [ -w /dev/full ]; then
   expect_exit 3 --years 100 --reserves 8000 --target-percent 99 --ledger 'Upper two'
   expect_text err 'the output is incomplete'
 fi
+
+# A named pipe's time moves as it's written, which isn't a change to the catalog.
+mkfifo pipe
+{ head -n 50 "$sample/floods.csv"; sleep 0.2; tail -n +51 "$sample/floods.csv"; } > pipe &
+"$PROGRAM" pipe "$sample/layers.csv" "$sample/combinations.csv" \
+  --years 100 --reserves 8000 --target-percent 99 > piped
+expect_text piped 'Catalog: 108 floods in 100 years'
