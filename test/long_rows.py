@@ -1,0 +1,37 @@
+#!/usr/bin/env python3
+# Checks that the built program, $PROGRAM, refuses a row that never ends without reading, and so
+# keeping, the rest of a large catalog. It runs in an empty folder.
+import os
+import subprocess
+
+MIB = 1 << 20
+SAMPLE = os.path.join(os.path.dirname(__file__), "..", "sample")
+HEADER = b"year,note,loss\n"
+ROW = b"7,river,12.50\n"
+
+
+def command_for(catalog):
+    command = [os.environ["PROGRAM"], catalog, f"{SAMPLE}/layers.csv", f"{SAMPLE}/combinations.csv"]
+    return command + ["--years", "100", "--reserves", "8000", "--target-percent", "99"]
+
+
+# Pipes in `start`, and then `row` again and again, until the program stops reading.
+def expect_early_refusal(start, row, line):
+    pipes = dict(stdin=subprocess.PIPE, stdout=subprocess.PIPE, stderr=subprocess.PIPE)
+    process = subprocess.Popen(command_for("/dev/stdin"), bufsize=0, **pipes)
+    rows = row * (MIB // len(row))
+    has_stopped = False
+    try:
+        for chunk in [start] + [rows] * 64:
+            process.stdin.write(chunk)
+    except BrokenPipeError:
+        has_stopped = True
+
+    output, error = process.communicate()
+    if not has_stopped:
+        raise SystemExit(f"it read 64 MiB after {start[-40:]}")
+    if process.returncode != 2 or output or f": line {line}: ".encode() not in error:
+        raise SystemExit(f"after {start[-40:]}, expected a refusal of line {line}, but got {error}")
+
+
+expect_early_refusal(HEADER + ROW + b'7,5" of rain,12.50\n', ROW, 3)
