@@ -35,3 +35,12 @@ def expect_early_refusal(start, row, line):
 
 
 expect_early_refusal(HEADER + ROW + b'7,5" of rain,12.50\n', ROW, 3)
+
+# A row ends at a line feed outside quotes. So it can only go on for ever after an odd quote, or if
+# no more line feeds come. Each is tried in the header, in the first row and in a later piece.
+for before, row in [(b"", HEADER), (HEADER, ROW), (HEADER + ROW * 50_000, ROW)]:
+    line = before.count(b"\n") + 1
+    for at in range(len(row)):
+        expect_early_refusal(before + row[:at] + b'"' + row[at:], ROW, line)
+    for ending in [b"\r", b",", b""]:
+        expect_early_refusal(before + row[:-1] + ending, ROW[:-1] + ending, line)
