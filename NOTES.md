@@ -37,6 +37,7 @@ SPEC.md is a short brief. These are the readings that the program takes, for the
 - No amount, year's loss or combination's premium may be above 92,233,720,368,547,758.07. The
   catalog's total may be.
 - No two columns may have the same name, and a line ends with LF or CR LF, but not CR alone.
+- A catalog's row or header may take up to 16 MiB, with its line's end. A longer one is refused.
 - The target is a percentage with at most six decimals.
 - Only the report's means and shares are rounded. Each mean goes to the nearest cent by itself, so
   two may add up to a cent more or less than a third. A layer's chances are rounded up, and the share

@@ -16,8 +16,13 @@ import ./totals { Priced, Question }
 const bytes_per_piece = 1 << 18
 const years_for_huge_pages = 1 << 21
 
+// A stray quote can make the rest of a file into one row, which would all be kept in memory.
+const max_row_size = 16 << 20
+
 // What's been read from the start of the file.
 type Progress { floods: Collector, line_count: Int }
+
+type Piece = rows(Buffer) | row_too_long
 
 // A failure's line is counted from the start of the piece, as the earlier ones may not be read yet.
 type PieceResult = done(years: List<Int>, cents: List<Int>, line_count: Int) | failed(BadInput)
@@ -124,7 +129,7 @@ fn Progress.add(edit self, result: PieceResult) {
 
 fn read_header(edit file: io.Reader) -> Header {
   var text = "", quote_count = 0
-  while file.read_until('\n') is some(bytes) {
+  while next_header_line(edit file) is some(bytes) {
     line = bytes.utf8_lossy()
     text.add("{line}\n")
     quote_count += count_of(bytes, '"')
@@ -140,8 +145,14 @@ fn read_header(edit file: io.Reader) -> Header {
   Header { text, columns }
 }
 
+fn next_header_line(edit file: io.Reader) -> List<u8>? {
+  file.read_until('\n', max_row_size - file.position()) catch io.Error { reason: :too_large, .. } {
+    fail first_row_too_long()
+  }
+}
+
 // Returns about `piece_size` bytes of whole rows, or none at the end of the file.
-fn next_piece(edit file: io.Reader, piece_size: Size) -> Buffer? {
+fn next_piece(edit file: io.Reader, piece_size: Size) -> Piece? {
   var wanted = piece_size
   loop {
     available = file.fill(wanted)
@@ -150,16 +161,24 @@ fn next_piece(edit file: io.Reader, piece_size: Size) -> Buffer? {
     if end > 0 {
       piece = Buffer.of(file.buffered()[..end])
       file.skip(end)
-      return piece
+      return :rows(piece)
     }
 
-    wanted *= 2
+    if wanted >= max_row_size { return :row_too_long }
+    wanted = min(2 * wanted, max_row_size)
   }
 }
 
-fn read_piece(piece: Buffer, header: Header, year_count: Year) -> PieceResult {
+fn first_row_too_long() -> BadInput {
+  message = "the row doesn't end within {max_row_size >> 20} MiB."
+    + " Look for a stray quote, or lines that end with CR alone"
+  BadInput { line: 1, message }
+}
+
+fn read_piece(piece: Piece, header: Header, year_count: Year) -> PieceResult {
+  :rows(buffer) = piece else return :failed(first_row_too_long())
   var reader = RowReader(header, year_count), years = List<Int>(), cents = List<Int>()
-  line_count = reader.read(piece, piece.capacity, (more_years, more_cents) => {
+  line_count = reader.read(buffer, buffer.capacity, (more_years, more_cents) => {
     years.extend(more_years)
     cents.extend(more_cents)
   }) catch problem {

@@ -44,3 +44,19 @@ for before, row in [(b"", HEADER), (HEADER, ROW), (HEADER + ROW * 50_000, ROW)]:
         expect_early_refusal(before + row[:at] + b'"' + row[at:], ROW, line)
     for ending in [b"\r", b",", b""]:
         expect_early_refusal(before + row[:-1] + ending, ROW[:-1] + ending, line)
+
+# A row of just the largest size is still read, wherever it is, and one byte more is refused.
+for before, start, end in [
+    (b"", b'year,"', b'",loss\n'),
+    (HEADER, b'7,"', b'",12.50\n'),
+    (HEADER + ROW * 50_000, b'7,"', b'",12.50\n'),
+]:
+    note = (b"a line, of text\n" * MIB)[: 16 * MIB - len(start + end)]
+    expect_early_refusal(before + start + note + b"x" + end, ROW, before.count(b"\n") + 1)
+    with open("long.csv", "wb") as file:
+        file.write(before + start + note + end + ROW * 2)
+
+    report = subprocess.run(command_for("long.csv"), check=True, stdout=subprocess.PIPE).stdout
+    flood_count = before.count(b"\n") + 2
+    if not report.startswith(f"Catalog: {flood_count:,} floods ".encode()):
+        raise SystemExit(f"expected {flood_count} floods, but got {report[:40]}")
