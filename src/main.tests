@@ -142,6 +142,18 @@ test "no flood can hide in the header, or in a second column of losses" with sce
   })
 }
 
+test "a catalog's other columns may be named in any encoding" with scenarios {
+  // These are Река and Зона, as a Russian spreadsheet saves them.
+  (river, zone) = ([u8(0xd0), 0xe5, 0xea, 0xe0], [u8(0xc7), 0xee, 0xed, 0xe0])
+  with_tool(() => {
+    write_file("floods", concat(["year,loss,", river, ",", zone, "\n1,5,", zone, ",b\n"]))
+    expect compare().stdout.starts_with("Catalog: 1 flood ")
+
+    write_file("floods", concat(["year,loss,", river, ",", river, "\n1,5,a,b\n"]))
+    expect compare() == refusal("floods: line 1: two columns have the same name")
+  })
+}
+
 const changed_catalog = "floods: it changed while it was being read"
 
 // Runs the command twice. The second time, the catalog gets this text just before the file
