@@ -36,7 +36,9 @@ SPEC.md is a short brief. These are the readings that the program takes, for the
 - A yearly cap must be above 0, and may be below the event cap.
 - No amount, year's loss or combination's premium may be above 92,233,720,368,547,758.07. The
   catalog's total may be.
-- No two columns may have the same name, and a line ends with LF or CR LF, but not CR alone.
+- No two columns may have the same name, though several of the catalog's may have none.
+- A line ends with LF or CR LF, but not CR alone.
+- The layers and the combinations must be UTF-8. The catalog's other columns needn't be.
 - A catalog's row or header may take up to 16 MiB, with its line's end. A longer one is refused.
 - The target is a percentage with at most six decimals.
 - Only the report's means and shares are rounded. Each mean goes to the nearest cent by itself, so

@@ -2,6 +2,7 @@
 // such as an event's id, are ignored.
 import cores
 import io
+import system
 import ./catalog { Catalog, Year }
 import ./collector { Collector, Spans }
 import ./flood_rows { Buffer, Header, RowReader, count_of, end_of_last_row, needed_columns }
@@ -130,7 +131,7 @@ fn Progress.add(edit self, result: PieceResult) {
 fn read_header(edit file: io.Reader) -> Header {
   var text = "", quote_count = 0
   while next_header_line(edit file) is some(bytes) {
-    line = bytes.utf8_lossy()
+    line = system.decode_file_name(bytes)  // Names that aren't UTF-8 stay apart.
     text.add("{line}\n")
     quote_count += count_of(bytes, '"')
     if quote_count % 2 == 0 and not line.trim_prefix("\u{feff}").is_blank() { break }
