@@ -40,3 +40,10 @@ test "a piece may have more covered years than a grid has lanes" {
     expect rows[i + 1] == "{i + 1},{i}.00,{recovered}.00,{i - recovered}.00"
   }
 }
+
+test "the pieces are printed in order, whichever core finishes first" {
+  catalog = samples.catalog_of(12, [Flood { year: 2, loss: 5 }])
+  combination = Combination("C", [])
+  expect simulate(only: [], () => printed(catalog, combination, 1))
+    == printed(catalog, combination, 12)
+}

@@ -70,6 +70,15 @@ test "a row with too few cells isn't hidden by one with too many" {
   expect scanned("5,1\n".repeat(8) + "1\n1,2,3\n", [:loss, :year]) is none
 }
 
+test "a byte that has moved isn't missed, though the counts of separators are still right" {
+  columns: [Column] = if each(true, false) { usual_columns } else { [:year, :loss, :ignored] }
+  row = "1,2,34" + each("\n", "\r\n")
+  var rows = copy row.repeat(10).bytes
+  from = each(row.size..2 * row.size)
+  rows.insert(each(0..3 * row.size), rows.remove(from))
+  if scanned(rows, columns) is some(floods) { expect floods == read_by_library(rows, columns) }
+}
+
 test "it fills a whole window" {
   rows = each("1,5\n", "1,x,5.0\n")
   columns: [Column] = if rows.size == 4 { [:year, :loss] } else { usual_columns }
