@@ -5,13 +5,22 @@ SPEC.md is a short brief. These are the readings that the program takes, for the
 
 - **Do premiums come out of the reserves?** Here they don't. A year is within the reserves when the
   loss that the pool retains is at most the reserves. A pool that pays its premiums from its
-  reserves would need a stricter test.
+  reserves would need a stricter test. The README's sample would then need Full tower, for 1,280.00,
+  and not Upper two, for 640.00.
+- **Should a catalog have to show that it's complete?** Here it needn't, and any year without a row
+  is a quiet one. So a catalog that was cut short before the run, a pipe whose writer died, or too
+  large a `--years` makes the pool look safer, with no warning. The sample's first 49 floods, or
+  `--years 1000`, get Top only recommended, which really misses the target. The one sign is the
+  report's first line, which counts the floods and years. An option that gives the expected number
+  of floods would catch a cut.
 - **What is "cheapest"?** Here it's the lowest total premium, and not the premium plus the expected
   retained loss.
 - **What is "exhaustion"?** Here a layer is exhausted in a year when it has paid its whole yearly
   cap.
 - **Is a layer's event cap its width?** Here it is: a layer from 4 to 6 pays at most 2 for one
   flood. Quotes have no separate event cap, no part shares and no reinstatement premiums.
+- **Is 16 MiB enough for one row of a catalog?** Here a longer row is refused, so that a stray quote
+  can't fill the memory. SPEC.md gives no limit.
 
 ## Rules that must always hold
 1. What the pool retains and what it recovers add up to each year's loss, to the cent.

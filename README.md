@@ -68,8 +68,9 @@ twice as long. `slow/renewal.sh` makes that study and times it.
 
 - A report on a catalog in order of its years is priced as it's read. Otherwise the program keeps
   about 5 bytes for each year, and 8 for each flood that's large enough for a layer to pay.
-- Rows are read fastest from a file, with no quotes or exponents. Quoted cells take about three
-  times as long, and a pipe about four.
+- Rows are read fastest from a file, with no quotes or exponents. Quotes in other columns take about
+  three times as long. Quotes, spaces or exponents in the years or losses take five to ten times as
+  long, and a pipe four to seven.
 
 ## What's proved
 The proofs compare the fast code with plain rules for one year (src/rules.stet), which are never run.
@@ -112,13 +113,16 @@ Only a bug could fail one of these, and the program would then stop with a panic
 ## What's only tested
 - Reading the options and the three files. The fast catalog readers are compared with the CSV
   library, on damaged rows too.
+- That a catalog is refused if it changes while it's read, or has a row that never ends. Nothing
+  checks that a catalog was complete to begin with.
 - The links between the proved steps: that each of the file's rows is read once and passed on, that
   what a core sends reaches the span that it names, and that main gives each step the same layers,
   combinations and reserves. Tests run those on several cores, in varied orders and with failing
   reads.
 - That valid input is accepted, and that a year which loses too much is refused with a message.
 - Turning the numbers into text: the report's rounded means and shares, its words "met" and
-  "missed" and the name that it prints, and the ledger's digits and the order of its pieces.
+  "missed" and the name that it prints, and the ledger's digits.
+- That the ledger prints each year once, and in order.
 
-For all of these, the command's output is compared to the cent with a second plain version, which
-does run (src/plain.tests), on generated studies. test/large.py does the same for a million years.
+The command's figures are also compared to the cent with a second plain version, which does run
+(src/plain.tests), on generated studies. test/large.py does the same for a million years.
