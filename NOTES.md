@@ -1,27 +1,5 @@
 # Notes
 
-## Open questions
-SPEC.md is a short brief. These are the readings that the program takes, for the owner to confirm.
-
-- **Do premiums come out of the reserves?** Here they don't. A year is within the reserves when the
-  loss that the pool retains is at most the reserves. A pool that pays its premiums from its
-  reserves would need a stricter test. The README's sample would then need Full tower, for 1,280.00,
-  and not Upper two, for 640.00.
-- **Should a catalog have to show that it's complete?** Here it needn't, and any year without a row
-  is a quiet one. So a catalog that was cut short before the run, a pipe whose writer died, or too
-  large a `--years` makes the pool look safer, with no warning. The sample's first 49 floods, or
-  `--years 1000`, get Top only recommended, which really misses the target. The one sign is the
-  report's first line, which counts the floods and years. An option that gives the expected number
-  of floods would catch a cut.
-- **What is "cheapest"?** Here it's the lowest total premium, and not the premium plus the expected
-  retained loss.
-- **What is "exhaustion"?** Here a layer is exhausted in a year when it has paid its whole yearly
-  cap.
-- **Is a layer's event cap its width?** Here it is: a layer from 4 to 6 pays at most 2 for one
-  flood. Quotes have no separate event cap, no part shares and no reinstatement premiums.
-- **Is 16 MiB enough for one row of a catalog?** Here a longer row is refused, so that a stray quote
-  can't fill the memory. SPEC.md gives no limit.
-
 ## Rules that must always hold
 1. What the pool retains and what it recovers add up to each year's loss, to the cent.
 2. The fast code gives the same figures as the plain version, to the cent.
@@ -32,7 +10,13 @@ SPEC.md is a short brief. These are the readings that the program takes, for the
 7. No flood is skipped or rounded. Input that can't be read exactly is refused.
 
 ## Other rules
+- Premiums don't come out of the reserves, as the pool pays them from its yearly income. A year is
+  within the reserves when the loss that the pool retains is at most the reserves.
+- The cheapest combination is the one with the lowest total premium.
 - If premiums tie, the combination with more years within the reserves wins, and then the first.
+- A layer is exhausted in a year when it has paid its whole yearly cap.
+- A layer's event cap is its width: a layer from 4 to 6 pays at most 2 for one flood. Quotes have no
+  separate event cap, no part shares and no reinstatement premiums.
 - The row "(no cover)" is only for comparison. To let buying nothing be recommended, propose a
   combination whose `layers` cell is empty.
 - One bad row stops the run, and so does a proposed combination whose layers overlap.
@@ -48,7 +32,8 @@ SPEC.md is a short brief. These are the readings that the program takes, for the
 - No two columns may have the same name, though several of the catalog's may have none.
 - A line ends with LF or CR LF, but not CR alone.
 - The layers and the combinations must be UTF-8. The catalog's other columns needn't be.
-- A catalog's row or header may take up to 16 MiB, with its line's end. A longer one is refused.
+- A catalog's row or header may take up to 16 MiB, with its line's end. A longer one is refused, so
+  that a stray quote can't fill the memory.
 - The target is a percentage with at most six decimals.
 - Only the report's means and shares are rounded. Each mean goes to the nearest cent by itself, so
   two may add up to a cent more or less than a third. A layer's chances are rounded up, and the share

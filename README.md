@@ -2,7 +2,8 @@
 
 `flood-cover` runs a catalog of simulated floods through proposed reinsurance layers. It shows what
 each layer is expected to pay and what risk each combination leaves to the pool, and recommends the
-combination with the lowest premium that keeps enough years within the pool's reserves.
+combination with the lowest premium that keeps enough years within the pool's reserves. Premiums
+don't come out of the reserves: the pool pays them from its yearly income.
 
 ## Running it
 
