@@ -214,6 +214,29 @@ test "however the catalog changes during a run, the answer is the new one's or i
   })
 }
 
+// Only the last flood needs the layer High, so without it Low only would be recommended.
+const four_floods = "year,loss\n1,500\n2,0\n3,2500\n4,9000.50\n"
+
+fn run_study(catalog: Str, options: Str, plans: Str = "Both,Low+High") -> CommandResult {
+  quotes = "Low,1000,4000,3000,100\nHigh,4000,10000,6000,200\n"
+  write_file("floods", catalog)
+  write_file("layers", "layer,from,to,yearly_cap,premium\n{quotes}")
+  write_file("plans", "combination,layers\nLow only,Low\n{plans}\n")
+  run_command("floods layers plans --years 4 --reserves 3000 --target-percent 100 {options}")
+}
+
+const no_line_end = "its last line doesn't end with LF, so it may have been cut short"
+
+test "with --floods, a catalog that was cut short isn't priced" with scenarios {
+  options = each("--floods 4", "--floods 4 --ledger Both")
+  with_tool(() => {
+    expect run_study("year,loss\n1,500\n2,0\n3,2500\n", options)
+      == refusal("floods: it has 3 floods, but --floods is 4")
+    expect run_study("year,loss\n1,500\n2,0\n3,2500\n4,900", options)
+      == refusal("floods: {no_line_end}")
+  })
+}
+
 fn write_study(floods: [Flood], question: Question) {
   write_file("floods", "year,loss\n" + floods.map(flood => "{flood.year},{flood.loss}\n").join(""))
   quotes = question.layers.map(layer => {
