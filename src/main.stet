@@ -1,5 +1,5 @@
 // flood-cover CATALOG LAYERS COMBINATIONS --years N --reserves AMOUNT --target-percent PERCENT
-//   [--ledger NAME]
+//   [--floods N] [--ledger NAME]
 //
 // Exits with 0 if it recommends a combination or prints a ledger, 1 if no combination meets the
 // target, 2 for bad arguments or input, and 3 if output was lost.
@@ -18,6 +18,8 @@ import ./proposals
 import ./report { Report }
 import ./totals { Question }
 
+type FloodCount = Int where it >= 0
+
 // Runs simulated floods through reinsurance layers, and recommends the cheapest combination that
 // keeps enough years within the pool's reserves.
 data Options {
@@ -27,6 +29,7 @@ data Options {
   years: Year,             // how many years were simulated, including those with no floods
   reserves: Amount,        // the most that the pool can retain in one year
   target_percent: Target,  // the share of years to keep within the reserves, as in 99.5
+  floods: FloodCount?,     // refuse the catalog unless it has this many floods and ends with LF
   // print every year's amounts under this combination as CSV, in place of the report
   ledger: Text?,
 }
@@ -56,6 +59,15 @@ fn main() -> u8 {
 }
 
 fn run(options: Options) -> u8 {
+  // No report or ledger is made from more or fewer floods than --floods gives.
+  claim before Report.new(priced, _, _) {
+    if options.floods is some(expected) { priced.flood_count == expected }
+  }
+
+  claim before ledger.print(catalog, _, _) {
+    if options.floods is some(expected) { catalog.flood_count == expected }
+  }
+
   layers = read_file(options.layers, text => proposals.read_layers(text))
   combinations = read_file(options.combinations, text => proposals.read_combinations(text, layers))
   if options.ledger is some(name) {

@@ -237,6 +237,60 @@ test "with --floods, a catalog that was cut short isn't priced" with scenarios {
   })
 }
 
+// A valid catalog, and where each flood's row starts and ends, with its line's end.
+fn any_catalog() -> (Text, List<(Int, Int)>) {
+  is_loss_last = sim.one_of([true, false])
+  var text: Text = sim.one_of(["", "\u{feff}", "\n"]), rows = List<(Int, Int)>()
+  text.add(if is_loss_last { "year,note,loss\n" } else { "loss,year,\"long\nnote\"\r\n" })
+  for _ in 0..Sim.below(5) {
+    (year, loss) = (1 + Sim.below(4), sim.one_of(["0", "500", "9000.50", "25e2", "\"4500\""]))
+    note = sim.one_of(["", "x", "\"a,b\"", "\"\n1,1,1\n\""])
+    start = text.size
+    text.add(if is_loss_last { "{year},{note},{loss}" } else { "{loss},{year},{note}" })
+    text.add(sim.one_of(["\n", "\r\n"]))
+    rows.push((start, text.size))
+    text.add(sim.one_of(["", "", "", "\n", "\r\n"]))
+  }
+
+  (text, rows)
+}
+
+test "with the true count, a catalog that has lost any part of a row is refused" (is_ledger: Bool)
+    with scenarios {
+  (whole, rows) = any_catalog()
+  options = "--floods {rows.size}" + if is_ledger { " --ledger Both" } else { "" }
+  with_tool(() => {
+    expect run_study(whole, options).stdout != ""
+    for (start, end) in rows {
+      result = run_study(whole[..start + Sim.below(end - start)], options)
+      expect result.exit_code == 2 and result.stdout == ""
+    }
+  })
+}
+
+test "--floods refuses a wrong count, then a missing LF, and changes nothing else" (is_ledger: Bool)
+    with scenarios {
+  (whole, rows) = any_catalog()
+  text = sim.one_of([whole[..], whole.trim_end(), whole.first_bytes(Sim.below(whole.size))])
+  found = rows.count(((start, _)) => start < text.size)
+  given = sim.one_of([found, found, Sim.below(6)])
+  options = if is_ledger { "--ledger Both" } else { "" }
+  with_tool(() => {
+    unchecked = run_study(text, options)
+    expected = if unchecked.exit_code == 2 {
+      unchecked
+    } else if found != given {
+      refusal("floods: it has {found.with_noun("flood")}, but --floods is {given}")
+    } else if not text.ends_with("\n") {
+      refusal("floods: {no_line_end}")
+    } else {
+      unchecked
+    }
+
+    expect run_study(text, "{options} --floods {given}") == expected
+  })
+}
+
 fn write_study(floods: [Flood], question: Question) {
   write_file("floods", "year,loss\n" + floods.map(flood => "{flood.year},{flood.loss}\n").join(""))
   quotes = question.layers.map(layer => {
