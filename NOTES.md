@@ -8,6 +8,9 @@
 5. A combination that misses the reserve target is never recommended, however narrow the miss.
 6. If any combination meets the target, the cheapest of those is recommended.
 7. No flood is skipped or rounded. Input that can't be read exactly is refused.
+8. If `--floods` gives a catalog's true count, no copy of it that has lost any part of a flood's row
+   from its end gets a report or a ledger.
+9. `--floods` only ever refuses a catalog. It never changes a figure or a recommendation.
 
 ## Other rules
 - Premiums don't come out of the reserves, as the pool pays them from its yearly income. A year is
@@ -22,6 +25,9 @@
 - One bad row stops the run, and so does a proposed combination whose layers overlap.
 - A catalog is refused if its file's size or time changes while it's read. If another file is
   renamed over it, the run goes on with the one that it opened.
+- `--floods` is checked last, so a catalog that changed, a bad row or a year that loses too much is
+  reported ahead of it. A wrong count is reported ahead of a missing final LF, which even a catalog
+  with no floods needs.
 - Other columns in the catalog are ignored, so two rows with the same event id are two floods. Other
   columns in the layers or the combinations are refused, since they could be terms of a contract.
 - Column names ignore case. Names of layers and combinations don't, and must be unique. A layer's

@@ -9,7 +9,7 @@ don't come out of the reserves: the pool pays them from its yearly income.
 
     stet build -o tmp/flood-cover
     tmp/flood-cover sample/floods.csv sample/layers.csv sample/combinations.csv \
-      --years 100 --reserves 8000 --target-percent 99
+      --years 100 --floods 108 --reserves 8000 --target-percent 99
 
 ```text
 Catalog: 108 floods in 100 years
@@ -42,7 +42,7 @@ Recommended: Upper two (Middle + High), for a premium of 640.00
 To list each year's loss, recovered and retained amounts as CSV, name a combination with `--ledger`:
 
     tmp/flood-cover sample/floods.csv sample/layers.csv sample/combinations.csv \
-      --years 100 --reserves 8000 --target-percent 99 --ledger "Upper two"
+      --years 100 --floods 108 --reserves 8000 --target-percent 99 --ledger "Upper two"
 
 It exits with 0 for a recommendation or a ledger, 1 if no combination meets the target, 2 for bad
 arguments or input, and 3 if output was lost.
@@ -56,6 +56,16 @@ unit, have at most two decimals, and may be written as `2.5e9`.
 | Catalog | `year`, `loss` | One flood's whole loss. Years run from 1 to `--years`, in any order. |
 | Layers | `layer`, `from`, `to`, `yearly_cap`, `premium` | A quote. For each flood it pays the part of the loss between `from` and `to`, so `to - from` is its event cap. |
 | Combinations | `combination`, `layers` | A name, and layers that don't overlap, as in `Middle+High` |
+
+### Is the catalog whole?
+A year with no rows is a quiet one, so a catalog that has lost floods makes the pool look safer.
+Give `--floods` the number of floods that the model exported. The catalog, from a file or a pipe, is
+then refused if it has more or fewer, or if its last byte isn't LF, since a cut inside the last row
+can leave the right count and a smaller loss. Each row is one flood, even if its loss is 0. The
+header and empty lines aren't floods.
+
+- Without `--floods`, a cut goes unseen, and the last row needs no line end.
+- Nothing can tell that `--years` is too large. The extra years count as quiet ones.
 
 ## Speed
 These are for ten million years with 100 million floods (2.9 GB, already in the system's cache), 100
@@ -93,6 +103,11 @@ over to be printed. They're about runs that finish, so they don't rule out a pan
 - A flood is only left out of the layers' work if no layer would pay for it.
 - If a catalog is priced as it's read, no year is priced in two parts, wherever the file was cut.
 
+**`--floods`**
+- If it's given, no report or ledger is made unless just that many floods were counted.
+- The check passes just when the readers found that many floods and a final LF, or no number was
+  given. That they find the true count and last byte is only tested.
+
 **The figures,** for the floods that were gathered
 - Each year's payouts from the vector code are those of the rules.
 - So is every sum and count behind the report: each layer's payouts, and the years in which it pays
@@ -114,8 +129,10 @@ Only a bug could fail one of these, and the program would then stop with a panic
 ## What's only tested
 - Reading the options and the three files. The fast catalog readers are compared with the CSV
   library, on damaged rows too.
-- That a catalog is refused if it changes while it's read, or has a row that never ends. Nothing
-  checks that a catalog was complete to begin with.
+- That a catalog is refused if it changes while it's read, or has a row that never ends.
+- That with its true count in `--floods`, a catalog that has lost any part of a row from its end is
+  refused, and that the option changes no output. Small catalogs are cut at every byte, in files and
+  pipes.
 - The links between the proved steps: that each of the file's rows is read once and passed on, that
   what a core sends reaches the span that it names, and that main gives each step the same layers,
   combinations and reserves. Tests run those on several cores, in varied orders and with failing

@@ -5,6 +5,7 @@ import io
 import system
 import ./catalog { Catalog, Year }
 import ./collector { Collector, Spans }
+import ./extent { Extent }
 import ./flood_rows { Buffer, Header, RowReader, count_of, end_of_last_row, needed_columns }
 import ./flood_scan { Column }
 import ./in_order
@@ -23,6 +24,9 @@ const max_row_size = 16 << 20
 // What's been read from the start of the file.
 type Progress { floods: Collector, line_count: Int }
 
+// `is_after_lf` says whether the last byte that was taken is LF, as a pipe can't be read again.
+type Stream { reader: io.Reader, is_after_lf: Bool = false }
+
 type Piece = rows(Buffer) | row_too_long
 
 // A failure's line is counted from the start of the piece, as the earlier ones may not be read yet.
@@ -33,7 +37,7 @@ type PieceResult = done(years: List<Int>, cents: List<Int>, line_count: Int) | f
 pub type CatalogFile {
   header: Header,
   year_count: Year,
-  stream: io.Reader,
+  stream: Stream,
   piece_size: Size where it > 0,
   segmented: SegmentedFile?,
 }
@@ -46,9 +50,9 @@ pub fn CatalogFile.new(
 ) -> CatalogFile {
   require segment_size > 0
 
-  var stream = file.reader()
+  var stream = Stream { reader: file.reader() }
   header = read_header(edit stream)
-  (start, end) = (stream.position(), stream.size() else 0)
+  (start, end) = (stream.reader.position(), stream.reader.size() else 0)
   segmented = if start < end {
     SegmentedFile { file, header, year_count, start, end, segment_size }
   } else {
@@ -59,18 +63,30 @@ pub fn CatalogFile.new(
   CatalogFile { header, year_count, stream, piece_size, segmented }
 }
 
-pub fn CatalogFile.price(take self, question: Question) -> Priced {
+pub fn CatalogFile.price(take self, question: Question) -> (Priced, Extent) {
+  claim if succeeds { result.1.flood_count == result.0.flood_count }
+
   pricer = Pricer(question)
-  if @segmented is some(source) and in_order.price(source, pricer) is some(priced) { return priced }
-  pricer.price(@read(pricer.floor()), cores.count())
+  if @segmented is some(source) and in_order.price(source, pricer) is some(priced) {
+    return (priced, Extent { flood_count: priced.flood_count, ends_with_lf: source.ends_with_lf() })
+  }
+
+  (catalog, extent) = @read(pricer.floor())
+  (pricer.price(catalog, cores.count()), extent)
 }
 
 // Floods above `floor` are covered.
-pub fn CatalogFile.read(take self, floor: Amount) -> Catalog {
+pub fn CatalogFile.read(take self, floor: Amount) -> (Catalog, Extent) {
+  claim if succeeds { result.1.flood_count == result.0.flood_count }
+
   // The years' sums are changed at random places, which is slow in small pages.
   if @year_count >= years_for_huge_pages { cores.use_huge_pages() }
 
-  if @segmented is some(source) and read_segments(source, floor) is some(whole) { return whole }
+  if @segmented is some(source) and read_segments(source, floor) is some(whole) {
+    extent = Extent { flood_count: whole.flood_count, ends_with_lf: source.ends_with_lf() }
+    return (whole, extent)
+  }
+
   read_stream(take @stream, @header, @year_count, floor, @piece_size)
 }
 
@@ -93,18 +109,19 @@ fn read_segments(source: SegmentedFile, floor: Amount) -> Catalog? {
 // Reads what follows the header, from a file or a pipe. One core at a time finds where a piece's
 // rows end, so this handles any CSV, and finds the first line that's wrong.
 fn read_stream(
-  take file: io.Reader,
+  take stream: Stream,
   header: Header,
   year_count: Year,
   floor: Amount,
   piece_size: Size,
-) -> Catalog {
+) -> (Catalog, Extent) {
   require piece_size > 0
+  claim if succeeds { result.1.flood_count == result.0.flood_count }
 
   var spans = collector.empty_spans(year_count)
-  flood_count = with Spans = edit spans {
-    (progress, _) = cores.fold_stream(
-      file,
+  extent = with Spans = edit spans {
+    (progress, finished) = cores.fold_stream(
+      stream,
       (edit rest) => next_piece(edit rest, piece_size),
       :in_order,
       Progress { floods: Collector(year_count, floor), line_count: header.text.count("\n") },
@@ -112,10 +129,10 @@ fn read_stream(
       (edit so_far, take result) => so_far.add(result),
     )
 
-    progress.floods.finish()
+    Extent { flood_count: progress.floods.finish(), ends_with_lf: finished.is_after_lf }
   }
 
-  collector.into_catalog(spans, year_count, flood_count, floor)
+  (collector.into_catalog(spans, year_count, extent.flood_count, floor), extent)
 }
 
 fn Progress.add(edit self, result: PieceResult) {
@@ -128,9 +145,9 @@ fn Progress.add(edit self, result: PieceResult) {
   }
 }
 
-fn read_header(edit file: io.Reader) -> Header {
+fn read_header(edit stream: Stream) -> Header {
   var text = "", quote_count = 0
-  while next_header_line(edit file) is some(bytes) {
+  while next_header_line(edit stream) is some(bytes) {
     line = system.decode_file_name(bytes)  // Names that aren't UTF-8 stay apart.
     text.add("{line}\n")
     quote_count += count_of(bytes, '"')
@@ -146,14 +163,21 @@ fn read_header(edit file: io.Reader) -> Header {
   Header { text, columns }
 }
 
-fn next_header_line(edit file: io.Reader) -> List<u8>? {
-  file.read_until('\n', max_row_size - file.position()) catch io.Error { reason: :too_large, .. } {
+fn next_header_line(edit stream: Stream) -> List<u8>? {
+  edit file = stream.reader
+  start = file.position()
+  line = file.read_until('\n', max_row_size - start) catch io.Error { reason: :too_large, .. } {
     fail first_row_too_long()
   }
+
+  // If the line has an LF, that's taken but isn't returned.
+  if line is some(bytes) { stream.is_after_lf = file.position() > start + bytes.size }
+  line
 }
 
 // Returns about `piece_size` bytes of whole rows, or none at the end of the file.
-fn next_piece(edit file: io.Reader, piece_size: Size) -> Piece? {
+fn next_piece(edit stream: Stream, piece_size: Size) -> Piece? {
+  edit file = stream.reader
   var wanted = piece_size
   loop {
     available = file.fill(wanted)
@@ -161,6 +185,7 @@ fn next_piece(edit file: io.Reader, piece_size: Size) -> Piece? {
     end = if available < wanted { available } else { end_of_last_row(file.buffered()[..wanted]) }
     if end > 0 {
       piece = Buffer.of(file.buffered()[..end])
+      stream.is_after_lf = file.buffered()[end - 1] == '\n'
       file.skip(end)
       return :rows(piece)
     }

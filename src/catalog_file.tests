@@ -18,9 +18,9 @@ fn read_whole(text: Str) -> Text {
 
 fn read_in_pieces(text: Str, piece_size: Size) -> Text {
   file = file_of(text)
-  described = describe(() => CatalogFile(file, 9, piece_size).read(0))
-  expect described == describe(() => with Stdin = FakeStdin.new(text) {
-    var stream = io.stdin()
+  described = describe(text, () => CatalogFile(file, 9, piece_size).read(0))
+  expect described == describe(text, () => with Stdin = FakeStdin.new(text) {
+    var stream = Stream { reader: io.stdin() }
     header = read_header(edit stream)
     read_stream(stream, header, 9, 0, piece_size)
   })
@@ -28,9 +28,13 @@ fn read_in_pieces(text: Str, piece_size: Size) -> Text {
   described
 }
 
-fn describe(read_it: fn() -> Catalog fails BadInput | YearTooLarge | io.Error) -> Text {
-  catalog = read_it() catch BadInput(e) { return "{e.line}: {e.message}" }
+fn describe(
+  text: Str,
+  read_it: fn() -> (Catalog, Extent) fails BadInput | YearTooLarge | io.Error,
+) -> Text {
+  (catalog, extent) = read_it() catch BadInput(e) { return "{e.line}: {e.message}" }
 
+  expect extent == Extent { flood_count: catalog.flood_count, ends_with_lf: text.ends_with("\n") }
   "{samples.contents_of(catalog)}"
 }
 

@@ -43,7 +43,7 @@ test "totals match the plain version, in any order and any segments" (size: u8, 
   segment_size = sim.one_of([5, 30, 200, 10_000])
   for floods in [sorted, shuffled] {
     file = file_of(floods)
-    expect CatalogFile(file, year_count, segment_size).price(question) == expected
+    expect CatalogFile(file, year_count, segment_size).price(question).0 == expected
   }
 
   // Huge losses may be left to the catalog, as they soon overflow a running total.
@@ -77,9 +77,12 @@ test "whichever core reads a segment, and whichever read fails, the totals are e
   file = file_of(floods)
   segment_size = 3 * "1,5.00\n".size
   if each(true, false) {
-    expect simulate(only: [], () => CatalogFile(file, 8, segment_size).price(question)) == expected
+    expect simulate(only: [], () => CatalogFile(file, 8, segment_size).price(question).0)
+      == expected
   } else {
-    priced = simulate(() => CatalogFile(file, 8, segment_size).price(question)) catch io.Error(_) {
+    priced = simulate(
+      () => CatalogFile(file, 8, segment_size).price(question).0
+    ) catch io.Error(_) {
       return
     }
 

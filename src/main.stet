@@ -10,6 +10,7 @@ import ./catalog { Year, YearTooLarge }
 import ./catalog_file { CatalogFile }
 import ./choice { Target }
 import ./combination { Combination }
+import ./extent { Extent, FloodCount, NotWhole }
 import ./input { BadInput }
 import ./layer { floor_of }
 import ./ledger
@@ -17,8 +18,6 @@ import ./money { Amount }
 import ./proposals
 import ./report { Report }
 import ./totals { Question }
-
-type FloodCount = Int where it >= 0
 
 // Runs simulated floods through reinsurance layers, and recommends the cheapest combination that
 // keeps enough years within the pool's reserves.
@@ -91,16 +90,19 @@ fn print_ledger(options: Options, combinations: [Combination], name: Str) {
 
 fn with_catalog<T: Owned>(
   options: Options,
-  use: fn(take CatalogFile) -> T fails BadInput | YearTooLarge | io.Error,
+  use: fn(take CatalogFile) -> (T, Extent) fails BadInput | YearTooLarge | io.Error,
 ) -> T {
   file = options.catalog
   {
     opened = io.open(file.path())
-    while_unchanged(opened, () => use(CatalogFile(opened, options.years)))
+    (contents, extent) = while_unchanged(opened, () => use(CatalogFile(opened, options.years)))
+    extent.check_whole(options.floods)
+    contents
   } catch e {
     fail match e {
       FileChanged(_) => Failure.bad_input("{file.text()}: it changed while it was being read")
       BadInput(problem) => bad_line(file, problem)
+      NotWhole(problem) => Failure.bad_input("{file.text()}: {problem.message()}")
       io.Error(error) => Failure.bad_input("{error.unquoted()}")
       YearTooLarge(too_large) => {
         Failure.bad_input("{file.text()}: year {too_large.year} loses more than {money.largest}")

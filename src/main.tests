@@ -116,6 +116,13 @@ test "bad options are refused" with scenarios {
       expect result.exit_code == 2 and result.stdout == ""
     }
 
+    for count in ["-1", "6.5", "six", "''"] {
+      result = run_command(
+        "floods layers plans --years 5 --reserves 1 --target-percent 1 --floods {count}"
+      )
+      expect result.exit_code == 2 and result.stdout == "" and result.stderr.contains("--floods")
+    }
+
     expect run_command("--help").stdout.contains("usage")
   })
 }
@@ -234,6 +241,65 @@ test "with --floods, a catalog that was cut short isn't priced" with scenarios {
       == refusal("floods: it has 3 floods, but --floods is 4")
     expect run_study("year,loss\n1,500\n2,0\n3,2500\n4,900", options)
       == refusal("floods: {no_line_end}")
+  })
+}
+
+test "a whole catalog gets the same report, and only needs its last LF with --floods"
+    with scenarios {
+  stdout = """
+    Catalog: 4 floods in 4 years
+    Target: 100% of years (4) within reserves of 3,000.00
+
+    Layer      From         To  Yearly cap  Premium  Expected payout     Pays  Exhausted
+    Low    1,000.00   4,000.00    3,000.00   100.00         1,125.00  50.000%    25.000%
+    High   4,000.00  10,000.00    6,000.00   200.00         1,250.13  25.000%     0.000%
+
+                           Expected  Expected   Expected  Years within     Share
+    Combination  Premium  recovered  retained  shortfall      reserves  of years  Target
+    (no cover)      0.00       0.00  3,000.13   1,500.13             3   75.000%  missed
+    Low only      100.00   1,125.00  1,875.13     750.13             3   75.000%  missed
+    Both          300.00   2,375.13    625.00       0.00             4  100.000%     met
+
+    Recommended: Both (Low + High), for a premium of 300.00
+
+    """
+
+  with_tool(() => {
+    expect run_study(four_floods, "--floods 4") == CommandResult { stdout }
+    expect run_study(four_floods.trim_end(), "") == CommandResult { stdout }
+  })
+}
+
+test "--floods counts rows and not lines, and refuses one too many" with scenarios {
+  catalog =
+    "year,note,loss\r\n4,\"two\r\nlines\",9000.50\r\n\r\n2,,0\r\n1,small,500\r\n3,,2500\r\n\r\n"
+  stdout = """
+    year,loss,recovered,retained
+    1,500.00,0.00,500.00
+    2,0.00,0.00,0.00
+    3,2500.00,1500.00,1000.00
+    4,9000.50,8000.50,1000.00
+
+    """
+
+  options = "--floods 4 --ledger Both"
+  with_tool(() => {
+    expect run_study(catalog, options) == CommandResult { stdout }
+    expect run_study("{four_floods}4,9000.50\n", options)
+      == refusal("floods: it has 5 floods, but --floods is 4")
+  })
+}
+
+test "a bad row or a change to the catalog is reported ahead of a cut" with scenarios {
+  command = "floods layers plans --years 5 --reserves 24 --target-percent 80"
+    + " --floods {each(1, 9)} {each("", "--ledger Both")}"
+  with_tool(() => {
+    write_file("floods", "year,loss\n6,10")
+    expect run_command(command)
+      == refusal("floods: line 2: `year` must be a whole number from 1 to 5, which is --years")
+
+    write_file("floods", "year,loss\n1,1")
+    expect run_with_change(command, last => last, "year,loss\n1,10\n") == refusal(changed_catalog)
   })
 }
 

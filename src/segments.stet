@@ -42,6 +42,11 @@ internal fn TicketRoll.next(edit self) -> Size? {
 
 internal fn TicketRoll.close(edit self) { @dealt = @count }
 
+pub fn SegmentedFile.ends_with_lf(self) -> Bool {
+  last = @file.read_exact(@end - 1, 1) else fail @file.error(:changed)
+  last[0] == '\n'
+}
+
 // Provide `Tickets` from this, around `on_each_core`.
 pub fn SegmentedFile.tickets(self) -> TicketRoll { TicketRoll { count: @segment_count() } }
 

@@ -76,6 +76,22 @@ expect_equal(run("almost.csv"), report)
 write("notes.csv", header + ",note", (line + ',"\n1,1,"' for line in lines))
 expect_equal(run("notes.csv"), report)
 
+# However it's read, --floods changes nothing for a whole catalog, and sees a lost last byte.
+counted = ["--floods", str(len(floods))]
+for catalog in ["sorted.csv", "shuffled.csv", "notes.csv"]:
+    with open(catalog) as file:
+        text = file.read()
+    expect_equal(run(catalog, *counted), report)
+    expect_equal(run("/dev/stdin", *counted, piped=text), report)
+
+    with open("cut.csv", "w") as file:
+        file.write(text[:-1])
+    for name, piped in [("cut.csv", None), ("/dev/stdin", text[:-1])]:
+        command = command_for(name, *counted)
+        refused = subprocess.run(command, input=piped, capture_output=True, text=True)
+        expect_equal((refused.returncode, refused.stdout), (2, ""))
+        expect_equal("cut short" in refused.stderr, True)
+
 # The first of two bad rows is reported, whichever core comes to its own first.
 write("bad.csv", header, lines[:YEARS] + ["0,5"] + lines[YEARS:] + ["1,x"])
 refused = subprocess.run(command_for("bad.csv"), capture_output=True, text=True)

@@ -21,7 +21,7 @@ expect_text() {
   grep -qF -- "$2" "$1" || { echo "expected '$2' in $1, but got: $(cat "$1")"; exit 1; }
 }
 
-expect_exit 0 --years 100 --reserves 8000 --target-percent 99
+expect_exit 0 --years 100 --floods 108 --reserves 8000 --target-percent 99
 expect_text out 'Recommended: Upper two (Middle + High), for a premium of 640.00'
 
 expect_exit 1 --years 100 --reserves 1000 --target-percent 99
