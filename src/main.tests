@@ -357,6 +357,37 @@ test "--floods refuses a wrong count, then a missing LF, and changes nothing els
   })
 }
 
+test "layers aren't recommended under the name (no cover)" with scenarios {
+  with_tool(() => {
+    expect run_study(four_floods, "", plans: "(no cover),Low+High")
+      == refusal("plans: line 3: a combination with layers can't be named `(no cover)`")
+  })
+}
+
+test "a combination with no layers may be named (no cover), and --floods may be 0" with scenarios {
+  stdout = """
+    Catalog: 0 floods in 4 years
+    Target: 100% of years (4) within reserves of 3,000.00
+
+    Layer      From         To  Yearly cap  Premium  Expected payout    Pays  Exhausted
+    Low    1,000.00   4,000.00    3,000.00   100.00             0.00  0.000%     0.000%
+    High   4,000.00  10,000.00    6,000.00   200.00             0.00  0.000%     0.000%
+
+                           Expected  Expected   Expected  Years within     Share
+    Combination  Premium  recovered  retained  shortfall      reserves  of years  Target
+    (no cover)      0.00       0.00      0.00       0.00             4  100.000%     met
+    Low only      100.00       0.00      0.00       0.00             4  100.000%     met
+    (no cover)      0.00       0.00      0.00       0.00             4  100.000%     met
+
+    Recommended: (no cover) (no layers), for a premium of 0.00
+
+    """
+
+  with_tool(() => {
+    expect run_study("year,loss\n", "--floods 0", plans: "(no cover),") == CommandResult { stdout }
+  })
+}
+
 fn write_study(floods: [Flood], question: Question) {
   write_file("floods", "year,loss\n" + floods.map(flood => "{flood.year},{flood.loss}\n").join(""))
   quotes = question.layers.map(layer => {
