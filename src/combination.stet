@@ -2,6 +2,9 @@
 import ./layer { Layer }
 import ./money { Amount }
 
+// What the report calls buying nothing.
+pub const no_cover = "(no cover)"
+
 // Its layers go from the lowest to the highest. It may have none.
 pub type Combination {
   pub readonly name: Text,
@@ -10,6 +13,7 @@ pub type Combination {
 }
   claim is_stacked(@layers)
   claim @premium.units == @layers.sum(layer => layer.premium.units)
+  claim if @name == no_cover { @layers.is_empty() }
 
 pub type Refusal = overlap(lower: Text, upper: Text) | premium_too_large
 

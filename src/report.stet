@@ -3,7 +3,7 @@ import printf
 import unicode { Align }
 import ./catalog { Flood, Year }
 import ./choice { Candidate, Target }
-import ./combination { Combination }
+import ./combination { Combination, no_cover }
 import ./layer { Layer }
 import ./money { Amount }
 import ./rules { year_of }
@@ -142,7 +142,7 @@ fn Report.combination_table(self) -> Text {
       "Combination", "Premium", "recovered", "retained", "shortfall", "reserves", "of years",
       "Target",
     ],
-    @combination_row("(no cover)", 0, @totals.uncovered),
+    @combination_row(no_cover, 0, @totals.uncovered),
   ]
 
   for i, combination in @question.combinations {
