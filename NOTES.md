@@ -1,5 +1,10 @@
 # Notes
 
+## Open questions
+- **Should names that only look like "(no cover)" be refused too?** Here they aren't, since names
+  are compared exactly. So a combination with layers may be named "(No cover)", or "(no cover)" with
+  a no-break space, and could still be read as advice to buy nothing.
+
 ## Rules that must always hold
 1. What the pool retains and what it recovers add up to each year's loss, to the cent.
 2. The fast code gives the same figures as the plain version, to the cent.
@@ -21,7 +26,7 @@
 - A layer's event cap is its width: a layer from 4 to 6 pays at most 2 for one flood. Quotes have no
   separate event cap, no part shares and no reinstatement premiums.
 - The row "(no cover)" is only for comparison. To let buying nothing be recommended, propose a
-  combination whose `layers` cell is empty.
+  combination whose `layers` cell is empty. Only such a combination may be named "(no cover)".
 - One bad row stops the run, and so does a proposed combination whose layers overlap.
 - A catalog is refused if its file's size or time changes while it's read. If another file is
   renamed over it, the run goes on with the one that it opened.

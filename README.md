@@ -55,7 +55,7 @@ unit, have at most two decimals, and may be written as `2.5e9`.
 |-|-|-|
 | Catalog | `year`, `loss` | One flood's whole loss. Years run from 1 to `--years`, in any order. |
 | Layers | `layer`, `from`, `to`, `yearly_cap`, `premium` | A quote. For each flood it pays the part of the loss between `from` and `to`, so `to - from` is its event cap. |
-| Combinations | `combination`, `layers` | A name, and layers that don't overlap, as in `Middle+High` |
+| Combinations | `combination`, `layers` | A name, and layers that don't overlap, as in `Middle+High`. One with layers can't be named `(no cover)`. |
 
 ### Is the catalog whole?
 A year with no rows is a quiet one, so a catalog that has lost floods makes the pool look safer.
@@ -95,6 +95,7 @@ over to be printed. They're about runs that finish, so they don't rule out a pan
   as it would if the floods were settled one at a time.
 - A combination's layers never overlap, so no part of a loss is paid twice. Its premium is the sum
   of theirs.
+- A combination that has layers is never named exactly "(no cover)".
 
 **The floods**
 - Each step that gathers floods counts every one of them once, in its own year: adding up rows that

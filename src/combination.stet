@@ -15,11 +15,13 @@ pub type Combination {
   claim @premium.units == @layers.sum(layer => layer.premium.units)
   claim if @name == no_cover { @layers.is_empty() }
 
-pub type Refusal = overlap(lower: Text, upper: Text) | premium_too_large
+pub type Refusal = overlap(lower: Text, upper: Text) | premium_too_large | named_no_cover
 
 // The layers may come in any order.
 pub fn Combination.new(name: Str, chosen: [Layer]) -> Combination {
   claim if succeeds { is_permutation(result.layers, chosen) }
+
+  if name == no_cover and not chosen.is_empty() { fail Refusal.named_no_cover }
 
   layers = chosen.sorted_by(layer => layer.from)
   for i in 1..layers.size {

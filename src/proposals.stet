@@ -1,6 +1,6 @@
 // Reads the quoted layers, and the combinations of them that are proposed.
 import csv
-import ./combination { Combination, Refusal }
+import ./combination { Combination, Refusal, no_cover }
 import ./input { BadInput }
 import ./layer { Layer }
 import ./money
@@ -76,6 +76,7 @@ fn explain(refusal: Refusal) -> Text {
     :overlap(lower, upper) if lower == upper => "`{lower}` is listed twice"
     :overlap(lower, upper) => "`{lower}` and `{upper}` overlap, and would pay for the same loss"
     :premium_too_large => "the premiums add up to more than {money.largest}"
+    :named_no_cover => "a combination with layers can't be named `{no_cover}`"
   }
 }
 

@@ -54,3 +54,9 @@ test "a bad combination is refused, with its line" {
     == "2: `A` and `Wide` overlap, and would pay for the same loss"
   expect combinations_problem("x,A\nx,B") == "3: there's already a combination named `x`"
 }
+
+test "only the exact name (no cover) is kept for no layers, once a cell's spaces are dropped" {
+  expect combinations_problem("{each(" (no cover) ", "\"(no cover)\"")},A")
+    == "2: a combination with layers can't be named `(no cover)`"
+  expect combinations_problem("(no cover), \n(No cover),A\nno cover,B") == "none"
+}
