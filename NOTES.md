@@ -1,21 +1,21 @@
 # Notes
 
 ## Open questions
-- **Should names that only look like "(no cover)" be refused too?** Here they aren't, since names
-  are compared exactly. So a combination with layers may be named "(No cover)", or "(no cover)" with
-  a no-break space, and could still be read as advice to buy nothing.
+None.
 
 ## Rules that must always hold
 1. What the pool retains and what it recovers add up to each year's loss, to the cent.
 2. The fast code gives the same figures as the plain version, to the cent.
 3. No layer pays more than its event cap for a flood, or more than its yearly cap in a year.
-4. The pool is never paid twice for the same part of a loss.
+4. However shares overlap, the pool is never paid more than 100% of any part of a loss.
 5. A combination that misses the reserve target is never recommended, however narrow the miss.
 6. If any combination meets the target, the cheapest of those is recommended.
 7. No flood is skipped or rounded. Input that can't be read exactly is refused.
 8. If `--floods` gives a catalog's true count, no copy of it that has lost any part of a flood's row
    from its end gets a report or a ledger.
 9. `--floods` only ever refuses a catalog. It never changes a figure or a recommendation.
+10. No layer pays more in a year than the share bought of what the whole layer would pay.
+11. Buying a larger share never raises what the pool retains in any year.
 
 ## Other rules
 - Premiums don't come out of the reserves, as the pool pays them from its yearly income. A year is
@@ -24,10 +24,21 @@
 - If premiums tie, the combination with more years within the reserves wins, and then the first.
 - A layer is exhausted in a year when it has paid its whole yearly cap.
 - A layer's event cap is its width: a layer from 4 to 6 pays at most 2 for one flood. Quotes have no
-  separate event cap, no part shares and no reinstatement premiums.
+  separate event cap and no reinstatement premiums.
+- A share is a percentage of the whole layer, above 0 and at most 100, with at most six decimals. It
+  may end in `%`. A layer offers its `share_percent`, or 100 if there's no such column.
+- In a combination, `Middle` buys all that's offered, and `Middle@40` buys 40% of the whole layer.
+  An entry that is exactly a layer's name means that layer. Otherwise the share follows its last `@`.
+- A combination is refused if it buys more than is offered, lists a layer twice, or has shares that
+  add up to more than 100 on any part of a loss, whatever their yearly caps.
+- The pool recovers its share of a layer's whole payout, rounded down to the cent once for each layer
+  and year. It pays its share of each premium, rounded up to the cent.
+- The report shows the offers if any is below 100, and a table for the broker if the recommended
+  combination has a share below 100. Its layers go in order of `from`, and then as in the layers file.
 - The row "(no cover)" is only for comparison. To let buying nothing be recommended, propose a
   combination whose `layers` cell is empty. Only such a combination may be named "(no cover)".
-- One bad row stops the run, and so does a proposed combination whose layers overlap.
+  Names that only look like it, such as "(No cover)", are allowed for any combination.
+- One bad row stops the run, and so does one proposed combination that's refused.
 - A catalog is refused if its file's size or time changes while it's read. If another file is
   renamed over it, the run goes on with the one that it opened.
 - `--floods` is checked last, so a catalog that changed, a bad row or a year that loses too much is
