@@ -1,13 +1,9 @@
 // Chooses the combination to recommend.
 import ./catalog { Year }
-import ./money { Amount }
-
-pub type Percent = Decimal(6)
+import ./money { Amount, Percent, units_in_100_percent }
 
 // The share of years that have to stay within the reserves.
 pub type Target = Percent where 0 <= it <= 100, "must be a percentage from 0 to 100"
-
-const units_in_100_percent = 100_000_000
 
 pub data Candidate { premium: Amount, years_within: Int }
 

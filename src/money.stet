@@ -1,4 +1,4 @@
-// Exact amounts of money, in any one currency.
+// Exact amounts of money, in any one currency, and exact percentages.
 
 pub type Money = Decimal(2)
 pub type Amount = Money where 0 <= it
@@ -12,3 +12,11 @@ expect read_amount("1.5e9") == 1_500_000_000 and read_amount("0.750") == 0.75
 expect read_amount("0.755") is none and read_amount("-1") is none and read_amount("") is none
 expect read_amount("92233720368547758.07") == largest
 expect read_amount("92233720368547758.08") is none
+
+pub type Percent = Decimal(6)
+
+pub const units_in_100_percent = 100_000_000
+
+pub fn percent_text(percent: Percent) -> Text { "{percent.text().without_trailing_zeros()}%" }
+
+expect percent_text(8.5625) == "8.5625%" and percent_text(100) == "100%"

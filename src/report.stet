@@ -5,7 +5,7 @@ import ./catalog { Flood, Year }
 import ./choice { Candidate, Target }
 import ./combination { Combination, no_cover }
 import ./layer { Layer }
-import ./money { Amount }
+import ./money { Amount, percent_text }
 import ./rules { year_of }
 import ./totals { LayerTotals, Priced, Question, Risk, Totals }
 
@@ -108,7 +108,7 @@ pub fn Report.text(self) -> Text {
 
 fn Report.heading(self) -> Text {
   "Catalog: {counted(@flood_count, "flood")} in {counted(@year_count, "year")}\n"
-    + "Target: {@target.text().without_trailing_zeros()}% of years ({@years_needed().with_commas()})"
+    + "Target: {percent_text(@target)} of years ({@years_needed().with_commas()})"
     + " within reserves of {shown(@question.reserves)}\n"
 }
 
