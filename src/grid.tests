@@ -54,7 +54,7 @@ test "each year's payout matches the plain version" (size: u8, scale: Scale) {
     grid.add_year(loss, own)
     for layer in layers {
       for lane, cents in payouts_of(grid, layer) {
-        settlement = plain.settle(floods, first_year + lane, [layer])
+        settlement = plain.settle_whole(floods, first_year + lane, layer)
         expect (cents, grid.losses[lane]) == (settlement.recovered, settlement.loss)
       }
     }

@@ -3,7 +3,6 @@ import sim
 import system { FakeDisk }
 import ./catalog { Flood }
 import ./catalog_file { CatalogFile }
-import ./combination { Combination }
 import ./flood_rows { Header }
 import ./layer { Layer }
 import ./money { Amount }
@@ -70,7 +69,7 @@ test "whichever core reads a segment, and whichever read fails, the totals are e
   in_order = [1, 2, 2, 2, 2, 3, 4, 5, 5, 5, 7].map(year => Flood { year, loss: 5 })
   floods = each(in_order, in_order.reversed())
   layers = [Layer { name: "A", from: 1, to: 4, yearly_cap: 7, premium: 1 }]
-  question = Question { layers, combinations: [Combination("C", layers)], reserves: 7 }
+  question = Question { layers, combinations: [samples.buying("C", layers)], reserves: 7 }
   totals = plain.totals(floods, 8, question)
   expected = Priced { year_count: 8, flood_count: floods.size, totals }
 

@@ -1,9 +1,17 @@
 // A quoted layer of reinsurance, and the rules for what it pays.
 import ./money { Amount }
+import ./share { Share }
 
-// It pays the part of each flood's loss that lies between `from` and `to`.
-pub data Layer { name: Text, from: Amount, to: Amount, yearly_cap: Amount, premium: Amount }
-  where from < to, "`to` must be above `from`", yearly_cap > 0, "`yearly_cap` must be above 0"
+// It pays the part of each flood's loss that lies between `from` and `to`. Its amounts are those
+// of the whole layer, whatever share of it is `offered`.
+pub data Layer {
+  name: Text,
+  from: Amount,
+  to: Amount,
+  yearly_cap: Amount,
+  premium: Amount,
+  offered: Share = 100,
+} where from < to, "`to` must be above `from`", yearly_cap > 0, "`yearly_cap` must be above 0"
 
 // Returns what the layer owes for one flood, before its yearly cap.
 pub inline fn Layer.owed_for(self, loss: Amount) -> Amount {

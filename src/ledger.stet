@@ -5,17 +5,18 @@ import ./batch { Batch, Cursor, listed_year, unlisted_year, year_matches }
 import ./catalog { Catalog, Flood, Range }
 import ./combination { Combination, is_stacked }
 import ./grid { Grid, lane_count }
-import ./layer { Layer, floor_of }
 import ./ledger_rows { Entries }
 import ./money { Amount }
 import ./rules { FloodYear }
+import ./share { part_rounded_down }
+import ./stake { Stake }
 
 const years_per_piece = 1 << 13
 
 // Prints the ledger as CSV, with a row for every year, even one with no floods. All cores write
 // pieces of it, and they're printed in order.
 pub fn print(catalog: Catalog, combination: Combination, piece_size: Size = years_per_piece) {
-  require catalog.floor <= floor_of(combination.layers), piece_size > 0
+  require catalog.floor <= combination.floor(), piece_size > 0
 
   io.with_stdout(add => add("year,loss,recovered,retained\n"))
   _ = cores.fold_stream(
@@ -29,14 +30,14 @@ pub fn print(catalog: Catalog, combination: Combination, piece_size: Size = year
 }
 
 fn rows_of(catalog: Catalog, range: Range, combination: Combination) -> List<u8> {
-  require catalog.floor <= floor_of(combination.layers)
+  require catalog.floor <= combination.floor()
 
   // Each row has what the rules give for its year, from all of that year's floods.
   claim before ledger_rows.rows_of(first_year, entries) {
     first_year == range.first_year and entries.has_size(range.size) and every floods: List<Flood> {
       if catalog.holds(floods) {
         every row in 0..range.size {
-          states(entries, row, rules.year_of(floods, first_year + row), combination.layers)
+          states(entries, row, rules.year_of(floods, first_year + row), combination.stakes)
         }
       }
     }
@@ -44,31 +45,31 @@ fn rows_of(catalog: Catalog, range: Range, combination: Combination) -> List<u8>
 
   batch = catalog.batch(range)
   entries =
-    with_quiet_years(entries_of(batch, combination.layers), batch, range, combination.layers)
+    with_quiet_years(entries_of(batch, combination.stakes), batch, range, combination.stakes)
   prove every floods: List<Flood> {
     every row in 0..range.size {
       if catalog.holds(floods) {
-        states(entries, row, rules.year_of(floods, range.first_year + row), combination.layers)
+        states(entries, row, rules.year_of(floods, range.first_year + row), combination.stakes)
       }
     }
   } by {
-    row_matches(entries, row, batch, floods, range.first_year + row, combination.layers)
+    row_matches(entries, row, batch, floods, range.first_year + row, combination.stakes)
   }
 
   ledger_rows.rows_of(range.first_year, entries)
 }
 
-spec fn states(entries: Entries, row: Int, year: FloodYear, layers: [Layer]) -> Bool {
+spec fn states(entries: Entries, row: Int, year: FloodYear, stakes: [Stake]) -> Bool {
   entries.losses.get(row) == year.loss
-    and entries.recovered.get(row) == year.recovered(layers)
-    and entries.retained.get(row) == year.retained(layers)
+    and entries.recovered.get(row) == year.recovered(stakes)
+    and entries.retained.get(row) == year.retained(stakes)
 }
 
 // The row is for the batch's year with this number, or is all zeros if the batch doesn't list it.
-spec fn states_year(entries: Entries, row: Int, batch: Batch, year: Int, layers: [Layer]) -> Bool {
+spec fn states_year(entries: Entries, row: Int, batch: Batch, year: Int, stakes: [Stake]) -> Bool {
   (every i, listed in batch.years {
-    listed != year or states(entries, row, batch.year_at(i), layers)
-  }) and (batch.lists(year) or states(entries, row, FloodYear { loss: 0, floods: [] }, layers))
+    listed != year or states(entries, row, batch.year_at(i), stakes)
+  }) and (batch.lists(year) or states(entries, row, FloodYear { loss: 0, floods: [] }, stakes))
 }
 
 proof fn row_matches(
@@ -77,18 +78,20 @@ proof fn row_matches(
   batch: Batch,
   floods: [Flood],
   year: Int,
-  layers: [Layer],
+  stakes: [Stake],
 ) {
   spec floor = batch.floor.units
   spec plain = rules.year_of(floods, year)
 
-  require batch.is_sound(), is_stacked(layers), every layer in layers { layer.from.units >= floor }
-  require states_year(entries, row, batch, year, layers), batch.has_year_of(floods, year)
+  require batch.is_sound(),
+    is_stacked(stakes),
+    every stake in stakes { stake.layer.from.units >= floor }
+  require states_year(entries, row, batch, year, stakes), batch.has_year_of(floods, year)
 
-  claim states(entries, row, plain, layers)
+  claim states(entries, row, plain, stakes)
 
   year_matches(batch, floods, year)
-  rules.like_years_settle_alike(batch.year(year), plain, floor, layers)
+  rules.like_years_settle_alike(batch.year(year), plain, floor, stakes)
   if batch.years.find_where(listed => listed == year) is some(i) {
     listed_year(batch, i)
   } else {
@@ -97,16 +100,16 @@ proof fn row_matches(
 }
 
 // Adds a row of zeros for each year of the range that the batch leaves out.
-fn with_quiet_years(take listed: Entries, batch: Batch, range: Range, _layers: [Layer]) -> Entries {
+fn with_quiet_years(take listed: Entries, batch: Batch, range: Range, _stakes: [Stake]) -> Entries {
   proved require batch.is_sound(),
     listed.has_size(batch.years.size),
     range.size >= 0,
     listed.add_up()
   proved require every year in batch.years { 0 <= year - range.first_year < range.size }
-  proved require every i in 0..batch.years.size { states(listed, i, batch.year_at(i), _layers) }
+  proved require every i in 0..batch.years.size { states(listed, i, batch.year_at(i), _stakes) }
   claim result.has_size(range.size) and result.add_up()
   claim every row in 0..range.size {
-    states_year(result, row, batch, range.first_year + row, _layers)
+    states_year(result, row, batch, range.first_year + row, _stakes)
   }
 
   if batch.years.size == range.size {
@@ -122,7 +125,7 @@ fn with_quiet_years(take listed: Entries, batch: Batch, range: Range, _layers: [
   var all = Entries { losses: zeros, recovered: zeros, retained: zeros }
   for i, year in batch.years {
     invariant every k in 0..i {
-      states(all, batch.years[k] - range.first_year, batch.year_at(k), _layers)
+      states(all, batch.years[k] - range.first_year, batch.year_at(k), _stakes)
     }
 
     row = year - range.first_year
@@ -135,28 +138,28 @@ fn with_quiet_years(take listed: Entries, batch: Batch, range: Range, _layers: [
 }
 
 // Returns a row for each of the batch's years.
-fn entries_of(batch: Batch, layers: [Layer]) -> Entries {
-  proved require batch.is_sound(), is_stacked(layers)
+fn entries_of(batch: Batch, stakes: [Stake]) -> Entries {
+  proved require batch.is_sound(), is_stacked(stakes)
   claim result.has_size(batch.years.size) and result.add_up()
-  claim every i in 0..batch.years.size { states(result, i, batch.year_at(i), layers) }
+  claim every i in 0..batch.years.size { states(result, i, batch.year_at(i), stakes) }
 
   recovered = List.filled(batch.years.size, 0)
   var entries = Entries { losses: batch.losses, recovered, retained: batch.losses }
   var lanes = Grid(batch.floor), positions = List<Int>(), cursor = Cursor {}
   prove every i in 0..batch.years.size {
-    batch.year_at(i).floods.size > 0 or states(entries, i, batch.year_at(i), layers)
+    batch.year_at(i).floods.size > 0 or states(entries, i, batch.year_at(i), stakes)
   }
 
   while batch.next_covered_year(edit cursor) is some((position, floods)) {
     invariant every i in 0..batch.years.size {
-      states(entries, i, batch.year_at(i), layers)
+      states(entries, i, batch.year_at(i), stakes)
         or positions.has(i)
         or (i >= cursor.years_done and batch.year_at(i).floods.size > 0)
     }
 
     loss = Amount.units(batch.losses[position])
     if not lanes.has_room_for(loss) {
-      settle(edit entries, batch, positions, lanes, layers)
+      settle(edit entries, batch, positions, lanes, stakes)
       lanes.clear()
       positions.clear()
     }
@@ -165,10 +168,10 @@ fn entries_of(batch: Batch, layers: [Layer]) -> Entries {
     positions.push(position)
   }
 
-  settle(edit entries, batch, positions, lanes, layers)
+  settle(edit entries, batch, positions, lanes, stakes)
   prove every i in 0..batch.years.size { entries.adds_up(i) } by {
     listed_year(batch, i)
-    rules.amounts_add_up(batch.year_at(i), layers)
+    rules.amounts_add_up(batch.year_at(i), stakes)
   }
 
   entries
@@ -183,45 +186,46 @@ spec fn are_in_lanes(batch: Batch, positions: [Int], lanes: Grid) -> Bool {
 
 // Fills in the rows of the grid's years. What's recovered is added up from 0, and what's retained
 // is worked down from the loss.
-fn settle(edit entries: Entries, _batch: Batch, positions: [Int], lanes: Grid, layers: [Layer]) {
-  proved require are_in_lanes(_batch, positions, lanes), is_stacked(layers)
+fn settle(edit entries: Entries, _batch: Batch, positions: [Int], lanes: Grid, stakes: [Stake]) {
+  proved require are_in_lanes(_batch, positions, lanes), is_stacked(stakes)
   proved require entries.has_size(_batch.years.size), entries.losses == _batch.losses
   claim entries.has_size(_batch.years.size) and entries.losses == old entries.losses
   claim every i in 0.._batch.years.size {
-    if positions.has(i) or states(old entries, i, _batch.year_at(i), layers) {
-      states(entries, i, _batch.year_at(i), layers)
+    if positions.has(i) or states(old entries, i, _batch.year_at(i), stakes) {
+      states(entries, i, _batch.year_at(i), stakes)
     }
   }
 
   var payouts = [0; lane_count], recovered = [0; lane_count], retained = copy lanes.losses
-  for n, layer in layers {
+  for n, stake in stakes {
     invariant every lane, year in lanes.years {
-      recovered[lane] == year.recovered(layers[..n])
-        and retained[lane] == year.loss - year.recovered(layers[..n])
+      recovered[lane] == year.recovered(stakes[..n])
+        and retained[lane] == year.loss - year.recovered(stakes[..n])
     }
 
-    if layer.from >= lanes.largest_flood {
-      proof grid.pays_nothing_above(lanes, layer)
+    if stake.layer.from >= lanes.largest_flood {
+      proof grid.pays_nothing_above(lanes, stake.layer)
       continue
     }
 
-    lanes.find_payouts(layer, edit payouts)
+    lanes.find_payouts(stake.layer, edit payouts)
     for lane in 0..retained.size {
-      recovered[lane] += payouts[lane]
-      retained[lane] -= payouts[lane]
+      cents = part_rounded_down(Amount.units(payouts[lane]), stake.share).units
+      recovered[lane] += cents
+      retained[lane] -= cents
     }
   }
 
   prove every lane, year in lanes.years {
-    recovered[lane] == year.recovered(layers) and retained[lane] == year.retained(layers)
+    recovered[lane] == year.recovered(stakes) and retained[lane] == year.retained(stakes)
   } by {
-    rules.amounts_add_up(year, layers)
+    rules.amounts_add_up(year, stakes)
   }
 
   for lane, position in positions {
     invariant every i in 0.._batch.years.size {
-      if positions[..lane].has(i) or states(old entries, i, _batch.year_at(i), layers) {
-        states(entries, i, _batch.year_at(i), layers)
+      if positions[..lane].has(i) or states(old entries, i, _batch.year_at(i), stakes) {
+        states(entries, i, _batch.year_at(i), stakes)
       }
     }
 

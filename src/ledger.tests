@@ -1,6 +1,7 @@
 import sim
 import system { FakeStdout }
 import ./catalog { Flood }
+import ./layer { Layer }
 import ./plain
 import ./samples { Scale }
 
@@ -19,13 +20,13 @@ test "every year's amounts match the plain version, and add up" (size: u8, scale
 
   var expected = "year,loss,recovered,retained\n"
   for year in 1..=year_count {
-    settled = plain.settle(floods, year, combination.layers)
+    settled = plain.settle(floods, year, combination.stakes)
     expect settled.recovered + settled.retained == settled.loss
     amounts = [settled.loss, settled.recovered, settled.retained].map(decimal)
     expected.add("{year},{amounts.join(",")}\n")
   }
 
-  catalog = samples.catalog_of(year_count, floods, floor_of(combination.layers))
+  catalog = samples.catalog_of(year_count, floods, combination.floor())
   expect printed(catalog, combination, sim.one_of([1, 7, 50, years_per_piece])) == expected
 }
 
@@ -33,7 +34,8 @@ test "a piece may have more covered years than a grid has lanes" {
   year_count = 64 * grid.lane_count
   floods = List.filled_by(2 * grid.lane_count, i => Flood { year: i + 1, loss: Amount(i) })
   layers = [Layer { name: "A", from: 5, to: 400, yearly_cap: 300, premium: 1 }]
-  rows = printed(samples.catalog_of(year_count, floods, 5), Combination("C", layers), 1000).lines()
+  rows =
+    printed(samples.catalog_of(year_count, floods, 5), samples.buying("C", layers), 1000).lines()
   expect rows.size == year_count + 1
   for i in 0..floods.size {
     recovered = (i - 5).clamp(0, 300)

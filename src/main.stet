@@ -12,7 +12,6 @@ import ./choice { Target }
 import ./combination { Combination }
 import ./extent { Extent, FloodCount, NotWhole }
 import ./input { BadInput }
-import ./layer { floor_of }
 import ./ledger
 import ./money { Amount }
 import ./proposals
@@ -84,7 +83,7 @@ fn run(options: Options) -> u8 {
 fn print_ledger(options: Options, combinations: [Combination], name: Str) {
   chosen = combinations.first_where(combination => combination.name == name)
     else fail Failure.bad_input("--ledger: no combination is named `{name}`")
-  catalog = with_catalog(options, (take file) => file.read(floor_of(chosen.layers)))
+  catalog = with_catalog(options, (take file) => file.read(chosen.floor()))
   ledger.print(catalog, chosen) catch e { fail Failure.output_lost("{e}") }
 }
 

@@ -396,7 +396,7 @@ fn write_study(floods: [Flood], question: Question) {
 
   write_file("layers", "layer,from,to,yearly_cap,premium\n" + quotes.join(""))
   plans = question.combinations.map(combination => {
-    "{combination.name},{combination.layers.map(layer => layer.name).reversed().join("+")}\n"
+    "{combination.name},{combination.stakes.map(stake => stake.layer.name).reversed().join("+")}\n"
   })
 
   write_file("plans", "combination,layers\n" + plans.join(""))
@@ -423,7 +423,16 @@ test "the report and the ledger print the plain version's figures" (size: u8, sc
   year_count = size % 12 + 1
   shuffled = samples.any_floods(year_count, scale)
   floods = sim.one_of([shuffled, shuffled.sorted_by(flood => flood.year)])
-  question = samples.any_question(scale)
+  drawn = samples.any_question(scale)
+
+  // The files can't give a share yet.
+  question = Question {
+    ..drawn,
+    combinations: drawn.combinations.map(combination => {
+      samples.buying(combination.name, combination.stakes.map(stake => stake.layer))
+    }),
+  }
+
   percent = 5 * Sim.below(21)
   command = "floods layers plans --years {year_count} --reserves {question.reserves}"
     + " --target-percent {percent}"
@@ -442,7 +451,7 @@ test "the report and the ledger print the plain version's figures" (size: u8, sc
 
     var passing = List<(Amount, Int, Text)>()
     for combination in question.combinations {
-      risk = plain.risk(floods, year_count, combination.layers, question.reserves.units)
+      risk = plain.risk(floods, year_count, combination.stakes, question.reserves.units)
       within = year_count - risk.over_reserves.years
       is_met = within * 100 >= percent * year_count
       if is_met {
@@ -451,7 +460,7 @@ test "the report and the ledger print the plain version's figures" (size: u8, sc
 
       var recovered: i128 = 0, ledger = "year,loss,recovered,retained\n"
       for year in 1..=year_count {
-        settled = plain.settle(floods, year, combination.layers)
+        settled = plain.settle(floods, year, combination.stakes)
         recovered += settled.recovered
         amounts = [settled.loss, settled.recovered, settled.retained]
         ledger.add("{year},{amounts.map(cents => "{Money.units(cents)}").join(",")}\n")

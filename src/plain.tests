@@ -1,43 +1,66 @@
-// The plain version, written from SPEC.md. It shares the program's records, but none of its logic.
-// Amounts here are in cents.
+// The plain version, written from SPEC.md and NOTES.md. It shares the program's records, but none
+// of its logic. Amounts here are in cents.
 import ./catalog { Flood }
 import ./layer { Layer }
+import ./stake { Stake }
 import ./totals { LayerTotals, Question, Risk, Totals }
 
 pub data Settlement { loss: Int, recovered: Int, retained: Int }
 
+// A share of 100%, in millionths of a percent.
+const all_units = 100_000_000
+
+// The sum of the shares of the cent just above this loss, in those units.
+pub fn units_bought(stakes: [Stake], loss: Int) -> Int {
+  stakes.sum(stake => if stake.layer.from.units <= loss < stake.layer.to.units {
+    stake.share.units
+  } else {
+    0
+  })
+}
+
 // Settles a year one flood at a time, as a claims office would. Each layer has its yearly cap to
 // spend. The retained amount is built from the parts that nobody pays, and not from the totals.
-// The layers go from the lowest to the highest.
-pub fn settle(floods: [Flood], year: Int, layers: [Layer]) -> Settlement {
-  var settlement = Settlement { loss: 0, recovered: 0, retained: 0 }
-  var caps_left = layers.map(layer => layer.yearly_cap.units)
+// `due` and `kept` are in cents times units, so nothing is rounded until the year ends.
+pub fn settle(floods: [Flood], year: Int, stakes: [Stake]) -> Settlement {
+  var year_loss = 0, kept: i128 = 0, due = List.filled(stakes.size, i128(0))
+  var caps_left = stakes.map(stake => stake.layer.yearly_cap.units)
+  var edges: List<Int> = [0, Int.max_value()]
+  for stake in stakes { edges.extend([stake.layer.from.units, stake.layer.to.units]) }
+  edges.sort()
+
   for flood in floods.filter(flood => flood.year == year) {
-    loss = flood.loss.units
-    settlement.loss += loss
-
-    var settled_up_to = 0
-    for i, layer in layers {
-      if loss <= layer.from.units { break }
-      top = if loss < layer.to.units { loss } else { layer.to.units }
-      claimed = top - layer.from.units
-      paid = if claimed < caps_left[i] { claimed } else { caps_left[i] }
-      caps_left[i] -= paid
-      settlement.recovered += paid
-      settlement.retained += layer.from.units - settled_up_to + (claimed - paid)
-      settled_up_to = top
+    year_loss += flood.loss.units
+    for k in 1..edges.size {
+      bottom = edges[k - 1]
+      if flood.loss.units <= bottom { break }
+      part = min(flood.loss.units, edges[k]) - bottom
+      kept += i128(part) * (all_units - units_bought(stakes, bottom))
+      for i, stake in stakes {
+        if not stake.layer.from.units <= bottom < stake.layer.to.units { continue }
+        paid = min(part, caps_left[i])
+        caps_left[i] -= paid
+        due[i] += i128(paid) * stake.share.units
+        kept += i128(part - paid) * stake.share.units
+      }
     }
-
-    settlement.retained += loss - settled_up_to
   }
 
-  settlement
+  kept += due.sum(amount => amount % all_units)
+  expect kept % all_units == 0
+  recovered = due.sum(amount => Int(amount / all_units))
+  Settlement { loss: year_loss, recovered, retained: Int(kept / all_units) }
+}
+
+// Settles a year as if all of the layer had been offered and bought.
+pub fn settle_whole(floods: [Flood], year: Int, layer: Layer) -> Settlement {
+  settle(floods, year, [Stake { layer: Layer { ..layer, offered: 100 }, share: 100 }])
 }
 
 pub fn layer_totals(floods: [Flood], year_count: Int, layer: Layer) -> LayerTotals {
   var sums = LayerTotals {}
   for year in 1..=year_count {
-    paid = settle(floods, year, [layer]).recovered
+    paid = settle_whole(floods, year, layer).recovered
     sums.paid.cents += paid
     if paid > 0 { sums.paid.years += 1 }
     if paid == layer.yearly_cap.units { sums.years_exhausted += 1 }
@@ -46,10 +69,10 @@ pub fn layer_totals(floods: [Flood], year_count: Int, layer: Layer) -> LayerTota
   sums
 }
 
-pub fn risk(floods: [Flood], year_count: Int, layers: [Layer], reserves: Int) -> Risk {
+pub fn risk(floods: [Flood], year_count: Int, stakes: [Stake], reserves: Int) -> Risk {
   var risk = Risk {}
   for year in 1..=year_count {
-    retained = settle(floods, year, layers).retained
+    retained = settle(floods, year, stakes).retained
     risk.retained_cents += retained
     if retained > reserves {
       risk.over_reserves.years += 1
@@ -66,7 +89,7 @@ pub fn totals(floods: [Flood], year_count: Int, question: Question) -> Totals {
     uncovered: risk(floods, year_count, [], reserves),
     layers: question.layers.map(layer => layer_totals(floods, year_count, layer)),
     combinations: question.combinations.map(combination => {
-      risk(floods, year_count, combination.layers, reserves)
+      risk(floods, year_count, combination.stakes, reserves)
     }),
   }
 }

@@ -5,8 +5,10 @@ import ./catalog { Catalog, Flood, Range, run_up_to, years_in }
 import ./grid { Grid, Lanes, are_payouts, lane_count }
 import ./layer { Layer, floor_of }
 import ./money { Amount }
+import ./recoveries { Recoveries }
 import ./rules { FloodYear }
 import ./savings { Savings, Trial }
+import ./stake { Stake }
 import ./tally { Unit }
 import ./totals { Figure, LayerFigure, LayerTotals, Priced, Question, Risk, RiskFigure, Totals }
 import ./tower_tree { TowerTree, is_path }
@@ -39,6 +41,7 @@ pub type Pricer {
 // `payouts` are in the tree's order. `payouts` is only scratch space.
 type Sums {
   layers: List<LayerTotals>,
+  recoveries: Recoveries,
   savings: Savings,
   payouts: List<Lanes> = [],
   years: ProofOnly<List<FloodYear>> = proof_only([]),
@@ -49,6 +52,7 @@ spec fn Sums.are_exact(self, tree: TowerTree, reserves: Amount) -> Bool {
   (every year in @years { year.is_sound() })
     and @layers.size == tree.layers.size
     and (every rank, layer in tree.layers { are_totals(@layers[rank], layer, @years) })
+    and @recoveries.are_for(tree.stakes, @years)
     and @savings.of_node.size == tree.nodes.size
     and every node, saved in @savings.of_node {
       saved.years == trial.saved_at(:years, tree, node)
@@ -99,7 +103,11 @@ pub fn Pricer.new(question: Question) -> Pricer {
   claim result.question == question and result.is_empty()
 
   tree = TowerTree(question.layers, question.combinations)
-  sums = Sums { layers: List.filled(question.layers.size, LayerTotals {}), savings: Savings(tree) }
+  sums = Sums {
+    layers: List.filled(question.layers.size, LayerTotals {}),
+    recoveries: Recoveries(tree),
+    savings: Savings(tree),
+  }
 
   grid_of_group = List<u16?>.filled(group_count, none)
   Pricer {
@@ -364,7 +372,7 @@ proof fn batch_adds_up(question: Question, figure: Figure, batch: Batch, count: 
     if figure is :combination(i, _) and 0 <= i < question.combinations.size {
       rules.nothing_is_paid_without_floods(
         FloodYear { loss: losses[count - 1], floods: [] },
-        question.combinations[i].layers,
+        question.combinations[i].stakes,
       )
     }
   }
@@ -424,7 +432,7 @@ fn Pricer.risk_of(self, combination: Int) -> Risk {
         + effect_in(@question, :combination(combination, which), @sums.years)
   }
 
-  spec tower = @question.combinations[combination].layers
+  spec tower = @question.combinations[combination].stakes
   spec years = @sums.years
   spec trial = Trial { years, reserves: @reserves.units }
   path = @tree.paths[combination]
@@ -437,13 +445,13 @@ fn Pricer.risk_of(self, combination: Int) -> Risk {
         == trial.shortfall(unit, tower[..depth]) - trial.shortfall(unit, [])
     }
 
-    proof path_has_layer(@tree, path, tower, depth)
+    proof path_has_stake(@tree, path, tower, depth)
     prove every year in years {
       year.recovered(tower[..depth + 1])
-        == year.recovered(tower[..depth]) + year.payout(tower[depth])
+        == year.recovered(tower[..depth]) + year.recovery(tower[depth])
     }
 
-    risk.retained_cents -= @sums.layers[@tree.nodes[node].rank].paid.cents
+    risk.retained_cents -= @sums.recoveries.cents[@tree.nodes[node].rank]
     risk.over_reserves.years -= @sums.savings.of_node[node].years
     risk.over_reserves.cents -= @sums.savings.of_node[node].cents
   }
@@ -456,7 +464,7 @@ fn Pricer.risk_of(self, combination: Int) -> Risk {
 proof fn effect_of_tower(question: Question, combination: Int, years: [FloodYear]) {
   require 0 <= combination < question.combinations.size, every year in years { year.is_sound() }
 
-  spec tower = question.combinations[combination].layers
+  spec tower = question.combinations[combination].stakes
   spec trial = Trial { years, reserves: question.reserves.units }
   claim effect_in(question, :combination(combination, :retained), years)
     == -years.sum(year => year.recovered(tower))
@@ -471,11 +479,11 @@ proof fn effect_of_tower(question: Question, combination: Int, years: [FloodYear
   }
 }
 
-proof fn path_has_layer(tree: TowerTree, path: [Int], tower: [Layer], depth: Int) {
+proof fn path_has_stake(tree: TowerTree, path: [Int], tower: [Stake], depth: Int) {
   require is_path(path, tower, tree.towers), 0 <= depth < path.size
 
   spec node = path[depth]
-  claim 0 <= node < tree.nodes.size and tree.layers.get(tree.nodes[node].rank) == tower[depth]
+  claim 0 <= node < tree.nodes.size and tree.stakes.get(tree.nodes[node].rank) == tower[depth]
   claim tree.base_of(node) == tower[..depth] and tree.towers[node] == tower[..depth + 1]
 }
 
@@ -548,7 +556,8 @@ fn Sums.add_grid(edit self, lanes: Grid, tree: TowerTree, reserves: Amount) {
   }
 
   prove every rank, layer in tree.layers { are_totals(@layers[rank], layer, all) }
-  @savings.add(tree, lanes, reserves, @payouts[..paying_count])
+  @recoveries.add(tree, lanes, @payouts, @years)
+  @savings.add(tree, lanes, reserves, @recoveries.paid, @payouts)
   prove every node, saved in @savings.of_node {
     saved.years == Trial { years: all, reserves: reserves.units }.saved_at(:years, tree, node)
       and saved.cents == Trial { years: all, reserves: reserves.units }.saved_at(:cents, tree, node)

@@ -3,7 +3,7 @@ import tasks
 import ./catalog { Year }
 import ./combination { Combination }
 import ./plain
-import ./samples { Scale, catalog_of }
+import ./samples { Scale, buying, catalog_of }
 import ./tally { Excess }
 
 fn price(
@@ -31,7 +31,7 @@ fn upper() -> Layer {
 
 test "five years, worked by hand" {
   layers = [lower(), upper()]
-  combinations = [Combination("both", layers), Combination("upper only", [upper()])]
+  combinations = [buying("both", layers), buying("upper only", [upper()])]
   totals = price(five_years(), Question { layers, combinations, reserves: 23 }, 1)
 
   // The lower layer pays 4, 15 and 10. The upper one pays 5 and 10.
@@ -47,6 +47,22 @@ test "five years, worked by hand" {
     Risk { retained_cents: 6600, over_reserves: Excess { years: 0, cents: 0 } },
     Risk { retained_cents: 9500, over_reserves: Excess { years: 2, cents: 2500 } },
   ]
+}
+
+test "part shares of the same five years, worked by hand" {
+  stakes = [Stake { layer: lower(), share: 33.333333 }, Stake { layer: upper(), share: 50 }]
+  question = Question {
+    layers: [lower(), upper()],
+    combinations: [Combination("parts", stakes)],
+    reserves: 35,
+  }
+
+  totals = price(five_years(), question, 1)
+
+  // The pool recovers 1.33, 4.99 and 3.33 from the lower layer, and 2.50 and 5 from the upper one.
+  expect totals.layers.map(layer => layer.paid.cents) == [2900, 1500]
+  expect totals.combinations
+    == [Risk { retained_cents: 9285, over_reserves: Excess { years: 1, cents: 51 } }]
 }
 
 test "totals match the plain version, in batches of any size" (size: u8, scale: Scale) {
@@ -70,10 +86,11 @@ test "totals match the plain version when grids fill up" {
   })
 
   layers = [lower(), upper()]
-  question = Question { layers, combinations: [Combination("both", layers)], reserves: 10 }
+  question = Question { layers, combinations: [buying("both", layers)], reserves: 10 }
   totals = price(catalog_of(floods.size, floods), question, 1)
   expect totals.layers == layers.map(layer => plain.layer_totals(floods, floods.size, layer))
-  expect totals.combinations == [plain.risk(floods, floods.size, layers, 1000)]
+  expect totals.combinations
+    == [plain.risk(floods, floods.size, question.combinations[0].stakes, 1000)]
 }
 
 // Such years share grids, and the lower layers leave all of them over the reserves.

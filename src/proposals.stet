@@ -4,6 +4,7 @@ import ./combination { Combination, Refusal, no_cover }
 import ./input { BadInput }
 import ./layer { Layer }
 import ./money
+import ./stake { Stake }
 
 pub fn read_layers(text: Str) -> List<Layer> {
   var rows = open_strictly(text, ["layer", "from", "to", "yearly_cap", "premium"])
@@ -27,7 +28,7 @@ pub fn read_combinations(text: Str, layers: [Layer]) -> List<Combination> {
   var combinations = List<Combination>(), names = Set<Text>()
   while input.next_row(edit rows) {
     name = new_name(rows, "combination", edit names)
-    chosen = chosen_layers(rows, quotes)
+    chosen = chosen_layers(rows, quotes).map(layer => Stake(layer))
     combinations.push(Combination(name, chosen) catch e { fail bad_row(rows, explain(e)) })
   }
 

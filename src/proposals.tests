@@ -42,7 +42,7 @@ test "a bad quote is refused, with its line" {
 test "a combination lists its layers with +, and may have none" {
   layers = three_layers()
   expect read_combinations("combination,layers\nBoth, B + A\nBare,\n", layers)
-    == [Combination("Both", layers[..2]), Combination("Bare", [])]
+    == [Combination("Both", [Stake(layers[0]), Stake(layers[1])]), Combination("Bare", [])]
 }
 
 test "a bad combination is refused, with its line" {

@@ -7,6 +7,7 @@ import ./combination { Combination, no_cover }
 import ./layer { Layer }
 import ./money { Amount, percent_text }
 import ./rules { year_of }
+import ./stake { Stake }
 import ./totals { LayerTotals, Priced, Question, Risk, Totals }
 
 type ShownPercent = Decimal(3)
@@ -25,7 +26,7 @@ pub type Report {
 // reserves. Nothing is rounded.
 spec fn Report.is_met_by(self, combination: Combination, floods: [Flood]) -> Bool {
   years_within = range_list(1, @year_count + 1).count(year => {
-    year_of(floods, year).retained(combination.layers) <= @question.reserves.units
+    year_of(floods, year).retained(combination.stakes) <= @question.reserves.units
   })
 
   years_within * 100 * 1_000_000 >= @target.units * @year_count
@@ -44,11 +45,11 @@ spec fn Report.recommends_well(self, floods: [Flood]) -> Bool {
 }
 
 // A row's recovered and retained sums are each those of the rules, and add up to the years' losses.
-spec fn Report.adds_up(self, risk: Risk, layers: [Layer], floods: [Flood]) -> Bool {
+spec fn Report.adds_up(self, risk: Risk, stakes: [Stake], floods: [Flood]) -> Bool {
   years = range_list(1, @year_count + 1)
   recovered = @recovered_cents(risk)
-  recovered == years.sum(year => year_of(floods, year).recovered(layers))
-    and risk.retained_cents == years.sum(year => year_of(floods, year).retained(layers))
+  recovered == years.sum(year => year_of(floods, year).recovered(stakes))
+    and risk.retained_cents == years.sum(year => year_of(floods, year).retained(stakes))
     and recovered + risk.retained_cents == years.sum(year => year_of(floods, year).loss)
 }
 
@@ -62,7 +63,7 @@ pub fn Report.new(take priced: Priced, take question: Question, target: Target) 
   claim every floods: List<Flood> {
     every i, combination in question.combinations {
       if priced.is_exact(question, floods) {
-        result.adds_up(result.totals.combinations[i], combination.layers, floods)
+        result.adds_up(result.totals.combinations[i], combination.stakes, floods)
       }
     }
   } by {
@@ -80,7 +81,7 @@ pub fn Report.new(take priced: Priced, take question: Question, target: Target) 
     every i, combination in question.combinations {
       if given.is_exact(question, floods) {
         candidates[i].years_within == range_list(1, year_count + 1).count(year => {
-          year_of(floods, year).retained(combination.layers) <= question.reserves.units
+          year_of(floods, year).retained(combination.stakes) <= question.reserves.units
         })
       }
     }
@@ -176,7 +177,7 @@ fn Report.recovered_cents(self, risk: Risk) -> i128 {
 fn Report.verdict(self) -> Text {
   position = @recommended else return "No proposed combination meets the target.\n"
   chosen = @question.combinations[position]
-  names = chosen.layers.map(layer => layer.name)
+  names = chosen.stakes.map(stake => stake.layer.name)
   layers = if names.is_empty() { "no layers" } else { names.join(" + ") }
   line = "Recommended: {chosen.name} ({layers}), for a premium of {shown(chosen.premium)}"
   "{printf.replace_control_chars(line)}\n"
@@ -208,27 +209,27 @@ proof fn sums_are_exact(priced: Priced, question: Question, floods: [Flood], i: 
   require priced.is_exact(question, floods), 0 <= i < question.combinations.size
 
   spec years = range_list(1, priced.year_count + 1)
-  spec layers = question.combinations[i].layers
+  spec stakes = question.combinations[i].stakes
   spec risk = priced.totals.combinations[i]
   spec loss = priced.totals.uncovered.retained_cents
   claim loss == years.sum(year => year_of(floods, year).loss)
   claim 0 <= risk.retained_cents <= loss
-  claim risk.retained_cents == years.sum(year => year_of(floods, year).retained(layers))
-  claim loss - risk.retained_cents == years.sum(year => year_of(floods, year).recovered(layers))
+  claim risk.retained_cents == years.sum(year => year_of(floods, year).retained(stakes))
+  claim loss - risk.retained_cents == years.sum(year => year_of(floods, year).recovered(stakes))
   claim priced.year_count - risk.over_reserves.years
-    == years.count(year => year_of(floods, year).retained(layers) <= question.reserves.units)
+    == years.count(year => year_of(floods, year).retained(stakes) <= question.reserves.units)
 
-  prove every year in years { year_of(floods, year).retained(layers) >= 0 } by {
-    rules.amounts_add_up(year_of(floods, year), layers)
+  prove every year in years { year_of(floods, year).retained(stakes) >= 0 } by {
+    rules.amounts_add_up(year_of(floods, year), stakes)
   }
 
   prove loss == priced.totals.value(:uncovered(:retained))
   prove risk.retained_cents == priced.totals.value(:combination(i, :retained))
   prove risk.over_reserves.years == priced.totals.value(:combination(i, :over_reserves(:years)))
   prove every year in years {
-    year_of(floods, year).recovered(layers)
-      == year_of(floods, year).loss - year_of(floods, year).retained(layers)
+    year_of(floods, year).recovered(stakes)
+      == year_of(floods, year).loss - year_of(floods, year).retained(stakes)
   } by {
-    rules.amounts_add_up(year_of(floods, year), layers)
+    rules.amounts_add_up(year_of(floods, year), stakes)
   }
 }

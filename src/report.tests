@@ -1,9 +1,8 @@
 import sim
 import ./catalog { Flood }
-import ./combination { Combination }
 import ./plain
 import ./pricing { Pricer }
-import ./samples { Scale, catalog_of }
+import ./samples { Scale, buying, catalog_of }
 
 fn report_on(year_count: Year, floods: [Flood], question: Question, target: Target) -> Report {
   Report(Pricer(question).price(catalog_of(year_count, floods), 1), question, target)
@@ -12,7 +11,7 @@ fn report_on(year_count: Year, floods: [Flood], question: Question, target: Targ
 // One flood of 25, which a layer from 10 to 20 brings down to 15.
 fn one_flood(year_count: Year, reserves: Amount, target: Target, name: Str = "Cover") -> Text {
   layers = [Layer { name: "A", from: 10, to: 20, yearly_cap: 10, premium: 4 }]
-  question = Question { layers, combinations: [Combination(name, layers)], reserves }
+  question = Question { layers, combinations: [buying(name, layers)], reserves }
   report_on(year_count, [Flood { year: 1, loss: 25 }], question, target).text()
 }
 
@@ -52,7 +51,7 @@ test "the recommendation matches the plain version" (size: u8, scale: Scale) {
 
   var passing = List<(Amount, Int, Int)>()
   for i, combination in question.combinations {
-    risk = plain.risk(floods, year_count, combination.layers, question.reserves.units)
+    risk = plain.risk(floods, year_count, combination.stakes, question.reserves.units)
     years_over = risk.over_reserves.years
     if years_over * 100 <= (100 - percent) * year_count {
       passing.push((combination.premium, years_over, i))

@@ -3,6 +3,15 @@
 import ./catalog { Flood }
 import ./combination { is_stacked }
 import ./layer { Layer }
+import ./stake { Stake }
+
+// A share's units count grains of each cent, so in grains a share of any amount is exact.
+const grains_per_cent = 100_000_000
+
+// The share bought of the layer's premium, rounded up.
+pub spec fn premium_for(stake: Stake) -> Int {
+  (stake.layer.premium.units * stake.share.units + grains_per_cent - 1) / grains_per_cent
+}
 
 // `loss` is the year's whole loss. `floods` may leave out those that are too small for the layers.
 pub spec data FloodYear { loss: Int, floods: List<Flood> }
@@ -45,72 +54,95 @@ pub spec fn FloodYear.payout(self, layer: Layer) -> Int {
   min(@owed(layer), layer.yearly_cap.units)
 }
 
-pub spec fn FloodYear.recovered(self, layers: [Layer]) -> Int {
+// The share bought of the whole layer's payout, rounded down.
+pub spec fn FloodYear.recovery(self, stake: Stake) -> Int {
+  claim 0 <= result <= @payout(stake.layer)
+
+  @payout(stake.layer) * stake.share.units / grains_per_cent
+}
+
+pub spec fn FloodYear.recovered(self, stakes: [Stake]) -> Int {
   claim result >= 0
 
-  layers.sum(layer => @payout(layer))
+  stakes.sum(stake => @recovery(stake))
 }
 
 // This is built from the parts that nobody pays, and not from what's recovered: the small floods,
-// what the layers leave of the others, and what each layer owes beyond its yearly cap.
-pub spec fn FloodYear.retained(self, layers: [Layer]) -> Int {
+// what wasn't bought of the others, and what each stake leaves unpaid.
+pub spec fn FloodYear.retained(self, stakes: [Stake]) -> Int {
   opaque
 
-  @loss
-    - @listed_loss()
-    + @floods.sum(flood => uninsured(layers, flood.loss.units))
-    + layers.sum(layer => max(@owed(layer) - layer.yearly_cap.units, 0))
+  grains =
+    @floods.sum(flood => uninsured(stakes, flood.loss.units)) + stakes.sum(stake => @unpaid(stake))
+  @loss - @listed_loss() + grains / grains_per_cent
 }
 
-// The parts of one flood's loss that lie above, between or below the layers.
-spec fn uninsured(layers: [Layer], loss: Int) -> Int {
-  claim if loss >= 0 { result >= 0 }
+// The stake's share of what's owed beyond the yearly cap, and what's lost to rounding, in grains.
+spec fn FloodYear.unpaid(self, stake: Stake) -> Int {
+  claim result >= 0
 
-  top = layers.last() else return loss
-  max(loss - top.to.units, 0) + uninsured(layers[..layers.size - 1], min(loss, top.from.units))
+  max(@owed(stake.layer) - stake.layer.yearly_cap.units, 0) * stake.share.units
+    + @payout(stake.layer) * stake.share.units % grains_per_cent
+}
+
+// The grains of one flood's loss that weren't bought, a cent at a time.
+spec fn uninsured(stakes: [Stake], loss: Int) -> Int {
+  if loss <= 0 { return 0 }
+  uninsured(stakes, loss - 1) + grains_per_cent - bought_at(stakes, loss - 1)
+}
+
+// The grains that are bought of the cent just above this loss.
+pub spec fn bought_at(stakes: [Stake], loss: Int) -> Int {
+  stakes.sum(stake => if stake.layer.from.units <= loss < stake.layer.to.units {
+    stake.share.units
+  } else {
+    0
+  })
 }
 
 // What's recovered and what's retained add up to the year's loss. Neither is negative, so the pool
 // never recovers more than it lost.
-pub proof fn amounts_add_up(year: FloodYear, layers: [Layer]) {
-  require year.is_sound(), is_stacked(layers)
-  claim year.recovered(layers) + year.retained(layers) == year.loss
-  claim year.recovered(layers) >= 0 and year.retained(layers) >= 0
+pub proof fn amounts_add_up(year: FloodYear, stakes: [Stake]) {
+  require year.is_sound(), is_stacked(stakes)
+  claim year.recovered(stakes) + year.retained(stakes) == year.loss
+  claim year.recovered(stakes) >= 0 and year.retained(stakes) >= 0
 
   prove every flood in year.floods {
-    uninsured(layers, flood.loss.units) + layers.sum(layer => owed_for(layer, flood.loss.units))
-      == flood.loss.units
+    uninsured(stakes, flood.loss.units) >= 0
+      and uninsured(stakes, flood.loss.units)
+          + stakes.sum(stake => owed_for(stake.layer, flood.loss.units) * stake.share.units)
+        == flood.loss.units * grains_per_cent
   } by {
-    each_cent_falls_once(layers, flood.loss.units)
+    each_cent_falls_once(stakes, flood.loss.units)
   }
 
   sum_by_rows_or_columns(
     year.floods,
-    layers,
-    (flood, layer) => owed_for(layer, flood.loss.units),
-    flood => flood.loss.units - uninsured(layers, flood.loss.units),
-    layer => year.owed(layer),
+    stakes,
+    (flood, stake) => owed_for(stake.layer, flood.loss.units) * stake.share.units,
+    flood => flood.loss.units * grains_per_cent - uninsured(stakes, flood.loss.units),
+    stake => year.owed(stake.layer) * stake.share.units,
   )
 }
 
-// Each cent of a flood's loss is owed by one layer or by none, and never by two.
-pub proof fn each_cent_falls_once(layers: [Layer], loss: Int) {
-  require is_stacked(layers), loss >= 0
-  claim uninsured(layers, loss) + layers.sum(layer => owed_for(layer, loss)) == loss
+// Each grain of each cent of a flood's loss is owed by one stake or by none, and never by two.
+pub proof fn each_cent_falls_once(stakes: [Stake], loss: Int) {
+  require is_stacked(stakes), loss >= 0
+  claim uninsured(stakes, loss) >= 0
+  claim uninsured(stakes, loss)
+      + stakes.sum(stake => owed_for(stake.layer, loss) * stake.share.units)
+    == loss * grains_per_cent
 
-  if layers.last() is some(top) {
-    lower = layers[..layers.size - 1]
-    each_cent_falls_once(lower, min(loss, top.from.units))
-  }
+  if loss > 0 { each_cent_falls_once(stakes, loss - 1) }
 }
 
-pub proof fn stack_is_apart(layers: [Layer]) {
-  require is_stacked(layers)
-  claim every j in 0..layers.size {
-    every i in 0..j { layers[i].to <= layers[j].from }
+pub proof fn stack_is_apart(stakes: [Stake]) {
+  require is_stacked(stakes)
+  claim every j in 0..stakes.size {
+    every i in 0..j { stakes[i].layer.to <= stakes[j].layer.from }
   }
 
-  if layers.size > 0 { stack_is_apart(layers[..layers.size - 1]) }
+  if stakes.size > 0 { stack_is_apart(stakes[..stakes.size - 1]) }
 }
 
 // A year's payout is within the yearly cap, and within one event cap for each flood that reaches
@@ -143,18 +175,18 @@ pub proof fn small_floods_are_not_paid(year: FloodYear, floor: Int, layer: Layer
   claim large.payout(layer) == year.payout(layer)
 }
 
-pub proof fn like_years_settle_alike(a: FloodYear, b: FloodYear, floor: Int, layers: [Layer]) {
+pub proof fn like_years_settle_alike(a: FloodYear, b: FloodYear, floor: Int, stakes: [Stake]) {
   require a.is_sound(), b.is_sound(), a.acts_like(b, floor)
-  require is_stacked(layers), every layer in layers { layer.from.units >= floor }
-  claim a.recovered(layers) == b.recovered(layers) and a.retained(layers) == b.retained(layers)
+  require is_stacked(stakes), every stake in stakes { stake.layer.from.units >= floor }
+  claim a.recovered(stakes) == b.recovered(stakes) and a.retained(stakes) == b.retained(stakes)
 
-  amounts_add_up(a, layers)
-  amounts_add_up(b, layers)
+  amounts_add_up(a, stakes)
+  amounts_add_up(b, stakes)
 }
 
-pub proof fn nothing_is_paid_without_floods(year: FloodYear, layers: [Layer]) {
+pub proof fn nothing_is_paid_without_floods(year: FloodYear, stakes: [Stake]) {
   require year.floods.size == 0
-  claim year.recovered(layers) == 0 and year.retained(layers) == year.loss
+  claim year.recovered(stakes) == 0 and year.retained(stakes) == year.loss
 }
 
 // A claims office would pay one flood at a time, from what's left of the yearly cap.

@@ -7,6 +7,8 @@ import ./collector { Collector, Spans }
 import ./combination { Combination }
 import ./layer { Layer }
 import ./money { Amount }
+import ./share { Share }
+import ./stake { Stake }
 import ./totals { Question }
 
 const most_floods_in_a_year = 12
@@ -46,11 +48,30 @@ pub fn any_layer(name: Str, scale: Scale) -> Layer {
   }
 }
 
+// Some of these add up to exactly 100, or miss it by the least that they can.
+pub fn any_share() -> Share {
+  shares: List<Share> = [100, 100, 100, 50, 50, 25, 33.333333, 66.666667, 0.000001, 99.999999]
+  if Sim.below(4) == 0 { Share.units(1 + Sim.below(100_000_000)) } else { sim.one_of(shares) }
+}
+
+// Buys all that's offered of each layer.
+pub fn buying(name: Str, layers: [Layer]) -> Combination {
+  Combination(name, layers.map(layer => Stake(layer)))
+}
+
 // Offers each layer in turn, and takes most of those that don't overlap one that's already taken.
 pub fn any_combination(name: Str, layers: [Layer]) -> Combination {
-  var chosen = List<Layer>()
+  var chosen = List<Stake>()
+  takes_all = sim.one_of([true, false])
   for layer in layers {
-    if Sim.below(3) > 0 and not chosen.any(taken => taken.overlaps(layer)) { chosen.push(layer) }
+    stake = Stake {
+      layer,
+      share: if takes_all { layer.offered } else { min(any_share(), layer.offered) },
+    }
+
+    if Sim.below(3) > 0 and not chosen.any(taken => taken.layer.overlaps(layer)) {
+      chosen.push(stake)
+    }
   }
 
   Combination(name, chosen)

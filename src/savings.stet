@@ -1,13 +1,15 @@
 // Works out how far each combination leaves years over the reserves.
 //
-// Each node of the tree of combinations records what its layer saves. Floods seldom reach the high
+// Each node of the tree of combinations records what its stake saves. Floods seldom reach the high
 // layers, which then save nothing, so most of the tree is skipped.
 import cpu/simd512
 import ./combination { is_stacked }
-import ./grid { Grid, Lanes, are_payouts, lane_count }
-import ./layer { Layer }
+import ./grid { Grid, Lanes, lane_count }
 import ./money { Amount }
+import ./recoveries { Paid, are_paid }
 import ./rules { FloodYear }
+import ./share { part_rounded_down }
+import ./stake { Stake }
 import ./tally { Excess, Unit }
 import ./tower_tree { TowerTree }
 
@@ -18,34 +20,31 @@ type Shortfall { years: Int = 0, cents: Int = 0 }
 // above 0, no year's gap is less. Otherwise it says nothing.
 type Level { rank: Size = 0, shortfall: Shortfall = Shortfall {}, least_gap: Int = 0 }
 
-// The most that a layer pays in one lane, and what it pays in all.
-type Paid { most: Int, cents: Int }
-
 // The way from the root to the present node. `levels` and `gaps` have an item for the root and for
 // each depth below it. A lane's gap is how far it's over the reserves, and is negative if it's
 // within them. The gaps are only worked out when they're needed, and those down to `known_depth`
 // are up to date.
 type Trail { levels: List<Level>, gaps: List<Lanes>, known_depth: Size = 0 }
 
-// `of_node` has what each node's layer has taken off the shortfall that its parent leaves. The rest
-// is only scratch space.
-pub type Savings { pub readonly of_node: List<Excess>, trail: Trail, paid: List<Paid> = [] }
+// `of_node` has what each node's stake has taken off the shortfall that its parent leaves. The
+// trail is only scratch space.
+pub type Savings { pub readonly of_node: List<Excess>, trail: Trail }
 
 // Some years, to be tried against the reserves under one tower or another.
 pub spec data Trial { years: List<FloodYear>, reserves: Int }
 
-spec fn gap_of(year: FloodYear, tower: [Layer], reserves: Int) -> Int {
+spec fn gap_of(year: FloodYear, tower: [Stake], reserves: Int) -> Int {
   year.loss - year.recovered(tower) - reserves
 }
 
 // The years or the cents by which the tower leaves the years over the reserves.
-pub spec fn Trial.shortfall(self, unit: Unit, tower: [Layer]) -> Int {
+pub spec fn Trial.shortfall(self, unit: Unit, tower: [Stake]) -> Int {
   claim result >= 0
 
   @years.sum(year => unit.of_gap(gap_of(year, tower, @reserves)))
 }
 
-// What a node's layer takes off that.
+// What a node's stake takes off that.
 pub spec fn Trial.saved_at(self, unit: Unit, tree: TowerTree, at: Int) -> Int {
   require 0 <= at < tree.nodes.size
 
@@ -60,36 +59,30 @@ spec fn Trial.fits(self) -> Bool {
     and @years.sum(year => year.loss) <= Int.max_value()
 }
 
-spec fn Trial.has_gaps(self, gaps: Lanes, tower: [Layer]) -> Bool {
+spec fn Trial.has_gaps(self, gaps: Lanes, tower: [Stake]) -> Bool {
   every lane in 0..lane_count {
     gaps[lane] == if lane < @years.size { gap_of(@years[lane], tower, @reserves) } else { 0 }
   }
 }
 
-spec fn Trial.has_shortfall(self, shortfall: Shortfall, tower: [Layer]) -> Bool {
+spec fn Trial.has_shortfall(self, shortfall: Shortfall, tower: [Stake]) -> Bool {
   shortfall.years == @shortfall(:years, tower) and shortfall.cents == @shortfall(:cents, tower)
 }
 
-spec fn Trial.has_level(self, level: Level, tower: [Layer]) -> Bool {
+spec fn Trial.has_level(self, level: Level, tower: [Stake]) -> Bool {
   @has_shortfall(level.shortfall, tower)
     and (level.least_gap <= 0
       or every year in @years { gap_of(year, tower, @reserves) >= level.least_gap })
 }
 
-spec fn Trial.has_paid(self, paid: Paid, layer: Layer) -> Bool {
-  paid.most >= 0
-    and (every year in @years { year.payout(layer) <= paid.most })
-    and paid.cents == @years.sum(year => year.payout(layer))
-}
-
-// The trail leads to this tower, whose layers are all among `layers`.
-spec fn Trial.has_trail(self, trail: Trail, tower: [Layer], layers: [Layer]) -> Bool {
+// The trail leads to this tower, whose stakes are all among `stakes`.
+spec fn Trial.has_trail(self, trail: Trail, tower: [Stake], stakes: [Stake]) -> Bool {
   trail.known_depth <= tower.size
     and tower.size < trail.levels.size
     and trail.known_depth < trail.gaps.size
     and (every depth in 0..tower.size + 1 { @has_level(trail.levels[depth], tower[..depth]) })
     and (every depth in 0..trail.known_depth + 1 { @has_gaps(trail.gaps[depth], tower[..depth]) })
-    and every depth, layer in tower { layers.get(trail.levels[depth + 1].rank) == layer }
+    and every depth, stake in tower { stakes.get(trail.levels[depth + 1].rank) == stake }
 }
 
 pub fn Savings.new(tree: TowerTree) -> Savings {
@@ -106,28 +99,25 @@ pub fn Savings.new(tree: TowerTree) -> Savings {
   }
 }
 
-// Adds the years of a grid. `payouts` has what the tree's first layers pay in them, and the other
-// layers pay nothing.
+// Adds the years of a grid. `paid` has what the tree's first stakes recover of the layers'
+// `payouts`, and the other stakes recover nothing.
 pub simd fn Savings.add(
   edit self,
   tree: TowerTree,
   lanes: Grid,
   reserves: Amount,
+  paid: [Paid],
   payouts: [Lanes],
 ) {
   spec trial = Trial { years: lanes.years, reserves: reserves.units }
-  proved require @of_node.size == tree.nodes.size, payouts.size <= tree.layers.size
-  proved require every rank, paid in payouts { are_payouts(paid, lanes.years, tree.layers[rank]) }
-  proved require every rank in payouts.size..tree.layers.size {
-    every year in lanes.years { year.payout(tree.layers[rank]) == 0 }
-  }
+  proved require @of_node.size == tree.nodes.size, are_paid(paid, tree.stakes, lanes, payouts)
 
-  // Every node gets just what its layer saves, even one that's skipped.
+  // Every node gets just what its stake saves, even one that's skipped.
   claim @of_node.size == tree.nodes.size
   claim every node in 0..tree.nodes.size { @has_added(node, trial, tree, old @of_node) }
 
   simd512.enable()
-  spec paying = tree.layers[..payouts.size]
+  spec paying = tree.stakes[..paid.size]
   uncovered = tally.excess_over(lanes.losses, reserves.units)
   proof uncovered_shortfall(trial, lanes.losses)
   if uncovered.years == 0 {
@@ -140,13 +130,9 @@ pub simd fn Savings.add(
 
   shortfall = Shortfall { years: uncovered.years, cents: Int(uncovered.cents) }
   @trail.start(lanes.losses, reserves, shortfall, proof_only(trial), proof_only(paying))
-  @paid.clear()
-  for rank, paid in payouts {
-    @paid.push(paid_in(paid, proof_only(trial), proof_only(paying[rank])))
-  }
 
   var at = 0
-  spec var tower: [Layer] = []
+  spec var tower: [Stake] = []
   while at < tree.nodes.size {
     invariant trial.has_trail(@trail, tower, paying)
     invariant at == tree.nodes.size or tree.base_of(at).is_prefix_of(tower)
@@ -155,7 +141,7 @@ pub simd fn Savings.add(
     decreases tree.nodes.size - at
 
     node = tree.nodes[at]
-    if node.rank >= payouts.size {
+    if node.rank >= paid.size {
       proof tower_tree.siblings_are_higher(tree, at)
       prove every later in at..node.siblings_end { trial.saves_nothing(tree, later) } by {
         no_pay_saves_nothing(trial, tree, later)
@@ -172,14 +158,14 @@ pub simd fn Savings.add(
     left = @trail.climb(
       node.depth,
       node.rank,
-      @paid[node.rank],
+      paid,
       payouts,
-      proof_only(Climb { trial, tower, layers: paying }),
+      proof_only(Climb { trial, tower, stakes: paying }),
     )
     spec tower = tree.towers[at]
     @of_node[at].add(Excess { years: parent.years - left.years, cents: parent.cents - left.cents })
 
-    // Once every year is within the reserves, more layers have nothing to save.
+    // Once every year is within the reserves, more stakes have nothing to save.
     proof tower_tree.next_nodes_stand_on(tree, at)
     prove every later in at + 1..node.end {
       if left.years == 0 { trial.saves_nothing(tree, later) }
@@ -216,12 +202,12 @@ inline fn Trail.start(
   reserves: Amount,
   shortfall: Shortfall,
   trial: ProofOnly<Trial>,
-  layers: ProofOnly<List<Layer>>,
+  stakes: ProofOnly<List<Stake>>,
 ) {
   proved require trial.fits(), trial.reserves == reserves.units, trial.has_shortfall(shortfall, [])
   proved require losses.size == trial.years.size,
     every lane, year in trial.years { year.loss == losses[lane] }
-  claim trial.has_trail(self, [], layers)
+  claim trial.has_trail(self, [], stakes)
 
   edit gaps = @gaps[0]
   gaps.fill(0)
@@ -241,40 +227,43 @@ inline fn Trail.start(
   @known_depth = 0
 }
 
-// What a trail stands for: its years, its tower, and the layers that its ranks refer to.
-spec data Climb { trial: Trial, tower: List<Layer>, layers: List<Layer> }
+// What a trail stands for: its years, its tower, and the stakes that its ranks refer to.
+spec data Climb { trial: Trial, tower: List<Stake>, stakes: List<Stake> }
 
-spec fn Climb.has_payouts(self, payouts: [Lanes]) -> Bool {
-  payouts.size == @layers.size
-    and every rank, paid in payouts { are_payouts(paid, @trial.years, @layers[rank]) }
+spec fn Climb.has_paid(self, paid: [Paid], payouts: [Lanes]) -> Bool {
+  paid.size == @stakes.size
+    and every rank, stake in @stakes { paid[rank].is_for(stake, @trial.years, payouts) }
 }
 
-// Keeps the lowest `depth` layers, puts the one with this rank on top, and returns what's left.
+// Keeps the lowest `depth` stakes, puts the one with this rank on top, and returns what's left.
 inline fn Trail.climb(
   edit self,
   depth: Size,
   rank: Size,
-  paid: Paid,
+  paid: [Paid],
   payouts: [Lanes],
   known: ProofOnly<Climb>,
 ) -> Shortfall {
   spec trial = known.trial
   proved require trial.fits(),
-    known.has_payouts(payouts),
-    trial.has_trail(self, known.tower, known.layers)
-  proved require depth <= known.tower.size, rank < known.layers.size
-  spec tower = known.tower[..depth] + [known.layers[rank]]
-  proved require is_stacked(tower), trial.has_paid(paid, known.layers[rank])
-  claim trial.has_trail(self, tower, known.layers) and trial.has_shortfall(result, tower)
+    known.has_paid(paid, payouts),
+    trial.has_trail(self, known.tower, known.stakes)
+  proved require depth <= known.tower.size, rank < known.stakes.size
+  spec tower = known.tower[..depth] + [known.stakes[rank]]
+  proved require is_stacked(tower)
+  claim trial.has_trail(self, tower, known.stakes) and trial.has_shortfall(result, tower)
 
   parent = copy @levels[depth]
   @known_depth = min(@known_depth, depth)
   var level = Level { rank }
-  if parent.least_gap > paid.most {
-    // Every year stays over the reserves, so all that the layer pays is saved.
-    proof all_is_saved(trial, tower[..depth], known.layers[rank])
-    level.least_gap = parent.least_gap - paid.most
-    level.shortfall = Shortfall { ..parent.shortfall, cents: parent.shortfall.cents - paid.cents }
+  if parent.least_gap > paid[rank].most {
+    // Every year stays over the reserves, so all that the stake pays is saved.
+    proof all_is_saved(trial, tower[..depth], known.stakes[rank])
+    level.least_gap = parent.least_gap - paid[rank].most
+    level.shortfall = Shortfall {
+      ..parent.shortfall,
+      cents: parent.shortfall.cents - paid[rank].cents,
+    }
   } else {
     for lower in @known_depth..depth {
       invariant lower < @gaps.size
@@ -284,16 +273,18 @@ inline fn Trail.climb(
       _ = subtract(
         edit @gaps[lower + 1],
         @gaps[lower],
-        payouts[below],
-        proof_only(Step { trial, base: tower[..lower], layer: known.layers[below] }),
+        paid[below],
+        payouts,
+        proof_only(Step { trial, base: tower[..lower], stake: known.stakes[below] }),
       )
     }
 
     level.shortfall = subtract(
       edit @gaps[depth + 1],
       @gaps[depth],
-      payouts[rank],
-      proof_only(Step { trial, base: tower[..depth], layer: known.layers[rank] }),
+      paid[rank],
+      payouts,
+      proof_only(Step { trial, base: tower[..depth], stake: known.stakes[rank] }),
     )
     @known_depth = depth + 1
   }
@@ -302,46 +293,31 @@ inline fn Trail.climb(
   level.shortfall
 }
 
-inline fn paid_in(payouts: Lanes, trial: ProofOnly<Trial>, layer: ProofOnly<Layer>) -> Paid {
-  proved require trial.fits(), are_payouts(payouts, trial.years, layer)
-  claim trial.has_paid(result, layer)
-
-  // The sum doesn't wrap, as it's at most that of the losses.
-  proof sum_le(trial.years, year => year.payout(layer), year => year.loss)
-  var most = 0, cents = 0
-  for lane, payout in payouts {
-    invariant cents == trial.years[..min(lane, trial.years.size)].sum(year => year.payout(layer))
-
-    (most, cents) = (max(most, payout), cents +% payout)
-  }
-
-  Paid { most, cents }
-}
-
-// A layer that's put on top of `base`.
-spec data Step { trial: Trial, base: List<Layer>, layer: Layer }
+// A stake that's put on top of `base`.
+spec data Step { trial: Trial, base: List<Stake>, stake: Stake }
 
 inline fn subtract(
   edit left: Lanes,
   gaps: Lanes,
-  payouts: Lanes,
+  paid: Paid,
+  payouts: [Lanes],
   step: ProofOnly<Step>,
 ) -> Shortfall {
   spec trial = step.trial
-  spec tower = step.base + [step.layer]
+  spec tower = step.base + [step.stake]
   proved require trial.fits(), is_stacked(tower)
-  proved require trial.has_gaps(gaps, step.base), are_payouts(payouts, trial.years, step.layer)
+  proved require trial.has_gaps(gaps, step.base), paid.is_for(step.stake, trial.years, payouts)
   claim trial.has_gaps(left, tower) and trial.has_shortfall(result, tower)
 
   // Nothing wraps, as a tower never pays more than the loss, and the losses add up to an Amount.
-  proof gaps_fit(trial, step.base, step.layer)
+  proof gaps_fit(trial, step.base, step.stake)
   var years = 0, cents = 0
-  for lane in 0..lane_count {
+  for lane, payout in payouts[paid.layer] {
     spec done = Trial { ..trial, years: trial.years[..min(lane, trial.years.size)] }
 
     invariant years == done.shortfall(:years, tower) and cents == done.shortfall(:cents, tower)
 
-    gap = gaps[lane] -% payouts[lane]
+    gap = gaps[lane] -% part_rounded_down(Amount.units(payout), paid.share).units
     prove gap
       == if lane < trial.years.size { gap_of(trial.years[lane], tower, trial.reserves) } else { 0 }
     prove cents + max(gap, 0) <= trial.shortfall(:cents, tower)
@@ -353,13 +329,13 @@ inline fn subtract(
   Shortfall { years, cents }
 }
 
-proof fn gaps_fit(trial: Trial, base: [Layer], layer: Layer) {
-  spec tower = base + [layer]
+proof fn gaps_fit(trial: Trial, base: [Stake], stake: Stake) {
+  spec tower = base + [stake]
 
   require trial.fits(), is_stacked(tower)
 
   claim every year in trial.years {
-    gap_of(year, tower, trial.reserves) == gap_of(year, base, trial.reserves) - year.payout(layer)
+    gap_of(year, tower, trial.reserves) == gap_of(year, base, trial.reserves) - year.recovery(stake)
   }
 
   claim every year in trial.years {
@@ -385,24 +361,24 @@ proof fn uncovered_shortfall(trial: Trial, losses: [Int]) {
   }
 }
 
-proof fn all_is_saved(trial: Trial, base: [Layer], layer: Layer) {
-  require every year in trial.years { gap_of(year, base, trial.reserves) > year.payout(layer) }
+proof fn all_is_saved(trial: Trial, base: [Stake], stake: Stake) {
+  require every year in trial.years { gap_of(year, base, trial.reserves) > year.recovery(stake) }
   claim every year in trial.years {
-    gap_of(year, base + [layer], trial.reserves)
-      == gap_of(year, base, trial.reserves) - year.payout(layer)
+    gap_of(year, base + [stake], trial.reserves)
+      == gap_of(year, base, trial.reserves) - year.recovery(stake)
   }
 
-  claim trial.shortfall(:years, base + [layer]) == trial.shortfall(:years, base)
-  claim trial.shortfall(:cents, base + [layer])
-    == trial.shortfall(:cents, base) - trial.years.sum(year => year.payout(layer))
+  claim trial.shortfall(:years, base + [stake]) == trial.shortfall(:years, base)
+  claim trial.shortfall(:cents, base + [stake])
+    == trial.shortfall(:cents, base) - trial.years.sum(year => year.recovery(stake))
 }
 
 proof fn no_pay_saves_nothing(trial: Trial, tree: TowerTree, node: Int) {
   require 0 <= node < tree.nodes.size
 
-  spec layer = tree.layers[tree.nodes[node].rank]
+  spec stake = tree.stakes[tree.nodes[node].rank]
 
-  require every year in trial.years { year.payout(layer) == 0 }
+  require every year in trial.years { year.recovery(stake) == 0 }
 
   claim trial.saves_nothing(tree, node)
 
@@ -411,7 +387,7 @@ proof fn no_pay_saves_nothing(trial: Trial, tree: TowerTree, node: Int) {
   }
 }
 
-proof fn nothing_is_left_to_save(trial: Trial, tower: [Layer], tree: TowerTree, node: Int) {
+proof fn nothing_is_left_to_save(trial: Trial, tower: [Stake], tree: TowerTree, node: Int) {
   require 0 <= node < tree.nodes.size, tower.is_prefix_of(tree.base_of(node))
   require trial.shortfall(:years, tower) == 0
   claim trial.saves_nothing(tree, node)
@@ -419,7 +395,7 @@ proof fn nothing_is_left_to_save(trial: Trial, tower: [Layer], tree: TowerTree, 
   stays_within(trial, tower, tree.towers[node])
 }
 
-proof fn stays_within(trial: Trial, tower: [Layer], taller: [Layer]) {
+proof fn stays_within(trial: Trial, tower: [Stake], taller: [Stake]) {
   require tower.is_prefix_of(taller), trial.shortfall(:years, tower) == 0
   claim trial.shortfall(:years, taller) == 0 and trial.shortfall(:cents, taller) == 0
 

@@ -97,7 +97,7 @@ pub spec fn Question.value(self, figure: Figure, year: FloodYear) -> Int {
     :uncovered(which) => which.of_retained(year.loss, @reserves.units)
     :layer(i, which) => if 0 <= i < @layers.size { which.of_year(year, @layers[i]) } else { 0 }
     :combination(i, which) if 0 <= i < @combinations.size => {
-      which.of_retained(year.retained(@combinations[i].layers), @reserves.units)
+      which.of_retained(year.retained(@combinations[i].stakes), @reserves.units)
     }
     :combination(_, _) => 0
   }
@@ -147,7 +147,7 @@ pub spec fn Question.batch_total(self, figure: Figure, batch: Batch, count: Int)
 // No layer pays for a flood up to `floor`.
 pub spec fn Question.starts_by(self, floor: Amount) -> Bool {
   (every layer in @layers { layer.from >= floor }) and every combination in @combinations {
-    every layer in combination.layers { layer.from >= floor }
+    every stake in combination.stakes { stake.layer.from >= floor }
   }
 }
 
@@ -168,7 +168,7 @@ pub proof fn same_answers_same_value(
 
   year_matches(batch, floods, year)
   if figure is :combination(i, _) and 0 <= i < question.combinations.size {
-    rules.like_years_settle_alike(batch.year(year), plain, floor, question.combinations[i].layers)
+    rules.like_years_settle_alike(batch.year(year), plain, floor, question.combinations[i].stakes)
   }
 }
 

@@ -1,26 +1,34 @@
 // Arranges the combinations so that they can share their work.
 //
-// A combination is a tower of layers, from the lowest to the highest. Towers that start with the
-// same layers share a path in a tree, whose root is no cover at all. Each node adds one layer.
+// A combination is a tower of stakes, from the lowest to the highest. Towers that start with the
+// same stakes share a path in a tree, whose root is no cover at all. Each node adds one stake.
 import ./combination { Combination, is_stacked }
 import ./layer { Layer }
 import ./rules
+import ./stake { Stake, is_in_order }
 
-// `rank` is its layer's place in the tree's `layers`, and `depth` counts the nodes above it. Its
+// `rank` is its stake's place in the tree's `stakes`, and `depth` counts the nodes above it. Its
 // descendants follow it, up to `end`. Its siblings with higher ranks follow those.
 pub data Node { rank: Size, depth: Size, end: Size = 0, siblings_end: Size = 0 }
 
 // `layers` are in order of where they start, and `positions` says where each was among the quotes.
-// `paths` has the nodes of each combination. `towers` has the layers from the root to each node.
+// `stakes` has each one that a combination buys, once and in order of where they start, and
+// `layer_ranks` says where their layers are in `layers`.
+//
+// `paths` has the nodes of each combination. `towers` has the stakes from the root to each node.
 pub type TowerTree {
   pub readonly layers: List<Layer>,
   pub readonly positions: List<Int>,
+  pub readonly stakes: List<Stake>,
+  pub readonly layer_ranks: List<Int>,
   pub readonly paths: List<List<Int>>,
   pub readonly nodes: List<Node>,
-  pub readonly towers: ProofOnly<List<List<Layer>>>,
+  pub readonly towers: ProofOnly<List<List<Stake>>>,
 }
-  claim is_by_start(@layers)
-  claim are_towers(@nodes, @towers, @layers)
+  claim is_by_start(@layers) and is_in_order(@stakes)
+  claim @layer_ranks.size == @stakes.size
+    and every rank, stake in @stakes { @layers.get(@layer_ranks[rank]) == stake.layer }
+  claim are_towers(@nodes, @towers, @stakes)
   claim every at in 0..@nodes.size { has_ends(@nodes, at) }
 
 spec fn is_by_start(layers: [Layer]) -> Bool {
@@ -29,13 +37,13 @@ spec fn is_by_start(layers: [Layer]) -> Bool {
   }
 }
 
-// Each node's tower is some of the one before it, with the node's layer on top.
-spec fn are_towers(nodes: [Node], towers: [List<Layer>], layers: [Layer]) -> Bool {
+// Each node's tower is some of the one before it, with the node's stake on top.
+spec fn are_towers(nodes: [Node], towers: [List<Stake>], stakes: [Stake]) -> Bool {
   towers.size == nodes.size
     and (every at, node in nodes {
-      node.rank < layers.size
+      node.rank < stakes.size
         and towers[at].size == node.depth + 1
-        and towers[at][node.depth] == layers[node.rank]
+        and towers[at][node.depth] == stakes[node.rank]
         and is_stacked(towers[at])
     })
     and (nodes.size == 0 or nodes[0].depth == 0)
@@ -43,7 +51,7 @@ spec fn are_towers(nodes: [Node], towers: [List<Layer>], layers: [Layer]) -> Boo
 }
 
 // A jump to `end` only passes over the node's descendants, and one to `siblings_end` only over
-// layers that start no lower. Neither lands deeper in the tree.
+// stakes that start no lower. Neither lands deeper in the tree.
 spec fn has_ends(nodes: [Node], at: Int) -> Bool {
   require 0 <= at < nodes.size
 
@@ -58,10 +66,10 @@ spec fn has_ends(nodes: [Node], at: Int) -> Bool {
     and (node.siblings_end == nodes.size or nodes[node.siblings_end].depth <= node.depth)
 }
 
-// The nodes on `path` add these layers, one at a time.
-pub spec fn is_path(path: [Int], layers: [Layer], towers: [List<Layer>]) -> Bool {
-  path.size == layers.size and every depth, node in path {
-    0 <= node < towers.size and towers[node] == layers[..depth + 1]
+// The nodes on `path` add these stakes, one at a time.
+pub spec fn is_path(path: [Int], stakes: [Stake], towers: [List<Stake>]) -> Bool {
+  path.size == stakes.size and every depth, node in path {
+    0 <= node < towers.size and towers[node] == stakes[..depth + 1]
   }
 }
 
@@ -73,7 +81,7 @@ pub spec fn TowerTree.is_for(self, quotes: [Layer], combinations: [Combination])
     })
     and (every position in 0..quotes.size { @positions.has(position) })
     and @paths.size == combinations.size
-    and every i, path in @paths { is_path(path, combinations[i].layers, @towers) }
+    and every i, path in @paths { is_path(path, combinations[i].stakes, @towers) }
 }
 
 // Every layer of a combination has to be one of `quotes`.
@@ -82,18 +90,20 @@ pub fn TowerTree.new(quotes: [Layer], combinations: [Combination]) -> TowerTree 
 
   positions = quotes.sorted_indexes((a, b) => a.from < b.from)
   layers = positions.map(position => quotes[position])
-  all_ranks = ranks_of(combinations, layers)
+  stakes = stakes_of(combinations)
+  layer_ranks = layer_ranks_of(stakes, layers)
+  all_ranks = ranks_of(combinations, stakes)
 
   // In sorted order, each tower shares as much as it can with the one before.
   var branch = Branch {}, paths = List.filled(all_ranks.size, List<Int>())
   order = all_ranks.sorted_indexes((a, b) => a < b)
   for n, i in order {
-    invariant branch.is_sound(layers) and paths.size == combinations.size
+    invariant branch.is_sound(stakes) and paths.size == combinations.size
     invariant every done in order[..n] {
-      is_path(paths[done], combinations[done].layers, branch.towers)
+      is_path(paths[done], combinations[done].stakes, branch.towers)
     }
 
-    branch.grow_to(all_ranks[i], proof_only(combinations[i].layers), proof_only(layers))
+    branch.grow_to(all_ranks[i], proof_only(combinations[i].stakes), proof_only(stakes))
     paths[i] = branch.path
   }
 
@@ -101,44 +111,69 @@ pub fn TowerTree.new(quotes: [Layer], combinations: [Combination]) -> TowerTree 
   TowerTree {
     layers,
     positions,
+    stakes,
+    layer_ranks,
     paths,
-    nodes: with_ends(nodes, towers, proof_only(layers)),
+    nodes: with_ends(nodes, towers, proof_only(stakes)),
     towers,
   }
 }
 
-spec fn are_ranks(ranks: [Int], tower: [Layer], layers: [Layer]) -> Bool {
-  ranks.size == tower.size
-    and every i, rank in ranks { 0 <= rank < layers.size and layers[rank] == tower[i] }
+fn stakes_of(combinations: [Combination]) -> List<Stake> {
+  claim is_in_order(result)
+
+  var bought = Set<Stake>()
+  for combination in combinations { bought.extend(combination.stakes) }
+  bought.keys().sorted_by(stake => stake.layer.from)
 }
 
-// Returns where each combination's layers are among `layers`.
-fn ranks_of(combinations: [Combination], layers: [Layer]) -> List<List<Int>> {
+fn layer_ranks_of(stakes: [Stake], layers: [Layer]) -> List<Int> {
+  claim result.size == stakes.size
+  claim every i, stake in stakes { layers.get(result[i]) == stake.layer }
+
+  ranks = ranks_by_item(layers)
+  stakes.map(stake => ranks.get(stake.layer) else panic("a layer has no quote"))
+}
+
+spec fn are_ranks(ranks: [Int], tower: [Stake], stakes: [Stake]) -> Bool {
+  ranks.size == tower.size
+    and every i, rank in ranks { 0 <= rank < stakes.size and stakes[rank] == tower[i] }
+}
+
+// Returns where each combination's stakes are among `stakes`.
+fn ranks_of(combinations: [Combination], stakes: [Stake]) -> List<List<Int>> {
   claim result.size == combinations.size
-  claim every i, ranks in result { are_ranks(ranks, combinations[i].layers, layers) }
+  claim every i, ranks in result { are_ranks(ranks, combinations[i].stakes, stakes) }
 
-  var ranks = Map<Layer, Int>()
-  for rank, layer in layers {
-    invariant every key, value in ranks { 0 <= value < layers.size and layers[value] == key }
+  ranks = ranks_by_item(stakes)
+  combinations.map(combination => {
+    combination.stakes.map(stake => ranks.get(stake) else panic("every stake is listed"))
+  })
+}
 
-    ranks[layer] = rank
+fn ranks_by_item<T: Key + Copy>(items: [T]) -> Map<T, Int> {
+  claim every item, rank in result { 0 <= rank < items.size and items[rank] == item }
+
+  var ranks = Map<T, Int>()
+  for rank, item in items {
+    invariant every key, value in ranks { 0 <= value < items.size and items[value] == key }
+
+    ranks[item] = rank
   }
 
-  combinations.map(combination => {
-    combination.layers.map(layer => ranks.get(layer) else panic("a layer has no quote"))
-  })
+  ranks
 }
 
 // The tree as it's built. `path` has the nodes of `tower`, which was the last to be added.
 type Branch {
   nodes: List<Node> = [],
   path: List<Int> = [],
-  towers: ProofOnly<List<List<Layer>>> = proof_only([]),
-  tower: ProofOnly<List<Layer>> = proof_only([]),
+  towers: ProofOnly<List<List<Stake>>> = proof_only([]),
+  tower: ProofOnly<List<Stake>> = proof_only([]),
 }
 
-spec fn Branch.is_sound(self, layers: [Layer]) -> Bool {
-  are_towers(@nodes, @towers, layers)
+spec fn Branch.is_sound(self, stakes: [Stake]) -> Bool {
+  are_towers(@nodes, @towers, stakes)
     and is_path(@path, @tower, @towers)
     and (@tower.size == 0 or (@towers.size > 0 and @tower.is_prefix_of(@towers[@towers.size - 1])))
 }
@@ -146,11 +181,11 @@ spec fn Branch.is_sound(self, layers: [Layer]) -> Bool {
 fn Branch.grow_to(
   edit self,
   ranks: [Int],
-  tower: ProofOnly<List<Layer>>,
-  layers: ProofOnly<List<Layer>>,
+  tower: ProofOnly<List<Stake>>,
+  stakes: ProofOnly<List<Stake>>,
 ) {
-  proved require @is_sound(layers), are_ranks(ranks, tower, layers), is_stacked(tower)
-  claim @is_sound(layers) and @tower == tower and (old @towers).is_prefix_of(@towers)
+  proved require @is_sound(stakes), are_ranks(ranks, tower, stakes), is_stacked(tower)
+  claim @is_sound(stakes) and @tower == tower and (old @towers).is_prefix_of(@towers)
 
   shared = @path.map(node => Int(@nodes[node].rank)).common_prefix(ranks).size
   prove every depth in 0..shared {
@@ -162,7 +197,7 @@ fn Branch.grow_to(
   @path.truncate(shared)
   @tower = proof_only(tower[..shared])
   for depth in shared..ranks.size {
-    invariant @is_sound(layers) and @tower == tower[..depth] and (old @towers).is_prefix_of(@towers)
+    invariant @is_sound(stakes) and @tower == tower[..depth] and (old @towers).is_prefix_of(@towers)
 
     @path.push(@nodes.size)
     @nodes.push(Node { rank: ranks[depth], depth })
@@ -174,14 +209,14 @@ fn Branch.grow_to(
 // Sets each node's `end` and `siblings_end` from those of the nodes after it.
 fn with_ends(
   take nodes: List<Node>,
-  towers: ProofOnly<List<List<Layer>>>,
-  layers: ProofOnly<List<Layer>>,
+  towers: ProofOnly<List<List<Stake>>>,
+  stakes: ProofOnly<List<Stake>>,
 ) -> List<Node> {
-  proved require are_towers(nodes, towers, layers), is_by_start(layers)
-  claim are_towers(result, towers, layers) and every at in 0..result.size { has_ends(result, at) }
+  proved require are_towers(nodes, towers, stakes), is_in_order(stakes)
+  claim are_towers(result, towers, stakes) and every at in 0..result.size { has_ends(result, at) }
 
   for at in reverse 0..nodes.size {
-    invariant are_towers(nodes, towers, layers)
+    invariant are_towers(nodes, towers, stakes)
       and every later in at..nodes.size { has_ends(nodes, later) }
 
     node = copy nodes[at]
@@ -194,9 +229,9 @@ fn with_ends(
     }
 
     prove every later in at + 1..end { nodes[later].rank >= node.rank } by {
-      stays_on_branch(nodes, towers, layers, at, later, node.depth + 1)
+      stays_on_branch(nodes, towers, stakes, at, later, node.depth + 1)
       rules.stack_is_apart(towers[later])
-      prove towers[later][node.depth] == layers[node.rank]
+      prove towers[later][node.depth] == stakes[node.rank]
     }
 
     has_higher_sibling =
@@ -208,28 +243,28 @@ fn with_ends(
   nodes
 }
 
-// Towers keep their lowest `depth` layers until a node is less deep than that.
+// Towers keep their lowest `depth` stakes until a node is less deep than that.
 proof fn stays_on_branch(
   nodes: [Node],
-  towers: [List<Layer>],
-  layers: [Layer],
+  towers: [List<Stake>],
+  stakes: [Stake],
   first: Int,
   last: Int,
   depth: Int,
 ) {
-  require are_towers(nodes, towers, layers), 0 <= first <= last < nodes.size
+  require are_towers(nodes, towers, stakes), 0 <= first <= last < nodes.size
   require 0 <= depth <= towers[first].size,
     every at in first + 1..last + 1 { nodes[at].depth >= depth }
   decreases last
   claim towers[first][..depth].is_prefix_of(towers[last])
 
   if last > first {
-    stays_on_branch(nodes, towers, layers, first, last - 1, depth)
+    stays_on_branch(nodes, towers, stakes, first, last - 1, depth)
   }
 }
 
-// The layers below a node's own.
-pub spec fn TowerTree.base_of(self, at: Int) -> [Layer] {
+// The stakes below a node's own.
+pub spec fn TowerTree.base_of(self, at: Int) -> [Stake] {
   require 0 <= at < @nodes.size
 
   @towers[at][..@nodes[at].depth]
@@ -247,11 +282,11 @@ pub proof fn next_nodes_stand_on(tree: TowerTree, at: Int) {
   claim every later in at + 1..end { tree.towers[at].is_prefix_of(tree.base_of(later)) }
 
   if end < tree.nodes.size {
-    stays_on_branch(tree.nodes, tree.towers, tree.layers, at, end, tree.nodes[end].depth)
+    stays_on_branch(tree.nodes, tree.towers, tree.stakes, at, end, tree.nodes[end].depth)
   }
 }
 
-// A jump past a node's siblings passes over no lower layer, and lands on some of what it stands on.
+// A jump past a node's siblings passes over no lower stake, and lands on some of what it stands on.
 pub proof fn siblings_are_higher(tree: TowerTree, at: Int) {
   require 0 <= at < tree.nodes.size
 
@@ -261,6 +296,6 @@ pub proof fn siblings_are_higher(tree: TowerTree, at: Int) {
   claim end == tree.nodes.size or tree.base_of(end).is_prefix_of(tree.base_of(at))
 
   if end < tree.nodes.size {
-    stays_on_branch(tree.nodes, tree.towers, tree.layers, at, end, tree.nodes[end].depth)
+    stays_on_branch(tree.nodes, tree.towers, tree.stakes, at, end, tree.nodes[end].depth)
   }
 }

@@ -1,0 +1,94 @@
+// Adds up what the pool recovers from each stake, once for all the combinations that buy it.
+//
+// A study may have thousands of different stakes. So only the whole layers' payouts are kept, and a
+// stake's part of them is worked out wherever it's needed.
+import cpu/simd512
+import ./grid { Grid, Lanes, are_payouts, lane_count }
+import ./money { Amount }
+import ./rules { FloodYear }
+import ./share { Share, part_rounded_down }
+import ./stake { Stake }
+import ./tower_tree { TowerTree }
+
+// A stake in one grid. `layer` says where its whole layer's payouts are. `most` is the most that it
+// recovers in one lane, and `cents` is what it recovers in all.
+pub data Paid { layer: Size, share: Share, most: Int, cents: Int }
+
+pub spec fn Paid.is_for(self, stake: Stake, years: [FloodYear], payouts: [Lanes]) -> Bool {
+  @layer < payouts.size
+    and are_payouts(payouts[@layer], years, stake.layer)
+    and @share == stake.share
+    and @most >= 0
+    and (every year in years { year.recovery(stake) <= @most })
+    and @cents == years.sum(year => year.recovery(stake))
+}
+
+// Both lists are in the order of the tree's stakes. `cents` is for all the grids so far. `paid` is
+// for the last one, and only has the stakes that its largest flood reaches.
+pub type Recoveries { pub readonly cents: List<i128>, pub readonly paid: List<Paid> = [] }
+
+pub spec fn are_paid(paid: [Paid], stakes: [Stake], lanes: Grid, payouts: [Lanes]) -> Bool {
+  paid.size <= stakes.size
+    and (every rank, stake in stakes {
+      (rank < paid.size) == (stake.layer.from < lanes.largest_flood)
+    })
+    and every rank in 0..paid.size { paid[rank].is_for(stakes[rank], lanes.years, payouts) }
+}
+
+pub spec fn Recoveries.are_for(self, stakes: [Stake], years: [FloodYear]) -> Bool {
+  @cents.size == stakes.size
+    and every rank, stake in stakes { @cents[rank] == years.sum(year => year.recovery(stake)) }
+}
+
+pub fn Recoveries.new(tree: TowerTree) -> Recoveries {
+  claim result.are_for(tree.stakes, [])
+
+  Recoveries { cents: List.filled(tree.stakes.size, i128(0)) }
+}
+
+// Adds the years of a grid to the `earlier` ones. `payouts` has what the tree's first layers pay in
+// them, and no flood reaches the others.
+pub simd fn Recoveries.add(
+  edit self,
+  tree: TowerTree,
+  lanes: Grid,
+  payouts: [Lanes],
+  earlier: ProofOnly<List<FloodYear>>,
+) {
+  proved require @are_for(tree.stakes, earlier)
+  proved require every rank, layer in tree.layers {
+    if layer.from < lanes.largest_flood {
+      rank < payouts.size and are_payouts(payouts[rank], lanes.years, layer)
+    }
+  }
+
+  claim @are_for(tree.stakes, earlier + lanes.years)
+  claim are_paid(@paid, tree.stakes, lanes, payouts)
+
+  simd512.enable()
+  @paid.clear()
+  paying_count = tree.stakes.partition_point(stake => stake.layer.from < lanes.largest_flood)
+  for rank, stake in tree.stakes[..paying_count] {
+    paid = paid_in(payouts, tree.layer_ranks[rank], stake, lanes)
+    @cents[rank] += paid.cents
+    @paid.push(paid)
+  }
+}
+
+inline fn paid_in(payouts: [Lanes], layer: Size, stake: Stake, _lanes: Grid) -> Paid {
+  spec years = _lanes.years
+  proved require layer < payouts.size, are_payouts(payouts[layer], years, stake.layer)
+  claim result.is_for(stake, years, payouts)
+
+  // The sum doesn't wrap, as it's at most that of the losses.
+  proof sum_le(years, year => year.recovery(stake), year => year.loss)
+  var most = 0, cents = 0
+  for lane, payout in payouts[layer] {
+    invariant cents == years[..min(lane, years.size)].sum(year => year.recovery(stake))
+
+    recovered = part_rounded_down(Amount.units(payout), stake.share).units
+    (most, cents) = (max(most, recovered), cents +% recovered)
+  }
+
+  Paid { layer, share: stake.share, most, cents }
+}

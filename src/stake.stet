@@ -1,0 +1,18 @@
+// What the pool buys of one layer.
+import ./layer { Layer }
+import ./money { Amount }
+import ./share { Share, part_rounded_up }
+
+// `share` is of the whole layer, and not of what's offered.
+pub data Stake { layer: Layer, share: Share } where share <= layer.offered
+
+// Buys all that's offered.
+pub fn Stake.new(layer: Layer) -> Stake { Stake { layer, share: layer.offered } }
+
+pub fn Stake.premium(self) -> Amount { part_rounded_up(@layer.premium, @share) }
+
+pub spec fn is_in_order(stakes: [Stake]) -> Bool {
+  every j in 0..stakes.size {
+    every i in 0..j { stakes[i].layer.from <= stakes[j].layer.from }
+  }
+}
