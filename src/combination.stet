@@ -1,35 +1,35 @@
 // A set of layers that the pool could buy together, with its share of each.
-import ./money { Amount }
-import ./rules { owed_for, premium_for }
-import ./stake { Stake }
+import ./money { Amount, Percent }
+import ./rules { bought_at, owed_for, premium_for }
+import ./stake { Stake, is_in_order }
 
 // What the report calls buying nothing.
 pub const no_cover = "(no cover)"
 
-// Its stakes go from the lowest to the highest. It may have none.
+// Its stakes are in order of where their layers start. It may have none.
 pub type Combination {
   pub readonly name: Text,
   pub readonly stakes: List<Stake>,
   pub readonly premium: Amount,
 }
-  claim is_stacked(@stakes)
+  claim is_stacked(@stakes) and @stakes.all_distinct(stake => stake.layer.name)
   claim @premium.units == @stakes.sum(stake => premium_for(stake))
   claim if @name == no_cover { @stakes.is_empty() }
 
-pub type Refusal = overlap(lower: Text, upper: Text) | premium_too_large | named_no_cover
+// These layers all cover the cent just above `loss`, and `bought` is the sum of their shares.
+pub data Overlap { loss: Amount, bought: Percent, layers: List<Text> }
 
-// The stakes may come in any order.
+pub type Refusal = listed_twice(layer: Text) | overlap(Overlap) | premium_too_large | named_no_cover
+
+// The stakes may come in any order. Those that start together stay in theirs.
 pub fn Combination.new(name: Str, chosen: [Stake]) -> Combination {
   claim if succeeds { is_permutation(result.stakes, chosen) }
 
   if name == no_cover and not chosen.is_empty() { fail Refusal.named_no_cover }
 
   stakes = chosen.sorted_by(stake => stake.layer.from)
-  for i in 1..stakes.size {
-    if stakes[i - 1].layer.overlaps(stakes[i].layer) {
-      fail Refusal.overlap(stakes[i - 1].layer.name, stakes[i].layer.name)
-    }
-  }
+  if repeated_layer(stakes) is some(layer) { fail Refusal.listed_twice(layer) }
+  if lowest_overbought(stakes) is some(loss) { fail Refusal.overlap(overlap_at(stakes, loss)) }
 
   var premium: Amount = 0
   for stake in stakes {
@@ -39,6 +39,48 @@ pub fn Combination.new(name: Str, chosen: [Stake]) -> Combination {
   Combination { name, stakes, premium }
 }
 
+fn repeated_layer(stakes: [Stake]) -> Text? {
+  claim (result is none) == stakes.all_distinct(stake => stake.layer.name)
+
+  var names = Set<Text>()
+  for stake in stakes {
+    if names.has(stake.layer.name) { return stake.layer.name }
+    names.add(stake.layer.name)
+  }
+
+  none
+}
+
+// Returns the lowest loss just above which the shares add up to more than 100. Their sum only rises
+// where a layer starts. `open` has the stakes so far that reach past there.
+fn lowest_overbought(stakes: [Stake]) -> Amount? {
+  proved require is_in_order(stakes)
+  claim if result is some(lowest) {
+    is_overbought(stakes, lowest.units)
+      and every loss: Int { loss >= lowest.units or not is_overbought(stakes, loss) }
+  } else {
+    is_stacked(stakes)
+  }
+
+  var open = List<Stake>()
+  for stake in stakes {
+    open.retain(earlier => earlier.layer.to > stake.layer.from)
+    open.push(stake)
+    if sum_of_shares(open) > 100 { return stake.layer.from }
+  }
+
+  none
+}
+
+fn overlap_at(stakes: [Stake], loss: Amount) -> Overlap {
+  covering = stakes.filter(stake => stake.layer.covers(loss))
+  Overlap { loss, bought: sum_of_shares(covering), layers: covering.map(stake => stake.layer.name) }
+}
+
+fn sum_of_shares(stakes: [Stake]) -> Percent {
+  Percent.units(stakes.sum(stake => stake.share.units))
+}
+
 // Returns the largest loss for which none of its layers pays anything.
 pub fn Combination.floor(self) -> Amount {
   claim every stake in @stakes { result <= stake.layer.from }
@@ -46,9 +88,12 @@ pub fn Combination.floor(self) -> Amount {
   @stakes.map(stake => stake.layer.from).min() else money.largest
 }
 
+// They're in order, and no more than 100% of any cent of a loss is bought.
 pub spec fn is_stacked(stakes: [Stake]) -> Bool {
-  every i in 1..stakes.size { stakes[i - 1].layer.to <= stakes[i].layer.from }
+  is_in_order(stakes) and every loss: Int { not is_overbought(stakes, loss) }
 }
+
+spec fn is_overbought(stakes: [Stake], loss: Int) -> Bool { bought_at(stakes, loss) > 100_000_000 }
 
 // Together, a combination's shares never owe more for a flood than the pool lost.
 pub proof fn never_owes_more_than_the_loss(combination: Combination, loss: Amount) {

@@ -1,7 +1,20 @@
+import sim
 import ./layer { Layer }
+import ./plain
+import ./samples
+import ./share { Share }
 
 fn quote(name: Str, from: Amount, to: Amount, premium: Amount = 10) -> Stake {
   Stake(Layer { name, from, to, yearly_cap: 100, premium })
+}
+
+fn part(share: Share, name: Str, from: Amount, to: Amount) -> Stake {
+  Stake { ..quote(name, from, to), share }
+}
+
+fn refusal_of(stakes: [Stake]) -> Refusal? {
+  _ = Combination("x", stakes) catch refusal { return refusal }
+  none
 }
 
 test "layers are stacked from the lowest, and their premiums add up" {
@@ -18,10 +31,41 @@ test "each share of a premium is rounded up by itself" {
 
 test "a combination with no layers costs nothing" { expect Combination("bare", []).premium == 0 }
 
-test "layers that overlap are refused, even by a cent" {
+test "whole layers that overlap are refused, even by a cent" {
   (low, high) = (quote("low", 0, 5.01), quote("high", 5, 8))
-  expect Combination("x", [high, quote("top", 9, 10), low]) fails :overlap("low", "high")
-  expect Combination("x", [low, low]) fails :overlap("low", "low")
+  expect refusal_of([high, quote("top", 9, 10), low])
+    == :overlap(Overlap { loss: 5, bought: 200, layers: ["low", "high"] })
+}
+
+test "shares may overlap up to 100, and those that start together keep their order" {
+  stakes = [
+    part(40, "north", 1, 4),
+    part(25, "bond", 1, 10),
+    part(35, "south", 1, 4),
+    part(75, "top", 4, 10),
+  ]
+  expect Combination("x", stakes[3..] + stakes[..3]).stakes == stakes
+}
+
+test "an overlap names all the layers on the lowest part that's over 100, and no others" {
+  stakes = [
+    part(100, "higher", 6, 9),
+    part(50, "touching", 0, 5),
+    part(50, "wide", 0, 9),
+    part(50.000001, "too much", 5, 7),
+    part(1, "as well", 5, 6),
+  ]
+
+  expect refusal_of(stakes)
+    == :overlap(Overlap { loss: 5, bought: 101.000001, layers: ["wide", "too much", "as well"] })
+}
+
+test "a layer can't be listed twice, whatever its shares" {
+  low = part(each(Share(1), Share(100)), "low", 0, 5)
+  expect Combination("x", [low, low]) fails :listed_twice("low")
+  expect Combination("x", [low, part(1, "other", 0, 5), part(2, "low", 0, 5)]) fails :listed_twice(
+    "low"
+  )
 }
 
 test "premiums that add up past the largest amount are refused" {
@@ -34,18 +78,27 @@ test "premiums that add up past the largest amount are refused" {
   expect Combination("x", parts).premium == 18_446_744_073_709_551.62
 }
 
-test "a combination is refused just when two layers share a cent" (spans: List<(u8, u8)>) {
-  layers = spans.first_items(4).map(((from, width)) => {
-    quote("x", Amount.units(from % 16), Amount.units(from % 16 + width % 4 + 1))
-  })
+test "a combination is refused just when over 100% of a cent is bought" (
+  spans: List<(u8, u8)>,
+  are_whole: Bool,
+) {
+  var stakes = List<Stake>()
+  for i, (from, width) in spans.first_items(sim.one_of([4, 8])) {
+    share = if are_whole { Share(100) } else { samples.any_share() }
+    stakes.push(
+      part(share, "L{i}", Amount.units(from % 16), Amount.units(from % 16 + width % 4 + 1))
+    )
+  }
 
-  is_shared = List.filled_by(20, cent => cent).any(cent => {
-    layers.count(stake => stake.layer.from.units <= cent < stake.layer.to.units) > 1
-  })
-
-  if is_shared {
-    expect Combination("x", layers) fails :overlap(_, _)
+  bought = List.filled_by(20, cent => plain.units_bought(stakes, cent))
+  if bought.find_where(units => units > 100_000_000) is some(cent) {
+    layers = stakes
+      .sorted_by(stake => stake.layer.from)
+      .filter(stake => stake.layer.from.units <= cent < stake.layer.to.units)
+      .map(stake => stake.layer.name)
+    overlap = Overlap { loss: Amount.units(cent), bought: Percent.units(bought[cent]), layers }
+    expect refusal_of(stakes) == :overlap(overlap)
   } else {
-    expect Combination("x", layers).stakes.size == layers.size
+    expect Combination("x", stakes).stakes.size == stakes.size
   }
 }

@@ -33,8 +33,8 @@ pub inline fn Layer.paid_of(self, owed: Amount) -> Amount {
   min(owed, @yearly_cap)
 }
 
-// Layers that only touch, with one ending where the other starts, don't overlap.
-pub fn Layer.overlaps(self, other: Layer) -> Bool { @from < other.to and other.from < @to }
+// Whether it pays for the cent just above this loss. Layers that only touch never both do.
+pub fn Layer.covers(self, loss: Amount) -> Bool { @from <= loss < @to }
 
 // Returns the largest loss for which none of the layers pays anything.
 pub fn floor_of(layers: [Layer]) -> Amount {

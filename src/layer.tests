@@ -14,9 +14,8 @@ test "a year's payout stops at the yearly cap" {
   expect layer.paid_of(74.99) == 74.99 and layer.paid_of(75.01) == 75
 }
 
-test "layers overlap only if they share part of a loss" {
+test "a layer covers the cents from its start up to its end" {
   layer = between(100, 150)
-  expect not layer.overlaps(between(150, 200)) and not layer.overlaps(between(0, 100))
-  expect layer.overlaps(between(149.99, 200)) and layer.overlaps(between(0, 100.01))
-  expect layer.overlaps(between(110, 120)) and layer.overlaps(layer)
+  expect layer.covers(100) and layer.covers(149.99)
+  expect not layer.covers(99.99) and not layer.covers(150)
 }

@@ -429,7 +429,12 @@ test "the report and the ledger print the plain version's figures" (size: u8, sc
   question = Question {
     ..drawn,
     combinations: drawn.combinations.map(combination => {
-      samples.buying(combination.name, combination.stakes.map(stake => stake.layer))
+      var apart = combination.stakes.first_items(1).map(stake => stake.layer)
+      for stake in combination.stakes {
+        if apart.all(lower => lower.to <= stake.layer.from) { apart.push(stake.layer) }
+      }
+
+      samples.buying(combination.name, apart)
     }),
   }
 

@@ -74,8 +74,12 @@ fn chosen_layers(rows: csv.Reader, quotes: Map<Text, Layer>) -> List<Layer> {
 
 fn explain(refusal: Refusal) -> Text {
   match refusal {
-    :overlap(lower, upper) if lower == upper => "`{lower}` is listed twice"
-    :overlap(lower, upper) => "`{lower}` and `{upper}` overlap, and would pay for the same loss"
+    :listed_twice(layer) => "`{layer}` is listed twice"
+    :overlap(overlap) => {
+      names = overlap.layers.map(name => "`{name}`")
+      "{names[..names.size - 1].join(", ")} and {names[names.size - 1]} overlap, and would pay"
+        + " {money.percent_text(overlap.bought)} of the loss just above {overlap.loss}"
+    }
     :premium_too_large => "the premiums add up to more than {money.largest}"
     :named_no_cover => "a combination with layers can't be named `{no_cover}`"
   }

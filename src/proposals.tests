@@ -51,7 +51,7 @@ test "a bad combination is refused, with its line" {
   expect combinations_problem("x,A+") == "2: no layer is named ``"
   expect combinations_problem("x,A+B+A") == "2: `A` is listed twice"
   expect combinations_problem("x,Wide+A")
-    == "2: `A` and `Wide` overlap, and would pay for the same loss"
+    == "2: `A` and `Wide` overlap, and would pay 200% of the loss just above 15.00"
   expect combinations_problem("x,A\nx,B") == "3: there's already a combination named `x`"
 }
 

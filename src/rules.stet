@@ -136,15 +136,6 @@ pub proof fn each_cent_falls_once(stakes: [Stake], loss: Int) {
   if loss > 0 { each_cent_falls_once(stakes, loss - 1) }
 }
 
-pub proof fn stack_is_apart(stakes: [Stake]) {
-  require is_stacked(stakes)
-  claim every j in 0..stakes.size {
-    every i in 0..j { stakes[i].layer.to <= stakes[j].layer.from }
-  }
-
-  if stakes.size > 0 { stack_is_apart(stakes[..stakes.size - 1]) }
-}
-
 // A year's payout is within the yearly cap, and within one event cap for each flood that reaches
 // the layer.
 pub proof fn payout_is_capped(year: FloodYear, layer: Layer) {

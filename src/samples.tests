@@ -7,6 +7,7 @@ import ./collector { Collector, Spans }
 import ./combination { Combination }
 import ./layer { Layer }
 import ./money { Amount }
+import ./plain
 import ./share { Share }
 import ./stake { Stake }
 import ./totals { Question }
@@ -59,7 +60,7 @@ pub fn buying(name: Str, layers: [Layer]) -> Combination {
   Combination(name, layers.map(layer => Stake(layer)))
 }
 
-// Offers each layer in turn, and takes most of those that don't overlap one that's already taken.
+// Offers each layer in turn, and takes a share of most of those that there's room for.
 pub fn any_combination(name: Str, layers: [Layer]) -> Combination {
   var chosen = List<Stake>()
   takes_all = sim.one_of([true, false])
@@ -69,9 +70,9 @@ pub fn any_combination(name: Str, layers: [Layer]) -> Combination {
       share: if takes_all { layer.offered } else { min(any_share(), layer.offered) },
     }
 
-    if Sim.below(3) > 0 and not chosen.any(taken => taken.layer.overlaps(layer)) {
-      chosen.push(stake)
-    }
+    with_it = chosen + [stake]
+    fits = with_it.all(taken => plain.units_bought(with_it, taken.layer.from.units) <= 100_000_000)
+    if Sim.below(3) > 0 and fits { chosen.insert(Sim.below(chosen.size + 1), stake) }
   }
 
   Combination(name, chosen)

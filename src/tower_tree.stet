@@ -4,7 +4,6 @@
 // same stakes share a path in a tree, whose root is no cover at all. Each node adds one stake.
 import ./combination { Combination, is_stacked }
 import ./layer { Layer }
-import ./rules
 import ./stake { Stake, is_in_order }
 
 // `rank` is its stake's place in the tree's `stakes`, and `depth` counts the nodes above it. Its
@@ -29,7 +28,7 @@ pub type TowerTree {
   claim @layer_ranks.size == @stakes.size
     and every rank, stake in @stakes { @layers.get(@layer_ranks[rank]) == stake.layer }
   claim are_towers(@nodes, @towers, @stakes)
-  claim every at in 0..@nodes.size { has_ends(@nodes, at) }
+  claim every at in 0..@nodes.size { has_ends(@nodes, @stakes, at) }
 
 spec fn is_by_start(layers: [Layer]) -> Bool {
   every j in 0..layers.size {
@@ -50,9 +49,13 @@ spec fn are_towers(nodes: [Node], towers: [List<Stake>], stakes: [Stake]) -> Boo
     and every at in 1..nodes.size { towers[at][..nodes[at].depth].is_prefix_of(towers[at - 1]) }
 }
 
+pub spec fn Node.start(self, stakes: [Stake]) -> Int {
+  if @rank < stakes.size { stakes[@rank].layer.from.units } else { 0 }
+}
+
 // A jump to `end` only passes over the node's descendants, and one to `siblings_end` only over
 // stakes that start no lower. Neither lands deeper in the tree.
-spec fn has_ends(nodes: [Node], at: Int) -> Bool {
+spec fn has_ends(nodes: [Node], stakes: [Stake], at: Int) -> Bool {
   require 0 <= at < nodes.size
 
   node = nodes[at]
@@ -61,7 +64,7 @@ spec fn has_ends(nodes: [Node], at: Int) -> Bool {
     and (node.end == nodes.size or nodes[node.end].depth <= node.depth)
     and at < node.siblings_end <= nodes.size
     and (every later in at..node.siblings_end {
-      nodes[later].depth >= node.depth and nodes[later].rank >= node.rank
+      nodes[later].depth >= node.depth and nodes[later].start(stakes) >= node.start(stakes)
     })
     and (node.siblings_end == nodes.size or nodes[node.siblings_end].depth <= node.depth)
 }
@@ -213,11 +216,12 @@ fn with_ends(
   stakes: ProofOnly<List<Stake>>,
 ) -> List<Node> {
   proved require are_towers(nodes, towers, stakes), is_in_order(stakes)
-  claim are_towers(result, towers, stakes) and every at in 0..result.size { has_ends(result, at) }
+  claim are_towers(result, towers, stakes)
+    and every at in 0..result.size { has_ends(result, stakes, at) }
 
   for at in reverse 0..nodes.size {
     invariant are_towers(nodes, towers, stakes)
-      and every later in at..nodes.size { has_ends(nodes, later) }
+      and every later in at..nodes.size { has_ends(nodes, stakes, later) }
 
     node = copy nodes[at]
     var end = at + 1
@@ -228,9 +232,8 @@ fn with_ends(
       end = nodes[end].end
     }
 
-    prove every later in at + 1..end { nodes[later].rank >= node.rank } by {
+    prove every later in at + 1..end { nodes[later].start(stakes) >= node.start(stakes) } by {
       stays_on_branch(nodes, towers, stakes, at, later, node.depth + 1)
-      rules.stack_is_apart(towers[later])
       prove towers[later][node.depth] == stakes[node.rank]
     }
 
@@ -292,7 +295,10 @@ pub proof fn siblings_are_higher(tree: TowerTree, at: Int) {
 
   spec end = tree.nodes[at].siblings_end
   claim at < end <= tree.nodes.size
-  claim every later in at..end { tree.nodes[later].rank >= tree.nodes[at].rank }
+  claim every later in at..end {
+    tree.nodes[later].start(tree.stakes) >= tree.nodes[at].start(tree.stakes)
+  }
+
   claim end == tree.nodes.size or tree.base_of(end).is_prefix_of(tree.base_of(at))
 
   if end < tree.nodes.size {
