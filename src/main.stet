@@ -21,9 +21,10 @@ import ./totals { Question }
 // Runs simulated floods through reinsurance layers, and recommends the cheapest combination that
 // keeps enough years within the pool's reserves.
 data Options {
-  catalog: cli.File,       // CSV with the columns year and loss
-  layers: cli.File,        // CSV with the columns layer, from, to, yearly_cap and premium
-  combinations: cli.File,  // CSV with the columns combination and layers, as in Both,Low+High
+  catalog: cli.File,  // CSV with the columns year and loss
+  // CSV with the columns layer, from, to, yearly_cap, premium and optionally share_percent
+  layers: cli.File,
+  combinations: cli.File,  // CSV with the columns combination and layers, as in Both,Low@40+High
   years: Year,             // how many years were simulated, including those with no floods
   reserves: Amount,        // the most that the pool can retain in one year
   target_percent: Target,  // the share of years to keep within the reserves, as in 99.5

@@ -388,15 +388,89 @@ test "a combination with no layers may be named (no cover), and --floods may be 
   })
 }
 
+const offers_header = "layer,from,to,yearly_cap,premium,share_percent\n"
+
+fn run_shares(floods: Str, layers: Str, plans: Str, options: Str) -> CommandResult {
+  write_file("floods", "year,loss\n{floods}\n")
+  write_file("layers", layers)
+  write_file("plans", "combination,layers\n{plans}\n")
+  run_command("floods layers plans --target-percent 100 {options}")
+}
+
+// North and South offer shares of one band, and Bond of a wider one.
+fn run_panel(plans: Str, options: Str = "") -> CommandResult {
+  layers = offers_header
+    + "Top,4000,10000,6000,200,100\nNorth,1000,4000,3000,100,40\n"
+    + "Bond,1000,10000,9000,360,25%\nSouth,1000,4000,6000,120,50\n"
+  run_shares(
+    "1,500\n3,2500\n4,9000.50\n3,3000",
+    layers,
+    plans,
+    "--years 4 --reserves 2200 {options}",
+  )
+}
+
+const panel_plans = "Top only,Top\nPanel,Top@75+South@35+Bond+North\nNo bond,North+South+Top"
+
+fn ledger_of(rows: [Str]) -> CommandResult {
+  CommandResult { stdout: "year,loss,recovered,retained\n{rows.join("\n")}\n" }
+}
+
+test "the ledger of overlapping shares" with scenarios {
+  rows = [
+    "1,500.00,0.00,500.00", "2,0.00,0.00,0.00", "3,5500.00,3300.00,2200.00",
+    "4,9000.50,8000.49,1000.01",
+  ]
+  with_tool(() => {
+    expect run_panel(panel_plans, "--ledger Panel") == ledger_of(rows)
+  })
+}
+
+test "a share is rounded down once for each layer and year, after both caps" with scenarios {
+  floods = "1,100.01\n2,100.01\n2,100.01\n3,100.03\n4,200\n4,200"
+  layers = offers_header + "A,100,200,150.01,10,50\nB,100,200,200,10,50\n"
+  rows = [
+    "1,100.01,0.00,100.01", "2,200.02,0.02,200.00", "3,100.03,0.02,100.01",
+    "4,400.00,175.00,225.00",
+  ]
+  with_tool(() => {
+    expect run_shares(floods, layers, "Halves,A+B", "--years 4 --reserves 100 --ledger Halves")
+      == ledger_of(rows)
+  })
+}
+
+test "shares of the largest amount are exact" with scenarios {
+  most = "92233720368547758.07"
+  layers = offers_header + "A,0,{most},{most},1,99.999999\nB,0,{most},{most},1,0.000001\n"
+  with_tool(() => {
+    expect run_shares("1,{most}", layers, "All,A+B", "--years 1 --reserves 0 --ledger All")
+      == ledger_of(["1,{most},92233720368547758.06,0.01"])
+  })
+}
+
+test "over 100% of a loss, or more than is offered, can't be bought" with scenarios {
+  overlap = "`North`, `Bond` and `South` overlap, and would pay 100.000001% of the loss"
+  with_tool(() => {
+    expect run_panel("Too much,North+Bond+South@35.000001")
+      == refusal("plans: line 2: {overlap} just above 1000.00")
+    expect run_panel("Greedy,North@40.5")
+      == refusal("plans: line 2: `North` offers 40%, so 40.5% can't be bought")
+  })
+}
+
 fn write_study(floods: [Flood], question: Question) {
   write_file("floods", "year,loss\n" + floods.map(flood => "{flood.year},{flood.loss}\n").join(""))
   quotes = question.layers.map(layer => {
-    "{layer.name},{layer.from},{layer.to},{layer.yearly_cap},{layer.premium}\n"
+    "{layer.name},{layer.from},{layer.to},{layer.yearly_cap},{layer.premium},{layer.offered}\n"
   })
 
-  write_file("layers", "layer,from,to,yearly_cap,premium\n" + quotes.join(""))
+  write_file("layers", "layer,from,to,yearly_cap,premium,share_percent\n" + quotes.join(""))
   plans = question.combinations.map(combination => {
-    "{combination.name},{combination.stakes.map(stake => stake.layer.name).reversed().join("+")}\n"
+    entries = combination.stakes.map(stake => {
+      stake.layer.name + if stake.share == stake.layer.offered { "" } else { "@{stake.share}" }
+    })
+
+    "{combination.name},{entries.reversed().join("+")}\n"
   })
 
   write_file("plans", "combination,layers\n" + plans.join(""))
@@ -423,21 +497,7 @@ test "the report and the ledger print the plain version's figures" (size: u8, sc
   year_count = size % 12 + 1
   shuffled = samples.any_floods(year_count, scale)
   floods = sim.one_of([shuffled, shuffled.sorted_by(flood => flood.year)])
-  drawn = samples.any_question(scale)
-
-  // The files can't give a share yet.
-  question = Question {
-    ..drawn,
-    combinations: drawn.combinations.map(combination => {
-      var apart = combination.stakes.first_items(1).map(stake => stake.layer)
-      for stake in combination.stakes {
-        if apart.all(lower => lower.to <= stake.layer.from) { apart.push(stake.layer) }
-      }
-
-      samples.buying(combination.name, apart)
-    }),
-  }
-
+  question = samples.any_question(scale)
   percent = 5 * Sim.below(21)
   command = "floods layers plans --years {year_count} --reserves {question.reserves}"
     + " --target-percent {percent}"

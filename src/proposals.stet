@@ -3,11 +3,15 @@ import csv
 import ./combination { Combination, Refusal, no_cover }
 import ./input { BadInput }
 import ./layer { Layer }
-import ./money
+import ./money { percent_text }
+import ./share { Share, read_share }
 import ./stake { Stake }
 
+const share_rule = "a percentage above 0 and at most 100, with at most six decimals"
+
 pub fn read_layers(text: Str) -> List<Layer> {
-  var rows = open_strictly(text, ["layer", "from", "to", "yearly_cap", "premium"])
+  var rows =
+    open_strictly(text, ["layer", "from", "to", "yearly_cap", "premium"], ["share_percent"])
   var layers = List<Layer>(), names = Set<Text>()
   while input.next_row(edit rows) {
     name = new_name(rows, "layer", edit names)
@@ -16,19 +20,21 @@ pub fn read_layers(text: Str) -> List<Layer> {
     if name.has('+') { fail bad_row(rows, "a layer's name can't contain +") }
     if to <= from { fail bad_row(rows, "`to` must be above `from`") }
     if yearly_cap == 0 { fail bad_row(rows, "`yearly_cap` must be above 0") }
-    layers.push(Layer { name, from, to, yearly_cap, premium })
+    layers.push(Layer { name, from, to, yearly_cap, premium, offered: offered_share(rows) })
   }
 
   layers
 }
 
 pub fn read_combinations(text: Str, layers: [Layer]) -> List<Combination> {
-  quotes = Map.of(layers, layer => (layer.name, layer))
-  var rows = open_strictly(text, ["combination", "layers"])
+  var positions = Map<Text, Int>()
+  for position, layer in layers { positions[layer.name] = position }
+
+  var rows = open_strictly(text, ["combination", "layers"], [])
   var combinations = List<Combination>(), names = Set<Text>()
   while input.next_row(edit rows) {
     name = new_name(rows, "combination", edit names)
-    chosen = chosen_layers(rows, quotes).map(layer => Stake(layer))
+    chosen = chosen_stakes(rows, layers, positions)
     combinations.push(Combination(name, chosen) catch e { fail bad_row(rows, explain(e)) })
   }
 
@@ -36,14 +42,16 @@ pub fn read_combinations(text: Str, layers: [Layer]) -> List<Combination> {
   combinations
 }
 
-// A column that was ignored could be a term of the contract, such as a share, and the price would
-// then be wrong. So it's refused.
-fn open_strictly(text: Str, columns: [Str]) -> csv.Reader {
+// A column that was ignored could be a term of the contract, such as a reinstatement premium, and
+// the price would then be wrong. So it's refused.
+fn open_strictly(text: Str, columns: [Str], optional: [Str]) -> csv.Reader {
   from text, columns
 
   rows = input.open_table(text, columns)
   for name in rows.names {
-    if not columns.has(name) { fail bad_row(rows, "the column `{name}` isn't known") }
+    if not columns.has(name) and not optional.has(name) {
+      fail bad_row(rows, "the column `{name}` isn't known")
+    }
   }
 
   rows
@@ -60,16 +68,43 @@ fn new_name(rows: csv.Reader, column: Str, edit names: Set<Text>) -> Text {
   name
 }
 
-fn chosen_layers(rows: csv.Reader, quotes: Map<Text, Layer>) -> List<Layer> {
-  var chosen = List<Layer>()
+fn offered_share(rows: csv.Reader) -> Share {
+  cell = rows.get("share_percent") else return share.whole
+  read_share(cell.trim()) else fail bad_row(rows, "`share_percent` must be {share_rule}")
+}
+
+// Returns them in the order of `layers`. `positions` says where each name is among those.
+fn chosen_stakes(rows: csv.Reader, layers: [Layer], positions: Map<Text, Int>) -> List<Stake> {
   listed = input.cell(rows, "layers")
-  if listed.is_empty() { return chosen }
-  for part in listed.split('+') {
-    name = part.trim()
-    chosen.push(quotes.get(name) else fail bad_row(rows, "no layer is named `{name}`"))
+  if listed.is_empty() { return [] }
+  entries = listed.split('+').map(entry => read_entry(rows, entry.trim(), layers, positions))
+  entries.sorted().map(((position, share)) => Stake { layer: layers[position], share })
+}
+
+// Reads an entry such as Middle or Middle@40, and returns its layer's position and the share
+// bought.
+fn read_entry(
+  rows: csv.Reader,
+  entry: Str,
+  layers: [Layer],
+  positions: Map<Text, Int>,
+) -> (Int, Share) {
+  if positions.get(entry) is some(position) { return (position, layers[position].offered) }
+
+  (start, some(end)) = entry.cut_last('@') else fail bad_row(rows, "no layer is named `{entry}`")
+  name = start.trim()
+  position = positions.get(name) else fail bad_row(rows, "no layer is named `{entry}` or `{name}`")
+  bought =
+    read_share(end.trim()) else fail bad_row(rows, "the share of `{name}` must be {share_rule}")
+  offered = layers[position].offered
+  if bought > offered {
+    fail bad_row(
+      rows,
+      "`{name}` offers {percent_text(offered)}, so {percent_text(bought)} can't be bought",
+    )
   }
 
-  chosen
+  (position, bought)
 }
 
 fn explain(refusal: Refusal) -> Text {
@@ -78,7 +113,7 @@ fn explain(refusal: Refusal) -> Text {
     :overlap(overlap) => {
       names = overlap.layers.map(name => "`{name}`")
       "{names[..names.size - 1].join(", ")} and {names[names.size - 1]} overlap, and would pay"
-        + " {money.percent_text(overlap.bought)} of the loss just above {overlap.loss}"
+        + " {percent_text(overlap.bought)} of the loss just above {overlap.loss}"
     }
     :premium_too_large => "the premiums add up to more than {money.largest}"
     :named_no_cover => "a combination with layers can't be named `{no_cover}`"

@@ -60,3 +60,49 @@ test "only the exact name (no cover) is kept for no layers, once a cell's spaces
     == "2: a combination with layers can't be named `(no cover)`"
   expect combinations_problem("(no cover), \n(No cover),A\nno cover,B") == "none"
 }
+
+test "a layer offers its share_percent, and the cell can't be empty" {
+  expect read_layers(" Share_Percent ,{header}40,A,1,2,1,1\n 8.5625% ,B,1,2,1,1")
+      .map(layer => layer.offered)
+    == [40, 8.5625]
+  expect layers_problem(
+    "share_percent,{header}40,A,1,2,1,1\n{each("", " ", "%", "0", "100.000001", "1.0000001")},B,1,2,1,1"
+  ) == "3: `share_percent` must be a percentage above 0 and at most 100, with at most six decimals"
+}
+
+// Returns what a cell buys of these layers, or why it's refused.
+fn bought_by(cell: Str) -> Text {
+  layers = read_layers(
+    "share_percent,{header}100,Re@50,5,9,1,1\n40,Re,0,5,1,1\n50,Bond,0,9,1,1\n60,Alp,0,5,1,1"
+  )
+  combinations = read_combinations("combination,layers\nx,{cell}", layers) catch e {
+    return "{e.line}: {e.message}"
+  }
+
+  combinations[0].stakes.map(stake => "{percent_text(stake.share)} {stake.layer.name}").join(", ")
+}
+
+test "an entry buys all that's offered, or a share of the whole layer" {
+  expect bought_by(each("Re", "Re@40", " Re @ 40% ")) == "40% Re"
+  expect bought_by("Re@10") == "10% Re"
+  expect bought_by("Re@40.000001") == "2: `Re` offers 40%, so 40.000001% can't be bought"
+}
+
+test "an entry that's exactly a layer's name means that layer, and otherwise its last @ counts" {
+  expect bought_by(" Re@50 ") == "100% Re@50"
+  expect bought_by(each("Re@50@8", "Re@50 @ 8")) == "8% Re@50"
+  expect bought_by(each("Re @50", "Re@50%")) == "2: `Re` offers 40%, so 50% can't be bought"
+}
+
+test "layers that start together go as in the layers file" {
+  expect bought_by("Alp@1+Re@50@2+Bond@3+Re@4") == "4% Re, 3% Bond, 1% Alp, 2% Re@50"
+}
+
+test "a bad entry or an overlap of shares is refused, with its line" {
+  expect bought_by("Re@{each("", "0", "-1", "101", "1.0000001", "x")}")
+    == "2: the share of `Re` must be a percentage above 0 and at most 100, with at most six decimals"
+  expect bought_by("Ra@5") == "2: no layer is named `Ra@5` or `Ra`"
+  expect bought_by("Re@1+Bond+Re@2") == "2: `Re` is listed twice"
+  expect bought_by("Re@50+Alp+Bond+Re")
+    == "2: `Re`, `Bond` and `Alp` overlap, and would pay 150% of the loss just above 0.00"
+}

@@ -46,6 +46,7 @@ pub fn any_layer(name: Str, scale: Scale) -> Layer {
     to: from + Amount.units((1 + Sim.below(8)) * scale.cents),
     yearly_cap: any_amount(scale, least_units: 1),
     premium: Amount.units(Sim.below(4) * scale.cents),
+    offered: if Sim.below(3) == 2 { any_share() } else { 100 },
   }
 }
 
