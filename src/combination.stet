@@ -88,6 +88,10 @@ pub fn Combination.floor(self) -> Amount {
   @stakes.map(stake => stake.layer.from).min() else money.largest
 }
 
+pub spec fn is_bought(stake: Stake, combinations: [Combination]) -> Bool {
+  any combination in combinations { combination.stakes.has(stake) }
+}
+
 // They're in order, and no more than 100% of any cent of a loss is bought.
 pub spec fn is_stacked(stakes: [Stake]) -> Bool {
   is_in_order(stakes) and every loss: Int { not is_overbought(stakes, loss) }

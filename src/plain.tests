@@ -83,13 +83,19 @@ pub fn risk(floods: [Flood], year_count: Int, stakes: [Stake], reserves: Int) ->
   risk
 }
 
+pub fn recovered_from(floods: [Flood], year_count: Int, stake: Stake) -> i128 {
+  List.filled_by(year_count, i => i128(settle(floods, i + 1, [stake]).recovered)).sum()
+}
+
 pub fn totals(floods: [Flood], year_count: Int, question: Question) -> Totals {
   reserves = question.reserves.units
+  stakes = question.combinations.flat_map(combination => combination.stakes)
   Totals {
     uncovered: risk(floods, year_count, [], reserves),
     layers: question.layers.map(layer => layer_totals(floods, year_count, layer)),
     combinations: question.combinations.map(combination => {
       risk(floods, year_count, combination.stakes, reserves)
     }),
+    recoveries: Map.of(stakes, stake => (stake, recovered_from(floods, year_count, stake))),
   }
 }

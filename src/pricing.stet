@@ -401,7 +401,8 @@ pub fn Pricer.finish(take self) -> Totals {
     }
   }
 
-  Totals { uncovered: @uncovered, layers, combinations }
+  recoveries = @sums.recoveries.by_stake(@tree.stakes, @sums.years)
+  Totals { uncovered: @uncovered, layers, combinations, recoveries }
 }
 
 // Returns them in the order of the question's layers.

@@ -61,6 +61,7 @@ test "part shares of the same five years, worked by hand" {
 
   // The pool recovers 1.33, 4.99 and 3.33 from the lower layer, and 2.50 and 5 from the upper one.
   expect totals.layers.map(layer => layer.paid.cents) == [2900, 1500]
+  expect totals.recoveries == Map.of_pairs([(stakes[0], i128(965)), (stakes[1], i128(750))])
   expect totals.combinations
     == [Risk { retained_cents: 9285, over_reserves: Excess { years: 1, cents: 51 } }]
 }

@@ -75,6 +75,20 @@ pub simd fn Recoveries.add(
   }
 }
 
+pub fn Recoveries.by_stake(
+  self,
+  stakes: [Stake],
+  years: ProofOnly<List<FloodYear>>,
+) -> Map<Stake, i128> {
+  proved require @are_for(stakes, years)
+  claim every stake: Stake { result.has(stake) == stakes.has(stake) }
+  claim every stake, cents in result { cents == years.sum(year => year.recovery(stake)) }
+
+  var sums = Map<Stake, i128>()
+  for rank, stake in stakes { sums[stake] = @cents[rank] }
+  sums
+}
+
 inline fn paid_in(payouts: [Lanes], layer: Size, stake: Stake, _lanes: Grid) -> Paid {
   spec years = _lanes.years
   proved require layer < payouts.size, are_payouts(payouts[layer], years, stake.layer)

@@ -1,10 +1,11 @@
 // The sums over all the years that a report is made from, and what each of them should be.
 import ./batch { Batch, listed_year, unlisted_year, year_matches }
 import ./catalog { Flood, Year }
-import ./combination { Combination }
+import ./combination { Combination, is_bought }
 import ./layer { Layer }
 import ./money { Amount }
 import ./rules { FloodYear }
+import ./stake { Stake }
 import ./tally { Excess, Unit }
 
 // Every layer of a combination has to be one of `layers`.
@@ -16,8 +17,14 @@ pub data LayerTotals { paid: Excess = Excess {}, years_exhausted: Int = 0 }
 // `over_reserves` compares each year's retained loss with the reserves.
 pub data Risk { retained_cents: i128 = 0, over_reserves: Excess = Excess {} }
 
-// Sums over all the years. The lists are in the order of the question's.
-pub data Totals { uncovered: Risk, layers: List<LayerTotals>, combinations: List<Risk> }
+// Sums over all the years. The lists are in the order of the question's. `recoveries` has the cents
+// recovered from each stake that a combination buys.
+pub data Totals {
+  uncovered: Risk,
+  layers: List<LayerTotals>,
+  combinations: List<Risk>,
+  recoveries: Map<Stake, i128>,
+}
 
 pub data Priced { year_count: Year, flood_count: Size, totals: Totals }
 
@@ -44,6 +51,7 @@ pub fn Totals.add(edit self, other: Totals) {
   }
 
   for i, risk in other.combinations { @combinations[i].add(risk) }
+  for stake, cents in other.recoveries { @recoveries.get_or_insert(stake, 0) += cents }
 }
 
 fn Risk.add(edit self, other: Risk) {
@@ -61,6 +69,7 @@ pub spec type Figure =
   | uncovered(RiskFigure)
   | layer(Int, LayerFigure)
   | combination(Int, RiskFigure)
+  | recovery(Stake)
 
 pub spec type LayerFigure = paid(Unit) | exhausted
 pub spec type RiskFigure = retained | over_reserves(Unit)
@@ -74,6 +83,7 @@ pub spec fn Totals.value(self, figure: Figure) -> Int {
     } else {
       0
     }
+    :recovery(stake) => @recoveries.get(stake) else 0
   }
 }
 
@@ -100,6 +110,7 @@ pub spec fn Question.value(self, figure: Figure, year: FloodYear) -> Int {
       which.of_retained(year.retained(@combinations[i].stakes), @reserves.units)
     }
     :combination(_, _) => 0
+    :recovery(stake) => if is_bought(stake, @combinations) { year.recovery(stake) } else { 0 }
   }
 }
 

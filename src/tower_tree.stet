@@ -2,7 +2,7 @@
 //
 // A combination is a tower of stakes, from the lowest to the highest. Towers that start with the
 // same stakes share a path in a tree, whose root is no cover at all. Each node adds one stake.
-import ./combination { Combination, is_stacked }
+import ./combination { Combination, is_bought, is_stacked }
 import ./layer { Layer }
 import ./stake { Stake, is_in_order }
 
@@ -83,6 +83,7 @@ pub spec fn TowerTree.is_for(self, quotes: [Layer], combinations: [Combination])
       0 <= position < quotes.size and @layers[rank] == quotes[position]
     })
     and (every position in 0..quotes.size { @positions.has(position) })
+    and (every stake: Stake { @stakes.has(stake) == is_bought(stake, combinations) })
     and @paths.size == combinations.size
     and every i, path in @paths { is_path(path, combinations[i].stakes, @towers) }
 }
@@ -124,6 +125,7 @@ pub fn TowerTree.new(quotes: [Layer], combinations: [Combination]) -> TowerTree 
 
 fn stakes_of(combinations: [Combination]) -> List<Stake> {
   claim is_in_order(result)
+  claim every stake: Stake { result.has(stake) == is_bought(stake, combinations) }
 
   var bought = Set<Stake>()
   for combination in combinations { bought.extend(combination.stakes) }
