@@ -3,9 +3,11 @@ import sim
 import tasks
 import server/scenarios { CommandResult, run_command, start_command, write_file }
 import ./catalog { Flood }
+import ./layer { Layer }
 import ./money { Money }
 import ./plain
 import ./samples { Scale }
+import ./share { Share }
 
 // With both layers, the five years retain 10, 10, 23, 0 and 23. With only the upper one, they
 // retain 10, 14, 38, 0 and 33.
@@ -416,6 +418,101 @@ fn ledger_of(rows: [Str]) -> CommandResult {
   CommandResult { stdout: "year,loss,recovered,retained\n{rows.join("\n")}\n" }
 }
 
+test "the report on overlapping shares has the offers, and a table for the broker" with scenarios {
+  stdout = """
+    Catalog: 4 floods in 4 years
+    Target: 100% of years (4) within reserves of 2,200.00
+
+    Layer      From         To  Yearly cap  Premium  Expected payout     Pays  Exhausted  Offered
+    Top    4,000.00  10,000.00    6,000.00   200.00         1,250.13  25.000%     0.000%     100%
+    North  1,000.00   4,000.00    3,000.00   100.00         1,500.00  50.000%    50.000%      40%
+    Bond   1,000.00  10,000.00    9,000.00   360.00         2,875.13  50.000%     0.000%      25%
+    South  1,000.00   4,000.00    6,000.00   120.00         1,625.00  50.000%     0.000%      50%
+
+                           Expected  Expected   Expected  Years within     Share
+    Combination  Premium  recovered  retained  shortfall      reserves  of years  Target
+    (no cover)      0.00       0.00  3,750.13   2,525.13             2   50.000%  missed
+    Top only      200.00   1,250.13  2,500.00   1,275.00             2   50.000%  missed
+    Panel         322.00   2,825.12    925.00       0.00             4  100.000%     met
+    No bond       300.00   2,662.63  1,087.50      87.50             3   75.000%  missed
+
+    Recommended: Panel (40% of North + 25% of Bond + 35% of South + 75% of Top), for a premium of 322.00
+
+    Layer  Bought  Yearly cap  Premium  Expected payout
+    North     40%    1,200.00    40.00           600.00
+    Bond      25%    2,250.00    90.00           718.78
+    South     35%    2,100.00    42.00           568.75
+    Top       75%    4,500.00   150.00           937.59
+
+    """
+
+  with_tool(() => { expect run_panel(panel_plans) == CommandResult { stdout } })
+}
+
+test "the least step in a share can meet the target" with scenarios {
+  stdout = """
+    Catalog: 4 floods in 4 years
+    Target: 100% of years (4) within reserves of 3,000.00
+
+    Layer      From         To  Yearly cap  Premium  Expected payout     Pays  Exhausted
+    Low    1,000.00   4,000.00    3,000.00   100.00         1,125.00  50.000%    25.000%
+    High   4,000.00  10,000.00    6,000.00   200.00         1,250.13  25.000%     0.000%
+
+                           Expected  Expected   Expected  Years within     Share
+    Combination  Premium  recovered  retained  shortfall      reserves  of years  Target
+    (no cover)      0.00       0.00  3,000.13   1,500.13             3   75.000%  missed
+    Both          300.00   2,375.13    625.00       0.00             4  100.000%     met
+    Just short    233.34   1,625.12  1,375.01       0.00             3   75.000%  missed
+    Just enough   233.34   1,625.13  1,375.00       0.00             4  100.000%     met
+
+    Recommended: Just enough (33.333334% of Low + High), for a premium of 233.34
+
+    Layer      Bought  Yearly cap  Premium  Expected payout
+    Low    33.333334%    1,000.00    33.34           375.00
+    High         100%    6,000.00   200.00         1,250.13
+
+    """
+
+  floods = "1,500\n2,0\n3,2500\n4,9000.50"
+  layers = "layer,from,to,yearly_cap,premium\nLow,1000,4000,3000,100\nHigh,4000,10000,6000,200\n"
+  plans = "Both,Low+High\nJust short,Low@33.333333+High\nJust enough,High + Low @ 33.333334%"
+  with_tool(() => {
+    expect run_shares(floods, layers, plans, "--years 4 --reserves 3000")
+      == CommandResult { stdout }
+  })
+}
+
+test "a layer's name may have an @" with scenarios {
+  stdout = """
+    Catalog: 1 flood in 1 year
+    Target: 100% of years (1) within reserves of 191.44
+
+    Layer    From      To  Yearly cap  Premium  Expected payout      Pays  Exhausted
+    Re       0.00  100.00      100.00    10.00           100.00  100.000%   100.000%
+    Re@50  100.00  200.00      100.00    20.00           100.00  100.000%   100.000%
+
+                           Expected  Expected   Expected  Years within     Share
+    Combination  Premium  recovered  retained  shortfall      reserves  of years  Target
+    (no cover)      0.00       0.00    300.00     108.56             0    0.000%  missed
+    By name        20.00     100.00    200.00       8.56             0    0.000%  missed
+    By share       11.72     108.56    191.44       0.00             1  100.000%     met
+
+    Recommended: By share (Re + 8.5625% of Re@50), for a premium of 11.72
+
+    Layer   Bought  Yearly cap  Premium  Expected payout
+    Re        100%      100.00    10.00           100.00
+    Re@50  8.5625%        8.56     1.72             8.56
+
+    """
+
+  layers = "layer,from,to,yearly_cap,premium\nRe,0,100,100,10\nRe@50,100,200,100,20\n"
+  plans = "By name,Re@50\nBy share,Re@50@8.5625+Re@100"
+  with_tool(() => {
+    expect run_shares("1,300", layers, plans, "--years 1 --reserves 191.44")
+      == CommandResult { stdout }
+  })
+}
+
 test "the ledger of overlapping shares" with scenarios {
   rows = [
     "1,500.00,0.00,500.00", "2,0.00,0.00,0.00", "3,5500.00,3300.00,2200.00",
@@ -492,6 +589,38 @@ fn percentage(years: Int, year_count: Int, slack: Int) -> Text {
   "{thousandths / 1000}.{(thousandths % 1000).zero_pad(3)}%"
 }
 
+fn share_text(share: Share) -> Text {
+  var digits = "{share}"
+  while digits.ends_with("0") { digits.truncate(digits.size - 1) }
+  "{digits.trim_suffix(".")}%"
+}
+
+// How a report that recommends this combination ends, without its commas or padding.
+fn verdict_lines(
+  floods: [Flood],
+  year_count: Int,
+  quotes: [Layer],
+  chosen: Combination,
+) -> List<Text> {
+  var names = List<Text>(), total = Money(0)
+  var rows: List<Text> = ["", "Layer Bought Yearly cap Premium Expected payout"]
+  for layer in quotes.sorted_by(quote => quote.from) {
+    stake = chosen.stakes.first_where(one => one.layer == layer) else continue
+    (bought, units) = (share_text(stake.share), i128(stake.share.units))
+    cap = Money.units(Int(units * layer.yearly_cap.units / 100_000_000))
+    premium = Money.units(Int((units * layer.premium.units + 99_999_999) / 100_000_000))
+    payout = mean(plain.recovered_from(floods, year_count, stake), year_count)
+    names.push(if bought == "100%" { layer.name } else { "{bought} of {layer.name}" })
+    rows.push("{layer.name} {bought} {cap} {premium} {payout}")
+    total += premium
+  }
+
+  listed = if names.is_empty() { "no layers" } else { names.join(" + ") }
+  if not listed.has('%') { rows.clear() }
+  rows.insert(0, "Recommended: {chosen.name} ({listed}) for a premium of {total}")
+  rows
+}
+
 test "the report and the ledger print the plain version's figures" (size: u8, scale: Scale)
     with scenarios {
   year_count = size % 12 + 1
@@ -505,6 +634,7 @@ test "the report and the ledger print the plain version's figures" (size: u8, sc
   with_tool(() => {
     write_study(floods, question)
     result = run_command(command)
+    shows_offers = question.layers.any(layer => layer.offered != 100)
     for layer in question.layers {
       sums = plain.layer_totals(floods, year_count, layer)
       expect cells_of(result.stdout, layer.name)
@@ -512,6 +642,7 @@ test "the report and the ledger print the plain version's figures" (size: u8, sc
           + " {mean(sums.paid.cents, year_count)}"
           + " {percentage(sums.paid.years, year_count, year_count - 1)}"
           + " {percentage(sums.years_exhausted, year_count, year_count - 1)}"
+          + if shows_offers { " {share_text(layer.offered)}" } else { "" }
     }
 
     var passing = List<(Amount, Int, Text)>()
@@ -540,6 +671,12 @@ test "the report and the ledger print the plain version's figures" (size: u8, sc
     }
 
     expect result.exit_code == if passing.is_empty() { 1 } else { 0 }
-    if passing.min() is some(best) { expect result.stdout.contains("\nRecommended: {best.2} (") }
+    if passing.min() is some(best) {
+      chosen =
+        question.combinations.first_where(one => one.name == best.2) else panic("it's listed")
+      lines = result.stdout.lines().map(line => line.replace(",", "").words().list().join(" "))
+      expected = verdict_lines(floods, year_count, question.layers, chosen)
+      expect lines.last_items(expected.size) == expected
+    }
   })
 }

@@ -7,6 +7,7 @@ import ./combination { Combination, no_cover }
 import ./layer { Layer }
 import ./money { Amount, percent_text }
 import ./rules { year_of }
+import ./share { whole }
 import ./stake { Stake }
 import ./totals { LayerTotals, Priced, Question, Risk, Totals }
 
@@ -119,6 +120,11 @@ fn Report.layer_table(self) -> Text {
   ]
 
   for i, layer in @question.layers { rows.push(@layer_row(layer, @totals.layers[i])) }
+  if @question.layers.any(layer => layer.offered < whole) {
+    rows[0].push("Offered")
+    for i, layer in @question.layers { rows[i + 1].push(percent_text(layer.offered)) }
+  }
+
   table_text(rows)
 }
 
@@ -177,10 +183,36 @@ fn Report.recovered_cents(self, risk: Risk) -> i128 {
 fn Report.verdict(self) -> Text {
   position = @recommended else return "No proposed combination meets the target.\n"
   chosen = @question.combinations[position]
-  names = chosen.stakes.map(stake => stake.layer.name)
+  names = chosen.stakes.map(stake => {
+    if stake.share < whole {
+      "{percent_text(stake.share)} of {stake.layer.name}"
+    } else {
+      stake.layer.name
+    }
+  })
+
   layers = if names.is_empty() { "no layers" } else { names.join(" + ") }
   line = "Recommended: {chosen.name} ({layers}), for a premium of {shown(chosen.premium)}"
-  "{printf.replace_control_chars(line)}\n"
+  verdict = "{printf.replace_control_chars(line)}\n"
+  if chosen.stakes.all(stake => stake.share == whole) { return verdict }
+  "{verdict}\n{@placement_table(chosen.stakes)}"
+}
+
+// What the broker has to place. Every amount is for the share bought.
+fn Report.placement_table(self, stakes: [Stake]) -> Text {
+  var rows: List<List<Text>> = [["Layer", "Bought", "Yearly cap", "Premium", "Expected payout"]]
+  for stake in stakes {
+    recovered = @totals.recoveries.get(stake) else panic("every stake that's bought is priced")
+    rows.push([
+      stake.layer.name,
+      percent_text(stake.share),
+      shown(stake.yearly_cap()),
+      shown(stake.premium()),
+      @per_year(recovered),
+    ])
+  }
+
+  table_text(rows)
 }
 
 fn Report.years_needed(self) -> Int { choice.years_needed(@target, @year_count) }
@@ -196,7 +228,9 @@ fn Report.share(self, years: Int, rounding: Round) -> Text {
 }
 
 fn table_text(rows: [List<Text>]) -> Text {
-  unicode.format_table(rows, List.filled_by(8, i => if i == 0 { Align.left } else { Align.right }))
+  column_count = rows.map(row => row.size).max() else 0
+  alignments = List.filled_by(column_count, i => if i == 0 { Align.left } else { Align.right })
+  unicode.format_table(rows, alignments)
 }
 
 fn shown(amount: Amount) -> Text { amount.text().with_commas() }
