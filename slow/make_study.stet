@@ -1,6 +1,6 @@
 // Prints one file of a national pool's renewal study. It's the same in every run.
 //
-//     make_study by-year | by-event | layers | combinations
+//     make_study by-year | by-event | layers | combinations | share-layers | share-combinations
 import io
 import random
 
@@ -15,13 +15,15 @@ const most_cents = 9_000_000_000_000
 
 type Flood { year: u32, event_id: u32, cents: Int }
 
-// Amounts are in millions.
-type Quote { name: Text, from: Int, to: Int }
+// Amounts are in millions. `percent` is the share that's offered or bought.
+type Quote { name: Text, from: Int, to: Int, percent: Int = 100 }
 
 fn main() -> u8 {
   [file] = Env.args() else return 2
-  if file == "layers" { print_layers() }
+  if file == "layers" { print_layers(quotes()) }
   if file == "combinations" { print_combinations() }
+  if file == "share-layers" { print_layers(part_quotes()) }
+  if file == "share-combinations" { print_share_combinations() }
   if file == "by-event" { print_floods(floods()) }
   if file == "by-year" {
     var sorted = floods()
@@ -59,14 +61,22 @@ fn quotes() -> List<Quote> {
   })
 }
 
-fn print_layers() {
+// The same layers, of which 25% to 100% is offered.
+fn part_quotes() -> List<Quote> {
+  var rng = random.new(5)
+  quotes().map(quote => Quote { ..quote, percent: 25 + 5 * rng.below(16) })
+}
+
+fn print_layers(offers: [Quote]) {
   var rng = random.new(3)
-  Console.print("layer,from,to,yearly_cap,premium")
-  for quote in quotes() {
+  has_shares = offers.any(offer => offer.percent < 100)
+  Console.print("layer,from,to,yearly_cap,premium{if has_shares { ",share_percent" } else { "" }}")
+  for quote in offers {
     (from, width) = (quote.from * million, (quote.to - quote.from) * million)
     yearly_cap = width * (2 + rng.below(5)) / 2
     premium = width * (240 + rng.below(120)) / quote.from
-    Console.print("{quote.name},{from},{from + width},{yearly_cap},{premium}")
+    offered = if has_shares { ",{quote.percent}" } else { "" }
+    Console.print("{quote.name},{from},{from + width},{yearly_cap},{premium}{offered}")
   }
 }
 
@@ -86,5 +96,27 @@ fn print_combinations() {
     }
 
     Console.print("C{i},{chosen.map(quote => quote.name).join("+")}")
+  }
+}
+
+// Each buys 4 to 12 layers, which may overlap. Half of the shares are all that there's room for.
+fn print_share_combinations() {
+  var rng = random.new(6), offers = part_quotes()
+  Console.print("combination,layers")
+  for i in 0..2000 {
+    wanted = 4 + rng.below(9)
+    var chosen = List<Quote>()
+    rng.shuffle(edit offers)
+    for offer in offers {
+      overlapping = chosen.filter(quote => quote.from < offer.to and offer.from < quote.to)
+      room = min(offer.percent, 100 - overlapping.sum(quote => quote.percent))
+      if room <= 0 or chosen.size == wanted { continue }
+      chosen.push(Quote {
+        ..offer,
+        percent: if rng.below(2) == 0 { room } else { 1 + rng.below(room) },
+      })
+    }
+
+    Console.print("C{i},{chosen.map(quote => "{quote.name}@{quote.percent}").join("+")}")
   }
 }

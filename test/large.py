@@ -4,6 +4,8 @@
 import os
 import random
 import subprocess
+from fractions import Fraction
+from math import ceil
 
 YEARS = 1_000_000
 BILLION = 100_000_000_000
@@ -12,7 +14,13 @@ TARGET_PERCENT = 99
 
 # Each layer has its from, to, yearly cap and premium, in billions.
 LAYERS = {"A": (2, 4, 3, 3), "B": (4, 8, 8, 2), "C": (8, 20, 12, 1), "D": (5, 30, 20, 5)}
-COMBINATIONS = {"Top": "C", "Upper": "BC", "Tower": "ABC", "Wide": "AD"}
+COMBINATIONS = {
+    "Top": "C",
+    "Upper": "B+C",
+    "Tower": "A+B+C",
+    "Wide": "A+D",
+    "Shares": "A@81+B@66.666667+C@66.666667+D@33.333333",
+}
 
 
 def decimal(cents):
@@ -60,7 +68,7 @@ floods.sort()
 write("sorted.csv", "year,loss", (f"{year},{decimal(loss)}" for year, loss in floods))
 rows = (",".join([name, *(f"{n}e9" for n in terms)]) for name, terms in LAYERS.items())
 write("layers.csv", "layer,from,to,yearly_cap,premium", rows)
-rows = (f"{name},{'+'.join(layers)}" for name, layers in COMBINATIONS.items())
+rows = (f"{name},{layers}" for name, layers in COMBINATIONS.items())
 write("combinations.csv", "combination,layers", rows)
 
 report = run("sorted.csv")
@@ -116,8 +124,13 @@ for name, terms in LAYERS.items():
 
 passing = []
 for name, layers in COMBINATIONS.items():
-    premium = sum(LAYERS[layer][3] for layer in layers) * BILLION
-    recovered = list(map(sum, zip(*(payouts[layer] for layer in layers))))
+    entries = (entry.partition("@") for entry in layers.split("+"))
+    shares = {layer: Fraction(share or 100) / 100 for layer, _, share in entries}
+    premium = sum(ceil(LAYERS[layer][3] * BILLION * share) for layer, share in shares.items())
+    recovered = [0] * YEARS
+    for layer, share in shares.items():
+        top, bottom = share.as_integer_ratio()
+        recovered = [cents + paid * top // bottom for cents, paid in zip(recovered, payouts[layer])]
     retained = [loss - paid for loss, paid in zip(losses, recovered)]
     shortfalls = [kept - RESERVES for kept in retained if kept > RESERVES]
     within = YEARS - len(shortfalls)
@@ -127,7 +140,7 @@ for name, layers in COMBINATIONS.items():
     if is_met:
         passing.append((premium, name))
 
-    if name == "Tower":
+    if name in ["Tower", "Shares"]:
         ledger = run("shuffled.csv", "--ledger", name).splitlines()[1:]
         expect_equal(len(ledger), YEARS)
         expect_equal(run("sorted.csv", "--ledger", name).splitlines()[1:] == ledger, True)
