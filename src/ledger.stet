@@ -5,10 +5,10 @@ import ./batch { Batch, Cursor, listed_year, unlisted_year, year_matches }
 import ./catalog { Catalog, Flood, Range }
 import ./combination { Combination, is_stacked }
 import ./grid { Grid, lane_count }
+import ./lane_parts { with_parts }
 import ./ledger_rows { Entries }
 import ./money { Amount }
 import ./rules { FloodYear }
-import ./share { part_rounded_down }
 import ./stake { Stake }
 
 const years_per_piece = 1 << 13
@@ -209,11 +209,12 @@ fn settle(edit entries: Entries, _batch: Batch, positions: [Int], lanes: Grid, s
     }
 
     lanes.find_payouts(stake.layer, edit payouts)
-    for lane in 0..retained.size {
-      cents = part_rounded_down(Amount.units(payouts[lane]), stake.share).units
-      recovered[lane] += cents
-      retained[lane] -= cents
-    }
+    with_parts(payouts, stake.share, parts => {
+      for lane in 0..retained.size {
+        recovered[lane] += parts[lane]
+        retained[lane] -= parts[lane]
+      }
+    })
   }
 
   prove every lane, year in lanes.years {

@@ -4,9 +4,9 @@
 // stake's part of them is worked out wherever it's needed.
 import cpu/simd512
 import ./grid { Grid, Lanes, are_payouts, lane_count }
-import ./money { Amount }
+import ./lane_parts { with_parts }
 import ./rules { FloodYear }
-import ./share { Share, part_rounded_down }
+import ./share { Share }
 import ./stake { Stake }
 import ./tower_tree { TowerTree }
 
@@ -21,6 +21,13 @@ pub spec fn Paid.is_for(self, stake: Stake, years: [FloodYear], payouts: [Lanes]
     and @most >= 0
     and (every year in years { year.recovery(stake) <= @most })
     and @cents == years.sum(year => year.recovery(stake))
+}
+
+// `parts` has what the stake recovers in each of the years by the rules, and 0 in the other lanes.
+pub spec fn are_recoveries(parts: Lanes, years: [FloodYear], stake: Stake) -> Bool {
+  every lane in 0..lane_count {
+    parts[lane] == if lane < years.size { years[lane].recovery(stake) } else { 0 }
+  }
 }
 
 // Both lists are in the order of the tree's stakes. `cents` is for all the grids so far. `paid` is
@@ -69,9 +76,11 @@ pub simd fn Recoveries.add(
   @paid.clear()
   paying_count = tree.stakes.partition_point(stake => stake.layer.from < lanes.largest_flood)
   for rank, stake in tree.stakes[..paying_count] {
-    paid = paid_in(payouts, tree.layer_ranks[rank], stake, lanes)
-    @cents[rank] += paid.cents
-    @paid.push(paid)
+    layer = tree.layer_ranks[rank]
+    (most, cents) =
+      with_parts(payouts[layer], stake.share, parts => most_and_sum(parts, lanes, stake))
+    @cents[rank] += cents
+    @paid.push(Paid { layer, share: stake.share, most, cents })
   }
 }
 
@@ -89,20 +98,20 @@ pub fn Recoveries.by_stake(
   sums
 }
 
-inline fn paid_in(payouts: [Lanes], layer: Size, stake: Stake, _lanes: Grid) -> Paid {
+inline fn most_and_sum(parts: Lanes, _lanes: Grid, _stake: Stake) -> (Int, Int) {
   spec years = _lanes.years
-  proved require layer < payouts.size, are_payouts(payouts[layer], years, stake.layer)
-  claim result.is_for(stake, years, payouts)
+  proved require are_recoveries(parts, years, _stake)
+  claim result.0 >= 0 and every year in years { year.recovery(_stake) <= result.0 }
+  claim result.1 == years.sum(year => year.recovery(_stake))
 
   // The sum doesn't wrap, as it's at most that of the losses.
-  proof sum_le(years, year => year.recovery(stake), year => year.loss)
+  proof sum_le(years, year => year.recovery(_stake), year => year.loss)
   var most = 0, cents = 0
-  for lane, payout in payouts[layer] {
-    invariant cents == years[..min(lane, years.size)].sum(year => year.recovery(stake))
+  for lane, recovered in parts {
+    invariant cents == years[..min(lane, years.size)].sum(year => year.recovery(_stake))
 
-    recovered = part_rounded_down(Amount.units(payout), stake.share).units
     (most, cents) = (max(most, recovered), cents +% recovered)
   }
 
-  Paid { layer, share: stake.share, most, cents }
+  (most, cents)
 }

@@ -5,10 +5,10 @@
 import cpu/simd512
 import ./combination { is_stacked }
 import ./grid { Grid, Lanes, lane_count }
+import ./lane_parts { with_parts }
 import ./money { Amount }
-import ./recoveries { Paid, are_paid }
+import ./recoveries { Paid, are_paid, are_recoveries }
 import ./rules { FloodYear }
-import ./share { part_rounded_down }
 import ./stake { Stake }
 import ./tally { Excess, Unit }
 import ./tower_tree { TowerTree }
@@ -270,22 +270,19 @@ inline fn Trail.climb(
         and every done in 0..lower + 1 { trial.has_gaps(@gaps[done], tower[..done]) }
 
       below = @levels[lower + 1].rank
-      _ = subtract(
-        edit @gaps[lower + 1],
-        @gaps[lower],
-        paid[below],
-        payouts,
-        proof_only(Step { trial, base: tower[..lower], stake: known.stakes[below] }),
-      )
+      step: ProofOnly<Step> =
+        proof_only(Step { trial, base: tower[..lower], stake: known.stakes[below] })
+      _ = with_parts(payouts[paid[below].layer], paid[below].share, parts => {
+        subtract(edit @gaps[lower + 1], @gaps[lower], parts, step)
+      })
     }
 
-    level.shortfall = subtract(
-      edit @gaps[depth + 1],
-      @gaps[depth],
-      paid[rank],
-      payouts,
-      proof_only(Step { trial, base: tower[..depth], stake: known.stakes[rank] }),
-    )
+    step: ProofOnly<Step> =
+      proof_only(Step { trial, base: tower[..depth], stake: known.stakes[rank] })
+    level.shortfall = with_parts(payouts[paid[rank].layer], paid[rank].share, parts => {
+      subtract(edit @gaps[depth + 1], @gaps[depth], parts, step)
+    })
+
     @known_depth = depth + 1
   }
 
@@ -299,25 +296,24 @@ spec data Step { trial: Trial, base: List<Stake>, stake: Stake }
 inline fn subtract(
   edit left: Lanes,
   gaps: Lanes,
-  paid: Paid,
-  payouts: [Lanes],
+  parts: Lanes,
   step: ProofOnly<Step>,
 ) -> Shortfall {
   spec trial = step.trial
   spec tower = step.base + [step.stake]
   proved require trial.fits(), is_stacked(tower)
-  proved require trial.has_gaps(gaps, step.base), paid.is_for(step.stake, trial.years, payouts)
+  proved require trial.has_gaps(gaps, step.base), are_recoveries(parts, trial.years, step.stake)
   claim trial.has_gaps(left, tower) and trial.has_shortfall(result, tower)
 
   // Nothing wraps, as a tower never pays more than the loss, and the losses add up to an Amount.
   proof gaps_fit(trial, step.base, step.stake)
   var years = 0, cents = 0
-  for lane, payout in payouts[paid.layer] {
+  for lane in 0..lane_count {
     spec done = Trial { ..trial, years: trial.years[..min(lane, trial.years.size)] }
 
     invariant years == done.shortfall(:years, tower) and cents == done.shortfall(:cents, tower)
 
-    gap = gaps[lane] -% part_rounded_down(Amount.units(payout), paid.share).units
+    gap = gaps[lane] -% parts[lane]
     prove gap
       == if lane < trial.years.size { gap_of(trial.years[lane], tower, trial.reserves) } else { 0 }
     prove cents + max(gap, 0) <= trial.shortfall(:cents, tower)

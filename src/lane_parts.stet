@@ -1,0 +1,49 @@
+// Takes a share of a grid's payouts in vector code, which can't divide and has no 128-bit products.
+// A grain is a hundred millionth of a cent, so a share's units are its grains of each cent.
+import cpu/simd512
+import ./grid { Lanes, lane_count }
+import ./share { Share, whole }
+
+const grains_per_cent = 100_000_000
+
+// A payout is split into blocks of this many cents, and the rest.
+const block_cents = 1 << 32
+
+// Passes `use` the share of each payout, rounded down. A whole layer takes no work.
+pub inline fn with_parts<R: Plain>(payouts: Lanes, share: Share, use: fn(Lanes) -> R) -> R {
+  proved require every cents in payouts { cents >= 0 }
+
+  if share == whole { use(payouts) } else { use(parts_of(payouts, share)) }
+}
+
+simd fn parts_of(payouts: Lanes, share: Share) -> Lanes {
+  require share < whole
+  proved require every cents in payouts { cents >= 0 }
+  claim every lane in 0..lane_count { result[lane] == payouts[lane] * share.units / 100_000_000 }
+
+  simd512.enable()
+  cents_per_block = u32(share.units * block_cents / grains_per_cent)
+  grains_per_block = u32(share.units * block_cents % grains_per_cent)
+  var parts = [0; lane_count]
+  for lane in 0..lane_count {
+    cents = payouts[lane]
+    (blocks, rest) = (Int(u32.wrap(cents >> 32)), Int(u32.wrap(cents)))
+    grains = blocks * grains_per_block + rest * u32(share.units)
+
+    // Nothing wraps, as a part is at most its payout.
+    parts[lane] = (blocks *% Int(cents_per_block)) +% whole_cents(grains)
+  }
+
+  parts
+}
+
+// Multiplying the top bits by a reciprocal gives an estimate that's a few cents too low at most.
+// The grains that it leaves are few enough for a second reciprocal to be exact.
+inline fn whole_cents(grains: Int) -> Int {
+  require 0 <= grains < 2 * block_cents * grains_per_cent
+  claim result == grains / 100_000_000
+
+  estimate = (Int(u32(grains >> 28)) * ((1 << 57) / grains_per_cent)) >> 29
+  left = Int(u32.wrap(grains - estimate * grains_per_cent))
+  estimate + ((left * ((1 << 57) / grains_per_cent + 1)) >> 57)
+}
