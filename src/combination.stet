@@ -43,7 +43,11 @@ fn repeated_layer(stakes: [Stake]) -> Text? {
   claim (result is none) == stakes.all_distinct(stake => stake.layer.name)
 
   var names = Set<Text>()
-  for stake in stakes {
+  for n, stake in stakes {
+    invariant every name: Text {
+      names.has(name) == any i in 0..n { stakes[i].layer.name == name }
+    }
+
     if names.has(stake.layer.name) { return stake.layer.name }
     names.add(stake.layer.name)
   }
@@ -63,9 +67,27 @@ fn lowest_overbought(stakes: [Stake]) -> Amount? {
   }
 
   var open = List<Stake>()
-  for stake in stakes {
+  for n, stake in stakes {
+    invariant every loss: Int { not is_overbought(stakes[..n], loss) }
+    invariant n == stakes.size
+      or every earlier in open { earlier.layer.from <= stakes[n].layer.from }
+    invariant n == stakes.size or every loss: Int {
+      loss < stakes[n].layer.from.units or bought_at(open, loss) == bought_at(stakes[..n], loss)
+    }
+
+    spec start = stake.layer.from.units
     open.retain(earlier => earlier.layer.to > stake.layer.from)
     open.push(stake)
+    prove every loss: Int {
+      loss < start or bought_at(open, loss) == bought_at(stakes[..n + 1], loss)
+    }
+
+    prove bought_at(open, start) == open.sum(one => one.share.units)
+    prove every loss: Int { bought_at(open, loss) <= bought_at(open, start) }
+    prove every loss: Int {
+      loss >= start or bought_at(stakes, loss) == bought_at(stakes[..n], loss)
+    }
+
     if sum_of_shares(open) > 100 { return stake.layer.from }
   }
 
@@ -94,10 +116,19 @@ pub spec fn is_bought(stake: Stake, combinations: [Combination]) -> Bool {
 
 // They're in order, and no more than 100% of any cent of a loss is bought.
 pub spec fn is_stacked(stakes: [Stake]) -> Bool {
+  opaque
+
   is_in_order(stakes) and every loss: Int { not is_overbought(stakes, loss) }
 }
 
 spec fn is_overbought(stakes: [Stake], loss: Int) -> Bool { bought_at(stakes, loss) > 100_000_000 }
+
+pub proof fn lower_part_is_stacked(stakes: [Stake], count: Int) {
+  require is_stacked(stakes), 0 <= count <= stakes.size
+  claim is_stacked(stakes[..count])
+
+  prove every loss: Int { bought_at(stakes[..count], loss) <= bought_at(stakes, loss) }
+}
 
 // Together, a combination's shares never owe more for a flood than the pool lost.
 pub proof fn never_owes_more_than_the_loss(combination: Combination, loss: Amount) {

@@ -151,6 +151,26 @@ pub proof fn payout_is_capped(year: FloodYear, layer: Layer) {
   )
 }
 
+// A stake never recovers more than its share of the whole layer's payout, or a cent less.
+pub proof fn recovery_is_the_share(year: FloodYear, stake: Stake) {
+  spec exact = year.payout(stake.layer) * stake.share.units
+  claim year.recovery(stake) * 100_000_000 <= exact < (year.recovery(stake) + 1) * 100_000_000
+}
+
+// Buying larger shares of the same layers never raises what the pool retains.
+pub proof fn larger_shares_retain_no_more(year: FloodYear, smaller: [Stake], larger: [Stake]) {
+  require year.is_sound(), is_stacked(smaller), is_stacked(larger), smaller.size == larger.size
+  require every i, stake in smaller {
+    stake.layer == larger[i].layer and stake.share <= larger[i].share
+  }
+
+  claim year.retained(larger) <= year.retained(smaller)
+
+  amounts_add_up(year, smaller)
+  amounts_add_up(year, larger)
+  prove every i, stake in smaller { year.recovery(stake) <= year.recovery(larger[i]) }
+}
+
 // One more flood adds no more than the event cap to a year's payout, and takes nothing from it.
 pub proof fn one_flood_is_capped(year: FloodYear, flood: Flood, layer: Layer) {
   spec worse = FloodYear { loss: year.loss + flood.loss.units, floods: year.floods + [flood] }

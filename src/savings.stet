@@ -144,6 +144,7 @@ pub simd fn Savings.add(
     if node.rank >= paid.size {
       proof tower_tree.siblings_are_higher(tree, at)
       prove every later in at..node.siblings_end { trial.saves_nothing(tree, later) } by {
+        grid.pays_nothing_above(lanes, tree.stakes[tree.nodes[later].rank].layer)
         no_pay_saves_nothing(trial, tree, later)
       }
 
@@ -270,19 +271,22 @@ inline fn Trail.climb(
         and every done in 0..lower + 1 { trial.has_gaps(@gaps[done], tower[..done]) }
 
       below = @levels[lower + 1].rank
-      step: ProofOnly<Step> =
-        proof_only(Step { trial, base: tower[..lower], stake: known.stakes[below] })
-      _ = with_parts(payouts[paid[below].layer], paid[below].share, parts => {
-        subtract(edit @gaps[lower + 1], @gaps[lower], parts, step)
-      })
+      _ = subtract(
+        edit @gaps[lower + 1],
+        @gaps[lower],
+        paid[below],
+        payouts,
+        proof_only(Step { trial, base: tower[..lower], stake: known.stakes[below] }),
+      )
     }
 
-    step: ProofOnly<Step> =
-      proof_only(Step { trial, base: tower[..depth], stake: known.stakes[rank] })
-    level.shortfall = with_parts(payouts[paid[rank].layer], paid[rank].share, parts => {
-      subtract(edit @gaps[depth + 1], @gaps[depth], parts, step)
-    })
-
+    level.shortfall = subtract(
+      edit @gaps[depth + 1],
+      @gaps[depth],
+      paid[rank],
+      payouts,
+      proof_only(Step { trial, base: tower[..depth], stake: known.stakes[rank] }),
+    )
     @known_depth = depth + 1
   }
 
@@ -294,6 +298,22 @@ inline fn Trail.climb(
 spec data Step { trial: Trial, base: List<Stake>, stake: Stake }
 
 inline fn subtract(
+  edit left: Lanes,
+  gaps: Lanes,
+  paid: Paid,
+  payouts: [Lanes],
+  step: ProofOnly<Step>,
+) -> Shortfall {
+  spec trial = step.trial
+  spec tower = step.base + [step.stake]
+  proved require trial.fits(), is_stacked(tower)
+  proved require trial.has_gaps(gaps, step.base), paid.is_for(step.stake, trial.years, payouts)
+  claim trial.has_gaps(left, tower) and trial.has_shortfall(result, tower)
+
+  with_parts(payouts[paid.layer], paid.share, parts => subtract_parts(edit left, gaps, parts, step))
+}
+
+inline fn subtract_parts(
   edit left: Lanes,
   gaps: Lanes,
   parts: Lanes,

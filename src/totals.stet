@@ -51,7 +51,22 @@ pub fn Totals.add(edit self, other: Totals) {
   }
 
   for i, risk in other.combinations { @combinations[i].add(risk) }
-  for stake, cents in other.recoveries { @recoveries.get_or_insert(stake, 0) += cents }
+  add_recoveries(edit @recoveries, other.recoveries)
+}
+
+fn add_recoveries(edit sums: Map<Stake, i128>, more: Map<Stake, i128>) {
+  claim every key: Stake {
+    (sums.get(key) else 0) == ((old sums).get(key) else 0) + (more.get(key) else 0)
+  }
+
+  for stake, cents in more {
+    invariant every key: Stake {
+      (sums.get(key) else 0)
+        == ((old sums).get(key) else 0) + if _rest.has(key) { 0 } else { more.get(key) else 0 }
+    }
+
+    sums.get_or_insert(stake, 0) += cents
+  }
 }
 
 fn Risk.add(edit self, other: Risk) {

@@ -128,7 +128,12 @@ fn stakes_of(combinations: [Combination]) -> List<Stake> {
   claim every stake: Stake { result.has(stake) == is_bought(stake, combinations) }
 
   var bought = Set<Stake>()
-  for combination in combinations { bought.extend(combination.stakes) }
+  for n, combination in combinations {
+    invariant every stake: Stake { bought.has(stake) == is_bought(stake, combinations[..n]) }
+
+    bought.extend(combination.stakes)
+  }
+
   bought.keys().sorted_by(stake => stake.layer.from)
 }
 
@@ -204,6 +209,7 @@ fn Branch.grow_to(
   for depth in shared..ranks.size {
     invariant @is_sound(stakes) and @tower == tower[..depth] and (old @towers).is_prefix_of(@towers)
 
+    proof combination.lower_part_is_stacked(tower, depth + 1)
     @path.push(@nodes.size)
     @nodes.push(Node { rank: ranks[depth], depth })
     @tower = proof_only(tower[..depth + 1])
