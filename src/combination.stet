@@ -83,7 +83,6 @@ fn lowest_overbought(stakes: [Stake]) -> Amount? {
     }
 
     prove bought_at(open, start) == open.sum(one => one.share.units)
-    prove every loss: Int { bought_at(open, loss) <= bought_at(open, start) }
     prove every loss: Int {
       loss >= start or bought_at(stakes, loss) == bought_at(stakes[..n], loss)
     }
@@ -126,8 +125,6 @@ spec fn is_overbought(stakes: [Stake], loss: Int) -> Bool { bought_at(stakes, lo
 pub proof fn lower_part_is_stacked(stakes: [Stake], count: Int) {
   require is_stacked(stakes), 0 <= count <= stakes.size
   claim is_stacked(stakes[..count])
-
-  prove every loss: Int { bought_at(stakes[..count], loss) <= bought_at(stakes, loss) }
 }
 
 // Together, a combination's shares never owe more for a flood than the pool lost.

@@ -168,7 +168,6 @@ pub proof fn larger_shares_retain_no_more(year: FloodYear, smaller: [Stake], lar
 
   amounts_add_up(year, smaller)
   amounts_add_up(year, larger)
-  prove every i, stake in smaller { year.recovery(stake) <= year.recovery(larger[i]) }
 }
 
 // One more flood adds no more than the event cap to a year's payout, and takes nothing from it.

@@ -165,11 +165,7 @@ fn ranks_by_item<T: Key + Copy>(items: [T]) -> Map<T, Int> {
   claim every item, rank in result { 0 <= rank < items.size and items[rank] == item }
 
   var ranks = Map<T, Int>()
-  for rank, item in items {
-    invariant every key, value in ranks { 0 <= value < items.size and items[value] == key }
-
-    ranks[item] = rank
-  }
+  for rank, item in items { ranks[item] = rank }
 
   ranks
 }
