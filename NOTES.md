@@ -57,6 +57,8 @@ None.
 - A catalog's row or header may take up to 16 MiB, with its line's end. A longer one is refused, so
   that a stray quote can't fill the memory.
 - The target is a percentage with at most six decimals.
-- Only the report's means and shares are rounded. Each mean goes to the nearest cent by itself, so
-  two may add up to a cent more or less than a third. A layer's chances are rounded up, and the share
-  of years within the reserves is rounded down.
+- A share is read as an amount is, so `4e1` and `40.0000000` are both 40. No space may come before
+  its `%`, and `0.4` is 0.4%.
+- In the report, each mean goes to the nearest cent by itself, so means may not add up to the cent.
+  A layer's chances are rounded up. The share of years within the reserves is rounded down, and so is
+  a share of a yearly cap.

@@ -54,8 +54,67 @@ unit, have at most two decimals, and may be written as `2.5e9`.
 | File | Columns | A row is |
 |-|-|-|
 | Catalog | `year`, `loss` | One flood's whole loss. Years run from 1 to `--years`, in any order. |
-| Layers | `layer`, `from`, `to`, `yearly_cap`, `premium` | A quote. For each flood it pays the part of the loss between `from` and `to`, so `to - from` is its event cap. |
-| Combinations | `combination`, `layers` | A name, and layers that don't overlap, as in `Middle+High`. One with layers can't be named `(no cover)`. |
+| Layers | `layer`, `from`, `to`, `yearly_cap`, `premium`, and optionally `share_percent` | A quote. For each flood it pays the part of the loss between `from` and `to`, so `to - from` is its event cap. |
+| Combinations | `combination`, `layers` | A name, and the layers that it buys, as in `Middle@40+High`. One with layers can't be named `(no cover)`. |
+
+### Part shares
+A share is a percentage of the whole layer, above 0 and at most 100. It has at most six decimals, and
+may end in `%`. `share_percent` is the share that a reinsurer offers, and without that column each
+offers 100. The other columns are those of the whole layer, as the market quotes them.
+
+```text
+layer,from,to,yearly_cap,premium,share_percent
+North,4000,7000,6000,410,40
+South,4000,7000,3000,380,50
+Bond,4000,12000,8000,700,25
+High,7000,12000,5000,230,100
+```
+
+In a combination, `North` buys all that's offered, and `South@35` buys 35% of the whole layer. An
+entry that is exactly a layer's name means that layer, even if it has an `@`. Layers may overlap, so
+long as the shares bought add up to at most 100 on every part of a loss.
+
+```text
+combination,layers
+Top only,High
+Full panel,North+South@35+Bond+High@75
+Lean panel,North+Bond+High@75
+```
+
+Each layer sees each flood's whole loss. The pool recovers its share of the layer's whole payout for
+the year, rounded down to the cent, and pays its share of the premium, rounded up.
+
+    tmp/flood-cover sample/floods.csv sample/share-layers.csv sample/share-combinations.csv \
+      --years 100 --floods 108 --reserves 8000 --target-percent 99
+
+```text
+Catalog: 108 floods in 100 years
+Target: 99% of years (99) within reserves of 8,000.00
+
+Layer      From         To  Yearly cap  Premium  Expected payout    Pays  Exhausted  Offered
+North  4,000.00   7,000.00    6,000.00   410.00           141.26  7.000%     0.000%      40%
+South  4,000.00   7,000.00    3,000.00   380.00           141.26  7.000%     3.000%      50%
+Bond   4,000.00  12,000.00    8,000.00   700.00           228.65  7.000%     0.000%      25%
+High   7,000.00  12,000.00    5,000.00   230.00            87.39  3.000%     0.000%     100%
+
+                       Expected  Expected   Expected  Years within     Share
+Combination  Premium  recovered  retained  shortfall      reserves  of years  Target
+(no cover)      0.00       0.00  1,719.94      85.18            95   95.000%  missed
+Top only      230.00      87.39  1,632.55      27.79            98   98.000%  missed
+Full panel    644.50     228.65  1,491.29       0.00           100  100.000%     met
+Lean panel    511.50     179.21  1,540.73       4.71            98   98.000%  missed
+
+Recommended: Full panel (40% of North + 35% of South + 25% of Bond + 75% of High), for a premium of 644.50
+
+Layer  Bought  Yearly cap  Premium  Expected payout
+North     40%    2,400.00   164.00            56.50
+South     35%    1,050.00   133.00            49.44
+Bond      25%    2,000.00   175.00            57.16
+High      75%    3,750.00   172.50            65.54
+```
+
+The first table still describes whole layers. The last is for the broker to place the recommended
+combination from, and all of its amounts are for the shares bought.
 
 ### Is the catalog whole?
 A year with no rows is a quiet one, so a catalog that has lost floods makes the pool look safer.
@@ -70,13 +129,17 @@ header and empty lines aren't floods.
 ## Speed
 These are for ten million years with 100 million floods (2.9 GB, already in the system's cache), 100
 layers and 2,000 combinations, on four cores with AVX-512. With only AVX2, a report takes up to
-twice as long. `slow/renewal.sh` makes that study and times it.
+twice as long, or a little more with shares. `slow/renewal.sh` makes that study and times it.
 
-| The catalog is in order of | Report | Ledger, to a file |
-|-|-|-|
-| Years | 0.34 s and 14 MB | 0.53 s and 95 MB |
-| Event ids | 0.57 s and 91 MB | 0.65 s and 94 MB |
+| The combinations buy | The catalog is in order of | Report | Ledger, to a file |
+|-|-|-|-|
+| 2 to 6 whole layers | Years | 0.20 s and 14 MB | 0.37 s and 100 MB |
+| 2 to 6 whole layers | Event ids | 0.52 s and 94 MB | 0.60 s and 91 MB |
+| Shares of 4 to 12 layers | Years | 0.60 s and 24 MB | 0.34 s and 96 MB |
+| Shares of 4 to 12 layers | Event ids | 0.83 s and 99 MB | 0.45 s and 94 MB |
 
+- A part share is rounded in each year, so a report's time grows with the number of different pairs
+  of a layer and a share. The study with shares has about 4,900.
 - A report on a catalog in order of its years is priced as it's read. Otherwise the program keeps
   about 5 bytes for each year, and 8 for each flood that's large enough for a layer to pay.
 - Rows are read fastest from a file, with no quotes or exponents. Quotes in other columns take about
@@ -93,8 +156,11 @@ over to be printed. They're about runs that finish, so they don't rule out a pan
   retained amount is defined apart, from the parts of the loss that nobody pays.
 - A layer pays no more than its event cap for a flood, or its yearly cap in a year. It pays the same
   as it would if the floods were settled one at a time.
-- A combination's layers never overlap, so no part of a loss is paid twice. Its premium is the sum
-  of theirs.
+- The shares that a combination buys add up to at most 100% of every cent of a loss, so they never
+  owe more for a flood than was lost. It has no layer twice.
+- A combination's premium is the sum of its shares of the layers' premiums, each rounded up.
+- In a year, the pool recovers its share of what the whole layer would pay, less under a cent.
+- Buying larger shares of the same layers never raises what the pool retains in a year.
 - A combination that has layers is never named exactly "(no cover)".
 
 **The floods**
@@ -110,11 +176,12 @@ over to be printed. They're about runs that finish, so they don't rule out a pan
   given. That they find the true count and last byte is only tested.
 
 **The figures,** for the floods that were gathered
-- Each year's payouts from the vector code are those of the rules.
+- Each year's payouts from the vector code, and the shares of them, are those of the rules.
 - So is every sum and count behind the report: each layer's payouts, and the years in which it pays
-  or is exhausted, and each combination's recovered and retained amounts, its shortfall and its years
-  within the reserves. That includes all the shortcuts through the tree of combinations. None of the
-  wrapping arithmetic in the grid or the tree changes an answer.
+  or is exhausted, what's recovered from each share that's bought, and each combination's recovered
+  and retained amounts, its shortfall and its years within the reserves. That includes all the
+  shortcuts through the tree of combinations. None of the wrapping arithmetic in the grid, the shares
+  or the tree changes an answer.
 - The combination that's recommended meets the target with nothing rounded, and no cheaper one
   does. One is recommended if any meets it.
 - Each row that the ledger hands over to be written has its year's loss, and the recovered and
@@ -126,6 +193,7 @@ Only a bug could fail one of these, and the program would then stop with a panic
   apart, add up to its loss. Neither is negative, there or in the report.
 - No layer is priced if floods above its `from` may have been left out as they were read.
 - The readers refuse a negative loss or a year outside the catalog. The steps after them look again.
+- The reader of the combinations refuses a share above what's offered, and that's checked again too.
 
 ## What's only tested
 - Reading the options and the three files. The fast catalog readers are compared with the CSV
@@ -141,6 +209,8 @@ Only a bug could fail one of these, and the program would then stop with a panic
 - That valid input is accepted, and that a year which loses too much is refused with a message.
 - Turning the numbers into text: the report's rounded means and shares, its words "met" and
   "missed" and the name that it prints, and the ledger's digits.
+- The order of a recommendation's layers, which layers an overlap's message names, and the rows of
+  the broker's table.
 - That the ledger prints each year once, and in order.
 
 The command's figures are also compared to the cent with a second plain version, which does run

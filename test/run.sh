@@ -30,6 +30,11 @@ expect_text out 'No proposed combination meets the target.'
 expect_exit 2 --years 50 --reserves 8000 --target-percent 99
 expect_text err 'from 1 to 50'
 
+"$PROGRAM" "$sample/floods.csv" "$sample/share-layers.csv" "$sample/share-combinations.csv" \
+  --years 100 --floods 108 --reserves 8000 --target-percent 99 > out
+expect_text out 'Recommended: Full panel (40% of North + 35% of South + 25% of Bond + 75% of High)'
+expect_text out 'South     35%    1,050.00   133.00            49.44'
+
 # Output that can't be written isn't passed off as a report or a ledger.
 if [ -w /dev/full ]; then
   ln -sf /dev/full out
