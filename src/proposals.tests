@@ -65,9 +65,9 @@ test "a layer offers its share_percent, and the cell can't be empty" {
   expect read_layers(" Share_Percent ,{header}40,A,1,2,1,1\n 8.5625% ,B,1,2,1,1")
       .map(layer => layer.offered)
     == [40, 8.5625]
-  expect layers_problem(
-    "share_percent,{header}40,A,1,2,1,1\n{each("", " ", "%", "0", "100.000001", "1.0000001")},B,1,2,1,1"
-  ) == "3: `share_percent` must be a percentage above 0 and at most 100, with at most six decimals"
+  cell = each("", " ", "%", "0", "100.000001", "1.0000001")
+  expect layers_problem("share_percent,{header}40,A,1,2,1,1\n{cell},B,1,2,1,1")
+    == "3: `share_percent` must be a percentage above 0 and at most 100, with at most six decimals"
 }
 
 // Returns what a cell buys of these layers, or why it's refused.
@@ -100,7 +100,8 @@ test "layers that start together go as in the layers file" {
 
 test "a bad entry or an overlap of shares is refused, with its line" {
   expect bought_by("Re@{each("", "0", "-1", "101", "1.0000001", "x")}")
-    == "2: the share of `Re` must be a percentage above 0 and at most 100, with at most six decimals"
+    == "2: the share of `Re` must be a percentage above 0 and at most 100,"
+      + " with at most six decimals"
   expect bought_by("Ra@5") == "2: no layer is named `Ra@5` or `Ra`"
   expect bought_by("Re@1+Bond+Re@2") == "2: `Re` is listed twice"
   expect bought_by("Re@50+Alp+Bond+Re")

@@ -151,7 +151,7 @@ pub proof fn payout_is_capped(year: FloodYear, layer: Layer) {
   )
 }
 
-// A stake never recovers more than its share of the whole layer's payout, or a cent less.
+// A stake never recovers more than its share of the whole layer's payout, and loses under a cent.
 pub proof fn recovery_is_the_share(year: FloodYear, stake: Stake) {
   spec exact = year.payout(stake.layer) * stake.share.units
   claim year.recovery(stake) * 100_000_000 <= exact < (year.recovery(stake) + 1) * 100_000_000
