@@ -16,12 +16,20 @@ None.
 9. `--floods` only ever refuses a catalog. It never changes a figure or a recommendation.
 10. No layer pays more in a year than the share bought of what the whole layer would pay.
 11. Buying a larger share never raises what the pool retains in any year.
+12. `--current` never raises the premium that's recommended.
+13. `--current` changes no figure in the tables of layers and combinations, or in a ledger.
 
 ## Other rules
 - Premiums don't come out of the reserves, as the pool pays them from its yearly income. A year is
   within the reserves when the loss that the pool retains is at most the reserves.
 - The cheapest combination is the one with the lowest total premium.
-- If premiums tie, the combination with more years within the reserves wins, and then the first.
+- If premiums tie among those that meet the target, the combination that `--current` names wins, then
+  the one with more years within the reserves, and then the first.
+- A current combination that misses the target isn't recommended, however cheap it is (rule 5). The
+  change in premium may then be 0.00 or more, and is written with no sign.
+- If no combination meets the target, `--current` adds no line to the report.
+- `--current` and `--ledger` take the exact name of a proposed combination, so "(no cover)" is refused
+  unless it's proposed. They're checked in that order, before the catalog is read.
 - A layer is exhausted in a year when it has paid its whole yearly cap.
 - A layer's event cap is its width: a layer from 4 to 6 pays at most 2 for one flood. Quotes have no
   separate event cap and no reinstatement premiums.
