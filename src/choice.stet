@@ -16,8 +16,15 @@ pub fn years_needed(target: Target, year_count: Year) -> Int {
 }
 
 // Returns the position of the cheapest candidate that meets the target. If several cost the same,
-// it's the one with the most years within the reserves, and then the first.
-pub fn recommend(candidates: [Candidate], target: Target, year_count: Year) -> Int? {
+// it's the one at `current`, then the one with the most years within the reserves, and then the
+// first.
+pub fn recommend(
+  candidates: [Candidate],
+  target: Target,
+  year_count: Year,
+  current: Int? = none,
+) -> Int? {
+  require if current is some(held) { 0 <= held < candidates.size }
   claim (result is none)
     == every candidate in candidates { not meets(candidate, target, year_count) }
   claim if result is some(chosen) {
@@ -30,8 +37,14 @@ pub fn recommend(candidates: [Candidate], target: Target, year_count: Year) -> I
     }
   }
 
-  // No other combination is both as cheap and safer.
-  claim if result is some(chosen) {
+  // The pool is only told to leave a cover that meets the target if that saves money.
+  claim if result is some(chosen) and current is some(held) and chosen != held {
+    candidates[chosen].premium < candidates[held].premium
+      or not meets(candidates[held], target, year_count)
+  }
+
+  // Unless it's the current one, no other combination is both as cheap and safer.
+  claim if result is some(chosen) and current != chosen {
     every other in candidates {
       other.premium > candidates[chosen].premium
         or other.years_within <= candidates[chosen].years_within
@@ -39,7 +52,7 @@ pub fn recommend(candidates: [Candidate], target: Target, year_count: Year) -> I
   }
 
   // Of those that tie in both, it's the first.
-  claim if result is some(chosen) {
+  claim if result is some(chosen) and current != chosen {
     every earlier in 0..chosen { candidates[earlier] != candidates[chosen] }
   }
 
@@ -51,7 +64,11 @@ pub fn recommend(candidates: [Candidate], target: Target, year_count: Year) -> I
     best = i
   }
 
-  best
+  cheapest = try best
+  held = current else return cheapest
+  stays = candidates[held].years_within >= needed
+    and candidates[held].premium <= candidates[cheapest].premium
+  if stays { held } else { cheapest }
 }
 
 fn Candidate.beats(self, other: Candidate) -> Bool {

@@ -20,3 +20,20 @@ test "nothing is recommended if nothing meets the target" {
   expect recommend(candidates_of([(1, 999), (2, 0)]), 100, 1000) is none
   expect recommend([], 0, 1000) is none
 }
+
+test "a tie in premium goes to the current combination, over a safer or an earlier one" {
+  current = each(0..4)
+  candidates = candidates_of([(5, 995), (5, 997), (5, 997), (5, 996), (6, 1000)])
+  expect recommend(candidates, 99.5, 1000, current) == current
+}
+
+test "a saving of one cent beats the current combination, and the others tie as usual" {
+  candidates = candidates_of([(5, 1000), (4.99, 995), (4.99, 997), (4.99, 997)])
+  expect recommend(candidates, 99.5, 1000, current: 0) == 2
+}
+
+test "a current combination that misses by one year is passed over, whatever it costs" {
+  premium: Amount = each(0, 5, 9)
+  expect recommend(candidates_of([(premium, 994), (5, 995)]), 99.5, 1000, current: 0) == 1
+  expect recommend(candidates_of([(premium, 994)]), 99.5, 1000, current: 0) is none
+}
