@@ -1,5 +1,5 @@
 // flood-cover CATALOG LAYERS COMBINATIONS --years N --reserves AMOUNT --target-percent PERCENT
-//   [--floods N] [--ledger NAME]
+//   [--floods N] [--current NAME] [--ledger NAME]
 //
 // Exits with 0 if it recommends a combination or prints a ledger, 1 if no combination meets the
 // target, 2 for bad arguments or input, and 3 if output was lost.
@@ -29,6 +29,9 @@ data Options {
   reserves: Amount,        // the most that the pool can retain in one year
   target_percent: Target,  // the share of years to keep within the reserves, as in 99.5
   floods: FloodCount?,     // refuse the catalog unless it has this many floods and ends with LF
+  // the combination that the pool has now: it's kept if it meets the target and no cheaper one
+  // does, and otherwise the change in premium is shown
+  current: Text?,
   // print every year's amounts under this combination as CSV, in place of the report
   ledger: Text?,
 }
@@ -39,6 +42,7 @@ Options is cli.Cli {
   combinations as "COMBINATIONS",
   reserves as "--reserves AMOUNT",
   target_percent as "--target-percent PERCENT",
+  current as "--current NAME",
   ledger as "--ledger NAME"
 }
 
@@ -59,7 +63,7 @@ fn main() -> u8 {
 
 fn run(options: Options) -> u8 {
   // No report or ledger is made from more or fewer floods than --floods gives.
-  claim before Report.new(priced, _, _) {
+  claim before Report.new(priced, _, _, _) {
     if options.floods is some(expected) { priced.flood_count == expected }
   }
 
@@ -69,21 +73,25 @@ fn run(options: Options) -> u8 {
 
   layers = read_file(options.layers, text => proposals.read_layers(text))
   combinations = read_file(options.combinations, text => proposals.read_combinations(text, layers))
+  current = options.current.map(name => position_named(combinations, name, "--current"))
   if options.ledger is some(name) {
-    print_ledger(options, combinations, name)
+    print_ledger(options, combinations[position_named(combinations, name, "--ledger")])
     return 0
   }
 
   question = Question { layers, combinations, reserves: options.reserves }
   priced = with_catalog(options, (take file) => file.price(question))
-  report = Report(priced, question, options.target_percent)
+  report = Report(priced, question, options.target_percent, current)
   io.with_stdout(add => add(report.text())) catch e { fail Failure.output_lost("{e}") }
   if report.recommended is none { 1 } else { 0 }
 }
 
-fn print_ledger(options: Options, combinations: [Combination], name: Str) {
-  chosen = combinations.first_where(combination => combination.name == name)
-    else fail Failure.bad_input("--ledger: no combination is named `{name}`")
+fn position_named(combinations: [Combination], name: Str, option: Str) -> Int {
+  combinations.find_where(combination => combination.name == name)
+    else fail Failure.bad_input("{option}: no combination is named `{name}`")
+}
+
+fn print_ledger(options: Options, chosen: Combination) {
   catalog = with_catalog(options, (take file) => file.read(chosen.floor()))
   ledger.print(catalog, chosen) catch e { fail Failure.output_lost("{e}") }
 }

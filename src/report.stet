@@ -5,7 +5,7 @@ import ./catalog { Flood, Year }
 import ./choice { Candidate, Target }
 import ./combination { Combination, no_cover }
 import ./layer { Layer }
-import ./money { Amount, percent_text }
+import ./money { Amount, Money, percent_text }
 import ./rules { year_of }
 import ./share { whole }
 import ./stake { Stake }
@@ -13,13 +13,14 @@ import ./totals { LayerTotals, Priced, Question, Risk, Totals }
 
 type ShownPercent = Decimal(3)
 
-// `recommended` is a position in the question's combinations.
+// `current` and `recommended` are positions in the question's combinations.
 pub type Report {
   question: Question,
   target: Target,
   year_count: Year,
   flood_count: Size,
   totals: Totals,
+  current: Int?,
   pub readonly recommended: Int?,
 }
 
@@ -54,8 +55,13 @@ spec fn Report.adds_up(self, risk: Risk, stakes: [Stake], floods: [Flood]) -> Bo
     and recovered + risk.retained_cents == years.sum(year => year_of(floods, year).loss)
 }
 
-pub fn Report.new(take priced: Priced, take question: Question, target: Target) -> Report {
-  claim result.question == question and result.target == target
+pub fn Report.new(
+  take priced: Priced,
+  take question: Question,
+  target: Target,
+  current: Int?,
+) -> Report {
+  claim result.question == question and result.target == target and result.current == current
   claim result.year_count == priced.year_count and result.totals == priced.totals
   claim every floods: List<Flood> {
     if priced.is_exact(question, floods) { result.recommends_well(floods) }
@@ -100,8 +106,8 @@ pub fn Report.new(take priced: Priced, take question: Question, target: Target) 
     sums_are_exact(given, question, floods, i)
   }
 
-  recommended = choice.recommend(candidates, target, year_count)
-  Report { question, target, year_count, flood_count, totals, recommended }
+  recommended = choice.recommend(candidates, target, year_count, current)
+  Report { question, target, year_count, flood_count, totals, current, recommended }
 }
 
 pub fn Report.text(self) -> Text {
@@ -193,9 +199,20 @@ fn Report.verdict(self) -> Text {
 
   layers = if names.is_empty() { "no layers" } else { names.join(" + ") }
   line = "Recommended: {chosen.name} ({layers}), for a premium of {shown(chosen.premium)}"
-  verdict = "{printf.replace_control_chars(line)}\n"
+  var verdict = "{printf.replace_control_chars(line)}\n"
+  if @current is some(current) {
+    verdict.add("{printf.replace_control_chars(@change_line(current, position))}\n")
+  }
+
   if chosen.stakes.all(stake => stake.share == whole) { return verdict }
   "{verdict}\n{@placement_table(chosen.stakes)}"
+}
+
+fn Report.change_line(self, current: Int, chosen: Int) -> Text {
+  if chosen == current { return "No change from the current cover." }
+  held = @question.combinations[current]
+  change: Money = @question.combinations[chosen].premium - held.premium
+  "Change in premium from {held.name}: {shown(change)}"
 }
 
 // What the broker has to place. Every amount is for the share bought.
@@ -233,7 +250,9 @@ fn table_text(rows: [List<Text>]) -> Text {
   unicode.format_table(rows, alignments)
 }
 
-fn shown(amount: Amount) -> Text { amount.text().with_commas() }
+fn shown(amount: Money) -> Text { amount.text().with_commas() }
+
+expect shown(-0.01) == "-0.01" and shown(-125) == "-125.00" and shown(-125_000) == "-125,000.00"
 
 fn counted(count: Int, noun: Str) -> Text {
   "{count.with_commas()} {noun}{if count == 1 { "" } else { "s" }}"

@@ -4,8 +4,14 @@ import ./plain
 import ./pricing { Pricer }
 import ./samples { Scale, buying, catalog_of }
 
-fn report_on(year_count: Year, floods: [Flood], question: Question, target: Target) -> Report {
-  Report(Pricer(question).price(catalog_of(year_count, floods), 1), question, target)
+fn report_on(
+  year_count: Year,
+  floods: [Flood],
+  question: Question,
+  target: Target,
+  current: Int? = none,
+) -> Report {
+  Report(Pricer(question).price(catalog_of(year_count, floods), 1), question, target, current)
 }
 
 // One flood of 25, which a layer from 10 to 20 brings down to 15.
@@ -61,4 +67,10 @@ test "the recommendation matches the plain version" (size: u8, scale: Scale) {
   report = report_on(year_count, floods, question, Target(percent))
   expect report.recommended == passing.min().map(best => best.2)
   expect report.text().contains("Recommended") == not passing.is_empty()
+
+  for current in 0..question.combinations.size {
+    ranked = passing.map(((premium, years_over, i)) => (premium, i != current, years_over, i))
+    expect report_on(year_count, floods, question, Target(percent), current).recommended
+      == ranked.min().map(best => best.3)
+  }
 }
