@@ -723,6 +723,7 @@ fn verdict_lines(
   year_count: Int,
   quotes: [Layer],
   chosen: Combination,
+  current: Combination?,
 ) -> List<Text> {
   var names = List<Text>(), total = Money(0)
   var rows: List<Text> = ["", "Layer Bought Yearly cap Premium Expected payout"]
@@ -740,6 +741,11 @@ fn verdict_lines(
   listed = if names.is_empty() { "no layers" } else { names.join(" + ") }
   if not listed.has('%') { rows.clear() }
   rows.insert(0, "Recommended: {chosen.name} ({listed}) for a premium of {total}")
+  if current is some(held) {
+    change = "Change in premium from {held.name}: {total - held.premium}"
+    rows.insert(1, if held.name == chosen.name { no_change } else { change })
+  }
+
   rows
 }
 
@@ -750,8 +756,10 @@ test "the report and the ledger print the plain version's figures" (size: u8, sc
   floods = sim.one_of([shuffled, shuffled.sorted_by(flood => flood.year)])
   question = samples.any_question(scale)
   percent = 5 * Sim.below(21)
+  current: Combination? = if each(false, true) { sim.one_of(question.combinations) } else { none }
   command = "floods layers plans --years {year_count} --reserves {question.reserves}"
     + " --target-percent {percent}"
+    + if current is some(held) { " --current {held.name}" } else { "" }
 
   with_tool(() => {
     write_study(floods, question)
@@ -767,13 +775,13 @@ test "the report and the ledger print the plain version's figures" (size: u8, sc
           + if shows_offers { " {share_text(layer.offered)}" } else { "" }
     }
 
-    var passing = List<(Amount, Int, Text)>()
+    var passing = List<(Amount, Bool, Int, Text)>()
     for combination in question.combinations {
       risk = plain.risk(floods, year_count, combination.stakes, question.reserves.units)
       within = year_count - risk.over_reserves.years
       is_met = within * 100 >= percent * year_count
       if is_met {
-        passing.push((combination.premium, -within, combination.name))
+        passing.push((combination.premium, current != combination, -within, combination.name))
       }
 
       var recovered: i128 = 0, ledger = "year,loss,recovered,retained\n"
@@ -795,9 +803,9 @@ test "the report and the ledger print the plain version's figures" (size: u8, sc
     expect result.exit_code == if passing.is_empty() { 1 } else { 0 }
     if passing.min() is some(best) {
       chosen =
-        question.combinations.first_where(one => one.name == best.2) else panic("it's listed")
+        question.combinations.first_where(one => one.name == best.3) else panic("it's listed")
       lines = result.stdout.lines().map(line => line.replace(",", "").words().list().join(" "))
-      expected = verdict_lines(floods, year_count, question.layers, chosen)
+      expected = verdict_lines(floods, year_count, question.layers, chosen, current)
       expect lines.last_items(expected.size) == expected
     }
   })

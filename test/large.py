@@ -4,6 +4,7 @@
 import os
 import random
 import subprocess
+from decimal import Decimal
 from fractions import Fraction
 from math import ceil
 
@@ -123,10 +124,12 @@ for name, terms in LAYERS.items():
     expect_equal(cells[name][5:], [mean(paid), *chances])
 
 passing = []
+premiums = {}
 for name, layers in COMBINATIONS.items():
     entries = (entry.partition("@") for entry in layers.split("+"))
     shares = {layer: Fraction(share or 100) / 100 for layer, _, share in entries}
     premium = sum(ceil(LAYERS[layer][3] * BILLION * share) for layer, share in shares.items())
+    premiums[name] = premium
     recovered = [0] * YEARS
     for layer, share in shares.items():
         top, bottom = share.as_integer_ratio()
@@ -150,3 +153,13 @@ for name, layers in COMBINATIONS.items():
 # The cheapest of all has to miss, or this wouldn't test the target.
 expect_equal(cells["Top"][-1], "missed")
 expect_equal(cells["Recommended:"][1], min(passing)[1])
+
+# With no tie in premium, --current only adds its line, even for a cover that misses the target.
+least, cheapest = min(passing)
+recommendation = next(line for line in report.splitlines() if line.startswith("Recommended:"))
+for name, premium in premiums.items():
+    change = f"Change in premium from {name}: {Decimal(least - premium) / 100:,.2f}"
+    line = "No change from the current cover." if name == cheapest else change
+    expected = report.splitlines()
+    expected.insert(expected.index(recommendation) + 1, line)
+    expect_equal(run("sorted.csv", "--current", name).splitlines(), expected)

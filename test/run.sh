@@ -24,6 +24,9 @@ expect_text() {
 expect_exit 0 --years 100 --floods 108 --reserves 8000 --target-percent 99
 expect_text out 'Recommended: Upper two (Middle + High), for a premium of 640.00'
 
+expect_exit 0 --years 100 --reserves 8000 --target-percent 99 --current 'One policy'
+expect_text out 'Change in premium from One policy: -60.00'
+
 expect_exit 1 --years 100 --reserves 1000 --target-percent 99
 expect_text out 'No proposed combination meets the target.'
 
