@@ -71,6 +71,19 @@ pub fn recommend(
   if stays { held } else { cheapest }
 }
 
+// Naming the current cover never changes whether one is recommended, or what it costs.
+pub proof fn current_keeps_the_premium(
+  candidates: [Candidate],
+  target: Target,
+  year_count: Year,
+  current: Int,
+) {
+  require 0 <= current < candidates.size
+
+  claim recommend(candidates, target, year_count, current).map(i => candidates[i].premium)
+    == recommend(candidates, target, year_count).map(i => candidates[i].premium)
+}
+
 fn Candidate.beats(self, other: Candidate) -> Bool {
   @premium < other.premium or (@premium == other.premium and @years_within > other.years_within)
 }

@@ -46,6 +46,18 @@ spec fn Report.recommends_well(self, floods: [Flood]) -> Bool {
     }
 }
 
+// A current cover that meets the target is recommended, unless a cheaper one is.
+spec fn Report.only_changes_to_save(self, floods: [Flood]) -> Bool {
+  proposed = @question.combinations
+  every i, held in proposed {
+    if @current == i and @is_met_by(held, floods) {
+      @recommended is some(position)
+        and proposed.get(position) is some(chosen)
+        and (position == i or chosen.premium < held.premium)
+    }
+  }
+}
+
 // A row's recovered and retained sums are each those of the rules, and add up to the years' losses.
 spec fn Report.adds_up(self, risk: Risk, stakes: [Stake], floods: [Flood]) -> Bool {
   years = range_list(1, @year_count + 1)
@@ -65,6 +77,10 @@ pub fn Report.new(
   claim result.year_count == priced.year_count and result.totals == priced.totals
   claim every floods: List<Flood> {
     if priced.is_exact(question, floods) { result.recommends_well(floods) }
+  }
+
+  claim every floods: List<Flood> {
+    if priced.is_exact(question, floods) { result.only_changes_to_save(floods) }
   }
 
   claim every floods: List<Flood> {
