@@ -47,6 +47,23 @@ To list each year's loss, recovered and retained amounts as CSV, name a combinat
 It exits with 0 for a recommendation or a ledger, 1 if no combination meets the target, 2 for bad
 arguments or input, and 3 if output was lost.
 
+### At a renewal
+Propose the cover that the pool already has, at this year's quotes, and give its exact name to
+`--current`. If it meets the target, it's preferred to any combination that costs the same or more,
+even a safer one. A saving of one cent is still a saving.
+
+    tmp/flood-cover sample/floods.csv sample/layers.csv sample/combinations.csv \
+      --years 100 --floods 108 --reserves 8000 --target-percent 99 --current "One policy"
+
+```text
+Recommended: Upper two (Middle + High), for a premium of 640.00
+Change in premium from One policy: -60.00
+```
+
+The change is the recommended premium less the current one's. If the current cover is recommended,
+that line reads `No change from the current cover.` One that misses the target is never recommended,
+so the change can also be a rise. With `--ledger`, the name is checked and the ledger is the same.
+
 ## Input
 The three files are CSV with a header, and their columns may be in any order. Amounts are in any one
 unit, have at most two decimals, and may be written as `2.5e9`.
@@ -183,7 +200,9 @@ over to be printed. They're about runs that finish, so they don't rule out a pan
   shortcuts through the tree of combinations. None of the wrapping arithmetic in the grid, the shares
   or the tree changes an answer.
 - The combination that's recommended meets the target with nothing rounded, and no cheaper one
-  does. One is recommended if any meets it.
+  does. One is recommended if any meets it. That holds with `--current` too.
+- A current cover that meets the target is recommended unless a cheaper one is. Naming it never
+  changes the premium that's recommended, or any sum or count behind the report.
 - Each row that the ledger hands over to be written has its year's loss, and the recovered and
   retained amounts of the rules, which add up to that loss.
 
@@ -211,6 +230,9 @@ Only a bug could fail one of these, and the program would then stop with a panic
   "missed" and the name that it prints, and the ledger's digits.
 - The order of a recommendation's layers, which layers an overlap's message names, and the rows of
   the broker's table.
+- That `--current` finds the combination with that name or refuses it, the line with the change in
+  premium, and that the option leaves the ledger and the printed tables of layers and combinations
+  as they are.
 - That the ledger prints each year once, and in order.
 
 The command's figures are also compared to the cent with a second plain version, which does run
