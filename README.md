@@ -164,55 +164,56 @@ twice as long, or a little more with shares. `slow/renewal.sh` makes that study 
   long, and a pipe four to seven.
 
 ## What's proved
-The proofs compare the fast code with plain rules for one year (src/rules.stet), which are never run.
-They start from the years and losses that the readers give, and end at the numbers that are handed
-over to be printed. They're about runs that finish, so they don't rule out a panic or a refusal.
+The proofs compare the fast code with plain rules for one year (src/rules.stet). They all have these
+limits:
+- They start from the floods, layers, combinations and options as they were read, and end at the
+  numbers to be printed. Reading and printing are only tested.
+- Gathering the floods, pricing them and choosing a combination are proved step by step. That each
+  step is handed the right input is only tested.
+- They're about runs that finish, so they don't rule out a panic or a refusal.
 
 **The rules**
 - What's recovered and what's retained add up to each year's loss, and neither is negative. The
-  retained amount is defined apart, from the parts of the loss that nobody pays.
+  retained amount is defined separately, as the parts of the loss that no layer pays.
 - A layer pays no more than its event cap for a flood, or its yearly cap in a year. It pays the same
   as it would if the floods were settled one at a time.
-- The shares that a combination buys add up to at most 100% of every cent of a loss, so they never
-  owe more for a flood than was lost. It has no layer twice.
+- A combination never buys a layer twice, or more than 100% of any part of a loss. So its layers never
+  owe more for a flood than was lost.
 - A combination's premium is the sum of its shares of the layers' premiums, each rounded up.
-- In a year, the pool recovers its share of what the whole layer would pay, less under a cent.
+- In a year, the pool recovers its share of what the whole layer would pay, rounded down to the cent.
 - Buying larger shares of the same layers never raises what the pool retains in a year.
 - A combination that has layers is never named exactly "(no cover)".
 
 **The floods**
-- Each step that gathers floods counts every one of them once, in its own year: adding up rows that
-  are in order, packing entries, the outboxes, the table as it widens, and cutting a catalog into
-  batches.
+- Each step that gathers floods counts every one that it's handed once, in its own year.
 - A flood is only left out of the layers' work if no layer would pay for it.
-- If a catalog is priced as it's read, no year is priced in two parts, wherever the file was cut.
+- A year's floods are priced together, however the catalog is divided among the cores.
+- With `--floods`, no report or ledger is made unless the program counted exactly that many floods.
+  That option's check also refuses a catalog with no final LF, and refuses nothing else. Counting the
+  rows and finding the last byte are only tested.
 
-**`--floods`**
-- If it's given, no report or ledger is made unless just that many floods were counted.
-- The check passes just when the readers found that many floods and a final LF, or no number was
-  given. That they find the true count and last byte is only tested.
+**The figures**
+- These totals over all the years are exactly what the rules give:
+  - for each layer, its payouts, and the years in which it pays or is exhausted
+  - for each share that's bought, what's recovered from it
+  - for each combination, its recovered and retained amounts, its shortfall and its years within the
+    reserves
+- Each row of a ledger has its year's loss, and the recovered and retained amounts that the rules
+  give, which add up to that loss.
 
-**The figures,** for the floods that were gathered
-- Each year's payouts from the vector code, and the shares of them, are those of the rules.
-- So is every sum and count behind the report: each layer's payouts, and the years in which it pays
-  or is exhausted, what's recovered from each share that's bought, and each combination's recovered
-  and retained amounts, its shortfall and its years within the reserves. That includes all the
-  shortcuts through the tree of combinations. None of the wrapping arithmetic in the grid, the shares
-  or the tree changes an answer.
+**The recommendation,** with or without `--current`
 - The combination that's recommended meets the target with nothing rounded, and no cheaper one
-  does. One is recommended if any meets it. That holds with `--current` too.
+  does. One is recommended if any meets it.
 - A current cover that meets the target is recommended unless a cheaper one is. Naming it never
-  changes the premium that's recommended, or any sum or count behind the report.
-- Each row that the ledger hands over to be written has its year's loss, and the recovered and
-  retained amounts of the rules, which add up to that loss.
+  changes the premium that's recommended, or any of the totals above.
 
 ## What's checked as it runs
 Only a bug could fail one of these, and the program would then stop with a panic.
-- No row of the ledger is written unless its recovered and retained amounts, which are worked out
-  apart, add up to its loss. Neither is negative, there or in the report.
+- No row of the ledger is written unless its recovered and retained amounts add up to its loss.
+  Neither is negative, there or in the report.
 - No layer is priced if floods above its `from` may have been left out as they were read.
-- The readers refuse a negative loss or a year outside the catalog. The steps after them look again.
-- The reader of the combinations refuses a share above what's offered, and that's checked again too.
+- No negative loss, year outside the catalog or share above what's offered is priced. Those should
+  already have been refused, with a message, as the files were read.
 
 ## What's only tested
 - Reading the options and the three files. The fast catalog readers are compared with the CSV
@@ -221,10 +222,9 @@ Only a bug could fail one of these, and the program would then stop with a panic
 - That with its true count in `--floods`, a catalog that has lost any part of a row from its end is
   refused, and that the option changes no output. Small catalogs are cut at every byte, in files and
   pipes.
-- The links between the proved steps: that each of the file's rows is read once and passed on, that
-  what a core sends reaches the span that it names, and that main gives each step the same layers,
-  combinations and reserves. Tests run those on several cores, in varied orders and with failing
-  reads.
+- The links between the proved steps: that each of the catalog's rows is read once, that floods and
+  totals are passed on whole, and that each step gets the layers, combinations, years, reserves and
+  target that you gave. Tests run those on several cores, in varied orders and with failing reads.
 - That valid input is accepted, and that a year which loses too much is refused with a message.
 - Turning the numbers into text: the report's rounded means and shares, its words "met" and
   "missed" and the name that it prints, and the ledger's digits.
@@ -233,7 +233,8 @@ Only a bug could fail one of these, and the program would then stop with a panic
 - That `--current` finds the combination with that name or refuses it, the line with the change in
   premium, and that the option leaves the ledger and the printed tables of layers and combinations
   as they are.
-- That the ledger prints each year once, and in order.
+- That the ledger is for the combination that you named, and prints each year once, in order.
+- The exit codes.
 
 The command's figures are also compared to the cent with a second plain version, which does run
 (src/plain.tests), on generated studies. test/large.py does the same for a million years.
