@@ -1,5 +1,78 @@
 # Reviews
 
+## 2027-01-07, second review, at 9bc4bae
+
+No new bug. The code hasn't changed since the review below, so its bug and its five questions are
+still open.
+
+### For the owner to decide
+
+These break no written rule, and NOTES.md gives the rule behind the first three. But each could
+mislead the pool, with exit code 0 and no warning. They're worst first, and use sample/layers.csv,
+sample/combinations.csv and `--years 100`.
+
+1. **A flood that's exported as a row for each region is priced as several floods.** Each row gets
+   its own event cap, so the layers can seem to pay more than they would.
+
+       event_id,region,year,loss
+       E1,North,1,9000
+       E1,South,1,9000
+
+   With `--reserves 9000 --target-percent 100`, this gets Upper two recommended. As one flood of
+   18,000, Upper two leaves the pool 10,000 and misses, and only Full tower meets the target.
+   `--floods` catches it if it's given the number of events, but not the number of rows. Should an
+   event id that's repeated within a year be refused?
+2. **A catalog's weights are ignored.** Some models give each simulated year its own probability.
+   With `--reserves 8000 --target-percent 99 --floods 1`, the header `year,loss,weight` and the row
+   `1,15000,0.2` get Top only recommended, as within the reserves in 99% of years. By the weight, it's
+   80%. README.md doesn't say that other columns are ignored. Should a column such as `weight` or
+   `rate` be refused?
+3. **The pool is told to buy cover that it doesn't need to meet the target.** On sample/floods.csv
+   with `--reserves 8000 --target-percent 95`, the row "(no cover)" says `met`, and the report
+   recommends Top only for 230.00. Only NOTES.md says that buying nothing has to be proposed. Should
+   the report point out that no cover is needed?
+4. **A point between thousands is read as a decimal point,** if the last digit is 0. If Wide's premium
+   of 1,200 is written `1.200`, the README's first example recommends One policy for 1.20, in place of
+   Upper two. The report does show the amount as it was read. README.md says that amounts have at most
+   two decimals. Should exactly three be refused?
+5. **Two ditto marks hide a flood.** They make valid CSV, in which the second row is inside a cell.
+
+       year,loss,basin
+       1,100,Severn
+       2,100,"
+       3,15000,"
+
+   With `--reserves 8000 --target-percent 100`, this is 2 floods and gets Top only recommended. With
+   the basin spelled out, it's 3 floods and Upper two. `--floods 3` catches it, which is another
+   reason to require that option (question 2 below).
+6. **If an option is given twice, the first is dropped.** `--ledger "Top only" --ledger "Full tower"`
+   prints only the second ledger, and a ledger doesn't name its combination. `--reserves` and
+   `--current` do the same. Should a repeat be refused?
+
+### What was tried
+
+The review below used one build on four cores, so this one varied the build, the cores and the way
+that the program is called. No processor without AVX2, or other than x86-64, was tried.
+
+- About 13,200 generated studies each ran on the plain build, a release and a `--no-avx512` build,
+  with `STET_CORES` from 1 to 64, from files and pipes. About 680 were large enough to be divided
+  among the cores.
+  - About 10,800 matched a new independent model in every word and figure of the report, and in the
+    ledger where there were up to 20,000 years.
+  - The other 2,400 had a bad row, among blank lines, CR LF and cells with line breaks. Each was
+    refused with the right line number, and no output.
+- The command line: spellings of the numbers, empty and missing values, names that start with `-` or
+  aren't ASCII, files in the wrong order, a folder and /dev/zero. `--years 1e2`, `--target-percent 99%`
+  and `Middle@4e+1` are refused with a message, as are gzip, UTF-16, semicolons and tabs.
+- Streams: all three files from pipes, a catalog sent a byte at a time, and a 1,000,000-row ledger to
+  a slow non-blocking pipe or socket while the program was stopped and resumed. All were exact. A
+  closed output or a limit on file size exits with 3, and a signal never gives exit code 0. A socket
+  as /dev/stdin is refused with a message.
+- Size: slow/renewal.sh passes with AVX2 alone, at under 2 s for each run. Its study with whole
+  layers gives the same report on 1 core or 64. None of these took 4 s, on 30 million floods: years in
+  reverse, one late row, 100,000 floods in each year, blank lines, line breaks in every row, and
+  losses in the trillions. The last took 575 MB, or 19 bytes a flood, where README.md says 8.
+
 ## 2027-01-07, at 8247534
 
 One minor bug, which is a needless refusal. No wrong figure or recommendation for the input as
