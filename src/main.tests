@@ -227,12 +227,17 @@ test "however the catalog changes during a run, the answer is the new one's or i
 // Only the last flood needs the layer High, so without it Low only would be recommended.
 const four_floods = "year,loss\n1,500\n2,0\n3,2500\n4,9000.50\n"
 
-fn run_study(catalog: Str, options: Str, plans: Str = "Both,Low+High") -> CommandResult {
+fn run_study(
+  catalog: Str,
+  options: Str,
+  plans: Str = "Both,Low+High",
+  percent: Str = "100",
+) -> CommandResult {
   quotes = "Low,1000,4000,3000,100\nHigh,4000,10000,6000,200\n"
   write_file("floods", catalog)
   write_file("layers", "layer,from,to,yearly_cap,premium\n{quotes}")
   write_file("plans", "combination,layers\nLow only,Low\n{plans}\n")
-  run_command("floods layers plans --years 4 --reserves 3000 --target-percent 100 {options}")
+  run_command("floods layers plans --years 4 --reserves 3000 --target-percent {percent} {options}")
 }
 
 const no_line_end = "its last line doesn't end with LF, so it may have been cut short"
@@ -808,5 +813,16 @@ test "the report and the ledger print the plain version's figures" (size: u8, sc
       expected = verdict_lines(floods, year_count, question.layers, chosen, current)
       expect lines.last_items(expected.size) == expected
     }
+  })
+}
+
+fn bad_option(message: Str) -> CommandResult { refusal("{message} (see --help)") }
+
+const fraction_as_target = "--target-percent: must be 0 or above 1: 99% is written as 99, not 0.99"
+
+test "a target that's given as a fraction is refused" with scenarios {
+  with_tool(() => {
+    expect run_study(four_floods, "", percent: "0.99") == bad_option(fraction_as_target)
+    expect run_study(four_floods, "--ledger Both", percent: "1") == bad_option(fraction_as_target)
   })
 }
