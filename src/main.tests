@@ -826,3 +826,32 @@ test "a target that's given as a fraction is refused" with scenarios {
     expect run_study(four_floods, "--ledger Both", percent: "1") == bad_option(fraction_as_target)
   })
 }
+
+// Some way to write this many millionths.
+fn any_spelling(millionths: Int) -> Text {
+  digits = "{millionths / 1_000_000}.{(millionths % 1_000_000).zero_pad(6)}"
+  spellings: List<Text> = [
+    digits,
+    digits.without_trailing_zeros(),
+    digits.trim_prefix("0"),
+    digits.trim_suffix("000"),
+    "+0{digits}00",
+    "{digits}E0",
+    "{millionths}e-6",
+  ]
+
+  sim.one_of(spellings)
+}
+
+test "a share of years is used as a percentage and refused as a fraction, however it's written" (
+  is_ledger: Bool,
+) with scenarios {
+  millionths = sim.one_of([10_001, 990_000, 1_000_000, 10_001 + Sim.below(990_000)])
+  options = if is_ledger { "--ledger Both" } else { "" }
+  with_tool(() => {
+    expect run_study(four_floods, options, percent: any_spelling(millionths))
+      == bad_option(fraction_as_target)
+    expect run_study(four_floods, "", percent: any_spelling(100 * millionths)).stdout
+      .contains("Target: {share_text(Share.units(100 * millionths))} of years")
+  })
+}
