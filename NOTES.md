@@ -18,6 +18,7 @@ None.
 11. Buying a larger share never raises what the pool retains in any year.
 12. `--current` never raises the premium that's recommended.
 13. `--current` changes no figure in the tables of layers and combinations, or in a ledger.
+14. A target that's above 0 and at most 1 never gets a report or a ledger.
 
 ## Other rules
 - Premiums don't come out of the reserves, as the pool pays them from its yearly income. A year is
@@ -64,7 +65,7 @@ None.
 - The layers and the combinations must be UTF-8. The catalog's other columns needn't be.
 - A catalog's row or header may take up to 16 MiB, with its line's end. A longer one is refused, so
   that a stray quote can't fill the memory.
-- The target is a percentage with at most six decimals.
+- The target is a percentage with at most six decimals. More are reported ahead of rule 14.
 - A share is read as an amount is, so `4e1` and `40.0000000` are both 40. No space may come before
   its `%`, and `0.4` is 0.4%.
 - In the report, each mean goes to the nearest cent by itself, so means may not add up to the cent.

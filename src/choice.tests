@@ -4,7 +4,7 @@ fn candidates_of(rows: [(Amount, Int)]) -> List<Candidate> {
 
 test "a part of a year counts as a whole one" {
   expect years_needed(99.5, 1000) == 995 and years_needed(99.5, 1001) == 996
-  expect years_needed(0.000001, 10) == 1 and years_needed(0, 10) == 0
+  expect years_needed(1.000001, 100) == 2 and years_needed(0, 10) == 0
   expect years_needed(100, Int.max_value()) == Int.max_value()
 }
 

@@ -100,7 +100,7 @@ test "bad input is refused, with its file and line" with scenarios {
     write_file("plans", "combination,layers\nBoth,Lower+Top\n")
     expect compare() == refusal("plans: line 2: no layer is named `Top`")
 
-    expect run_command("floods x plans --years 5 --reserves 1 --target-percent 1")
+    expect run_command("floods x plans --years 5 --reserves 1 --target-percent 80")
       == refusal("x: no such file or folder")
   })
 }
@@ -120,7 +120,7 @@ test "bad options are refused" with scenarios {
 
     for count in ["-1", "6.5", "six", "''"] {
       result = run_command(
-        "floods layers plans --years 5 --reserves 1 --target-percent 1 --floods {count}"
+        "floods layers plans --years 5 --reserves 1 --target-percent 80 --floods {count}"
       )
       expect result.exit_code == 2 and result.stdout == "" and result.stderr.contains("--floods")
     }
@@ -132,7 +132,7 @@ test "bad options are refused" with scenarios {
 
 test "a reader that goes away ends the tool with 141" with scenarios {
   with_tool(() => {
-    process = start_command("floods layers plans --years 5 --reserves 1 --target-percent 1")
+    process = start_command("floods layers plans --years 5 --reserves 1 --target-percent 80")
     process.close_output()
     expect process.wait_for_exit(1m) == 141
   })
@@ -824,6 +824,14 @@ test "a target that's given as a fraction is refused" with scenarios {
   with_tool(() => {
     expect run_study(four_floods, "", percent: "0.99") == bad_option(fraction_as_target)
     expect run_study(four_floods, "--ledger Both", percent: "1") == bad_option(fraction_as_target)
+  })
+}
+
+test "the targets that are refused start just above 0, and end at 1" with scenarios {
+  with_tool(() => {
+    expect compare(percent: "0.000001") == bad_option(fraction_as_target)
+    expect compare(percent: "0").stdout.contains("Target: 0% of years (0)")
+    expect compare(percent: "1.000001").stdout.contains("Target: 1.000001% of years (1)")
   })
 }
 
