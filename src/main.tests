@@ -863,3 +863,16 @@ test "a share of years is used as a percentage and refused as a fraction, howeve
       .contains("Target: {share_text(Share.units(100 * millionths))} of years")
   })
 }
+
+fn weights_refusal(line: Int, column: Str) -> CommandResult {
+  refusal(
+    "floods: line {line}: the column `{column}` may hold weights, but years must be equally likely"
+  )
+}
+
+test "a catalog whose years have weights is refused" with scenarios {
+  catalog = "year, PeriodWeight ,loss\n1,0.1,500\n2,0.1,0\n3,0.1,2500\n4,0.7,9000.50\n"
+  with_tool(() => {
+    expect run_study(catalog, "--floods 4", percent: "75") == weights_refusal(1, "periodweight")
+  })
+}
