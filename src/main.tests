@@ -876,3 +876,45 @@ test "a catalog whose years have weights is refused" with scenarios {
     expect run_study(catalog, "--floods 4", percent: "75") == weights_refusal(1, "periodweight")
   })
 }
+
+fn any_spaces() -> Text { sim.one_of(["", " ", " ", "  ", "\t"]) }
+
+// A header's cell that names this column.
+fn any_heading(name: Str) -> Text {
+  letters = name.char_list().map(c => "{sim.one_of([c, c.upper_ascii()])}").join("")
+  quote = sim.one_of(["", "\""])
+  "{quote}{any_spaces()}{letters}{any_spaces()}{quote}"
+}
+
+test "the first column of weights is refused wherever it is, and no other column matters" (
+  is_ledger: Bool,
+) with scenarios {
+  weights = ["rate", "frequency", "probability", "weight", "year_weight", "period weight"]
+  others = ["flow_rate", "rates", "frequency_band", "improbability", "weights", "weighted_depth"]
+  var columns: List<Str> = ["year", "loss"]
+  for name in weights[..] + others[..] {
+    if Sim.below(6) == 5 { columns.insert(Sim.below(columns.size + 1), name) }
+  }
+
+  blank_lines = Sim.below(3)
+  var catalog = sim.one_of(["", "\u{feff}"]) + "\n".repeat(blank_lines), bare = "year,loss\n"
+  catalog.add(columns.map(name => any_heading(name)).join(","))
+  for _ in 0..Sim.below(3) {
+    cells = columns.map(name => match name {
+      "year" => "4"
+      "loss" => "2500"
+      else => sim.one_of(["1", "0.2", "", "x"])
+    })
+
+    catalog.add(sim.one_of(["\n", "\r\n"]) + cells.join(","))
+    bare.add("4,2500\n")
+  }
+
+  options = if is_ledger { "--ledger Both" } else { "" }
+  with_tool(() => {
+    expect run_study(catalog, options) == match columns.first_where(name => weights.has(name)) {
+      some(name) => weights_refusal(blank_lines + 1, name)
+      none => run_study(bare, options)
+    }
+  })
+}

@@ -53,3 +53,11 @@ mkfifo pipe
 "$PROGRAM" pipe "$sample/layers.csv" "$sample/combinations.csv" \
   --years 100 --reserves 8000 --target-percent 99 > piped
 expect_text piped 'Catalog: 108 floods in 100 years'
+
+# A pipe's header is checked as a file's is.
+code=0
+printf 'year,loss,weight\n1,15000,0.2\n' |
+  "$PROGRAM" /dev/stdin "$sample/layers.csv" "$sample/combinations.csv" \
+    --years 100 --reserves 8000 --target-percent 99 > piped 2> err || code=$?
+[ "$code" = 2 ] && [ ! -s piped ] || { echo "weighted years weren't refused"; exit 1; }
+expect_text err 'equally likely'
