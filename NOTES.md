@@ -19,6 +19,7 @@ None.
 12. `--current` never raises the premium that's recommended.
 13. `--current` changes no figure in the tables of layers and combinations, or in a ledger.
 14. A target that's above 0 and at most 1 never gets a report or a ledger.
+15. A catalog with a column that's named as weights never gets a report or a ledger.
 
 ## Other rules
 - Premiums don't come out of the reserves, as the pool pays them from its yearly income. A year is
@@ -53,8 +54,11 @@ None.
 - `--floods` is checked last, so a catalog that changed, a bad row or a year that loses too much is
   reported ahead of it. A wrong count is reported ahead of a missing final LF, which even a catalog
   with no floods needs.
-- Other columns in the catalog are ignored, so two rows with the same event id are two floods. Other
-  columns in the layers or the combinations are refused, since they could be terms of a contract.
+- A column of weights is reported after any other fault in the header, and ahead of any bad row. Its
+  name is shown in lower case.
+- An event id may be repeated, since a model can draw one event twice in a year.
+- Other columns in the layers or the combinations are refused, since they could be terms of a
+  contract.
 - Column names ignore case. Names of layers and combinations don't, and must be unique. A layer's
   name can't contain `+`. Spaces around any cell are dropped.
 - A yearly cap must be above 0, and may be below the event cap.

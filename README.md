@@ -77,6 +77,14 @@ unit, have at most two decimals, and may be written as `2.5e9`.
 | Layers | `layer`, `from`, `to`, `yearly_cap`, `premium`, and optionally `share_percent` | A quote. For each flood it pays the part of the loss between `from` and `to`, so `to - from` is its event cap. |
 | Combinations | `combination`, `layers` | A name, and the layers that it buys, as in `Middle@40+High`. One with layers can't be named `(no cover)`. |
 
+### The catalog's other columns
+The years must be equally likely. A catalog is refused if it has a column whose name is `rate`,
+`frequency` or `probability`, or ends in `weight`, whatever its cells hold. Case and surrounding
+spaces are ignored.
+
+Other columns are ignored, so weights under another name go unseen, and rows that share an event id
+are separate floods. A flood that's split by region has to be added up first.
+
 ### Part shares
 A share is a percentage of the whole layer, above 0 and at most 100. It has at most six decimals, and
 may end in `%`. `share_percent` is the share that a reinsurer offers, and without that column each

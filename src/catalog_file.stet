@@ -1,5 +1,5 @@
 // Reads a catalog's CSV file, which has a row for each flood. Columns other than `year` and `loss`,
-// such as an event's id, are ignored.
+// such as an event's id, are ignored, unless they're named as weights.
 import cores
 import io
 import system
@@ -154,13 +154,24 @@ fn read_header(edit stream: Stream) -> Header {
     if quote_count % 2 == 0 and not line.trim_prefix("\u{feff}").is_blank() { break }
   }
 
-  columns = input.open_table(text, needed_columns).names.map(name => match name {
+  rows = input.open_table(text, needed_columns)
+  if rows.names.first_where(name => names_weights(name)) is some(name) {
+    message = "the column `{name}` may hold weights, but years must be equally likely"
+    fail BadInput { line: rows.line, message }
+  }
+
+  columns = rows.names.map(name => match name {
     "year" => Column.year
     "loss" => Column.loss
     else => Column.ignored
   })
 
   Header { text, columns }
+}
+
+// Every figure counts each year once, so it would be wrong if weights were ignored.
+fn names_weights(column: Str) -> Bool {
+  column is "rate" | "frequency" | "probability" or column.ends_with("weight")
 }
 
 fn next_header_line(edit stream: Stream) -> List<u8>? {
