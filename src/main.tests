@@ -918,3 +918,17 @@ test "the first column of weights is refused wherever it is, and no other column
     }
   })
 }
+
+const thousands_point =
+  "has three digits after its point, which could mark thousands: write 1200 or 1.20, not 1.200"
+
+test "an amount with a point between thousands is refused" with scenarios {
+  quotes = "Low,1000,4000,3000,100\nHigh,4000,10000,6000,1.200\n"
+  with_tool(() => {
+    expect compare(reserves: "3.000") == bad_option("--reserves {thousands_point}")
+
+    write_file("layers", "layer,from,to,yearly_cap,premium\n{quotes}")
+    write_file("plans", "combination,layers\nLow only,Low\nBoth,Low+High\n")
+    expect compare() == refusal("layers: line 3: `premium` {thousands_point}")
+  })
+}
