@@ -71,6 +71,11 @@ so the change can also be a rise. With `--ledger`, the name is checked and the l
 The three files are CSV with a header, and their columns may be in any order. Amounts are in any one
 unit, have at most two decimals, and may be written as `2.5e9`.
 
+Write no separator between thousands. In the layers' `from`, `to`, `yearly_cap` and `premium`, and in
+`--reserves`, an amount is refused if it has exactly three digits after its point and no exponent,
+since `1.200` could mean 1,200. `1.20`, `1.2000` and `1.200e3` are accepted. In shares, the target and
+the catalog, a point is always a decimal point.
+
 | File | Columns | A row is |
 |-|-|-|
 | Catalog | `year`, `loss` | One flood's whole loss. Years run from 1 to `--years`, in any order. |

@@ -13,7 +13,7 @@ import ./combination { Combination }
 import ./extent { Extent, FloodCount, NotWhole }
 import ./input { BadInput }
 import ./ledger
-import ./money { Amount }
+import ./money { Amount, Money }
 import ./proposals
 import ./report { Report }
 import ./totals { Question }
@@ -26,7 +26,7 @@ data Options {
   layers: cli.File,
   combinations: cli.File,  // CSV with the columns combination and layers, as in Both,Low@40+High
   years: Year,             // how many years were simulated, including those with no floods
-  reserves: Amount,        // the most that the pool can retain in one year
+  reserves: Text,          // the most that the pool can retain in one year (at least 0)
   target_percent: Target,  // the share of years to keep within the reserves, as in 99.5
   floods: FloodCount?,     // refuse the catalog unless it has this many floods and ends with LF
   // the combination that the pool has now: it's kept if it meets the target and no cheaper one
@@ -53,7 +53,8 @@ data FileChanged {}
 
 fn main() -> u8 {
   options = cli.read<Options>("flood-cover") catch e { return cli.report(e) }
-  run(options) catch failure {
+  reserves = read_reserves(options.reserves) catch e { return cli.report(e) }
+  run(options, reserves) catch failure {
     match failure {
       :bad_input(message) => report_error(2, message)
       :output_lost(message) => report_error(3, "the output is incomplete: {message}")
@@ -61,7 +62,19 @@ fn main() -> u8 {
   }
 }
 
-fn run(options: Options) -> u8 {
+// cli can't read this option as an Amount, since it would drop the last 0 of 8.000.
+fn read_reserves(text: Str) -> Amount {
+  if money.has_thousands_point(text) { fail bad_reserves(money.thousands_problem) }
+  number =
+    Money.read(text) else fail bad_reserves("has to be a number with at most 2 decimal places")
+  Amount.of(number) else fail bad_reserves("must be at least 0")
+}
+
+fn bad_reserves(problem: LogLine) -> cli.Error {
+  cli.invalid("flood-cover", "--reserves {problem}")
+}
+
+fn run(options: Options, reserves: Amount) -> u8 {
   // No report or ledger is made from more or fewer floods than --floods gives.
   claim before Report.new(priced, _, _, _) {
     if options.floods is some(expected) { priced.flood_count == expected }
@@ -83,7 +96,7 @@ fn run(options: Options) -> u8 {
     return 0
   }
 
-  question = Question { layers, combinations, reserves: options.reserves }
+  question = Question { layers, combinations, reserves }
   priced = with_catalog(options, (take file) => file.price(question))
   report = Report(priced, question, options.target_percent, current)
   io.with_stdout(add => add(report.text())) catch e { fail Failure.output_lost("{e}") }

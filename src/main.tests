@@ -111,6 +111,7 @@ test "bad options are refused" with scenarios {
       compare(years: "0"),
       compare(reserves: "-1"),
       compare(reserves: "0.001"),
+      compare(reserves: "0.0001"),
       compare(percent: "100.1"),
       compare(percent: "60.0000001"),
       run_command("floods layers plans"),

@@ -13,6 +13,15 @@ expect read_amount("0.755") is none and read_amount("-1") is none and read_amoun
 expect read_amount("92233720368547758.07") == largest
 expect read_amount("92233720368547758.08") is none
 
+// A person who types 1.200 may mean 1,200.
+pub fn has_thousands_point(text: Str) -> Bool {
+  (_, some(end)) = text.cut_last('.') else return false
+  end.size == 3 and end.bytes.all(byte => byte.is_digit())
+}
+
+pub const thousands_problem =
+  "has three digits after its point, which could mark thousands: write 1200 or 1.20, not 1.200"
+
 pub type Percent = Decimal(6)
 
 pub const units_in_100_percent = 100_000_000

@@ -3,7 +3,7 @@ import csv
 import ./combination { Combination, Refusal, no_cover }
 import ./input { BadInput }
 import ./layer { Layer }
-import ./money { percent_text }
+import ./money { Amount, percent_text }
 import ./share { Share, read_share }
 import ./stake { Stake }
 
@@ -15,8 +15,8 @@ pub fn read_layers(text: Str) -> List<Layer> {
   var layers = List<Layer>(), names = Set<Text>()
   while input.next_row(edit rows) {
     name = new_name(rows, "layer", edit names)
-    (from, to) = (input.amount(rows, "from"), input.amount(rows, "to"))
-    (yearly_cap, premium) = (input.amount(rows, "yearly_cap"), input.amount(rows, "premium"))
+    (from, to) = (typed_amount(rows, "from"), typed_amount(rows, "to"))
+    (yearly_cap, premium) = (typed_amount(rows, "yearly_cap"), typed_amount(rows, "premium"))
     if name.has('+') { fail bad_row(rows, "a layer's name can't contain +") }
     if to <= from { fail bad_row(rows, "`to` must be above `from`") }
     if yearly_cap == 0 { fail bad_row(rows, "`yearly_cap` must be above 0") }
@@ -66,6 +66,14 @@ fn new_name(rows: csv.Reader, column: Str, edit names: Set<Text>) -> Text {
 
   names.add(name)
   name
+}
+
+fn typed_amount(rows: csv.Reader, column: Str) -> Amount {
+  if money.has_thousands_point(input.cell(rows, column)) {
+    fail bad_row(rows, "`{column}` {money.thousands_problem}")
+  }
+
+  input.amount(rows, column)
 }
 
 fn offered_share(rows: csv.Reader) -> Share {
