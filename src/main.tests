@@ -1016,3 +1016,31 @@ test "a study that only looks like it has a fraction, weights or thousands is pr
     expect compare("3.000e3", "1.000001", "4") == CommandResult { stdout }
   })
 }
+
+test "every option with a value is refused if it's given twice" with scenarios {
+  options = [
+    ("--years", "5", "6"),
+    ("--reserves", "23", "33"),
+    ("--target-percent", "80", "60"),
+    ("--floods", "6", "7"),
+    ("--current", "Top", "Both"),
+    ("--ledger", "Top", "Both"),
+  ]
+  (name, value, other) = options[each(0..options.size)]
+  extra = "{name}{each(" ", "=")}{each(value, other)}"
+  command = "floods layers plans " + options.map(option => "{option.0} {option.1}").join(" ")
+  with_tool(() => {
+    expect run_command("--help").stdout.count("\n  --") == options.size
+    expect run_command(command).exit_code == 0
+    expect run_command("{extra} {command}") == bad_option("{name} was given twice")
+    expect run_command("{command} {extra}") == bad_option("{name} was given twice")
+  })
+}
+
+test "a second --ledger or --reserves doesn't replace the first" with scenarios {
+  with_tool(() => {
+    expect run_study(four_floods, "--ledger 'Low only' --ledger Both")
+      == bad_option("--ledger was given twice")
+    expect run_study(four_floods, "--reserves 9000") == bad_option("--reserves was given twice")
+  })
+}
