@@ -21,6 +21,7 @@ None.
 14. A target that's above 0 and at most 1 never gets a report or a ledger.
 15. A catalog with a column that's named as weights never gets a report or a ledger.
 16. Nor do layers or reserves with an amount whose point could mark thousands, such as `1.200`.
+17. Nor does a command that gives any option with a value more than once.
 
 ## Other rules
 - Premiums don't come out of the reserves, as the pool pays them from its yearly income. A year is

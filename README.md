@@ -45,7 +45,7 @@ To list each year's loss, recovered and retained amounts as CSV, name a combinat
       --years 100 --floods 108 --reserves 8000 --target-percent 99 --ledger "Upper two"
 
 A target of 99% is written as `99`. One that's above 0 and at most 1 is refused, since it was
-probably meant as a fraction.
+probably meant as a fraction. An option with a value may only be given once.
 
 It exits with 0 for a recommendation or a ledger, 1 if no combination meets the target, 2 for bad
 arguments or input, and 3 if output was lost.
