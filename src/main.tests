@@ -1044,3 +1044,8 @@ test "a second --ledger or --reserves doesn't replace the first" with scenarios 
     expect run_study(four_floods, "--reserves 9000") == bad_option("--reserves was given twice")
   })
 }
+
+test "a catalog may have several header cells that are only spaces" with scenarios {
+  catalog = "year, loss, , \n1, 500, , \n2, 0, , \n3, 2500, x, y\n4, 9000.50, , \n"
+  with_tool(() => { expect run_study(catalog, "") == run_study(four_floods, "") })
+}
