@@ -1049,3 +1049,28 @@ test "a catalog may have several header cells that are only spaces" with scenari
   catalog = "year, loss, , \n1, 500, , \n2, 0, , \n3, 2500, x, y\n4, 9000.50, , \n"
   with_tool(() => { expect run_study(catalog, "") == run_study(four_floods, "") })
 }
+
+test "spaces around a header's cells never change the answer, in any of the files" (is_ledger: Bool)
+    with scenarios {
+  (file, bytes) = files[each(0..files.size)]
+  var rows = bytes.utf8_lossy().lines().map(line => line.split(',').map(cell => "{cell}"))
+  for _ in 0..Sim.below(5) {
+    (at, name) = (Sim.below(rows[0].size + 1), sim.one_of(["", "", "", "", "note", "note", "rate"]))
+    for i, edit row in rows {
+      row.insert(at, if i == 0 { name } else { "x" })
+    }
+  }
+
+  // Several cells often get the same spaces.
+  spaces = any_spaces()
+  spaced = rows[0].map(name => sim.one_of(["{spaces}{name} ", any_cell(name)]))
+  body = rows[1..].map(row => "{row.join(",")}\n").join("")
+  command = "floods layers plans --years 5 --reserves 23 --target-percent 80"
+    + if is_ledger { " --ledger Both" } else { "" }
+  with_tool(() => {
+    write_file(file, "{rows[0].join(",")}\n{body}")
+    expected = run_command(command)
+    write_file(file, "{spaced.join(",")}\n{body}")
+    expect run_command(command) == expected
+  })
+}
