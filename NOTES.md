@@ -22,6 +22,7 @@ None.
 15. A catalog with a column that's named as weights never gets a report or a ledger.
 16. Nor do layers or reserves with an amount whose point could mark thousands, such as `1.200`.
 17. Nor does a command that gives any option with a value more than once.
+18. Spaces around an unquoted cell of a header never change the answer.
 
 ## Other rules
 - Premiums don't come out of the reserves, as the pool pays them from its yearly income. A year is
@@ -66,7 +67,8 @@ None.
 - A yearly cap must be above 0, and may be below the event cap.
 - No amount, year's loss or combination's premium may be above 92,233,720,368,547,758.07. The
   catalog's total may be.
-- No two columns may have the same name, though several of the catalog's may have none.
+- No two columns may have the same name, though several of the catalog's may have none. A header
+  cell that's only spaces has no name. Empty lines are skipped, but a line of only spaces is refused.
 - A line ends with LF or CR LF, but not CR alone.
 - The layers and the combinations must be UTF-8. The catalog's other columns needn't be.
 - A catalog's row or header may take up to 16 MiB, with its line's end. A longer one is refused, so

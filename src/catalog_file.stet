@@ -157,7 +157,7 @@ fn read_header(edit stream: Stream) -> Header {
   rows = input.open_table(text, needed_columns)
   if rows.names.first_where(name => names_weights(name)) is some(name) {
     message = "the column `{name}` may hold weights, but years must be equally likely"
-    fail BadInput { line: rows.line, message }
+    fail BadInput { line: rows.line(), message }
   }
 
   columns = rows.names.map(name => match name {

@@ -1,9 +1,8 @@
 // Reads a catalog's rows a window at a time, each in the fastest way that can read it.
-import csv
 import ./catalog { Flood, Year }
 import ./cell_words { margin, text_size, window_size }
 import ./flood_scan { Column }
-import ./input { BadInput }
+import ./input { BadInput, Table }
 import ./vector_scan { Scanner }
 
 pub const needed_columns: [Str] = ["year", "loss"]
@@ -103,13 +102,13 @@ pub fn read_floods(text: Str, year_count: Year) -> List<Flood> {
 // It's read as a Decimal since R writes the year 100000 as 1e+05.
 type WholeNumber = Decimal(0)
 
-fn year_in(rows: csv.Reader, year_count: Year) -> Year {
+fn year_in(rows: Table, year_count: Year) -> Year {
   if WholeNumber.read(input.cell(rows, "year")) is some(year) and 1 <= year.units <= year_count {
     return year.units
   }
 
   fail BadInput {
-    line: rows.line,
+    line: rows.line(),
     message: "`year` must be a whole number from 1 to {year_count}, which is --years",
   }
 }

@@ -4,36 +4,70 @@ import ./money { Amount }
 
 pub data BadInput { line: Int, message: Text }
 
-// Returns a reader that has read the header, which has to name all of `columns`.
-pub fn open_table(text: Str, columns: [Str]) -> csv.Reader {
-  var rows = csv.named_reader(text, ',') catch e { fail invalid_csv(e) }
-  rows.rename_columns(name => name.trim().lower_ascii()) catch e { fail invalid_csv(e) }
+// Rows under a header, whose names are trimmed and in lower case. `csv.named_reader` won't do, as
+// it compares names before they can be trimmed, and so refuses two cells that are only spaces.
+pub type Table { pub readonly names: List<Text>, reader: csv.Reader }
+
+// Reads the header, which has to name all of `columns`.
+pub fn open_table(text: Str, columns: [Str]) -> Table {
+  var reader = csv.reader(text, ',')
+  _ = reader.next() catch e { fail invalid_csv(e.line, e.kind) }
+  names = reader.row.map(name => name.trim().lower_ascii())
+  if repeats_a_name(names) { fail invalid_csv(reader.line, :duplicate_column) }
   for column in columns {
-    if not rows.names.any(name => name == column) {
-      fail BadInput { line: rows.line, message: "the header needs a column named `{column}`" }
+    if not names.any(name => name == column) {
+      fail BadInput { line: reader.line, message: "the header needs a column named `{column}`" }
     }
   }
 
-  rows
+  reader.max_cells = names.size  // So a row of commas can't fill the memory.
+  Table { names, reader }
 }
 
-pub fn next_row(edit rows: csv.Reader) -> Bool {
-  rows.next() catch e { fail invalid_csv(e) }
+fn repeats_a_name(names: [Text]) -> Bool {
+  var seen = Set<Text>()
+  for name in names {
+    if not name.is_empty() and not seen.add(name) { return true }
+  }
+
+  false
 }
 
-pub fn cell(rows: csv.Reader, column: Str) -> Str {
+pub fn next_row(edit rows: Table) -> Bool {
+  has_row = rows.reader.next() catch e {
+    fail invalid_csv(e.line, if e.kind is :too_many_cells { :wrong_cell_count } else { e.kind })
+  }
+
+  if has_row and rows.reader.row.size != rows.names.size {
+    fail invalid_csv(rows.line(), :wrong_cell_count)
+  }
+
+  has_row
+}
+
+// The line on which the current row starts.
+pub fn Table.line(self) -> Size { @reader.line }
+
+// Returns none if there's no such column.
+pub fn optional_cell(rows: Table, column: Str) -> Str? {
   from rows
 
-  (rows.get(column) else panic("open_table checks the columns")).trim()
+  rows.reader.row[try rows.names.find_where(name => name == column)].trim()
 }
 
-pub fn amount(rows: csv.Reader, column: Str) -> Amount {
+pub fn cell(rows: Table, column: Str) -> Str {
+  from rows
+
+  optional_cell(rows, column) else panic("open_table checks the columns")
+}
+
+pub fn amount(rows: Table, column: Str) -> Amount {
   money.read_amount(cell(rows, column)) else fail BadInput {
-    line: rows.line,
+    line: rows.line(),
     message: "`{column}` must be an amount from 0 to {money.largest}, with at most two decimals",
   }
 }
 
-fn invalid_csv(error: csv.ParseError) -> BadInput {
-  BadInput { line: error.line, message: "{error.kind.message()}" }
+fn invalid_csv(line: Size, kind: csv.ErrorKind) -> BadInput {
+  BadInput { line, message: "{kind.message()}" }
 }

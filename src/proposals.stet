@@ -1,7 +1,6 @@
 // Reads the quoted layers, and the combinations of them that are proposed.
-import csv
 import ./combination { Combination, Refusal, no_cover }
-import ./input { BadInput }
+import ./input { BadInput, Table }
 import ./layer { Layer }
 import ./money { Amount, percent_text }
 import ./share { Share, read_share }
@@ -44,7 +43,7 @@ pub fn read_combinations(text: Str, layers: [Layer]) -> List<Combination> {
 
 // A column that was ignored could be a term of the contract, such as a reinstatement premium, and
 // the price would then be wrong. So it's refused.
-fn open_strictly(text: Str, columns: [Str], optional: [Str]) -> csv.Reader {
+fn open_strictly(text: Str, columns: [Str], optional: [Str]) -> Table {
   from text, columns
 
   rows = input.open_table(text, columns)
@@ -57,7 +56,7 @@ fn open_strictly(text: Str, columns: [Str], optional: [Str]) -> csv.Reader {
   rows
 }
 
-fn new_name(rows: csv.Reader, column: Str, edit names: Set<Text>) -> Text {
+fn new_name(rows: Table, column: Str, edit names: Set<Text>) -> Text {
   name = input.cell(rows, column)
   if name.is_empty() { fail bad_row(rows, "the {column} has no name") }
   if names.has(name) {
@@ -68,7 +67,7 @@ fn new_name(rows: csv.Reader, column: Str, edit names: Set<Text>) -> Text {
   name
 }
 
-fn typed_amount(rows: csv.Reader, column: Str) -> Amount {
+fn typed_amount(rows: Table, column: Str) -> Amount {
   if money.has_thousands_point(input.cell(rows, column)) {
     fail bad_row(rows, "`{column}` {money.thousands_problem}")
   }
@@ -76,13 +75,13 @@ fn typed_amount(rows: csv.Reader, column: Str) -> Amount {
   input.amount(rows, column)
 }
 
-fn offered_share(rows: csv.Reader) -> Share {
-  cell = rows.get("share_percent") else return share.whole
-  read_share(cell.trim()) else fail bad_row(rows, "`share_percent` must be {share_rule}")
+fn offered_share(rows: Table) -> Share {
+  cell = input.optional_cell(rows, "share_percent") else return share.whole
+  read_share(cell) else fail bad_row(rows, "`share_percent` must be {share_rule}")
 }
 
 // Returns them in the order of `layers`. `positions` says where each name is among those.
-fn chosen_stakes(rows: csv.Reader, layers: [Layer], positions: Map<Text, Int>) -> List<Stake> {
+fn chosen_stakes(rows: Table, layers: [Layer], positions: Map<Text, Int>) -> List<Stake> {
   listed = input.cell(rows, "layers")
   if listed.is_empty() { return [] }
   entries = listed.split('+').map(entry => read_entry(rows, entry.trim(), layers, positions))
@@ -91,12 +90,7 @@ fn chosen_stakes(rows: csv.Reader, layers: [Layer], positions: Map<Text, Int>) -
 
 // Reads an entry such as Middle or Middle@40, and returns its layer's position and the share
 // bought.
-fn read_entry(
-  rows: csv.Reader,
-  entry: Str,
-  layers: [Layer],
-  positions: Map<Text, Int>,
-) -> (Int, Share) {
+fn read_entry(rows: Table, entry: Str, layers: [Layer], positions: Map<Text, Int>) -> (Int, Share) {
   if positions.get(entry) is some(position) { return (position, layers[position].offered) }
 
   (start, some(end)) = entry.cut_last('@') else fail bad_row(rows, "no layer is named `{entry}`")
@@ -128,4 +122,4 @@ fn explain(refusal: Refusal) -> Text {
   }
 }
 
-fn bad_row(rows: csv.Reader, message: Str) -> BadInput { BadInput { line: rows.line, message } }
+fn bad_row(rows: Table, message: Str) -> BadInput { BadInput { line: rows.line(), message } }
