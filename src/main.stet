@@ -84,10 +84,6 @@ fn run(options: Options, reserves: Amount) -> u8 {
     if options.floods is some(expected) { catalog.flood_count == expected }
   }
 
-  // Nor is either made for a target that could be a fraction, as 0.99 is for 99%.
-  claim before Report.new(_, _, target, _) { target == 0 or target > 1 }
-  claim before ledger.print(_, _, _) { options.target_percent == 0 or options.target_percent > 1 }
-
   layers = read_file(options.layers, text => proposals.read_layers(text))
   combinations = read_file(options.combinations, text => proposals.read_combinations(text, layers))
   current = options.current.map(name => position_named(combinations, name, "--current"))
