@@ -69,11 +69,13 @@ None.
   catalog's total may be.
 - No two columns may have the same name, though several of the catalog's may have none. A header
   cell that's only spaces has no name. Empty lines are skipped, but a line of only spaces is refused.
-- A line ends with LF or CR LF, but not CR alone.
+- A line ends with LF or CR LF, but not CR alone. The layers and the combinations are often typed by
+  hand, and need no final LF.
 - The layers and the combinations must be UTF-8. The catalog's other columns needn't be.
 - A catalog's row or header may take up to 16 MiB, with its line's end. A longer one is refused, so
   that a stray quote can't fill the memory.
-- The target is a percentage with at most six decimals. More are reported ahead of rule 14.
+- The target is a percentage with at most six decimals. One with more is refused for that, even if
+  it's also below 1.
 - A share is read as an amount is, so `4e1` and `40.0000000` are both 40. No space may come before
   its `%`, and `0.4` is 0.4%.
 - In the report, each mean goes to the nearest cent by itself, so means may not add up to the cent.

@@ -234,6 +234,8 @@ Only a bug could fail one of these, and the program would then stop with a panic
 ## What's only tested
 - Reading the options and the three files. The fast catalog readers are compared with the CSV
   library, on damaged rows too.
+- That a target given as a fraction, a column of weights, a point that could mark thousands and a
+  repeated option are refused, and that spaces around a header's cells change nothing.
 - That a catalog is refused if it changes while it's read, or has a row that never ends.
 - That with its true count in `--floods`, a catalog that has lost any part of a row from its end is
   refused, and that the option changes no output. Small catalogs are cut at every byte, in files and
