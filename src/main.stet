@@ -51,7 +51,7 @@ type Failure = bad_input(Text) | output_lost(Text)
 
 data FileChanged {}
 
-fn main() -> u8 {
+pub fn main() -> u8 {
   options = cli.read<Options>("flood-cover", reject_repeats: true) catch e { return cli.report(e) }
   reserves = read_reserves(options.reserves) catch e { return cli.report(e) }
   run(options, reserves) catch failure {

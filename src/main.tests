@@ -2,11 +2,7 @@
 import sim
 import tasks
 import server/scenarios { CommandResult, run_command, start_command, write_file }
-import ./catalog { Flood }
-import ./layer { Layer }
-import ./money { Money }
-import ./plain
-import ./samples { Scale }
+import ./command/plain_text { no_change, share_text }
 import ./share { Share }
 
 // With both layers, the five years retain 10, 10, 23, 0 and 23. With only the upper one, they
@@ -580,8 +576,6 @@ fn ending_of(result: CommandResult) -> List<Text> {
   result.stdout[start..].lines().map(line => "{line}")
 }
 
-const no_change = "No change from the current cover."
-
 test "the current cover is kept over an earlier or a safer one that saves nothing" with scenarios {
   with_tool(() => {
     expect ending_of(run_renewal("Two layers,Low+Top\nLast year,Wide"))
@@ -680,140 +674,6 @@ test "the current cover's name can't add a line or send control characters" with
   with_tool(() => {
     lines = ending_of(run_renewal("\"{name}\",Dear\nNew,Wide", "--current '{name}'"))
     expect lines.size == 2 and not lines[1].has('\u{1b}') and lines[1].ends_with("b: -1,250.00")
-  })
-}
-
-fn write_study(floods: [Flood], question: Question) {
-  write_file("floods", "year,loss\n" + floods.map(flood => "{flood.year},{flood.loss}\n").join(""))
-  quotes = question.layers.map(layer => {
-    "{layer.name},{layer.from},{layer.to},{layer.yearly_cap},{layer.premium},{layer.offered}\n"
-  })
-
-  write_file("layers", "layer,from,to,yearly_cap,premium,share_percent\n" + quotes.join(""))
-  plans = question.combinations.map(combination => {
-    entries = combination.stakes.map(stake => {
-      stake.layer.name + if stake.share == stake.layer.offered { "" } else { "@{stake.share}" }
-    })
-
-    "{combination.name},{entries.reversed().join("+")}\n"
-  })
-
-  write_file("plans", "combination,layers\n" + plans.join(""))
-}
-
-// The cells that follow a row's name, without their commas.
-fn cells_of(report: Str, name: Str) -> Text {
-  line = report.lines().first_where(line => line.starts_with("{name} ")) else panic("no such row")
-  line[name.size..].replace(",", "").words().list().join(" ")
-}
-
-fn mean(cents: i128, year_count: Int) -> Money {
-  Money.units(Int((2 * cents + year_count) / (2 * year_count)))
-}
-
-// `slack` is added before rounding down.
-fn percentage(years: Int, year_count: Int, slack: Int) -> Text {
-  thousandths = (years * 100_000 + slack) / year_count
-  "{thousandths / 1000}.{(thousandths % 1000).zero_pad(3)}%"
-}
-
-fn share_text(share: Share) -> Text {
-  var digits = "{share}"
-  while digits.ends_with("0") { digits.truncate(digits.size - 1) }
-  "{digits.trim_suffix(".")}%"
-}
-
-// How a report that recommends this combination ends, without its commas or padding.
-fn verdict_lines(
-  floods: [Flood],
-  year_count: Int,
-  quotes: [Layer],
-  chosen: Combination,
-  current: Combination?,
-) -> List<Text> {
-  var names = List<Text>(), total = Money(0)
-  var rows: List<Text> = ["", "Layer Bought Yearly cap Premium Expected payout"]
-  for layer in quotes.sorted_by(quote => quote.from) {
-    stake = chosen.stakes.first_where(one => one.layer == layer) else continue
-    (bought, units) = (share_text(stake.share), i128(stake.share.units))
-    cap = Money.units(Int(units * layer.yearly_cap.units / 100_000_000))
-    premium = Money.units(Int((units * layer.premium.units + 99_999_999) / 100_000_000))
-    payout = mean(plain.recovered_from(floods, year_count, stake), year_count)
-    names.push(if bought == "100%" { layer.name } else { "{bought} of {layer.name}" })
-    rows.push("{layer.name} {bought} {cap} {premium} {payout}")
-    total += premium
-  }
-
-  listed = if names.is_empty() { "no layers" } else { names.join(" + ") }
-  if not listed.has('%') { rows.clear() }
-  rows.insert(0, "Recommended: {chosen.name} ({listed}) for a premium of {total}")
-  if current is some(held) {
-    change = "Change in premium from {held.name}: {total - held.premium}"
-    rows.insert(1, if held.name == chosen.name { no_change } else { change })
-  }
-
-  rows
-}
-
-test "the report and the ledger print the plain version's figures" (size: u8, scale: Scale)
-    with scenarios {
-  year_count = size % 12 + 1
-  shuffled = samples.any_floods(year_count, scale)
-  floods = sim.one_of([shuffled, shuffled.sorted_by(flood => flood.year)])
-  question = samples.any_question(scale)
-  percent = 5 * Sim.below(21)
-  current: Combination? = if each(false, true) { sim.one_of(question.combinations) } else { none }
-  command = "floods layers plans --years {year_count} --reserves {question.reserves}"
-    + " --target-percent {percent}"
-    + if current is some(held) { " --current {held.name}" } else { "" }
-
-  with_tool(() => {
-    write_study(floods, question)
-    result = run_command(command)
-    shows_offers = question.layers.any(layer => layer.offered != 100)
-    for layer in question.layers {
-      sums = plain.layer_totals(floods, year_count, layer)
-      expect cells_of(result.stdout, layer.name)
-        == "{layer.from} {layer.to} {layer.yearly_cap} {layer.premium}"
-          + " {mean(sums.paid.cents, year_count)}"
-          + " {percentage(sums.paid.years, year_count, year_count - 1)}"
-          + " {percentage(sums.years_exhausted, year_count, year_count - 1)}"
-          + if shows_offers { " {share_text(layer.offered)}" } else { "" }
-    }
-
-    var passing = List<(Amount, Bool, Int, Text)>()
-    for combination in question.combinations {
-      risk = plain.risk(floods, year_count, combination.stakes, question.reserves.units)
-      within = year_count - risk.over_reserves.years
-      is_met = within * 100 >= percent * year_count
-      if is_met {
-        passing.push((combination.premium, current != combination, -within, combination.name))
-      }
-
-      var recovered: i128 = 0, ledger = "year,loss,recovered,retained\n"
-      for year in 1..=year_count {
-        settled = plain.settle(floods, year, combination.stakes)
-        recovered += settled.recovered
-        amounts = [settled.loss, settled.recovered, settled.retained]
-        ledger.add("{year},{amounts.map(cents => "{Money.units(cents)}").join(",")}\n")
-      }
-
-      expect run_command("{command} --ledger {combination.name}")
-        == CommandResult { stdout: ledger }
-      expect cells_of(result.stdout, combination.name)
-        == "{combination.premium} {mean(recovered, year_count)}"
-          + " {mean(risk.retained_cents, year_count)} {mean(risk.over_reserves.cents, year_count)}"
-          + " {within} {percentage(within, year_count, 0)} {if is_met { "met" } else { "missed" }}"
-    }
-
-    expect result.exit_code == if passing.is_empty() { 1 } else { 0 }
-    if passing.min() is some(best) {
-      chosen =
-        question.combinations.first_where(one => one.name == best.3) else panic("it's listed")
-      lines = result.stdout.lines().map(line => line.replace(",", "").words().list().join(" "))
-      expected = verdict_lines(floods, year_count, question.layers, chosen, current)
-      expect lines.last_items(expected.size) == expected
-    }
   })
 }
 
