@@ -2,8 +2,8 @@
 import sim
 import tasks
 import server/scenarios { CommandResult, run_command, start_command, write_file }
-import ./command/plain_text { no_change, share_text }
-import ./share { Share }
+import ./command/plain_text { no_change }
+import ./command/study { bad_option, refusal }
 
 // With both layers, the five years retain 10, 10, 23, 0 and 23. With only the upper one, they
 // retain 10, 14, 38, 0 and 33.
@@ -19,10 +19,6 @@ fn compare(reserves: Str = "23", percent: Str = "80", years: Str = "5") -> Comma
   run_command(
     "floods layers plans --years {years} --reserves {reserves} --target-percent {percent}"
   )
-}
-
-fn refusal(message: Str) -> CommandResult {
-  CommandResult { exit_code: 2, stderr: "flood-cover: {message}\n" }
 }
 
 test "five years, worked by hand" with scenarios {
@@ -98,32 +94,6 @@ test "bad input is refused, with its file and line" with scenarios {
 
     expect run_command("floods x plans --years 5 --reserves 1 --target-percent 80")
       == refusal("x: no such file or folder")
-  })
-}
-
-test "bad options are refused" with scenarios {
-  with_tool(() => {
-    for result in [
-      compare(years: "0"),
-      compare(reserves: "-1"),
-      compare(reserves: "0.001"),
-      compare(reserves: "0.0001"),
-      compare(percent: "100.1"),
-      compare(percent: "60.0000001"),
-      run_command("floods layers plans"),
-    ] {
-      expect result.exit_code == 2 and result.stdout == ""
-    }
-
-    for count in ["-1", "6.5", "six", "''"] {
-      result = run_command(
-        "floods layers plans --years 5 --reserves 1 --target-percent 80 --floods {count}"
-      )
-      expect result.exit_code == 2 and result.stdout == "" and result.stderr.contains("--floods")
-    }
-
-    help = run_command("--help").stdout
-    expect help.contains("usage") and help.contains("--current NAME")
   })
 }
 
@@ -677,54 +647,6 @@ test "the current cover's name can't add a line or send control characters" with
   })
 }
 
-fn bad_option(message: Str) -> CommandResult { refusal("{message} (see --help)") }
-
-const fraction_as_target = "--target-percent: must be 0 or above 1: 99% is written as 99, not 0.99"
-
-test "a target that's given as a fraction is refused" with scenarios {
-  with_tool(() => {
-    expect run_study(four_floods, "", percent: "0.99") == bad_option(fraction_as_target)
-    expect run_study(four_floods, "--ledger Both", percent: "1") == bad_option(fraction_as_target)
-  })
-}
-
-test "the targets that are refused start just above 0, and end at 1" with scenarios {
-  with_tool(() => {
-    expect compare(percent: "0.000001") == bad_option(fraction_as_target)
-    expect compare(percent: "0").stdout.contains("Target: 0% of years (0)")
-    expect compare(percent: "1.000001").stdout.contains("Target: 1.000001% of years (1)")
-  })
-}
-
-// Some way to write this many millionths.
-fn any_spelling(millionths: Int) -> Text {
-  digits = "{millionths / 1_000_000}.{(millionths % 1_000_000).zero_pad(6)}"
-  spellings: List<Text> = [
-    digits,
-    digits.without_trailing_zeros(),
-    digits.trim_prefix("0"),
-    digits.trim_suffix("000"),
-    "+0{digits}00",
-    "{digits}E0",
-    "{millionths}e-6",
-  ]
-
-  sim.one_of(spellings)
-}
-
-test "a share of years is used as a percentage and refused as a fraction, however it's written" (
-  is_ledger: Bool,
-) with scenarios {
-  millionths = sim.one_of([10_001, 990_000, 1_000_000, 10_001 + Sim.below(990_000)])
-  options = if is_ledger { "--ledger Both" } else { "" }
-  with_tool(() => {
-    expect run_study(four_floods, options, percent: any_spelling(millionths))
-      == bad_option(fraction_as_target)
-    expect run_study(four_floods, "", percent: any_spelling(100 * millionths)).stdout
-      .contains("Target: {share_text(Share.units(100 * millionths))} of years")
-  })
-}
-
 fn weights_refusal(line: Int, column: Str) -> CommandResult {
   refusal(
     "floods: line {line}: the column `{column}` may hold weights, but years must be equally likely"
@@ -874,34 +796,6 @@ test "a study that only looks like it has a fraction, weights or thousands is pr
     write_file("layers", "layer,from,to,yearly_cap,premium\n{quotes}")
     write_file("plans", "combination,layers\nSliver,Low@0.500\nBoth,Low+High")
     expect compare("3.000e3", "1.000001", "4") == CommandResult { stdout }
-  })
-}
-
-test "every option with a value is refused if it's given twice" with scenarios {
-  options = [
-    ("--years", "5", "6"),
-    ("--reserves", "23", "33"),
-    ("--target-percent", "80", "60"),
-    ("--floods", "6", "7"),
-    ("--current", "Top", "Both"),
-    ("--ledger", "Top", "Both"),
-  ]
-  (name, value, other) = options[each(0..options.size)]
-  extra = "{name}{each(" ", "=")}{each(value, other)}"
-  command = "floods layers plans " + options.map(option => "{option.0} {option.1}").join(" ")
-  with_tool(() => {
-    expect run_command("--help").stdout.count("\n  --") == options.size
-    expect run_command(command).exit_code == 0
-    expect run_command("{extra} {command}") == bad_option("{name} was given twice")
-    expect run_command("{command} {extra}") == bad_option("{name} was given twice")
-  })
-}
-
-test "a second --ledger or --reserves doesn't replace the first" with scenarios {
-  with_tool(() => {
-    expect run_study(four_floods, "--ledger 'Low only' --ledger Both")
-      == bad_option("--ledger was given twice")
-    expect run_study(four_floods, "--reserves 9000") == bad_option("--reserves was given twice")
   })
 }
 
