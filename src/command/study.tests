@@ -1,4 +1,5 @@
 // What the tests of the whole command share. They run the real main on a simulated machine.
+import sim
 import server/scenarios { CommandResult, run_command, write_file }
 import ../main
 
@@ -39,6 +40,14 @@ pub fn layers_csv(rows: Str) -> Text { "layer,from,to,yearly_cap,premium\n{rows}
 pub fn offers_csv(rows: Str) -> Text { "layer,from,to,yearly_cap,premium,share_percent\n{rows}\n" }
 
 pub fn plans_csv(rows: Str) -> Text { "combination,layers\n{rows}\n" }
+
+pub fn any_spaces() -> Text { sim.one_of(["", " ", " ", "  ", "\t"]) }
+
+// A cell that holds this text.
+pub fn any_cell(text: Str) -> Text {
+  quote = sim.one_of(["", "\""])
+  "{quote}{any_spaces()}{text}{any_spaces()}{quote}"
+}
 
 // With both layers, the five years retain 10, 10, 23, 0 and 23. With only the upper one, they
 // retain 10, 14, 38, 0 and 33.
