@@ -3,7 +3,7 @@ import sim
 import tasks
 import server/scenarios { CommandResult, run_command, start_command, write_file }
 import ./command/plain_text { no_change }
-import ./command/study { any_cell, bad_option, refusal }
+import ./command/study { ledger_of, refusal }
 
 // With both layers, the five years retain 10, 10, 23, 0 and 23. With only the upper one, they
 // retain 10, 14, 38, 0 and 33.
@@ -361,10 +361,6 @@ fn run_panel(plans: Str, options: Str = "") -> CommandResult {
 
 const panel_plans = "Top only,Top\nPanel,Top@75+South@35+Bond+North\nNo bond,North+South+Top"
 
-fn ledger_of(rows: [Str]) -> CommandResult {
-  CommandResult { stdout: "year,loss,recovered,retained\n{rows.join("\n")}\n" }
-}
-
 test "the report on overlapping shares has the offers, and a table for the broker" with scenarios {
   stdout = """
     Catalog: 4 floods in 4 years
@@ -618,98 +614,5 @@ test "the current cover's name can't add a line or send control characters" with
   with_tool(() => {
     lines = ending_of(run_renewal("\"{name}\",Dear\nNew,Wide", "--current '{name}'"))
     expect lines.size == 2 and not lines[1].has('\u{1b}') and lines[1].ends_with("b: -1,250.00")
-  })
-}
-
-const thousands_point =
-  "has three digits after its point, which could mark thousands: write 1200 or 1.20, not 1.200"
-
-test "an amount with a point between thousands is refused" with scenarios {
-  quotes = "Low,1000,4000,3000,100\nHigh,4000,10000,6000,1.200\n"
-  with_tool(() => {
-    expect compare(reserves: "3.000") == bad_option("--reserves {thousands_point}")
-
-    write_file("layers", "layer,from,to,yearly_cap,premium\n{quotes}")
-    write_file("plans", "combination,layers\nLow only,Low\nBoth,Low+High\n")
-    expect compare() == refusal("layers: line 3: `premium` {thousands_point}")
-  })
-}
-
-// Prices one layer, given its from, to, yearly cap and premium, and then the reserves.
-fn run_typed(amounts: [Text], options: Str) -> CommandResult {
-  layers = "{offers_header}A,{amounts[..4].map(amount => any_cell(amount)).join(",")},100\n"
-  run_shares("1,2500", layers, "All,A", "--years 1 --reserves {amounts[4]} {options}")
-}
-
-test "a typed amount is refused if its point could mark thousands, and otherwise read as it's meant" (
-  is_ledger: Bool,
-) with scenarios {
-  places = ["from", "to", "yearly_cap", "premium", "--reserves"]
-  at = each(0..places.size)
-  thousands = sim.one_of(["", "0", "+1", "{1 + Sim.below(999)}"])
-  rest = sim.one_of([200, 250, 1 + Sim.below(999)]).zero_pad(3)
-  options = if is_ledger { "--ledger All" } else { "" }
-  with_tool(() => {
-    var amounts: List<Text> = ["0", "1000000", "2000", "100", "3000"]
-    amounts[at] = "{thousands}.{sim.one_of([rest, "000", "{rest}.000"])}"
-    expect run_typed(amounts, options) == match places[at] {
-      "--reserves" => bad_option("--reserves {thousands_point}")
-      column => refusal("layers: line 2: `{column}` {thousands_point}")
-    }
-
-    spellings: List<(Text, Text)> = [
-      ("{thousands}.{rest}e3", "{thousands}{rest}"),
-      ("{thousands}.5E3", "{thousands}500"),
-      ("{thousands}.20", "{thousands}2e-1"),
-      ("{thousands}.2000", "{thousands}2e-1"),
-    ]
-    (written, meant) = sim.one_of(spellings)
-    amounts[at] = written
-    result = run_typed(amounts, options)
-    amounts[at] = meant
-    expect result.stdout != "" and result == run_typed(amounts, options)
-  })
-}
-
-test "shares, the target and the catalog's numbers may have three decimals" with scenarios {
-  with_tool(() => {
-    expect compare(percent: "80.000") == compare(percent: "80")
-
-    layers = "{offers_header}A,0,10,10,1,50.000\n"
-    expect run_shares("1.000,8.000", layers, "All,A@25.000", "--years 1 --reserves 0 --ledger All")
-      == ledger_of(["1,8.00,2.00,6.00"])
-  })
-}
-
-test "a study that only looks like it has a fraction, weights or thousands is priced"
-    with scenarios {
-  stdout = """
-    Catalog: 4 floods in 4 years
-    Target: 1.000001% of years (1) within reserves of 3,000.00
-
-    Layer      From         To  Yearly cap   Premium  Expected payout     Pays  Exhausted
-    Low    1,000.00   4,000.00    3,000.00    100.00         1,500.00  50.000%    50.000%
-    High   4,000.00  10,000.00    6,000.00  1,200.00         1,250.13  25.000%     0.000%
-
-                            Expected  Expected   Expected  Years within     Share
-    Combination   Premium  recovered  retained  shortfall      reserves  of years  Target
-    (no cover)       0.00       0.00  3,625.13   2,000.13             2   50.000%     met
-    Sliver           0.50       7.50  3,617.63   1,992.63             2   50.000%     met
-    Both         1,300.00   2,750.13    875.00       0.00             4  100.000%     met
-
-    Recommended: Sliver (0.5% of Low), for a premium of 0.50
-
-    Layer  Bought  Yearly cap  Premium  Expected payout
-    Low      0.5%       15.00     0.50             7.50
-
-    """
-
-  floods = "E1,1,80,0.5,500.000\n" + "E2,3,310,1.5,2500.000\n".repeat(2) + "E3,4,900,3,9000.500\n"
-  quotes = "Low,1000,4000,3000.00,100.0000\nHigh,4000,10000,6000,1.200e3"
-  with_tool(() => {
-    write_file("floods", "event_id,year,flow_rate,weighted_depth,loss\n{floods}")
-    write_file("layers", "layer,from,to,yearly_cap,premium\n{quotes}")
-    write_file("plans", "combination,layers\nSliver,Low@0.500\nBoth,Low+High")
-    expect compare("3.000e3", "1.000001", "4") == CommandResult { stdout }
   })
 }
