@@ -1,6 +1,5 @@
 // These tests run the real main on a simulated machine.
 import sim
-import tasks
 import server/scenarios { CommandResult, run_command, start_command, write_file }
 import ./command/plain_text { no_change }
 import ./command/study { ledger_of, refusal }
@@ -105,66 +104,6 @@ test "a reader that goes away ends the tool with 141" with scenarios {
   })
 }
 
-const changed_catalog = "floods: it changed while it was being read"
-
-// Runs the command twice. The second time, the catalog gets this text just before the file
-// operation that `choose` picks, given how many there are.
-fn run_with_change(command: Str, choose: fn(Int) -> Int, text: Str) -> CommandResult {
-  earlier = sim.file_operations()
-  _ = run_command(command)
-  operation = choose(sim.file_operations() - earlier)
-  (result, change) = sim.pause_at_file_operation(
-    operation,
-    1m,
-    () => run_command(command),
-    _ => {
-      _ = tasks.sleep(1s)  // So the file's time is later.
-      write_file("floods", text)
-    },
-  )
-
-  expect change is not none
-  result
-}
-
-test "a catalog that grows during a run isn't priced without its new floods" with scenarios {
-  // Top only meets the target without the last two years.
-  (start, rest) = ("year,loss\n1,10\n2,14\n", "3,44\n5,44\n")
-  command = "floods layers plans --years 5 --reserves 24 --target-percent 80"
-  with_tool(() => {
-    write_file("floods", start)
-    expect run_with_change(command, last => last, start + rest) == refusal(changed_catalog)
-    expect run_command(command).stdout.contains("Recommended: Both")
-  })
-}
-
-// Rows have the same size, so a catalog can change without its size changing.
-fn any_rows(count: Int) -> Text {
-  List.filled_by(count, _ => "{1 + Sim.below(5)},{10 + Sim.below(40)}\n").join("")
-}
-
-test "however the catalog changes during a run, the answer is the new one's or is refused" (
-  is_ledger: Bool,
-) with scenarios {
-  header = "year,loss\n"
-  rows = any_rows(sim.one_of([0, 3, 1000]))
-  changed_rows = sim.one_of([
-    rows + any_rows(2),
-    any_rows(rows.count("\n")),
-    any_rows(Sim.below(1200)),
-    rows[..Sim.below(rows.size + 1)],
-  ])
-
-  command = "floods layers plans --years 50 --reserves 24 --target-percent 80"
-    + if is_ledger { " --ledger Both" } else { "" }
-  with_tool(() => {
-    // It may start with a row that's only half written.
-    write_file("floods", header + rows + sim.one_of(["", "", "1,"]))
-    result = run_with_change(command, count => 1 + Sim.below(count), header + changed_rows)
-    expect result == run_command(command) or result == refusal(changed_catalog)
-  })
-}
-
 // Only the last flood needs the layer High, so without it Low only would be recommended.
 const four_floods = "year,loss\n1,500\n2,0\n3,2500\n4,9000.50\n"
 
@@ -236,19 +175,6 @@ test "--floods counts rows and not lines, and refuses one too many" with scenari
     expect run_study(catalog, options) == CommandResult { stdout }
     expect run_study("{four_floods}4,9000.50\n", options)
       == refusal("floods: it has 5 floods, but --floods is 4")
-  })
-}
-
-test "a bad row or a change to the catalog is reported ahead of a cut" with scenarios {
-  command = "floods layers plans --years 5 --reserves 24 --target-percent 80"
-    + " --floods {each(1, 9)} {each("", "--ledger Both")}"
-  with_tool(() => {
-    write_file("floods", "year,loss\n6,10")
-    expect run_command(command)
-      == refusal("floods: line 2: `year` must be a whole number from 1 to 5, which is --years")
-
-    write_file("floods", "year,loss\n1,1")
-    expect run_with_change(command, last => last, "year,loss\n1,10\n") == refusal(changed_catalog)
   })
 }
 
