@@ -1,8 +1,7 @@
 // These tests run the real main on a simulated machine.
-import sim
 import server/scenarios { CommandResult, run_command, start_command, write_file }
 import ./command/plain_text { no_change }
-import ./command/study { ledger_of, refusal }
+import ./command/study { Study, four_years, ledger_of, plans_csv, refusal }
 
 // With both layers, the five years retain 10, 10, 23, 0 and 23. With only the upper one, they
 // retain 10, 14, 38, 0 and 33.
@@ -104,137 +103,10 @@ test "a reader that goes away ends the tool with 141" with scenarios {
   })
 }
 
-// Only the last flood needs the layer High, so without it Low only would be recommended.
-const four_floods = "year,loss\n1,500\n2,0\n3,2500\n4,9000.50\n"
-
-fn run_study(
-  catalog: Str,
-  options: Str,
-  plans: Str = "Both,Low+High",
-  percent: Str = "100",
-) -> CommandResult {
-  quotes = "Low,1000,4000,3000,100\nHigh,4000,10000,6000,200\n"
-  write_file("floods", catalog)
-  write_file("layers", "layer,from,to,yearly_cap,premium\n{quotes}")
-  write_file("plans", "combination,layers\nLow only,Low\n{plans}\n")
-  run_command("floods layers plans --years 4 --reserves 3000 --target-percent {percent} {options}")
-}
-
-const no_line_end = "its last line doesn't end with LF, so it may have been cut short"
-
-test "with --floods, a catalog that was cut short isn't priced" with scenarios {
-  options = each("--floods 4", "--floods 4 --ledger Both")
-  with_tool(() => {
-    expect run_study("year,loss\n1,500\n2,0\n3,2500\n", options)
-      == refusal("floods: it has 3 floods, but --floods is 4")
-    expect run_study("year,loss\n1,500\n2,0\n3,2500\n4,900", options)
-      == refusal("floods: {no_line_end}")
-  })
-}
-
-test "a whole catalog gets the same report, and only needs its last LF with --floods"
-    with scenarios {
-  stdout = """
-    Catalog: 4 floods in 4 years
-    Target: 100% of years (4) within reserves of 3,000.00
-
-    Layer      From         To  Yearly cap  Premium  Expected payout     Pays  Exhausted
-    Low    1,000.00   4,000.00    3,000.00   100.00         1,125.00  50.000%    25.000%
-    High   4,000.00  10,000.00    6,000.00   200.00         1,250.13  25.000%     0.000%
-
-                           Expected  Expected   Expected  Years within     Share
-    Combination  Premium  recovered  retained  shortfall      reserves  of years  Target
-    (no cover)      0.00       0.00  3,000.13   1,500.13             3   75.000%  missed
-    Low only      100.00   1,125.00  1,875.13     750.13             3   75.000%  missed
-    Both          300.00   2,375.13    625.00       0.00             4  100.000%     met
-
-    Recommended: Both (Low + High), for a premium of 300.00
-
-    """
-
-  with_tool(() => {
-    expect run_study(four_floods, "--floods 4") == CommandResult { stdout }
-    expect run_study(four_floods.trim_end(), "") == CommandResult { stdout }
-  })
-}
-
-test "--floods counts rows and not lines, and refuses one too many" with scenarios {
-  catalog =
-    "year,note,loss\r\n4,\"two\r\nlines\",9000.50\r\n\r\n2,,0\r\n1,small,500\r\n3,,2500\r\n\r\n"
-  stdout = """
-    year,loss,recovered,retained
-    1,500.00,0.00,500.00
-    2,0.00,0.00,0.00
-    3,2500.00,1500.00,1000.00
-    4,9000.50,8000.50,1000.00
-
-    """
-
-  options = "--floods 4 --ledger Both"
-  with_tool(() => {
-    expect run_study(catalog, options) == CommandResult { stdout }
-    expect run_study("{four_floods}4,9000.50\n", options)
-      == refusal("floods: it has 5 floods, but --floods is 4")
-  })
-}
-
-// A valid catalog, and where each flood's row starts and ends, with its line's end.
-fn any_catalog() -> (Text, List<(Int, Int)>) {
-  is_loss_last = sim.one_of([true, false])
-  var text: Text = sim.one_of(["", "\u{feff}", "\n"]), rows = List<(Int, Int)>()
-  text.add(if is_loss_last { "year,note,loss\n" } else { "loss,year,\"long\nnote\"\r\n" })
-  for _ in 0..Sim.below(5) {
-    (year, loss) = (1 + Sim.below(4), sim.one_of(["0", "500", "9000.50", "25e2", "\"4500\""]))
-    note = sim.one_of(["", "x", "\"a,b\"", "\"\n1,1,1\n\""])
-    start = text.size
-    text.add(if is_loss_last { "{year},{note},{loss}" } else { "{loss},{year},{note}" })
-    text.add(sim.one_of(["\n", "\r\n"]))
-    rows.push((start, text.size))
-    text.add(sim.one_of(["", "", "", "\n", "\r\n"]))
-  }
-
-  (text, rows)
-}
-
-test "with the true count, a catalog that has lost any part of a row is refused" (is_ledger: Bool)
-    with scenarios {
-  (whole, rows) = any_catalog()
-  options = "--floods {rows.size}" + if is_ledger { " --ledger Both" } else { "" }
-  with_tool(() => {
-    expect run_study(whole, options).stdout != ""
-    for (start, end) in rows {
-      result = run_study(whole[..start + Sim.below(end - start)], options)
-      expect result.exit_code == 2 and result.stdout == ""
-    }
-  })
-}
-
-test "--floods refuses a wrong count, then a missing LF, and changes nothing else" (is_ledger: Bool)
-    with scenarios {
-  (whole, rows) = any_catalog()
-  text = sim.one_of([whole[..], whole.trim_end(), whole.first_bytes(Sim.below(whole.size))])
-  found = rows.count(((start, _)) => start < text.size)
-  given = sim.one_of([found, found, Sim.below(6)])
-  options = if is_ledger { "--ledger Both" } else { "" }
-  with_tool(() => {
-    unchecked = run_study(text, options)
-    expected = if unchecked.exit_code == 2 {
-      unchecked
-    } else if found != given {
-      refusal("floods: it has {found.with_noun("flood")}, but --floods is {given}")
-    } else if not text.ends_with("\n") {
-      refusal("floods: {no_line_end}")
-    } else {
-      unchecked
-    }
-
-    expect run_study(text, "{options} --floods {given}") == expected
-  })
-}
-
 test "layers aren't recommended under the name (no cover)" with scenarios {
+  plans = plans_csv("Low only,Low\n(no cover),Low+High")
   with_tool(() => {
-    expect run_study(four_floods, "", plans: "(no cover),Low+High")
+    expect Study { ..four_years, plans }.run()
       == refusal("plans: line 3: a combination with layers can't be named `(no cover)`")
   })
 }
@@ -258,9 +130,13 @@ test "a combination with no layers may be named (no cover), and --floods may be 
 
     """
 
-  with_tool(() => {
-    expect run_study("year,loss\n", "--floods 0", plans: "(no cover),") == CommandResult { stdout }
-  })
+  study = Study {
+    ..four_years,
+    floods: "year,loss\n",
+    plans: plans_csv("Low only,Low\n(no cover),"),
+  }
+
+  with_tool(() => { expect study.run("--floods 0") == CommandResult { stdout } })
 }
 
 const offers_header = "layer,from,to,yearly_cap,premium,share_percent\n"
