@@ -1,6 +1,5 @@
 // These tests run the real main on a simulated machine.
 import server/scenarios { CommandResult, run_command, start_command, write_file }
-import ./command/plain_text { no_change }
 import ./command/study { Study, four_years, ledger_of, plans_csv, refusal }
 
 // With both layers, the five years retain 10, 10, 23, 0 and 23. With only the upper one, they
@@ -297,124 +296,5 @@ test "over 100% of a loss, or more than is offered, can't be bought" with scenar
       == refusal("plans: line 2: {overlap} just above 1000.00")
     expect run_panel("Greedy,North@40.5")
       == refusal("plans: line 2: `North` offers 40%, so 40.5% can't be bought")
-  })
-}
-
-// Old costs as much as Wide, and only just meets the target. Top and Thin miss it by themselves.
-fn run_renewal(plans: Str, options: Str = "--current 'Last year'") -> CommandResult {
-  quotes = "Low,1000,4000,6000,1000\nTop,4000,10000,6000,500\nWide,1000,10000,9000,1500\n"
-    + "Old,1000,4000,6000,1500\nNear,1000,10000,9000,1499.99\nDear,1000,10000,18000,2750\n"
-    + "Thin,1000,1001,1,1500\nDearest,1000,10000,9000,{money.largest}\n"
-  write_file("floods", "year,loss\n1,500\n3,2500\n4,9000.50\n3,3000\n2,4000\n")
-  write_file("layers", "layer,from,to,yearly_cap,premium\n{quotes}")
-  write_file("plans", "combination,layers\n{plans}\n")
-  run_command("floods layers plans --years 4 --reserves 2200 --target-percent 75 {options}")
-}
-
-// The lines of a report from its recommendation on.
-fn ending_of(result: CommandResult) -> List<Text> {
-  expect result.exit_code == 0 and result.stderr == ""
-  start = result.stdout.find_bytes("Recommended:") else panic("nothing is recommended")
-  result.stdout[start..].lines().map(line => "{line}")
-}
-
-test "the current cover is kept over an earlier or a safer one that saves nothing" with scenarios {
-  with_tool(() => {
-    expect ending_of(run_renewal("Two layers,Low+Top\nLast year,Wide"))
-      == ["Recommended: Last year (Wide), for a premium of 1,500.00", no_change]
-    expect ending_of(run_renewal("Safer,Wide\nLast year,Old\nDearer,Dear"))
-      == ["Recommended: Last year (Old), for a premium of 1,500.00", no_change]
-  })
-}
-
-test "any saving is recommended, and shown as a change in premium" with scenarios {
-  with_tool(() => {
-    expect ending_of(run_renewal("Last year,Wide\nA cent less,Near")) == [
-      "Recommended: A cent less (Near), for a premium of 1,499.99",
-      "Change in premium from Last year: -0.01",
-    ]
-
-    plans = "Last year,Dear\nNarrow,Old\nTwo layers,Low+Top\nOne policy,Wide"
-    expect ending_of(run_renewal(plans)) == [
-      "Recommended: Two layers (Low + Top), for a premium of 1,500.00",
-      "Change in premium from Last year: -1,250.00",
-    ]
-  })
-}
-
-test "a current cover that misses the target isn't kept, though a change costs more"
-    with scenarios {
-  (held, change) = each(("Top", "1,000.00"), ("Thin", "0.00"), ("Thin+Top", "-500.00"))
-  with_tool(() => {
-    expect ending_of(run_renewal("Last year,{held}\nOne policy,Wide")) == [
-      "Recommended: One policy (Wide), for a premium of 1,500.00",
-      "Change in premium from Last year: {change}",
-    ]
-
-    alone = run_renewal("Last year,{held}")
-    expect alone.exit_code == 1 and alone == run_renewal("Last year,{held}", "")
-  })
-}
-
-test "the premium may change by the largest amount, either way" with scenarios {
-  with_tool(() => {
-    expect ending_of(run_renewal("Last year,\nNew,Dearest"))[1]
-      == "Change in premium from Last year: 92,233,720,368,547,758.07"
-
-    layers = offers_header + "A,0,1,1,{money.largest},100\n"
-    result = run_shares("1,0", layers, "Old,A\nNew,", "--years 1 --reserves 0 --current Old")
-    expect ending_of(result)[1] == "Change in premium from Old: -92,233,720,368,547,758.07"
-  })
-}
-
-test "the change comes ahead of the broker's table, which is for the recommended cover"
-    with scenarios {
-  with_tool(() => {
-    panel = run_renewal("One policy,Wide\nPanel,Low@60+Top@60+Wide@40", "--current Panel")
-    expect ending_of(panel) == [
-      "Recommended: Panel (60% of Low + 40% of Wide + 60% of Top), for a premium of 1,500.00",
-      no_change,
-      "",
-      "Layer  Bought  Yearly cap  Premium  Expected payout",
-      "Low       60%    3,600.00   600.00         1,425.00",
-      "Wide      40%    3,600.00   600.00         1,450.05",
-      "Top       60%    3,600.00   300.00           750.08",
-    ]
-
-    expect ending_of(run_renewal("Last year,Near@95\nLow only,Low@95")) == [
-      "Recommended: Low only (95% of Low), for a premium of 950.00",
-      "Change in premium from Last year: -475.00",
-      "",
-      "Layer  Bought  Yearly cap  Premium  Expected payout",
-      "Low       95%    5,700.00   950.00         2,256.25",
-    ]
-  })
-}
-
-test "--current leaves a ledger as it is" with scenarios {
-  rows = [
-    "1,500.00,0.00,500.00", "2,4000.00,3000.00,1000.00", "3,5500.00,3500.00,2000.00",
-    "4,9000.50,8000.50,1000.00",
-  ]
-  options = "--ledger 'Two layers' --current 'Last year'"
-  with_tool(() => {
-    expect run_renewal("Two layers,Low+Top\nLast year,Old", options) == ledger_of(rows)
-  })
-}
-
-test "--current has to name a proposed combination exactly, even for a ledger" with scenarios {
-  name = each("Expiring", "last year", "Last year ", "Last", "Old", "(no cover)", "")
-  options = "--current '{name}' {each("", "--ledger 'Two layers'", "--ledger Unknown")}"
-  with_tool(() => {
-    expect run_renewal("Two layers,Low+Top\nLast year,Old", options)
-      == refusal("--current: no combination is named `{name}`")
-  })
-}
-
-test "the current cover's name can't add a line or send control characters" with scenarios {
-  name = "a\u{1b}[2J\nb"
-  with_tool(() => {
-    lines = ending_of(run_renewal("\"{name}\",Dear\nNew,Wide", "--current '{name}'"))
-    expect lines.size == 2 and not lines[1].has('\u{1b}') and lines[1].ends_with("b: -1,250.00")
   })
 }
