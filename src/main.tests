@@ -1,22 +1,7 @@
-// These tests run the real main on a simulated machine.
-import server/scenarios { CommandResult, run_command, start_command, write_file }
-import ./command/study { Study, four_years, ledger_of, plans_csv, refusal }
-
-// With both layers, the five years retain 10, 10, 23, 0 and 23. With only the upper one, they
-// retain 10, 14, 38, 0 and 33.
-const files: [(Str, [u8])] = [
-  ("floods", "year,loss\n3,25\n1,10\n2,14\n5,40\n3,18.00\n5,3\n"),
-  ("layers", "layer,from,to,yearly_cap,premium\nLower,10,20,15,7\nUpper,20,30,20,4\n"),
-  ("plans", "combination,layers\nBoth,Lower+Upper\nTop,Upper\n"),
-]
-
-fn with_tool(scene: fn()) { scenarios.run(main, autostart: false, files: files, scene) }
-
-fn compare(reserves: Str = "23", percent: Str = "80", years: Str = "5") -> CommandResult {
-  run_command(
-    "floods layers plans --years {years} --reserves {reserves} --target-percent {percent}"
-  )
-}
+// The command's main job: the report, the ledger and the exit codes. The folder command/ has a file
+// of tests for each of its other rules.
+import server/scenarios { CommandResult, run_command, start_command }
+import ./command/study { Study, five_years, floods_csv, four_years, plans_csv, refusal, with_tool }
 
 test "five years, worked by hand" with scenarios {
   stdout = """
@@ -37,30 +22,30 @@ test "five years, worked by hand" with scenarios {
 
     """
 
-  with_tool(() => { expect compare() == CommandResult { stdout } })
+  with_tool(() => { expect five_years.run() == CommandResult { stdout } })
 }
 
 test "the cheaper combination wins as soon as it meets the target" with scenarios {
   with_tool(() => {
     cheaper = "Recommended: Top (Upper), for a premium of 4.00\n"
-    expect compare(reserves: "33").stdout.ends_with(cheaper)
-    expect compare(percent: "60").stdout.ends_with(cheaper)
-    expect compare(years: "10").stdout.ends_with(cheaper)
-    expect compare(reserves: "32.99").stdout.contains("Recommended: Both")
-    expect compare(percent: "60.000001").stdout.contains("Recommended: Both")
+    expect Study { ..five_years, reserves: "33" }.run().stdout.ends_with(cheaper)
+    expect Study { ..five_years, target: "60" }.run().stdout.ends_with(cheaper)
+    expect Study { ..five_years, years: "10" }.run().stdout.ends_with(cheaper)
+    expect Study { ..five_years, reserves: "32.99" }.run().stdout.contains("Recommended: Both")
+    expect Study { ..five_years, target: "60.000001" }.run().stdout.contains("Recommended: Both")
   })
 }
 
 test "it exits with 1 if no combination meets the target" with scenarios {
   with_tool(() => {
-    result = compare(reserves: "22.99")
+    result = Study { ..five_years, reserves: "22.99" }.run()
     expect result.exit_code == 1 and result.stderr == ""
     expect result.stdout.ends_with("\nNo proposed combination meets the target.\n")
   })
 }
 
 test "--ledger lists every year under one combination" with scenarios {
-  command = "floods layers plans --years 6 --reserves 1 --target-percent 80 --ledger"
+  study = Study { ..five_years, years: "6", reserves: "1" }
   stdout = """
     year,loss,recovered,retained
     1,10.00,0.00,10.00
@@ -73,30 +58,31 @@ test "--ledger lists every year under one combination" with scenarios {
     """
 
   with_tool(() => {
-    expect run_command("{command} Both") == CommandResult { stdout }
-    expect run_command("{command} Lower") == refusal("--ledger: no combination is named `Lower`")
+    expect study.run("--ledger Both") == CommandResult { stdout }
+    expect study.run("--ledger Lower") == refusal("--ledger: no combination is named `Lower`")
   })
 }
 
 test "bad input is refused, with its file and line" with scenarios {
   with_tool(() => {
-    expect compare(years: "4")
+    expect Study { ..five_years, years: "4" }.run()
       == refusal("floods: line 5: `year` must be a whole number from 1 to 4, which is --years")
 
-    write_file("floods", "year,loss\n2,9e16\n2,9e16\n")
-    expect compare() == refusal("floods: year 2 loses more than 92233720368547758.07")
+    too_large = Study { ..five_years, floods: floods_csv("2,9e16\n2,9e16") }
+    expect too_large.run() == refusal("floods: year 2 loses more than 92233720368547758.07")
+    expect Study { ..too_large, plans: plans_csv("Both,Lower+Top") }.run()
+      == refusal("plans: line 2: no layer is named `Top`")
 
-    write_file("plans", "combination,layers\nBoth,Lower+Top\n")
-    expect compare() == refusal("plans: line 2: no layer is named `Top`")
-
-    expect run_command("floods x plans --years 5 --reserves 1 --target-percent 80")
+    expect run_command(five_years.command().replace("layers", "x"))
       == refusal("x: no such file or folder")
   })
 }
 
 test "a reader that goes away ends the tool with 141" with scenarios {
   with_tool(() => {
-    process = start_command("floods layers plans --years 5 --reserves 1 --target-percent 80")
+    study = Study { ..five_years, reserves: "1" }
+    study.write_files()
+    process = start_command(study.command())
     process.close_output()
     expect process.wait_for_exit(1m) == 141
   })
