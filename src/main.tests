@@ -1,7 +1,9 @@
 // The command's main job: the report, the ledger and the exit codes. The folder command/ has a file
 // of tests for each of its other rules.
 import server/scenarios { CommandResult, run_command, start_command }
-import ./command/study { Study, five_years, floods_csv, four_years, plans_csv, refusal, with_tool }
+import ./command/study {
+  Study, five_years, floods_csv, four_years, ledger_of, plans_csv, refusal, three_years, with_tool,
+}
 
 test "five years, worked by hand" with scenarios {
   stdout = """
@@ -36,6 +38,32 @@ test "the cheaper combination wins as soon as it meets the target" with scenario
   })
 }
 
+test "with a target of 0, the safer of the two cheapest proposals wins" with scenarios {
+  stdout = """
+    Catalog: 3 floods in 3 years
+    Target: 0% of years (0) within reserves of 2,500.00
+
+    Layer      From         To  Yearly cap   Premium  Expected payout     Pays  Exhausted
+    Low    1,000.00   4,000.00    4,500.00    100.00         2,500.00  66.667%    33.334%
+    High   4,000.00  10,000.00    6,000.00  1,200.00         1,666.83  33.334%     0.000%
+    Thin   1,000.00   4,000.00      500.00    100.00           333.33  66.667%    66.667%
+
+                            Expected  Expected   Expected  Years within     Share
+    Combination   Premium  recovered  retained  shortfall      reserves  of years  Target
+    (no cover)       0.00       0.00  5,333.50   3,666.83             1   33.333%     met
+    Thin only      100.00     333.33  5,000.17   3,333.50             1   33.333%     met
+    Low only       100.00   2,500.00  2,833.50   1,166.83             2   66.666%     met
+    Both         1,300.00   4,166.83  1,166.67       0.00             3  100.000%     met
+
+    Recommended: Low only (Low), for a premium of 100.00
+
+    """
+
+  with_tool(() => {
+    expect Study { ..three_years, target: "0" }.run() == CommandResult { stdout }
+  })
+}
+
 test "it exits with 1 if no combination meets the target" with scenarios {
   with_tool(() => {
     result = Study { ..five_years, reserves: "22.99" }.run()
@@ -63,6 +91,14 @@ test "--ledger lists every year under one combination" with scenarios {
   })
 }
 
+test "a catalog is read as a spreadsheet saves it, however its numbers are spelled" with scenarios {
+  floods = "\u{feff}LOSS,Year\r\n\"9000.50\",3e0\r\n3e3,1\r\n4000,01\r\n"
+  with_tool(() => {
+    expect Study { ..three_years, floods, reserves: "0" }.run("--ledger 'Thin only'")
+      == ledger_of(["1,7000.00,500.00,6500.00", "2,0.00,0.00,0.00", "3,9000.50,500.00,8500.50"])
+  })
+}
+
 test "bad input is refused, with its file and line" with scenarios {
   with_tool(() => {
     expect Study { ..five_years, years: "4" }.run()
@@ -75,6 +111,23 @@ test "bad input is refused, with its file and line" with scenarios {
 
     expect run_command(five_years.command().replace("layers", "x"))
       == refusal("x: no such file or folder")
+  })
+}
+
+test "the first bad row is reported, and empty lines and those in a cell are counted"
+    with scenarios {
+  floods = "\nyear,note,loss\n1,\"two\nlines\",3000\n4,,500\n2,,x\n"
+  with_tool(() => {
+    expect Study { ..three_years, floods }.run()
+      == refusal("floods: line 5: `year` must be a whole number from 1 to 3, which is --years")
+  })
+}
+
+test "a year that loses one cent more than the largest amount is refused" with scenarios {
+  floods = floods_csv("2,92233720368547758.07\n1,5\n2,0.01")
+  with_tool(() => {
+    expect Study { ..three_years, floods }.run()
+      == refusal("floods: year 2 loses more than 92233720368547758.07")
   })
 }
 

@@ -3,7 +3,7 @@ import server/scenarios { CommandResult }
 import ../money
 import ./plain_text { no_change }
 import ./study {
-  Study, floods_csv, layers_csv, ledger_of, offers_csv, plans_csv, refusal, with_tool,
+  Study, floods_csv, layers_csv, ledger_of, offers_csv, plans_csv, refusal, three_years, with_tool,
 }
 
 const from_last_year = "--current 'Last year'"
@@ -65,6 +65,62 @@ test "a current cover that misses the target isn't kept, though a change costs m
 
     alone = renewal("Last year,{held}").run(from_last_year)
     expect alone.exit_code == 1 and alone == renewal("Last year,{held}").run()
+  })
+}
+
+test "a current cover that misses the target by a millionth of a percent is replaced"
+    with scenarios {
+  stdout = """
+    Catalog: 3 floods in 3 years
+    Target: 66.666667% of years (3) within reserves of 2,500.00
+
+    Layer      From         To  Yearly cap   Premium  Expected payout     Pays  Exhausted
+    Low    1,000.00   4,000.00    4,500.00    100.00         2,500.00  66.667%    33.334%
+    High   4,000.00  10,000.00    6,000.00  1,200.00         1,666.83  33.334%     0.000%
+    Thin   1,000.00   4,000.00      500.00    100.00           333.33  66.667%    66.667%
+
+                            Expected  Expected   Expected  Years within     Share
+    Combination   Premium  recovered  retained  shortfall      reserves  of years  Target
+    (no cover)       0.00       0.00  5,333.50   3,666.83             1   33.333%  missed
+    Thin only      100.00     333.33  5,000.17   3,333.50             1   33.333%  missed
+    Low only       100.00   2,500.00  2,833.50   1,166.83             2   66.666%  missed
+    Both         1,300.00   4,166.83  1,166.67       0.00             3  100.000%     met
+
+    Recommended: Both (Low + High), for a premium of 1,300.00
+    Change in premium from Low only: 1,200.00
+
+    """
+
+  study = Study { ..three_years, target: "66.666667" }
+  with_tool(() => {
+    expect study.run("--current 'Low only'") == CommandResult { stdout }
+  })
+}
+
+test "a current cover that misses by a cent isn't kept, even if nothing is safer" with scenarios {
+  stdout = """
+    Catalog: 3 floods in 3 years
+    Target: 100% of years (3) within reserves of 2,499.99
+
+    Layer      From         To  Yearly cap   Premium  Expected payout     Pays  Exhausted
+    Low    1,000.00   4,000.00    4,500.00    100.00         2,500.00  66.667%    33.334%
+    High   4,000.00  10,000.00    6,000.00  1,200.00         1,666.83  33.334%     0.000%
+    Thin   1,000.00   4,000.00      500.00    100.00           333.33  66.667%    66.667%
+
+                            Expected  Expected   Expected  Years within     Share
+    Combination   Premium  recovered  retained  shortfall      reserves  of years  Target
+    (no cover)       0.00       0.00  5,333.50   3,666.84             1   33.333%  missed
+    Thin only      100.00     333.33  5,000.17   3,333.51             1   33.333%  missed
+    Low only       100.00   2,500.00  2,833.50   1,166.84             1   33.333%  missed
+    Both         1,300.00   4,166.83  1,166.67       0.00             2   66.666%  missed
+
+    No proposed combination meets the target.
+
+    """
+
+  study = Study { ..three_years, reserves: "2499.99" }
+  with_tool(() => {
+    expect study.run("--current Both") == CommandResult { exit_code: 1, stdout }
   })
 }
 

@@ -1,7 +1,9 @@
-// The files' headers: damaged ones, columns of weights, and spaces around their cells.
+// The files' headers: damaged ones, columns that are refused, and spaces around their cells.
 import sim
 import server/scenarios { CommandResult, run_command, write_file }
-import ./study { Study, any_cell, any_spaces, five_years, four_years, refusal, with_tool }
+import ./study {
+  Study, any_cell, any_spaces, five_years, four_years, refusal, three_years, with_tool,
+}
 
 test "no flood can hide in the header, or in a second column of losses" with scenarios {
   (text, problem) = each(
@@ -80,6 +82,15 @@ test "the first column of weights is refused wherever it is, and no other column
       some(name) => weights_refusal(blank_lines + 1, name)
       none => Study { ..four_years, floods: bare }.run(options)
     }
+  })
+}
+
+test "a column of the layers that isn't known is refused" with scenarios {
+  layers = "layer,from,to,yearly_cap,premium,reinstatement\n"
+    + "Low,1000,4000,4500,100,50\nHigh,4000,10000,6000,1200,0\nThin,1000,4000,500,100,0\n"
+  with_tool(() => {
+    expect Study { ..three_years, layers }.run()
+      == refusal("layers: line 1: the column `reinstatement` isn't known")
   })
 }
 

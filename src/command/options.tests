@@ -3,7 +3,7 @@ import sim
 import server/scenarios { run_command }
 import ../share { Share }
 import ./plain_text { share_text }
-import ./study { Study, bad_option, five_years, four_years, with_tool }
+import ./study { Study, bad_option, five_years, four_years, three_years, with_tool }
 
 test "bad options are refused" with scenarios {
   with_tool(() => {
@@ -26,6 +26,18 @@ test "bad options are refused" with scenarios {
 
     help = run_command("--help").stdout
     expect help.contains("usage") and help.contains("--current NAME")
+  })
+}
+
+test "--reserves has to be an amount, even for a ledger" with scenarios {
+  (reserves, problem) = each(
+    ("2500.0001", "has to be a number with at most 2 decimal places"),
+    ("-1", "must be at least 0"),
+  )
+
+  with_tool(() => {
+    expect Study { ..three_years, reserves }.run("--ledger Both")
+      == bad_option("--reserves {problem}")
   })
 }
 

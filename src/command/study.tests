@@ -70,6 +70,16 @@ pub const four_years = Study {
   target: "100",
 }
 
+// With both layers, the three years retain 2,500, 0 and 1,000. Thin costs as much as Low.
+pub const three_years = Study {
+  floods: floods_csv("3,9000.50\n1,3000.00\n1,4000.00"),
+  layers: layers_csv("Low,1000,4000,4500,100\nHigh,4000,10000,6000,1200\nThin,1000,4000,500,100"),
+  plans: plans_csv("Thin only,Thin\nLow only,Low\nBoth,Low+High"),
+  years: "3",
+  reserves: "2500",
+  target: "100",
+}
+
 pub fn ledger_of(rows: [Str]) -> CommandResult {
   CommandResult { stdout: "year,loss,recovered,retained\n{rows.join("\n")}\n" }
 }
