@@ -1,6 +1,7 @@
 import sim
 import system { FakeDisk, FakeStdin }
 import ./catalog { YearTooLarge }
+import ./input { problem_text }
 import ./samples
 
 with Fs, Disk, FileInfo, FileControl = FakeDisk.new()
@@ -12,7 +13,7 @@ fn file_of(text: Str) -> io.File {
 
 // Both of these describe the floods, or the problem.
 fn read_whole(text: Str) -> Text {
-  floods = flood_rows.read_floods(text, 9) catch e { return "{e.line}: {e.message}" }
+  floods = flood_rows.read_floods(text, 9) catch e { return problem_text(e) }
   "{samples.plain_contents(floods, 0)}"
 }
 
@@ -32,7 +33,7 @@ fn describe(
   text: Str,
   read_it: fn() -> (Catalog, Extent) fails BadInput | YearTooLarge | io.Error,
 ) -> Text {
-  (catalog, extent) = read_it() catch BadInput(e) { return "{e.line}: {e.message}" }
+  (catalog, extent) = read_it() catch BadInput(e) { return problem_text(e) }
 
   expect extent == Extent { flood_count: catalog.flood_count, ends_with_lf: text.ends_with("\n") }
   "{samples.contents_of(catalog)}"

@@ -1,7 +1,8 @@
 import sim
+import ./input { problem_text }
 
 fn problem(text: Str) -> Text {
-  _ = read_floods(text, 9) catch e { return "{e.line}: {e.message}" }
+  _ = read_floods(text, 9) catch e { return problem_text(e) }
   "none"
 }
 
@@ -26,7 +27,10 @@ test "a bad flood is refused, with its line" {
 
 // Both of these describe the floods, or the problem.
 fn read_whole(header: Header, rows: Str) -> Text {
-  floods = read_floods(header.text + rows, 9) catch e { return "{e.line - 1}: {e.message}" }
+  floods = read_floods(header.text + rows, 9) catch e {
+    return problem_text(BadInput { ..e, line: e.line - 1 })
+  }
+
   "{floods.map(flood => (flood.year, flood.loss.units))}"
 }
 
@@ -35,7 +39,7 @@ fn read_in_windows(header: Header, rows: Str) -> Text {
   line_count = reader.read(Buffer.of(rows), rows.size, (years, cents) => {
     for i, year in years { floods.push((year, cents[i])) }
   }) catch e {
-    return "{e.line}: {e.message}"
+    return problem_text(e)
   }
 
   expect line_count == rows.count("\n")

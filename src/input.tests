@@ -1,5 +1,8 @@
 import sim
 
+// How the tests of the three files' readers write a refusal.
+pub fn problem_text(problem: BadInput) -> Text { "{problem.line}: {problem.message}" }
+
 // Both of these list each row's line and its cell in the column b, and then any problem.
 fn read_as_table(text: Str) -> List<(Int, Text)> {
   var found = List<(Int, Text)>()

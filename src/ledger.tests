@@ -2,10 +2,8 @@ import sim
 import system { FakeStdout }
 import ./catalog { Flood }
 import ./layer { Layer }
-import ./plain
+import ./plain { decimal }
 import ./samples { Scale }
-
-fn decimal(cents: Int) -> Text { "{cents / 100}.{(cents % 100).zero_pad(2)}" }
 
 fn printed(catalog: Catalog, combination: Combination, piece_size: Size) -> Text {
   var output = FakeStdout.new()

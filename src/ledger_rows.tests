@@ -1,7 +1,6 @@
 import sim
 import tasks
-
-fn decimal(cents: Int) -> Text { "{cents / 100}.{(cents % 100).zero_pad(2)}" }
+import ./plain { decimal }
 
 fn expect_written(first_year: Int, losses: [Int], recoveries: [Int]) {
   expected = List.filled_by(losses.size, i => {

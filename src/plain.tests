@@ -10,6 +10,9 @@ pub data Settlement { loss: Int, recovered: Int, retained: Int }
 // A share of 100%, in millionths of a percent.
 const all_units = 100_000_000
 
+// An amount as the ledger writes it.
+pub fn decimal(cents: Int) -> Text { "{cents / 100}.{(cents % 100).zero_pad(2)}" }
+
 // The sum of the shares of the cent just above this loss, in those units.
 pub fn units_bought(stakes: [Stake], loss: Int) -> Int {
   stakes.sum(stake => if stake.layer.from.units <= loss < stake.layer.to.units {

@@ -1,3 +1,5 @@
+import ./input { problem_text }
+
 const header = "layer,from,to,yearly_cap,premium\n"
 
 fn three_layers() -> List<Layer> {
@@ -5,15 +7,13 @@ fn three_layers() -> List<Layer> {
 }
 
 fn layers_problem(text: Str) -> Text {
-  _ = read_layers(text) catch e { return "{e.line}: {e.message}" }
+  _ = read_layers(text) catch e { return problem_text(e) }
   "none"
 }
 
 fn combinations_problem(rows: Str) -> Text {
   layers = three_layers()
-  _ = read_combinations("combination,layers\n{rows}", layers) catch e {
-    return "{e.line}: {e.message}"
-  }
+  _ = read_combinations("combination,layers\n{rows}", layers) catch e { return problem_text(e) }
 
   "none"
 }
@@ -77,7 +77,7 @@ fn bought_by(cell: Str) -> Text {
     "share_percent,{header}100,Re@50,5,9,1,1\n40,Re,0,5,1,1\n50,Bond,0,9,1,1\n60,Alp,0,5,1,1"
   )
   combinations = read_combinations("combination,layers\nx,{cell}", layers) catch e {
-    return "{e.line}: {e.message}"
+    return problem_text(e)
   }
 
   combinations[0].stakes.map(stake => "{percent_text(stake.share)} {stake.layer.name}").join(", ")

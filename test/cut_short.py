@@ -1,10 +1,9 @@
 #!/usr/bin/env python3
 # Cuts catalogs at every byte, and gives each copy to the built program, $PROGRAM, with the true
 # count in --floods. It tries a file and a real pipe. It runs in an empty folder.
-import os
 import subprocess
 
-SAMPLE = os.path.join(os.path.dirname(__file__), "..", "sample")
+from sample_study import command_for
 
 # Each has its number of floods, its text up to the end of its last row, and some empty lines.
 CATALOGS = [
@@ -16,9 +15,7 @@ CATALOGS = [
 
 
 def run(catalog, options, piped=b""):
-    command = [os.environ["PROGRAM"], catalog, f"{SAMPLE}/layers.csv", f"{SAMPLE}/combinations.csv"]
-    command += ["--years", "100", "--reserves", "8000", "--target-percent", "99", *options]
-    result = subprocess.run(command, input=piped, capture_output=True)
+    result = subprocess.run(command_for(catalog, *options), input=piped, capture_output=True)
     return result.returncode, result.stdout, result.stderr.replace(catalog.encode(), b"CATALOG")
 
 

@@ -1,18 +1,13 @@
 #!/usr/bin/env python3
 # Checks that the built program, $PROGRAM, refuses a row that never ends without reading, and so
 # keeping, the rest of a large catalog. It runs in an empty folder.
-import os
 import subprocess
 
+from sample_study import command_for
+
 MIB = 1 << 20
-SAMPLE = os.path.join(os.path.dirname(__file__), "..", "sample")
 HEADER = b"year,note,loss\n"
 ROW = b"7,river,12.50\n"
-
-
-def command_for(catalog):
-    command = [os.environ["PROGRAM"], catalog, f"{SAMPLE}/layers.csv", f"{SAMPLE}/combinations.csv"]
-    return command + ["--years", "100", "--reserves", "8000", "--target-percent", "99"]
 
 
 # Pipes in `start`, and then `row` again and again, until the program stops reading.
