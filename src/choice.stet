@@ -2,8 +2,8 @@
 import ./catalog { Year }
 import ./money { Amount, Percent, units_in_100_percent }
 
-// The share of years that have to stay within the reserves. No pool wants 1% or less, so such a
-// number was meant as a fraction.
+// The percentage of years that have to stay within the reserves. No pool wants 1% or less, so such
+// a number was meant as a fraction.
 pub type Target = Percent
   where 0 <= it <= 100, "must be a percentage from 0 to 100",
     it == 0 or it > 1, "must be 0 or above 1: 99% is written as 99, not 0.99"

@@ -22,7 +22,7 @@ type Worker { pricer: Pricer, runs: YearRuns, segments: List<Segment> = [], floo
   }
 
 // What one core has read. `totals` leaves out the edges.
-type Share {
+type Reading {
   flood_count: Size,
   totals: Totals,
   segments: List<Segment>,
@@ -51,16 +51,16 @@ spec fn Worker.answer(self, query: Query) -> Int {
 pub fn price(source: SegmentedFile, empty: Pricer) -> Priced? {
   proved require empty.is_empty()
 
-  shares = with Tickets = source.tickets() {
-    source.on_each_core((edit reader) => read_share(edit reader, empty))
+  readings = with Tickets = source.tickets() {
+    source.on_each_core((edit reader) => read_on_core(edit reader, empty))
   } catch Irregular(_) {
     return none
   }
 
-  join(shares, empty, source.year_count)
+  join(readings, empty, source.year_count)
 }
 
-fn read_share(edit reader: SegmentReader, empty: Pricer) -> Share {
+fn read_on_core(edit reader: SegmentReader, empty: Pricer) -> Reading {
   proved require empty.is_empty()
   claim if succeeds { result.question == empty.question }
 
@@ -96,42 +96,44 @@ fn Worker.end_segment(edit self, number: Size) {
   @runs.clear()
 }
 
-fn Worker.finish(take self) -> Share {
+fn Worker.finish(take self) -> Reading {
   require @runs.batch.years.is_empty(), "a segment was left unfinished"
   claim result.question == @pricer.question and result.flood_count == @flood_count
   claim every query: Query { answer_of(result.segments, query) == @answer(query) }
 
   Worker { pricer, segments, flood_count, .. } = take self
   question = pricer.question
-  Share { flood_count, totals: pricer.finish(), segments, question }
+  Reading { flood_count, totals: pricer.finish(), segments, question }
 }
 
 // Prices the segments' edges, and adds everything up. It returns none unless they're in order.
-fn join(shares: [Share], empty: Pricer, year_count: Year) -> Priced? {
+fn join(readings: [Reading], empty: Pricer, year_count: Year) -> Priced? {
   spec question = empty.question
-  proved require empty.is_empty(), every share in shares { share.question == question }
+  proved require empty.is_empty(), every reading in readings { reading.question == question }
   claim if result is some(priced) {
-    priced.year_count == year_count and priced.flood_count == shares.sum(share => share.flood_count)
+    priced.year_count == year_count
+      and priced.flood_count == readings.sum(reading => reading.flood_count)
   }
 
-  // If the shares have each of some floods once, the totals are exact for those floods.
+  // If the readings have each of some floods once, the totals are exact for those floods.
   claim if result is some(priced) {
     every floods: List<Flood> {
-      if are_of(shares, floods, empty.floor()) { priced.is_exact(question, floods) }
+      if are_of(readings, floods, empty.floor()) { priced.is_exact(question, floods) }
     }
   }
 
   var segments = List<Segment>()
-  for i, share in shares {
+  for i, reading in readings {
     invariant every query: Query {
-      answer_of(segments, query) == shares[..i].sum(done => answer_of(done.segments, query))
+      answer_of(segments, query) == readings[..i].sum(done => answer_of(done.segments, query))
     }
 
     invariant every figure: Figure {
-      inner_total(question, figure, segments) == shares[..i].sum(done => done.totals.value(figure))
+      inner_total(question, figure, segments)
+        == readings[..i].sum(done => done.totals.value(figure))
     }
 
-    segments.extend(share.segments)
+    segments.extend(reading.segments)
   }
 
   segments.sort_by_int(segment => segment.number)
@@ -143,19 +145,19 @@ fn join(shares: [Share], empty: Pricer, year_count: Year) -> Priced? {
   var pricer = copy empty
   pricer.add(joined)
   var sum = pricer.finish()
-  for i, share in shares {
+  for i, reading in readings {
     invariant every figure: Figure {
       sum.value(figure)
         == question.batch_total(figure, joined, joined.years.size)
-          + shares[..i].sum(done => done.totals.value(figure))
+          + readings[..i].sum(done => done.totals.value(figure))
     }
 
-    sum.add(share.totals)
+    sum.add(reading.totals)
   }
 
   prove every floods: List<Flood> {
     every figure: Figure {
-      if are_of(shares, floods, floor) {
+      if are_of(readings, floods, floor) {
         sum.value(figure) == question.plain_total(figure, floods, 1, year_count + 1)
       }
     }
@@ -163,12 +165,13 @@ fn join(shares: [Share], empty: Pricer, year_count: Year) -> Priced? {
     segments_add_up(question, figure, floods, segments, joined, year_count)
   }
 
-  Priced { year_count, flood_count: shares.sum(share => share.flood_count), totals: sum }
+  Priced { year_count, flood_count: readings.sum(reading => reading.flood_count), totals: sum }
 }
 
-spec fn are_of(shares: [Share], floods: [Flood], floor: Amount) -> Bool {
+spec fn are_of(readings: [Reading], floods: [Flood], floor: Amount) -> Bool {
   every query: Query {
-    shares.sum(share => answer_of(share.segments, query)) == query.of_floods(floods, floor.units)
+    readings.sum(reading => answer_of(reading.segments, query))
+      == query.of_floods(floods, floor.units)
   }
 }
 

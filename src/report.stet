@@ -159,8 +159,8 @@ fn Report.layer_row(self, layer: Layer, totals: LayerTotals) -> List<Text> {
     shown(layer.yearly_cap),
     shown(layer.premium),
     @per_year(totals.paid.cents),
-    @share(totals.paid.years, :ceiling),
-    @share(totals.years_exhausted, :ceiling),
+    @percent_of_years(totals.paid.years, :ceiling),
+    @percent_of_years(totals.years_exhausted, :ceiling),
   ]
 }
 
@@ -181,7 +181,7 @@ fn Report.combination_table(self) -> Text {
   table_text(rows)
 }
 
-// The share is rounded down, so a near miss never looks as if it met the target.
+// The percentage is rounded down, so a near miss never looks as if it met the target.
 fn Report.combination_row(self, name: Str, premium: Amount, risk: Risk) -> List<Text> {
   years_within = risk.years_within(@year_count)
   [
@@ -191,7 +191,7 @@ fn Report.combination_row(self, name: Str, premium: Amount, risk: Risk) -> List<
     @per_year(risk.retained_cents),
     @per_year(risk.over_reserves.cents),
     years_within.with_commas(),
-    @share(years_within, :floor),
+    @percent_of_years(years_within, :floor),
     if years_within >= @years_needed() { "met" } else { "missed" },
   ]
 }
@@ -255,7 +255,7 @@ fn Report.per_year(self, cents: i128) -> Text {
   shown(Amount.units(Int(mean)))
 }
 
-fn Report.share(self, years: Int, rounding: Round) -> Text {
+fn Report.percent_of_years(self, years: Int, rounding: Round) -> Text {
   percent = ShownPercent(100).mul_div(years, @year_count, rounding) else panic("it's at most 100")
   "{percent}%"
 }

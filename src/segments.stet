@@ -26,7 +26,7 @@ pub data SegmentedFile {
   segment_size: Size where it > 0,
 } where start < end
 
-// One core's share of the segments.
+// Reads the segments that one core is dealt.
 pub type SegmentReader { source: read SegmentedFile, rows: RowReader, buffer: Buffer }
 
 // Deals out the segments' numbers, in order.
