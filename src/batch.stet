@@ -2,7 +2,7 @@
 import ./catalog { Flood, Year, YearTooLarge }
 import ./layer { Layer }
 import ./money { Amount }
-import ./queries { Part, Query, loss_in }
+import ./queries { Measure, Query, loss_in }
 import ./rules { FloodYear }
 
 // `years` is in order, and may leave out years with no floods. `losses` has each one's whole loss,
@@ -16,7 +16,7 @@ pub data Batch {
 }
 
 pub spec fn Batch.answer(self, query: Query) -> Int {
-  if query.part is :whole {
+  if query.measure is :whole {
     loss_in(query.year, @years, @losses)
   } else {
     query.of_covered(@covered)
@@ -29,7 +29,7 @@ pub spec fn Batch.is_sound(self) -> Bool {
 }
 
 pub spec fn Batch.covered_loss(self, year: Int) -> Int {
-  Query { year, part: :covered }.of_covered(@covered)
+  Query { year, measure: :covered }.of_covered(@covered)
 }
 
 pub spec fn Batch.is_in_order(self) -> Bool {
@@ -238,7 +238,7 @@ pub inline fn Batch.small_losses(self) -> List<Int> {
     invariant n == @covered.size
       or (0 <= position < @years.size and @years[position] <= @covered[n].year)
     invariant every i, year in @years {
-      small[i] == @losses[i] - Query { year, part: :covered }.of_covered(@covered[..n])
+      small[i] == @losses[i] - Query { year, measure: :covered }.of_covered(@covered[..n])
     }
 
     position = @position_of(flood.year, position)
@@ -267,8 +267,8 @@ pub spec fn Batch.year(self, year: Int) -> FloodYear {
 
 // For this year, it has the same answers as a plain list of floods.
 pub spec fn Batch.has_year_of(self, floods: [Flood], year: Int) -> Bool {
-  every part: Part {
-    @answer(Query { year, part }) == Query { year, part }.of_floods(floods, @floor.units)
+  every measure: Measure {
+    @answer(Query { year, measure }) == Query { year, measure }.of_floods(floods, @floor.units)
   }
 }
 
@@ -382,7 +382,7 @@ pub proof fn listed_year(batch: Batch, position: Int) {
 pub proof fn unlisted_year(batch: Batch, year: Int) {
   require batch.is_sound(), not batch.lists(year)
   claim batch.year(year) == FloodYear { loss: 0, floods: [] }
-  claim every part: Part { batch.answer(Query { year, part }) == 0 }
+  claim every measure: Measure { batch.answer(Query { year, measure }) == 0 }
 }
 
 // If a batch has a plain list's answers for a year, the layers treat that year alike in both.
@@ -396,8 +396,8 @@ pub proof fn year_matches(batch: Batch, floods: [Flood], year: Int) {
 
   queries.answers_describe_year(floods, floor, year)
   prove batch.year(year).listed_loss() == batch.covered_loss(year)
-  prove batch.answer(Query { year, part: :whole }) == plain.loss
+  prove batch.answer(Query { year, measure: :whole }) == plain.loss
   prove every layer: Layer {
-    batch.year(year).owed(layer) == batch.answer(Query { year, part: :owed(layer) })
+    batch.year(year).owed(layer) == batch.answer(Query { year, measure: :owed(layer) })
   }
 }

@@ -210,13 +210,13 @@ fn Sorter.try_post_by_year(edit self, years: [Int], cents: [Int]) -> Bool {
   prove every query: Query {
     batch.answer(query)
       == query.of_covered(batch.covered)
-        + if query.part is :whole {
+        + if query.measure is :whole {
           queries.loss_in(query.year, batch.years, small_losses)
         } else {
           0
         }
   } by {
-    prove if query.part is :whole {
+    prove if query.measure is :whole {
       query.of_covered(batch.covered) == batch.covered_loss(query.year)
     }
   }

@@ -8,7 +8,7 @@ fn quote(name: Str, from: Amount, to: Amount, premium: Amount = 10) -> Stake {
   Stake(Layer { name, from, to, yearly_cap: 100, premium })
 }
 
-fn part(share: Share, name: Str, from: Amount, to: Amount) -> Stake {
+fn share_of(share: Share, name: Str, from: Amount, to: Amount) -> Stake {
   Stake { ..quote(name, from, to), share }
 }
 
@@ -39,21 +39,21 @@ test "whole layers that overlap are refused, even by a cent" {
 
 test "shares may overlap up to 100, and those that start together keep their order" {
   stakes = [
-    part(40, "north", 1, 4),
-    part(25, "bond", 1, 10),
-    part(35, "south", 1, 4),
-    part(75, "top", 4, 10),
+    share_of(40, "north", 1, 4),
+    share_of(25, "bond", 1, 10),
+    share_of(35, "south", 1, 4),
+    share_of(75, "top", 4, 10),
   ]
   expect Combination("x", stakes[3..] + stakes[..3]).stakes == stakes
 }
 
 test "an overlap names all the layers on the lowest part that's over 100, and no others" {
   stakes = [
-    part(100, "higher", 6, 9),
-    part(50, "touching", 0, 5),
-    part(50, "wide", 0, 9),
-    part(50.000001, "too much", 5, 7),
-    part(1, "as well", 5, 6),
+    share_of(100, "higher", 6, 9),
+    share_of(50, "touching", 0, 5),
+    share_of(50, "wide", 0, 9),
+    share_of(50.000001, "too much", 5, 7),
+    share_of(1, "as well", 5, 6),
   ]
 
   expect refusal_of(stakes)
@@ -61,11 +61,13 @@ test "an overlap names all the layers on the lowest part that's over 100, and no
 }
 
 test "a layer can't be listed twice, whatever its shares" {
-  low = part(each(Share(1), Share(100)), "low", 0, 5)
+  low = share_of(each(Share(1), Share(100)), "low", 0, 5)
   expect Combination("x", [low, low]) fails :listed_twice("low")
-  expect Combination("x", [low, part(1, "other", 0, 5), part(2, "low", 0, 5)]) fails :listed_twice(
-    "low"
-  )
+  expect Combination("x", [
+    low,
+    share_of(1, "other", 0, 5),
+    share_of(2, "low", 0, 5),
+  ]) fails :listed_twice("low")
 }
 
 test "premiums that add up past the largest amount are refused" {
@@ -74,8 +76,8 @@ test "premiums that add up past the largest amount are refused" {
   expect Combination("x", [dearest, quote("cheap", 1, 2, 0.01)]) fails :premium_too_large
 
   // Only the shares that are bought count.
-  parts = [dearest, quote("as dear", 1, 2, money.largest)].map(all => Stake { ..all, share: 10 })
-  expect Combination("x", parts).premium == 18_446_744_073_709_551.62
+  tenths = [dearest, quote("as dear", 1, 2, money.largest)].map(all => Stake { ..all, share: 10 })
+  expect Combination("x", tenths).premium == 18_446_744_073_709_551.62
 }
 
 test "a combination is refused just when over 100% of a cent is bought" (
@@ -86,7 +88,7 @@ test "a combination is refused just when over 100% of a cent is bought" (
   for i, (from, width) in spans.first_items(sim.one_of([4, 8])) {
     share = if are_whole { Share(100) } else { samples.any_share() }
     stakes.push(
-      part(share, "L{i}", Amount.units(from % 16), Amount.units(from % 16 + width % 4 + 1))
+      share_of(share, "L{i}", Amount.units(from % 16), Amount.units(from % 16 + width % 4 + 1))
     )
   }
 

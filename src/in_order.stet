@@ -3,7 +3,7 @@ import ./batch { Batch, unlisted_year }
 import ./catalog { Flood, Year }
 import ./money { Amount }
 import ./pricing { Pricer }
-import ./queries { Part, Query }
+import ./queries { Measure, Query }
 import ./segments { Irregular, SegmentReader, SegmentedFile, Tickets }
 import ./totals { Figure, Priced, Question, Totals }
 import ./year_runs { YearRuns }
@@ -303,15 +303,16 @@ proof fn year_is_in_one_place(
     }
 
     prove every segment in segments {
-      every part: Part { segment.edges.answer(Query { year, part }) == 0 }
+      every measure: Measure { segment.edges.answer(Query { year, measure }) == 0 }
     } by {
       unlisted_year(segment.edges, year)
     }
 
-    prove every part: Part {
-      answer_of(segments, Query { year, part }) == segments[at].inner.answer(Query { year, part })
+    prove every measure: Measure {
+      answer_of(segments, Query { year, measure })
+        == segments[at].inner.answer(Query { year, measure })
     } by {
-      sum_differs_at(segments, at, segment => segment.answer(Query { year, part }), _ => 0)
+      sum_differs_at(segments, at, segment => segment.answer(Query { year, measure }), _ => 0)
     }
 
     totals.same_answers_same_value(question, figure, segments[at].inner, floods, year)
@@ -323,8 +324,8 @@ proof fn year_is_in_one_place(
       _ => 0,
     )
   } else {
-    prove every part: Part {
-      answer_of(segments, Query { year, part }) == joined.answer(Query { year, part })
+    prove every measure: Measure {
+      answer_of(segments, Query { year, measure }) == joined.answer(Query { year, measure })
     }
 
     totals.same_answers_same_value(question, figure, joined, floods, year)

@@ -5,7 +5,7 @@ import ./batch { Batch, Cursor, listed_year, unlisted_year, year_matches }
 import ./catalog { Catalog, Flood, Range }
 import ./combination { Combination, is_stacked }
 import ./grid { Grid, lane_count }
-import ./lane_parts { with_parts }
+import ./lane_recoveries { with_recoveries }
 import ./ledger_rows { Entries }
 import ./money { Amount }
 import ./rules { FloodYear }
@@ -209,10 +209,10 @@ fn settle(edit entries: Entries, _batch: Batch, positions: [Int], lanes: Grid, s
     }
 
     lanes.find_payouts(stake.layer, edit payouts)
-    with_parts(payouts, stake.share, parts => {
+    with_recoveries(payouts, stake.share, recoveries => {
       for lane in 0..retained.size {
-        recovered[lane] += parts[lane]
-        retained[lane] -= parts[lane]
+        recovered[lane] += recoveries[lane]
+        retained[lane] -= recoveries[lane]
       }
     })
   }

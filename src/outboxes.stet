@@ -231,7 +231,7 @@ pub inline fn Outboxes.post_small(edit self, years: [Year], losses: [Int], most:
   claim every query: Query {
     @answer(query)
       == (old self).answer(query)
-        + if query.part is :whole { loss_in(query.year, years, losses) } else { 0 }
+        + if query.measure is :whole { loss_in(query.year, years, losses) } else { 0 }
   } by {
     halves_add_up(query, years, losses, years.size)
   }
@@ -281,7 +281,7 @@ proof fn halves_add_up(query: Query, years: [Int], losses: [Int], size: Int) {
   decreases size
   claim every_other(query, 0, years, losses, (size + 1) / 2)
       + every_other(query, 1, years, losses, size / 2)
-    == if query.part is :whole { loss_in(query.year, years[..size], losses[..size]) } else { 0 }
+    == if query.measure is :whole { loss_in(query.year, years[..size], losses[..size]) } else { 0 }
 
   if size > 0 { halves_add_up(query, years, losses, size - 1) }
 }

@@ -7,13 +7,13 @@ import ./layer { Layer }
 import ./rules
 
 // A flood's whole loss, its loss if it's covered, or what a layer owes for it if it's covered.
-pub spec type Part = whole | covered | owed(Layer)
+pub spec type Measure = whole | covered | owed(Layer)
 
-pub spec data Query { year: Int, part: Part }
+pub spec data Query { year: Int, measure: Measure }
 
 pub spec fn Query.of_flood(self, year: Int, cents: Int, is_covered: Bool) -> Int {
   if year != @year { return 0 }
-  match @part {
+  match @measure {
     :whole => cents
     :covered => if is_covered { cents } else { 0 }
     :owed(layer) => if is_covered { rules.owed_for(layer, cents) } else { 0 }
@@ -33,7 +33,7 @@ pub spec fn Query.of_floods(self, floods: [Flood], floor: Int) -> Int {
 
 // For floods as they're read, in two columns. Those above `floor` are covered.
 pub spec fn Query.of_rows(self, years: [Int], cents: [Int], floor: Int) -> Int {
-  claim if @part is :whole { result == loss_in(@year, years, cents) }
+  claim if @measure is :whole { result == loss_in(@year, years, cents) }
   decreases years.size
 
   if years.size == 0 or years.size != cents.size { return 0 }
@@ -78,10 +78,10 @@ pub proof fn rows_split(years: [Int], cents: [Int], floor: Int, at: Int) {
 // a layer that starts at `floor` or higher that the smaller floods aren't covered.
 pub proof fn answers_describe_year(floods: [Flood], floor: Int, year: Int) {
   spec plain = rules.year_of(floods, year)
-  claim Query { year, part: :whole }.of_floods(floods, floor) == plain.loss
+  claim Query { year, measure: :whole }.of_floods(floods, floor) == plain.loss
   claim every layer: Layer {
     layer.from.units < floor
-      or Query { year, part: :owed(layer) }.of_floods(floods, floor) == plain.owed(layer)
+      or Query { year, measure: :owed(layer) }.of_floods(floods, floor) == plain.owed(layer)
   }
 }
 

@@ -1,10 +1,10 @@
 // Adds up what the pool recovers from each stake, once for all the combinations that buy it.
 //
 // A study may have thousands of different stakes. So only the whole layers' payouts are kept, and a
-// stake's part of them is worked out wherever it's needed.
+// stake's share of them is worked out wherever it's needed.
 import cpu/simd512
 import ./grid { Grid, Lanes, are_payouts, lane_count }
-import ./lane_parts { with_parts }
+import ./lane_recoveries { with_recoveries }
 import ./rules { FloodYear }
 import ./share { Share }
 import ./stake { Stake }
@@ -23,10 +23,11 @@ pub spec fn Paid.is_for(self, stake: Stake, years: [FloodYear], payouts: [Lanes]
     and @cents == years.sum(year => year.recovery(stake))
 }
 
-// `parts` has what the stake recovers in each of the years by the rules, and 0 in the other lanes.
-pub spec fn are_recoveries(parts: Lanes, years: [FloodYear], stake: Stake) -> Bool {
+// `recoveries` has what the stake recovers in each of the years by the rules, and 0 in the other
+// lanes.
+pub spec fn are_recoveries(recoveries: Lanes, years: [FloodYear], stake: Stake) -> Bool {
   every lane in 0..lane_count {
-    parts[lane] == if lane < years.size { years[lane].recovery(stake) } else { 0 }
+    recoveries[lane] == if lane < years.size { years[lane].recovery(stake) } else { 0 }
   }
 }
 
@@ -77,8 +78,11 @@ pub simd fn Recoveries.add(
   paying_count = tree.stakes.partition_point(stake => stake.layer.from < lanes.largest_flood)
   for rank, stake in tree.stakes[..paying_count] {
     layer = tree.layer_ranks[rank]
-    (most, cents) =
-      with_parts(payouts[layer], stake.share, parts => most_and_sum(parts, lanes, stake))
+    (most, cents) = with_recoveries(
+      payouts[layer],
+      stake.share,
+      recoveries => most_and_sum(recoveries, lanes, stake),
+    )
     @cents[rank] += cents
     @paid.push(Paid { layer, share: stake.share, most, cents })
   }
@@ -98,16 +102,16 @@ pub fn Recoveries.by_stake(
   sums
 }
 
-inline fn most_and_sum(parts: Lanes, _lanes: Grid, _stake: Stake) -> (Int, Int) {
+inline fn most_and_sum(recoveries: Lanes, _lanes: Grid, _stake: Stake) -> (Int, Int) {
   spec years = _lanes.years
-  proved require are_recoveries(parts, years, _stake)
+  proved require are_recoveries(recoveries, years, _stake)
   claim result.0 >= 0 and every year in years { year.recovery(_stake) <= result.0 }
   claim result.1 == years.sum(year => year.recovery(_stake))
 
   // The sum doesn't wrap, as it's at most that of the losses.
   proof sum_le(years, year => year.recovery(_stake), year => year.loss)
   var most = 0, cents = 0
-  for lane, recovered in parts {
+  for lane, recovered in recoveries {
     invariant cents == years[..min(lane, years.size)].sum(year => year.recovery(_stake))
 
     (most, cents) = (max(most, recovered), cents +% recovered)

@@ -5,7 +5,7 @@
 import cpu/simd512
 import ./combination { is_stacked }
 import ./grid { Grid, Lanes, lane_count }
-import ./lane_parts { with_parts }
+import ./lane_recoveries { with_recoveries }
 import ./money { Amount }
 import ./recoveries { Paid, are_paid, are_recoveries }
 import ./rules { FloodYear }
@@ -310,19 +310,24 @@ inline fn subtract(
   proved require trial.has_gaps(gaps, step.base), paid.is_for(step.stake, trial.years, payouts)
   claim trial.has_gaps(left, tower) and trial.has_shortfall(result, tower)
 
-  with_parts(payouts[paid.layer], paid.share, parts => subtract_parts(edit left, gaps, parts, step))
+  with_recoveries(
+    payouts[paid.layer],
+    paid.share,
+    recoveries => subtract_recoveries(edit left, gaps, recoveries, step),
+  )
 }
 
-inline fn subtract_parts(
+inline fn subtract_recoveries(
   edit left: Lanes,
   gaps: Lanes,
-  parts: Lanes,
+  recoveries: Lanes,
   step: ProofOnly<Step>,
 ) -> Shortfall {
   spec trial = step.trial
   spec tower = step.base + [step.stake]
   proved require trial.fits(), is_stacked(tower)
-  proved require trial.has_gaps(gaps, step.base), are_recoveries(parts, trial.years, step.stake)
+  proved require trial.has_gaps(gaps, step.base),
+    are_recoveries(recoveries, trial.years, step.stake)
   claim trial.has_gaps(left, tower) and trial.has_shortfall(result, tower)
 
   // Nothing wraps, as a tower never pays more than the loss, and the losses add up to an Amount.
@@ -333,7 +338,7 @@ inline fn subtract_parts(
 
     invariant years == done.shortfall(:years, tower) and cents == done.shortfall(:cents, tower)
 
-    gap = gaps[lane] -% parts[lane]
+    gap = gaps[lane] -% recoveries[lane]
     prove gap
       == if lane < trial.years.size { gap_of(trial.years[lane], tower, trial.reserves) } else { 0 }
     prove cents + max(gap, 0) <= trial.shortfall(:cents, tower)

@@ -69,7 +69,7 @@ pub type Span {
 
 // Unpacked floods above `floor` are covered.
 pub spec fn Span.answer(self, query: Query, floor: Int) -> Int {
-  (if query.part is :whole { @sums.sum_at(query.year - @first_year) } else { 0 })
+  (if query.measure is :whole { @sums.sum_at(query.year - @first_year) } else { 0 })
     + @packing.answer(query, @first_year, @entries)
     + query.of_floods(@unpacked, floor)
 }
@@ -170,7 +170,7 @@ fn Span.add_to_table(edit self, entries: [u64]) {
   prove every query: Query {
     if @packing.are_small(entries) {
       @packing.answer(query, @first_year, entries[..done])
-        == if query.part is :whole {
+        == if query.measure is :whole {
           added_to(query.year - @first_year, entries[..done], @packing)
         } else {
           0

@@ -1,7 +1,7 @@
 // What the pool buys of one layer.
 import ./layer { Layer }
 import ./money { Amount }
-import ./share { Share, part_rounded_down, part_rounded_up }
+import ./share { Share, share_rounded_down, share_rounded_up }
 
 // `share` is of the whole layer, and not of what's offered.
 pub data Stake { layer: Layer, share: Share } where share <= layer.offered
@@ -9,9 +9,9 @@ pub data Stake { layer: Layer, share: Share } where share <= layer.offered
 // Buys all that's offered.
 pub fn Stake.new(layer: Layer) -> Stake { Stake { layer, share: layer.offered } }
 
-pub fn Stake.premium(self) -> Amount { part_rounded_up(@layer.premium, @share) }
+pub fn Stake.premium(self) -> Amount { share_rounded_up(@layer.premium, @share) }
 
-pub fn Stake.yearly_cap(self) -> Amount { part_rounded_down(@layer.yearly_cap, @share) }
+pub fn Stake.yearly_cap(self) -> Amount { share_rounded_down(@layer.yearly_cap, @share) }
 
 pub spec fn is_in_order(stakes: [Stake]) -> Bool {
   every j in 0..stakes.size {

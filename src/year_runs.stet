@@ -188,7 +188,7 @@ inline fn add_covered(
   claim is_by_year(covered)
   claim every flood in covered { (old covered).has(flood) or years.has(flood.year) }
   claim every query: Query {
-    query.part is :whole
+    query.measure is :whole
       or query.of_covered(covered)
         == query.of_covered(old covered) + query.of_rows(years, cents, floor)
   }
@@ -203,7 +203,7 @@ inline fn add_covered(
     invariant every k in 0..done { cents[k] >= 0 }
     invariant is_by_year(covered)
     invariant every query: Query {
-      query.part is :whole
+      query.measure is :whole
         or query.of_covered(covered)
           == query.of_covered(old covered) + query.of_rows(years[..done], cents[..done], floor)
     }
@@ -220,7 +220,7 @@ proof fn run_of_small_floods(years: [Int], cents: [Int], floor: Int, start: Int,
   require years.size == cents.size, 0 <= start <= end <= years.size
   require every i in start..end { cents[i] <= floor }
   claim every query: Query {
-    query.part is :whole
+    query.measure is :whole
       or query.of_rows(years[..end], cents[..end], floor)
         == query.of_rows(years[..start], cents[..start], floor)
   }
@@ -239,7 +239,8 @@ proof fn stays_sound(before: Batch, after: Batch, years: [Int], cents: [Int], fl
   prove every year: Int {
     after.covered_loss(year) <= loss_in(year, after.years, after.losses)
   } by {
-    prove after.answer(Query { year, part: :covered }) <= after.answer(Query { year, part: :whole })
+    prove after.answer(Query { year, measure: :covered })
+      <= after.answer(Query { year, measure: :whole })
   }
 }
 

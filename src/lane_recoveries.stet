@@ -10,13 +10,13 @@ const grains_per_cent = 100_000_000
 const block_cents = 1 << 32
 
 // Passes `use` the share of each payout, rounded down. A whole layer takes no work.
-pub inline fn with_parts<R: Plain>(payouts: Lanes, share: Share, use: fn(Lanes) -> R) -> R {
+pub inline fn with_recoveries<R: Plain>(payouts: Lanes, share: Share, use: fn(Lanes) -> R) -> R {
   proved require every cents in payouts { cents >= 0 }
 
-  if share == whole { use(payouts) } else { use(parts_of(payouts, share)) }
+  if share == whole { use(payouts) } else { use(recoveries_of(payouts, share)) }
 }
 
-simd fn parts_of(payouts: Lanes, share: Share) -> Lanes {
+simd fn recoveries_of(payouts: Lanes, share: Share) -> Lanes {
   require share < whole
   proved require every cents in payouts { cents >= 0 }
   claim every lane in 0..lane_count { result[lane] == payouts[lane] * share.units / 100_000_000 }
@@ -24,17 +24,17 @@ simd fn parts_of(payouts: Lanes, share: Share) -> Lanes {
   simd512.enable()
   cents_per_block = u32(share.units * block_cents / grains_per_cent)
   grains_per_block = u32(share.units * block_cents % grains_per_cent)
-  var parts = [0; lane_count]
+  var recoveries = [0; lane_count]
   for lane in 0..lane_count {
     cents = payouts[lane]
     (blocks, rest) = (Int(u32.wrap(cents >> 32)), Int(u32.wrap(cents)))
     grains = blocks * grains_per_block + rest * u32(share.units)
 
-    // Nothing wraps, as a part is at most its payout.
-    parts[lane] = (blocks *% Int(cents_per_block)) +% whole_cents(grains)
+    // Nothing wraps, as a recovery is at most its payout.
+    recoveries[lane] = (blocks *% Int(cents_per_block)) +% whole_cents(grains)
   }
 
-  parts
+  recoveries
 }
 
 // Multiplying the top bits by a reciprocal gives an estimate that's a few cents too low at most.
