@@ -218,7 +218,7 @@ proof fn segments_add_up(
   joined: Batch,
   year_count: Int,
 ) {
-  require is_joined(joined, segments), question.starts_by(joined.floor), year_count >= 0
+  require is_joined(joined, segments), question.has_no_layer_below(joined.floor), year_count >= 0
   require every year in joined.years { year <= year_count }
   require every query: Query {
     answer_of(segments, query) == query.of_floods(floods, joined.floor.units)
@@ -271,7 +271,7 @@ proof fn year_is_in_one_place(
   joined: Batch,
   year: Int,
 ) {
-  require is_joined(joined, segments), question.starts_by(joined.floor)
+  require is_joined(joined, segments), question.has_no_layer_below(joined.floor)
   require every query: Query {
     answer_of(segments, query) == query.of_floods(floods, joined.floor.units)
   }

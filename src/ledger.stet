@@ -4,7 +4,7 @@ import io
 import ./batch { Batch, Cursor, listed_year, unlisted_year, year_matches }
 import ./catalog { Catalog, Flood, Range }
 import ./combination { Combination, is_stacked }
-import ./grid { Grid, lane_count }
+import ./grid { Grid, lane_count, pays_nothing_above }
 import ./lane_recoveries { with_recoveries }
 import ./ledger_rows { Entries }
 import ./money { Amount }
@@ -145,7 +145,7 @@ fn entries_of(batch: Batch, stakes: [Stake]) -> Entries {
 
   recovered = List.filled(batch.years.size, 0)
   var entries = Entries { losses: batch.losses, recovered, retained: batch.losses }
-  var lanes = Grid(batch.floor), positions = List<Int>(), cursor = Cursor {}
+  var grid = Grid(batch.floor), positions = List<Int>(), cursor = Cursor {}
   prove every i in 0..batch.years.size {
     batch.year_at(i).floods.size > 0 or states(entries, i, batch.year_at(i), stakes)
   }
@@ -158,17 +158,17 @@ fn entries_of(batch: Batch, stakes: [Stake]) -> Entries {
     }
 
     loss = Amount.units(batch.losses[position])
-    if not lanes.has_room_for(loss) {
-      settle(edit entries, batch, positions, lanes, stakes)
-      lanes.clear()
+    if not grid.has_room_for(loss) {
+      settle(edit entries, batch, positions, grid, stakes)
+      grid.clear()
       positions.clear()
     }
 
-    lanes.add_year(loss, floods)
+    grid.add_year(loss, floods)
     positions.push(position)
   }
 
-  settle(edit entries, batch, positions, lanes, stakes)
+  settle(edit entries, batch, positions, grid, stakes)
   prove every i in 0..batch.years.size { entries.adds_up(i) } by {
     listed_year(batch, i)
     rules.amounts_add_up(batch.year_at(i), stakes)
@@ -178,16 +178,16 @@ fn entries_of(batch: Batch, stakes: [Stake]) -> Entries {
 }
 
 // `positions` says where each lane's year is in the batch.
-spec fn are_in_lanes(batch: Batch, positions: [Int], lanes: Grid) -> Bool {
-  positions.size == lanes.years.size and every lane, position in positions {
-    0 <= position < batch.years.size and lanes.years[lane] == batch.year_at(position)
+spec fn are_in_lanes(batch: Batch, positions: [Int], grid: Grid) -> Bool {
+  positions.size == grid.years.size and every lane, position in positions {
+    0 <= position < batch.years.size and grid.years[lane] == batch.year_at(position)
   }
 }
 
 // Fills in the rows of the grid's years. What's recovered is added up from 0, and what's retained
 // is worked down from the loss.
-fn settle(edit entries: Entries, _batch: Batch, positions: [Int], lanes: Grid, stakes: [Stake]) {
-  proved require are_in_lanes(_batch, positions, lanes), is_stacked(stakes)
+fn settle(edit entries: Entries, _batch: Batch, positions: [Int], grid: Grid, stakes: [Stake]) {
+  proved require are_in_lanes(_batch, positions, grid), is_stacked(stakes)
   proved require entries.has_size(_batch.years.size), entries.losses == _batch.losses
   claim entries.has_size(_batch.years.size) and entries.losses == old entries.losses
   claim every i in 0.._batch.years.size {
@@ -196,19 +196,19 @@ fn settle(edit entries: Entries, _batch: Batch, positions: [Int], lanes: Grid, s
     }
   }
 
-  var payouts = [0; lane_count], recovered = [0; lane_count], retained = copy lanes.losses
+  var payouts = [0; lane_count], recovered = [0; lane_count], retained = copy grid.losses
   for n, stake in stakes {
-    invariant every lane, year in lanes.years {
+    invariant every lane, year in grid.years {
       recovered[lane] == year.recovered(stakes[..n])
         and retained[lane] == year.loss - year.recovered(stakes[..n])
     }
 
-    if stake.layer.from >= lanes.largest_flood {
-      proof grid.pays_nothing_above(lanes, stake.layer)
+    if stake.layer.from >= grid.largest_flood {
+      proof pays_nothing_above(grid, stake.layer)
       continue
     }
 
-    lanes.find_payouts(stake.layer, edit payouts)
+    grid.find_payouts(stake.layer, edit payouts)
     with_recoveries(payouts, stake.share, recoveries => {
       for lane in 0..retained.size {
         recovered[lane] += recoveries[lane]
@@ -217,7 +217,7 @@ fn settle(edit entries: Entries, _batch: Batch, positions: [Int], lanes: Grid, s
     })
   }
 
-  prove every lane, year in lanes.years {
+  prove every lane, year in grid.years {
     recovered[lane] == year.recovered(stakes) and retained[lane] == year.retained(stakes)
   } by {
     rules.amounts_add_up(year, stakes)

@@ -10,7 +10,8 @@ const rows_per_run = 128
 const year_limit = 100_000_000
 const cents_limit = 100_000_000_000_000
 
-const max_row_size = 9 + 3 * 16
+// A year and three amounts below those limits, each with its separator.
+const longest_usual_row = 9 + 3 * 16
 const zero_digits: u64 = 0x3030_3030_3030_3030
 
 type Words = [u64; 8]
@@ -55,7 +56,7 @@ simd fn checked_rows_of(first_year: Int, entries: Entries) -> List<u8> {
   require first_year > 0, entries.has_size(entries.losses.size)
 
   simd512.enable()
-  var text = List<u8>(), run = [u8(0); 16 + rows_per_run * max_row_size]
+  var text = List<u8>(), run = [u8(0); 16 + rows_per_run * longest_usual_row]
   var year = Column {}, loss = Column {}, recovered = Column {}, retained = Column {}
   size = entries.losses.size
   text.reserve(size * 48)

@@ -2,7 +2,7 @@
 import parallel
 import ./batch { Batch, Cursor, listed_year }
 import ./catalog { Catalog, Flood, Range, run_up_to, years_in }
-import ./grid { Grid, Lanes, are_payouts, lane_count }
+import ./grid { Grid, Lanes, are_payouts, lane_count, pays_nothing_above }
 import ./layer { Layer, floor_of }
 import ./money { Amount }
 import ./recoveries { Recoveries }
@@ -70,7 +70,7 @@ spec fn are_totals(totals: LayerTotals, layer: Layer, years: [FloodYear]) -> Boo
 pub spec fn Pricer.value(self, figure: Figure) -> Int {
   without_layers(@question, figure, @uncovered)
     + effect_in(@question, figure, @sums.years)
-    + @grids.sum(lanes => effect_in(@question, figure, lanes.years))
+    + @grids.sum(grid => effect_in(@question, figure, grid.years))
 }
 
 // What a figure would be if no layer paid anything.
@@ -246,7 +246,7 @@ proof fn batch_has_range(
 ) {
   spec end = range.first_year + range.size
 
-  require batch.is_sound(), question.starts_by(batch.floor), range.size >= 0
+  require batch.is_sound(), question.has_no_layer_below(batch.floor), range.size >= 0
   require every year in batch.years { range.first_year <= year < end }
   require every year in range.first_year..end { batch.has_year_of(floods, year) }
 
@@ -288,7 +288,7 @@ proof fn parts_add_up(
 }
 
 pub fn Pricer.floor(self) -> Amount {
-  claim @question.starts_by(result)
+  claim @question.has_no_layer_below(result)
 
   floor_of(@tree.layers)
 }
@@ -296,7 +296,7 @@ pub fn Pricer.floor(self) -> Amount {
 pub fn Pricer.add(edit self, batch: Batch) {
   require batch.floor <= @floor(), "no layer may pay for a flood that the batch left out"
   proved require batch.is_sound()
-  claim @question == old @question and @question.starts_by(batch.floor)
+  claim @question == old @question and @question.has_no_layer_below(batch.floor)
   claim every figure: Figure {
     @value(figure)
       == (old self).value(figure) + @question.batch_total(figure, batch, batch.years.size)
@@ -382,7 +382,7 @@ proof fn batch_adds_up(question: Question, figure: Figure, batch: Batch, count: 
 pub fn Pricer.finish(take self) -> Totals {
   claim result.is_for(@question) and every figure: Figure { result.value(figure) == @value(figure) }
 
-  for i, lanes in @grids {
+  for i, grid in @grids {
     invariant @sums.are_exact(@tree, @reserves)
     invariant every figure: Figure {
       effect_in(@question, figure, @sums.years)
@@ -390,7 +390,7 @@ pub fn Pricer.finish(take self) -> Totals {
           + @grids[..i].sum(done => effect_in(@question, figure, done.years))
     }
 
-    @sums.add_grid(lanes, @tree, @reserves)
+    @sums.add_grid(grid, @tree, @reserves)
   }
 
   layers = @sums.layer_totals(@tree, @question)
@@ -505,13 +505,13 @@ inline fn Pricer.add_year(edit self, loss: Amount, floods: [Flood]) {
 
   prove every figure: Figure { @value(figure) == (old self).value(figure) }
   spec held = @grids
-  edit lanes = @grids[position]
-  if not lanes.has_room_for(loss) {
-    @sums.add_grid(lanes, @tree, @reserves)
-    lanes.clear()
+  edit grid = @grids[position]
+  if not grid.has_room_for(loss) {
+    @sums.add_grid(grid, @tree, @reserves)
+    grid.clear()
   }
 
-  lanes.add_year(loss, floods)
+  grid.add_year(loss, floods)
   prove every figure: Figure {
     effect_in(@question, figure, @sums.years) + effect_in(@question, figure, @grids[position].years)
       == effect_in(@question, figure, old @sums.years)
@@ -530,35 +530,35 @@ inline fn group_of(floods: [Flood], is_over_reserves: Bool) -> Int {
   (size_class * count_classes + count_class) * 2 + Int(is_over_reserves)
 }
 
-fn Sums.add_grid(edit self, lanes: Grid, tree: TowerTree, reserves: Amount) {
+fn Sums.add_grid(edit self, grid: Grid, tree: TowerTree, reserves: Amount) {
   proved require @are_exact(tree, reserves)
-  claim @are_exact(tree, reserves) and @years == old @years + lanes.years
+  claim @are_exact(tree, reserves) and @years == old @years + grid.years
 
-  paying_count = tree.layers.partition_point(layer => layer.from < lanes.largest_flood)
+  paying_count = tree.layers.partition_point(layer => layer.from < grid.largest_flood)
   prove every rank in paying_count..tree.layers.size {
-    every year in lanes.years { year.payout(tree.layers[rank]) == 0 }
+    every year in grid.years { year.payout(tree.layers[rank]) == 0 }
   } by {
-    grid.pays_nothing_above(lanes, tree.layers[rank])
+    pays_nothing_above(grid, tree.layers[rank])
   }
 
-  spec all = @years + lanes.years
+  spec all = @years + grid.years
   @payouts.grow_to(paying_count, [0; lane_count])
   for rank, layer in tree.layers[..paying_count] {
     invariant @payouts.size >= paying_count and @layers.size == tree.layers.size
-    invariant every done in 0..rank { are_payouts(@payouts[done], lanes.years, tree.layers[done]) }
+    invariant every done in 0..rank { are_payouts(@payouts[done], grid.years, tree.layers[done]) }
     invariant every done in 0..rank { are_totals(@layers[done], tree.layers[done], all) }
     invariant every later in rank..tree.layers.size {
       are_totals(@layers[later], tree.layers[later], @years)
     }
 
-    lanes.find_payouts(layer, edit @payouts[rank])
-    proof lanes_add_up(@payouts[rank], lanes.years, layer, lane_count)
+    grid.find_payouts(layer, edit @payouts[rank])
+    proof lanes_add_up(@payouts[rank], grid.years, layer, lane_count)
     add_payouts(edit @layers[rank], @payouts[rank], layer)
   }
 
   prove every rank, layer in tree.layers { are_totals(@layers[rank], layer, all) }
-  @recoveries.add(tree, lanes, @payouts, @years)
-  @savings.add(tree, lanes, reserves, @recoveries.paid, @payouts)
+  @recoveries.add(tree, grid, @payouts, @years)
+  @savings.add(tree, grid, reserves, @recoveries.paid, @payouts)
   prove every node, saved in @savings.of_node {
     saved.years == Trial { years: all, reserves: reserves.units }.saved_at(:years, tree, node)
       and saved.cents == Trial { years: all, reserves: reserves.units }.saved_at(:cents, tree, node)

@@ -35,12 +35,12 @@ pub spec fn are_recoveries(recoveries: Lanes, years: [FloodYear], stake: Stake) 
 // for the last one, and only has the stakes that its largest flood reaches.
 pub type Recoveries { pub readonly cents: List<i128>, pub readonly paid: List<Paid> = [] }
 
-pub spec fn are_paid(paid: [Paid], stakes: [Stake], lanes: Grid, payouts: [Lanes]) -> Bool {
+pub spec fn are_paid(paid: [Paid], stakes: [Stake], grid: Grid, payouts: [Lanes]) -> Bool {
   paid.size <= stakes.size
     and (every rank, stake in stakes {
-      (rank < paid.size) == (stake.layer.from < lanes.largest_flood)
+      (rank < paid.size) == (stake.layer.from < grid.largest_flood)
     })
-    and every rank in 0..paid.size { paid[rank].is_for(stakes[rank], lanes.years, payouts) }
+    and every rank in 0..paid.size { paid[rank].is_for(stakes[rank], grid.years, payouts) }
 }
 
 pub spec fn Recoveries.are_for(self, stakes: [Stake], years: [FloodYear]) -> Bool {
@@ -59,29 +59,29 @@ pub fn Recoveries.new(tree: TowerTree) -> Recoveries {
 pub simd fn Recoveries.add(
   edit self,
   tree: TowerTree,
-  lanes: Grid,
+  grid: Grid,
   payouts: [Lanes],
   earlier: ProofOnly<List<FloodYear>>,
 ) {
   proved require @are_for(tree.stakes, earlier)
   proved require every rank, layer in tree.layers {
-    if layer.from < lanes.largest_flood {
-      rank < payouts.size and are_payouts(payouts[rank], lanes.years, layer)
+    if layer.from < grid.largest_flood {
+      rank < payouts.size and are_payouts(payouts[rank], grid.years, layer)
     }
   }
 
-  claim @are_for(tree.stakes, earlier + lanes.years)
-  claim are_paid(@paid, tree.stakes, lanes, payouts)
+  claim @are_for(tree.stakes, earlier + grid.years)
+  claim are_paid(@paid, tree.stakes, grid, payouts)
 
   simd512.enable()
   @paid.clear()
-  paying_count = tree.stakes.partition_point(stake => stake.layer.from < lanes.largest_flood)
+  paying_count = tree.stakes.partition_point(stake => stake.layer.from < grid.largest_flood)
   for rank, stake in tree.stakes[..paying_count] {
     layer = tree.layer_ranks[rank]
     (most, cents) = with_recoveries(
       payouts[layer],
       stake.share,
-      recoveries => most_and_sum(recoveries, lanes, stake),
+      recoveries => most_and_sum(recoveries, grid, stake),
     )
     @cents[rank] += cents
     @paid.push(Paid { layer, share: stake.share, most, cents })
@@ -102,8 +102,8 @@ pub fn Recoveries.by_stake(
   sums
 }
 
-inline fn most_and_sum(recoveries: Lanes, _lanes: Grid, _stake: Stake) -> (Int, Int) {
-  spec years = _lanes.years
+inline fn most_and_sum(recoveries: Lanes, _grid: Grid, _stake: Stake) -> (Int, Int) {
+  spec years = _grid.years
   proved require are_recoveries(recoveries, years, _stake)
   claim result.0 >= 0 and every year in years { year.recovery(_stake) <= result.0 }
   claim result.1 == years.sum(year => year.recovery(_stake))

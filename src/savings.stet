@@ -4,7 +4,7 @@
 // layers, which then save nothing, so most of the tree is skipped.
 import cpu/simd512
 import ./combination { is_stacked }
-import ./grid { Grid, Lanes, lane_count }
+import ./grid { Grid, Lanes, lane_count, pays_nothing_above }
 import ./lane_recoveries { with_recoveries }
 import ./money { Amount }
 import ./recoveries { Paid, are_paid, are_recoveries }
@@ -104,13 +104,13 @@ pub fn Savings.new(tree: TowerTree) -> Savings {
 pub simd fn Savings.add(
   edit self,
   tree: TowerTree,
-  lanes: Grid,
+  grid: Grid,
   reserves: Amount,
   paid: [Paid],
   payouts: [Lanes],
 ) {
-  spec trial = Trial { years: lanes.years, reserves: reserves.units }
-  proved require @of_node.size == tree.nodes.size, are_paid(paid, tree.stakes, lanes, payouts)
+  spec trial = Trial { years: grid.years, reserves: reserves.units }
+  proved require @of_node.size == tree.nodes.size, are_paid(paid, tree.stakes, grid, payouts)
 
   // Every node gets just what its stake saves, even one that's skipped.
   claim @of_node.size == tree.nodes.size
@@ -118,8 +118,8 @@ pub simd fn Savings.add(
 
   simd512.enable()
   spec paying = tree.stakes[..paid.size]
-  uncovered = tally.excess_over(lanes.losses, reserves.units)
-  proof uncovered_shortfall(trial, lanes.losses)
+  uncovered = tally.excess_over(grid.losses, reserves.units)
+  proof uncovered_shortfall(trial, grid.losses)
   if uncovered.years == 0 {
     prove every node in 0..tree.nodes.size { trial.saves_nothing(tree, node) } by {
       nothing_is_left_to_save(trial, [], tree, node)
@@ -129,7 +129,7 @@ pub simd fn Savings.add(
   }
 
   shortfall = Shortfall { years: uncovered.years, cents: Int(uncovered.cents) }
-  @trail.start(lanes.losses, reserves, shortfall, proof_only(trial), proof_only(paying))
+  @trail.start(grid.losses, reserves, shortfall, proof_only(trial), proof_only(paying))
 
   var at = 0
   spec var tower: [Stake] = []
@@ -144,7 +144,7 @@ pub simd fn Savings.add(
     if node.rank >= paid.size {
       proof tower_tree.siblings_are_higher(tree, at)
       prove every later in at..node.siblings_end { trial.saves_nothing(tree, later) } by {
-        grid.pays_nothing_above(lanes, tree.stakes[tree.nodes[later].rank].layer)
+        pays_nothing_above(grid, tree.stakes[tree.nodes[later].rank].layer)
         no_pay_saves_nothing(trial, tree, later)
       }
 

@@ -1,9 +1,9 @@
-// Vector sums and threshold counts over a grid's lanes. Lanes hold cents, and are never negative.
+// Vector sums and threshold counts over some years' amounts, which are in cents and never negative.
 import cpu/simd512
 
 // A sum over many years may not fit in an Int, and vectors have no wider lanes. So the high and the
-// low 32 bits are summed apart, and with this many lanes neither sum can wrap.
-const max_lanes = 1 << 30
+// low 32 bits are summed apart, and with this many amounts neither sum can wrap.
+const max_amounts = 1 << 30
 const low_half = 0xffff_ffff
 
 // How many years went over a threshold, and by how many cents in all.
@@ -33,15 +33,15 @@ pub fn Excess.add(edit self, other: Excess) {
   @cents += other.cents
 }
 
-pub simd fn excess_over(lanes: [Int], threshold: Int) -> Excess {
-  require lanes.size <= max_lanes, threshold >= 0
-  claim result.years == lanes.count(cents => cents > threshold)
-  claim result.cents == lanes.sum(cents => max(cents - threshold, 0))
+pub simd fn excess_over(amounts: [Int], threshold: Int) -> Excess {
+  require amounts.size <= max_amounts, threshold >= 0
+  claim result.years == amounts.count(cents => cents > threshold)
+  claim result.cents == amounts.sum(cents => max(cents - threshold, 0))
 
   simd512.enable()
   var years = 0, high = 0, low = 0
-  for lane, cents in lanes {
-    invariant 0 <= high <= lane * low_half and 0 <= low <= lane * low_half
+  for i, cents in amounts {
+    invariant 0 <= high <= i * low_half and 0 <= low <= i * low_half
 
     excess = max(cents, threshold) - threshold
     years += Int(cents > threshold)
@@ -52,11 +52,11 @@ pub simd fn excess_over(lanes: [Int], threshold: Int) -> Excess {
   Excess { years, cents: i128(high) * (1 << 32) + low }
 }
 
-pub simd fn count_reaching(lanes: [Int], threshold: Int) -> Int {
-  claim result == lanes.count(cents => cents >= threshold)
+pub simd fn count_reaching(amounts: [Int], threshold: Int) -> Int {
+  claim result == amounts.count(cents => cents >= threshold)
 
   simd512.enable()
   var years = 0
-  for cents in lanes { years += Int(cents >= threshold) }
+  for cents in amounts { years += Int(cents >= threshold) }
   years
 }

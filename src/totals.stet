@@ -171,7 +171,7 @@ pub spec fn Question.batch_total(self, figure: Figure, batch: Batch, count: Int)
 }
 
 // No layer pays for a flood up to `floor`.
-pub spec fn Question.starts_by(self, floor: Amount) -> Bool {
+pub spec fn Question.has_no_layer_below(self, floor: Amount) -> Bool {
   (every layer in @layers { layer.from >= floor }) and every combination in @combinations {
     every stake in combination.stakes { stake.layer.from >= floor }
   }
@@ -188,7 +188,9 @@ pub proof fn same_answers_same_value(
   spec floor = batch.floor.units
   spec plain = rules.year_of(floods, year)
 
-  require batch.is_sound(), question.starts_by(batch.floor), batch.has_year_of(floods, year)
+  require batch.is_sound(),
+    question.has_no_layer_below(batch.floor),
+    batch.has_year_of(floods, year)
 
   claim question.value(figure, batch.year(year)) == question.value(figure, plain)
 
