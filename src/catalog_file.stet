@@ -3,6 +3,7 @@
 import cores
 import io
 import system
+import ./by_range
 import ./catalog { Catalog, Year }
 import ./collector { Collector, Spans }
 import ./extent { Extent }
@@ -72,7 +73,7 @@ pub fn CatalogFile.price(take self, question: Question) -> (Priced, Extent) {
   }
 
   (catalog, extent) = @read(pricer.floor())
-  (pricer.price(catalog, cores.count()), extent)
+  (by_range.price(catalog, pricer, cores.count()), extent)
 }
 
 // Floods above `floor` are covered.

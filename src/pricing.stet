@@ -1,7 +1,6 @@
 // Runs years through the layers and combinations, and adds up what happens in them.
-import parallel
 import ./batch { Batch, Cursor, listed_year }
-import ./catalog { Catalog, Flood, Range, run_up_to, years_in }
+import ./catalog { Flood }
 import ./grid { Grid, Lanes, are_payouts, lane_count, pays_nothing_above }
 import ./layer { Layer, floor_of }
 import ./money { Amount }
@@ -12,8 +11,6 @@ import ./stake { Stake }
 import ./tally { Unit }
 import ./totals { Figure, LayerFigure, LayerTotals, Priced, Question, Risk, RiskFigure, Totals }
 import ./tower_tree { TowerTree, is_path }
-
-pub const years_per_batch = 1 << 13
 
 // Years are grouped by their largest flood, by how many floods they have, and by whether they're
 // over the reserves.
@@ -117,173 +114,6 @@ pub fn Pricer.new(question: Question) -> Pricer {
     grid_of_group,
     grids: [],
     sums,
-  }
-}
-
-// Each of the parts is priced on one core, by a copy of this pricer. The answer doesn't depend on
-// the parts, or on `batch_size`.
-pub fn Pricer.price(
-  self,
-  catalog: Catalog,
-  part_count: Size,
-  batch_size: Size = years_per_batch,
-) -> Priced {
-  require part_count > 0, catalog.floor <= @floor()
-  proved require @is_empty()
-  claim result.year_count == catalog.year_count and result.flood_count == catalog.flood_count
-  claim every floods: List<Flood> {
-    if catalog.holds(floods) { result.is_exact(@question, floods) }
-  }
-
-  ranges = catalog.ranges(batch_size)
-  count = min(part_count, ranges.size)
-  parts = parallel.filled_by(count, part => @price_part(catalog, ranges, part, count))
-  var sum = copy parts[0]
-  for done in 1..count {
-    invariant every figure: Figure {
-      sum.value(figure) == parts[..done].sum(part => part.value(figure))
-    }
-
-    sum.add(parts[done])
-  }
-
-  prove every floods: List<Flood> {
-    every figure: Figure {
-      if catalog.holds(floods) {
-        sum.value(figure) == @question.plain_total(figure, floods, 1, catalog.year_count + 1)
-      }
-    }
-  } by {
-    prove every part in 0..count {
-      parts[part].value(figure) == part_total(@question, figure, floods, ranges, part, count)
-    }
-
-    prove parts.sum(part => part.value(figure)) == range_list(0, count)
-      .sum(part => part_total(@question, figure, floods, ranges, part, count))
-    parts_add_up(@question, figure, floods, ranges, count)
-  }
-
-  Priced { year_count: catalog.year_count, flood_count: catalog.flood_count, totals: sum }
-}
-
-// The ranges are dealt out to the parts in turn.
-fn Pricer.price_part(
-  self,
-  catalog: Catalog,
-  ranges: [Range],
-  part: Int,
-  part_count: Int,
-) -> Totals {
-  require part_count > 0
-  proved require @is_empty()
-  claim result.is_for(@question)
-  claim every floods: List<Flood> {
-    every figure: Figure {
-      if catalog.holds(floods) {
-        result.value(figure) == part_total(@question, figure, floods, ranges, part, part_count)
-      }
-    }
-  }
-
-  var pricer = copy self
-  for i, range in ranges {
-    invariant every floods: List<Flood> {
-      every figure: Figure {
-        if catalog.holds(floods) {
-          pricer.value(figure)
-            == part_total(@question, figure, floods, ranges[..i], part, part_count)
-        }
-      }
-    }
-
-    if i % part_count != part { continue }
-    batch = catalog.batch(range)
-    pricer.add(batch)
-    prove every floods: List<Flood> {
-      every figure: Figure {
-        if catalog.holds(floods) {
-          @question.batch_total(figure, batch, batch.years.size)
-            == range_total(@question, figure, floods, range)
-        }
-      }
-    } by {
-      batch_has_range(@question, figure, floods, batch, range)
-    }
-  }
-
-  pricer.finish()
-}
-
-spec fn range_total(question: Question, figure: Figure, floods: [Flood], range: Range) -> Int {
-  question.plain_total(figure, floods, range.first_year, range.first_year + range.size)
-}
-
-spec fn part_total(
-  question: Question,
-  figure: Figure,
-  floods: [Flood],
-  ranges: [Range],
-  part: Int,
-  part_count: Int,
-) -> Int {
-  require part_count > 0
-
-  last = ranges.last() else return 0
-  part_total(question, figure, floods, ranges[..ranges.size - 1], part, part_count)
-    + if (ranges.size - 1) % part_count == part {
-      range_total(question, figure, floods, last)
-    } else {
-      0
-    }
-}
-
-proof fn batch_has_range(
-  question: Question,
-  figure: Figure,
-  floods: [Flood],
-  batch: Batch,
-  range: Range,
-) {
-  spec end = range.first_year + range.size
-
-  require batch.is_sound(), question.has_no_layer_below(batch.floor), range.size >= 0
-  require every year in batch.years { range.first_year <= year < end }
-  require every year in range.first_year..end { batch.has_year_of(floods, year) }
-
-  claim question.batch_total(figure, batch, batch.years.size)
-    == range_total(question, figure, floods, range)
-
-  totals.total_by_year(question, figure, batch, batch.years.size, range.first_year, end)
-  prove every year in range.first_year..end {
-    question.value(figure, batch.year(year)) == question.value(figure, rules.year_of(floods, year))
-  } by {
-    totals.same_answers_same_value(question, figure, batch, floods, year)
-  }
-}
-
-proof fn parts_add_up(
-  question: Question,
-  figure: Figure,
-  floods: [Flood],
-  ranges: [Range],
-  count: Int,
-) {
-  spec last_year = years_in(ranges, ranges.size)
-
-  require count > 0, run_up_to(ranges, last_year)
-
-  claim range_list(0, count).sum(part => part_total(question, figure, floods, ranges, part, count))
-    == question.plain_total(figure, floods, 1, last_year + 1)
-
-  if ranges.size > 0 {
-    earlier = ranges[..ranges.size - 1]
-    parts_add_up(question, figure, floods, earlier, count)
-    sum_differs_at(
-      range_list(0, count),
-      earlier.size % count,
-      part => part_total(question, figure, floods, ranges, part, count),
-      part => part_total(question, figure, floods, earlier, part, count),
-    )
   }
 }
 

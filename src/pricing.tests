@@ -1,6 +1,7 @@
 import sim
 import tasks
-import ./catalog { Year }
+import ./by_range { years_per_batch }
+import ./catalog { Catalog, Year }
 import ./combination { Combination }
 import ./plain
 import ./samples { Scale, buying, catalog_of }
@@ -9,10 +10,10 @@ import ./tally { Excess }
 fn price(
   catalog: Catalog,
   question: Question,
-  part_count: Size,
+  core_count: Size,
   batch_size: Size = 1000,
 ) -> Totals {
-  Pricer(question).price(catalog, part_count, batch_size).totals
+  by_range.price(catalog, Pricer(question), core_count, batch_size).totals
 }
 
 // Year 1 is below both layers, and year 4 has no floods.

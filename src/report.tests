@@ -1,4 +1,5 @@
 import sim
+import ./by_range
 import ./catalog { Flood }
 import ./plain
 import ./pricing { Pricer }
@@ -11,7 +12,8 @@ fn report_on(
   target: Target,
   current: Int? = none,
 ) -> Report {
-  Report(Pricer(question).price(catalog_of(year_count, floods), 1), question, target, current)
+  priced = by_range.price(catalog_of(year_count, floods), Pricer(question), 1)
+  Report(priced, question, target, current)
 }
 
 // One flood of 25, which a layer from 10 to 20 brings down to 15.
