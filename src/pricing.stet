@@ -1,6 +1,9 @@
 // Runs years through the layers and combinations, and adds up what happens in them.
-import ./batch { Batch, Cursor, listed_year }
+import ./batch { Batch, Cursor }
 import ./catalog { Flood }
+import ./effects {
+  batch_adds_up, batch_effect, effect_in, effect_of, no_effect_between, without_layers,
+}
 import ./grid { Grid, Lanes, are_payouts, lane_count, pays_nothing_above }
 import ./layer { Layer, floor_of }
 import ./money { Amount }
@@ -68,28 +71,6 @@ pub spec fn Pricer.value(self, figure: Figure) -> Int {
   without_layers(@question, figure, @uncovered)
     + effect_in(@question, figure, @sums.years)
     + @grids.sum(grid => effect_in(@question, figure, grid.years))
-}
-
-// What a figure would be if no layer paid anything.
-spec fn without_layers(question: Question, figure: Figure, uncovered: Risk) -> Int {
-  if risk_figure(question, figure) is some(which) { uncovered.value(which) } else { 0 }
-}
-
-spec fn risk_figure(question: Question, figure: Figure) -> RiskFigure? {
-  match figure {
-    :uncovered(which) => which
-    :combination(i, which) if 0 <= i < question.combinations.size => which
-    else => none
-  }
-}
-
-// How the layers change a figure. They only do in a year with covered floods.
-spec fn effect_of(question: Question, figure: Figure, year: FloodYear) -> Int {
-  question.value(figure, year) - question.value(figure, FloodYear { ..year, floods: [] })
-}
-
-spec fn effect_in(question: Question, figure: Figure, years: [FloodYear]) -> Int {
-  years.sum(year => effect_of(question, figure, year))
 }
 
 pub spec fn Pricer.is_empty(self) -> Bool {
@@ -164,47 +145,6 @@ pub fn Pricer.add(edit self, batch: Batch) {
       == (old self).value(figure) + question.batch_total(figure, batch, batch.years.size)
   } by {
     batch_adds_up(question, figure, batch, batch.years.size)
-  }
-}
-
-spec fn batch_effect(question: Question, figure: Figure, batch: Batch, count: Int) -> Int {
-  range_list(0, count).sum(position => effect_of(question, figure, batch.year_at(position)))
-}
-
-proof fn no_effect_between(question: Question, batch: Batch, start: Int, end: Int) {
-  require 0 <= start <= end, every i in start..end { batch.year_at(i).floods.size == 0 }
-  claim every figure: Figure {
-    batch_effect(question, figure, batch, end) == batch_effect(question, figure, batch, start)
-  }
-
-  if end > start { no_effect_between(question, batch, start, end - 1) }
-}
-
-proof fn batch_adds_up(question: Question, figure: Figure, batch: Batch, count: Int) {
-  require batch.is_sound(), 0 <= count <= batch.years.size
-
-  spec losses = batch.losses[..count]
-  spec reserves = question.reserves.units
-
-  decreases count
-
-  claim question.batch_total(figure, batch, count) - batch_effect(question, figure, batch, count)
-    == match risk_figure(question, figure) {
-      some(:retained) => losses.sum(cents => max(cents, 0))
-      some(:over_reserves(:years)) => losses.count(cents => cents > reserves)
-      some(:over_reserves(:cents)) => losses.sum(cents => max(cents - reserves, 0))
-      none => 0
-    }
-
-  if count > 0 {
-    batch_adds_up(question, figure, batch, count - 1)
-    listed_year(batch, count - 1)
-    if figure is :combination(i, _) and 0 <= i < question.combinations.size {
-      rules.nothing_is_paid_without_floods(
-        FloodYear { loss: losses[count - 1], floods: [] },
-        question.combinations[i].stakes,
-      )
-    }
   }
 }
 
