@@ -3,9 +3,13 @@ import tasks
 import ./by_range { years_per_batch }
 import ./catalog { Catalog, Year }
 import ./combination { Combination }
+import ./grid { lane_count }
+import ./layer { Layer }
 import ./plain
 import ./samples { Scale, buying, catalog_of }
+import ./stake { Stake }
 import ./tally { Excess }
+import ./totals { LayerTotals }
 
 fn price(
   catalog: Catalog,
