@@ -1,7 +1,7 @@
 import sim
 import tasks
 import ./by_range { years_per_batch }
-import ./catalog { Catalog, Year }
+import ./catalog { Catalog, Flood, Year }
 import ./combination { Combination }
 import ./grid { lane_count }
 import ./layer { Layer }
