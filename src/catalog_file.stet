@@ -10,7 +10,7 @@ import ./extent { Extent }
 import ./flood_rows { Buffer, Header, RowReader, count_of, end_of_last_row, needed_columns }
 import ./flood_scan { Column }
 import ./in_order
-import ./input { BadInput }
+import ./input { BadInput, Table }
 import ./money { Amount }
 import ./pricing { Pricer }
 import ./segments { Irregular, SegmentedFile, Tickets }
@@ -155,10 +155,9 @@ fn read_header(edit stream: Stream) -> Header {
     if quote_count % 2 == 0 and not line.trim_prefix("\u{feff}").is_blank() { break }
   }
 
-  rows = input.open_table(text, needed_columns)
+  rows = Table(text, needed_columns)
   if rows.names.first_where(name => names_weights(name)) is some(name) {
-    message = "the column `{name}` may hold weights, but years must be equally likely"
-    fail BadInput { line: rows.line(), message }
+    fail rows.bad_row("the column `{name}` may hold weights, but years must be equally likely")
   }
 
   columns = rows.names.map(name => match name {

@@ -91,9 +91,9 @@ pub simd fn count_of(bytes: [u8], wanted: u8) -> Int {
 
 // Reads any valid CSV, on one core.
 pub fn read_floods(text: Str, year_count: Year) -> List<Flood> {
-  var rows = input.open_table(text, needed_columns), floods = List<Flood>()
-  while input.next_row(edit rows) {
-    floods.push(Flood { year: year_in(rows, year_count), loss: input.amount(rows, "loss") })
+  var rows = Table(text, needed_columns), floods = List<Flood>()
+  while rows.next_row() {
+    floods.push(Flood { year: year_in(rows, year_count), loss: rows.amount("loss") })
   }
 
   floods
@@ -103,12 +103,9 @@ pub fn read_floods(text: Str, year_count: Year) -> List<Flood> {
 type WholeNumber = Decimal(0)
 
 fn year_in(rows: Table, year_count: Year) -> Year {
-  if WholeNumber.read(input.cell(rows, "year")) is some(year) and 1 <= year.units <= year_count {
+  if WholeNumber.read(rows.cell("year")) is some(year) and 1 <= year.units <= year_count {
     return year.units
   }
 
-  fail BadInput {
-    line: rows.line(),
-    message: "`year` must be a whole number from 1 to {year_count}, which is --years",
-  }
+  fail rows.bad_row("`year` must be a whole number from 1 to {year_count}, which is --years")
 }

@@ -9,19 +9,21 @@ pub data BadInput { line: Int, message: Text }
 pub type Table { pub readonly names: List<Text>, reader: csv.Reader }
 
 // Reads the header, which has to name all of `columns`.
-pub fn open_table(text: Str, columns: [Str]) -> Table {
+pub fn Table.new(text: Str, columns: [Str]) -> Table {
   var reader = csv.reader(text, ',')
   _ = reader.next() catch e { fail invalid_csv(e.line, e.kind) }
   names = reader.row.map(name => name.trim().lower_ascii())
   if repeats_a_name(names) { fail invalid_csv(reader.line, :duplicate_column) }
+  reader.max_cells = names.size  // So a row of commas can't fill the memory.
+
+  rows = Table { names, reader }
   for column in columns {
-    if not names.any(name => name == column) {
-      fail BadInput { line: reader.line, message: "the header needs a column named `{column}`" }
+    if not rows.names.any(name => name == column) {
+      fail rows.bad_row("the header needs a column named `{column}`")
     }
   }
 
-  reader.max_cells = names.size  // So a row of commas can't fill the memory.
-  Table { names, reader }
+  rows
 }
 
 fn repeats_a_name(names: [Text]) -> Bool {
@@ -33,39 +35,40 @@ fn repeats_a_name(names: [Text]) -> Bool {
   false
 }
 
-pub fn next_row(edit rows: Table) -> Bool {
-  has_row = rows.reader.next() catch e {
+pub fn Table.next_row(edit self) -> Bool {
+  has_row = @reader.next() catch e {
     fail invalid_csv(e.line, if e.kind is :too_many_cells { :wrong_cell_count } else { e.kind })
   }
 
-  if has_row and rows.reader.row.size != rows.names.size {
-    fail invalid_csv(rows.line(), :wrong_cell_count)
-  }
-
+  if has_row and @reader.row.size != @names.size { fail invalid_csv(@line(), :wrong_cell_count) }
   has_row
 }
 
 // The line on which the current row starts.
-pub fn Table.line(self) -> Size { @reader.line }
+fn Table.line(self) -> Size { @reader.line }
+
+// A refusal of the current row, which at first is the header.
+pub fn Table.bad_row(self, message: Str) -> BadInput { BadInput { line: @line(), message } }
 
 // Returns none if there's no such column.
-pub fn optional_cell(rows: Table, column: Str) -> Str? {
-  from rows
+pub fn Table.optional_cell(self, column: Str) -> Str? {
+  from self
 
-  rows.reader.row[try rows.names.find_where(name => name == column)].trim()
+  @reader.row[try @names.find_where(name => name == column)].trim()
 }
 
-pub fn cell(rows: Table, column: Str) -> Str {
-  from rows
+pub fn Table.cell(self, column: Str) -> Str {
+  from self
 
-  optional_cell(rows, column) else panic("open_table checks the columns")
+  @optional_cell(column) else panic("Table.new checks the columns")
 }
 
-pub fn amount(rows: Table, column: Str) -> Amount {
-  money.read_amount(cell(rows, column)) else fail BadInput {
-    line: rows.line(),
-    message: "`{column}` must be an amount from 0 to {money.largest}, with at most two decimals",
-  }
+pub fn Table.amount(self, column: Str) -> Amount {
+  money.read_amount(@cell(column)) else fail @not_an_amount(column)
+}
+
+fn Table.not_an_amount(self, column: Str) -> BadInput {
+  @bad_row("`{column}` must be an amount from 0 to {money.largest}, with at most two decimals")
 }
 
 fn invalid_csv(line: Size, kind: csv.ErrorKind) -> BadInput {

@@ -7,8 +7,8 @@ pub fn problem_text(problem: BadInput) -> Text { "{problem.line}: {problem.messa
 fn read_as_table(text: Str) -> List<(Int, Text)> {
   var found = List<(Int, Text)>()
   {
-    var rows = open_table(text, ["b"])
-    while next_row(edit rows) { found.push((rows.line(), cell(rows, "b"))) }
+    var rows = Table(text, ["b"])
+    while rows.next_row() { found.push((rows.line(), rows.cell("b"))) }
   } catch e {
     found.push((e.line, e.message))
   }

@@ -12,13 +12,13 @@ pub fn read_layers(text: Str) -> List<Layer> {
   var rows =
     open_strictly(text, ["layer", "from", "to", "yearly_cap", "premium"], ["share_percent"])
   var layers = List<Layer>(), names = Set<Text>()
-  while input.next_row(edit rows) {
+  while rows.next_row() {
     name = new_name(rows, "layer", edit names)
     (from, to) = (typed_amount(rows, "from"), typed_amount(rows, "to"))
     (yearly_cap, premium) = (typed_amount(rows, "yearly_cap"), typed_amount(rows, "premium"))
-    if name.has('+') { fail bad_row(rows, "a layer's name can't contain +") }
-    if to <= from { fail bad_row(rows, "`to` must be above `from`") }
-    if yearly_cap == 0 { fail bad_row(rows, "`yearly_cap` must be above 0") }
+    if name.has('+') { fail rows.bad_row("a layer's name can't contain +") }
+    if to <= from { fail rows.bad_row("`to` must be above `from`") }
+    if yearly_cap == 0 { fail rows.bad_row("`yearly_cap` must be above 0") }
     layers.push(Layer { name, from, to, yearly_cap, premium, offered: offered_share(rows) })
   }
 
@@ -31,13 +31,13 @@ pub fn read_combinations(text: Str, layers: [Layer]) -> List<Combination> {
 
   var rows = open_strictly(text, ["combination", "layers"], [])
   var combinations = List<Combination>(), names = Set<Text>()
-  while input.next_row(edit rows) {
+  while rows.next_row() {
     name = new_name(rows, "combination", edit names)
     chosen = chosen_stakes(rows, layers, positions)
-    combinations.push(Combination(name, chosen) catch e { fail bad_row(rows, explain(e)) })
+    combinations.push(Combination(name, chosen) catch e { fail rows.bad_row(explain(e)) })
   }
 
-  if combinations.is_empty() { fail bad_row(rows, "no combinations are proposed") }
+  if combinations.is_empty() { fail rows.bad_row("no combinations are proposed") }
   combinations
 }
 
@@ -46,10 +46,10 @@ pub fn read_combinations(text: Str, layers: [Layer]) -> List<Combination> {
 fn open_strictly(text: Str, columns: [Str], optional: [Str]) -> Table {
   from text, columns
 
-  rows = input.open_table(text, columns)
+  rows = Table(text, columns)
   for name in rows.names {
     if not columns.has(name) and not optional.has(name) {
-      fail bad_row(rows, "the column `{name}` isn't known")
+      fail rows.bad_row("the column `{name}` isn't known")
     }
   }
 
@@ -57,10 +57,10 @@ fn open_strictly(text: Str, columns: [Str], optional: [Str]) -> Table {
 }
 
 fn new_name(rows: Table, column: Str, edit names: Set<Text>) -> Text {
-  name = input.cell(rows, column)
-  if name.is_empty() { fail bad_row(rows, "the {column} has no name") }
+  name = rows.cell(column)
+  if name.is_empty() { fail rows.bad_row("the {column} has no name") }
   if names.has(name) {
-    fail bad_row(rows, "there's already a {column} named `{name}`")
+    fail rows.bad_row("there's already a {column} named `{name}`")
   }
 
   names.add(name)
@@ -68,21 +68,21 @@ fn new_name(rows: Table, column: Str, edit names: Set<Text>) -> Text {
 }
 
 fn typed_amount(rows: Table, column: Str) -> Amount {
-  if money.has_thousands_point(input.cell(rows, column)) {
-    fail bad_row(rows, "`{column}` {money.thousands_problem}")
+  if money.has_thousands_point(rows.cell(column)) {
+    fail rows.bad_row("`{column}` {money.thousands_problem}")
   }
 
-  input.amount(rows, column)
+  rows.amount(column)
 }
 
 fn offered_share(rows: Table) -> Share {
-  cell = input.optional_cell(rows, "share_percent") else return share.whole
-  read_share(cell) else fail bad_row(rows, "`share_percent` must be {share_rule}")
+  cell = rows.optional_cell("share_percent") else return share.whole
+  read_share(cell) else fail rows.bad_row("`share_percent` must be {share_rule}")
 }
 
 // Returns them in the order of `layers`. `positions` says where each name is among those.
 fn chosen_stakes(rows: Table, layers: [Layer], positions: Map<Text, Int>) -> List<Stake> {
-  listed = input.cell(rows, "layers")
+  listed = rows.cell("layers")
   if listed.is_empty() { return [] }
   entries = listed.split('+').map(entry => read_entry(rows, entry.trim(), layers, positions))
   entries.sorted().map(((position, share)) => Stake { layer: layers[position], share })
@@ -93,16 +93,15 @@ fn chosen_stakes(rows: Table, layers: [Layer], positions: Map<Text, Int>) -> Lis
 fn read_entry(rows: Table, entry: Str, layers: [Layer], positions: Map<Text, Int>) -> (Int, Share) {
   if positions.get(entry) is some(position) { return (position, layers[position].offered) }
 
-  (start, some(end)) = entry.cut_last('@') else fail bad_row(rows, "no layer is named `{entry}`")
+  (start, some(end)) = entry.cut_last('@') else fail rows.bad_row("no layer is named `{entry}`")
   name = start.trim()
-  position = positions.get(name) else fail bad_row(rows, "no layer is named `{entry}` or `{name}`")
+  position = positions.get(name) else fail rows.bad_row("no layer is named `{entry}` or `{name}`")
   bought =
-    read_share(end.trim()) else fail bad_row(rows, "the share of `{name}` must be {share_rule}")
+    read_share(end.trim()) else fail rows.bad_row("the share of `{name}` must be {share_rule}")
   offered = layers[position].offered
   if bought > offered {
-    fail bad_row(
-      rows,
-      "`{name}` offers {percent_text(offered)}, so {percent_text(bought)} can't be bought",
+    fail rows.bad_row(
+      "`{name}` offers {percent_text(offered)}, so {percent_text(bought)} can't be bought"
     )
   }
 
@@ -121,5 +120,3 @@ fn explain(refusal: Refusal) -> Text {
     :named_no_cover => "a combination with layers can't be named `{no_cover}`"
   }
 }
-
-fn bad_row(rows: Table, message: Str) -> BadInput { BadInput { line: rows.line(), message } }
