@@ -67,6 +67,15 @@ pub fn Table.amount(self, column: Str) -> Amount {
   money.read_amount(@cell(column)) else fail @not_an_amount(column)
 }
 
+pub fn Table.typed_amount(self, column: Str) -> Amount {
+  money.read_typed_amount(@cell(column)) catch slip {
+    fail match slip {
+      :thousands_point => @bad_row("`{column}` {slip.problem}")
+      :not_money | :negative => @not_an_amount(column)
+    }
+  }
+}
+
 fn Table.not_an_amount(self, column: Str) -> BadInput {
   @bad_row("`{column}` must be an amount from 0 to {money.largest}, with at most two decimals")
 }

@@ -13,14 +13,14 @@ import ./combination { Combination }
 import ./extent { Extent, FloodCount, NotWhole }
 import ./input { BadInput }
 import ./ledger
-import ./money { Amount, Money }
+import ./money { Amount }
 import ./proposals
 import ./report { Report }
 import ./totals { Question }
 
 // Runs simulated floods through reinsurance layers, and recommends the cheapest combination that
 // keeps enough years within the pool's reserves.
-data Options {
+data CommandLine {
   catalog: cli.File,  // CSV with the columns year and loss
   // CSV with the columns layer, from, to, yearly_cap, premium and optionally share_percent
   layers: cli.File,
@@ -36,7 +36,7 @@ data Options {
   ledger: Text?,
 }
 
-Options is cli.Cli {
+CommandLine is cli.Cli {
   catalog as "CATALOG",
   layers as "LAYERS",
   combinations as "COMBINATIONS",
@@ -46,15 +46,27 @@ Options is cli.Cli {
   ledger as "--ledger NAME"
 }
 
+// What a CommandLine asks for, once all of it has been checked.
+data Options {
+  catalog: cli.File,
+  layers: cli.File,
+  combinations: cli.File,
+  years: Year,
+  reserves: Amount,
+  target: Target,
+  floods: FloodCount?,
+  current: Text?,
+  ledger: Text?,
+}
+
 // Each case holds the message for the user.
 type Failure = bad_input(Text) | output_lost(Text)
 
 data FileChanged {}
 
 pub fn main() -> u8 {
-  options = cli.read<Options>("flood-cover", reject_repeats: true) catch e { return cli.report(e) }
-  reserves = read_reserves(options.reserves) catch e { return cli.report(e) }
-  run(options, reserves) catch failure {
+  options = read_options() catch e { return cli.report(e) }
+  run(options) catch failure {
     match failure {
       :bad_input(message) => report_error(2, message)
       :output_lost(message) => report_error(3, "the output is incomplete: {message}")
@@ -62,19 +74,27 @@ pub fn main() -> u8 {
   }
 }
 
-// cli can't read this option as an Amount, since it would drop the last 0 of 8.000.
-fn read_reserves(text: Str) -> Amount {
-  if money.has_thousands_point(text) { fail bad_reserves(money.thousands_problem) }
-  number =
-    Money.read(text) else fail bad_reserves("has to be a number with at most 2 decimal places")
-  Amount.of(number) else fail bad_reserves("must be at least 0")
+// cli can't read --reserves as an Amount itself, since it would drop the last 0 of 8.000.
+fn read_options() -> Options {
+  given = cli.read<CommandLine>("flood-cover", reject_repeats: true)
+  reserves = money.read_typed_amount(given.reserves) catch slip {
+    fail cli.invalid("flood-cover", "--reserves {slip.problem}")
+  }
+
+  Options {
+    catalog: given.catalog,
+    layers: given.layers,
+    combinations: given.combinations,
+    years: given.years,
+    reserves,
+    target: given.target_percent,
+    floods: given.floods,
+    current: given.current,
+    ledger: given.ledger,
+  }
 }
 
-fn bad_reserves(problem: LogLine) -> cli.Error {
-  cli.invalid("flood-cover", "--reserves {problem}")
-}
-
-fn run(options: Options, reserves: Amount) -> u8 {
+fn run(options: Options) -> u8 {
   // No report or ledger is made from more or fewer floods than --floods gives.
   claim before Report.new(priced, _, _, _) {
     if options.floods is some(expected) { priced.flood_count == expected }
@@ -92,9 +112,9 @@ fn run(options: Options, reserves: Amount) -> u8 {
     return 0
   }
 
-  question = Question { layers, combinations, reserves }
+  question = Question { layers, combinations, reserves: options.reserves }
   priced = with_catalog(options, (take file) => file.price(question))
-  report = Report(priced, question, options.target_percent, current)
+  report = Report(priced, question, options.target, current)
   io.with_stdout(add => add(report.text())) catch e { fail Failure.output_lost("{e}") }
   if report.recommended is none { 1 } else { 0 }
 }

@@ -13,14 +13,23 @@ expect read_amount("0.755") is none and read_amount("-1") is none and read_amoun
 expect read_amount("92233720368547758.07") == largest
 expect read_amount("92233720368547758.08") is none
 
-// A person who types 1.200 may mean 1,200.
-pub fn has_thousands_point(text: Str) -> Bool {
+pub table Mistyped | problem: LogLine {
+  thousands_point  | "has three digits after its point, which could mark thousands: write 1200 or 1.20, not 1.200"
+  not_money        | "has to be a number with at most 2 decimal places"
+  negative         | "must be at least 0"
+}
+
+// This is stricter than `read_amount`, since a person who types 1.200 may mean 1,200.
+pub fn read_typed_amount(text: Str) -> Amount {
+  if has_thousands_point(text) { fail Mistyped.thousands_point }
+  number = Money.read(text) else fail Mistyped.not_money
+  Amount.of(number) else fail Mistyped.negative
+}
+
+fn has_thousands_point(text: Str) -> Bool {
   (_, some(end)) = text.cut_last('.') else return false
   end.size == 3 and end.bytes.all(byte => byte.is_digit())
 }
-
-pub const thousands_problem =
-  "has three digits after its point, which could mark thousands: write 1200 or 1.20, not 1.200"
 
 pub type Percent = Decimal(6)
 

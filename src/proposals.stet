@@ -2,7 +2,7 @@
 import ./combination { Combination, Refusal, no_cover }
 import ./input { BadInput, Table }
 import ./layer { Layer }
-import ./money { Amount, percent_text }
+import ./money { percent_text }
 import ./share { Share, read_share }
 import ./stake { Stake }
 
@@ -14,8 +14,8 @@ pub fn read_layers(text: Str) -> List<Layer> {
   var layers = List<Layer>(), names = Set<Text>()
   while rows.next_row() {
     name = new_name(rows, "layer", edit names)
-    (from, to) = (typed_amount(rows, "from"), typed_amount(rows, "to"))
-    (yearly_cap, premium) = (typed_amount(rows, "yearly_cap"), typed_amount(rows, "premium"))
+    (from, to) = (rows.typed_amount("from"), rows.typed_amount("to"))
+    (yearly_cap, premium) = (rows.typed_amount("yearly_cap"), rows.typed_amount("premium"))
     if name.has('+') { fail rows.bad_row("a layer's name can't contain +") }
     if to <= from { fail rows.bad_row("`to` must be above `from`") }
     if yearly_cap == 0 { fail rows.bad_row("`yearly_cap` must be above 0") }
@@ -65,14 +65,6 @@ fn new_name(rows: Table, column: Str, edit names: Set<Text>) -> Text {
 
   names.add(name)
   name
-}
-
-fn typed_amount(rows: Table, column: Str) -> Amount {
-  if money.has_thousands_point(rows.cell(column)) {
-    fail rows.bad_row("`{column}` {money.thousands_problem}")
-  }
-
-  rows.amount(column)
 }
 
 fn offered_share(rows: Table) -> Share {

@@ -36,7 +36,8 @@ test "a bad quote is refused, with its line" {
   expect layers_problem("{header}A,5,6,1,1\n\nA,6,7,1,1") == "4: there's already a layer named `A`"
   expect layers_problem("{header}A,5,6,1,{each("-1", "0.0001", "", "$5", "1e30")}")
     == "2: `premium` must be an amount from 0 to 92233720368547758.07, with at most two decimals"
-  expect layers_problem("{header}A,5,6,1,0.001") == "2: `premium` {money.thousands_problem}"
+  expect layers_problem("{header}A,5,6,1,0.001")
+    == "2: `premium` {money.Mistyped.thousands_point.problem}"
   expect layers_problem("{header}A,5,6,1,1,000").starts_with("2: ")
 }
 
