@@ -6,7 +6,6 @@ import system
 import ./by_range
 import ./catalog { Catalog, Year }
 import ./collector { Collector, Spans }
-import ./extent { Extent }
 import ./flood_rows { Buffer, Header, RowReader, count_of, end_of_last_row, needed_columns }
 import ./flood_scan { Column }
 import ./in_order
@@ -15,6 +14,7 @@ import ./money { Amount }
 import ./pricing { Pricer }
 import ./segments { Irregular, SegmentedFile, Tickets }
 import ./totals { Priced, Question }
+import ./wholeness { Ending }
 
 const bytes_per_piece = 1 << 18
 const years_for_huge_pages = 1 << 21
@@ -64,28 +64,23 @@ pub fn CatalogFile.new(
   CatalogFile { header, year_count, stream, piece_size, segmented }
 }
 
-pub fn CatalogFile.price(take self, question: Question) -> (Priced, Extent) {
-  claim if succeeds { result.1.flood_count == result.0.flood_count }
-
+pub fn CatalogFile.price(take self, question: Question) -> (Priced, Ending) {
   pricer = Pricer(question)
   if @segmented is some(source) and in_order.price(source, pricer) is some(priced) {
-    return (priced, Extent { flood_count: priced.flood_count, ends_with_lf: source.ends_with_lf() })
+    return (priced, source.ending())
   }
 
-  (catalog, extent) = @read(pricer.floor())
-  (by_range.price(catalog, pricer, cores.count()), extent)
+  (catalog, ending) = @read(pricer.floor())
+  (by_range.price(catalog, pricer, cores.count()), ending)
 }
 
 // Floods above `floor` are covered.
-pub fn CatalogFile.read(take self, floor: Amount) -> (Catalog, Extent) {
-  claim if succeeds { result.1.flood_count == result.0.flood_count }
-
+pub fn CatalogFile.read(take self, floor: Amount) -> (Catalog, Ending) {
   // The years' sums are changed at random places, which is slow in small pages.
   if @year_count >= years_for_huge_pages { cores.use_huge_pages() }
 
   if @segmented is some(source) and read_segments(source, floor) is some(whole) {
-    extent = Extent { flood_count: whole.flood_count, ends_with_lf: source.ends_with_lf() }
-    return (whole, extent)
+    return (whole, source.ending())
   }
 
   read_stream(take @stream, @header, @year_count, floor, @piece_size)
@@ -115,12 +110,11 @@ fn read_stream(
   year_count: Year,
   floor: Amount,
   piece_size: Size,
-) -> (Catalog, Extent) {
+) -> (Catalog, Ending) {
   require piece_size > 0
-  claim if succeeds { result.1.flood_count == result.0.flood_count }
 
   var spans = collector.empty_spans(year_count)
-  extent = with Spans = edit spans {
+  (flood_count, ending) = with Spans = edit spans {
     (progress, finished) = cores.fold_stream(
       stream,
       (edit rest) => next_piece(edit rest, piece_size),
@@ -130,10 +124,10 @@ fn read_stream(
       (edit so_far, take result) => so_far.add(result),
     )
 
-    Extent { flood_count: progress.floods.finish(), ends_with_lf: finished.is_after_lf }
+    (progress.floods.finish(), Ending { is_lf: finished.is_after_lf })
   }
 
-  (collector.into_catalog(spans, year_count, extent.flood_count, floor), extent)
+  (collector.into_catalog(spans, year_count, flood_count, floor), ending)
 }
 
 fn Progress.add(edit self, result: PieceResult) {

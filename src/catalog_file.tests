@@ -31,11 +31,11 @@ fn read_in_pieces(text: Str, piece_size: Size) -> Text {
 
 fn describe(
   text: Str,
-  read_it: fn() -> (Catalog, Extent) fails BadInput | YearTooLarge | io.Error,
+  read_it: fn() -> (Catalog, Ending) fails BadInput | YearTooLarge | io.Error,
 ) -> Text {
-  (catalog, extent) = read_it() catch BadInput(e) { return problem_text(e) }
+  (catalog, ending) = read_it() catch BadInput(e) { return problem_text(e) }
 
-  expect extent == Extent { flood_count: catalog.flood_count, ends_with_lf: text.ends_with("\n") }
+  expect ending == Ending { is_lf: text.ends_with("\n") }
   "{samples.contents_of(catalog)}"
 }
 

@@ -10,13 +10,13 @@ import ./catalog { Year, YearTooLarge }
 import ./catalog_file { CatalogFile }
 import ./choice { Target }
 import ./combination { Combination }
-import ./extent { Extent, FloodCount, NotWhole }
 import ./input { BadInput }
 import ./ledger
 import ./money { Amount }
 import ./proposals
 import ./report { Report }
 import ./totals { Question }
+import ./wholeness { Ending, FloodCount, check_whole }
 
 // Runs simulated floods through reinsurance layers, and recommends the cheapest combination that
 // keeps enough years within the pool's reserves.
@@ -113,7 +113,8 @@ fn run(options: Options) -> u8 {
   }
 
   question = Question { layers, combinations, reserves: options.reserves }
-  priced = with_catalog(options, (take file) => file.price(question))
+  (priced, ending) = with_catalog(options, (take file) => file.price(question))
+  check_floods(options, priced.flood_count, ending)
   report = Report(priced, question, options.target, current)
   io.with_stdout(add => add(report.text())) catch e { fail Failure.output_lost("{e}") }
   if report.recommended is none { 1 } else { 0 }
@@ -125,25 +126,31 @@ fn position_named(combinations: [Combination], name: Str, option: Str) -> Int {
 }
 
 fn print_ledger(options: Options, chosen: Combination) {
-  catalog = with_catalog(options, (take file) => file.read(chosen.floor()))
+  (catalog, ending) = with_catalog(options, (take file) => file.read(chosen.floor()))
+  check_floods(options, catalog.flood_count, ending)
   ledger.print(catalog, chosen) catch e { fail Failure.output_lost("{e}") }
+}
+
+fn check_floods(options: Options, flood_count: Size, ending: Ending) {
+  claim if succeeds and options.floods is some(expected) { flood_count == expected }
+
+  check_whole(flood_count, ending, options.floods) catch problem {
+    fail Failure.bad_input("{options.catalog.text()}: {problem.message()}")
+  }
 }
 
 fn with_catalog<T: Owned>(
   options: Options,
-  use: fn(take CatalogFile) -> (T, Extent) fails BadInput | YearTooLarge | io.Error,
+  use: fn(take CatalogFile) -> T fails BadInput | YearTooLarge | io.Error,
 ) -> T {
   file = options.catalog
   {
     opened = io.open(file.path())
-    (contents, extent) = while_unchanged(opened, () => use(CatalogFile(opened, options.years)))
-    extent.check_whole(options.floods)
-    contents
+    while_unchanged(opened, () => use(CatalogFile(opened, options.years)))
   } catch e {
     fail match e {
       FileChanged(_) => Failure.bad_input("{file.text()}: it changed while it was being read")
       BadInput(problem) => bad_line(file, problem)
-      NotWhole(problem) => Failure.bad_input("{file.text()}: {problem.message()}")
       io.Error(error) => Failure.bad_input("{error.unquoted()}")
       YearTooLarge(too_large) => {
         Failure.bad_input("{file.text()}: year {too_large.year} loses more than {money.largest}")

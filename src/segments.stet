@@ -7,6 +7,7 @@ import io
 import ./catalog { Year }
 import ./cell_words { window_size }
 import ./flood_rows { Buffer, Header, RowReader }
+import ./wholeness { Ending }
 
 pub const bytes_per_segment = 1 << 22
 
@@ -42,9 +43,9 @@ internal fn TicketRoll.next(edit self) -> Size? {
 
 internal fn TicketRoll.close(edit self) { @dealt = @count }
 
-pub fn SegmentedFile.ends_with_lf(self) -> Bool {
+pub fn SegmentedFile.ending(self) -> Ending {
   last = @file.read_exact(@end - 1, 1) else fail @file.error(:changed)
-  last[0] == '\n'
+  Ending { is_lf: last[0] == '\n' }
 }
 
 // Provide `Tickets` from this, around `on_each_core`.

@@ -1,19 +1,20 @@
-// How much of a catalog there was, and whether that's all that the analyst expects.
+// Whether a catalog has all that the analyst expects, which is what --floods asks.
 
 pub type FloodCount = Int where it >= 0
 
-pub data Extent { flood_count: Size, ends_with_lf: Bool }
+// What's known of a catalog's last byte.
+pub data Ending { is_lf: Bool }
 
 pub type NotWhole = wrong_count(found: Size, expected: FloodCount) | no_final_lf
 
 // A cut inside the last row can leave the right count and a smaller loss, so the LF is needed too.
 // If no count was given, any catalog passes.
-pub fn Extent.check_whole(self, given: FloodCount?) {
-  claim succeeds == (given is none or given == @flood_count and @ends_with_lf)
+pub fn check_whole(flood_count: Size, ending: Ending, given: FloodCount?) {
+  claim succeeds == (given is none or given == flood_count and ending.is_lf)
 
   expected = given else return
-  if @flood_count != expected { fail NotWhole.wrong_count(@flood_count, expected) }
-  if not @ends_with_lf { fail NotWhole.no_final_lf }
+  if flood_count != expected { fail NotWhole.wrong_count(flood_count, expected) }
+  if not ending.is_lf { fail NotWhole.no_final_lf }
 }
 
 pub fn NotWhole.message(self) -> Text {
