@@ -1,7 +1,8 @@
 import sim
 import system { FakeDisk, FakeStdin }
 import ./catalog { YearTooLarge }
-import ./input { problem_text }
+import ./flood_rows
+import ./input { BadInput, problem_text }
 import ./samples
 
 with Fs, Disk, FileInfo, FileControl = FakeDisk.new()
@@ -21,9 +22,9 @@ fn read_in_pieces(text: Str, piece_size: Size) -> Text {
   file = file_of(text)
   described = describe(text, () => CatalogFile(file, 9, piece_size).read(0))
   expect described == describe(text, () => with Stdin = FakeStdin.new(text) {
-    var stream = Stream { reader: io.stdin() }
-    header = read_header(edit stream)
-    read_stream(stream, header, 9, 0, piece_size)
+    var stream = Stream(io.stdin())
+    header = Header(stream.take_header())
+    stream.read_catalog(header, 9, 0, piece_size)
   })
 
   described

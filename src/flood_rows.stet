@@ -1,14 +1,10 @@
 // Reads a catalog's rows a window at a time, each in the fastest way that can read it.
 import ./catalog { Flood, Year }
+import ./catalog_header { Header, needed_columns }
 import ./cell_words { margin, text_size, window_size }
 import ./flood_scan { Column }
 import ./input { BadInput, Table }
 import ./vector_scan { Scanner }
-
-pub const needed_columns: [Str] = ["year", "loss"]
-
-// `text` has the header's row, and any blank lines before it.
-pub data Header { text: Text, columns: List<Column> }
 
 // Up to `capacity` bytes of rows, with the room around them that the scanners need.
 pub type Buffer { bytes: List<u8>, pub readonly capacity: Size }
@@ -68,7 +64,7 @@ fn RowReader.read_slowly(self, rows: [u8]) -> List<Flood> {
   if flood_scan.scan(edit padded, @header.columns, @year_count) is some(floods) { return floods }
 
   read_floods("{@header.text}{rows.utf8_lossy()}", @year_count) catch problem {
-    fail BadInput { ..problem, line: problem.line - @header.text.count("\n") }
+    fail BadInput { ..problem, line: problem.line - @header.line_count() }
   }
 }
 

@@ -3,7 +3,7 @@ import sim
 import system { FakeDisk }
 import ./catalog { Flood }
 import ./catalog_file { CatalogFile }
-import ./flood_rows { Header }
+import ./catalog_header { Header }
 import ./layer { Layer }
 import ./money { Amount }
 import ./plain

@@ -5,8 +5,9 @@
 import cores
 import io
 import ./catalog { Year }
+import ./catalog_header { Header }
 import ./cell_words { window_size }
-import ./flood_rows { Buffer, Header, RowReader }
+import ./flood_rows { Buffer, RowReader }
 import ./wholeness { Ending }
 
 pub const bytes_per_segment = 1 << 22
