@@ -205,31 +205,35 @@ fn Report.recovered_cents(self, risk: Risk) -> i128 {
 fn Report.verdict(self) -> Text {
   position = @recommended else return "No proposed combination meets the target.\n"
   chosen = @question.combinations[position]
-  names = chosen.stakes.map(stake => {
-    if stake.share < whole {
-      "{percent_text(stake.share)} of {stake.layer.name}"
-    } else {
-      stake.layer.name
-    }
-  })
-
-  layers = if names.is_empty() { "no layers" } else { names.join(" + ") }
-  line = "Recommended: {chosen.name} ({layers}), for a premium of {shown(chosen.premium)}"
-  var verdict = "{printf.replace_control_chars(line)}\n"
+  var verdict = printable_line(recommendation(chosen))
   if @current is some(current) {
-    verdict.add("{printf.replace_control_chars(@change_line(current, position))}\n")
+    verdict.add(printable_line(@change_in_premium(current, position)))
   }
 
-  if chosen.stakes.all(stake => stake.share == whole) { return verdict }
-  "{verdict}\n{@placement_table(chosen.stakes)}"
+  if needs_placement(chosen) { verdict.add("\n{@placement_table(chosen.stakes)}") }
+  verdict
 }
 
-fn Report.change_line(self, current: Int, chosen: Int) -> Text {
+fn recommendation(chosen: Combination) -> Text {
+  names = chosen.stakes.map(stake => stake_name(stake))
+  layers = if names.is_empty() { "no layers" } else { names.join(" + ") }
+  "Recommended: {chosen.name} ({layers}), for a premium of {shown(chosen.premium)}"
+}
+
+fn stake_name(stake: Stake) -> Text {
+  if stake.share == whole { return stake.layer.name }
+  "{percent_text(stake.share)} of {stake.layer.name}"
+}
+
+fn Report.change_in_premium(self, current: Int, chosen: Int) -> Text {
   if chosen == current { return "No change from the current cover." }
   held = @question.combinations[current]
   change: Money = @question.combinations[chosen].premium - held.premium
   "Change in premium from {held.name}: {shown(change)}"
 }
+
+// For whole layers, the table of layers already has what the broker needs.
+fn needs_placement(chosen: Combination) -> Bool { chosen.stakes.any(stake => stake.share < whole) }
 
 // What the broker has to place. Every amount is for the share bought.
 fn Report.placement_table(self, stakes: [Stake]) -> Text {
@@ -259,6 +263,9 @@ fn Report.percent_of_years(self, years: Int, rounding: Round) -> Text {
   percent = ShownPercent(100).mul_div(years, @year_count, rounding) else panic("it's at most 100")
   "{percent}%"
 }
+
+// Names come from the user's files, and mustn't add a line or control the terminal.
+fn printable_line(text: Str) -> Text { "{printf.replace_control_chars(text)}\n" }
 
 fn table_text(rows: [List<Text>]) -> Text {
   column_count = rows.map(row => row.size).max() else 0
