@@ -6,6 +6,7 @@
 import cpu/simd
 import cpu/simd512
 import ./catalog { Year }
+import ./digit_words { Words, zero_digits }
 
 // The most text that's read at once. It stays in a core's first cache with what's made from it.
 pub const window_size = 1 << 14
@@ -15,7 +16,6 @@ pub const margin = 64
 pub const text_size = margin + window_size + 128
 
 const ones: u64 = 0xffff_ffff_ffff_ffff
-const zero_digits: u64 = 0x3030_3030_3030_3030
 
 // What a point becomes when digits become their values.
 const point: u64 = 0x1e
@@ -34,8 +34,6 @@ pub data Shape {
 
 // Each of `loss_ends` is past the separator that follows a loss.
 pub data Rows { text: [u8], year_starts: [Offset], loss_ends: [Offset], shape: Shape }
-
-type Words = [u64; 8]
 
 // The year's word, and the words with the first and the last of the loss's digits.
 type Cells { year: Words, leading: Words, trailing: Words }

@@ -1,4 +1,5 @@
 // A set of layers that the pool could buy together, with its share of each.
+import ./layer { floor_of }
 import ./money { Amount, Percent }
 import ./rules { bought_at, owed_for, premium_for }
 import ./stake { Stake, is_in_order }
@@ -102,11 +103,10 @@ fn sum_of_shares(stakes: [Stake]) -> Percent {
   Percent.units(stakes.sum(stake => stake.share.units))
 }
 
-// Returns the largest loss for which none of its layers pays anything.
 pub fn Combination.floor(self) -> Amount {
   claim every stake in @stakes { result <= stake.layer.from }
 
-  @stakes.map(stake => stake.layer.from).min() else money.largest
+  floor_of(@stakes.map(stake => stake.layer))
 }
 
 pub spec fn is_bought(stake: Stake, combinations: [Combination]) -> Bool {

@@ -2,6 +2,7 @@
 // usual spellings, such as `12,3400.5`, and gives up on anything else, so that the CSV library can
 // read it or say what's wrong.
 import ./catalog { Flood, Year }
+import ./digit_words { zero_digits }
 import ./money { Amount }
 
 pub type Column = year | loss | ignored
@@ -74,7 +75,7 @@ inline fn read_digits(text: [u8], edit at: Int) -> Int? {
 }
 
 // Returns eight bytes, in which each digit has become its value and anything else is 10 or more.
-inline fn digit_word(text: [u8], at: Int) -> u64 { text.load_le64(at) ^ 0x3030_3030_3030_3030 }
+inline fn digit_word(text: [u8], at: Int) -> u64 { text.load_le64(at) ^ zero_digits }
 
 // Adding 0x76 sets the top bit of a byte that's 10 or more. A carry only spoils later bytes.
 inline fn digit_count(word: u64) -> Int {

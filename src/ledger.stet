@@ -30,7 +30,7 @@ pub fn print(catalog: Catalog, combination: Combination, piece_size: Size = year
 }
 
 fn rows_of(catalog: Catalog, range: Range, combination: Combination) -> List<u8> {
-  require catalog.floor <= combination.floor()
+  proved require catalog.floor <= combination.floor()
 
   // Each row has what the rules give for its year, from all of that year's floods.
   claim before ledger_rows.rows_of(first_year, entries) {

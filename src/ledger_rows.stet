@@ -2,6 +2,7 @@
 // the left, and the rows are then put together from the last byte to the first, so that each cell
 // writes over the padding of the one after it.
 import cpu/simd512
+import ./digit_words { Words, zero_digits }
 import ./money { Amount }
 
 const rows_per_run = 128
@@ -12,9 +13,6 @@ const cents_limit = 100_000_000_000_000
 
 // A year and three amounts below those limits, each with its separator.
 const longest_usual_row = 9 + 3 * 16
-const zero_digits: u64 = 0x3030_3030_3030_3030
-
-type Words = [u64; 8]
 
 // Each cell is the last `sizes` bytes of its two words, and ends with its separator.
 type Column {
