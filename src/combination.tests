@@ -1,11 +1,11 @@
 import sim
 import ./layer { Layer }
 import ./plain
-import ./samples
+import ./samples { all_offered }
 import ./share { Share }
 
 fn quote(name: Str, from: Amount, to: Amount, premium: Amount = 10) -> Stake {
-  Stake(Layer { name, from, to, yearly_cap: 100, premium })
+  all_offered(Layer { name, from, to, yearly_cap: 100, premium })
 }
 
 fn share_of(share: Share, name: Str, from: Amount, to: Amount) -> Stake {

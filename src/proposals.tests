@@ -1,4 +1,5 @@
 import ./input { problem_text }
+import ./samples { all_offered }
 
 const header = "layer,from,to,yearly_cap,premium\n"
 
@@ -43,8 +44,10 @@ test "a bad quote is refused, with its line" {
 
 test "a combination lists its layers with +, and may have none" {
   layers = three_layers()
-  expect read_combinations("combination,layers\nBoth, B + A\nBare,\n", layers)
-    == [Combination("Both", [Stake(layers[0]), Stake(layers[1])]), Combination("Bare", [])]
+  expect read_combinations("combination,layers\nBoth, B + A\nBare,\n", layers) == [
+    Combination("Both", [all_offered(layers[0]), all_offered(layers[1])]),
+    Combination("Bare", []),
+  ]
 }
 
 test "a bad combination is refused, with its line" {

@@ -56,9 +56,11 @@ pub fn any_share() -> Share {
   if Sim.below(4) == 0 { Share.units(1 + Sim.below(100_000_000)) } else { sim.one_of(shares) }
 }
 
+pub fn all_offered(layer: Layer) -> Stake { Stake { layer, share: layer.offered } }
+
 // Buys all that's offered of each layer.
 pub fn buying(name: Str, layers: [Layer]) -> Combination {
-  Combination(name, layers.map(layer => Stake(layer)))
+  Combination(name, layers.map(layer => all_offered(layer)))
 }
 
 // Offers each layer in turn, and takes a share of most of those that there's room for.

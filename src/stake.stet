@@ -6,9 +6,6 @@ import ./share { Share, share_rounded_down, share_rounded_up }
 // `share` is of the whole layer, and not of what's offered.
 pub data Stake { layer: Layer, share: Share } where share <= layer.offered
 
-// Buys all that's offered.
-pub fn Stake.new(layer: Layer) -> Stake { Stake { layer, share: layer.offered } }
-
 pub fn Stake.premium(self) -> Amount { share_rounded_up(@layer.premium, @share) }
 
 pub fn Stake.yearly_cap(self) -> Amount { share_rounded_down(@layer.yearly_cap, @share) }

@@ -1,5 +1,5 @@
 import ./money { Amount }
-import ./samples
+import ./samples { all_offered }
 
 fn band(name: Str, from: Amount) -> Layer {
   Layer { name, from, to: from + 10, yearly_cap: 10, premium: 1 }
@@ -18,8 +18,8 @@ test "towers that start alike share their nodes" {
 test "each share of a layer is a stake of its own, and a layer that nobody buys has none" {
   (a, b, c) = (band("a", 0), band("b", 10), band("c", 20))
   half = Stake { layer: b, share: 50 }
-  towers: List<List<Stake>> = [[half, Stake(c)], [Stake(b), Stake(c)], [half]]
+  towers: List<List<Stake>> = [[half, all_offered(c)], [all_offered(b), all_offered(c)], [half]]
   tree = TowerTree([a, b, c], towers.map(stakes => Combination("x", stakes)))
-  expect tree.stakes == [half, Stake(b), Stake(c)] and tree.layer_ranks == [1, 1, 2]
+  expect tree.stakes == [half, all_offered(b), all_offered(c)] and tree.layer_ranks == [1, 1, 2]
   expect tree.paths == [[0, 1], [2, 3], [0]]
 }
