@@ -14,6 +14,9 @@ const cents_limit = 100_000_000_000_000
 // A year and three amounts below those limits, each with its separator.
 const longest_usual_row = 9 + 3 * 16
 
+// Rows with losses of about a billion take a little less, so the text seldom has to grow.
+const reserved_per_row = 48
+
 // Each cell is the last `sizes` bytes of its two words, and ends with its separator.
 type Column {
   leading: [u64; rows_per_run] = [0; rows_per_run],
@@ -57,7 +60,7 @@ simd fn checked_rows_of(first_year: Int, entries: Entries) -> List<u8> {
   var text = List<u8>(), run = [u8(0); 16 + rows_per_run * longest_usual_row]
   var year = Column {}, loss = Column {}, recovered = Column {}, retained = Column {}
   size = entries.losses.size
-  text.reserve(size * 48)
+  text.reserve(size * reserved_per_row)
 
   for start in 0..size by rows_per_run {
     end = min(start + rows_per_run, size)

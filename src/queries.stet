@@ -85,7 +85,9 @@ pub proof fn answers_describe_year(floods: [Flood], floor: Int, year: Int) {
   }
 }
 
-// A list of floods has the same answers as its two columns.
+// A list of floods has the same answers as its two columns. The claims on gathering floods are
+// about columns, and those on pricing them are about lists, so this is why the two fit together. No
+// proof calls it, because the link between those steps is only tested.
 pub proof fn rows_are_floods(
   query: Query,
   floods: [Flood],

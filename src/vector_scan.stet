@@ -93,6 +93,8 @@ pub fn Scanner.scan(edit self, text: [u8], size: Size) -> Size? {
 simd fn Scanner.find_rows(edit self, text: [u8], size: Size, is_crlf: Bool) -> Size? {
   require text.size == text_size, size <= window_size
 
+  // Rows of three cells are longer, so fewer start in 64 bytes. There are two calls so that each is
+  // inlined with a constant `usual_count`, and the loop over it can be unrolled.
   census = if @column_count == 3 {
     find_starts(text, size, edit @starts, Search { listed: '\n', counted: ',', usual_count: 3 })
   } else {

@@ -47,6 +47,9 @@ pub simd fn YearRuns.try_add(edit self, years: [Int], cents: [Int]) -> Bool {
 
   simd512.enable()
   if years.is_empty() { return true }
+
+  // The collector tries this on every run of floods. If they're shuffled, the first few nearly
+  // always show it, which saves adding them up. `add_losses` checks the order of them all.
   if not years.first_items(8).is_sorted() { return false }
 
   spec before = @batch
