@@ -2,7 +2,7 @@
 import ./catalog { Flood, Year }
 import ./catalog_header { Header, needed_columns }
 import ./cell_words { margin, text_size, window_size }
-import ./flood_scan { Column }
+import ./flood_scan
 import ./input { BadInput, Table }
 import ./vector_scan { Scanner }
 

@@ -1,6 +1,6 @@
 // Reads the quoted layers, and the combinations of them that are proposed.
 import ./combination { Combination, Refusal, no_cover }
-import ./input { BadInput, Table }
+import ./input { Table }
 import ./layer { Layer }
 import ./money { percent_text }
 import ./share { Share, read_share }
