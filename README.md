@@ -1,11 +1,25 @@
 # Flood Cover Layer Pricer
 
-`flood-cover` runs a catalog of simulated floods through proposed reinsurance layers. It shows what
-each layer is expected to pay and what risk each combination leaves to the pool, and recommends the
-combination with the lowest premium that keeps enough years within the pool's reserves. Premiums
-don't come out of the reserves: the pool pays them from its yearly income.
+A flood insurance pool buys insurance of its own, called reinsurance, against its worst years.
+`flood-cover` helps it choose what to buy. It runs many simulated years of floods through the cover
+that's on offer, and recommends the cheapest that keeps enough years within the pool's reserves.
+
+- The **catalog** lists the simulated floods, each with its year and its loss.
+- A **layer** is a quote to pay the part of each flood's loss that lies between two amounts. A layer
+  from 4,000 to 7,000 pays nothing for a flood of 3,000, and 1,000 for a flood of 5,000. It never
+  pays more than 3,000 for one flood, which is its **event cap**.
+- A layer's **yearly cap** is the most that it pays for all of a year's floods, and its **premium**
+  is its price.
+- A **combination** is a set of layers that the pool could buy together.
+- The pool **recovers** what its layers pay, and **retains** the rest of the loss.
+- A year is within the **reserves** if the pool retains no more than that amount. Premiums don't come
+  out of the reserves, since the pool pays them from its yearly income.
+- The **target** is the percentage of years that have to be within the reserves.
 
 ## Running it
+This builds the program, and compares four combinations over the hundred years in sample/. The pool
+has reserves of 8,000, and wants to stay within them in 99% of years. `--floods` is optional, and
+checks that the catalog has all 108 of its floods.
 
     stet build -o tmp/flood-cover
     tmp/flood-cover sample/floods.csv sample/layers.csv sample/combinations.csv \
@@ -31,6 +45,8 @@ Full tower   1,280.00     487.16  1,232.78       0.00           100  100.000%   
 
 Recommended: Upper two (Middle + High), for a premium of 640.00
 ```
+
+Top only is the cheapest, but it keeps just 98 years within the reserves, so Upper two is recommended.
 
 | Column | What it is |
 |-|-|
@@ -79,7 +95,7 @@ the catalog, a point is always a decimal point.
 | File | Columns | A row is |
 |-|-|-|
 | Catalog | `year`, `loss` | One flood's whole loss. Years run from 1 to `--years`, in any order. |
-| Layers | `layer`, `from`, `to`, `yearly_cap`, `premium`, and optionally `share_percent` | A quote. For each flood it pays the part of the loss between `from` and `to`, so `to - from` is its event cap. |
+| Layers | `layer`, `from`, `to`, `yearly_cap`, `premium`, and optionally `share_percent` | One layer's name and terms. |
 | Combinations | `combination`, `layers` | A name, and the layers that it buys, as in `Middle@40+High`. One with layers can't be named `(no cover)`. |
 
 ### The catalog's other columns
@@ -90,10 +106,11 @@ spaces are ignored.
 Other columns are ignored, so weights under another name go unseen, and rows that share an event id
 are separate floods. A flood that's split by region has to be added up first.
 
-### Part shares
-A share is a percentage of the whole layer, above 0 and at most 100. It has at most six decimals, and
-may end in `%`. `share_percent` is the share that a reinsurer offers, and without that column each
-offers 100. The other columns are those of the whole layer, as the market quotes them.
+### Shares of a layer
+The pool can buy a share of a layer, which is a percentage of the whole, above 0 and at most 100. It
+has at most six decimals, and may end in `%`. `share_percent` is the share that a reinsurer offers,
+and without that column each offers 100. The other columns are those of the whole layer, as the
+market quotes them.
 
 ```text
 layer,from,to,yearly_cap,premium,share_percent
@@ -156,12 +173,12 @@ then refused if it has more or fewer, or if its last byte isn't LF, since a cut 
 can leave the right count and a smaller loss. Each row is one flood, even if its loss is 0. The
 header and empty lines aren't floods.
 
-- Without `--floods`, a cut goes unseen, and the last row needs no line end.
-- Nothing can tell that `--years` is too large. The extra years count as quiet ones.
+Without `--floods`, a cut goes unseen, and the last row needs no line end. Nothing can tell that
+`--years` is too large, and the extra years count as quiet ones.
 
-## Speed
-These are for ten million years with 100 million floods (2.9 GB, already in the system's cache), 100
-layers and 2,000 combinations, on four cores with AVX-512. With only AVX2, a report takes up to
+## Speed and memory
+The table is for ten million years with 100 million floods (2.9 GB, already in the system's cache),
+100 layers and 2,000 combinations, on four cores with AVX-512. With only AVX2, a report takes up to
 twice as long, or a little more with shares. `slow/renewal.sh` makes that study and times it.
 
 | The combinations buy | The catalog is in order of | Report | Ledger, to a file |
@@ -171,88 +188,71 @@ twice as long, or a little more with shares. `slow/renewal.sh` makes that study 
 | Shares of 4 to 12 layers | Years | 0.60 s and 24 MB | 0.34 s and 96 MB |
 | Shares of 4 to 12 layers | Event ids | 0.83 s and 99 MB | 0.45 s and 94 MB |
 
-- A part share is rounded in each year, so a report's time grows with the number of different pairs
-  of a layer and a share. The study with shares has about 4,900.
-- A report on a catalog in order of its years is priced as it's read. Otherwise the program keeps
-  about 5 bytes for each year, and 8 for each flood that's large enough for a layer to pay.
-- Rows are read fastest from a file, with no quotes or exponents. Quotes in other columns take about
-  three times as long. Quotes, spaces or exponents in the years or losses take five to ten times as
-  long, and a pipe four to seven.
+A share is rounded in each year, so a report's time grows with the number of different pairs of a
+layer and a share. The study with shares has about 4,900.
+
+Rows are read fastest from a file, with no quotes or exponents. Quotes in other columns take about
+three times as long. Quotes, spaces or exponents in the years or losses take five to ten times as
+long, and a pipe four to seven.
+
+A report on a file in order of its years is priced as it's read. Otherwise the program keeps each
+year's loss, and every flood that's large enough for a layer to pay. Ten million such floods in ten
+million years take about 170 MB. Very large losses take more room, and with losses of two trillion
+the same catalog takes about 225 MB.
 
 ## What's proved
-The proofs compare the fast code with plain rules for one year (src/rules.stet). They all have these
-limits:
-- They start from the floods, layers, combinations and options as they were read, and end at the
-  numbers to be printed. Reading and printing are only tested.
-- Gathering the floods, pricing them and choosing a combination are proved step by step. That each
-  step is handed the right input is only tested.
-- They're about runs that finish, so they don't rule out a panic or a refusal.
+The proofs compare the fast code with plain rules for one year, which are in src/rules.stet. They
+start from the input as it was read and end at the numbers to be printed, and they take gathering
+the floods, pricing them and choosing a combination one step at a time. They're about runs that
+finish, so they don't rule out a panic or a refusal. Within those limits, the three promises of
+SPEC.md are proved.
 
-**The rules**
-- What's recovered and what's retained add up to each year's loss, and neither is negative. The
-  retained amount is defined separately, as the parts of the loss that no layer pays.
-- A layer pays no more than its event cap for a flood, or its yearly cap in a year. It pays the same
-  as it would if the floods were settled one at a time.
-- A combination never buys a layer twice, or more than 100% of any part of a loss. So its layers never
-  owe more for a flood than was lost.
-- A combination's premium is the sum of its shares of the layers' premiums, each rounded up.
-- In a year, the pool recovers its share of what the whole layer would pay, rounded down to the cent.
-- Buying larger shares of the same layers never raises what the pool retains in a year.
-- A combination that has layers is never named exactly "(no cover)".
+1. **What's recovered and what's retained add up to each year's loss, and match the plain rules.**
+   Neither is negative. Each row of a ledger, and every total behind the report's tables, is what
+   the rules give, to the cent.
+2. **No layer pays beyond its event cap or its yearly cap.** It pays the same as it would if the
+   floods were settled one at a time.
+3. **A combination that misses the target is never recommended,** however narrow the miss. One is
+   recommended if any meets the target, and no cheaper one meets it.
 
-**The floods**
-- Each step that gathers floods counts every one that it's handed once, in its own year.
-- A flood is only left out of the layers' work if no layer would pay for it.
-- A year's floods are priced together, however the catalog is divided among the cores.
-- With `--floods`, no report or ledger is made unless the program counted exactly that many floods.
-  That option's check also refuses a catalog with no final LF, and refuses nothing else. Counting the
-  rows and finding the last byte are only tested.
+These are proved too.
 
-**The figures**
-- These totals over all the years are exactly what the rules give:
-  - for each layer, its payouts, and the years in which it pays or is exhausted
-  - for each share that's bought, what's recovered from it
-  - for each combination, its recovered and retained amounts, its shortfall and its years within the
-    reserves
-- Each row of a ledger has its year's loss, and the recovered and retained amounts that the rules
-  give, which add up to that loss.
+- **Floods.** Each step that gathers floods counts every one that it's handed once, in its own year,
+  and a year's floods are priced together however the cores divide the work. With `--floods`, no
+  report or ledger is made unless the program counted exactly that many. That option's check also
+  refuses a missing final LF, and nothing else.
+- **Shares.** A combination never buys a layer twice, or more than 100% of any part of a loss. The
+  pool recovers its share of a layer's yearly payout rounded down, and pays its share of the premium
+  rounded up. Larger shares of the same layers never raise what it retains.
+- **Renewals.** A current cover that meets the target is recommended unless a cheaper one is. Naming
+  it changes no total, nor the premium that's recommended.
+- **Names.** A combination that has layers is never named exactly "(no cover)".
 
-**The recommendation,** with or without `--current`
-- The combination that's recommended meets the target with nothing rounded, and no cheaper one
-  does. One is recommended if any meets it.
-- A current cover that meets the target is recommended unless a cheaper one is. Naming it never
-  changes the premium that's recommended, or any of the totals above.
-
-## What's checked as it runs
-Only a bug could fail one of these, and the program would then stop with a panic.
-- No row of the ledger is written unless its recovered and retained amounts add up to its loss.
-  Neither is negative, there or in the report.
-- No layer is priced if floods above its `from` may have been left out as they were read.
-- No negative loss, year outside the catalog or share above what's offered is priced. Those should
-  already have been refused, with a message, as the files were read.
+A few rules are checked on every run, and only a bug could break one, which would stop the program
+with a panic. Each row of a ledger has to add up, and no recovered or retained amount may be
+negative. No layer is priced if a flood that it would pay for may have been left out, and neither
+is a negative loss, a year outside the catalog or a share above what's offered.
 
 ## What's only tested
-- Reading the options and the three files. The fast catalog readers are compared with the CSV
-  library, on damaged rows too.
-- That a target given as a fraction, a column of weights, a point that could mark thousands and a
-  repeated option are refused, and that spaces around a header's cells change nothing.
-- That a catalog is refused if it changes while it's read, or has a row that never ends.
-- That with its true count in `--floods`, a catalog that has lost any part of a row from its end is
-  refused, and that the option changes no output. Small catalogs are cut at every byte, in files and
-  pipes.
-- The links between the proved steps: that each of the catalog's rows is read once, that floods and
-  totals are passed on whole, and that each step gets the layers, combinations, years, reserves and
-  target that you gave. Tests run those on several cores, in varied orders and with failing reads.
-- That valid input is accepted, and that a year which loses too much is refused with a message.
-- Turning the numbers into text: the report's rounded means and shares, its words "met" and
-  "missed" and the name that it prints, and the ledger's digits.
-- The order of a recommendation's layers, which layers an overlap's message names, and the rows of
-  the broker's table.
-- That `--current` finds the combination with that name or refuses it, the line with the change in
-  premium, and that the option leaves the ledger and the printed tables of layers and combinations
-  as they are.
-- That the ledger is for the combination that you named, and prints each year once, in order.
-- The exit codes.
+**Reading** the options and the three files is only tested. That includes counting the catalog's
+rows, finding its last byte, accepting valid input and refusing bad input with the right message.
+The fast readers are compared with the CSV library on damaged rows, and catalogs are cut at every
+byte and changed during a run.
 
-The command's figures are also compared to the cent with a second plain version, which does run
-(src/plain.tests), on generated studies. test/large.py does the same for a million years.
+**The links between the proved steps** are only tested. The tests check that each row is read once,
+that floods and totals are passed on whole, and that each step gets what you gave, including the
+combinations that `--current` and `--ledger` name. They run on several cores, in varied orders and
+with failing reads.
+
+**Printing** is only tested, and so are the exit codes. That includes the report's rounded means and
+percentages, its words "met" and "missed", the names and their order, the change in premium and the
+broker's table. It also includes the ledger's digits, and that it lists each year once, in order.
+
+The whole command is also compared to the cent with a second plain version, src/plain.tests, on
+generated studies, and test/large.py does the same for a million years.
+
+## Working on it
+A change has to pass `stet prove --thorough`, and then `stet test --thorough --scripts`. Start
+reading at src/main.stet, and then at the top of src/catalog_file.stet, which follows a flood from
+its row to the code that prices it. src/main.tests tests the command's main job, and src/command/ has
+a file of tests for each of its other rules. NOTES.md has the finer rules that this page leaves out.
