@@ -199,8 +199,6 @@ fn Sorter.try_post_by_year(edit self, years: [Int], cents: [Int]) -> Bool {
   if batch.years.last() is some(last) and last > @year_count { return false }
   if batch.losses.any(loss => u64(loss) > @outboxes.packing.most_cents()) { return false }
 
-  prove every year in batch.years { @outboxes.takes(year) }
-
   prove every flood in batch.covered { flood.loss.units <= @outboxes.packing.most_cents() } by {
     flood_is_within_a_loss(batch, flood)
   }

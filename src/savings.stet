@@ -119,6 +119,8 @@ pub simd fn Savings.add(
   simd512.enable()
   spec paying = tree.stakes[..paid.size]
   uncovered = tally.excess_over(grid.losses, reserves.units)
+
+  // That's the shortfall of the empty tower, at the tree's root.
   proof uncovered_shortfall(trial, grid.losses)
   if uncovered.years == 0 {
     prove every node in 0..tree.nodes.size { trial.saves_nothing(tree, node) } by {
@@ -419,6 +421,4 @@ proof fn nothing_is_left_to_save(trial: Trial, tower: [Stake], tree: TowerTree, 
 proof fn stays_within(trial: Trial, tower: [Stake], taller: [Stake]) {
   require tower.is_prefix_of(taller), trial.shortfall(:years, tower) == 0
   claim trial.shortfall(:years, taller) == 0 and trial.shortfall(:cents, taller) == 0
-
-  prove every year in trial.years { gap_of(year, tower, trial.reserves) <= 0 }
 }

@@ -79,7 +79,6 @@ pub fn YearGroups.add_rest_to(self, edit sums: Sums) {
   }
 
   for i, grid in @grids {
-    invariant sums.question == question
     invariant every figure: Figure {
       effect_in(question, figure, sums.years)
         == effect_in(question, figure, old sums.years)

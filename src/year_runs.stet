@@ -204,7 +204,6 @@ inline fn add_covered(
   for n, i in found {
     invariant done == if n == 0 { 0 } else { found[n - 1] + 1 }
     invariant every k in 0..done { cents[k] >= 0 }
-    invariant is_by_year(covered)
     invariant every query: Query {
       query.measure is :whole
         or query.of_covered(covered)
