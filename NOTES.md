@@ -4,8 +4,8 @@
 None.
 
 ## Rules that must always hold
-1. What the pool retains and what it recovers add up to each year's loss, and the fast code gives the
-   same figures as the plain version, both to the cent.
+1. What the pool retains and what it recovers add up to each year's loss, and the fast code gives
+   the same figures as the plain version, both to the cent.
 2. No layer pays more than its event cap for a flood or its yearly cap in a year, and the pool
    recovers no more than its share of that.
 3. However shares overlap, the pool is never paid more than 100% of any part of a loss.
@@ -30,15 +30,15 @@ None.
   with more years within the reserves wins, and then the first.
 - The row "(no cover)" is only for comparison. To let buying nothing be recommended, propose a
   combination whose `layers` cell is empty.
-- `--current` and `--ledger` take the exact name of a proposed combination, so "(no cover)" is refused
-  unless it's proposed.
+- `--current` and `--ledger` take the exact name of a proposed combination, so "(no cover)" is
+  refused unless it's proposed.
 
 ### The report
-- Each mean goes to the nearest cent by itself, so means may not add up to the cent. A layer's chances
-  are rounded up. The percentage of years within the reserves is rounded down, and so is a share of a
-  yearly cap.
-- The offers are shown if any is below 100, and the broker's table if the recommended combination has
-  a share below 100. Its layers go in order of `from`, and then as in the layers file.
+- Each mean goes to the nearest cent by itself, so means may not add up to the cent. A layer's
+  chances are rounded up. The percentage of years within the reserves is rounded down, and so is a
+  share of a yearly cap.
+- The offers are shown if any is below 100, and the broker's table if the recommended combination
+  has a share below 100. Its layers go in order of `from`, and then as in the layers file.
 - A change in premium of 0.00 or more is written with no sign. If no combination meets the target,
   `--current` adds no line.
 
@@ -51,8 +51,8 @@ None.
 - Unless an entry is exactly a layer's name, its share follows its last `@`.
 - A share is read as an amount is, so `4e1` and `40.0000000` are both 40. No space may come before
   its `%`, and `0.4` is 0.4%.
-- A combination is refused if it buys more than is offered or lists a layer twice. Shares that add up
-  to more than 100 on a part of a loss are refused whatever their yearly caps.
+- A combination is refused if it buys more than is offered or lists a layer twice. Shares that add
+  up to more than 100 on a part of a loss are refused whatever their yearly caps.
 
 ### The files' text
 - Column names ignore case, and spaces around any cell are dropped. No two columns may have the same

@@ -12,8 +12,8 @@ that's on offer, and recommends the cheapest that keeps enough years within the 
   is its price.
 - A **combination** is a set of layers that the pool could buy together.
 - The pool **recovers** what its layers pay, and **retains** the rest of the loss.
-- A year is within the **reserves** if the pool retains no more than that amount. Premiums don't come
-  out of the reserves, since the pool pays them from its yearly income.
+- A year is within the **reserves** if the pool retains no more than that amount. Premiums don't
+  come out of the reserves, since the pool pays them from its yearly income.
 - The **target** is the percentage of years that have to be within the reserves.
 
 ## Running it
@@ -46,7 +46,8 @@ Full tower   1,280.00     487.16  1,232.78       0.00           100  100.000%   
 Recommended: Upper two (Middle + High), for a premium of 640.00
 ```
 
-Top only is the cheapest, but it keeps just 98 years within the reserves, so Upper two is recommended.
+Top only is the cheapest, but it keeps just 98 years within the reserves, so Upper two is
+recommended.
 
 | Column | What it is |
 |-|-|
@@ -87,10 +88,10 @@ so the change can also be a rise. With `--ledger`, the name is checked and the l
 The three files are CSV with a header, and their columns may be in any order. Amounts are in any one
 unit, have at most two decimals, and may be written as `2.5e9`.
 
-Write no separator between thousands. In the layers' `from`, `to`, `yearly_cap` and `premium`, and in
-`--reserves`, an amount is refused if it has exactly three digits after its point and no exponent,
-since `1.200` could mean 1,200. `1.20`, `1.2000` and `1.200e3` are accepted. In shares, the target and
-the catalog, a point is always a decimal point.
+Write no separator between thousands. In the layers' `from`, `to`, `yearly_cap` and `premium`, and
+in `--reserves`, an amount is refused if it has exactly three digits after its point and no
+exponent, since `1.200` could mean 1,200. `1.20`, `1.2000` and `1.200e3` are accepted. In shares,
+the target and the catalog, a point is always a decimal point.
 
 | File | Columns | A row is |
 |-|-|-|
@@ -254,5 +255,6 @@ generated studies, and test/large.py does the same for a million years.
 ## Working on it
 A change has to pass `stet prove --thorough`, and then `stet test --thorough --scripts`. Start
 reading at src/main.stet, and then at the top of src/catalog_file.stet, which follows a flood from
-its row to the code that prices it. src/main.tests tests the command's main job, and src/command/ has
-a file of tests for each of its other rules. NOTES.md has the finer rules that this page leaves out.
+its row to the code that prices it. src/main.tests tests the command's main job, and src/command/
+has a file of tests for each of its other rules. NOTES.md has the finer rules that this page leaves
+out.
